@@ -1,0 +1,48 @@
+// Who has asked for what. Each visitor has a request, and requests for one link share a download.
+import json { Json }
+import ./link { Link }
+
+// `back` is when the visitor will return.
+pub data Request { name: Text, back: Moment, download: Int }
+
+pub data Download { link: Link }
+
+// Requests are kept by their ticket, and a download by the ticket that first asked for it.
+pub type Queue {
+  pub readonly requests: Map<Int, Request> = Map(),
+  pub readonly downloads: Map<Int, Download> = Map(),
+  last_ticket: Size = 0,
+}
+  // Every request has its download.
+  claim every _, request in @requests { @downloads.has(request.download) }
+  claim every ticket, _ in @requests { ticket <= @last_ticket }
+  claim every id, _ in @downloads { id <= @last_ticket }
+
+pub Queue is Json
+
+pub fn Queue.new() -> Queue { Queue {} }
+
+// Returns the visitor's ticket.
+pub fn Queue.request(edit self, name: Str, link: Link, back: Moment) -> Int {
+  claim not (old @requests).has(result)
+  claim @requests.get(result) is some(added) and added.name == name and added.back == back
+  claim @downloads[@requests[result].download].link == link
+
+  // Nobody else's request or download is changed.
+  claim every ticket, request in old @requests { @requests.get(ticket) == request }
+  claim every id, download in old @downloads { @downloads.get(id) == download }
+
+  shared = @find_download(link)
+  @last_ticket += 1
+  if shared is none { @downloads[@last_ticket] = Download { link } }
+  @requests[@last_ticket] = Request { name, back, download: shared else @last_ticket }
+  @last_ticket
+}
+
+fn Queue.find_download(self, link: Link) -> Int? {
+  for id, download in @downloads {
+    if download.link == link { return id }
+  }
+
+  none
+}

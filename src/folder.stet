@@ -1,0 +1,25 @@
+// The telecenter's folder. The worker and the commands share its state, and take turns to change
+// it.
+import error
+import io
+import json
+import ./state { State }
+
+pub data Folder { top: Path }
+
+pub fn Folder.load(self) -> State {
+  path: Path = "{@top}/state.json"
+  saved = io.read(path) catch io.Error { reason: :missing, .. } { return State {} }
+  json.decode_saved<State>(saved) catch e { fail error.other("state.json is damaged: {e}") }
+}
+
+// When this returns, the change is on the disk. If `apply` fails, nothing is changed.
+pub fn Folder.change<R: Owned, E>(self, apply: fn(edit State) -> R fails E) -> R {
+  _lock = io.lock("{@top}/")
+  var state = @load()
+  outcome = apply(edit state)
+  @save(state)
+  outcome
+}
+
+fn Folder.save(self, state: State) { io.save("{@top}/state.json", json.encode(state)) }

@@ -1,0 +1,19 @@
+fn link(text: Str) -> Link { Link.read(text) else panic("not a link") }
+
+test "spellings of one address are the same link" {
+  expect link("HTTPS://Example.ORG/a.pdf#page=2") == link("https://example.org/a.pdf")
+  expect link("https://example.org/A.pdf") != link("https://example.org/a.pdf")
+  expect link("https://example.org/a?id=1") != link("https://example.org/a?id=2")
+}
+
+test "only web addresses are links" {
+  text = each("", "a.pdf", "file:///etc/passwd", "ftp://a/b", "https://", "https://a/b c", "-o")
+  expect Link.read(text) is none
+}
+
+test "a file's name is readable, and can't leave its folder" {
+  expect link("https://a.br/curso/li%C3%A7%C3%A3o%201.mp4?t=a/b").file_name() == "lição_1.mp4"
+  expect link("https://a.br/..%2F..%2Fx%0A").file_name() == ".._.._x_"
+  expect link("https://a.br/").file_name() == "a.br"
+  expect link("https://a.br/{"x".repeat(300)}.pdf").file_name() == "{"x".repeat(196)}.pdf"
+}

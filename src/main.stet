@@ -1,0 +1,55 @@
+// telecenter [--folder FOLDER] COMMAND
+import cli
+import error
+import io
+import system
+import unicode
+import zone { LocalTime, Zone }
+import ./folder { Folder }
+import ./link { Link }
+
+// Fetches a community's files over one capped connection, in the free hours where it can.
+data Options {
+  folder: cli.File,  // where the queue and the files are kept
+  command: Command,
+}
+
+type Command =
+  | request(name: Text, url: Text, Visit)  // ask for a file, and get a ticket
+
+data Visit {
+  back: LocalTime,  // when the visitor will return, as in 2027-03-02T14:00
+}
+
+Options is cli.Cli { folder as "-f --folder FOLDER", command as "COMMAND" }
+Visit is cli.Cli { back as "--back TIME" }
+
+fn request(folder: Folder, local: Zone, name: Str, url: Str, visit: Visit) {
+  if unicode.trim(name).is_empty() { fail error.other("the name is blank") }
+  link = Link.read(url) else fail error.other("that isn't an http or https address")
+
+  // If the clocks change at that time, the earlier reading keeps the file from being late.
+  back = match local.to_moment(visit.back) {
+    :unique(moment) | :ambiguous(moment, _) | :skipped(moment, _) => moment
+  }
+
+  if back <= Clock.now() { fail error.other("that time has already passed") }
+  ticket = folder.change((edit state) => state.queue.request(name, link, back))
+  Console.print("Ticket {ticket}")
+}
+
+fn perform(folder: Folder, command: Command) {
+  local = zone.local(system.time_zone())
+  match command {
+    :request(name, url, visit) => request(folder, local, name, url, visit)
+  }
+}
+
+fn main() -> u8 {
+  options = cli.read<Options>("telecenter") catch e { return cli.report(e) }
+  perform(Folder { top: options.folder.path() }, options.command) catch e {
+    return io.report(1, "telecenter: {e}")
+  }
+
+  0
+}

@@ -1,0 +1,53 @@
+// These tests run the commands on a simulated machine, where it's 09:00 on 2027-03-01.
+import server/scenarios {
+  CommandResult, check_all_or_nothing, check_concurrent, read_file, run_command, write_file,
+}
+
+with scenarios
+
+fn with_folder(scene: fn()) {
+  scenarios.run(main, autostart: false, files: [("tc/settings.json", "")], scene)
+}
+
+fn run(arguments: Str) -> CommandResult { run_command("-f tc {arguments}") }
+
+fn refusal(message: Str) -> CommandResult {
+  CommandResult { exit_code: 1, stderr: "telecenter: {message}\n" }
+}
+
+const ana_asks = "request Ana https://a.br/form.pdf --back 2027-03-02T14:00"
+const bia_asks = "request Bia https://a.br/form.pdf --back 2027-03-03T10:00"
+
+test "each request gets its own ticket" {
+  with_folder(() => {
+    expect run(ana_asks) == CommandResult { stdout: "Ticket 1\n" }
+    expect run(bia_asks) == CommandResult { stdout: "Ticket 2\n" }
+  })
+}
+
+test "a bad request is refused" {
+  with_folder(() => {
+    expect run("request Ana file:///etc/passwd --back 2027-03-02T14:00")
+      == refusal("that isn't an http or https address")
+    expect run("request Ana https://a.br/x --back 2027-03-01T08:00")
+      == refusal("that time has already passed")
+    expect run("request Ana https://a.br/x --back tomorrow").exit_code == 2
+    expect read_file("tc/state.json") is none
+  })
+}
+
+test "a damaged state is reported, and isn't replaced" {
+  with_folder(() => {
+    write_file("tc/state.json", "[")
+    expect run(ana_asks).stderr.contains("state.json is damaged")
+    expect read_file("tc/state.json") == "["
+  })
+}
+
+test "two visitors can ask at once" {
+  with_folder(() => check_concurrent("-f tc {ana_asks}", "-f tc {bia_asks}"))
+}
+
+test "whatever fails, a request is saved whole or not at all" {
+  with_folder(() => check_all_or_nothing("-f tc {ana_asks}"))
+}
