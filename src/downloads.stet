@@ -1,5 +1,6 @@
 // Who has asked for what. Each visitor has a request, and requests for one link share a download.
 import json { Json }
+import unicode
 import ./link { Link }
 
 // `back` is when the visitor will return.
@@ -46,3 +47,29 @@ fn Queue.find_download(self, link: Link) -> Int? {
 
   none
 }
+
+// Returns false unless the ticket is this visitor's, so that a mistyped number cancels nothing.
+pub fn Queue.cancel(edit self, ticket: Int, name: Str) -> Bool {
+  claim result == ((old @requests).get(ticket) is some(held) and is_same_name(held.name, name))
+  claim if result { not @requests.has(ticket) } else { identical(self, old self) }
+
+  // Everyone else keeps their request, and its download is just as it was.
+  claim every other, request in old @requests {
+    if other != ticket {
+      @requests.get(other) == request
+        and @downloads.get(request.download) == (old @downloads).get(request.download)
+    }
+  }
+
+  held = @requests.get(ticket) else return false
+  if not is_same_name(held.name, name) { return false }
+  id = held.download
+  @requests.retain((other, _) => other != ticket)
+  if not @requests.any((_, request) => request.download == id) {
+    @downloads.retain((other, _) => other != id)
+  }
+
+  true
+}
+
+fn is_same_name(a: Str, b: Str) -> Bool { unicode.name_key(a) == unicode.name_key(b) }

@@ -8,3 +8,13 @@ test "identical requests share a download" {
   expect queue.requests.values().map(request => request.download) == [1, 2, 1]
   expect queue.downloads.size == 2
 }
+
+test "a download goes on until its last request is canceled, even if two visitors share a name" {
+  var queue = Queue.new()
+  for _ in 0..2 { _ = queue.request("Maria", link("a"), noon) }
+  expect queue.cancel(1, "maria")
+  expect queue.requests.keys() == [2] and queue.downloads.keys() == [1]
+  expect queue.cancel(2, "Maria")
+  expect queue.downloads.is_empty()
+  expect queue.request("Maria", link("a"), noon) == 3
+}

@@ -16,6 +16,7 @@ data Options {
 
 type Command =
   | request(name: Text, url: Text, Visit)  // ask for a file, and get a ticket
+  | cancel(name: Text, ticket: Int)        // withdraw a request, or clear one that was collected
 
 data Visit {
   back: LocalTime,  // when the visitor will return, as in 2027-03-02T14:00
@@ -38,10 +39,17 @@ fn request(folder: Folder, local: Zone, name: Str, url: Str, visit: Visit) {
   Console.print("Ticket {ticket}")
 }
 
+fn cancel(folder: Folder, name: Str, ticket: Int) {
+  folder.change((edit state) => {
+    if not state.queue.cancel(ticket, name) { fail error.other("that name has no ticket {ticket}") }
+  })
+}
+
 fn perform(folder: Folder, command: Command) {
   local = zone.local(system.time_zone())
   match command {
     :request(name, url, visit) => request(folder, local, name, url, visit)
+    :cancel(name, ticket) => cancel(folder, name, ticket)
   }
 }
 

@@ -51,3 +51,20 @@ test "two visitors can ask at once" {
 test "whatever fails, a request is saved whole or not at all" {
   with_folder(() => check_all_or_nothing("-f tc {ana_asks}"))
 }
+
+test "a visitor can cancel only their own ticket" {
+  with_folder(() => {
+    for asks in [ana_asks, bia_asks] { _ = run(asks) }
+    expect run("cancel Ana 2") == refusal("that name has no ticket 2")
+    expect run("cancel Ana 1") == CommandResult {}
+    expect run("cancel Ana 1") == refusal("that name has no ticket 1")
+    expect run("cancel Bia 2") == CommandResult {}
+  })
+}
+
+test "one visitor can cancel a file while another asks for it" {
+  with_folder(() => {
+    _ = run(ana_asks)
+    check_concurrent("-f tc cancel Ana 1", "-f tc {bia_asks}")
+  })
+}
