@@ -1,4 +1,4 @@
-fn link(name: Str) -> Link { Link.read("https://a.br/{name}") else panic("not a link") }
+import ./samples { link }
 
 const noon = Moment.epoch() + 12h
 

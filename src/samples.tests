@@ -1,0 +1,27 @@
+// Values that several modules' tests share.
+import time { TimeOfDay }
+import ./config { Amount, Config }
+import ./link { Link }
+
+pub fn link(name: Str) -> Link { Link.read("https://a.br/{name}") else panic("not a link") }
+
+// A time in UTC, counted from the midnight that begins that day of March 2027.
+pub fn march(day: Int, clock: Duration) -> Moment {
+  first = time.Date { year: 2027, month: 3, day: 1 }
+  first.start_of_day() + 24h * (day - 1) + clock
+}
+
+pub fn hour(number: time.Hour) -> TimeOfDay {
+  TimeOfDay { hour: number, minute: 0, second: 0, ms: 0 }
+}
+
+// A line of 1 kB a second, which is free from midnight to 06:00.
+pub fn line(allowance: Size = 1_000_000_000, overhead: Size = 0) -> Config {
+  Config {
+    allowance: Amount { bytes: allowance },
+    free_from: hour(0),
+    free_until: hour(6),
+    speed: Amount { bytes: 1000 },
+    overhead: Amount { bytes: overhead },
+  }
+}
