@@ -1,7 +1,8 @@
 // All that has to outlast a power cut.
 import json { Json }
 import ./downloads { Queue }
+import ./ledger { Ledger }
 
-pub data State { queue: Queue = Queue.new() }
+pub data State { queue: Queue = Queue.new(), ledger: Ledger = Ledger.new() }
 
 pub State is Json { is_saved = true }

@@ -1,0 +1,27 @@
+// The paid bytes of each billing month. A call is charged in full before it starts, and there are
+// no refunds, since nobody knows how much of a failed piece the provider counted.
+import json { Json }
+import time { YearMonth }
+
+pub type Ledger { months: Map<YearMonth, Size> = Map() }
+
+pub Ledger is Json
+
+pub fn Ledger.new() -> Ledger { Ledger {} }
+
+pub fn Ledger.spent(self, month: YearMonth) -> Size { @months.get(month) else 0 }
+
+// The operator may have lowered the allowance to less than was already spent.
+pub fn Ledger.left(self, month: YearMonth, allowance: Size) -> Size {
+  max(allowance - @spent(month), 0)
+}
+
+pub fn Ledger.charge(edit self, month: YearMonth, bytes: Size, allowance: Size) -> Bool {
+  claim result == ((old self).spent(month) + bytes <= allowance)
+  claim @spent(month) == (old self).spent(month) + if result { bytes } else { 0 }
+  claim every other: YearMonth { other == month or @spent(other) == (old self).spent(other) }
+
+  if @spent(month) + bytes > allowance { return false }
+  @months[month] = @spent(month) + bytes
+  true
+}
