@@ -2,11 +2,12 @@
 import json { Json }
 import unicode
 import ./link { Link }
+import ./progress { Progress }
 
 // `back` is when the visitor will return.
 pub data Request { name: Text, back: Moment, download: Int }
 
-pub data Download { link: Link }
+pub data Download { link: Link, progress: Progress = Progress.new() }
 
 // Requests are kept by their ticket, and a download by the ticket that first asked for it.
 pub type Queue {
@@ -40,9 +41,10 @@ pub fn Queue.request(edit self, name: Str, link: Link, back: Moment) -> Int {
   @last_ticket
 }
 
+// An abandoned download isn't shared, so a new request tries its link again.
 fn Queue.find_download(self, link: Link) -> Int? {
   for id, download in @downloads {
-    if download.link == link { return id }
+    if download.link == link and download.progress.stage is not :abandoned(_, _) { return id }
   }
 
   none
@@ -73,3 +75,10 @@ pub fn Queue.cancel(edit self, ticket: Int, name: Str) -> Bool {
 }
 
 fn is_same_name(a: Str, b: Str) -> Bool { unicode.name_key(a) == unicode.name_key(b) }
+
+// Does nothing if the download's last request has been canceled in the meantime.
+pub fn Queue.advance<E>(edit self, id: Int, apply: fn(edit Progress) fails E) {
+  var download = copy @downloads.get(id) else return
+  apply(edit download.progress)
+  @downloads[id] = download
+}

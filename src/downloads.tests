@@ -18,3 +18,11 @@ test "a download goes on until its last request is canceled, even if two visitor
   expect queue.downloads.is_empty()
   expect queue.request("Maria", link("a"), noon) == 3
 }
+
+test "a new request tries an abandoned link again" {
+  var queue = Queue.new()
+  _ = queue.request("Ana", link("a"), noon)
+  queue.advance(1, (edit progress) => progress.abandon(:missing, noon))
+  expect queue.request("Bia", link("a"), noon) == 2
+  expect queue.downloads[2].progress.stage is :size_unknown
+}

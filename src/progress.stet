@@ -1,0 +1,105 @@
+// How far one download has come, and which pieces may be added to it.
+import json { Json }
+
+// One version of a file. `version` is whatever the helper says, such as an ETag.
+pub data Edition { size: Size, version: Text }
+
+pub data Piece { edition: Edition, offset: Size, bytes: List<u8> }
+  where bytes.is_empty() or offset + bytes.size <= edition.size
+
+// The first `have` bytes of this edition are safely on the disk.
+pub data Partial { edition: Edition, have: Size } where have <= edition.size
+
+pub type Stage =
+  | size_unknown
+  | fetching(Partial)
+  | ready(at: Moment)
+  | abandoned(at: Moment, reason: Reason)
+
+pub table Reason | text: Str {
+  missing        | "not found"
+  keeps_changing | "keeps changing"
+}
+
+pub type Progress {
+  pub readonly stage: Stage = :size_unknown,
+  pub readonly failures: Size = 0,  // Since the last piece that arrived.
+  pub readonly retry_at: Moment? = none,
+  restarts: Size = 0,
+}
+
+pub Progress is Json
+
+// A file that's different at each call would otherwise use up the allowance and never be finished.
+const max_restarts = 5
+
+const first_retry = 30s
+const slowest_retry = 15m
+
+pub fn Progress.new() -> Progress { Progress {} }
+
+pub fn Progress.have(self) -> Size {
+  if @stage is :fetching(partial) { partial.have } else { 0 }
+}
+
+// The bytes still to fetch, or none if the size isn't known or the download is over.
+pub fn Progress.remaining(self) -> Size? {
+  if @stage is :fetching(partial) { partial.edition.size - partial.have } else { none }
+}
+
+pub fn Progress.can_join(self, piece: Piece) -> Bool {
+  match @stage {
+    :size_unknown => piece.offset == 0
+    :fetching(partial) => {
+      piece.offset == partial.have and (partial.have == 0 or partial.edition == piece.edition)
+    }
+    :ready(_) | :abandoned(_, _) => false
+  }
+}
+
+// A piece that can't be joined is dropped with all that came before it.
+pub fn Progress.add(edit self, piece: Piece, now: Moment) {
+  claim if (old self).can_join(piece) {
+    @stage is :fetching(after) and after.have == (old self).have() + piece.bytes.size
+  }
+
+  // Whatever is kept is either this piece alone, or this piece after earlier ones of its version.
+  claim if @stage is :fetching(after) and after.have > 0 {
+    after.edition == piece.edition
+      and after.have == piece.offset + piece.bytes.size
+      and (piece.offset == 0
+        or (old @stage) is :fetching(before)
+          and before.edition == piece.edition
+          and before.have == piece.offset)
+  }
+
+  @failures = 0
+  @retry_at = none
+  if @can_join(piece) {
+    @stage = :fetching(Partial { edition: piece.edition, have: piece.offset + piece.bytes.size })
+  } else {
+    @start_over(piece.edition, now)
+  }
+}
+
+pub fn Progress.start_over(edit self, edition: Edition, now: Moment) {
+  if @restarts >= max_restarts { return @abandon(:keeps_changing, now) }
+  @restarts += 1
+  @stage = :fetching(Partial { edition, have: 0 })
+}
+
+// Puts off the next try, for twice as long after each failure in a row.
+pub fn Progress.note_failure(edit self, now: Moment) {
+  @retry_at = now + min(first_retry * (1 << min(@failures, 10)), slowest_retry)
+  @failures += 1
+}
+
+pub fn Progress.is_due(self, now: Moment) -> Bool { now >= (@retry_at else now) }
+
+pub fn Progress.abandon(edit self, reason: Reason, now: Moment) { @stage = :abandoned(now, reason) }
+
+pub fn Progress.mark_ready(edit self, now: Moment) {
+  require @remaining() == 0
+
+  @stage = :ready(now)
+}
