@@ -1,0 +1,67 @@
+// How many bytes the line can bring in, and by when.
+import time { YearMonth }
+import ./config { Config, Speed }
+import ./ledger { Ledger }
+import ./tariffs { Window }
+
+// A piece is small enough that little is lost with it, and that the worker soon decides again.
+const piece_seconds = 15
+const max_piece_bytes = 16_000_000
+
+pub fn piece_size(speed: Speed) -> Size { min(speed * piece_seconds, max_piece_bytes) }
+
+// A forecast leaves a tenth of the line's time for retries and for the gaps between pieces.
+fn dependable(speed: Speed) -> Speed { (speed * 9).ceil_div(10) }
+
+type Run { start: Moment, speed: Speed, bytes: Size }
+
+// The free hours or the paid ones, used from now on without a break.
+pub type Lane { runs: List<Run> = [] }
+
+pub fn Lane.bytes_by(self, deadline: Moment) -> Int {
+  @runs.sum(run => {
+    seconds = (deadline - run.start).clamp(0s, tariffs.horizon).seconds()
+    min(run.bytes, seconds * run.speed)
+  })
+}
+
+// Returns none if that's beyond the horizon.
+pub fn Lane.time_to_fetch(self, bytes: Int) -> Moment? {
+  var left = bytes
+  for run in @runs {
+    if left <= run.bytes {
+      return run.start + Duration.from_seconds(left.ceil_div(run.speed))
+    }
+
+    left -= run.bytes
+  }
+
+  none
+}
+
+pub data Capacity { free: Lane, paid: Lane }
+
+// How much of a file a budget pays for, once each piece's overhead is taken out.
+fn affordable(budget: Size, piece: Size, overhead: Size) -> Size {
+  max(budget - budget.ceil_div(piece + overhead) * overhead, 0)
+}
+
+pub fn estimate(config: Config, windows: [Window], ledger: Ledger, line_speed: Speed) -> Capacity {
+  var free = Lane {}, paid = Lane {}, budgets = Map<YearMonth, Size>()
+  for window in windows {
+    speed = dependable(line_speed)
+    bytes = (window.end - window.start).seconds() * speed
+    match window.tariff {
+      :free => free.runs.push(Run { start: window.start, speed, bytes })
+      :paid(month) => {
+        edit budget = budgets.get_or_insert(month, ledger.left(month, config.allowance.bytes))
+        piece = piece_size(line_speed)
+        fetched = min(bytes, affordable(budget, piece, config.overhead.bytes))
+        budget -= fetched + fetched.ceil_div(piece) * config.overhead.bytes
+        paid.runs.push(Run { start: window.start, speed, bytes: fetched })
+      }
+    }
+  }
+
+  Capacity { free, paid }
+}

@@ -1,0 +1,48 @@
+import zone { Zone }
+import ./samples { line, march }
+
+fn from(now: Moment, config: Config, ledger: Ledger = Ledger.new()) -> Capacity {
+  estimate(config, tariffs.windows(config, Zone.new_utc(), now), ledger, 1000)
+}
+
+// The window runs from 00:01 to 05:58, at 900 dependable bytes a second.
+const night = 357 * 60 * 900
+
+test "the free lane only moves at night" {
+  free = from(march(1, 9h), line()).free
+  expect free.bytes_by(march(1, 23h)) == 0
+  expect free.bytes_by(march(2, 1m + 10s)) == 9000
+  expect free.bytes_by(march(3, 12h)) == 2 * night
+  expect free.time_to_fetch(night) == march(2, 5h + 58m)
+  expect free.time_to_fetch(night + 1) == march(3, 1m + 1s)
+  expect free.time_to_fetch(night * 100) is none
+}
+
+test "the paid lane stops at what's left of the allowance, until it renews" {
+  var ledger = Ledger.new()
+  expect ledger.charge(YearMonth { year: 2027, month: 3 }, 4000, 5000)
+  paid = from(march(1, 9h), line(allowance: 5000), ledger).paid
+  expect paid.bytes_by(march(31, 23h)) == 1000
+  expect paid.bytes_by(march(32, 12h)) == 6000
+}
+
+test "overhead comes out of the allowance" {
+  // That's two whole pieces of 15,000 bytes, and one of 700.
+  expect from(march(1, 9h), line(allowance: 31_000, overhead: 100)).paid.bytes_by(march(9, 0h))
+    == 30_700
+}
+
+test "the bytes that are due by a time are fetched by then" (
+  allowance: u32,
+  overhead: u16,
+  at: u16,
+) {
+  capacity = from(march(1, 9h), line(allowance, overhead))
+  deadline = march(1, 1m * Int(at))
+  for lane in [capacity.free, capacity.paid] {
+    bytes = lane.bytes_by(deadline)
+    if bytes > 0 {
+      expect lane.time_to_fetch(bytes) is some(done) and done <= deadline
+    }
+  }
+}
