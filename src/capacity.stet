@@ -26,11 +26,11 @@ pub fn Lane.bytes_by(self, deadline: Moment) -> Int {
 }
 
 // Returns none if that's beyond the horizon.
-pub fn Lane.time_to_fetch(self, bytes: Int) -> Moment? {
+pub fn Lane.time_to_fetch(self, bytes: i128) -> Moment? {
   var left = bytes
   for run in @runs {
     if left <= run.bytes {
-      return run.start + Duration.from_seconds(left.ceil_div(run.speed))
+      return run.start + Duration.from_seconds(Int(left).ceil_div(run.speed))
     }
 
     left -= run.bytes
