@@ -39,7 +39,11 @@ pub fn Lane.time_to_fetch(self, bytes: i128) -> Moment? {
   none
 }
 
-pub data Capacity { free: Lane, paid: Lane }
+// A download books a few seconds more than it needs, so that others can't squeeze it out of the end
+// of the night.
+const cushion_seconds = 3
+
+pub data Capacity { free: Lane, paid: Lane, cushion: Size }
 
 // How much of a file a budget pays for, once each piece's overhead is taken out.
 fn affordable(budget: Size, piece: Size, overhead: Size) -> Size {
@@ -63,5 +67,5 @@ pub fn estimate(config: Config, windows: [Window], ledger: Ledger, line_speed: S
     }
   }
 
-  Capacity { free, paid }
+  Capacity { free, paid, cushion: cushion_seconds * line_speed }
 }

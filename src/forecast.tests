@@ -21,7 +21,7 @@ fn predicted(wishes: [Wish], allowance: Size = 1_000_000_000) -> List<Prediction
 
   config = line(allowance)
   windows = tariffs.windows(config, Zone.new_utc(), now)
-  predict(queue, capacity.estimate(config, windows, Ledger.new(), 1000), now)
+  predict(queue, [], capacity.estimate(config, windows, Ledger.new(), 1000), now).predictions
 }
 
 fn payments(wishes: [Wish], allowance: Size = 1_000_000_000) -> List<(Int, Int)> {
@@ -30,15 +30,17 @@ fn payments(wishes: [Wish], allowance: Size = 1_000_000_000) -> List<(Int, Int)>
 
 test "a file waits for the night if it can, and is paid for if it can't" {
   expect predicted([wish("video", 9000, march(2, 9h)), wish("form", 900, march(1, 10h))]) == [
-    Prediction { download: 2, paid: 900, ready_at: now + 1s },
-    Prediction { download: 1, paid: 0, ready_at: march(2, 1m + 10s) },
+    Prediction { download: 2, free: 0, paid: 900, ready_at: now + 1s },
+    Prediction { download: 1, free: 9000, paid: 0, ready_at: march(2, 1m + 10s) },
   ]
 }
 
 test "only what doesn't fit in the night is paid for" {
   expect payments([wish("a", night, march(2, 9h))]) == [(1, 0)]
   expect payments([wish("a", night + 1, march(2, 9h))]) == [(1, 1)]
-  expect payments([wish("a", night - 5, march(2, 9h)), wish("b", 7, march(2, 9h))])
+
+  // The first file also books a cushion of 3,000 bytes.
+  expect payments([wish("a", night - 3005, march(2, 9h)), wish("b", 7, march(2, 9h))])
     == [(1, 0), (2, 2)]
 }
 
@@ -47,6 +49,12 @@ test "a file that can't be ready in time gets no paid data, and leaves the night
     == [(2, 0), (1, 0)]
   expect payments([wish("a", 101, march(1, 12h)), wish("b", 100, march(1, 13h))], allowance: 100)
     == [(2, 100), (1, 0)]
+}
+
+test "a newcomer with an earlier deadline can't take the night from a file that needs it" {
+  wishes = [wish("a", night * 2, march(3, 9h)), wish("b", 900, march(2, 9h))]
+  expect payments(wishes) == [(2, 900), (1, 0)]
+  expect payments(wishes, allowance: 0) == [(1, 0), (2, 0)]
 }
 
 test "a shared file is planned for the first visitor that it can be ready for" {
@@ -64,7 +72,7 @@ test "a late file goes ahead of one that can spare the time" {
 
 test "nothing is paid for a deadline beyond the horizon" {
   expect predicted([wish("a", night * 63, march(900_000, 0h))])
-    == [Prediction { download: 1, paid: 0, ready_at: none }]
+    == [Prediction { download: 1, free: night * 63, paid: 0, ready_at: none }]
 }
 
 test "the largest sizes don't overflow" {

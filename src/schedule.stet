@@ -1,0 +1,131 @@
+// Chooses the next call to the helper, and charges it to the allowance.
+import time
+import zone { Zone }
+import ./capacity
+import ./config { Config, Speed }
+import ./forecast { Forecast, Prediction }
+import ./link { Link }
+import ./state { State }
+import ./tariffs { Tariff }
+
+// With a length of 0, it only asks for the file's size and version.
+pub data Call {
+  download: Int,
+  link: Link,
+  offset: Size,
+  length: Size,
+  speed: Speed,
+  tariff: Tariff,
+  ends_by: Moment,
+}
+
+// A link that has failed this often no longer goes ahead of the others to have its size looked up.
+const prompt_lookups = 3
+
+pub fn outlook(state: State, config: Config, local: Zone, now: Moment) -> Forecast {
+  windows = tariffs.windows(config, local, now)
+  room = capacity.estimate(config, windows, state.ledger, config.speed.bytes)
+  forecast.predict(state.queue, state.promised, room, now)
+}
+
+// Returns the download whose size should be looked up. By day, it has to be of use to a visitor who
+// is still to return.
+fn next_lookup(state: State, tariff: Tariff, now: Moment) -> Int? {
+  waiting = state.queue.requests.values().filter(request => {
+    progress = state.queue.downloads[request.download].progress
+    progress.stage is :size_unknown
+      and progress.is_due(now)
+      and (tariff is :free or now < request.back)
+  })
+
+  waiting.min_by(
+    request => (state.queue.downloads[request.download].progress.failures, request.back)
+  )?.download
+}
+
+// Returns a download and how many of its bytes to fetch.
+fn next_piece(
+  state: State,
+  predicted: [Prediction],
+  tariff: Tariff,
+  limit: Size,
+  now: Moment,
+) -> (Int, Size)? {
+  claim if result is some((_, length)) { length <= limit }
+
+  // By day, a download gets no more than the forecast says that it has to pay for.
+  claim if result is some((id, length)) and tariff is :paid(_) {
+    any prediction in predicted { prediction.download == id and length <= prediction.paid }
+  }
+
+  for prediction in predicted {
+    progress = state.queue.downloads[prediction.download].progress
+    wanted = if tariff is :free { prediction.free } else { prediction.paid }
+
+    // Each failure halves the piece, so that a line that's down costs little of the allowance.
+    length = min(wanted, limit.ceil_div(1 << min(progress.failures, 30)))
+    if length > 0 and progress.is_due(now) { return (prediction.download, length) }
+  }
+
+  none
+}
+
+fn choose(
+  state: State,
+  predicted: [Prediction],
+  config: Config,
+  local: Zone,
+  now: Moment,
+) -> Call? {
+  window = copy try tariffs.windows(config, local, now).first()
+  if window.start > now { return none }
+  tariff = window.tariff
+  speed = config.speed.bytes
+
+  var limit = capacity.piece_size(speed)
+  if tariff is :paid(month) {
+    left = state.ledger.left(month, config.allowance.bytes)
+    limit = min(limit, try Size.of(left - config.overhead.bytes))
+  }
+
+  lookup = next_lookup(state, tariff, now)
+  (id, length) = match (lookup, next_piece(state, predicted, tariff, limit, now)) {
+    (some(first), _) if state.queue.downloads[first].progress.failures < prompt_lookups =>
+      (first, 0)
+    (_, some(piece)) => piece
+    (_, none) => (try lookup, 0)
+  }
+
+  download = state.queue.downloads[id]
+  Call {
+    download: id,
+    link: download.link,
+    offset: download.progress.have(),
+    length,
+    speed,
+    tariff,
+    ends_by: now + tariffs.call_limit,
+  }
+}
+
+// Returns none if there's nothing to do for now. Save the state before making the call.
+pub fn begin_call(edit state: State, config: Config, local: Zone, now: Moment) -> Call? {
+  // A paid call is on the ledger in full, and the month is still within its allowance.
+  claim if result is some(call) and call.tariff is :paid(month) {
+    state.ledger.spent(month)
+        == (old state).ledger.spent(month) + call.length + config.overhead.bytes
+      and state.ledger.spent(month) <= config.allowance.bytes
+  }
+
+  claim every month: time.YearMonth { state.ledger.spent(month) >= (old state).ledger.spent(month) }
+
+  Forecast { predictions, promised } = outlook(state, config, local, now)
+  state.promised = promised
+  call = try choose(state, predictions, config, local, now)
+  if call.tariff is :paid(month) {
+    cost = call.length + config.overhead.bytes
+    if not state.ledger.charge(month, cost, config.allowance.bytes) { return none }
+  }
+
+  call
+}

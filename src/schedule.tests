@@ -1,0 +1,140 @@
+// These tests play whole days against a perfect helper, with no files or processes.
+import time
+import ./progress { Edition, Piece }
+import ./samples { hour, line, link, march }
+
+type World {
+  config: Config,
+  now: Moment,
+  state: State = State {},
+  sizes: Map<Int, Size> = Map(),
+  paid: Map<Int, Int> = Map(),
+  finished: Map<Int, Moment> = Map(),
+}
+
+fn World.ask(edit self, size: Size, back: Moment) {
+  @sizes[@state.queue.request("Ana", link("{@sizes.size}"), back)] = size
+}
+
+fn World.begin(edit self) -> Call? { begin_call(edit @state, @config, Zone.new_utc(), @now) }
+
+fn World.answer(edit self, call: Call) {
+  @now += Duration.from_ms(call.length * 1000 / call.speed)
+  edition = Edition { size: @sizes[call.download], version: "v1" }
+  piece = Piece { edition, offset: call.offset, bytes: List.filled(call.length, u8(0)) }
+  now = @now
+  @state.queue.advance(call.download, (edit progress) => progress.add(piece, now))
+  if call.tariff is :paid(_) { @paid.get_or_insert(call.download, 0) += call.length }
+  if call.offset + call.length == edition.size { @finished[call.download] = now }
+}
+
+fn World.fail_call(edit self) -> Call? {
+  call = try @begin()
+  now = @now
+  @state.queue.advance(call.download, (edit progress) => progress.note_failure(now))
+  call
+}
+
+// While there's nothing to do, it skips to the next window.
+fn World.run_until(edit self, end: Moment) {
+  while @now < end {
+    if @begin() is some(call) {
+      @answer(call)
+    } else {
+      windows = tariffs.windows(@config, Zone.new_utc(), @now)
+      @now = min(end, (windows.first_where(window => window.start > @now) else return).start)
+    }
+  }
+}
+
+fn World.spent(self) -> Int { @state.ledger.spent(time.YearMonth { year: 2027, month: 3 }) }
+
+test "an urgent file is fetched by day, and a patient one at night" {
+  var world = World { config: line(overhead: 10), now: march(1, 9h) }
+  world.ask(40_000, march(2, 9h))
+  world.ask(20_000, march(1, 10h))
+  world.run_until(march(2, 9h))
+  expect world.finished == Map.of_pairs([(1, march(2, 1m + 40s)), (2, march(1, 9h + 20s))])
+  expect world.spent() == 20_000 + 4 * 10  // Two lookups and two pieces.
+}
+
+test "failed pieces are charged and shrink, and stop when the file can't be afforded" {
+  var world = World { config: line(allowance: 58_000), now: march(1, 9h) }
+  world.ask(30_000, march(1, 23h))
+  world.answer(world.begin() else panic("the size is looked up"))
+  var lengths = List<Int>()
+  while world.fail_call() is some(call) {
+    lengths.push(call.length)
+    expect world.begin() is none
+    world.now += 15m
+  }
+
+  expect lengths == [15_000, 7500, 3750, 1875] and world.spent() == 28_125
+}
+
+test "a dead link holds up no other file, and costs nothing once its visitor has been" {
+  var world = World { config: line(overhead: 10), now: march(1, 9h) }
+  world.ask(1000, march(1, 12h))
+  for _ in 0..prompt_lookups {
+    expect world.fail_call()?.download == 1
+    world.now += 15m
+  }
+
+  world.ask(1000, march(1, 13h))
+  while world.begin() is some(call) and call.download == 2 { world.answer(call) }
+  expect world.finished.has(2)
+  world.now = march(1, 12h)
+  expect world.begin() is none
+}
+
+test "with no allowance, even a size waits for the night" {
+  var world = World { config: line(allowance: 0, overhead: 10), now: march(1, 9h) }
+  world.ask(1000, march(1, 12h))
+  world.run_until(march(2, 9h))
+  expect world.finished[1] == march(2, 1m + 1s) and world.spent() == 0
+}
+
+type Wishes = List<(u8, u8)> where it.size <= 5
+
+// Each wish is a size and a deadline. No file may be later, or pay more, than was first forecast.
+fn check_first_forecast(wishes: Wishes, allowance: u8) {
+  // A night of ten minutes keeps the test quick, and makes the files compete.
+  config = Config {
+    ..line(allowance: allowance * 4000),
+    free_until: time.TimeOfDay { ..hour(0), minute: 10 },
+  }
+
+  var world = World { config, now: march(1, 23h + 40m) }
+  for (size, back) in wishes {
+    world.ask(size * 2000 + 1, world.now + 10m * (Int(back) + 1))
+    world.answer(world.begin() else panic("the size is looked up"))
+  }
+
+  promised = outlook(world.state, config, Zone.new_utc(), world.now).predictions
+  world.run_until(march(9, 0h))
+  expect world.finished.size == wishes.size and world.spent() <= config.allowance.bytes
+  for promise in promised {
+    back = world.state.queue.requests[promise.download].back
+    if promise.ready_at is some(ready) and ready <= back {
+      expect world.finished[promise.download] <= back
+      expect (world.paid.get(promise.download) else 0) <= promise.paid
+    }
+  }
+}
+
+test "the first forecast is kept" (wishes: Wishes, allowance: u8) {
+  check_first_forecast(wishes, allowance)
+}
+
+test "a late file that catches up doesn't push out one that was promised" {
+  check_first_forecast([(150, 2), (228, 146), (45, 146)], 0)
+}
+
+test "a promised file isn't squeezed out of the end of the night" {
+  check_first_forecast([(36, 2), (0, 4), (174, 3)], 9)
+}
+
+test "a file that only just fits in the free hours pays nothing" {
+  check_first_forecast([(33, 147), (188, 2), (149, 146)], 1)
+  check_first_forecast([(167, 146), (189, 2), (8, 2)], 8)
+}
