@@ -3,9 +3,13 @@
 import error
 import io
 import json
+import settings
+import ./config { Config }
 import ./state { State }
 
 pub data Folder { top: Path }
+
+pub fn Folder.config(self) -> Config { settings.json_file<Config>("{@top}/settings.json") }
 
 pub fn Folder.load(self) -> State {
   path: Path = "{@top}/state.json"

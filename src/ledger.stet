@@ -25,3 +25,16 @@ pub fn Ledger.charge(edit self, month: YearMonth, bytes: Size, allowance: Size) 
   @months[month] = @spent(month) + bytes
   true
 }
+
+// Bytes that were charged to later months by a wrong clock were really used in this one. They stay
+// on those months too, in case it's today's date that's wrong.
+pub fn Ledger.bring_back(edit self, month: YearMonth) {
+  claim every any_month: YearMonth { @spent(any_month) >= (old self).spent(any_month) }
+
+  var total = @spent(month)
+  for other, bytes in @months {
+    if month.months_until(other) > 0 { total += bytes }
+  }
+
+  @months[month] = total
+}

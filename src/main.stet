@@ -7,6 +7,7 @@ import unicode
 import zone { LocalTime, Zone }
 import ./folder { Folder }
 import ./link { Link }
+import ./tariffs
 
 // Fetches a community's files over one capped connection, in the free hours where it can.
 data Options {
@@ -17,6 +18,7 @@ data Options {
 type Command =
   | request(name: Text, url: Text, Visit)  // ask for a file, and get a ticket
   | cancel(name: Text, ticket: Int)        // withdraw a request, or clear one that was collected
+  | trust_clock                            // go on after a clock that ran ahead has been put right
 
 data Visit {
   back: LocalTime,  // when the visitor will return, as in 2027-03-02T14:00
@@ -45,11 +47,21 @@ fn cancel(folder: Folder, name: Str, ticket: Int) {
   })
 }
 
+fn trust_clock(folder: Folder, local: Zone) {
+  config = folder.config()
+  folder.change((edit state) => {
+    now = Clock.now()
+    if not state.is_clock_behind(now) { fail error.other("the clock isn't behind") }
+    state.trust_clock(tariffs.billing_month(config, local.to_local(now).date))
+  })
+}
+
 fn perform(folder: Folder, command: Command) {
   local = zone.local(system.time_zone())
   match command {
     :request(name, url, visit) => request(folder, local, name, url, visit)
     :cancel(name, ticket) => cancel(folder, name, ticket)
+    :trust_clock => trust_clock(folder, local)
   }
 }
 

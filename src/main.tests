@@ -5,8 +5,10 @@ import server/scenarios {
 
 with scenarios
 
+const plan = `{"allowance": "1MB", "speed": "1kB", "free_from": "00:00", "free_until": "06:00"}`
+
 fn with_folder(scene: fn()) {
-  scenarios.run(main, autostart: false, files: [("tc/settings.json", "")], scene)
+  scenarios.run(main, autostart: false, files: [("tc/settings.json", plan)], scene)
 }
 
 fn run(arguments: Str) -> CommandResult { run_command("-f tc {arguments}") }
@@ -66,5 +68,13 @@ test "one visitor can cancel a file while another asks for it" {
   with_folder(() => {
     _ = run(ana_asks)
     check_concurrent("-f tc cancel Ana 1", "-f tc {bia_asks}")
+  })
+}
+
+test "a clock is only trusted when it's behind" {
+  with_folder(() => {
+    write_file("tc/state.json", `{"last_call": "2030-01-01T00:00:00Z"}`)
+    expect run("trust-clock") == CommandResult {}
+    expect run("trust-clock") == refusal("the clock isn't behind")
   })
 }

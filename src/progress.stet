@@ -94,7 +94,11 @@ pub fn Progress.note_failure(edit self, now: Moment) {
   @failures += 1
 }
 
-pub fn Progress.is_due(self, now: Moment) -> Bool { now >= (@retry_at else now) }
+// A retry that's further off than any pause was set by a wrong clock.
+pub fn Progress.is_due(self, now: Moment) -> Bool {
+  retry = @retry_at else return true
+  now >= retry or retry - now > slowest_retry
+}
 
 pub fn Progress.abandon(edit self, reason: Reason, now: Moment) { @stage = :abandoned(now, reason) }
 

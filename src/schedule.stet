@@ -119,6 +119,7 @@ pub fn begin_call(edit state: State, config: Config, local: Zone, now: Moment) -
 
   claim every month: time.YearMonth { state.ledger.spent(month) >= (old state).ledger.spent(month) }
 
+  if state.is_clock_behind(now) { return none }
   Forecast { predictions, promised } = outlook(state, config, local, now)
   state.promised = promised
   call = try choose(state, predictions, config, local, now)
@@ -127,5 +128,6 @@ pub fn begin_call(edit state: State, config: Config, local: Zone, now: Moment) -
     if not state.ledger.charge(month, cost, config.allowance.bytes) { return none }
   }
 
+  state.last_call = now
   call
 }

@@ -94,6 +94,23 @@ test "with no allowance, even a size waits for the night" {
   expect world.finished[1] == march(2, 1m + 1s) and world.spent() == 0
 }
 
+test "nothing is fetched while the clock is behind the last call" {
+  var world = World { config: line(), now: march(1, 9h) }
+  world.ask(1000, march(1, 12h))
+  world.answer(world.begin() else panic("the size is looked up"))
+  world.now = each(march(1, 3h), Moment.epoch() + 9h)
+  expect world.begin() is none
+}
+
+test "once a clock that ran ahead is trusted again, its charges count for this month" {
+  var world = World { config: line(overhead: 10), now: march(400, 9h) }
+  world.ask(1000, march(401, 12h))
+  expect world.fail_call() is not none
+  world.now = march(1, 9h)
+  world.state.trust_clock(time.YearMonth { year: 2027, month: 3 })
+  expect world.spent() == 10 and world.begin() is not none
+}
+
 type Wishes = List<(u8, u8)> where it.size <= 5
 
 // Each wish is a size and a deadline. No file may be later, or pay more, than was first forecast.
