@@ -20,9 +20,10 @@ pub fn Folder.load(self) -> State {
 // When this returns, the change is on the disk. If `apply` fails, nothing is changed.
 pub fn Folder.change<R: Owned, E>(self, apply: fn(edit State) -> R fails E) -> R {
   _lock = io.lock("{@top}/")
-  var state = @load()
+  before = @load()
+  var state = copy before
   outcome = apply(edit state)
-  @save(state)
+  if state != before { @save(state) }
   outcome
 }
 

@@ -8,6 +8,7 @@ import zone { LocalTime, Zone }
 import ./folder { Folder }
 import ./link { Link }
 import ./tariffs
+import ./worker
 
 // Fetches a community's files over one capped connection, in the free hours where it can.
 data Options {
@@ -18,13 +19,19 @@ data Options {
 type Command =
   | request(name: Text, url: Text, Visit)  // ask for a file, and get a ticket
   | cancel(name: Text, ticket: Int)        // withdraw a request, or clear one that was collected
+  | run(Work)                              // fetch the files, until it's stopped
   | trust_clock                            // go on after a clock that ran ahead has been put right
 
 data Visit {
   back: LocalTime,  // when the visitor will return, as in 2027-03-02T14:00
 }
 
+data Work {
+  helper: cli.Setting,  // the program that fetches a piece
+}
+
 Options is cli.Cli { folder as "-f --folder FOLDER", command as "COMMAND" }
+Work is cli.Cli { helper as "--helper PROGRAM" }
 Visit is cli.Cli { back as "--back TIME" }
 
 fn request(folder: Folder, local: Zone, name: Str, url: Str, visit: Visit) {
@@ -61,11 +68,12 @@ fn perform(folder: Folder, command: Command) {
   match command {
     :request(name, url, visit) => request(folder, local, name, url, visit)
     :cancel(name, ticket) => cancel(folder, name, ticket)
+    :run(work) => worker.run(folder, work.helper.setting(), local)
     :trust_clock => trust_clock(folder, local)
   }
 }
 
-fn main() -> u8 {
+pub fn main() -> u8 {
   options = cli.read<Options>("telecenter") catch e { return cli.report(e) }
   perform(Folder { top: options.folder.path() }, options.command) catch e {
     return io.report(1, "telecenter: {e}")

@@ -1,0 +1,117 @@
+// The worker. It keeps nothing in memory between calls, so it can be stopped at any moment.
+import error
+import io
+import system
+import tasks
+import zone { Zone }
+import ./folder { Folder }
+import ./helper { Reply }
+import ./progress { Piece, Progress }
+import ./schedule { Call }
+import ./shelf
+
+// How often an idle worker looks for new requests.
+const idle_pause = 5s
+
+// How long to wait after trouble with the disk or the settings, which someone may put right.
+const trouble_pause = 30s
+
+pub data CannotStart { reason: Text }
+
+pub fn run(folder: Folder, program: system.Setting, local: Zone) {
+  // The system releases the lock however this process ends.
+  _lock = io.lock("{folder.top}/worker.lock", 0s) catch io.Error { reason: :busy, .. } {
+    fail error.other("another worker is using this folder")
+  }
+
+  _ = folder.config()
+  _ = folder.load()
+  keep_fetching(folder, program, local)
+}
+
+fn keep_fetching(folder: Folder, program: system.Setting, local: Zone) {
+  loop {
+    pause = take_turn(folder, program, local) catch e {
+      if e is CannotStart(cause) { fail error.other("the helper can't be run: {cause.reason}") }
+      Log.line("can't go on for now: {e}")
+      trouble_pause
+    }
+
+    if tasks.sleep(pause) is not :woke { return }
+  }
+}
+
+// Makes at most one call to the helper, and returns how long to wait before the next turn.
+fn take_turn(folder: Folder, program: system.Setting, local: Zone) -> Duration {
+  tidy(folder)
+  config = folder.config()
+  call = folder.change((edit state) => schedule.begin_call(edit state, config, local, Clock.now()))
+    else return idle_pause
+
+  started = Clock.monotonic()
+  reply = helper.fetch(program, call)
+  record(folder, call, reply)
+  if reply is :cannot_start(reason) { fail CannotStart { reason } }
+
+  // This keeps to the speed even if the helper doesn't.
+  max(started + Duration.from_ms((call.length * 1000).ceil_div(call.speed)) - Clock.monotonic(), 0s)
+}
+
+fn record(folder: Folder, call: Call, reply: Reply) {
+  id = call.download
+  folder.change((edit state) => state.queue.advance(id, (edit progress) => {
+    match reply {
+      :piece(piece) => store(folder, id, edit progress, piece) catch e {
+        Log.line("download {id}: can't store a piece: {e}")
+        progress.note_failure(Clock.now())
+      }
+      :missing => {
+        Log.line("download {id}: there's no such file")
+        progress.abandon(:missing, Clock.now())
+      }
+      :failed(reason) | :cannot_start(reason) => {
+        Log.line("download {id}: the helper failed: {reason}")
+        progress.note_failure(Clock.now())
+      }
+    }
+  }))
+}
+
+fn store(folder: Folder, id: Int, edit progress: Progress, piece: Piece) {
+  // A piece is only written after the earlier pieces of its own version.
+  claim before shelf.write(_, _, written) { (old progress).can_join(written) }
+
+  if not progress.can_join(piece) {
+    Log.line("download {id}: the file has changed")
+  } else if not shelf.write(folder, id, piece) {
+    Log.line("download {id}: its earlier pieces are gone")
+    return progress.start_over(piece.edition, Clock.now())
+  }
+
+  progress.add(piece, Clock.now())
+}
+
+// Hands over the files that are whole, and removes the pieces that nobody wants.
+fn tidy(folder: Folder) {
+  seen = folder.load().queue.downloads
+  shelf.remove_parts_except(
+    folder,
+    seen.filter_map((id, download) => download.progress.remaining().map(_ => id)),
+  )
+
+  for id, download in seen {
+    :fetching(partial) = download.progress.stage else continue
+    if partial.have < partial.edition.size { continue }
+    is_delivered = shelf.deliver(folder, id, download)
+    folder.change((edit state) => state.queue.advance(id, (edit progress) => {
+      now = Clock.now()
+      if is_delivered {
+        progress.mark_ready(now)
+      } else {
+        progress.start_over(partial.edition, now)
+      }
+    }))
+
+    if is_delivered { Log.line("download {id}: ready") }
+  }
+}

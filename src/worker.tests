@@ -1,0 +1,200 @@
+// These tests run the real main on a simulated machine, where it's 09:00 on 2027-03-01. The fake
+// helper is a child process, and meters what it's asked for as the provider would.
+import server/scenarios {
+  HostProcess, becomes_true, main_host, power_loss, read_file, remove_file, run_command,
+  start_command, wait, write_file,
+}
+import time
+import ./main
+
+data Hosted { version: Text, text: Text }
+data Asked { at: Moment, name: Text, offset: Int, length: Int, speed: Int }
+
+type Servers { files: Map<Text, Hosted> = Map(), asked: List<Asked> = [], is_down: Bool = false }
+
+shared port Web = Servers { publish, set_down, ask, history }
+
+fn Servers.publish(edit self, name: Str, version: Str, text: Str) {
+  @files[name] = Hosted { version, text }
+}
+
+fn Servers.set_down(edit self, is_down: Bool) { @is_down = is_down }
+fn Servers.history(self) -> List<Asked> { @asked }
+
+// Returns the helper's exit code and output.
+fn Servers.ask(edit self, asked: Asked) -> (u8, Text) {
+  @asked.push(asked)
+  if @is_down { return (1, "") }
+  Hosted { version, text } = @files.get(asked.name) else return (3, "")
+  piece = text[min(asked.offset, text.size)..].first_bytes(asked.length)
+  (0, "{text.size} {version}\n{piece}")
+}
+
+fn fake_helper() -> u8 {
+  words = Env.args()
+  [offset, length, speed] = words.filter_map(word => word.to_int()) else panic("three numbers")
+  name = words[0].trim_prefix("https://a.br/")
+  (code, output) = Web.ask(Asked { at: Clock.now(), name, offset, length, speed })
+  _ = tasks.sleep(200ms)
+  io.write_stdout(output) catch _ { return 1 }
+  code
+}
+
+with scenarios, Web = Servers {}
+
+// A whole piece is 150 bytes, and the free hours are 09:10 to 10:00.
+fn with_telecenter(allowance: Int = 100_000, scene: fn()) {
+  plan = """
+    \{"allowance": "{allowance}", "speed": "10", "overhead": "5",
+      "free_from": "09:10", "free_until": "10:00"}
+    """
+  scenarios.run(
+    main.main,
+    autostart: false,
+    files: [("tc/settings.json", plan)],
+    other_programs: _ => fake_helper(),
+    scene,
+  )
+}
+
+fn start_worker() -> HostProcess { start_command("-f tc run --helper helper") }
+
+fn command(arguments: Str) -> Text {
+  outcome = run_command("-f tc {arguments}")
+  expect outcome.exit_code == 0
+  outcome.stdout
+}
+
+fn request(name: Str, file: Str, back: Str) {
+  _ = command("request {name} https://a.br/{file} --back 2027-03-01T{back}")
+}
+
+// Every line is different, so that a piece in the wrong place shows.
+fn contents(letter: Str, size: Int) -> Text {
+  List.filled_by(size, n => "{letter}{n}\n").join("").first_bytes(size)
+}
+
+fn arrives(file: Str, text: Str, patience: Duration = 3m) -> Bool {
+  becomes_true(patience, () => read_file("tc/files/{file}") is not none)
+    and read_file("tc/files/{file}") == text
+}
+
+fn paid_bytes() -> Int {
+  Web.history().sum(asked => {
+    clock = time.time_of_day(asked.at)
+    if clock.hour == 9 and clock.minute >= 10 { 0 } else { asked.length + 5 }
+  })
+}
+
+fn wait_for_calls(count: Int) { expect becomes_true(2m, () => Web.history().size >= count) }
+
+test "a form is fetched at once, and a video waits for the free hours" {
+  with_telecenter(() => {
+    Web.publish("video", "v1", contents("v", 1000))
+    Web.publish("form", "v1", contents("f", 200))
+    request("Ana", "video", "11:00")
+    request("Bia", "form", "09:05")
+    _ = start_worker()
+    expect arrives("2-form", contents("f", 200), 1m)
+    expect arrives("1-video", contents("v", 1000), 15m)
+    expect paid_bytes() == 200 + 4 * 5  // Two lookups, and the form's two pieces.
+  })
+}
+
+test "a shared file is fetched once, and outlasts its first visitor's cancellation" {
+  with_telecenter(() => {
+    Web.publish("a", "v1", contents("a", 600))
+    _ = start_worker()
+    _ = tasks.all(() => request("Ana", "a", "09:05"), () => request("Ana", "a", "09:06"))
+    wait_for_calls(3)
+    _ = command("cancel Ana 1")
+    expect arrives("1-a", contents("a", 600))
+    expect Web.history().sum(asked => asked.length) == 600
+  })
+}
+
+test "the last cancellation stops a download, and removes its pieces" {
+  with_telecenter(() => {
+    Web.publish("a", "v1", contents("a", 600))
+    request("Ana", "a", "09:05")
+    _ = start_worker()
+    wait_for_calls(3)
+    expect read_file("tc/parts/1") is not none
+    _ = command("cancel Ana 1")
+    wait(1m)
+    expect Web.history().size == 3 and read_file("tc/parts/1") is none
+  })
+}
+
+test "a file that changes halfway is fetched again from the start" {
+  with_telecenter(() => {
+    Web.publish("a", "v1", contents("a", 600))
+    request("Ana", "a", "09:05")
+    _ = start_worker()
+    wait_for_calls(3)
+    newer = contents("b", each(600, 100, 700))
+    Web.publish("a", "v2", newer)
+    expect arrives("1-a", newer)
+  })
+}
+
+test "pieces that someone removed are fetched again" {
+  with_telecenter(() => {
+    Web.publish("a", "v1", contents("a", 600))
+    request("Ana", "a", "09:05")
+    _ = start_worker()
+    wait_for_calls(3)
+    wait(2s)
+    remove_file("tc/parts/1")
+    expect arrives("1-a", contents("a", 600))
+  })
+}
+
+test "failed pieces count against the allowance, and the file is finished for free" {
+  with_telecenter(allowance: 400, () => {
+    Web.publish("a", "v1", contents("a", 300))
+    request("Ana", "a", "09:07")
+    _ = start_worker()
+    wait_for_calls(2)
+    Web.set_down(true)
+    wait_for_calls(3)
+    Web.set_down(false)
+    expect arrives("1-a", contents("a", 300), 15m)
+    expect paid_bytes() == 5 + 155 + 155
+  })
+}
+
+test "a power cut costs no more than one piece" {
+  with_telecenter(() => {
+    Web.publish("a", "v1", contents("a", 600))
+    request("Ana", "a", "09:05")
+    _ = start_worker()
+    wait_for_calls(3)
+    wait(each(0s, 5s))
+    power_loss()
+    _ = start_worker()
+    expect arrives("1-a", contents("a", 600))
+    expect Web.history().sum(asked => asked.length) <= 600 + 150
+  })
+}
+
+test "an empty file is delivered" {
+  with_telecenter(() => {
+    Web.publish("a", "v1", "")
+    request("Ana", "a", "09:05")
+    _ = start_worker()
+    expect arrives("1-a", "")
+  })
+}
+
+test "a second worker, or one with bad settings, doesn't start" {
+  with_telecenter(() => {
+    first = start_worker()
+    wait(1s)
+    expect start_worker().wait_for_exit(1s) == 1
+    first.signal(:term)
+    wait(1s)
+    write_file("tc/settings.json", "[]")
+    expect start_worker().wait_for_exit(1s) == 1
+  })
+}
