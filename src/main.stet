@@ -10,6 +10,9 @@ import ./link { Link }
 import ./tariffs
 import ./worker
 
+// There's no other way to start a program.
+claim never uses programs except [worker.take_turn]
+
 // Fetches a community's files over one capped connection, in the free hours where it can.
 data Options {
   folder: cli.File,  // where the queue and the files are kept

@@ -4,6 +4,7 @@ import io
 import system
 import tasks
 import zone { Zone }
+import ./config { Config }
 import ./folder { Folder }
 import ./helper { Reply }
 import ./progress { Piece, Progress }
@@ -43,10 +44,12 @@ fn keep_fetching(folder: Folder, program: system.Setting, local: Zone) {
 
 // Makes at most one call to the helper, and returns how long to wait before the next turn.
 fn take_turn(folder: Folder, program: system.Setting, local: Zone) -> Duration {
+  // The helper only makes the call that was just charged, once, and after the charge was saved.
+  claim before helper.fetch(_, made) { last charge_call returned some(charged) and charged == made }
+  claim helper.fetch.calls.size <= 1
+
   tidy(folder)
-  config = folder.config()
-  call = folder.change((edit state) => schedule.begin_call(edit state, config, local, Clock.now()))
-    else return idle_pause
+  call = charge_call(folder, folder.config(), local) else return idle_pause
 
   started = Clock.monotonic()
   reply = helper.fetch(program, call)
@@ -55,6 +58,20 @@ fn take_turn(folder: Folder, program: system.Setting, local: Zone) -> Duration {
 
   // This keeps to the speed even if the helper doesn't.
   max(started + Duration.from_ms((call.length * 1000).ceil_div(call.speed)) - Clock.monotonic(), 0s)
+}
+
+fn charge_call(folder: Folder, config: Config, local: Zone) -> Call? {
+  // A paid call's whole cost is added to the ledger on the disk, which stays within the allowance.
+  claim if succeeds and result is some(call) and call.tariff is :paid(month) {
+    call.length + config.overhead.bytes == 0
+      or last Folder.load returned was
+        and last Folder.save(_, saved) returned _
+        and saved.ledger.spent(month)
+          == was.ledger.spent(month) + call.length + config.overhead.bytes
+        and saved.ledger.spent(month) <= config.allowance.bytes
+  }
+
+  folder.change((edit state) => schedule.begin_call(edit state, config, local, Clock.now()))
 }
 
 fn record(folder: Folder, call: Call, reply: Reply) {

@@ -1,5 +1,6 @@
 // These tests run the real main on a simulated machine, where it's 09:00 on 2027-03-01. The fake
 // helper is a child process, and meters what it's asked for as the provider would.
+import json
 import server/scenarios {
   HostProcess, becomes_true, main_host, power_loss, read_file, remove_file, run_command,
   start_command, wait, write_file,
@@ -196,5 +197,29 @@ test "a second worker, or one with bad settings, doesn't start" {
     wait(1s)
     write_file("tc/settings.json", "[]")
     expect start_worker().wait_for_exit(1s) == 1
+  })
+}
+
+test "whatever fails, the allowance holds and the file is one version" {
+  with_telecenter(allowance: 700, () => {
+    Web.publish("a", "v1", contents("a", 200))
+    request("Ana", "a", "09:07")
+    worker = simulate(() => {
+      started = start_worker()
+      wait(10s)
+      Web.publish("a", "v2", contents("b", 200))
+      wait(30s)
+      started
+    })
+
+    worker.signal(:kill)
+    power_loss()
+    _ = start_worker()
+    expect arrives("1-a", contents("b", 200), 30m)
+    expect paid_bytes() <= 700
+
+    // The ledger has every byte that the provider counted.
+    saved = json.parse(read_file("tc/state.json") else panic("the request was saved"))
+    expect saved.at("ledger").at("months").at("2027-03").int() >= paid_bytes()
   })
 }
