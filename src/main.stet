@@ -9,6 +9,7 @@ import ./folder { Folder }
 import ./link { Link }
 import ./tariffs
 import ./worker
+import ./board
 
 // There's no other way to start a program.
 claim never uses programs except [worker.take_turn]
@@ -22,6 +23,7 @@ data Options {
 type Command =
   | request(name: Text, url: Text, Visit)  // ask for a file, and get a ticket
   | cancel(name: Text, ticket: Int)        // withdraw a request, or clear one that was collected
+  | list                                   // show the expected and the finished files
   | run(Work)                              // fetch the files, until it's stopped
   | trust_clock                            // go on after a clock that ran ahead has been put right
 
@@ -71,6 +73,7 @@ fn perform(folder: Folder, command: Command) {
   match command {
     :request(name, url, visit) => request(folder, local, name, url, visit)
     :cancel(name, ticket) => cancel(folder, name, ticket)
+    :list => io.write_stdout(board.render(folder.load(), folder.config(), local, Clock.now()))
     :run(work) => worker.run(folder, work.helper.setting(), local)
     :trust_clock => trust_clock(folder, local)
   }

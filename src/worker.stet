@@ -1,4 +1,5 @@
-// The worker. It keeps nothing in memory between calls, so it can be stopped at any moment.
+// The worker, which fetches pieces and posts the list at the same time. It keeps nothing in memory
+// between calls, so it can be stopped at any moment.
 import error
 import io
 import system
@@ -10,8 +11,9 @@ import ./helper { Reply }
 import ./progress { Piece, Progress }
 import ./schedule { Call }
 import ./shelf
+import ./board
 
-// How often an idle worker looks for new requests.
+// How often an idle worker looks for new requests, and how often the list is brought up to date.
 const idle_pause = 5s
 
 // How long to wait after trouble with the disk or the settings, which someone may put right.
@@ -27,7 +29,25 @@ pub fn run(folder: Folder, program: system.Setting, local: Zone) {
 
   _ = folder.config()
   _ = folder.load()
-  keep_fetching(folder, program, local)
+  tasks.cancel_when(() => keep_fetching(folder, program, local), () => keep_posting(folder, local))
+}
+
+// The list stays fresh while a piece is on its way, and trouble with it doesn't stop the downloads.
+fn keep_posting(folder: Folder, local: Zone) {
+  var posted = ""
+  loop {
+    pause = {
+      list = board.render(folder.load(), folder.config(), local, Clock.now())
+      if list != posted { io.save("{folder.top}/list.txt", list) }
+      posted = list
+      idle_pause
+    } catch e {
+      if not tasks.is_canceled() { Log.line("can't post the list: {e}") }
+      trouble_pause
+    }
+
+    if tasks.sleep(pause) is not :woke { return }
+  }
 }
 
 fn keep_fetching(folder: Folder, program: system.Setting, local: Zone) {

@@ -179,6 +179,22 @@ test "a power cut costs no more than one piece" {
   })
 }
 
+fn posts(text: Str) -> Bool {
+  becomes_true(1m, () => (read_file("tc/list.txt") else "").contains(text))
+}
+
+test "the posted list follows the downloads, and names nobody" {
+  with_telecenter(() => {
+    Web.publish("a", "v1", contents("a", 300))
+    request("Ana", "a", "09:05")
+    request("Ana", "typo", "09:05")
+    _ = start_worker()
+    expect posts("50%") and posts("files/1-a") and posts("not found")
+    expect read_file("tc/list.txt") == command("list")
+    expect not command("list").contains("Ana")
+  })
+}
+
 test "an empty file is delivered" {
   with_telecenter(() => {
     Web.publish("a", "v1", "")

@@ -1,0 +1,81 @@
+// The list that's posted for visitors. It shows tickets, and never names or full addresses.
+import unicode
+import zone { Zone }
+import ./config { Config }
+import ./downloads { Request }
+import ./forecast { Prediction }
+import ./progress { Partial }
+import ./schedule
+import ./shelf
+import ./state { State }
+import ./tariffs
+
+fn size_text(bytes: Size) -> Text {
+  for (unit, name) in [(1_000_000_000, "GB"), (1_000_000, "MB"), (1000, "kB")] {
+    if bytes >= unit { return "{bytes / unit}.{bytes % unit * 10 / unit} {name}" }
+  }
+
+  "{bytes} B"
+}
+
+fn time_text(local: Zone, moment: Moment) -> Text { local.format("%Y-%m-%d %H:%M", moment) }
+
+fn expectation(
+  request: Request,
+  partial: Partial,
+  prediction: Prediction,
+  local: Zone,
+  now: Moment,
+) -> List<Text> {
+  size = partial.edition.size
+  done = if size == 0 { 100 } else { partial.have * 100 / size }
+  ready = if prediction.ready_at is some(at) {
+    time_text(local, at.round_up(1m))
+  } else {
+    "not soon"
+  }
+
+  data = if prediction.paid == 0 { "free hours" } else { "{size_text(prediction.paid)} paid" }
+  is_late = request.back < (prediction.ready_at else now + tariffs.horizon)
+  [size_text(size), "{done}%", ready, if is_late { "{data}, LATE" } else { data }]
+}
+
+fn section(title: Str, headings: List<Text>, rows: List<List<Text>>) -> Text {
+  if rows.is_empty() { "" } else { "\n{title}\n{unicode.format_table([headings] + rows, [])}" }
+}
+
+pub fn render(state: State, config: Config, local: Zone, now: Moment) -> Text {
+  predictions = Map.of(
+    schedule.outlook(state, config, local, now).predictions,
+    prediction => (prediction.download, prediction),
+  )
+
+  var expected = List<List<Text>>(), finished = List<List<Text>>(), abandoned = List<List<Text>>()
+  for ticket, request in state.queue.requests {
+    download = state.queue.downloads[request.download]
+    label: List<Text> = ["{ticket}", download.link.file_name()]
+    trouble: List<Text> = if download.progress.failures > 0 { ["retrying"] } else { [] }
+    match download.progress.stage {
+      :size_unknown => expected.push(label + ["?", "0%", "not known yet", "?"] + trouble)
+      :fetching(partial) => {
+        prediction = predictions[request.download]
+        expected.push(label + expectation(request, partial, prediction, local, now) + trouble)
+      }
+      :ready(at) => {
+        name = shelf.finished_name(request.download, download)
+        finished.push(["{ticket}", "files/{name}", time_text(local, at)])
+      }
+      :abandoned(_, reason) => abandoned.push(label + [Text(reason.text)])
+    }
+  }
+
+  allowance = config.allowance.bytes
+  left = state.ledger.left(tariffs.billing_month(config, local.to_local(now).date), allowance)
+  var text = "Downloads at {time_text(local, now)}\n"
+  text.add("Paid data left this month: {size_text(left)} of {size_text(allowance)}\n")
+  if state.is_clock_behind(now) { text.add("STOPPED: this computer's clock has gone back.\n") }
+  text.add(section("Expected", ["Ticket", "File", "Size", "Done", "Ready by", "Data"], expected))
+  text.add(section("Finished", ["Ticket", "File", "Since"], finished))
+  text.add(section("Can't be fetched", ["Ticket", "File", "Why"], abandoned))
+  text
+}
