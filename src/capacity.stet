@@ -2,6 +2,7 @@
 import time { YearMonth }
 import ./config { Config, Speed }
 import ./ledger { Ledger }
+import ./room { Room }
 import ./tariffs { Window }
 
 // A piece is small enough that little is lost with it, and that the worker soon decides again.
@@ -50,9 +51,16 @@ fn affordable(budget: Size, piece: Size, overhead: Size) -> Size {
   max(budget - budget.ceil_div(piece + overhead) * overhead, 0)
 }
 
-pub fn estimate(config: Config, windows: [Window], ledger: Ledger, line_speed: Speed) -> Capacity {
+// Cuts a window in two where the room's count runs out, so that each part has one speed.
+fn cut_at(window: Window, moment: Moment) -> List<Window> {
+  if not (window.start < moment < window.end) { return [window] }
+  [Window { ..window, end: moment }, Window { ..window, start: moment }]
+}
+
+pub fn estimate(config: Config, windows: [Window], ledger: Ledger, room: Room) -> Capacity {
   var free = Lane {}, paid = Lane {}, budgets = Map<YearMonth, Size>()
-  for window in windows {
+  for window in windows.flat_map(window => cut_at(window, room.until)) {
+    line_speed = room.speed_at(config, window.start) else continue
     speed = dependable(line_speed)
     bytes = (window.end - window.start).seconds() * speed
     match window.tariff {
@@ -67,5 +75,5 @@ pub fn estimate(config: Config, windows: [Window], ledger: Ledger, line_speed: S
     }
   }
 
-  Capacity { free, paid, cushion: cushion_seconds * line_speed }
+  Capacity { free, paid, cushion: cushion_seconds * config.speed.bytes }
 }

@@ -1,8 +1,13 @@
 import zone { Zone }
 import ./samples { line, march }
 
-fn from(now: Moment, config: Config, ledger: Ledger = Ledger.new()) -> Capacity {
-  estimate(config, tariffs.windows(config, Zone.new_utc(), now), ledger, 1000)
+fn from(
+  now: Moment,
+  config: Config,
+  ledger: Ledger = Ledger.new(),
+  room: Room = Room {},
+) -> Capacity {
+  estimate(config, tariffs.windows(config, Zone.new_utc(), now), ledger, room)
 }
 
 // The window runs from 00:01 to 05:58, at 900 dependable bytes a second.
@@ -24,6 +29,11 @@ test "the paid lane stops at what's left of the allowance, until it renews" {
   paid = from(march(1, 9h), line(allowance: 5000), ledger).paid
   expect paid.bytes_by(march(31, 23h)) == 1000
   expect paid.bytes_by(march(32, 12h)) == 6000
+}
+
+test "a busy room slows the line until its count runs out" {
+  paid = from(march(1, 9h), line(), room: Room { people: 1, until: march(1, 10h) }).paid
+  expect paid.bytes_by(march(1, 11h)) == 3600 * 180 + 3600 * 900
 }
 
 test "overhead comes out of the allowance" {

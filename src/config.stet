@@ -19,13 +19,21 @@ pub Amount is Shown, FromText {
 // Bytes a second. The top is far above any line, and keeps a forecast's sums in range.
 pub type Speed = Int where 1 <= it <= 100_000_000_000
 
+type People = Int where it >= 1
+
 pub data Config {
   allowance: Amount,  // The paid bytes that the worker may use in a month.
   renews_on: time.Day = 1,
   free_from: time.TimeOfDay,
   free_until: time.TimeOfDay,
   speed: Amount,
+  busy_speed: Amount? = none,
+  busy_people: People = 1,
   overhead: Amount = Amount { bytes: 10_000 },  // What a call costs besides the file's own bytes.
 } where 1 <= speed.bytes <= 100_000_000_000, "speed must be from 1 byte to 100GB"
 
 pub Config is Json
+
+pub fn Config.speed_when_busy(self) -> Size {
+  min(@busy_speed?.bytes else @speed.bytes / 5, @speed.bytes)
+}

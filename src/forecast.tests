@@ -1,6 +1,7 @@
 import zone { Zone }
 import ./ledger { Ledger }
 import ./progress { Edition, Piece }
+import ./room { Room }
 import ./samples { line, link, march }
 import ./tariffs
 
@@ -21,7 +22,7 @@ fn predicted(wishes: [Wish], allowance: Size = 1_000_000_000) -> List<Prediction
 
   config = line(allowance)
   windows = tariffs.windows(config, Zone.new_utc(), now)
-  predict(queue, [], capacity.estimate(config, windows, Ledger.new(), 1000), now).predictions
+  predict(queue, [], capacity.estimate(config, windows, Ledger.new(), Room {}), now).predictions
 }
 
 fn payments(wishes: [Wish], allowance: Size = 1_000_000_000) -> List<(Int, Int)> {

@@ -7,6 +7,7 @@ import unicode
 import zone { LocalTime, Zone }
 import ./folder { Folder }
 import ./link { Link }
+import ./room { Room }
 import ./tariffs
 import ./worker
 import ./board
@@ -23,6 +24,7 @@ data Options {
 type Command =
   | request(name: Text, url: Text, Visit)  // ask for a file, and get a ticket
   | cancel(name: Text, ticket: Int)        // withdraw a request, or clear one that was collected
+  | room(people: Size, Count)              // say how many people are using the computers
   | list                                   // show the expected and the finished files
   | run(Work)                              // fetch the files, until it's stopped
   | trust_clock                            // go on after a clock that ran ahead has been put right
@@ -31,11 +33,18 @@ data Visit {
   back: LocalTime,  // when the visitor will return, as in 2027-03-02T14:00
 }
 
+data Count {
+  lasts: Lasting = 1h,  // how long the count holds, unless there's a newer one
+}
+
+type Lasting = Duration where it > 0s
+
 data Work {
   helper: cli.Setting,  // the program that fetches a piece
 }
 
 Options is cli.Cli { folder as "-f --folder FOLDER", command as "COMMAND" }
+Count is cli.Cli { lasts as "--for DURATION" }
 Work is cli.Cli { helper as "--helper PROGRAM" }
 Visit is cli.Cli { back as "--back TIME" }
 
@@ -73,6 +82,9 @@ fn perform(folder: Folder, command: Command) {
   match command {
     :request(name, url, visit) => request(folder, local, name, url, visit)
     :cancel(name, ticket) => cancel(folder, name, ticket)
+    :room(people, count) => folder.change((edit state) => {
+      state.room = Room { people, until: Clock.now() + count.lasts }
+    })
     :list => io.write_stdout(board.render(folder.load(), folder.config(), local, Clock.now()))
     :run(work) => worker.run(folder, work.helper.setting(), local)
     :trust_clock => trust_clock(folder, local)

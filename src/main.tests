@@ -78,3 +78,12 @@ test "a clock is only trusted when it's behind" {
     expect run("trust-clock") == refusal("the clock isn't behind")
   })
 }
+
+test "a count for the room has to make sense" {
+  with_folder(() => {
+    expect run("room 0") == CommandResult {}
+    expect run("room -1").exit_code == 2 and run("room 3 --for 0s").exit_code == 2
+    _ = run("room 3 --for 99999999h")
+    expect run("list").exit_code == 0
+  })
+}

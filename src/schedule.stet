@@ -24,8 +24,8 @@ const prompt_lookups = 3
 
 pub fn outlook(state: State, config: Config, local: Zone, now: Moment) -> Forecast {
   windows = tariffs.windows(config, local, now)
-  room = capacity.estimate(config, windows, state.ledger, config.speed.bytes)
-  forecast.predict(state.queue, state.promised, room, now)
+  line = capacity.estimate(config, windows, state.ledger, state.room)
+  forecast.predict(state.queue, state.promised, line, now)
 }
 
 // Returns the download whose size should be looked up. By day, it has to be of use to a visitor who
@@ -80,7 +80,7 @@ fn choose(
   window = copy try tariffs.windows(config, local, now).first()
   if window.start > now { return none }
   tariff = window.tariff
-  speed = config.speed.bytes
+  speed = try state.room.speed_at(config, now)
 
   var limit = capacity.piece_size(speed)
   if tariff is :paid(month) {
@@ -115,6 +115,13 @@ pub fn begin_call(edit state: State, config: Config, local: Zone, now: Moment) -
     state.ledger.spent(month)
         == (old state).ledger.spent(month) + call.length + config.overhead.bytes
       and state.ledger.spent(month) <= config.allowance.bytes
+  }
+
+  // While the room is busy, a call keeps to the slower speed.
+  claim if result is some(call)
+      and state.room.people >= config.busy_people
+      and now < state.room.until {
+    call.speed <= config.speed_when_busy() and call.length <= capacity.piece_size(call.speed)
   }
 
   claim every month: time.YearMonth { state.ledger.spent(month) >= (old state).ledger.spent(month) }

@@ -1,6 +1,8 @@
 // These tests play whole days against a perfect helper, with no files or processes.
 import time
 import ./progress { Edition, Piece }
+import ./config { Amount }
+import ./room { Room }
 import ./samples { hour, line, link, march }
 
 type World {
@@ -109,6 +111,16 @@ test "once a clock that ran ahead is trusted again, its charges count for this m
   world.now = march(1, 9h)
   world.state.trust_clock(time.YearMonth { year: 2027, month: 3 })
   expect world.spent() == 10 and world.begin() is not none
+}
+
+test "a busy speed of nothing pauses the work, once there are enough people" {
+  config = Config { ..line(), busy_speed: Amount { bytes: 0 }, busy_people: 3 }
+  var world = World { config, now: march(1, 9h) }
+  world.ask(1000, march(1, 12h))
+  world.state.room = Room { people: 3, until: march(1, 10h) }
+  expect world.begin() is none
+  world.state.room.people = 2
+  expect world.begin()?.speed == 1000
 }
 
 type Wishes = List<(u8, u8)> where it.size <= 5

@@ -3,11 +3,13 @@ import json { Json }
 import time
 import ./downloads { Queue }
 import ./ledger { Ledger }
+import ./room { Room }
 
 pub data State {
   queue: Queue = Queue.new(),
   ledger: Ledger = Ledger.new(),
   promised: List<Int> = [],  // From the last forecast.
+  room: Room = Room {},
   last_call: Moment? = none,
 }
 

@@ -179,6 +179,22 @@ test "a power cut costs no more than one piece" {
   })
 }
 
+test "the worker slows down for a busy room, even with a helper that doesn't" {
+  with_telecenter(() => {
+    Web.publish("a", "v1", contents("a", 900))
+    request("Ana", "a", "09:09")
+    _ = start_worker()
+    wait_for_calls(2)
+    _ = command("room 8 --for 2m")
+    wait(2m)
+    while_busy = copy Web.history()[2..]
+    expect while_busy.all(asked => asked.speed == 2)
+    expect 0 < while_busy.sum(asked => asked.length) <= 2 * 120
+    expect arrives("1-a", contents("a", 900))
+    expect Web.history().last()?.speed == 10
+  })
+}
+
 fn posts(text: Str) -> Bool {
   becomes_true(1m, () => (read_file("tc/list.txt") else "").contains(text))
 }
