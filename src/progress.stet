@@ -21,10 +21,14 @@ pub table Reason | text: Str {
   keeps_changing | "keeps changing"
 }
 
+const max_halvings = 10
+type Halvings = Int where 0 <= it <= max_halvings
+
 pub type Progress {
   pub readonly stage: Stage = :size_unknown,
   pub readonly failures: Size = 0,  // Since the last piece that arrived.
   pub readonly retry_at: Moment? = none,
+  halvings: Halvings = 0,
   restarts: Size = 0,
 }
 
@@ -92,6 +96,19 @@ pub fn Progress.start_over(edit self, edition: Edition, now: Moment) {
 pub fn Progress.note_failure(edit self, now: Moment) {
   @retry_at = now + min(first_retry * (1 << min(@failures, 10)), slowest_retry)
   @failures += 1
+  if @halvings < max_halvings { @halvings += 1 }
+}
+
+pub fn Progress.note_quick_piece(edit self) {
+  if @halvings > 0 { @halvings -= 1 }
+}
+
+// Each failure halves the piece, so that a line that's down costs little of the allowance. Only a
+// quick piece doubles it again, or every other piece from a slow server would run out of time.
+pub fn Progress.piece_size(self, whole: Size) -> Size {
+  claim result <= whole
+
+  whole.ceil_div(1 << @halvings)
 }
 
 // A retry that's further off than any pause was set by a wrong clock.

@@ -61,9 +61,7 @@ fn next_piece(
   for prediction in predicted {
     progress = state.queue.downloads[prediction.download].progress
     wanted = if tariff is :free { prediction.free } else { prediction.paid }
-
-    // Each failure halves the piece, so that a line that's down costs little of the allowance.
-    length = min(wanted, limit.ceil_div(1 << min(progress.failures, 30)))
+    length = min(wanted, progress.piece_size(limit))
     if length > 0 and progress.is_due(now) { return (prediction.download, length) }
   }
 

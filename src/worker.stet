@@ -12,6 +12,7 @@ import ./progress { Piece, Progress }
 import ./schedule { Call }
 import ./shelf
 import ./board
+import ./tariffs
 
 // How often an idle worker looks for new requests, and how often the list is brought up to date.
 const idle_pause = 5s
@@ -73,7 +74,7 @@ fn take_turn(folder: Folder, program: system.Setting, local: Zone) -> Duration {
 
   started = Clock.monotonic()
   reply = helper.fetch(program, call)
-  record(folder, call, reply)
+  record(folder, call, reply, Clock.monotonic() - started)
   if reply is :cannot_start(reason) { fail CannotStart { reason } }
 
   // This keeps to the speed even if the helper doesn't.
@@ -94,11 +95,14 @@ fn charge_call(folder: Folder, config: Config, local: Zone) -> Call? {
   folder.change((edit state) => schedule.begin_call(edit state, config, local, Clock.now()))
 }
 
-fn record(folder: Folder, call: Call, reply: Reply) {
+fn record(folder: Folder, call: Call, reply: Reply, took: Duration) {
   id = call.download
   folder.change((edit state) => state.queue.advance(id, (edit progress) => {
     match reply {
-      :piece(piece) => store(folder, id, edit progress, piece) catch e {
+      :piece(piece) => {
+        store(folder, id, edit progress, piece)
+        if took < tariffs.call_limit / 3 { progress.note_quick_piece() }
+      } catch e {
         Log.line("download {id}: can't store a piece: {e}")
         progress.note_failure(Clock.now())
       }

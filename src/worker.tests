@@ -36,7 +36,7 @@ fn fake_helper() -> u8 {
   [offset, length, speed] = words.filter_map(word => word.to_int()) else panic("three numbers")
   name = words[0].trim_prefix("https://a.br/")
   (code, output) = Web.ask(Asked { at: Clock.now(), name, offset, length, speed })
-  _ = tasks.sleep(200ms)
+  _ = tasks.sleep(if name == "slow" { 1s * length } else { 200ms })
   io.write_stdout(output) catch _ { return 1 }
   code
 }
@@ -162,6 +162,16 @@ test "failed pieces count against the allowance, and the file is finished for fr
     Web.set_down(false)
     expect arrives("1-a", contents("a", 300), 15m)
     expect paid_bytes() == 5 + 155 + 155
+  })
+}
+
+test "pieces from a slow server shrink until they arrive, and stay small" {
+  with_telecenter(() => {
+    Web.publish("slow", "v1", contents("a", 152))
+    request("Ana", "slow", "09:09")
+    _ = start_worker()
+    expect arrives("1-slow", contents("a", 152), 7m)
+    expect Web.history().map(asked => asked.length) == [0, 150, 75, 38, 38, 38, 38]
   })
 }
 
