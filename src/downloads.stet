@@ -65,13 +65,28 @@ pub fn Queue.cancel(edit self, ticket: Int, name: Str) -> Bool {
 
   held = @requests.get(ticket) else return false
   if not is_same_name(held.name, name) { return false }
-  id = held.download
+  @remove(ticket)
+  true
+}
+
+fn Queue.remove(edit self, ticket: Int) {
+  id = (@requests.get(ticket) else return).download
   @requests.retain((other, _) => other != ticket)
   if not @requests.any((_, request) => request.download == id) {
     @downloads.retain((other, _) => other != id)
   }
+}
 
-  true
+const time_on_list = 24h * 7
+
+// Drops a ticket a week after its download has ended and its visitor was due back.
+pub fn Queue.expire(edit self, now: Moment) {
+  expired = @requests.filter_map((ticket, request) => {
+    ended = try @downloads[request.download].progress.ended_at()
+    if now >= max(ended, request.back) + time_on_list { ticket } else { none }
+  })
+
+  for ticket in expired { @remove(ticket) }
 }
 
 fn is_same_name(a: Str, b: Str) -> Bool { unicode.name_key(a) == unicode.name_key(b) }

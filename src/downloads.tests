@@ -26,3 +26,17 @@ test "a new request tries an abandoned link again" {
   expect queue.request("Bia", link("a"), noon) == 2
   expect queue.downloads[2].progress.stage is :size_unknown
 }
+
+test "a ticket expires a week after its visitor was due, but never before its download ends" {
+  var queue = Queue.new()
+  _ = queue.request("Ana", link("a"), noon)
+  _ = queue.request("Bia", link("a"), noon + 24h)
+  _ = queue.request("Caio", link("b"), noon)
+  queue.advance(1, (edit progress) => progress.abandon(:missing, noon - 1h))
+  queue.expire(noon + 24h * 7 - 1s)
+  expect queue.requests.keys() == [1, 2, 3]
+  queue.expire(noon + 24h * 7)
+  expect queue.requests.keys() == [2, 3] and queue.downloads.keys() == [1, 3]
+  queue.expire(noon + 24h * 700)
+  expect queue.requests.keys() == [3] and queue.downloads.keys() == [3]
+}

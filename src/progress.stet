@@ -19,6 +19,7 @@ pub type Stage =
 pub table Reason | text: Str {
   missing        | "not found"
   keeps_changing | "keeps changing"
+  removed        | "removed from files/"
 }
 
 const max_halvings = 10
@@ -49,6 +50,13 @@ pub fn Progress.have(self) -> Size {
 // The bytes still to fetch, or none if the size isn't known or the download is over.
 pub fn Progress.remaining(self) -> Size? {
   if @stage is :fetching(partial) { partial.edition.size - partial.have } else { none }
+}
+
+pub fn Progress.ended_at(self) -> Moment? {
+  match @stage {
+    :ready(at) | :abandoned(at, _) => at
+    :size_unknown | :fetching(_) => none
+  }
 }
 
 pub fn Progress.can_join(self, piece: Piece) -> Bool {

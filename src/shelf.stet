@@ -37,6 +37,10 @@ pub fn deliver(folder: Folder, id: Int, download: Download) -> Bool {
   io.stat(finished(folder, id, download))?.size == size
 }
 
+pub fn has_finished(folder: Folder, id: Int, download: Download) -> Bool {
+  io.exists(finished(folder, id, download))
+}
+
 pub fn remove_parts_except(folder: Folder, wanted: [Int]) {
   names = io.list_names("{folder.top}/parts") catch io.Error { reason: :missing, .. } { return }
   for id in names.filter_map(name => name.to_int()) {

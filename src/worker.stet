@@ -6,6 +6,7 @@ import system
 import tasks
 import zone { Zone }
 import ./config { Config }
+import ./downloads { Download }
 import ./folder { Folder }
 import ./helper { Reply }
 import ./progress { Piece, Progress }
@@ -132,27 +133,34 @@ fn store(folder: Folder, id: Int, edit progress: Progress, piece: Piece) {
   progress.add(piece, Clock.now())
 }
 
-// Hands over the files that are whole, and removes the pieces that nobody wants.
+// Brings the queue and the shelf into line with each other.
 fn tidy(folder: Folder) {
-  seen = folder.load().queue.downloads
-  shelf.remove_parts_except(
-    folder,
-    seen.filter_map((id, download) => download.progress.remaining().map(_ => id)),
-  )
+  wanted = folder.change((edit state) => {
+    state.queue.expire(Clock.now())
+    for id, download in copy state.queue.downloads {
+      state.queue.advance(id, (edit progress) => settle(folder, id, download, edit progress))
+    }
 
-  for id, download in seen {
-    :fetching(partial) = download.progress.stage else continue
-    if partial.have < partial.edition.size { continue }
-    is_delivered = shelf.deliver(folder, id, download)
-    folder.change((edit state) => state.queue.advance(id, (edit progress) => {
-      now = Clock.now()
-      if is_delivered {
-        progress.mark_ready(now)
-      } else {
-        progress.start_over(partial.edition, now)
+    state.queue.downloads.filter_map((id, download) => download.progress.remaining().map(_ => id))
+  })
+
+  shelf.remove_parts_except(folder, wanted)
+}
+
+// Hands over a file that's whole, and notices one that was taken away.
+fn settle(folder: Folder, id: Int, download: Download, edit progress: Progress) {
+  match download.progress.stage {
+    :fetching(partial) if partial.have == partial.edition.size => {
+      if not shelf.deliver(folder, id, download) {
+        return progress.start_over(partial.edition, Clock.now())
       }
-    }))
 
-    if is_delivered { Log.line("download {id}: ready") }
+      progress.mark_ready(Clock.now())
+      Log.line("download {id}: ready")
+    }
+    :ready(_) if not shelf.has_finished(folder, id, download) => {
+      progress.abandon(:removed, Clock.now())
+    }
+    else => {}
   }
 }

@@ -221,6 +221,22 @@ test "the posted list follows the downloads, and names nobody" {
   })
 }
 
+test "a finished file is shared for as long as it's there" {
+  with_telecenter(() => {
+    Web.publish("a", "v1", "form")
+    request("Ana", "a", "09:05")
+    _ = start_worker()
+    expect posts("files/1-a")
+    request("Bia", "a", "09:05")
+    expect posts("2       files/1-a") and Web.history().size == 2
+
+    remove_file("tc/files/1-a")
+    expect posts("removed from files/")
+    request("Caio", "a", "09:05")
+    expect arrives("3-a", "form")
+  })
+}
+
 test "an empty file is delivered" {
   with_telecenter(() => {
     Web.publish("a", "v1", "")
