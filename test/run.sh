@@ -1,6 +1,77 @@
 #!/bin/sh
-# Tests the built program, $PROGRAM. It runs in an empty folder.
+# Tests the built program, $PROGRAM, with real files and processes. It runs in an empty folder.
 set -eu
 
-mkdir tc
-test "$("$PROGRAM" -f tc request Ana https://a.br/form.pdf --back 2999-01-01T10:00)" = "Ticket 1"
+helper=$(cd "$(dirname "$0")/../demo" && pwd)/helper
+
+# In this zone it's always about noon, far from the free hours.
+export TZ="LOC$(($(date -u +%-H) - 12))" DEMO_SITE=site
+
+tc() { "$PROGRAM" -f tc "$@"; }
+later() { date -d "$1" +%Y-%m-%dT%H:%M; }
+has_pieces() { test -s "tc/parts/$1"; }
+is_gone() { ! kill -0 "$1" 2> /dev/null; }
+
+# wait_for TEST...: waits up to 40 seconds for the test to pass.
+wait_for() {
+  for _ in $(seq 400); do
+    if "$@"; then return; fi
+    sleep 0.1
+  done
+  echo "still not true: $*"
+  exit 1
+}
+
+start_worker() {
+  "$PROGRAM" -f tc run --helper "$1" &
+  worker=$!
+}
+
+kill_worker() {
+  kill -KILL "$worker"
+  wait "$worker" || true
+}
+
+trap 'kill "${worker:-}" 2> /dev/null || true' EXIT
+
+mkdir tc site
+echo '{"allowance": "1GB", "speed": "50MB", "free_from": "00:00", "free_until": "06:00"}' \
+  > tc/settings.json
+head -c 200000000 /dev/urandom > site/urgent.mp4
+echo 'a lesson' > site/patient.mp4
+
+# A large, shared file outlasts a cancellation and a kill, while 200 others wait for the night.
+tc request Ana https://a.br/urgent.mp4 --back "$(later '1 hour')" > /dev/null
+tc request Bia https://a.br/urgent.mp4 --back "$(later '2 hours')" > /dev/null
+start_worker "$helper"
+wait_for has_pieces 1
+tc cancel Ana 1
+kill_worker
+test ! -e tc/files/1-urgent.mp4
+
+next_week=$(later '7 days')
+for n in $(seq 200); do
+  tc request Caio "https://a.br/$n/patient.mp4" --back "$next_week" > /dev/null
+done
+
+start_worker "$helper"
+wait_for grep -qs '^2  *files/1-urgent.mp4' tc/list.txt
+cmp site/urgent.mp4 tc/files/1-urgent.mp4
+test "$(grep -c 'patient.mp4 .* free hours$' tc/list.txt)" = 200
+test "$(ls tc/files)" = 1-urgent.mp4
+kill_worker
+
+# Nothing that a helper started goes on downloading once the worker is dead.
+printf '#!/bin/sh\nsleep 50 &\necho $! > child\nwait\n' > stuck
+chmod +x stuck
+tc request Davi https://a.br/stuck --back "$(later '1 hour')" > /dev/null
+start_worker ./stuck
+wait_for test -s child
+kill_worker
+wait_for is_gone "$(cat child)"
+
+# A helper that isn't there stops the worker.
+status=0
+tc run --helper ./absent 2> err || status=$?
+test $status = 1
+grep -q "the helper can't be run" err
