@@ -39,6 +39,7 @@ test "each way that the helper can fail" {
   expect reply_to(Script { steps: [:stdout("9 v1\nxyz")], code: 1 }) == :failed("exit code 1")
   expect reply_to(Script { steps: [:stdout("x".repeat(5000))] })
     == :failed("it sent more than was asked for")
+  expect reply_to(Script { steps: [:stdout("9 v1\nxy")] }) == :failed("its output is wrong")
   expect reply_to(Script { runnable: false }) is :cannot_start(_)
 }
 

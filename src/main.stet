@@ -5,15 +5,18 @@ import io
 import system
 import unicode
 import zone { LocalTime, Zone }
+import ./board
 import ./folder { Folder }
 import ./link { Link }
 import ./room { Room }
+import ./shelf
 import ./tariffs
 import ./worker
-import ./board
 
-// There's no other way to start a program.
+// There's no other way to start a program or to write a piece, so those functions' claims cover
+// all.
 claim never uses programs except [worker.take_turn]
+claim never uses shelf.write except [worker.store]
 
 // Fetches a community's files over one capped connection, in the free hours where it can.
 data Options {

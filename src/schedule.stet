@@ -52,8 +52,6 @@ fn next_piece(
   now: Moment,
 ) -> (Int, Size)? {
   claim if result is some((_, length)) { length <= limit }
-
-  // By day, a download gets no more than the forecast says that it has to pay for.
   claim if result is some((id, length)) and tariff is :paid(_) {
     any prediction in predicted { prediction.download == id and length <= prediction.paid }
   }
@@ -113,6 +111,13 @@ pub fn begin_call(edit state: State, config: Config, local: Zone, now: Moment) -
     state.ledger.spent(month)
         == (old state).ledger.spent(month) + call.length + config.overhead.bytes
       and state.ledger.spent(month) <= config.allowance.bytes
+  }
+
+  // By day, a download gets no more than the forecast says that it has to pay for.
+  claim if result is some(call) and call.tariff is :paid(_) and call.length > 0 {
+    any prediction in outlook(old state, config, local, now).predictions {
+      prediction.download == call.download and call.length <= prediction.paid
+    }
   }
 
   // While the room is busy, a call keeps to the slower speed.

@@ -5,6 +5,7 @@ import io
 import system
 import tasks
 import zone { Zone }
+import ./board
 import ./config { Config }
 import ./downloads { Download }
 import ./folder { Folder }
@@ -12,7 +13,6 @@ import ./helper { Reply }
 import ./progress { Piece, Progress }
 import ./schedule { Call }
 import ./shelf
-import ./board
 import ./tariffs
 
 // How often an idle worker looks for new requests, and how often the list is brought up to date.
@@ -69,6 +69,7 @@ fn take_turn(folder: Folder, program: system.Setting, local: Zone) -> Duration {
   // The helper only makes the call that was just charged, once, and after the charge was saved.
   claim before helper.fetch(_, made) { last charge_call returned some(charged) and charged == made }
   claim helper.fetch.calls.size <= 1
+  claim never uses programs except [helper.fetch]
 
   tidy(folder)
   call = charge_call(folder, folder.config(), local) else return idle_pause

@@ -281,3 +281,25 @@ test "whatever fails, the allowance holds and the file is one version" {
     expect saved.at("ledger").at("months").at("2027-03").int() >= paid_bytes()
   })
 }
+
+test "visitors can ask and cancel while the worker stores a piece" {
+  with_telecenter(() => {
+    Web.publish("a", "v1", contents("a", 300))
+    for name in ["Ana", "Bia"] { request(name, "a", "09:07") }
+    _ = simulate(
+      only: [],
+      () => tasks.all(
+        () => {
+          _ = start_worker()
+          wait(1s)
+        },
+        () => command("cancel Ana 1"),
+        () => request("Caio", "a", "09:08"),
+      ),
+    )
+
+    expect arrives("1-a", contents("a", 300))
+    expect posts("2       files/1-a") and posts("3       files/1-a")
+    expect Web.history().sum(asked => asked.length) == 300
+  })
+}
