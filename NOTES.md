@@ -5,7 +5,12 @@
   the worker asks at once, even by day. That fetches none of the file, but its `overhead` is charged
   to the allowance.
 - **What if even paid data can't make a file ready in time?** It gets none, so that the allowance is
-  kept for visitors whom it can help. It's fetched in free hours, and listed as late.
+  kept for visitors whom it can help. It's fetched in free hours, and listed as late. That goes
+  for a file that falls behind partway, too.
+- **Who wins when there isn't enough for everyone?** The file that was first found able to be in
+  time. A newcomer with an earlier deadline is fetched first, but only in the room that's left, so
+  it may pay or be late though it would fit in the night by itself.
+- **Should the list be in Portuguese?** It's in English, as the spec is.
 - **How does the worker know that the room is busy?** The spec doesn't say, so an attendant or a
   login script tells it, with the `room` command.
 - **What does the supplied helper look like?** The spec doesn't say, so README.md defines it.
@@ -17,3 +22,31 @@
 4. Somebody else's cancellation never stops my download.
 5. A power cut loses no accepted request, and no more than the piece that was being fetched.
 6. While the room is busy, downloads keep to the slower speed.
+
+## Other rules
+- A shared file is planned for the first of its visitors that it can be ready for. It keeps its
+  place as visitors join and leave, so an urgent one who joins can make a later file pay or be late.
+- A forecast counts on nine tenths of the speed, and looks 62 days ahead. Nothing is paid for a
+  deadline beyond that. It's made again for each piece, so an outage can turn a free file into a
+  paid one.
+- A file that needs paid data gets it straight away, and not just before its deadline.
+- Late files go smallest first, as early as the others can spare the free hours.
+- No call starts in the two minutes before the tariff or the billing month changes, or in the minute
+  after.
+- If `free_from` equals `free_until`, there are no free hours. In a month that's too short for
+  `renews_on`, the allowance renews on the last day.
+- A failed or interrupted call is charged in full.
+- A piece is 15 seconds of data, and at most 16 MB. One that's on its way is left to finish when the
+  room fills up or its request is canceled.
+- After a failure, a file is tried again in 30 seconds, doubling to 15 minutes, with smaller pieces.
+  It's never given up for that. Once its visitors are overdue, it's only tried in free hours.
+- A file that changes starts over. At its sixth restart it's given up.
+- Only http and https addresses are accepted. Two are identical if they differ only in the fragment,
+  or in the case of the scheme or the host.
+- Every request gets its own ticket. Canceling takes the ticket and the name, in any case.
+- The list shows tickets and file names, and never visitors' names or whole addresses.
+- A finished file is shared, without a check for a newer version, while it's on the list and in
+  files/. A new request for one that was removed or given up starts a new download.
+- A ticket leaves the list a week after its download has ended and its visitor was due back. The
+  worker never removes a finished file.
+- The worker waits out trouble with the disk or the settings, but exits if the helper can't be run.
