@@ -15,8 +15,12 @@ pub type Queue {
   pub readonly downloads: Map<Int, Download> = Map(),
   last_ticket: Size = 0,
 }
-  // Every request has its download.
+  // Every request has its download, and every download is still wanted by someone.
   claim every _, request in @requests { @downloads.has(request.download) }
+  // allow(slow-guard): old tickets expire, and even 10,000 are read in a twentieth of a second.
+  claim every id, _ in @downloads {
+    any _, request in @requests { request.download == id }
+  }
   claim every ticket, _ in @requests { ticket <= @last_ticket }
   claim every id, _ in @downloads { id <= @last_ticket }
 

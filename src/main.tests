@@ -46,6 +46,19 @@ test "a damaged state is reported, and isn't replaced" {
   })
 }
 
+test "a state with a download that nobody asked for counts as damaged" {
+  with_folder(() => {
+    stage = `{"fetching": {"edition": {"size": 0, "version": "v1"}, "have": 0}}`
+    download = `{"link": "https://", "progress": {"stage": ` + stage + `}}`
+    write_file(
+      "tc/state.json",
+      `{"queue": {"last_ticket": 1, "downloads": [[1, ` + download + `]]}}`,
+    )
+    outcome = run("list")
+    expect outcome.exit_code == 1 and outcome.stderr.contains("state.json is damaged")
+  })
+}
+
 test "two visitors can ask at once" {
   with_folder(() => check_concurrent("-f tc {ana_asks}", "-f tc {bia_asks}"))
 }
