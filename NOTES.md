@@ -26,6 +26,8 @@
 ## Other rules
 - A shared file is planned for the first of its visitors that it can be ready for. It keeps its
   place as visitors join and leave, so an urgent one who joins can make a later file pay or be late.
+- If the urgent visitor cancels a shared file, its pieces are kept, and the rest waits for the free
+  hours if that's soon enough for the others.
 - A forecast counts on nine tenths of the speed, and looks 62 days ahead. Nothing is paid for a
   deadline beyond that. It's made again for each piece, so an outage can turn a free file into a
   paid one.
@@ -50,3 +52,4 @@
 - A ticket leaves the list a week after its download has ended and its visitor was due back. The
   worker never removes a finished file.
 - The worker waits out trouble with the disk or the settings, but exits if the helper can't be run.
+- A damaged state.json is reported and never replaced, since it holds the month's paid bytes.
