@@ -120,11 +120,13 @@ pub fn begin_call(edit state: State, config: Config, local: Zone, now: Moment) -
     }
   }
 
-  // While the room is busy, a call keeps to the slower speed.
+  // While the room is busy, a call keeps to the slower speed in the settings, and asks for no more
+  // than 15 seconds of it.
   claim if result is some(call)
       and state.room.people >= config.busy_people
       and now < state.room.until {
-    call.speed <= config.speed_when_busy() and call.length <= capacity.piece_size(call.speed)
+    call.speed <= min(config.busy_speed?.bytes else config.speed.bytes / 5, config.speed.bytes)
+      and call.length <= min(15 * call.speed, 16_000_000)
   }
 
   claim every month: time.YearMonth { state.ledger.spent(month) >= (old state).ledger.spent(month) }

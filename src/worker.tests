@@ -44,15 +44,18 @@ fn fake_helper() -> u8 {
 with scenarios, Web = Servers {}
 
 // A whole piece is 150 bytes, and the free hours are 09:10 to 10:00.
-fn with_telecenter(allowance: Int = 100_000, scene: fn()) {
-  plan = """
-    \{"allowance": "{allowance}", "speed": "10", "overhead": "5",
+fn plan(allowance: Int = 100_000, more: Str = "") -> Text {
+  """
+    \{"allowance": "{allowance}", "speed": "10", "overhead": "5", {more}
       "free_from": "09:10", "free_until": "10:00"}
     """
+}
+
+fn with_telecenter(allowance: Int = 100_000, scene: fn()) {
   scenarios.run(
     main.main,
     autostart: false,
-    files: [("tc/settings.json", plan)],
+    files: [("tc/settings.json", plan(allowance))],
     other_programs: _ => fake_helper(),
     scene,
   )
@@ -202,6 +205,21 @@ test "the worker slows down for a busy room, even with a helper that doesn't" {
     expect 0 < while_busy.sum(asked => asked.length) <= 2 * 120
     expect arrives("1-a", contents("a", 900))
     expect Web.history().last()?.speed == 10
+  })
+}
+
+test "a busy speed that the operator sets is used without a restart, up to the line's speed" {
+  with_telecenter(() => {
+    (setting, speed) = each((1, 1), (6, 6), (99, 10))
+    Web.publish("a", "v1", contents("a", 900))
+    request("Ana", "a", "09:09")
+    _ = start_worker()
+    wait_for_calls(2)
+    write_file("tc/settings.json", plan(more: "\"busy_speed\": \"{setting}\","))
+    _ = command("room 8 --for 1m")
+    wait(50s)
+    expect Web.history()[2..].map(asked => (asked.speed, asked.length))
+      == List.filled(3, (speed, 15 * speed))
   })
 }
 
