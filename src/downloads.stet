@@ -74,6 +74,13 @@ pub fn Queue.cancel(edit self, ticket: Int, name: Str) -> Bool {
 }
 
 fn Queue.remove(edit self, ticket: Int) {
+  claim not @requests.has(ticket)
+  claim every other: Int {
+    other == ticket or @requests.get(other) == (old @requests).get(other)
+  }
+
+  claim every other, download in @downloads { (old @downloads).get(other) == download }
+
   id = (@requests.get(ticket) else return).download
   @requests.retain((other, _) => other != ticket)
   if not @requests.any((_, request) => request.download == id) {
@@ -85,18 +92,51 @@ const time_on_list = 24h * 7
 
 // Drops a ticket a week after its download has ended and its visitor was due back.
 pub fn Queue.expire(edit self, now: Moment) {
+  claim every ticket, request in old @requests {
+    @requests.has(ticket) == match (old @downloads)[request.download].progress.stage {
+      :size_unknown | :fetching(_) => true
+      :ready(at) | :abandoned(at, _) => now < at + 168h or now < request.back + 168h
+    }
+  }
+
+  // Whoever stays has their request and its download just as they were.
+  claim every ticket, request in @requests { (old @requests).get(ticket) == request }
+  claim every id, download in @downloads { (old @downloads).get(id) == download }
+
+  // However overdue its visitors are, a download that's still going is kept.
+  claim every id, download in old @downloads {
+    if download.progress.stage is :size_unknown | :fetching(_) { @downloads.get(id) == download }
+  }
+
   expired = @requests.filter_map((ticket, request) => {
     ended = try @downloads[request.download].progress.ended_at()
     if now >= max(ended, request.back) + time_on_list { ticket } else { none }
   })
 
-  for ticket in expired { @remove(ticket) }
+  for done, ticket in expired {
+    invariant every other: Int {
+      @requests.get(other)
+        == if expired[..done].has(other) { none } else { (old @requests).get(other) }
+    }
+
+    invariant every id, download in @downloads { (old @downloads).get(id) == download }
+
+    @remove(ticket)
+  }
 }
 
 fn is_same_name(a: Str, b: Str) -> Bool { unicode.name_key(a) == unicode.name_key(b) }
 
 // Does nothing if the download's last request has been canceled in the meantime.
 pub fn Queue.advance<E>(edit self, id: Int, apply: fn(edit Progress) fails E) {
+  // Whatever `apply` does, nothing changes but this download's progress.
+  claim identical(@requests, old @requests) and @last_ticket == old @last_ticket
+  claim every other: Int {
+    other == id or @downloads.get(other) == (old @downloads).get(other)
+  }
+
+  claim @downloads.get(id)?.link == (old @downloads).get(id)?.link
+
   var download = copy @downloads.get(id) else return
   apply(edit download.progress)
   @downloads[id] = download

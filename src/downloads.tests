@@ -40,3 +40,14 @@ test "a ticket expires a week after its visitor was due, but never before its do
   queue.expire(noon + 24h * 700)
   expect queue.requests.keys() == [3] and queue.downloads.keys() == [3]
 }
+
+test "progress goes to one download, and doesn't bring back one that was canceled" {
+  var queue = Queue.new()
+  for name in ["a", "b", "c"] { _ = queue.request("Ana", link(name), noon) }
+  expect queue.cancel(1, "Ana")
+  for id in [1, 2] {
+    queue.advance(id, (edit progress) => progress.note_failure(noon))
+  }
+
+  expect queue.downloads.map((id, download) => (id, download.progress.failures)) == [(2, 1), (3, 0)]
+}
