@@ -106,6 +106,19 @@ fn choose(
 
 // Returns none if there's nothing to do for now. Save the state before making the call.
 pub fn begin_call(edit state: State, config: Config, local: Zone, now: Moment) -> Call? {
+  // A call is only labeled free in the free hours, and otherwise with the month that pays for it.
+  // That holds from a minute before it starts until a minute after it has to be over.
+  claim if result is some(call) and tariffs.is_in_calendar(now) {
+    call.ends_by == now + 1m and tariffs.lasts(config, local, call.tariff, now - 1m, now + 2m)
+  }
+
+  // No call starts earlier than the last one did, as it could by a clock that has gone back.
+  claim if result is not none {
+    state.last_call == now and now >= ((old state).last_call else now)
+  } else {
+    state.last_call == (old state).last_call
+  }
+
   // A paid call is on the ledger in full, and the month is still within its allowance.
   claim if result is some(call) and call.tariff is :paid(month) {
     state.ledger.spent(month)

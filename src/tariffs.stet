@@ -19,6 +19,29 @@ const clock_margin = 60s
 // How far ahead the worker looks.
 pub const horizon = 24h * 62
 
+// These say how the provider bills. They call none of the code below, so that they can judge it.
+pub spec fn is_billed_as(config: Config, wall: LocalTime, tariff: Tariff) -> Bool {
+  from = config.free_from.ms_since_midnight()
+  free_length = (config.free_until.ms_since_midnight() - from).floor_mod(86_400_000)
+  is_in_free_hours = (wall.time.ms_since_midnight() - from).floor_mod(86_400_000) < free_length
+  match tariff {
+    :free => is_in_free_hours
+    :paid(month) => not is_in_free_hours and is_in_billing_month(config, wall.date, month)
+  }
+}
+
+pub spec fn is_in_billing_month(config: Config, date: time.Date, month: YearMonth) -> Bool {
+  has_renewed = date.day >= config.renews_on or date.day == time.month_length(date.year, date.month)
+  date.year * 12 + date.month == month.year * 12 + month.month + if has_renewed { 0 } else { 1 }
+}
+
+// The calendar stops at the years 0 and 9999, so the claims leave out those two.
+pub spec fn is_in_calendar(moment: Moment) -> Bool { is_clear_of_ends(moment, 24h * 365) }
+
+spec fn is_clear_of_ends(moment: Moment, margin: Duration) -> Bool {
+  time.min_millis + margin.ms() <= moment.ms() <= time.max_millis - margin.ms()
+}
+
 // If the free hours begin and end at the same time, there are none.
 fn is_free(config: Config, clock: TimeOfDay) -> Bool {
   from = config.free_from.ms_since_midnight()
@@ -29,18 +52,55 @@ fn is_free(config: Config, clock: TimeOfDay) -> Bool {
 
 // In a month that's too short for `renews_on`, the allowance renews on the last day.
 pub fn billing_month(config: Config, date: time.Date) -> YearMonth {
+  claim is_in_billing_month(config, date, result)
+
   month = date.year_month()
   if date.day >= date.with_day(config.renews_on).day { return month }
   month.plus_months(-1) else panic("the clock isn't in the year 0")
 }
 
 fn tariff_at(config: Config, wall: LocalTime) -> Tariff {
+  claim is_billed_as(config, wall, result)
+
   if is_free(config, wall.time) { :free } else { :paid(billing_month(config, wall.date)) }
+}
+
+// Whether two times are on one day, with neither end of the free hours between them.
+spec fn is_same_stretch(config: Config, a: LocalTime, b: LocalTime) -> Bool {
+  from = config.free_from.ms_since_midnight()
+  until = config.free_until.ms_since_midnight()
+  a.date == b.date
+    and (a.time.ms_since_midnight() < from) == (b.time.ms_since_midnight() < from)
+    and (a.time.ms_since_midnight() < until) == (b.time.ms_since_midnight() < until)
+}
+
+// Until midnight or a change of offset, the wall clock keeps step with the time.
+proof fn clock_keeps_step(local: Zone, a: Moment, b: Moment) {
+  require is_clear_of_ends(a, 24h * 100), a <= b, local.offset_at(a) == local.offset_at(b)
+  require local.to_local(a).time.ms_since_midnight() + b.ms() - a.ms() < 86_400_000
+  claim local.to_local(b).date == local.to_local(a).date
+  claim local.to_local(b).time.ms_since_midnight()
+    == local.to_local(a).time.ms_since_midnight() + b.ms() - a.ms()
+
+  offset = local.offset_at(a).seconds
+  prove time.epoch_ms(a + 1s * offset) == a.ms() + 1000 * offset
+  time.date_round_trip_from_day(
+    (a.ms() + 1000 * offset + 62_167_219_200_000) / 86_400_000 - 719_528
+  )
+  prove time.epoch_ms(b + 1s * offset) == b.ms() + 1000 * offset
+  prove time.date_of(a + 1s * offset) == time.date_of(b + 1s * offset)
 }
 
 // The tariff can only change at midnight, at either end of the free hours or with the zone's
 // offset.
 fn next_boundary(config: Config, local: Zone, after: Moment) -> Moment {
+  claim after <= result <= after + 24h
+  claim every later: Moment {
+    if is_clear_of_ends(after, 24h * 100) and after <= later < result {
+      is_same_stretch(config, local.to_local(after), local.to_local(later))
+    }
+  }
+
   now = local.to_local(after).time.ms_since_midnight()
   var next = 24h.ms()
   for edge in [config.free_from.ms_since_midnight(), config.free_until.ms_since_midnight()] {
@@ -48,16 +108,52 @@ fn next_boundary(config: Config, local: Zone, after: Moment) -> Moment {
   }
 
   boundary = after.round_down(1ms) + Duration.from_ms(next - now)
+  prove every later: Moment {
+    if is_clear_of_ends(after, 24h * 100)
+        and after <= later < boundary
+        and local.offset_at(later) == local.offset_at(after) {
+      is_same_stretch(config, local.to_local(after), local.to_local(later))
+    }
+  } by {
+    clock_keeps_step(local, after, later)
+  }
+
   if local.next_change(after) is some(change) { min(change, boundary) } else { boundary }
+}
+
+// Whether every moment from `start` until `end` is billed at this tariff.
+pub spec fn lasts(config: Config, local: Zone, tariff: Tariff, start: Moment, end: Moment) -> Bool {
+  every moment: Moment {
+    if start <= moment < end { is_billed_as(config, local.to_local(moment), tariff) }
+  }
 }
 
 // Lists the windows from now to the horizon, in order. If one is open, it starts at `now`.
 pub fn windows(config: Config, local: Zone, now: Moment) -> List<Window> {
+  // A window's tariff holds from a minute before its first call to a minute after its last is over.
+  claim if is_in_calendar(now) {
+    every window in result {
+      now <= window.start < window.end
+        and lasts(config, local, window.tariff, window.start - 1m, window.end + 2m)
+    }
+  }
+
   var found = List<Window>(), at = now - clock_margin
   while at < now + horizon {
+    invariant now - 1m <= at
+    invariant if is_in_calendar(now) {
+      every window in found {
+        now <= window.start < window.end
+          and lasts(config, local, window.tariff, window.start - 1m, window.end + 2m)
+      }
+    }
+
     tariff = tariff_at(config, local.to_local(at))
     start = at + clock_margin
     while at < now + horizon and tariff_at(config, local.to_local(at)) == tariff {
+      invariant now - 1m <= at
+      invariant if is_in_calendar(now) { lasts(config, local, tariff, start - 1m, at) }
+
       at = next_boundary(config, local, at)
     }
 

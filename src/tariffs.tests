@@ -56,3 +56,31 @@ test "a call that starts in a window is billed at its tariff, even as the clocks
     expect billed_as(config, local.to_local(window.end + 119s)) == window.tariff
   }
 }
+
+// The clocks go from 02:00 to 03:00 on 14 March, and from 03:00 back to 02:00 on 21 March.
+fn changeable() -> Zone {
+  zone.parse_posix("<-03>3<-02>,M3.2.0/2,M3.3.0/3") else panic("not a zone")
+}
+
+test "a night is an hour shorter or longer if the clocks change in the middle of it" {
+  expect windows(line(), changeable(), march(13, 12h))[1]
+    == Window { start: march(14, 3h + 1m), end: march(14, 7h + 58m), tariff: :free }
+  expect windows(line(), changeable(), march(20, 12h))[1]
+    == Window { start: march(21, 2h + 1m), end: march(21, 8h + 58m), tariff: :free }
+}
+
+// The claims would allow a free night to be left out, and a file would then pay for no reason.
+test "no minute is left out of the windows unless the tariff changes near it" {
+  (from, until) = each((0, 6), (22, 3), (2, 1), (5, 5))
+  config = Config { ..line(), free_from: hour(from), free_until: hour(until), renews_on: 14 }
+  local = changeable()
+  found = windows(config, local, march(13, 0h))
+  for day in [13, 14, 21, 73] {
+    for minute in 0..24 * 60 {
+      at = march(day, 1m * minute + 30s)
+      near = [-1m, 0s, 1m, 2m].map(step => billed_as(config, local.to_local(at + step)))
+      expect found.first_where(window => window.start <= at < window.end)?.tariff
+        == if near.all(tariff => tariff == near[0]) { near[0] } else { none }
+    }
+  }
+}
