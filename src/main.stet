@@ -12,11 +12,21 @@ import ./room { Room }
 import ./shelf
 import ./tariffs
 import ./worker
+import ./schedule
 
 // There's no other way to start a program or to write a piece, so those functions' claims cover
 // all.
 claim never uses programs except [worker.take_turn]
 claim never uses shelf.write except [worker.store]
+
+// Every call is labeled and charged by the machine's own zone.
+claim before schedule.begin_call(_, _, local, _) { is_machines_zone(local) }
+
+spec fn is_machines_zone(local: Zone) -> Bool {
+  any zone.local(rules) returned found {
+    identical(found, local) and any system.time_zone returned setting { setting == rules }
+  }
+}
 
 // Fetches a community's files over one capped connection, in the free hours where it can.
 data Options {

@@ -71,6 +71,15 @@ fn take_turn(folder: Folder, program: system.Setting, local: Zone) -> Duration {
   claim helper.fetch.calls.size <= 1
   claim never uses programs except [helper.fetch]
 
+  // The call's tariff is right by the settings and the time that were just read.
+  claim before helper.fetch(_, made) {
+    last Folder.config returned config
+      and last Clock.now returned now
+      and if tariffs.is_in_calendar(now) {
+        made.ends_by == now + 1m and tariffs.lasts(config, local, made.tariff, now - 1m, now + 2m)
+      }
+  }
+
   tidy(folder)
   call = charge_call(folder, folder.config(), local) else return idle_pause
 

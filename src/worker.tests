@@ -2,7 +2,7 @@
 // helper is a child process, and meters what it's asked for as the provider would.
 import json
 import server/scenarios {
-  HostProcess, becomes_true, main_host, power_loss, read_file, remove_file, run_command,
+  HostProcess, becomes_true, main_host, move_clock, power_loss, read_file, remove_file, run_command,
   start_command, wait, write_file,
 }
 import time
@@ -51,10 +51,11 @@ fn plan(allowance: Int = 100_000, more: Str = "") -> Text {
     """
 }
 
-fn with_telecenter(allowance: Int = 100_000, scene: fn()) {
+fn with_telecenter(allowance: Int = 100_000, zone: Str = "UTC", scene: fn()) {
   scenarios.run(
     main.main,
     autostart: false,
+    settings: ["TZ={zone}"],
     files: [("tc/settings.json", plan(allowance))],
     other_programs: _ => fake_helper(),
     scene,
@@ -90,6 +91,11 @@ fn paid_bytes() -> Int {
   })
 }
 
+fn charged(month: Str) -> Int {
+  saved = json.parse(read_file("tc/state.json") else panic("the request was saved"))
+  saved.at("ledger").at("months").at(month).int()
+}
+
 fn wait_for_calls(count: Int) { expect becomes_true(2m, () => Web.history().size >= count) }
 
 test "a form is fetched at once, and a video waits for the free hours" {
@@ -102,6 +108,26 @@ test "a form is fetched at once, and a video waits for the free hours" {
     expect arrives("2-form", contents("f", 200), 1m)
     expect arrives("1-video", contents("v", 1000), 15m)
     expect paid_bytes() == 200 + 4 * 5  // Two lookups, and the form's two pieces.
+  })
+}
+
+test "the free hours and the posted times are by the local clock" {
+  // The worker starts at 06:20 in Brazil. That's 09:20 in UTC, which would be in the free hours.
+  with_telecenter(zone: "<-03>3", () => {
+    Web.publish("video", "v1", contents("v", 300))
+    Web.publish("form", "v1", contents("f", 200))
+    move_clock(20m)
+    request("Ana", "video", "11:00")
+    request("Bia", "form", "06:30")
+    _ = start_worker()
+    expect arrives("2-form", contents("f", 200), 1m)
+    expect posts("Downloads at 2027-03-01 06:21") and posts("09:12  free hours")
+    expect read_file("tc/list.txt") == command("list")
+    expect Web.history().sum(asked => asked.length) == 200
+
+    move_clock(2h + 50m)
+    expect arrives("1-video", contents("v", 300))
+    expect charged("2027-03") == 200 + 4 * 5
   })
 }
 
@@ -295,8 +321,7 @@ test "whatever fails, the allowance holds and the file is one version" {
     expect paid_bytes() <= 700
 
     // The ledger has every byte that the provider counted.
-    saved = json.parse(read_file("tc/state.json") else panic("the request was saved"))
-    expect saved.at("ledger").at("months").at("2027-03").int() >= paid_bytes()
+    expect charged("2027-03") >= paid_bytes()
   })
 }
 
