@@ -3,6 +3,7 @@ import cli
 import error
 import io
 import system
+import time
 import unicode
 import zone { LocalTime, Zone }
 import ./board
@@ -21,6 +22,7 @@ claim never uses shelf.write except [worker.store]
 
 // Every call is labeled and charged by the machine's own zone.
 claim before schedule.begin_call(_, _, local, _) { is_machines_zone(local) }
+claim before trust_clock(_, local) { is_machines_zone(local) }
 
 spec fn is_machines_zone(local: Zone) -> Bool {
   any zone.local(rules) returned found {
@@ -82,6 +84,17 @@ fn cancel(folder: Folder, name: Str, ticket: Int) {
 }
 
 fn trust_clock(folder: Folder, local: Zone) {
+  // All that was charged to later months is added to the allowance that today is billed to.
+  claim before Folder.save(_, saved) {
+    last Folder.config returned config
+      and last Folder.load returned was
+      and last Clock.now returned now
+      and any month: time.YearMonth {
+        tariffs.is_in_billing_month(config, local.to_local(now).date, month)
+          and saved.ledger.spent(month) == was.ledger.spent(month) + was.ledger.spent_after(month)
+      }
+  }
+
   config = folder.config()
   folder.change((edit state) => {
     now = Clock.now()

@@ -92,6 +92,21 @@ test "a clock is only trusted when it's behind" {
   })
 }
 
+test "trusting the clock brings the bytes back to the allowance that today is billed to" {
+  // It's still February's allowance, before the day of renewal or by the local date.
+  (renews_on, tz) = each((15, "UTC"), (1, "HST10"))
+  with_folder(() => {
+    write_file("tc/settings.json", plan.replace("}", ", \"renews_on\": {renews_on}}"))
+    write_file(
+      "tc/state.json",
+      `{"last_call": "2030-01-20T00:00:00Z", "ledger": {"months": `
+        + `{"2027-01": 800000, "2027-02": 100000, "2027-03": 20000, "2030-01": 3000}}}`,
+    )
+    expect run_command("TZ={tz} -f tc trust-clock") == CommandResult {}
+    expect run_command("TZ={tz} -f tc list").stdout.contains("this month: 877.0 kB of 1.0 MB")
+  })
+}
+
 test "a count for the room has to make sense" {
   with_folder(() => {
     expect run("room 0") == CommandResult {}
