@@ -7,6 +7,7 @@ import time
 import unicode
 import zone { LocalTime, Zone }
 import ./board
+import ./downloads
 import ./folder { Folder }
 import ./link { Link }
 import ./room { Room }
@@ -20,8 +21,9 @@ import ./schedule
 claim never uses programs except [worker.take_turn]
 claim never uses shelf.write except [worker.store]
 
-// Every call is labeled and charged by the machine's own zone.
+// Tariffs and deadlines go by the machine's own zone.
 claim before schedule.begin_call(_, _, local, _) { is_machines_zone(local) }
+claim before request(_, local, _, _, _) { is_machines_zone(local) }
 claim before trust_clock(_, local) { is_machines_zone(local) }
 
 spec fn is_machines_zone(local: Zone) -> Bool {
@@ -64,6 +66,15 @@ Work is cli.Cli { helper as "--helper PROGRAM" }
 Visit is cli.Cli { back as "--back TIME" }
 
 fn request(folder: Folder, local: Zone, name: Str, url: Str, visit: Visit) {
+  // The deadline is the first moment when the clocks show the visitor's time, if they ever do.
+  claim before downloads.Queue.request(_, _, _, back) {
+    every moment: Moment {
+      if 0 < visit.back.date.year < 9999 and local.shows(moment, visit.back) {
+        back <= moment and local.shows(back, visit.back)
+      }
+    }
+  }
+
   if unicode.trim(name).is_empty() { fail error.other("the name is blank") }
   link = Link.read(url) else fail error.other("that isn't an http or https address")
 

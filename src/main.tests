@@ -1,7 +1,10 @@
 // These tests run the commands on a simulated machine, where it's 09:00 on 2027-03-01.
+import json
 import server/scenarios {
   CommandResult, check_all_or_nothing, check_concurrent, read_file, run_command, write_file,
 }
+import ./samples { march }
+import ./state { State }
 
 with scenarios
 
@@ -12,6 +15,10 @@ fn with_folder(scene: fn()) {
 }
 
 fn run(arguments: Str) -> CommandResult { run_command("-f tc {arguments}") }
+
+fn saved_state() -> State {
+  json.try_decode<State>(read_file("tc/state.json") else "") else panic("the state was saved")
+}
 
 fn refusal(message: Str) -> CommandResult {
   CommandResult { exit_code: 1, stderr: "telecenter: {message}\n" }
@@ -33,8 +40,24 @@ test "a bad request is refused" {
       == refusal("that isn't an http or https address")
     expect run("request Ana https://a.br/x --back 2027-03-01T08:00")
       == refusal("that time has already passed")
+    expect run("request ' ' https://a.br/x --back 2027-03-02T14:00") == refusal("the name is blank")
     expect run("request Ana https://a.br/x --back tomorrow").exit_code == 2
     expect read_file("tc/state.json") is none
+  })
+}
+
+test "a return time is local, and takes its earlier reading if the clocks change then" {
+  // The clocks go from 02:00 to 03:00 on 14 March, and from 03:00 back to 02:00 on 21 March.
+  tz = "BRT3BRST,M3.2.0/2,M3.3.0/3"
+  (back, in_utc) = each(
+    ("13T02:30", march(13, 5h + 30m)),
+    ("14T02:30", march(14, 4h + 30m)),
+    ("21T02:30", march(21, 4h + 30m)),
+  )
+  with_folder(() => {
+    expect run_command("TZ={tz} -f tc request Ana https://a.br/x --back 2027-03-{back}")
+      == CommandResult { stdout: "Ticket 1\n" }
+    expect saved_state().queue.requests[1].back == in_utc
   })
 }
 
