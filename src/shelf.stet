@@ -28,13 +28,24 @@ pub fn write(folder: Folder, id: Int, piece: Piece) -> Bool {
 
 // Returns false if the bytes are no longer there. An interrupted run may have moved them already.
 pub fn deliver(folder: Folder, id: Int, download: Download) -> Bool {
+  // The answer is what's in files/ in the end, whether or not this run put it there.
+  claim if succeeds {
+    last io.stat(path) returned found
+      and path.display() == finished(folder, id, download).display()
+      and result == (found?.size == download.progress.have())
+  }
+
   size = download.progress.have()
   if io.stat(part(folder, id))?.size == size {
     io.make_folders("{folder.top}/files")
     io.rename(part(folder, id), finished(folder, id, download))
   }
 
-  io.stat(finished(folder, id, download))?.size == size
+  if io.stat(finished(folder, id, download))?.size != size { return false }
+
+  // If an earlier move was interrupted before its sync, a power cut could still undo it.
+  io.sync_parent(finished(folder, id, download))
+  true
 }
 
 pub fn has_finished(folder: Folder, id: Int, download: Download) -> Bool {

@@ -7,6 +7,9 @@ import server/scenarios {
 }
 import time
 import ./main
+import ./progress { Edition }
+import ./samples { link, march }
+import ./state { State }
 
 data Hosted { version: Text, text: Text }
 data Asked { at: Moment, name: Text, offset: Int, length: Int, speed: Int }
@@ -215,6 +218,64 @@ test "a power cut costs no more than one piece" {
     _ = start_worker()
     expect arrives("1-a", contents("a", 600))
     expect Web.history().sum(asked => asked.length) <= 600 + 150
+  })
+}
+
+// Leaves the folder as it is once the last piece is on record, with the bytes at `path`.
+fn stop_before_delivery(path: Str, text: Str) {
+  Web.publish("a", "v1", "form")
+  var state = State {}
+  id = state.queue.request("Ana", link("a"), march(1, 9h + 5m))
+  whole = Piece { edition: Edition { size: 4, version: "v1" }, offset: 0, bytes: "form" }
+  state.queue.advance(id, (edit progress) => progress.add(whole, march(1, 9h)))
+  write_file("tc/state.json", json.encode(state))
+  write_file(path, text)
+}
+
+test "a file that was moved to files/ just before a power cut isn't fetched again" {
+  with_telecenter(() => {
+    stop_before_delivery("tc/files/1-a", "form")
+    _ = start_worker()
+    expect posts("files/1-a") and Web.history().is_empty()
+  })
+}
+
+test "a whole file that's lost or cut short before it's delivered is fetched again" {
+  with_telecenter(() => {
+    stop_before_delivery(each("tc/parts/1", "tc/files/1-a", "tc/elsewhere"), "fo")
+    _ = start_worker()
+    expect posts("files/1-a") and read_file("tc/files/1-a") == "form"
+  })
+}
+
+test "whatever interrupts a delivery, the file then outlasts a power cut" {
+  with_telecenter(() => {
+    stop_before_delivery("tc/parts/1", "form")
+    worker = simulate(() => {
+      started = start_worker()
+      wait(1s)
+      started
+    })
+
+    worker.signal(:kill)
+    _ = start_worker()
+    expect posts("files/1-a")
+    power_loss()
+    expect read_file("tc/files/1-a") == "form" and Web.history().is_empty()
+  })
+}
+
+test "a kill or a power cut at any moment of the last piece costs no more than that piece" {
+  with_telecenter(() => {
+    Web.publish("a", "v1", contents("a", 310))
+    request("Ana", "a", "09:07")
+    worker = start_worker()
+    wait(29s)
+    simulate(only: [:crash, :power_loss], () => wait(3s))
+    worker.signal(:kill)
+    _ = start_worker()
+    expect arrives("1-a", contents("a", 310)) and posts("files/1-a")
+    expect Web.history().sum(asked => asked.length) <= 310 + 10
   })
 }
 
