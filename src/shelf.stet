@@ -36,6 +36,9 @@ pub fn deliver(folder: Folder, id: Int, download: Download) -> Bool {
   }
 
   size = download.progress.have()
+
+  // A file that has changed to an empty one gets no piece to clear away the old version's bytes.
+  if size == 0 and io.exists(part(folder, id)) { io.save(part(folder, id), "") }
   if io.stat(part(folder, id))?.size == size {
     io.make_folders("{folder.top}/files")
     io.rename(part(folder, id), finished(folder, id, download))

@@ -165,7 +165,7 @@ test "a file that changes halfway is fetched again from the start" {
     request("Ana", "a", "09:05")
     _ = start_worker()
     wait_for_calls(3)
-    newer = contents("b", each(600, 100, 700))
+    newer = contents("b", each(600, 100, 700, 300, 0))
     Web.publish("a", "v2", newer)
     expect arrives("1-a", newer)
   })
