@@ -4,6 +4,7 @@ import error
 import io
 import json
 import settings
+import time
 import ./config { Config }
 import ./state { State }
 
@@ -19,6 +20,12 @@ pub fn Folder.load(self) -> State {
 
 // When this returns, the change is on the disk. If `apply` fails, nothing is changed.
 pub fn Folder.change<R: Owned, E>(self, apply: fn(edit State) -> R fails E) -> R {
+  // No command and no turn of the worker gives back bytes that were charged.
+  claim before Folder.save(_, saved) {
+    last Folder.load returned was
+      and every month: time.YearMonth { saved.ledger.spent(month) >= was.ledger.spent(month) }
+  }
+
   _lock = io.lock("{@top}/")
   before = @load()
   var state = copy before

@@ -15,6 +15,19 @@ fn finished(folder: Folder, id: Int, download: Download) -> Path {
 
 // Returns false if the bytes before this piece are no longer there.
 pub fn write(folder: Folder, id: Int, piece: Piece) -> Bool {
+  // The piece goes at its own offset, with no gap before it and nothing left after it.
+  claim before io.File.write_at(_, at, bytes) {
+    at == piece.offset
+      and bytes == piece.bytes
+      and last io.File.size returned size
+      and size >= at
+      and last io.File.resize(_, cut) returned _
+      and cut == at
+  }
+
+  claim before io.File.sync(_) { io.File.write_at returned _ }
+  claim if succeeds and result { io.File.sync returned _ and io.File.write_at.calls.size == 1 }
+
   io.make_folders("{folder.top}/parts")
   file = io.open_to_write(part(folder, id))
   if file.size() < piece.offset { return false }

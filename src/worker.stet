@@ -80,6 +80,15 @@ fn take_turn(folder: Folder, program: system.Setting, local: Zone) -> Duration {
       }
   }
 
+  // The worker never drops or alters the request of a visitor who's still waiting.
+  claim before Folder.save(_, saved) {
+    last Folder.load returned was and every ticket, request in was.queue.requests {
+      if was.queue.downloads[request.download].progress.stage is :size_unknown | :fetching(_) {
+        saved.queue.requests.get(ticket) == request
+      }
+    }
+  }
+
   tidy(folder)
   call = charge_call(folder, folder.config(), local) else return idle_pause
 
@@ -133,6 +142,12 @@ fn store(folder: Folder, id: Int, edit progress: Progress, piece: Piece) {
   // A piece is only written after the earlier pieces of its own version.
   claim before shelf.write(_, _, written) { (old progress).can_join(written) }
 
+  // The record only counts a piece once it's safely on the disk.
+  claim if fails { progress == old progress }
+  claim if succeeds and progress.have() > 0 {
+    last shelf.write(_, target, written) returned true and target == id and written == piece
+  }
+
   if not progress.can_join(piece) {
     Log.line("download {id}: the file has changed")
   } else if not shelf.write(folder, id, piece) {
@@ -145,9 +160,24 @@ fn store(folder: Folder, id: Int, edit progress: Progress, piece: Piece) {
 
 // Brings the queue and the shelf into line with each other.
 fn tidy(folder: Folder) {
+  // The pieces of a download that's still going are never cleared away.
+  claim before shelf.remove_parts_except(_, kept) {
+    last Folder.load returned was and every id, download in was.queue.downloads {
+      if download.progress.stage is :fetching(partial) and partial.have < partial.edition.size {
+        kept.has(id)
+      }
+    }
+  }
+
   wanted = folder.change((edit state) => {
     state.queue.expire(Clock.now())
+    spec unexpired = state.queue.downloads
     for id, download in copy state.queue.downloads {
+      invariant every other, was in unexpired {
+        if (was.progress.remaining() else 0) > 0 { state.queue.downloads.get(other) == was }
+      }
+
+      prove unexpired.get(id) == download
       state.queue.advance(id, (edit progress) => settle(folder, id, download, edit progress))
     }
 
@@ -159,6 +189,12 @@ fn tidy(folder: Folder) {
 
 // Hands over a file that's whole, and notices one that was taken away.
 fn settle(folder: Folder, id: Int, download: Download, edit progress: Progress) {
+  // A file isn't touched until it's whole, and it's only called ready once it's in files/.
+  claim if (download.progress.remaining() else 0) > 0 { progress == old progress }
+  claim before Progress.mark_ready(_, _) {
+    last shelf.deliver(_, delivered, _) returned true and delivered == id
+  }
+
   match download.progress.stage {
     :fetching(partial) if partial.have == partial.edition.size => {
       if not shelf.deliver(folder, id, download) {
