@@ -19,7 +19,17 @@ type Run { start: Moment, speed: Speed, bytes: Size }
 // The free hours or the paid ones, used from now on without a break.
 pub type Lane { runs: List<Run> = [] }
 
+pub spec fn Lane.holds_by(self, deadline: Moment) -> Int {
+  @runs.sum(run => run.holds_by(deadline))
+}
+
+spec fn Run.holds_by(self, deadline: Moment) -> Int {
+  min(@bytes, max(min(deadline - @start, tariffs.horizon).seconds(), 0) * @speed)
+}
+
 pub fn Lane.bytes_by(self, deadline: Moment) -> Int {
+  claim result == @holds_by(deadline)
+
   @runs.sum(run => {
     seconds = (deadline - run.start).clamp(0s, tariffs.horizon).seconds()
     min(run.bytes, seconds * run.speed)

@@ -2,7 +2,9 @@
 //
 // Downloads are fetched in the order of their deadlines, but they book the line in the order that
 // they were promised. So a newcomer never makes an earlier file late, or makes it use paid data.
-import ./capacity { Capacity }
+part proofs/forecast
+
+import ./capacity { Capacity, Lane }
 import ./downloads { Queue }
 import ./tariffs
 
@@ -36,6 +38,24 @@ type Turn {
 }
 
 fn insert(edit turns: List<Turn>, at: Size, take turn: Turn) {
+  require at <= turns.size
+  claim turns.size == old turns.size + 1 and turns[at] == turn
+  claim every i in 0..at { turns[i] == (old turns)[i] }
+  claim every i in at + 1..turns.size {
+    turns[i].due == (old turns)[i - 1].due
+      and turns[i].spare.free == (old turns)[i - 1].spare.free - turn.booked.free
+  }
+
+  claim every time: Moment {
+    booked_by(turns, time)
+      == booked_by(old turns, time) + if turn.due <= time { turn.booked.free } else { 0 }
+  }
+
+  claim every id: Int {
+    paid_for(turns, id)
+      == paid_for(old turns, id) + if turn.download == id { turn.share.paid } else { 0 }
+  }
+
   for edit later in turns[at..] { later.spare = later.spare.minus(turn.booked) }
   turns.insert(at, turn)
 }
@@ -46,26 +66,66 @@ fn book(
   download: Int,
   need: Size,
   due: Moment,
-  by_then: Share,
-  cushion: Size,
+  capacity: Capacity,
+  now: Moment,
 ) -> Bool {
+  proved require is_in_order(turns), spares_all_it_can(turns, capacity.free)
+  claim is_in_order(turns)
+  claim spares_all_it_can(turns, capacity.free)
+  claim result or turns == old turns
+  claim every time: Moment {
+    booked_by(turns, time)
+      <= booked_by(old turns, time) + if due <= time { need + capacity.cushion } else { 0 }
+  }
+
+  claim every other: Int {
+    other == download or paid_for(turns, other) == paid_for(old turns, other)
+  }
+
+  claim if result {
+    need <= capacity.free.holds_by(due) + capacity.paid.holds_by(due)
+      or paid_for(turns, download) == paid_for(old turns, download)
+  }
+
+  claim paid_for(turns, download) == paid_for(old turns, download) or any time: Moment {
+    due <= time
+      and paid_for(turns, download) - paid_for(old turns, download)
+        <= need + booked_by(old turns, time) - capacity.free.holds_by(time)
+  }
+
   at = turns.partition_point(turn => turn.due <= due)
-  var unused = by_then
-  for earlier in turns[..at] { unused = unused.minus(earlier.booked) }
+
+  // Free hours beyond the horizon aren't counted, and may be enough, so nothing is paid yet.
+  paid = if due <= now + tariffs.horizon { capacity.paid.bytes_by(due) } else { 0 }
+  var unused = Share { free: capacity.free.bytes_by(due), paid }
+  for done, earlier in turns[..at] {
+    invariant unused.free == capacity.free.holds_by(due) - booked_by(turns[..done], due)
+
+    unused = unused.minus(earlier.booked)
+  }
+
+  prove booked_by(turns[..at], due) <= booked_by(turns, due)
 
   var room = unused
+  spec var tightest = due
   for later in turns[at..] {
+    invariant due <= tightest
+      and room.free >= capacity.free.holds_by(tightest) - booked_by(turns, tightest)
+
+    spec tightest = if later.spare.free < room.free { later.due } else { tightest }
     room = Share { free: min(room.free, later.spare.free), paid: min(room.paid, later.spare.paid) }
   }
 
   share = split(need, room) else return false
-  booked = Share { ..share, free: min(need + cushion, room.free) }
+  booked = Share { ..share, free: min(need + capacity.cushion, room.free) }
   insert(edit turns, at, Turn { download, due, share, booked, spare: unused.minus(booked) })
   true
 }
 
 // A late download gets only free hours, as early as the others can spare them.
 fn book_late(edit turns: List<Turn>, download: Int, need: Size, now: Moment) {
+  claim every id: Int { paid_for(turns, id) == paid_for(old turns, id) }
+
   at = (turns.find_last_where(turn => turn.spare.free < need) else -1) + 1
   share = Share { free: need, paid: 0 }
   spare = Share { free: 0, paid: 0 }
@@ -76,6 +136,13 @@ fn book_late(edit turns: List<Turn>, download: Int, need: Size, now: Moment) {
 pub data Prediction { download: Int, free: Size, paid: Size, ready_at: Moment? }
 
 fn time_turns(turns: [Turn], capacity: Capacity, now: Moment) -> List<Prediction> {
+  claim result.size == turns.size
+  claim every at, turn in turns {
+    result[at].download == turn.download
+      and result[at].free == turn.share.free
+      and result[at].paid == turn.share.paid
+  }
+
   var predictions = List<Prediction>(), free_used = i128(0), paid_used = 0
   for turn in turns {
     Share { free, paid } = turn.share
@@ -95,29 +162,132 @@ pub data Forecast {
   promised: List<Int>,  // The downloads that will be in time. Pass these to the next forecast.
 }
 
+spec fn rest_of(queue: Queue, id: Int) -> Int {
+  if queue.downloads.get(id)?.progress.stage is some(:fetching(partial)) {
+    partial.edition.size - partial.have
+  } else {
+    0
+  }
+}
+
+// The most that these downloads may take of the free hours before this time.
+spec fn demand(queue: Queue, ids: [Int], cushion: Int, time: Moment) -> Int {
+  ids.sum(id => if is_wanted_by(queue, id, time) { rest_of(queue, id) + cushion } else { 0 })
+}
+
+spec fn is_wanted_by(queue: Queue, id: Int, time: Moment) -> Bool {
+  any _, request in queue.requests { request.download == id and request.back <= time }
+}
+
+pub spec fn promised_before(promised: [Int], id: Int) -> [Int] {
+  promised[..promised.find(id) else promised.size]
+}
+
+// Whether the free hours are at least `bytes` short for a visitor whom the line could serve in
+// time. That is, by their return or a later deadline, they can't hold this download and those
+// `ahead`.
+pub spec fn is_short_by(queue: Queue, ahead: [Int], line: Capacity, id: Int, bytes: Int) -> Bool {
+  any _, request in queue.requests {
+    request.download == id
+      and is_short_for(queue, ahead, line, rest_of(queue, id), request.back, bytes)
+  }
+}
+
+spec fn is_short_for(
+  queue: Queue,
+  ahead: [Int],
+  line: Capacity,
+  need: Int,
+  back: Moment,
+  bytes: Int,
+) -> Bool {
+  need <= line.free.holds_by(back) + line.paid.holds_by(back) and any time: Moment {
+    back <= time
+      and line.free.holds_by(time) + bytes <= need + demand(queue, ahead, line.cushion, time)
+  }
+}
+
 pub fn predict(queue: Queue, promised: [Int], capacity: Capacity, now: Moment) -> Forecast {
+  // A download pays only for what won't fit in the free hours, beside those promised before it.
+  claim every prediction in result.predictions {
+    prediction.paid == 0
+      or is_short_by(
+        queue,
+        promised_before(result.promised, prediction.download),
+        capacity,
+        prediction.download,
+        prediction.paid,
+      )
+  }
+
   var candidates = Set.of(promised)
   candidates.extend(queue.downloads.keys())
   visitors = queue.requests.values().group_by(request => request.download)
 
   var turns = List<Turn>(), in_time = List<Int>(), late = List<(Size, Int)>()
   for id in candidates {
+    invariant is_in_order(turns) and spares_all_it_can(turns, capacity.free)
+    invariant every time: Moment {
+      booked_by(turns, time) <= demand(queue, in_time, capacity.cushion, time)
+    }
+
+    invariant every other in in_time { not _rest.has(other) }
+    invariant every other: Int {
+      pays_fairly(queue, in_time, capacity, other, paid_for(turns, other))
+    }
+
     download = queue.downloads.get(id) else continue
     need = download.progress.remaining() else continue
 
     // It's planned for the first of its visitors that it can be ready for.
     var is_booked = false
+    spec before = turns
+    prove need == rest_of(queue, id) and not in_time.has(id) and paid_for(turns, id) == 0
     for due in visitors[id].map(request => request.back).sorted() {
-      // Free hours beyond the horizon aren't counted, and may be enough, so nothing is paid yet.
-      paid = if due <= now + tariffs.horizon { capacity.paid.bytes_by(due) } else { 0 }
-      by_then = Share { free: capacity.free.bytes_by(due), paid }
-      is_booked = book(edit turns, id, need, due, by_then, capacity.cushion)
+      invariant turns == before and not is_booked
+
+      prove any _, request in queue.requests { request.download == id and request.back == due }
+      is_booked = book(edit turns, id, need, due, capacity, now)
+      prove paid_for(turns, id) == 0
+        or is_short_for(queue, in_time, capacity, need, due, paid_for(turns, id))
+      prove paid_for(turns, id) == 0
+        or is_short_by(queue, in_time, capacity, id, paid_for(turns, id))
+      prove every time: Moment {
+        booked_by(turns, time) <= demand(queue, in_time + [id], capacity.cushion, time)
+      }
+
+      prove every other: Int {
+        pays_fairly(queue, in_time + [id], capacity, other, paid_for(turns, other))
+      } by {
+        later_promise_is_behind(in_time, id, other)
+      }
+
       if is_booked { break }
     }
 
     if is_booked { in_time.push(id) } else { late.push((need, id)) }
   }
 
-  for (need, id) in late.sorted() { book_late(edit turns, id, need, now) }
+  spec timely = turns
+  for (need, id) in late.sorted() {
+    invariant every other: Int { paid_for(turns, other) == paid_for(timely, other) }
+
+    book_late(edit turns, id, need, now)
+  }
+
+  prove every turn in turns {
+    pays_fairly(queue, in_time, capacity, turn.download, turn.share.paid)
+  } by {
+    prove turn.share.paid <= paid_for(turns, turn.download)
+    less_is_fair(
+      queue,
+      in_time,
+      capacity,
+      turn.download,
+      paid_for(turns, turn.download),
+      turn.share.paid,
+    )
+  }
+
   Forecast { predictions: time_turns(turns, capacity, now), promised: in_time }
 }

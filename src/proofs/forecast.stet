@@ -1,0 +1,48 @@
+// The terms and the lemmas that carry the forecast's claims through its list of turns.
+part of forecast
+
+spec fn is_in_order(turns: [Turn]) -> Bool {
+  every i in 0..turns.size {
+    every j in i..turns.size { turns[i].due <= turns[j].due }
+  }
+}
+
+// The free bytes that are booked for deadlines up to this time.
+spec fn booked_by(turns: [Turn], time: Moment) -> Int {
+  turns.sum(turn => if turn.due <= time { turn.booked.free } else { 0 })
+}
+
+spec fn spares_all_it_can(turns: [Turn], free: Lane) -> Bool {
+  every turn in turns {
+    turn.spare.free >= free.holds_by(turn.due) - booked_by(turns, turn.due)
+  }
+}
+
+spec fn paid_for(turns: [Turn], id: Int) -> Int {
+  turns.sum(turn => if turn.download == id { turn.share.paid } else { 0 })
+}
+
+spec fn pays_fairly(queue: Queue, promised: [Int], line: Capacity, id: Int, bytes: Int) -> Bool {
+  bytes == 0
+    or promised.has(id) and is_short_by(queue, promised_before(promised, id), line, id, bytes)
+}
+
+proof fn later_promise_is_behind(promised: [Int], last: Int, id: Int) {
+  claim if promised.has(id) {
+    promised_before(promised + [last], id) == promised_before(promised, id)
+  }
+
+  claim if not promised.has(last) { promised_before(promised + [last], last) == promised }
+}
+
+proof fn less_is_fair(
+  queue: Queue,
+  promised: [Int],
+  line: Capacity,
+  id: Int,
+  bytes: Int,
+  fewer: Int,
+) {
+  require pays_fairly(queue, promised, line, id, bytes), 0 <= fewer <= bytes
+  claim pays_fairly(queue, promised, line, id, fewer)
+}
