@@ -39,6 +39,7 @@ type Turn {
 
 fn insert(edit turns: List<Turn>, at: Size, take turn: Turn) {
   require at <= turns.size
+  claim adds_turn(old turns, turns, turn.download, turn.share.free + turn.share.paid)
   claim turns.size == old turns.size + 1 and turns[at] == turn
   claim every i in 0..at { turns[i] == (old turns)[i] }
   claim every i in at + 1..turns.size {
@@ -72,7 +73,7 @@ fn book(
   proved require is_in_order(turns), spares_all_it_can(turns, capacity.free)
   claim is_in_order(turns)
   claim spares_all_it_can(turns, capacity.free)
-  claim result or turns == old turns
+  claim if result { adds_turn(old turns, turns, download, need) } else { turns == old turns }
   claim every time: Moment {
     booked_by(turns, time)
       <= booked_by(old turns, time) + if due <= time { need + capacity.cushion } else { 0 }
@@ -124,6 +125,7 @@ fn book(
 
 // A late download gets only free hours, as early as the others can spare them.
 fn book_late(edit turns: List<Turn>, download: Int, need: Size, now: Moment) {
+  claim adds_turn(old turns, turns, download, need)
   claim every id: Int { paid_for(turns, id) == paid_for(old turns, id) }
 
   at = (turns.find_last_where(turn => turn.spare.free < need) else -1) + 1
@@ -137,6 +139,10 @@ pub data Prediction { download: Int, free: Size, paid: Size, ready_at: Moment? }
 
 fn time_turns(turns: [Turn], capacity: Capacity, now: Moment) -> List<Prediction> {
   claim result.size == turns.size
+  claim every id: Int {
+    result.count(prediction => prediction.download == id) == turns_of(turns, id)
+  }
+
   claim every at, turn in turns {
     result[at].download == turn.download
       and result[at].free == turn.share.free
@@ -160,6 +166,10 @@ fn time_turns(turns: [Turn], capacity: Capacity, now: Moment) -> List<Prediction
 pub data Forecast {
   predictions: List<Prediction>,  // For each unfinished download of known size, in fetching order.
   promised: List<Int>,  // The downloads that will be in time. Pass these to the next forecast.
+}
+
+spec fn is_fetching(queue: Queue, id: Int) -> Bool {
+  queue.downloads.get(id)?.progress.stage is some(:fetching(_))
 }
 
 spec fn rest_of(queue: Queue, id: Int) -> Int {
@@ -220,6 +230,16 @@ pub fn predict(queue: Queue, promised: [Int], capacity: Capacity, now: Moment) -
       )
   }
 
+  // Each unfinished download of known size is planned once, for just the bytes that it still needs.
+  claim every id: Int {
+    result.predictions.count(prediction => prediction.download == id)
+      == if is_fetching(queue, id) { 1 } else { 0 }
+  }
+
+  claim every prediction in result.predictions {
+    prediction.free + prediction.paid == rest_of(queue, prediction.download)
+  }
+
   var candidates = Set.of(promised)
   candidates.extend(queue.downloads.keys())
   visitors = queue.requests.values().group_by(request => request.download)
@@ -229,6 +249,10 @@ pub fn predict(queue: Queue, promised: [Int], capacity: Capacity, now: Moment) -
     invariant is_in_order(turns) and spares_all_it_can(turns, capacity.free)
     invariant every time: Moment {
       booked_by(turns, time) <= demand(queue, in_time, capacity.cushion, time)
+    }
+
+    invariant every other: Int {
+      is_planned(queue, turns, late, other, is_fetching(queue, other) and not _rest.has(other))
     }
 
     invariant every other in in_time { not _rest.has(other) }
@@ -269,10 +293,22 @@ pub fn predict(queue: Queue, promised: [Int], capacity: Capacity, now: Moment) -
   }
 
   spec timely = turns
-  for (need, id) in late.sorted() {
+  smallest_first = late.sorted()
+  for done, (need, id) in smallest_first {
+    invariant every other: Int {
+      is_planned(queue, turns, smallest_first[done..], other, is_fetching(queue, other))
+    }
+
     invariant every other: Int { paid_for(turns, other) == paid_for(timely, other) }
 
     book_late(edit turns, id, need, now)
+  }
+
+  prove every turn in turns {
+    turn.share.free + turn.share.paid == rest_of(queue, turn.download)
+  } by {
+    prove is_planned(queue, turns, [], turn.download, is_fetching(queue, turn.download))
+    only_turn(turns, turn)
   }
 
   prove every turn in turns {

@@ -22,6 +22,47 @@ spec fn paid_for(turns: [Turn], id: Int) -> Int {
   turns.sum(turn => if turn.download == id { turn.share.paid } else { 0 })
 }
 
+spec fn turns_of(turns: [Turn], id: Int) -> Int { turns.count(turn => turn.download == id) }
+
+spec fn planned_for(turns: [Turn], id: Int) -> Int {
+  turns.sum(turn => if turn.download == id { turn.share.free + turn.share.paid } else { 0 })
+}
+
+spec fn adds_turn(before: [Turn], after: [Turn], download: Int, need: Int) -> Bool {
+  every id: Int {
+    turns_of(after, id) == turns_of(before, id) + (if id == download { 1 } else { 0 })
+      and planned_for(after, id)
+        == planned_for(before, id) + (if id == download { need } else { 0 })
+  }
+}
+
+// Once a download has been considered, it has one turn or is waiting for one among the late.
+spec fn is_planned(
+  queue: Queue,
+  turns: [Turn],
+  late: [(Size, Int)],
+  id: Int,
+  is_considered: Bool,
+) -> Bool {
+  places = turns_of(turns, id) + late.count(waiting => waiting.1 == id)
+  bytes = planned_for(turns, id) + late.sum(waiting => if waiting.1 == id { waiting.0 } else { 0 })
+  if is_considered {
+    places == 1 and bytes == rest_of(queue, id)
+  } else {
+    places == 0 and bytes == 0
+  }
+}
+
+proof fn only_turn(turns: [Turn], turn: Turn) {
+  require turns.has(turn), turns_of(turns, turn.download) <= 1
+  claim turns_of(turns, turn.download) == 1
+  claim planned_for(turns, turn.download) == turn.share.free + turn.share.paid
+
+  at = turns.find(turn) else return
+  prove turns_of(turns.without(at), turn.download) == 0
+  prove planned_for(turns.without(at), turn.download) == 0
+}
+
 spec fn pays_fairly(queue: Queue, promised: [Int], line: Capacity, id: Int, bytes: Int) -> Bool {
   bytes == 0
     or promised.has(id) and is_short_by(queue, promised_before(promised, id), line, id, bytes)
