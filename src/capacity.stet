@@ -63,16 +63,85 @@ fn affordable(budget: Size, piece: Size, overhead: Size) -> Size {
 
 // Cuts a window in two where the room's count runs out, so that each part has one speed.
 fn cut_at(window: Window, moment: Moment) -> List<Window> {
+  claim result == parts_of(window, moment)
+
   if not (window.start < moment < window.end) { return [window] }
   [Window { ..window, end: moment }, Window { ..window, start: moment }]
 }
 
+// What the free windows bring in by a deadline, at nine tenths of the speed that the room allows.
+pub spec fn free_bytes_by(config: Config, windows: [Window], room: Room, deadline: Moment) -> Int {
+  windows.sum(window => free_in(config, window, room, deadline))
+}
+
+spec fn free_in(config: Config, window: Window, room: Room, deadline: Moment) -> Int {
+  if window.tariff is :paid(_) { return 0 }
+  quiet_from = max(window.start, min(room.until, window.end))
+  brought_in(config, room, window.start, min(quiet_from, deadline))
+    + brought_in(config, room, quiet_from, min(window.end, deadline))
+}
+
+spec fn brought_in(config: Config, room: Room, start: Moment, end: Moment) -> Int {
+  seconds = max(min(end - start, tariffs.horizon).seconds(), 0)
+  seconds * (((room.speed_at(config, start) else 0) * 9 + 9) / 10)
+}
+
+spec fn free_in_part(config: Config, part: Window, room: Room, deadline: Moment) -> Int {
+  if part.tariff is :free {
+    brought_in(config, room, part.start, min(part.end, deadline))
+  } else {
+    0
+  }
+}
+
+spec fn parts_of(window: Window, moment: Moment) -> [Window] {
+  if window.start < moment < window.end {
+    [Window { ..window, end: moment }, Window { ..window, start: moment }]
+  } else {
+    [window]
+  }
+}
+
+proof fn parts_add_up(config: Config, windows: [Window], room: Room, deadline: Moment) {
+  claim windows
+      .flat_map(window => parts_of(window, room.until))
+      .sum(part => free_in_part(config, part, room, deadline))
+    == free_bytes_by(config, windows, room, deadline)
+
+  last = windows.last() else return
+  parts_add_up(config, windows[..windows.size - 1], room, deadline)
+  prove parts_of(last, room.until).sum(part => free_in_part(config, part, room, deadline))
+    == free_in(config, last, room, deadline)
+}
+
 pub fn estimate(config: Config, windows: [Window], ledger: Ledger, room: Room) -> Capacity {
+  claim result.cushion == 3 * config.speed.bytes
+  claim every deadline: Moment {
+    result.free.holds_by(deadline) == free_bytes_by(config, windows, room, deadline)
+  } by {
+    parts_add_up(config, windows, room, deadline)
+  }
+
   var free = Lane {}, paid = Lane {}, budgets = Map<YearMonth, Size>()
-  for window in windows.flat_map(window => cut_at(window, room.until)) {
+  parts = windows.flat_map(window => cut_at(window, room.until))
+  prove parts == windows.flat_map(window => parts_of(window, room.until))
+  for done, window in parts {
+    invariant every deadline: Moment {
+      free.holds_by(deadline)
+        == parts[..done].sum(part => free_in_part(config, part, room, deadline))
+    }
+
     line_speed = room.speed_at(config, window.start) else continue
     speed = dependable(line_speed)
     bytes = (window.end - window.start).seconds() * speed
+    prove every deadline: Moment {
+      window.tariff is :paid(_)
+        or bytes < 0
+        or bytes > Size.largest()
+        or Run { start: window.start, speed, bytes }.holds_by(deadline)
+          == free_in_part(config, window, room, deadline)
+    }
+
     match window.tariff {
       :free => free.runs.push(Run { start: window.start, speed, bytes })
       :paid(month) => {

@@ -5,7 +5,7 @@
 part proofs/forecast
 
 import ./capacity { Capacity, Lane }
-import ./downloads { Queue }
+import ./downloads { Queue, Request }
 import ./tariffs
 
 data Share { free: Size, paid: Size }
@@ -193,6 +193,15 @@ pub spec fn promised_before(promised: [Int], id: Int) -> [Int] {
   promised[..promised.find(id) else promised.size]
 }
 
+// Whether `after` has its downloads in the order of `before`, and any new ones last.
+pub spec fn keeps_order(before: [Int], after: [Int]) -> Bool {
+  every i in 0..after.size {
+    every j in i..after.size { place_in(before, after[i]) <= place_in(before, after[j]) }
+  }
+}
+
+spec fn place_in(ids: [Int], id: Int) -> Int { ids.find(id) else ids.size }
+
 // Whether the free hours are at least `bytes` short for a visitor whom the line could serve in
 // time. That is, by their return or a later deadline, they can't hold this download and those
 // `ahead`.
@@ -217,6 +226,28 @@ spec fn is_short_for(
   }
 }
 
+fn return_times(visitors: [Request]) -> List<Moment> {
+  claim every due in result {
+    any request in visitors { request.back == due }
+  }
+
+  visitors.map(request => request.back).sorted()
+}
+
+fn booking_order(queue: Queue, promised: [Int]) -> List<Int> {
+  claim keeps_order(promised, result) and result.all_distinct(id => id)
+  claim every id, _ in queue.downloads { result.has(id) }
+
+  var candidates = Set.of(promised)
+  prove keeps_order(promised, candidates.keys())
+  spec kept = candidates.keys()
+  candidates.extend(queue.downloads.keys())
+  prove every at in 0..kept.size { candidates.keys()[at] == kept[at] }
+  prove every at in kept.size..candidates.size { not promised.has(candidates.keys()[at]) }
+  prove keeps_order(promised, candidates.keys())
+  candidates.keys()
+}
+
 pub fn predict(queue: Queue, promised: [Int], capacity: Capacity, now: Moment) -> Forecast {
   // A download pays only for what won't fit in the free hours, beside those promised before it.
   claim every prediction in result.predictions {
@@ -230,6 +261,9 @@ pub fn predict(queue: Queue, promised: [Int], capacity: Capacity, now: Moment) -
       )
   }
 
+  // Nothing gets ahead of a download that was promised before it.
+  claim keeps_order(promised, result.promised)
+
   // Each unfinished download of known size is planned once, for just the bytes that it still needs.
   claim every id: Int {
     result.predictions.count(prediction => prediction.download == id)
@@ -240,22 +274,32 @@ pub fn predict(queue: Queue, promised: [Int], capacity: Capacity, now: Moment) -
     prediction.free + prediction.paid == rest_of(queue, prediction.download)
   }
 
-  var candidates = Set.of(promised)
-  candidates.extend(queue.downloads.keys())
+  candidates = booking_order(queue, promised)
   visitors = queue.requests.values().group_by(request => request.download)
 
   var turns = List<Turn>(), in_time = List<Int>(), late = List<(Size, Int)>()
-  for id in candidates {
+  for place, id in candidates {
     invariant is_in_order(turns) and spares_all_it_can(turns, capacity.free)
     invariant every time: Moment {
       booked_by(turns, time) <= demand(queue, in_time, capacity.cushion, time)
     }
 
     invariant every other: Int {
-      is_planned(queue, turns, late, other, is_fetching(queue, other) and not _rest.has(other))
+      is_planned(
+        queue,
+        turns,
+        late,
+        other,
+        is_fetching(queue, other) and candidates[..place].has(other),
+      )
     }
 
-    invariant every other in in_time { not _rest.has(other) }
+    invariant keeps_order(promised, in_time)
+    invariant every earlier in in_time {
+      place > 0 and place_in(promised, earlier) <= place_in(promised, candidates[place - 1])
+    }
+
+    invariant every other in in_time { candidates[..place].has(other) }
     invariant every other: Int {
       pays_fairly(queue, in_time, capacity, other, paid_for(turns, other))
     }
@@ -267,7 +311,7 @@ pub fn predict(queue: Queue, promised: [Int], capacity: Capacity, now: Moment) -
     var is_booked = false
     spec before = turns
     prove need == rest_of(queue, id) and not in_time.has(id) and paid_for(turns, id) == 0
-    for due in visitors[id].map(request => request.back).sorted() {
+    for due in return_times(visitors[id]) {
       invariant turns == before and not is_booked
 
       prove any _, request in queue.requests { request.download == id and request.back == due }

@@ -133,6 +133,31 @@ pub fn begin_call(edit state: State, config: Config, local: Zone, now: Moment) -
     }
   }
 
+  // So a file that's listed for the free hours gets no paid bytes at all.
+  claim if result is some(call) and call.tariff is :paid(_) {
+    every prediction in outlook(old state, config, local, now).predictions {
+      prediction.download != call.download or call.length <= prediction.paid
+    }
+  }
+
+  // Whatever the forecast says, bytes are only paid for if the free hours are that many short.
+  claim if result is some(call) and call.tariff is :paid(_) and call.length > 0 {
+    forecast.is_short_by(
+      state.queue,
+      forecast.promised_before(state.promised, call.download),
+      capacity.estimate(
+        config,
+        tariffs.windows(config, local, now),
+        (old state).ledger,
+        state.room,
+      ),
+      call.download,
+      call.length,
+    )
+  }
+
+  claim if result is not none { forecast.keeps_order((old state).promised, state.promised) }
+
   // While the room is busy, a call keeps to the slower speed in the settings, and asks for no more
   // than 15 seconds of it.
   claim if result is some(call)
