@@ -7,7 +7,7 @@ import time
 import unicode
 import zone { LocalTime, Zone }
 import ./board
-import ./downloads
+import ./downloads { Queue }
 import ./folder { Folder }
 import ./link { Link }
 import ./room { Room }
@@ -65,9 +65,18 @@ Count is cli.Cli { lasts as "--for DURATION" }
 Work is cli.Cli { helper as "--helper PROGRAM" }
 Visit is cli.Cli { back as "--back TIME" }
 
+fn change_queue<R: Owned, E>(folder: Folder, local: Zone, apply: fn(edit Queue) -> R fails E) -> R {
+  // Visitors are served even if the settings can't be read. There's no list then, so no new
+  // promise.
+  config = folder.config() catch _ { none }
+  folder.change(
+    (edit state) => schedule.change_queue(edit state, config, local, Clock.now(), apply)
+  )
+}
+
 fn request(folder: Folder, local: Zone, name: Str, url: Str, visit: Visit) {
   // The deadline is the first moment when the clocks show the visitor's time, if they ever do.
-  claim before downloads.Queue.request(_, _, _, back) {
+  claim before Queue.request(_, _, _, back) {
     every moment: Moment {
       if 0 < visit.back.date.year < 9999 and local.shows(moment, visit.back) {
         back <= moment and local.shows(back, visit.back)
@@ -84,13 +93,13 @@ fn request(folder: Folder, local: Zone, name: Str, url: Str, visit: Visit) {
   }
 
   if back <= Clock.now() { fail error.other("that time has already passed") }
-  ticket = folder.change((edit state) => state.queue.request(name, link, back))
+  ticket = change_queue(folder, local, (edit queue) => queue.request(name, link, back))
   Console.print("Ticket {ticket}")
 }
 
-fn cancel(folder: Folder, name: Str, ticket: Int) {
-  folder.change((edit state) => {
-    if not state.queue.cancel(ticket, name) { fail error.other("that name has no ticket {ticket}") }
+fn cancel(folder: Folder, local: Zone, name: Str, ticket: Int) {
+  change_queue(folder, local, (edit queue) => {
+    if not queue.cancel(ticket, name) { fail error.other("that name has no ticket {ticket}") }
   })
 }
 
@@ -118,7 +127,7 @@ fn perform(folder: Folder, command: Command) {
   local = zone.local(system.time_zone())
   match command {
     :request(name, url, visit) => request(folder, local, name, url, visit)
-    :cancel(name, ticket) => cancel(folder, name, ticket)
+    :cancel(name, ticket) => cancel(folder, local, name, ticket)
     :room(people, count) => folder.change((edit state) => {
       state.room = Room { people, until: Clock.now() + count.lasts }
     })

@@ -3,6 +3,7 @@ import json
 import server/scenarios {
   CommandResult, check_all_or_nothing, check_concurrent, read_file, run_command, write_file,
 }
+import ./progress { Edition, Piece }
 import ./samples { march }
 import ./state { State }
 
@@ -97,6 +98,33 @@ test "a visitor can cancel only their own ticket" {
     expect run("cancel Ana 1") == CommandResult {}
     expect run("cancel Ana 1") == refusal("that name has no ticket 1")
     expect run("cancel Bia 2") == CommandResult {}
+  })
+}
+
+test "visitors can ask and cancel while the settings are broken" {
+  with_folder(() => {
+    write_file("tc/settings.json", "[")
+    expect run(ana_asks) == CommandResult { stdout: "Ticket 1\n" }
+    expect run("cancel Ana 1") == CommandResult {}
+  })
+}
+
+test "what the list promises while the worker is stopped outlasts a later cancellation" {
+  // A night brings in 19.2 MB. The first two files fill it, so the others are late.
+  var state = State {}
+  for size in [18_000_000, 1_200_000, 19_500_000, 1_200_000] {
+    id = state.queue.request("Ana", samples.link("{state.queue.requests.size}"), march(2, 9h))
+    lookup = Piece { edition: Edition { size, version: "v1" }, offset: 0, bytes: [] }
+    state.queue.advance(id, (edit progress) => progress.add(lookup, march(1, 9h)))
+  }
+
+  with_folder(() => {
+    write_file("tc/state.json", json.encode(state))
+    expect run("list").stdout.ends_with("LATE\n")
+    for ticket in [2, 1] {
+      expect run("cancel Ana {ticket}") == CommandResult {}
+      expect run("list").stdout.ends_with("free hours\n")
+    }
   })
 }
 

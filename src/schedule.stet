@@ -3,6 +3,7 @@ import time
 import zone { Zone }
 import ./capacity
 import ./config { Config, Speed }
+import ./downloads { Queue }
 import ./forecast { Forecast, Prediction }
 import ./link { Link }
 import ./state { State }
@@ -26,6 +27,28 @@ pub fn outlook(state: State, config: Config, local: Zone, now: Moment) -> Foreca
   windows = tariffs.windows(config, local, now)
   line = capacity.estimate(config, windows, state.ledger, state.room)
   forecast.predict(state.queue, state.promised, line, now)
+}
+
+// The list can promise a file before the worker's next call puts that on record. So a visitor's
+// change records the promises on both sides of it, or a late file that it revives could get ahead.
+pub fn change_queue<R: Owned, E>(
+  edit state: State,
+  config: Config?,
+  local: Zone,
+  now: Moment,
+  apply: fn(edit Queue) -> R fails E,
+) -> R {
+  record_promises(edit state, config, local, now)
+  outcome = apply(edit state.queue)
+  record_promises(edit state, config, local, now)
+  outcome
+}
+
+fn record_promises(edit state: State, config: Config?, local: Zone, now: Moment) {
+  claim identical(state, State { ..old state, promised: state.promised })
+
+  if state.is_clock_behind(now) { return }
+  state.promised = outlook(state, config else return, local, now).promised
 }
 
 // Returns the download whose size should be looked up. By day, it has to be of use to a visitor who

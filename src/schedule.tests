@@ -8,6 +8,7 @@ import ./samples { hour, line, link, march }
 type World {
   config: Config,
   now: Moment,
+  delivers: Bool = false,  // The worker does, and a whole file then gives up its cushion.
   state: State = State {},
   sizes: Map<Int, Size> = Map(),
   paid: Map<Int, Int> = Map(),
@@ -15,7 +16,25 @@ type World {
 }
 
 fn World.ask(edit self, size: Size, back: Moment) {
-  @sizes[@state.queue.request("Ana", link("{@sizes.size}"), back)] = size
+  file = link("{@sizes.size}")
+  ticket = change_queue(
+    edit @state,
+    @config,
+    Zone.new_utc(),
+    @now,
+    (edit queue) => queue.request("Ana", file, back),
+  )
+  @sizes[ticket] = size
+}
+
+fn World.cancel(edit self, ticket: Int) {
+  _ = change_queue(
+    edit @state,
+    @config,
+    Zone.new_utc(),
+    @now,
+    (edit queue) => queue.cancel(ticket, "Ana"),
+  )
 }
 
 fn World.begin(edit self) -> Call? { begin_call(edit @state, @config, Zone.new_utc(), @now) }
@@ -27,7 +46,12 @@ fn World.answer(edit self, call: Call) {
   now = @now
   @state.queue.advance(call.download, (edit progress) => progress.add(piece, now))
   if call.tariff is :paid(_) { @paid.get_or_insert(call.download, 0) += call.length }
-  if call.offset + call.length == edition.size { @finished[call.download] = now }
+  if call.offset + call.length == edition.size {
+    @finished[call.download] = now
+    if @delivers {
+      @state.queue.advance(call.download, (edit progress) => progress.mark_ready(now))
+    }
+  }
 }
 
 fn World.fail_call(edit self) -> Call? {
@@ -166,4 +190,62 @@ test "a promised file isn't squeezed out of the end of the night" {
 test "a file that only just fits in the free hours pays nothing" {
   check_first_forecast([(33, 147), (188, 2), (149, 146)], 1)
   check_first_forecast([(167, 146), (189, 2), (8, 2)], 8)
+}
+
+type Event = ask(size: u8, back: u8) | cancel(ticket: u8) | pass(minutes: u8)
+type Events = List<Event> where it.size <= 10
+
+// Visitors come and go all evening. Once a file has been expected in time for free, it stays so.
+fn check_free_promises(events: Events, allowance: u8) {
+  config = Config {
+    ..line(allowance: allowance * 4000 + 1000, overhead: 10),
+    free_until: time.TimeOfDay { ..hour(0), minute: 10 },
+  }
+
+  var world = World { config, now: march(1, 23h + 40m), delivers: true }
+  var paid_when_promised = Map<Int, Int>()
+  for event in events {
+    match event {
+      :ask(size, back) => {
+        world.ask(size * 2000 + 1, world.now + 10m * (Int(back) + 1))
+        if world.begin() is some(call) { world.answer(call) }
+      }
+      :cancel(ticket) => world.cancel(ticket % 4)
+      :pass(minutes) => world.run_until(world.now + 1m * (minutes % 30))
+    }
+
+    for promise in outlook(world.state, config, Zone.new_utc(), world.now).predictions {
+      id = promise.download
+      back = world.state.queue.requests[id].back
+      if promise.paid == 0
+          and promise.ready_at is some(ready)
+          and ready <= back
+          and not paid_when_promised.has(id) {
+        paid_when_promised[id] = world.paid.get(id) else 0
+      }
+    }
+  }
+
+  world.run_until(march(4, 0h))
+  for id, paid in paid_when_promised {
+    expect (world.paid.get(id) else 0) == paid
+    if world.state.queue.requests.get(id) is some(request) {
+      expect world.finished.get(id) is some(at) and at <= request.back
+    }
+  }
+}
+
+test "other people's requests and cancellations don't make a free file pay" (
+  events: Events,
+  allowance: u8,
+) {
+  check_free_promises(events, allowance)
+}
+
+test "a late file that a cancellation revives doesn't get ahead of one that was just listed" {
+  check_free_promises([:ask(0, 2), :ask(241, 2), :ask(244, 146), :ask(0, 146), :cancel(1)], 54)
+}
+
+test "a file with no room for a cushion is in time, once the one ahead of it is delivered" {
+  check_free_promises([:ask(30, 0), :ask(0, 2), :ask(188, 2), :pass(1)], 1)
 }
