@@ -19,6 +19,12 @@ test "a download goes on until its last request is canceled, even if two visitor
   expect queue.request("Maria", link("a"), noon) == 3
 }
 
+test "a name that's only like the visitor's cancels nothing" {
+  var queue = Queue.new()
+  _ = queue.request("Ana Maria", link("a"), noon)
+  expect not queue.cancel(1, each("", "Ana", "Maria", "Ana Mariana"))
+}
+
 test "a new request tries an abandoned link again" {
   var queue = Queue.new()
   _ = queue.request("Ana", link("a"), noon)

@@ -71,6 +71,12 @@ test "a late file goes ahead of one that can spare the time" {
   expect payments([wish("a", night, march(2, 9h)), late]) == [(1, 0), (2, 0)]
 }
 
+test "late files go smallest first" {
+  gone = march(1, 8h)
+  expect payments([wish("a", 20, gone), wish("b", 10, gone), wish("c", 30, gone)])
+    == [(2, 0), (1, 0), (3, 0)]
+}
+
 test "nothing is paid for a deadline beyond the horizon" {
   expect predicted([wish("a", night * 63, march(900_000, 0h))])
     == [Prediction { download: 1, free: night * 63, paid: 0, ready_at: none }]

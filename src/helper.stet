@@ -18,6 +18,13 @@ fn parse(output: [u8], offset: Size, length: Size) -> Piece? {
     piece.offset == offset and piece.bytes.size == min(length, max(piece.edition.size - offset, 0))
   }
 
+  // The version is all the rest of the line, so two that differ anywhere are told apart.
+  claim if result is some(piece) {
+    header = output[..output.find_or_end('\n')]
+    piece.edition.version.bytes == header[header.find_or_end(' ') + 1..]
+      and piece.bytes == output[header.size + 1..]
+  }
+
   (header, some(body)) = output.cut('\n') else return none
   (digits, some(version)) = (try header.utf8()).cut(' ') else return none
   size = try Size.of(try digits.parse_digits(10))

@@ -20,6 +20,7 @@ fn reply_to(script: Script, time_left: Duration = 60s) -> Reply {
 test "a piece has its version, and may be the end of the file" {
   expect parse("9 W/\"a b\"\nx\nz", 2, 3)
     == Piece { edition: Edition { size: 9, version: `W/"a b"` }, offset: 2, bytes: "x\nz" }
+  expect parse("3 {"v".repeat(999)}\nx", 2, 3)?.edition.version == "v".repeat(999)
   expect parse("3 v1\nx", 2, 3) is not none
   expect parse("1 v2\n", 2, 3) is not none
 }

@@ -41,6 +41,8 @@ test "a bad request is refused" {
       == refusal("that isn't an http or https address")
     expect run("request Ana https://a.br/x --back 2027-03-01T08:00")
       == refusal("that time has already passed")
+    expect run("request Ana https://a.br/x --back 2027-03-01T09:00")
+      == refusal("that time has already passed")
     expect run("request ' ' https://a.br/x --back 2027-03-02T14:00") == refusal("the name is blank")
     expect run("request Ana https://a.br/x --back tomorrow").exit_code == 2
     expect read_file("tc/state.json") is none
@@ -164,5 +166,15 @@ test "a count for the room has to make sense" {
     expect run("room -1").exit_code == 2 and run("room 3 --for 0s").exit_code == 2
     _ = run("room 3 --for 99999999h")
     expect run("list").exit_code == 0
+  })
+}
+
+test "the latest count for the room is saved, for an hour unless it says otherwise" {
+  with_folder(() => {
+    for (count, people, until) in [("4 --for 3h", 4, 12h), ("0", 0, 10h)] {
+      expect run("room {count}") == CommandResult {}
+      room = saved_state().room
+      expect room.people == people and room.until.round_down(1m) == march(1, until)
+    }
   })
 }

@@ -113,6 +113,17 @@ test "a dead link holds up no other file, and costs nothing once its visitor has
   expect world.begin() is none
 }
 
+test "a file that's waiting to be tried again holds up no other" {
+  var world = World { config: line(), now: march(1, 9h) }
+  for back in [12h, 13h] {
+    world.ask(1000, march(1, back))
+    world.answer(world.begin() else panic("the size is looked up"))
+  }
+
+  expect world.fail_call()?.download == 1
+  expect world.begin()?.download == 2
+}
+
 test "with no allowance, even a size waits for the night" {
   var world = World { config: line(allowance: 0, overhead: 10), now: march(1, 9h) }
   world.ask(1000, march(1, 12h))

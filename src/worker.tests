@@ -207,6 +207,33 @@ test "pieces from a slow server shrink until they arrive, and stay small" {
   })
 }
 
+test "a call is stopped on time, even if the machine sleeps or its clock goes back" {
+  with_telecenter(() => {
+    (jump, limit) = each((2m, 2s), (-1h, 61s))
+    Web.publish("slow", "v1", contents("a", 150))
+    request("Ana", "slow", "09:09")
+    worker = start_worker()
+    wait_for_calls(2)
+    move_clock(jump)
+    expect becomes_true(limit, () => worker.stderr().contains("it took too long"))
+  })
+}
+
+test "a piece that can't be stored is charged, and isn't fetched again at once" {
+  with_telecenter(() => {
+    Web.publish("a", "v1", contents("a", 600))
+    request("Ana", "a", "09:07")
+    _ = start_worker()
+    wait_for_calls(2)
+    wait(1s)
+    remove_file("tc/parts/1")
+    write_file("tc/parts/1/in-the-way", "")
+    wait(90s)
+    expect Web.history().map(asked => asked.length) == [0, 150, 150, 75]
+    expect charged("2027-03") == paid_bytes()
+  })
+}
+
 test "a power cut costs no more than one piece" {
   with_telecenter(() => {
     Web.publish("a", "v1", contents("a", 600))
@@ -290,6 +317,7 @@ test "the worker slows down for a busy room, even with a helper that doesn't" {
     while_busy = copy Web.history()[2..]
     expect while_busy.all(asked => asked.speed == 2)
     expect 0 < while_busy.sum(asked => asked.length) <= 2 * 120
+    for at in 1..while_busy.size { expect while_busy[at].at - while_busy[at - 1].at >= 15s }
     expect arrives("1-a", contents("a", 900))
     expect Web.history().last()?.speed == 10
   })
@@ -339,6 +367,18 @@ test "a finished file is shared for as long as it's there" {
     expect posts("removed from files/")
     request("Caio", "a", "09:05")
     expect arrives("3-a", "form")
+  })
+}
+
+test "the worker clears a ticket after a week, and keeps its file" {
+  with_telecenter(() => {
+    Web.publish("a", "v1", "form")
+    request("Ana", "a", "09:05")
+    _ = start_worker()
+    expect posts("files/1-a")
+    move_clock(24h * 7 + 10m)
+    expect becomes_true(1m, () => not command("list").contains("files/1-a"))
+    expect read_file("tc/files/1-a") == "form"
   })
 }
 
