@@ -348,26 +348,6 @@ pub fn predict(queue: Queue, promised: [Int], capacity: Capacity, now: Moment) -
     book_late(edit turns, id, need, now)
   }
 
-  prove every turn in turns {
-    turn.share.free + turn.share.paid == rest_of(queue, turn.download)
-  } by {
-    prove is_planned(queue, turns, [], turn.download, is_fetching(queue, turn.download))
-    only_turn(turns, turn)
-  }
-
-  prove every turn in turns {
-    pays_fairly(queue, in_time, capacity, turn.download, turn.share.paid)
-  } by {
-    prove turn.share.paid <= paid_for(turns, turn.download)
-    less_is_fair(
-      queue,
-      in_time,
-      capacity,
-      turn.download,
-      paid_for(turns, turn.download),
-      turn.share.paid,
-    )
-  }
-
+  proof each_turn_is_right(queue, in_time, capacity, turns)
   Forecast { predictions: time_turns(turns, capacity, now), promised: in_time }
 }

@@ -11,10 +11,10 @@ import ./downloads { Queue }
 import ./folder { Folder }
 import ./link { Link }
 import ./room { Room }
+import ./schedule
 import ./shelf
 import ./tariffs
 import ./worker
-import ./schedule
 
 // There's no other way to start a program or to write a piece, so those functions' claims cover
 // all.

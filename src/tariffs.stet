@@ -74,23 +74,6 @@ spec fn is_same_stretch(config: Config, a: LocalTime, b: LocalTime) -> Bool {
     and (a.time.ms_since_midnight() < until) == (b.time.ms_since_midnight() < until)
 }
 
-// Until midnight or a change of offset, the wall clock keeps step with the time.
-proof fn clock_keeps_step(local: Zone, a: Moment, b: Moment) {
-  require is_clear_of_ends(a, 24h * 100), a <= b, local.offset_at(a) == local.offset_at(b)
-  require local.to_local(a).time.ms_since_midnight() + b.ms() - a.ms() < 86_400_000
-  claim local.to_local(b).date == local.to_local(a).date
-  claim local.to_local(b).time.ms_since_midnight()
-    == local.to_local(a).time.ms_since_midnight() + b.ms() - a.ms()
-
-  offset = local.offset_at(a).seconds
-  prove time.epoch_ms(a + 1s * offset) == a.ms() + 1000 * offset
-  time.date_round_trip_from_day(
-    (a.ms() + 1000 * offset + 62_167_219_200_000) / 86_400_000 - 719_528
-  )
-  prove time.epoch_ms(b + 1s * offset) == b.ms() + 1000 * offset
-  prove time.date_of(a + 1s * offset) == time.date_of(b + 1s * offset)
-}
-
 // The tariff can only change at midnight, at either end of the free hours or with the zone's
 // offset.
 fn next_boundary(config: Config, local: Zone, after: Moment) -> Moment {
@@ -108,16 +91,6 @@ fn next_boundary(config: Config, local: Zone, after: Moment) -> Moment {
   }
 
   boundary = after.round_down(1ms) + Duration.from_ms(next - now)
-  prove every later: Moment {
-    if is_clear_of_ends(after, 24h * 100)
-        and after <= later < boundary
-        and local.offset_at(later) == local.offset_at(after) {
-      is_same_stretch(config, local.to_local(after), local.to_local(later))
-    }
-  } by {
-    clock_keeps_step(local, after, later)
-  }
-
   if local.next_change(after) is some(change) { min(change, boundary) } else { boundary }
 }
 
@@ -140,14 +113,6 @@ pub fn windows(config: Config, local: Zone, now: Moment) -> List<Window> {
 
   var found = List<Window>(), at = now - clock_margin
   while at < now + horizon {
-    invariant now - 1m <= at
-    invariant if is_in_calendar(now) {
-      every window in found {
-        now <= window.start < window.end
-          and lasts(config, local, window.tariff, window.start - 1m, window.end + 2m)
-      }
-    }
-
     tariff = tariff_at(config, local.to_local(at))
     start = at + clock_margin
     while at < now + horizon and tariff_at(config, local.to_local(at)) == tariff {

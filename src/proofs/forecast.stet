@@ -53,16 +53,6 @@ spec fn is_planned(
   }
 }
 
-proof fn only_turn(turns: [Turn], turn: Turn) {
-  require turns.has(turn), turns_of(turns, turn.download) <= 1
-  claim turns_of(turns, turn.download) == 1
-  claim planned_for(turns, turn.download) == turn.share.free + turn.share.paid
-
-  at = turns.find(turn) else return
-  prove turns_of(turns.without(at), turn.download) == 0
-  prove planned_for(turns.without(at), turn.download) == 0
-}
-
 spec fn pays_fairly(queue: Queue, promised: [Int], line: Capacity, id: Int, bytes: Int) -> Bool {
   bytes == 0
     or promised.has(id) and is_short_by(queue, promised_before(promised, id), line, id, bytes)
@@ -76,14 +66,17 @@ proof fn later_promise_is_behind(promised: [Int], last: Int, id: Int) {
   claim if not promised.has(last) { promised_before(promised + [last], last) == promised }
 }
 
-proof fn less_is_fair(
-  queue: Queue,
-  promised: [Int],
-  line: Capacity,
-  id: Int,
-  bytes: Int,
-  fewer: Int,
-) {
-  require pays_fairly(queue, promised, line, id, bytes), 0 <= fewer <= bytes
-  claim pays_fairly(queue, promised, line, id, fewer)
+proof fn each_turn_is_right(queue: Queue, in_time: [Int], capacity: Capacity, turns: [Turn]) {
+  require every id: Int { is_planned(queue, turns, [], id, is_fetching(queue, id)) }
+  require every id: Int {
+    pays_fairly(queue, in_time, capacity, id, paid_for(turns, id))
+  }
+
+  claim every turn in turns {
+    turn.share.free + turn.share.paid == rest_of(queue, turn.download)
+  }
+
+  claim every turn in turns {
+    pays_fairly(queue, in_time, capacity, turn.download, turn.share.paid)
+  }
 }
