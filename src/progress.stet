@@ -61,7 +61,7 @@ pub fn Progress.ended_at(self) -> Moment? {
 
 pub fn Progress.can_join(self, piece: Piece) -> Bool {
   // Other claims rely on this answer, so it says for itself that versions are never joined.
-  claim if result and piece.offset > 0 {
+  claim if result and (piece.offset > 0 or @have() > 0) {
     @stage is :fetching(kept)
       and kept.have == piece.offset
       and kept.edition.version == piece.edition.version
