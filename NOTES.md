@@ -10,6 +10,12 @@
 - **Who wins when there isn't enough for everyone?** The file that was first found able to be in
   time. A newcomer with an earlier deadline is fetched first, but only in the room that's left, so
   it may pay or be late though it would fit in the night by itself.
+- **Should a shared file keep its place when its urgent visitor cancels?** It does. So it may move
+  from the day into a night that a later file was counting on, and that file then pays in its stead,
+  though it was listed for the free hours.
+- **What has been spent if `renews_on` is changed?** The ledger has only each month's total. So a
+  change that puts today in another billing month uses that month's total, and the operator has to
+  lower `allowance` for what the provider has counted besides.
 - **Should the list be in Portuguese?** It's in English, as the spec is.
 - **How does the worker know that the room is busy?** The spec doesn't say, so an attendant or a
   login script tells it, with the `room` command.
@@ -46,6 +52,8 @@
 - Only http and https addresses are accepted. Two are identical if they differ only in the fragment,
   or in the case of the scheme or the host.
 - Every request gets its own ticket. Canceling takes the ticket and the name, in any case.
+- Visitors can ask and cancel even while settings.json is broken.
+- A return time that the clocks skip or show twice takes its earlier reading.
 - The list shows tickets and file names, and never visitors' names or whole addresses.
 - A finished file is shared, without a check for a newer version, while it's on the list and in
   files/. A new request for one that was removed or given up starts a new download.
