@@ -95,10 +95,7 @@ fn book(
   }
 
   at = turns.partition_point(turn => turn.due <= due)
-
-  // Free hours beyond the horizon aren't counted, and may be enough, so nothing is paid yet.
-  paid = if due <= now + tariffs.horizon { capacity.paid.bytes_by(due) } else { 0 }
-  var unused = Share { free: capacity.free.bytes_by(due), paid }
+  var unused = Share { free: capacity.free.bytes_by(due), paid: capacity.paid.bytes_by(due) }
   for done, earlier in turns[..at] {
     invariant unused.free == capacity.free.holds_by(due) - booked_by(turns[..done], due)
 
@@ -117,6 +114,9 @@ fn book(
     room = Share { free: min(room.free, later.spare.free), paid: min(room.paid, later.spare.paid) }
   }
 
+  // Free hours beyond the horizon aren't counted, and may be enough, so nothing is paid yet. The
+  // paid room is still there for the others.
+  if due > now + tariffs.horizon { room = Share { ..room, paid: 0 } }
   share = split(need, room) else return false
   booked = Share { ..share, free: min(need + capacity.cushion, room.free) }
   insert(edit turns, at, Turn { download, due, share, booked, spare: unused.minus(booked) })

@@ -88,6 +88,26 @@ test "nothing is paid for a deadline beyond the horizon" {
     == [Prediction { download: 1, free: night * 63, paid: 0, ready_at: none }]
 }
 
+test "a visitor who returns beyond the horizon doesn't stop an urgent file, whoever asked first" {
+  (far, urgent) = (wish("video", 300, march(93, 0h)), wish("form", 200, march(1, 10h)))
+  expect payments([urgent, far]) == [(1, 200), (2, 0)]
+  expect payments([far, urgent]) == [(2, 200), (1, 0)]
+}
+
+test "an empty file that's due after all the others changes nobody's payments" (
+  drawn: List<(u8, u8)>,
+  day: u8,
+  place: u8,
+) {
+  var wishes = List.filled_by(
+    drawn.size,
+    n => wish("{n}", drawn[n].0 * (night / 40), march(1, 1h * Int(drawn[n].1))),
+  )
+  without = payments(wishes).map(payment => payment.1).filter(paid => paid > 0)
+  wishes.insert(Int(place) % (drawn.size + 1), wish("empty", 0, march(30 + Int(day), 12h)))
+  expect payments(wishes).map(payment => payment.1).filter(paid => paid > 0) == without
+}
+
 test "the largest sizes don't overflow" {
   wishes = List.filled_by(200, n => wish("{n}", Size.largest(), march(2, 9h)))
   expect predicted(wishes).all(prediction => prediction.ready_at is none)
