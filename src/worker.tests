@@ -197,6 +197,22 @@ test "failed pieces count against the allowance, and the file is finished for fr
   })
 }
 
+test "correcting the day of renewal doesn't bring a second allowance" {
+  with_telecenter(allowance: 400, () => {
+    for file in ["a", "b"] {
+      Web.publish(file, "v1", contents(file, 300))
+      request("Ana", file, "09:07")
+    }
+
+    _ = start_worker()
+    expect arrives("1-a", contents("a", 300))
+    write_file("tc/settings.json", plan(400, `"renews_on": 15,`))
+    wait(2m)
+    expect paid_bytes() == 300 + 4 * 5  // Two lookups, and the first file's two pieces.
+    expect command("list").contains("this month: 80 B of 400 B")
+  })
+}
+
 test "pieces from a slow server shrink until they arrive, and stay small" {
   with_telecenter(() => {
     Web.publish("slow", "v1", contents("a", 152))
