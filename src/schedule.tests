@@ -148,6 +148,36 @@ test "once a clock that ran ahead is trusted again, its charges count for this m
   expect world.spent() == 10 and world.begin() is not none
 }
 
+data Purchase { days_later: u8, renews_on: time.Day }
+type Purchases = List<Purchase> where it.size <= 12
+
+// Walks back through the calendar to the day when the provider last renewed the allowance.
+fn last_renewal(renews_on: time.Day, now: Moment) -> Moment {
+  var day = time.date(now).start_of_day()
+  loop {
+    date = time.date(day)
+    if date.day == min(renews_on, date.year_month().last_day().day) { return day }
+    day -= 24h
+  }
+}
+
+test "however the day of renewal changes, a call is made just if the provider's month has room" (
+  purchases: Purchases,
+) {
+  // The allowance pays for two calls.
+  var world = World { config: line(allowance: 20, overhead: 10), now: march(1, 9h) }
+  var bill = List<Moment>()
+  world.ask(1000, march(900, 9h))
+  for Purchase { days_later, renews_on } in purchases {
+    world.now += 24h * (days_later % 20) + 15m
+    world.config.renews_on = renews_on
+    renewed = last_renewal(renews_on, world.now)
+    is_made = world.fail_call() is not none
+    expect is_made == (bill.count(at => at >= renewed) < 2)
+    if is_made { bill.push(world.now) }
+  }
+}
+
 test "a busy speed of nothing pauses the work, once there are enough people" {
   config = Config { ..line(), busy_speed: Amount { bytes: 0 }, busy_people: 3 }
   var world = World { config, now: march(1, 9h) }
