@@ -13,9 +13,6 @@
 - **Should a shared file keep its place when its urgent visitor cancels?** It does. So it may move
   from the day into a night that a later file was counting on, and that file then pays in its stead,
   though it was listed for the free hours.
-- **What has been spent if `renews_on` is changed?** The ledger has only each month's total. So a
-  change that puts today in another billing month uses that month's total, and the operator has to
-  lower `allowance` for what the provider has counted besides.
 - **Should the list be in Portuguese?** It's in English, as the spec is.
 - **How does the worker know that the room is busy?** The spec doesn't say, so an attendant or a
   login script tells it, with the `room` command.
@@ -43,6 +40,8 @@
   after.
 - If `free_from` equals `free_until`, there are no free hours. In a month that's too short for
   `renews_on`, the allowance renews on the last day.
+- A call is charged to the local day that it starts on, so a change of `renews_on` recounts the month.
+  In a state.json from before days were kept, each month's total counts on that month's last day.
 - A failed or interrupted call is charged in full.
 - A piece is 15 seconds of data, and at most 16 MB. One that's on its way is left to finish when the
   room fills up or its request is canceled.

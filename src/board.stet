@@ -70,7 +70,7 @@ pub fn render(state: State, config: Config, local: Zone, now: Moment) -> Text {
   }
 
   allowance = config.allowance.bytes
-  left = state.ledger.left(tariffs.billing_month(config, local.to_local(now).date), allowance)
+  left = state.ledger.left(config, tariffs.billing_month(config, local.to_local(now).date))
   var text = "Downloads at {time_text(local, now)}\n"
   text.add("Paid data left this month: {size_text(left)} of {size_text(allowance)}\n")
   if state.is_clock_behind(now) { text.add("STOPPED: this computer's clock has gone back.\n") }

@@ -119,7 +119,7 @@ pub fn estimate(config: Config, windows: [Window], ledger: Ledger, room: Room) -
     match window.tariff {
       :free => free.runs.push(Run { start: window.start, speed, bytes })
       :paid(month) => {
-        edit budget = budgets.get_or_insert(month, ledger.left(month, config.allowance.bytes))
+        edit budget = budgets.get_or_insert(month, ledger.left(config, month))
         piece = piece_size(line_speed)
         fetched = min(bytes, affordable(budget, piece, config.overhead.bytes))
         budget -= fetched + fetched.ceil_div(piece) * config.overhead.bytes

@@ -23,7 +23,7 @@ pub fn Folder.change<R: Owned, E>(self, apply: fn(edit State) -> R fails E) -> R
   // No command and no turn of the worker gives back bytes that were charged.
   claim before Folder.save(_, saved) {
     last Folder.load returned was
-      and every month: time.YearMonth { saved.ledger.spent(month) >= was.ledger.spent(month) }
+      and every day: time.Date { saved.ledger.spent_on(day) >= was.ledger.spent_on(day) }
   }
 
   _lock = io.lock("{@top}/")

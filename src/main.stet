@@ -111,7 +111,8 @@ fn trust_clock(folder: Folder, local: Zone) {
       and last Clock.now returned now
       and any month: time.YearMonth {
         tariffs.is_in_billing_month(config, local.to_local(now).date, month)
-          and saved.ledger.spent(month) == was.ledger.spent(month) + was.ledger.spent_after(month)
+          and saved.ledger.total(config, month)
+            == was.ledger.total(config, month) + was.ledger.total_after(config, month)
       }
   }
 
@@ -119,7 +120,7 @@ fn trust_clock(folder: Folder, local: Zone) {
   folder.change((edit state) => {
     now = Clock.now()
     if not state.is_clock_behind(now) { fail error.other("the clock isn't behind") }
-    state.trust_clock(tariffs.billing_month(config, local.to_local(now).date))
+    state.trust_clock(config, local.to_local(now).date)
   })
 }
 

@@ -5,6 +5,7 @@ import ./capacity
 import ./config { Config, Speed }
 import ./downloads { Queue }
 import ./forecast { Forecast, Prediction }
+import ./ledger
 import ./link { Link }
 import ./state { State }
 import ./tariffs { Tariff }
@@ -103,7 +104,7 @@ fn choose(
 
   var limit = capacity.piece_size(speed)
   if tariff is :paid(month) {
-    left = state.ledger.left(month, config.allowance.bytes)
+    left = state.ledger.left(config, month)
     limit = min(limit, try Size.of(left - config.overhead.bytes))
   }
 
@@ -142,11 +143,15 @@ pub fn begin_call(edit state: State, config: Config, local: Zone, now: Moment) -
     state.last_call == (old state).last_call
   }
 
-  // A paid call is on the ledger in full, and the month is still within its allowance.
-  claim if result is some(call) and call.tariff is :paid(month) {
-    state.ledger.spent(month)
-        == (old state).ledger.spent(month) + call.length + config.overhead.bytes
-      and state.ledger.spent(month) <= config.allowance.bytes
+  // A paid call is on the ledger in full, and today's billing month is still within its allowance.
+  claim if result is some(call) and call.tariff is :paid(_) {
+    ledger.pays_for(
+      (old state).ledger,
+      state.ledger,
+      config,
+      local.to_local(now).date,
+      call.length + config.overhead.bytes,
+    )
   }
 
   // By day, a download gets no more than the forecast says that it has to pay for.
@@ -190,15 +195,17 @@ pub fn begin_call(edit state: State, config: Config, local: Zone, now: Moment) -
       and call.length <= min(15 * call.speed, 16_000_000)
   }
 
-  claim every month: time.YearMonth { state.ledger.spent(month) >= (old state).ledger.spent(month) }
+  claim every day: time.Date {
+    state.ledger.spent_on(day) >= (old state).ledger.spent_on(day)
+  }
 
   if state.is_clock_behind(now) { return none }
   Forecast { predictions, promised } = outlook(state, config, local, now)
   state.promised = promised
   call = try choose(state, predictions, config, local, now)
-  if call.tariff is :paid(month) {
+  if call.tariff is :paid(_) {
     cost = call.length + config.overhead.bytes
-    if not state.ledger.charge(month, cost, config.allowance.bytes) { return none }
+    if not state.ledger.charge(config, local.to_local(now).date, cost) { return none }
   }
 
   state.last_call = now

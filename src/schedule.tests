@@ -73,7 +73,9 @@ fn World.run_until(edit self, end: Moment) {
   }
 }
 
-fn World.spent(self) -> Int { @state.ledger.spent(time.YearMonth { year: 2027, month: 3 }) }
+fn World.spent(self) -> Int {
+  @state.ledger.spent(@config, time.YearMonth { year: 2027, month: 3 })
+}
 
 test "an urgent file is fetched by day, and a patient one at night" {
   var world = World { config: line(overhead: 10), now: march(1, 9h) }
@@ -144,7 +146,7 @@ test "once a clock that ran ahead is trusted again, its charges count for this m
   world.ask(1000, march(401, 12h))
   expect world.fail_call() is not none
   world.now = march(1, 9h)
-  world.state.trust_clock(time.YearMonth { year: 2027, month: 3 })
+  world.state.trust_clock(world.config, time.date(world.now))
   expect world.spent() == 10 and world.begin() is not none
 }
 

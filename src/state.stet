@@ -1,6 +1,7 @@
 // All that has to outlast a power cut.
 import json { Json }
 import time
+import ./config { Config }
 import ./downloads { Queue }
 import ./ledger { Ledger }
 import ./room { Room }
@@ -20,7 +21,7 @@ pub State is Json { is_saved = true }
 pub fn State.is_clock_behind(self, now: Moment) -> Bool { now < (@last_call else now) }
 
 // For when the clock is right, and it was the last call's time that was wrong.
-pub fn State.trust_clock(edit self, month: time.YearMonth) {
+pub fn State.trust_clock(edit self, config: Config, today: time.Date) {
   @last_call = none
-  @ledger.bring_back(month)
+  @ledger.bring_back(config, today)
 }

@@ -31,8 +31,13 @@ pub spec fn is_billed_as(config: Config, wall: LocalTime, tariff: Tariff) -> Boo
 }
 
 pub spec fn is_in_billing_month(config: Config, date: time.Date, month: YearMonth) -> Bool {
-  has_renewed = date.day >= config.renews_on or date.day == time.month_length(date.year, date.month)
-  date.year * 12 + date.month == month.year * 12 + month.month + if has_renewed { 0 } else { 1 }
+  is_renewed = date.day >= config.renews_on or date.day == time.month_length(date.year, date.month)
+  date.year * 12 + date.month == month.year * 12 + month.month + if is_renewed { 0 } else { 1 }
+}
+
+pub spec fn is_after_billing_month(config: Config, date: time.Date, month: YearMonth) -> Bool {
+  date.year * 12 + date.month > month.year * 12 + month.month
+    and not is_in_billing_month(config, date, month)
 }
 
 // The calendar stops at the years 0 and 9999, so the claims leave out those two.
@@ -51,12 +56,24 @@ fn is_free(config: Config, clock: TimeOfDay) -> Bool {
 }
 
 // In a month that's too short for `renews_on`, the allowance renews on the last day.
+fn has_renewed(config: Config, date: time.Date) -> Bool {
+  date.day >= date.with_day(config.renews_on).day
+}
+
 pub fn billing_month(config: Config, date: time.Date) -> YearMonth {
   claim is_in_billing_month(config, date, result)
 
   month = date.year_month()
-  if date.day >= date.with_day(config.renews_on).day { return month }
+  if has_renewed(config, date) { return month }
   month.plus_months(-1) else panic("the clock isn't in the year 0")
+}
+
+// This is 0 for a date in that billing month, and negative for an earlier one.
+pub fn renewals_since(config: Config, month: YearMonth, date: time.Date) -> Int {
+  claim (result == 0) == is_in_billing_month(config, date, month)
+  claim (result > 0) == is_after_billing_month(config, date, month)
+
+  month.months_until(date.year_month()) - if has_renewed(config, date) { 0 } else { 1 }
 }
 
 fn tariff_at(config: Config, wall: LocalTime) -> Tariff {

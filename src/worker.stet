@@ -10,6 +10,7 @@ import ./config { Config }
 import ./downloads { Download }
 import ./folder { Folder }
 import ./helper { Reply }
+import ./ledger
 import ./progress { Piece, Progress }
 import ./schedule { Call }
 import ./shelf
@@ -103,13 +104,18 @@ fn take_turn(folder: Folder, program: system.Setting, local: Zone) -> Duration {
 
 fn charge_call(folder: Folder, config: Config, local: Zone) -> Call? {
   // A paid call's whole cost is added to the ledger on the disk, which stays within the allowance.
-  claim if succeeds and result is some(call) and call.tariff is :paid(month) {
+  claim if succeeds and result is some(call) and call.tariff is :paid(_) {
     call.length + config.overhead.bytes == 0
       or last Folder.load returned was
         and last Folder.save(_, saved) returned _
-        and saved.ledger.spent(month)
-          == was.ledger.spent(month) + call.length + config.overhead.bytes
-        and saved.ledger.spent(month) <= config.allowance.bytes
+        and last Clock.now returned now
+        and ledger.pays_for(
+          was.ledger,
+          saved.ledger,
+          config,
+          local.to_local(now).date,
+          call.length + config.overhead.bytes,
+        )
   }
 
   folder.change((edit state) => schedule.begin_call(edit state, config, local, Clock.now()))

@@ -94,9 +94,9 @@ fn paid_bytes() -> Int {
   })
 }
 
-fn charged(month: Str) -> Int {
+fn charged(day: Str) -> Int {
   saved = json.parse(read_file("tc/state.json") else panic("the request was saved"))
-  saved.at("ledger").at("months").at(month).int()
+  saved.at("ledger").at("days").at(day).int()
 }
 
 fn wait_for_calls(count: Int) { expect becomes_true(2m, () => Web.history().size >= count) }
@@ -130,7 +130,7 @@ test "the free hours and the posted times are by the local clock" {
 
     move_clock(2h + 50m)
     expect arrives("1-video", contents("v", 300))
-    expect charged("2027-03") == 200 + 4 * 5
+    expect charged("2027-03-01") == 200 + 4 * 5
   })
 }
 
@@ -246,7 +246,7 @@ test "a piece that can't be stored is charged, and isn't fetched again at once" 
     write_file("tc/parts/1/in-the-way", "")
     wait(90s)
     expect Web.history().map(asked => asked.length) == [0, 150, 150, 75]
-    expect charged("2027-03") == paid_bytes()
+    expect charged("2027-03-01") == paid_bytes()
   })
 }
 
@@ -438,7 +438,7 @@ test "whatever fails, the allowance holds and the file is one version" {
     expect paid_bytes() <= 700
 
     // The ledger has every byte that the provider counted.
-    expect charged("2027-03") >= paid_bytes()
+    expect charged("2027-03-01") >= paid_bytes()
   })
 }
 
