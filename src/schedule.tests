@@ -1,9 +1,12 @@
-// These tests play whole days against a perfect helper, with no files or processes.
+// These tests play whole days against a model of the helper, with no files or processes.
 import time
 import ./progress { Edition, Piece }
 import ./config { Amount }
 import ./room { Room }
 import ./samples { hour, line, link, march }
+
+// A download's next calls fail this many times, and each takes this long.
+data Fault { times: Int, takes: Duration }
 
 type World {
   config: Config,
@@ -11,6 +14,7 @@ type World {
   delivers: Bool = false,  // The worker does, and a whole file then gives up its cushion.
   state: State = State {},
   sizes: Map<Int, Size> = Map(),
+  faults: Map<Int, Fault> = Map(),
   paid: Map<Int, Int> = Map(),
   finished: Map<Int, Moment> = Map(),
 }
@@ -54,18 +58,30 @@ fn World.answer(edit self, call: Call) {
   }
 }
 
-fn World.fail_call(edit self) -> Call? {
-  call = try @begin()
+fn World.refuse(edit self, call: Call, takes: Duration) {
+  @now += takes
   now = @now
   @state.queue.advance(call.download, (edit progress) => progress.note_failure(now))
+}
+
+fn World.fail_call(edit self) -> Call? {
+  call = try @begin()
+  @refuse(call, 0s)
   call
+}
+
+fn World.serve(edit self, call: Call) {
+  fault = @faults.get(call.download) else return @answer(call)
+  if fault.times == 0 { return @answer(call) }
+  @faults[call.download].times -= 1
+  @refuse(call, fault.takes)
 }
 
 // While there's nothing to do, it skips to the next window.
 fn World.run_until(edit self, end: Moment) {
   while @now < end {
     if @begin() is some(call) {
-      @answer(call)
+      @serve(call)
     } else {
       windows = tariffs.windows(@config, Zone.new_utc(), @now)
       @now = min(end, (windows.first_where(window => window.start > @now) else return).start)
@@ -124,6 +140,28 @@ test "a file that's waiting to be tried again holds up no other" {
 
   expect world.fail_call()?.download == 1
   expect world.begin()?.download == 2
+}
+
+test "a form whose size couldn't be looked up is tried again while a video is on its way" {
+  var world = World { config: line(), now: march(1, 9h) }
+  world.ask(1000, march(1, 10h))
+  world.ask(5_000_000, march(1, 18h))
+  world.faults[1] = Fault { times: 3, takes: 1s }
+  world.run_until(march(1, 9h + 5m))
+  expect world.finished.has(1)
+}
+
+test "a course on a server that hangs doesn't take the whole night from another file" {
+  var world = World { config: line(allowance: 0), now: march(1, 23h) }
+  for lesson in 1..=20 {
+    world.ask(1000, march(2, 8h))
+    world.answer(world.begin() else panic("the size is looked up"))
+    world.faults[lesson] = Fault { times: 999, takes: tariffs.call_limit }
+  }
+
+  world.ask(100_000, march(2, 9h))
+  world.run_until(march(2, 5h))
+  expect world.finished.has(21)
 }
 
 test "with no allowance, even a size waits for the night" {
