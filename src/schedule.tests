@@ -58,6 +58,12 @@ fn World.answer(edit self, call: Call) {
   }
 }
 
+fn World.learn_size(edit self, id: Int) {
+  lookup = Piece { edition: Edition { size: @sizes[id], version: "v1" }, offset: 0, bytes: [] }
+  now = @now
+  @state.queue.advance(id, (edit progress) => progress.add(lookup, now))
+}
+
 fn World.refuse(edit self, call: Call, takes: Duration) {
   @now += takes
   now = @now
@@ -162,6 +168,41 @@ test "a course on a server that hangs doesn't take the whole night from another 
   world.ask(100_000, march(2, 9h))
   world.run_until(march(2, 5h))
   expect world.finished.has(21)
+}
+
+data Trouble { has_size: Bool, times: u8, hangs: Bool, copies: u8 }
+type Troubles = List<Trouble> where it.size <= 2
+
+test "files that fail and a file that doesn't never keep the line from each other" (
+  troubles: Troubles,
+) {
+  // The video alone would fill the rest of this day, which is nearly all free.
+  var world = World { config: Config { ..line(), free_until: hour(23) }, now: march(1, 1h) }
+  var first_tries = 0s, later_tries = 0s
+  for Trouble { has_size, times, hangs, copies } in troubles {
+    fault = Fault { times: times % 7, takes: if hangs { 60s } else { 1s } }
+    for _ in 0..copies % 4 {
+      world.ask(1, march(2, 9h))
+      if has_size { world.learn_size(world.sizes.size) }
+      world.faults[world.sizes.size] = fault
+      first_tries += fault.takes * min(fault.times, 3)
+      later_tries += fault.takes * max(fault.times - 3, 0)
+    }
+  }
+
+  world.ask(80_000_000, march(9, 9h))
+  (video, started) = (world.sizes.size, world.now)
+  while world.finished.size < video - 1 {
+    world.run_until(world.now + 5m)
+    elapsed = world.now - started
+    lost = elapsed - 1ms * world.state.queue.downloads[video].progress.have()
+
+    // After three tries each, failures take a fifteenth of the line's time, give or take one call.
+    expect lost <= first_tries + elapsed / 15 + 61s
+
+    // Six pauses come to half an hour, and after those a file only waits for that fifteenth.
+    expect elapsed <= 40m + first_tries + later_tries * 15
+  }
 }
 
 test "with no allowance, even a size waits for the night" {
