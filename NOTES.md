@@ -47,6 +47,9 @@
   room fills up or its request is canceled.
 - After a failure, a file is tried again in 30 seconds, doubling to 15 minutes, with smaller pieces.
   It's never given up for that. Once its visitors are overdue, it's only tried in free hours.
+- Files that have failed three times in a row share a fifteenth of the line's time while others are
+  waiting, so a call that hangs puts off their next try by 14 minutes. The one that has failed least
+  goes first.
 - A file that changes starts over. At its sixth restart it's given up.
 - Only http and https addresses are accepted. Two are identical if they differ only in the fragment,
   or in the case of the scheme or the host.

@@ -127,6 +127,13 @@ pub fn Queue.expire(edit self, now: Moment) {
 
 fn is_same_name(a: Str, b: Str) -> Bool { unicode.name_key(a) == unicode.name_key(b) }
 
+// A download is stuck once it has failed this many times in a row.
+const stuck_after = 3
+
+pub fn Queue.is_stuck(self, id: Int) -> Bool {
+  @downloads.get(id) is some(download) and download.progress.failures >= stuck_after
+}
+
 // Does nothing if the download's last request has been canceled in the meantime.
 pub fn Queue.advance<E>(edit self, id: Int, apply: fn(edit Progress) fails E) {
   // Whatever `apply` does, nothing changes but this download's progress.

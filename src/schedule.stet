@@ -21,8 +21,8 @@ pub data Call {
   ends_by: Moment,
 }
 
-// A link that has failed this often no longer goes ahead of the others to have its size looked up.
-const prompt_lookups = 3
+// A call that could be made now.
+data Job { download: Int, length: Size }
 
 pub fn outlook(state: State, config: Config, local: Zone, now: Moment) -> Forecast {
   windows = tariffs.windows(config, local, now)
@@ -52,42 +52,54 @@ fn record_promises(edit state: State, config: Config?, local: Zone, now: Moment)
   state.promised = outlook(state, config else return, local, now).promised
 }
 
-// Returns the download whose size should be looked up. By day, it has to be of use to a visitor who
-// is still to return.
-fn next_lookup(state: State, tariff: Tariff, now: Moment) -> Int? {
-  waiting = state.queue.requests.values().filter(request => {
-    progress = state.queue.downloads[request.download].progress
+// By day, a size has to be of use to a visitor who is still to return.
+fn due_lookups(queue: Queue, tariff: Tariff, now: Moment) -> List<Job> {
+  claim every job in result { job.length == 0 }
+
+  waiting = queue.requests.values().filter(request => {
+    progress = queue.downloads[request.download].progress
     progress.stage is :size_unknown
       and progress.is_due(now)
       and (tariff is :free or now < request.back)
   })
 
-  waiting.min_by(
-    request => (state.queue.downloads[request.download].progress.failures, request.back)
-  )?.download
+  waiting
+    .sorted_by(request => (queue.downloads[request.download].progress.failures, request.back))
+    .map(request => Job { download: request.download, length: 0 })
 }
 
-// Returns a download and how many of its bytes to fetch.
-fn next_piece(
-  state: State,
+fn due_pieces(
+  queue: Queue,
   predicted: [Prediction],
   tariff: Tariff,
   limit: Size,
   now: Moment,
-) -> (Int, Size)? {
-  claim if result is some((_, length)) { length <= limit }
-  claim if result is some((id, length)) and tariff is :paid(_) {
-    any prediction in predicted { prediction.download == id and length <= prediction.paid }
+) -> List<Job> {
+  claim every job in result { job.length <= limit }
+  claim every job in result {
+    tariff is :free or any prediction in predicted {
+      prediction.download == job.download and job.length <= prediction.paid
+    }
   }
 
-  for prediction in predicted {
-    progress = state.queue.downloads[prediction.download].progress
+  predicted.filter_map(prediction => {
+    progress = queue.downloads[prediction.download].progress
     wanted = if tariff is :free { prediction.free } else { prediction.paid }
     length = min(wanted, progress.piece_size(limit))
-    if length > 0 and progress.is_due(now) { return (prediction.download, length) }
-  }
+    if length == 0 or not progress.is_due(now) { return none }
+    Job { download: prediction.download, length }
+  })
+}
 
-  none
+// Takes the first job that isn't stuck, unless the stuck ones before it are owed a turn.
+fn next_job(state: State, jobs: [Job], now: Moment) -> Job? {
+  claim if result is some(job) { jobs.has(job) } else { jobs.is_empty() }
+
+  healthy = jobs.find_where(job => not state.queue.is_stuck(job.download))
+  if healthy is some(at) and (at == 0 or now < state.stuck_yield_until) { return jobs[at] }
+  jobs[..healthy else jobs.size].min_by(
+    job => state.queue.downloads[job.download].progress.failures
+  )
 }
 
 fn choose(
@@ -108,14 +120,9 @@ fn choose(
     limit = min(limit, try Size.of(left - config.overhead.bytes))
   }
 
-  lookup = next_lookup(state, tariff, now)
-  (id, length) = match (lookup, next_piece(state, predicted, tariff, limit, now)) {
-    (some(first), _) if state.queue.downloads[first].progress.failures < prompt_lookups =>
-      (first, 0)
-    (_, some(piece)) => piece
-    (_, none) => (try lookup, 0)
-  }
-
+  jobs =
+    due_lookups(state.queue, tariff, now) + due_pieces(state.queue, predicted, tariff, limit, now)
+  Job { download: id, length } = try next_job(state, jobs, now)
   download = state.queue.downloads[id]
   Call {
     download: id,

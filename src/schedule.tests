@@ -44,11 +44,12 @@ fn World.cancel(edit self, ticket: Int) {
 fn World.begin(edit self) -> Call? { begin_call(edit @state, @config, Zone.new_utc(), @now) }
 
 fn World.answer(edit self, call: Call) {
-  @now += Duration.from_ms(call.length * 1000 / call.speed)
+  took = Duration.from_ms(call.length * 1000 / call.speed)
+  @now += took
   edition = Edition { size: @sizes[call.download], version: "v1" }
   piece = Piece { edition, offset: call.offset, bytes: List.filled(call.length, u8(0)) }
   now = @now
-  @state.queue.advance(call.download, (edit progress) => progress.add(piece, now))
+  @state.end_call(call.download, took, now, (edit progress) => progress.add(piece, now))
   if call.tariff is :paid(_) { @paid.get_or_insert(call.download, 0) += call.length }
   if call.offset + call.length == edition.size {
     @finished[call.download] = now
@@ -67,7 +68,7 @@ fn World.learn_size(edit self, id: Int) {
 fn World.refuse(edit self, call: Call, takes: Duration) {
   @now += takes
   now = @now
-  @state.queue.advance(call.download, (edit progress) => progress.note_failure(now))
+  @state.end_call(call.download, takes, now, (edit progress) => progress.note_failure(now))
 }
 
 fn World.fail_call(edit self) -> Call? {
@@ -125,14 +126,15 @@ test "failed pieces are charged and shrink, and stop when the file can't be affo
 test "a dead link holds up no other file, and costs nothing once its visitor has been" {
   var world = World { config: line(overhead: 10), now: march(1, 9h) }
   world.ask(1000, march(1, 12h))
-  for _ in 0..prompt_lookups {
+  for _ in 0..3 {
     expect world.fail_call()?.download == 1
     world.now += 15m
   }
 
   world.ask(1000, march(1, 13h))
-  while world.begin() is some(call) and call.download == 2 { world.answer(call) }
-  expect world.finished.has(2)
+  world.faults[1] = Fault { times: 999, takes: 0s }
+  while world.begin() is some(call) { world.serve(call) }
+  expect world.finished == Map.of_pairs([(2, march(1, 9h + 45m + 1s))])
   world.now = march(1, 12h)
   expect world.begin() is none
 }
@@ -168,6 +170,20 @@ test "a course on a server that hangs doesn't take the whole night from another 
   world.ask(100_000, march(2, 9h))
   world.run_until(march(2, 5h))
   expect world.finished.has(21)
+}
+
+test "after an outage, an urgent file goes first again as soon as its own pause is over" {
+  var world = World { config: line(), now: march(1, 9h) }
+  world.ask(1000, march(1, 10h))
+  world.ask(5_000_000, march(1, 18h))
+  for id in [1, 2] { world.learn_size(id) }
+
+  // The form's call is the last to hang, and the video's is the first to be answered.
+  world.faults[1] = Fault { times: 4, takes: 60s }
+  world.faults[2] = Fault { times: 3, takes: 60s }
+  while world.faults[1].times > 0 { world.run_until(world.now + 5s) }
+  world.run_until(world.now + 4m + 16s)
+  expect world.finished.has(1) and world.paid[2] > 0
 }
 
 data Trouble { has_size: Bool, times: u8, hangs: Bool, copies: u8 }

@@ -123,7 +123,7 @@ fn charge_call(folder: Folder, config: Config, local: Zone) -> Call? {
 
 fn record(folder: Folder, call: Call, reply: Reply, took: Duration) {
   id = call.download
-  folder.change((edit state) => state.queue.advance(id, (edit progress) => {
+  folder.change((edit state) => state.end_call(id, took, Clock.now(), (edit progress) => {
     match reply {
       :piece(piece) => {
         store(folder, id, edit progress, piece)
