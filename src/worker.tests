@@ -386,6 +386,20 @@ test "a finished file is shared for as long as it's there" {
   })
 }
 
+test "a file that was removed while the worker was stopped is fetched again for a new visitor" {
+  with_telecenter(() => {
+    Web.publish("a", "v1", "form")
+    request("Ana", "a", "09:05")
+    worker = start_worker()
+    expect posts("files/1-a")
+    worker.signal(:kill)
+    remove_file("tc/files/1-a")
+    request("Bia", "a", "09:05")
+    _ = start_worker()
+    expect arrives("2-a", "form")
+  })
+}
+
 test "the worker clears a ticket after a week, and keeps its file" {
   with_telecenter(() => {
     Web.publish("a", "v1", "form")
