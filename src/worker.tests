@@ -400,6 +400,35 @@ test "a file that was removed while the worker was stopped is fetched again for 
   })
 }
 
+type Errand = ask | take_away | cancel_first | let_worker_run
+
+test "whatever became of a file before, a new request for it is served" {
+  errands = [each(Errand.all), each(Errand.all), each(Errand.all)]
+  with_telecenter(() => {
+    Web.publish("a", "v1", "form")
+    request("Ana", "a", "09:05")
+    _ = start_worker()
+    wait(1s)
+    for errand in errands {
+      match errand {
+        :ask => request("Ana", "a", "09:05")
+        :take_away => for id in 1..=3 {
+          if read_file("tc/files/{id}-a") is not none { remove_file("tc/files/{id}-a") }
+        }
+        :cancel_first => _ = run_command("-f tc cancel Ana 1")
+        :let_worker_run => wait(6s)
+      }
+    }
+
+    ticket = command("request Bia https://a.br/a --back 2027-03-01T09:05")
+      .words()
+      .map(word => Text(word))[1]
+    wait(6s)
+    row = command("list").lines().filter(line => line.starts_with("{ticket} ")).join("")
+    expect read_file("tc/{row.words().get(1) else ""}") == "form"
+  })
+}
+
 test "the worker clears a ticket after a week, and keeps its file" {
   with_telecenter(() => {
     Web.publish("a", "v1", "form")
