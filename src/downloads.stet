@@ -46,7 +46,7 @@ pub fn Queue.request(edit self, name: Str, link: Link, back: Moment) -> Int {
 }
 
 // An abandoned download isn't shared, so a new request tries its link again.
-fn Queue.find_download(self, link: Link) -> Int? {
+pub fn Queue.find_download(self, link: Link) -> Int? {
   for id, download in @downloads {
     if download.link == link and download.progress.stage is not :abandoned(_, _) { return id }
   }

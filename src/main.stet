@@ -93,7 +93,19 @@ fn request(folder: Folder, local: Zone, name: Str, url: Str, visit: Visit) {
   }
 
   if back <= Clock.now() { fail error.other("that time has already passed") }
-  ticket = change_queue(folder, local, (edit queue) => queue.request(name, link, back))
+  ticket = change_queue(folder, local, (edit queue) => {
+    // The worker may not have looked at files/ for hours.
+    if queue.find_download(link) is some(id) {
+      download = queue.downloads[id]
+      queue.advance(
+        id,
+        (edit progress) => shelf.notice_removal(folder, id, download, edit progress),
+      )
+    }
+
+    queue.request(name, link, back)
+  })
+
   Console.print("Ticket {ticket}")
 }
 

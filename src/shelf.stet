@@ -3,7 +3,7 @@
 import io
 import ./downloads { Download }
 import ./folder { Folder }
-import ./progress { Piece }
+import ./progress { Piece, Progress }
 
 fn part(folder: Folder, id: Int) -> Path { "{folder.top}/parts/{id}" }
 
@@ -64,8 +64,13 @@ pub fn deliver(folder: Folder, id: Int, download: Download) -> Bool {
   true
 }
 
-pub fn has_finished(folder: Folder, id: Int, download: Download) -> Bool {
-  io.exists(finished(folder, id, download))
+// Gives up a finished download whose file was taken away, so that it's no longer shared.
+pub fn notice_removal(folder: Folder, id: Int, download: Download, edit progress: Progress) {
+  claim (old progress).stage is :ready(_) or progress == old progress
+
+  if progress.stage is :ready(_) and not io.exists(finished(folder, id, download)) {
+    progress.abandon(:removed, Clock.now())
+  }
 }
 
 pub fn remove_parts_except(folder: Folder, wanted: [Int]) {

@@ -210,9 +210,7 @@ fn settle(folder: Folder, id: Int, download: Download, edit progress: Progress) 
       progress.mark_ready(Clock.now())
       Log.line("download {id}: ready")
     }
-    :ready(_) if not shelf.has_finished(folder, id, download) => {
-      progress.abandon(:removed, Clock.now())
-    }
+    :ready(_) => shelf.notice_removal(folder, id, download, edit progress)
     else => {}
   }
 }
