@@ -221,6 +221,17 @@ test "files that fail and a file that doesn't never keep the line from each othe
   }
 }
 
+test "a file doesn't pay by day for want of free hours that nobody was using" {
+  // The first file is promised the whole night, and then its server goes down.
+  var world = World { config: line(), now: march(2, 1m) }
+  world.ask(20_000_000, march(2, 18h))
+  world.ask(100_000, march(2, 18h))
+  for id in [1, 2] { world.learn_size(id) }
+  world.faults[1] = Fault { times: 999, takes: 1s }
+  world.run_until(march(2, 18h))
+  expect world.finished.has(2) and not world.paid.has(2)
+}
+
 test "with no allowance, even a size waits for the night" {
   var world = World { config: line(allowance: 0, overhead: 10), now: march(1, 9h) }
   world.ask(1000, march(1, 12h))
