@@ -135,6 +135,14 @@ fn choose(
   }
 }
 
+spec fn may_use_free_hours(state: State, config: Config, local: Zone, now: Moment) -> Bool {
+  tariffs.windows(config, local, now).first() is some(window)
+    and window.start <= now
+    and window.tariff is :free
+    and state.room.speed_at(config, now) is not none
+    and not state.is_clock_behind(now)
+}
+
 // Returns none if there's nothing to do for now. Save the state before making the call.
 pub fn begin_call(edit state: State, config: Config, local: Zone, now: Moment) -> Call? {
   // A call is only labeled free in the free hours, and otherwise with the month that pays for it.
@@ -189,6 +197,13 @@ pub fn begin_call(edit state: State, config: Config, local: Zone, now: Moment) -
       call.download,
       call.length,
     )
+  }
+
+  // The free hours aren't left idle while any file has a piece that could be fetched.
+  claim if result is none and may_use_free_hours(old state, config, local, now) {
+    every _, download in state.queue.downloads {
+      (download.progress.remaining() else 0) == 0 or not download.progress.is_due(now)
+    }
   }
 
   claim if result is not none { forecast.keeps_order((old state).promised, state.promised) }
