@@ -68,6 +68,12 @@ fn due_lookups(queue: Queue, tariff: Tariff, now: Moment) -> List<Job> {
     .map(request => Job { download: request.download, length: 0 })
 }
 
+fn due_piece(queue: Queue, download: Int, wanted: Size, limit: Size, now: Moment) -> Job? {
+  progress = queue.downloads[download].progress
+  length = min(wanted, progress.piece_size(limit))
+  if length > 0 and progress.is_due(now) { Job { download, length } } else { none }
+}
+
 fn due_pieces(
   queue: Queue,
   predicted: [Prediction],
@@ -82,13 +88,17 @@ fn due_pieces(
     }
   }
 
-  predicted.filter_map(prediction => {
-    progress = queue.downloads[prediction.download].progress
-    wanted = if tariff is :free { prediction.free } else { prediction.paid }
-    length = min(wanted, progress.piece_size(limit))
-    if length == 0 or not progress.is_due(now) { return none }
-    Job { download: prediction.download, length }
-  })
+  claim if result.is_empty() and tariff is :free and limit > 0 {
+    every prediction in predicted {
+      prediction.free + prediction.paid == 0
+        or not queue.downloads[prediction.download].progress.is_due(now)
+    }
+  }
+
+  // If those who were promised the free hours can't use them, they go to bytes that would be paid.
+  paid = predicted.filter_map(plan => due_piece(queue, plan.download, plan.paid, limit, now))
+  if tariff is :paid(_) { return paid }
+  predicted.filter_map(plan => due_piece(queue, plan.download, plan.free, limit, now)) + paid
 }
 
 // Takes the first job that isn't stuck, unless the stuck ones before it are owed a turn.
