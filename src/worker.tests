@@ -250,6 +250,19 @@ test "a piece that can't be stored is charged, and isn't fetched again at once" 
   })
 }
 
+test "a file that can't be moved to files/ doesn't stop the next" {
+  with_telecenter(() => {
+    for file in ["a", "b"] {
+      Web.publish(file, "v1", "form")
+      request("Ana", file, "09:07")
+    }
+
+    write_file("tc/files/1-a/in-the-way", "")
+    _ = start_worker()
+    expect arrives("2-b", "form")
+  })
+}
+
 test "a power cut costs no more than one piece" {
   with_telecenter(() => {
     Web.publish("a", "v1", contents("a", 600))
