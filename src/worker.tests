@@ -263,6 +263,22 @@ test "a file that can't be moved to files/ doesn't stop the next" {
   })
 }
 
+test "lasting trouble with any one name holds up no other file, and none once it's put right" {
+  blocked = each("files/1-a", "parts/1", "parts/9", "list.txt")
+  text = each("", "form")
+  with_telecenter(() => {
+    Web.publish("a", "v1", text)
+    Web.publish("b", "v1", contents("b", 300))
+    for file in ["a", "b"] { request("Ana", file, "09:07") }
+    write_file("tc/{blocked}/in-the-way", "")
+    _ = start_worker()
+    expect arrives("2-b", contents("b", 300), 1m)
+    remove_file("tc/{blocked}/in-the-way")
+    main_host().edit_disk(disk => disk.folders.retain((name, _) => not name.ends_with(blocked)))
+    expect arrives("1-a", text) and posts("files/1-a") and posts("files/2-b")
+  })
+}
+
 test "a power cut costs no more than one piece" {
   with_telecenter(() => {
     Web.publish("a", "v1", contents("a", 600))
