@@ -62,4 +62,5 @@
 - A ticket leaves the list a week after its download has ended and its visitor was due back. The
   worker never removes a finished file.
 - The worker waits out trouble with the disk or the settings, but exits if the helper can't be run.
+  Trouble with one file counts as a failure of that download, and holds up no other.
 - A damaged state.json is reported and never replaced, since it holds the month's paid bytes.

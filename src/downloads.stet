@@ -127,6 +127,14 @@ pub fn Queue.expire(edit self, now: Moment) {
 
 fn is_same_name(a: Str, b: Str) -> Bool { unicode.name_key(a) == unicode.name_key(b) }
 
+pub fn Queue.being_fetched(self) -> List<Int> {
+  claim every id, download in @downloads {
+    if download.progress.stage is :fetching(_) { result.has(id) }
+  }
+
+  @downloads.filter_map((id, download) => download.progress.remaining().map(_ => id))
+}
+
 // A download is stuck once it has failed this many times in a row.
 const stuck_after = 3
 

@@ -76,6 +76,7 @@ pub fn notice_removal(folder: Folder, id: Int, download: Download, edit progress
 pub fn remove_parts_except(folder: Folder, wanted: [Int]) {
   names = io.list_names("{folder.top}/parts") catch io.Error { reason: :missing, .. } { return }
   for id in names.filter_map(name => name.to_int()) {
-    if not wanted.has(id) { io.remove(part(folder, id)) }
+    if wanted.has(id) { continue }
+    io.remove(part(folder, id)) catch e { Log.line("can't clear away old pieces: {e}") }
   }
 }

@@ -184,10 +184,15 @@ fn tidy(folder: Folder) {
       }
 
       prove unexpired.get(id) == download
-      state.queue.advance(id, (edit progress) => settle(folder, id, download, edit progress))
+      state.queue.advance(id, (edit progress) => {
+        settle(folder, id, download, edit progress) catch e {
+          Log.line("download {id}: trouble with its file: {e}")
+          progress.note_failure(Clock.now())
+        }
+      })
     }
 
-    state.queue.downloads.filter_map((id, download) => download.progress.remaining().map(_ => id))
+    state.queue.being_fetched()
   })
 
   shelf.remove_parts_except(folder, wanted)
@@ -196,11 +201,12 @@ fn tidy(folder: Folder) {
 // Hands over a file that's whole, and notices one that was taken away.
 fn settle(folder: Folder, id: Int, download: Download, edit progress: Progress) {
   // A file isn't touched until it's whole, and it's only called ready once it's in files/.
-  claim if (download.progress.remaining() else 0) > 0 { progress == old progress }
+  claim if (download.progress.remaining() else 0) > 0 { succeeds and progress == old progress }
   claim before Progress.mark_ready(_, _) {
     last shelf.deliver(_, delivered, _) returned true and delivered == id
   }
 
+  if not progress.is_due(Clock.now()) { return }
   match download.progress.stage {
     :fetching(partial) if partial.have == partial.edition.size => {
       if not shelf.deliver(folder, id, download) {
