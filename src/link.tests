@@ -6,6 +6,10 @@ test "spellings of one address are the same link" {
   expect link("https://example.org/a?id=1") != link("https://example.org/a?id=2")
 }
 
+test "an address may have accents" {
+  expect Link.read("https://a.br/lição.mp4") == link("https://a.br/li%C3%A7%C3%A3o.mp4")
+}
+
 test "only web addresses are links" {
   text = each("", "a.pdf", "file:///etc/passwd", "ftp://a/b", "https://", "https://a/b c", "-o")
   expect Link.read(text) is none
