@@ -52,7 +52,8 @@
   goes first.
 - A file that changes starts over. At its sixth restart it's given up.
 - Only http and https addresses are accepted. Two are identical if they differ only in the fragment,
-  or in the case of the scheme or the host.
+  in the case of the scheme or the host, or in having `ç` for `%C3%A7`. A host with accents has to be
+  given in its `xn--` form.
 - Every request gets its own ticket. Canceling takes the ticket and the name, in any case.
 - Visitors can ask and cancel even while settings.json is broken.
 - A return time that the clocks skip or show twice takes its earlier reading.

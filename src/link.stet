@@ -5,11 +5,14 @@ import url
 // Only the web is allowed, so that a visitor can't have the helper read this machine's files.
 pub type Link = distinct Text where it.starts_with("http://") or it.starts_with("https://")
 
+const ascii = ascii_set_where(_ => true)
+
 // Ignores the case of the scheme and the host, and the fragment, since none of them changes the
-// file.
+// file. Letters outside ASCII are encoded as a browser sends them.
 pub fn Link.read(text: Str) -> Link? {
   if text.chars.any(char => char.is_space() or char.is_unsafe_to_print()) { return none }
-  parts = try url.parse(text)
+  encoded = text.percent_encode(ascii)
+  parts = try url.parse(encoded)
   scheme = try parts.normalized_scheme()
   host = try parts.normalized_host()
   if host.is_empty() { return none }

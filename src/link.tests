@@ -8,6 +8,10 @@ test "spellings of one address are the same link" {
 
 test "an address may have accents" {
   expect Link.read("https://a.br/lição.mp4") == link("https://a.br/li%C3%A7%C3%A3o.mp4")
+  expect Text(link("https://a.br/é%201?q=é#seção")) == "https://a.br/%C3%A9%201?q=%C3%A9"
+
+  // A host is encoded another way, so it has to be given in its xn-- form.
+  expect Link.read("https://ação.br/a") is none
 }
 
 test "only web addresses are links" {
