@@ -25,3 +25,7 @@ test "a file's name is readable, and can't leave its folder" {
   expect link("https://a.br/").file_name() == "a.br"
   expect link("https://a.br/{"x".repeat(300)}.pdf").file_name() == "{"x".repeat(196)}.pdf"
 }
+
+test "a file's name doesn't give away a password" {
+  expect link("https://ana:secret@a.br/?file=7").file_name() == "a.br"
+}
