@@ -29,3 +29,10 @@ test "a file's name is readable, and can't leave its folder" {
 test "a file's name doesn't give away a password" {
   expect link("https://ana:secret@a.br/?file=7").file_name() == "a.br"
 }
+
+test "no sign-in or query has any part in a file's name" {
+  place = each("a.br", "a.br:8080", "[::1]") + each("", "/", "//", "/a", "/a/", "/a@2x.png")
+  sign_in = each("", "ana@", "ana:se%2Fcr%40et@")
+  query = each("", "?key=secret", "?key=se/cr@et")
+  expect link("https://{sign_in}{place}{query}").file_name() == link("https://{place}").file_name()
+}
