@@ -22,10 +22,12 @@ pub fn Link.read(text: Str) -> Link? {
 // Leaves room for a number in front, within the 255 bytes that a disk allows for a name.
 const max_name_bytes = 200
 
-// The last part of the path, made safe to show and to use as a file's name.
+// The last part of the path, or else the host, made safe to show and to use as a file's name.
 pub fn Link.file_name(self) -> Text {
   (address, _) = Text(self).cut('?')
-  last = address.split('/').filter(part => not part.is_empty()).last() else panic("it has a scheme")
+  parts = address.split('/').filter(part => not part.is_empty())
+  var last = parts.last() else panic("it has a scheme")
+  if parts.size == 2 and last.cut_last('@') is (_, some(host)) { last = host }
   var name = ""
   for char in (last.percent_decode() else last).chars {
     is_safe = unicode.is_letter(char) or char.is_digit() or char is '.' | '-'
