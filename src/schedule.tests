@@ -296,6 +296,15 @@ test "a busy speed of nothing pauses the work, once there are enough people" {
   expect world.begin()?.speed == 1000
 }
 
+test "the fastest line that the settings allow can be forecast" {
+  config = Config { ..line(), speed: Amount { bytes: 100_000_000_000 } }
+  var world = World { config, now: march(1, 9h) }
+  world.ask(1000, march(60, 9h))
+  world.learn_size(1)
+  world.run_until(march(2, 9h))
+  expect world.finished[1] == march(2, 1m)
+}
+
 type Wishes = List<(u8, u8)> where it.size <= 5
 
 // Each wish is a size and a deadline. No file may be later, or pay more, than was first forecast.
