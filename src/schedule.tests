@@ -305,6 +305,26 @@ test "the fastest line that the settings allow can be forecast" {
   expect world.finished[1] == march(2, 1m)
 }
 
+test "every file is planned in full at the limits of the settings" {
+  config = Config {
+    ..line(allowance: each(0, Size.largest()), overhead: each(0, Size.largest())),
+    speed: Amount { bytes: each(1, 100_000_000_000) },
+    free_until: hour(each(0, 23)),
+  }
+
+  size = each(1, Size.largest())
+  var world = World { config, now: march(1, 9h) }
+  for day in [62, 2, 900] {
+    world.ask(size, march(day, 9h))
+    world.learn_size(world.sizes.size)
+  }
+
+  planned = outlook(world.state, config, Zone.new_utc(), world.now).predictions
+  expect planned.map(plan => plan.free + plan.paid) == [size, size, size]
+  _ = world.begin()
+  expect world.spent() <= config.allowance.bytes
+}
+
 type Wishes = List<(u8, u8)> where it.size <= 5
 
 // Each wish is a size and a deadline. No file may be later, or pay more, than was first forecast.
