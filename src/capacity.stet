@@ -16,7 +16,10 @@ pub fn piece_size(speed: Speed) -> Size { min(speed * piece_seconds, max_piece_b
 // A forecast leaves a tenth of the line's time for retries and for the gaps between pieces.
 fn dependable(speed: Speed) -> Speed { (speed * 9).ceil_div(10) }
 
-type Run { start: Moment, speed: Speed, bytes: Size }
+// What the fastest line brings in by the horizon is too much for a Size.
+pub type Volume = Int where it >= 0
+
+type Run { start: Moment, speed: Speed, bytes: Volume }
 
 // The free hours or the paid ones, used from now on without a break.
 pub type Lane { runs: List<Run> = [] }
@@ -111,7 +114,7 @@ pub fn estimate(config: Config, windows: [Window], ledger: Ledger, room: Room) -
     prove every deadline: Moment {
       window.tariff is :paid(_)
         or bytes < 0
-        or bytes > Size.largest()
+        or bytes > Int.max_value()
         or Run { start: window.start, speed, bytes }.holds_by(deadline)
           == free_in_part(config, window, room, deadline)
     }

@@ -4,11 +4,11 @@
 // they were promised. So a newcomer never makes an earlier file late, or makes it use paid data.
 part proofs/forecast
 
-import ./capacity { Capacity, Lane }
+import ./capacity { Capacity, Lane, Volume }
 import ./downloads { Queue, Request }
 import ./tariffs
 
-data Share { free: Size, paid: Size }
+data Share { free: Volume, paid: Volume }
 
 // Splits a download between the free and the paid bytes that can arrive before its deadline.
 // Returns none if the two together are too few.
