@@ -256,6 +256,21 @@ test "once a clock that ran ahead is trusted again, its charges count for this m
   expect world.spent() == 10 and world.begin() is not none
 }
 
+test "a clock that ran ahead doesn't leave a stuck download waiting for that date" {
+  var world = World { config: line(), now: march(400, 9h) }
+  world.ask(1000, march(401, 12h))
+  for _ in 0..4 {
+    expect world.fail_call() is not none
+    world.now += 15m
+  }
+
+  world.now = march(1, 9h)
+  world.state.trust_clock(world.config, time.date(world.now))
+  world.ask(1000, march(1, 12h))
+  world.learn_size(2)
+  expect world.begin()?.download == 1
+}
+
 data Purchase { days_later: u8, renews_on: time.Day }
 type Purchases = List<Purchase> where it.size <= 12
 
