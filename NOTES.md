@@ -6,13 +6,26 @@
   to the allowance.
 - **What if even paid data can't make a file ready in time?** It gets none, so that the allowance is
   kept for visitors whom it can help. It's fetched in free hours, and listed as late. That goes
-  for a file that falls behind partway, too.
+  for a file that falls behind partway, too, as when the room stays busy for longer than its count
+  said. On a plan with no free hours, a late file waits until someone asks for it again.
 - **Who wins when there isn't enough for everyone?** The file that was first found able to be in
   time. A newcomer with an earlier deadline is fetched first, but only in the room that's left, so
   it may pay or be late though it would fit in the night by itself.
-- **Should a shared file keep its place when its urgent visitor cancels?** It does. So it may move
-  from the day into a night that a later file was counting on, and that file then pays in its stead,
-  though it was listed for the free hours.
+- **Should a shared file keep its place when an urgent visitor joins or cancels?** It does. So it may
+  move into a night that a later file was counting on. That file then pays in its stead, or is late,
+  though it was listed for the free hours. Sending the shared file to the back would put that cost on
+  its own visitors.
+- **Should forecasts learn the real speed?** They count on nine tenths of `speed` from every server.
+  One slow server can use up the night, and so can a helper that takes 3 seconds to connect. Files
+  that were listed for the free hours then pay, or are late.
+- **Should disk space be kept in reserve?** None is, and a file may be any size. Once one has filled
+  the disk, nobody can ask or cancel until the operator frees some space, as by emptying parts/.
+- **Should a finished file be checked before it's shared again?** It only has to be there. So the
+  next visitor gets a form that someone filled in and saved in files/, and a file that's asked for
+  every week is never brought up to date. A check for a newer version would cost a call.
+- **Can the clock be trusted after a power cut?** If it comes back showing the free hours by day, and
+  isn't behind the last call, the provider bills for bytes that aren't in the ledger. The worker
+  could wait for someone to confirm the time, but then it wouldn't resume by itself.
 - **Should the list be in Portuguese?** It's in English, as the spec is.
 - **How does the worker know that the room is busy?** The spec doesn't say, so an attendant or a
   login script tells it, with the `room` command.
@@ -27,8 +40,7 @@
 6. While the room is busy, downloads keep to the slower speed.
 
 ## Other rules
-- A shared file is planned for the first of its visitors that it can be ready for. It keeps its
-  place as visitors join and leave, so an urgent one who joins can make a later file pay or be late.
+- A shared file is planned for the first of its visitors that it can be ready for.
 - If the urgent visitor cancels a shared file, its pieces are kept, and the rest waits for the free
   hours if that's soon enough for the others.
 - A forecast counts on nine tenths of the speed, and looks 62 days ahead. Nothing is paid for a
@@ -42,7 +54,9 @@
   `renews_on`, the allowance renews on the last day.
 - A call is charged to the local day that it starts on, so a change of `renews_on` recounts the month.
   In a state.json from before days were kept, each month's total counts on that month's last day.
+- `trust-clock` leaves the bytes on the later months too, so each further use counts them again.
 - A failed or interrupted call is charged in full.
+- The speed limits count a file's bytes, and not a call's `overhead`.
 - A piece is 15 seconds of data, and at most 16 MB. One that's on its way is left to finish when the
   room fills up or its request is canceled.
 - After a failure, a file is tried again in 30 seconds, doubling to 15 minutes, with smaller pieces.
