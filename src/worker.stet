@@ -7,7 +7,7 @@ import tasks
 import zone { Zone }
 import ./board
 import ./config { Config }
-import ./downloads { Download }
+import ./downloads { Download, Queue }
 import ./folder { Folder }
 import ./helper { Reply }
 import ./ledger
@@ -177,25 +177,33 @@ fn tidy(folder: Folder) {
 
   wanted = folder.change((edit state) => {
     state.queue.expire(Clock.now())
-    spec unexpired = state.queue.downloads
-    for id, download in copy state.queue.downloads {
-      invariant every other, was in unexpired {
-        if (was.progress.remaining() else 0) > 0 { state.queue.downloads.get(other) == was }
-      }
-
-      prove unexpired.get(id) == download
-      state.queue.advance(id, (edit progress) => {
-        settle(folder, id, download, edit progress) catch e {
-          Log.line("download {id}: trouble with its file: {e}")
-          progress.note_failure(Clock.now())
-        }
-      })
-    }
-
+    settle_all(folder, edit state.queue)
     state.queue.being_fetched()
   })
 
   shelf.remove_parts_except(folder, wanted)
+}
+
+// Trouble with one file counts as that download's failure, so that it holds up no other.
+fn settle_all(folder: Folder, edit queue: Queue) {
+  claim identical(queue.requests, (old queue).requests)
+  claim every id, was in (old queue).downloads {
+    if (was.progress.remaining() else 0) > 0 { queue.downloads.get(id) == was }
+  }
+
+  for id, download in copy queue.downloads {
+    invariant every other, was in (old queue).downloads {
+      if (was.progress.remaining() else 0) > 0 { queue.downloads.get(other) == was }
+    }
+
+    prove (old queue).downloads.get(id) == download
+    queue.advance(id, (edit progress) => {
+      settle(folder, id, download, edit progress) catch e {
+        Log.line("download {id}: trouble with its file: {e}")
+        progress.note_failure(Clock.now())
+      }
+    })
+  }
 }
 
 // Hands over a file that's whole, and notices one that was taken away.
