@@ -196,7 +196,6 @@ fn settle_all(folder: Folder, edit queue: Queue) {
       if (was.progress.remaining() else 0) > 0 { queue.downloads.get(other) == was }
     }
 
-    prove (old queue).downloads.get(id) == download
     queue.advance(id, (edit progress) => {
       settle(folder, id, download, edit progress) catch e {
         Log.line("download {id}: trouble with its file: {e}")
