@@ -137,6 +137,26 @@ test "one visitor can cancel a file while another asks for it" {
   })
 }
 
+test "a file that an older build delivered can't be told from an edited one, so it's fetched again" {
+  with_folder(() => {
+    write_file("tc/files/1-form.pdf", "Name: Ana\n")
+    write_file(
+      "tc/state.json",
+      `{"queue": {"requests": [[1, {"name": "Ana", "back": "2099-03-02T10:00:00.000Z", `
+        + `"download": 1}]], "downloads": [[1, {"link": "https://a.br/form.pdf", "progress": `
+        + `{"stage": {"ready": "2025-01-02T03:00:00.000Z"}}}]], "last_ticket": 1}, "promised": []}`,
+    )
+    expect run("request Bia https://a.br/form.pdf --back 2099-03-02T10:00")
+      == CommandResult { stdout: "Ticket 2\n" }
+    expect run("list").stdout.contains("2       form.pdf  ?")
+    expect run("cancel Ana 1") == CommandResult {}
+    expect run("request Caio https://a.br/form.pdf --back 2099-03-03T10:00")
+      == CommandResult { stdout: "Ticket 3\n" }
+    expect saved_state().queue.requests.values().map(request => request.download) == [2, 2]
+    expect read_file("tc/files/1-form.pdf") == "Name: Ana\n"
+  })
+}
+
 test "a clock is only trusted when it's behind" {
   with_folder(() => {
     write_file("tc/state.json", `{"last_call": "2030-01-01T00:00:00Z"}`)

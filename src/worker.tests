@@ -429,6 +429,21 @@ test "a file that was removed while the worker was stopped is fetched again for 
   })
 }
 
+test "a form that was filled in stays with its ticket, and later visitors share a new one" {
+  with_telecenter(() => {
+    Web.publish("a", "v1", "Name: ___")
+    request("Ana", "a", "09:05")
+    _ = start_worker()
+    expect posts("files/1-a")
+    write_file("tc/files/1-a", "Name: Ana")
+    for name in ["Bia", "Caio"] { request(name, "a", "09:05") }
+    expect arrives("2-a", "Name: ___") and posts("2       files/2-a")
+    request("Davi", "a", "09:05")
+    expect posts("3       files/2-a") and posts("4       files/2-a")
+    expect posts("1       files/1-a") and read_file("tc/files/1-a") == "Name: Ana"
+  })
+}
+
 type Errand = ask | take_away | cancel_first | let_worker_run
 
 test "whatever became of a file before, a new request for it is served" {
