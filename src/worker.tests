@@ -67,6 +67,12 @@ fn with_telecenter(allowance: Int = 100_000, zone: Str = "UTC", scene: fn()) {
 
 fn start_worker() -> HostProcess { start_command("-f tc run --helper helper") }
 
+fn run_worker_briefly() {
+  worker = start_worker()
+  wait(3s)
+  worker.signal(:kill)
+}
+
 fn command(arguments: Str) -> Text {
   outcome = run_command("-f tc {arguments}")
   expect outcome.exit_code == 0
@@ -444,6 +450,50 @@ test "a form that was filled in stays with its ticket, and later visitors share 
   })
 }
 
+// The file that the list gives for this ticket.
+fn collect(ticket: Str) -> Text? {
+  row = command("list").lines().filter(line => line.starts_with("{ticket} ")).join("")
+  read_file("tc/{row.words().get(1) else ""}")
+}
+
+type Edit = untouched | same_size | longer | longer_at_same_time | by_a_slow_clock | made_a_folder
+
+fn make_edit(kind: Edit, path: Str) {
+  match kind {
+    :untouched => {}
+    :same_size => write_file(path, "Ana!")
+    :longer => write_file(path, "form of Ana")
+    :longer_at_same_time => main_host().edit_disk(disk => disk.files[path].push('!'))
+    :by_a_slow_clock => {
+      move_clock(-1h)
+      write_file(path, "Ana!")
+      move_clock(1h)
+    }
+    :made_a_folder => {
+      remove_file(path)
+      write_file("{path}/Ana", "")
+    }
+  }
+}
+
+test "however and whenever a file is edited, a new request gets the server's bytes" {
+  (kind, is_recorded, runs_first) = (each(Edit.all), each(true, false), each(true, false))
+  with_telecenter(() => {
+    // The power may fail between a file's move to files/ and the record of that.
+    stop_before_delivery(if is_recorded { "tc/parts/1" } else { "tc/files/1-a" }, "form")
+    if is_recorded { run_worker_briefly() }
+    make_edit(kind, "tc/files/1-a")
+    edited = read_file("tc/files/1-a")
+    if runs_first { run_worker_briefly() }
+    request("Bia", "a", "09:05")
+    run_worker_briefly()
+    expect collect("2") == "form"
+    if is_recorded {
+      expect collect("1") == edited and Web.history().is_empty() == (kind is :untouched)
+    }
+  })
+}
+
 type Errand = ask | take_away | cancel_first | let_worker_run
 
 test "whatever became of a file before, a new request for it is served" {
@@ -468,8 +518,7 @@ test "whatever became of a file before, a new request for it is served" {
       .words()
       .map(word => Text(word))[1]
     wait(6s)
-    row = command("list").lines().filter(line => line.starts_with("{ticket} ")).join("")
-    expect read_file("tc/{row.words().get(1) else ""}") == "form"
+    expect collect(ticket) == "form"
   })
 }
 
