@@ -20,9 +20,6 @@
   that were listed for the free hours then pay, or are late.
 - **Should disk space be kept in reserve?** None is, and a file may be any size. Once one has filled
   the disk, nobody can ask or cancel until the operator frees some space, as by emptying parts/.
-- **Should a finished file be checked before it's shared again?** It only has to be there. So the
-  next visitor gets a form that someone filled in and saved in files/, and a file that's asked for
-  every week is never brought up to date. A check for a newer version would cost a call.
 - **Can the clock be trusted after a power cut?** If it comes back showing the free hours by day, and
   isn't behind the last call, the provider bills for bytes that aren't in the ledger. The worker
   could wait for someone to confirm the time, but then it wouldn't resume by itself.
@@ -38,6 +35,7 @@
 4. Somebody else's cancellation never stops my download.
 5. A power cut loses no accepted request, and no more than the piece that was being fetched.
 6. While the room is busy, downloads keep to the slower speed.
+7. My new request never gets a file that someone has already edited.
 
 ## Other rules
 - A shared file is planned for the first of its visitors that it can be ready for.
@@ -72,8 +70,12 @@
 - Visitors can ask and cancel even while settings.json is broken.
 - A return time that the clocks skip or show twice takes its earlier reading.
 - The list shows tickets and file names, and never visitors' names or whole addresses.
-- A finished file is shared, without a check for a newer version, while it's on the list and in
-  files/. A new request for one that was removed or given up starts a new download.
+- A finished file is shared, without a check for a newer version, while it's on the list and untouched
+  in files/. A new request for one that was edited, removed or given up starts a new download, which
+  later ones share. An edited file stays with the tickets that had it.
+- A file is also fetched again if there's no telling whether it changed: if it can't be looked at, if
+  an older build delivered it, or if the worker was stopped between moving it and recording that. In
+  that last case, one whose size has changed before it's listed as finished is replaced.
 - A ticket leaves the list a week after its download has ended and its visitor was due back. The
   worker never removes a finished file.
 - The worker waits out trouble with the disk or the settings, but exits if the helper can't be run.

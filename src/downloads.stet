@@ -29,29 +29,41 @@ pub Queue is Json
 pub fn Queue.new() -> Queue { Queue {} }
 
 // Returns the visitor's ticket.
-pub fn Queue.request(edit self, name: Str, link: Link, back: Moment) -> Int {
+pub fn Queue.request(
+  edit self,
+  name: Str,
+  link: Link,
+  back: Moment,
+  may_share: Bool = true,
+) -> Int {
   claim not (old @requests).has(result)
   claim @requests.get(result) is some(added) and added.name == name and added.back == back
   claim @downloads[@requests[result].download].link == link
+  claim @requests[result].download
+    == if may_share { (old self).find_download(link) else result } else { result }
 
   // Nobody else's request or download is changed.
   claim every ticket, request in old @requests { @requests.get(ticket) == request }
   claim every id, download in old @downloads { @downloads.get(id) == download }
 
-  shared = @find_download(link)
+  shared = if may_share { @find_download(link) } else { none }
   @last_ticket += 1
   if shared is none { @downloads[@last_ticket] = Download { link } }
   @requests[@last_ticket] = Request { name, back, download: shared else @last_ticket }
   @last_ticket
 }
 
-// An abandoned download isn't shared, so a new request tries its link again.
+// Finds the link's latest download. One that was abandoned doesn't count, so that it's tried again.
 pub fn Queue.find_download(self, link: Link) -> Int? {
-  for id, download in @downloads {
-    if download.link == link and download.progress.stage is not :abandoned(_, _) { return id }
-  }
-
-  none
+  @downloads
+    .filter_map((id, download) => {
+      if download.link == link and download.progress.stage is not :abandoned(_, _) {
+        id
+      } else {
+        none
+      }
+    })
+    .max()
 }
 
 // Returns false unless the ticket is this visitor's, so that a mistyped number cancels nothing.

@@ -21,6 +21,14 @@ import ./worker
 claim never uses programs except [worker.take_turn]
 claim never uses shelf.write except [worker.store]
 
+// A request only shares a download that has just been found untouched.
+claim before Queue.request(queue, _, link, _, may_share) {
+  not may_share
+    or last shelf.is_untouched(_, id, download) returned true
+      and queue.find_download(link) == id
+      and queue.downloads.get(id) == download
+}
+
 // Tariffs and deadlines go by the machine's own zone.
 claim before schedule.begin_call(_, _, local, _) { is_machines_zone(local) }
 claim before request(_, local, _, _, _) { is_machines_zone(local) }
@@ -74,9 +82,19 @@ fn change_queue<R: Owned, E>(folder: Folder, local: Zone, apply: fn(edit Queue) 
   )
 }
 
+// Whether a new request may have the link's download. The worker may not have looked at files/ for
+// hours.
+fn check_for_sharing(folder: Folder, edit queue: Queue, link: Link) -> Bool {
+  id = queue.find_download(link) else return false
+  download = queue.downloads[id]
+  if shelf.is_untouched(folder, id, download) { return true }
+  queue.advance(id, (edit progress) => shelf.notice_removal(folder, id, download, edit progress))
+  false
+}
+
 fn request(folder: Folder, local: Zone, name: Str, url: Str, visit: Visit) {
   // The deadline is the first moment when the clocks show the visitor's time, if they ever do.
-  claim before Queue.request(_, _, _, back) {
+  claim before Queue.request(_, _, _, back, _) {
     every moment: Moment {
       if 0 < visit.back.date.year < 9999 and local.shows(moment, visit.back) {
         back <= moment and local.shows(back, visit.back)
@@ -94,16 +112,9 @@ fn request(folder: Folder, local: Zone, name: Str, url: Str, visit: Visit) {
 
   if back <= Clock.now() { fail error.other("that time has already passed") }
   ticket = change_queue(folder, local, (edit queue) => {
-    // The worker may not have looked at files/ for hours.
-    if queue.find_download(link) is some(id) {
-      download = queue.downloads[id]
-      queue.advance(
-        id,
-        (edit progress) => shelf.notice_removal(folder, id, download, edit progress),
-      )
-    }
-
-    queue.request(name, link, back)
+    // If the file can't even be looked at, it's fetched again.
+    may_share = check_for_sharing(folder, edit queue, link) catch _ { false }
+    queue.request(name, link, back, may_share)
   })
 
   Console.print("Ticket {ticket}")

@@ -1,5 +1,6 @@
 // How far one download has come, and which pieces may be added to it.
 import json { Json }
+import system
 
 // One version of a file. `version` is whatever the helper says, such as an ETag.
 pub data Edition { size: Size, version: Text }
@@ -9,6 +10,9 @@ pub data Piece { edition: Edition, offset: Size, bytes: List<u8> }
 
 // The first `have` bytes of this edition are safely on the disk.
 pub data Partial { edition: Edition, have: Size } where have <= edition.size
+
+// What a file looks like from outside. An edit changes one or the other.
+pub data Stamp { size: Int, modified: system.FileTime }
 
 pub type Stage =
   | size_unknown
@@ -29,6 +33,8 @@ pub type Progress {
   pub readonly stage: Stage = :size_unknown,
   pub readonly failures: Size = 0,  // Since the last piece that arrived.
   pub readonly retry_at: Moment? = none,
+  // Of a file that's ready, from before anyone could edit it.
+  pub readonly delivered: Stamp? = none,
   halvings: Halvings = 0,
   restarts: Size = 0,
 }
@@ -135,8 +141,9 @@ pub fn Progress.is_due(self, now: Moment) -> Bool {
 
 pub fn Progress.abandon(edit self, reason: Reason, now: Moment) { @stage = :abandoned(now, reason) }
 
-pub fn Progress.mark_ready(edit self, now: Moment) {
+pub fn Progress.mark_ready(edit self, now: Moment, delivered: Stamp? = none) {
   require @remaining() == 0
 
   @stage = :ready(now)
+  @delivered = delivered
 }

@@ -3,7 +3,7 @@
 import io
 import ./downloads { Download }
 import ./folder { Folder }
-import ./progress { Piece, Progress }
+import ./progress { Piece, Progress, Stamp }
 
 fn part(folder: Folder, id: Int) -> Path { "{folder.top}/parts/{id}" }
 
@@ -12,6 +12,14 @@ pub fn finished_name(id: Int, download: Download) -> Text { "{id}-{download.link
 fn finished(folder: Folder, id: Int, download: Download) -> Path {
   "{folder.top}/files/{finished_name(id, download)}"
 }
+
+fn stamp(path: Path) -> Stamp? {
+  found = try io.stat(path)
+  Stamp { size: found.size, modified: found.modified }
+}
+
+// A file keeps this stamp as it moves to files/. One that's taken there could be of an edit.
+pub fn stamp_before_delivery(folder: Folder, id: Int) -> Stamp? { stamp(part(folder, id)) }
 
 // Returns false if the bytes before this piece are no longer there.
 pub fn write(folder: Folder, id: Int, piece: Piece) -> Bool {
@@ -71,6 +79,23 @@ pub fn notice_removal(folder: Folder, id: Int, download: Download, edit progress
   if progress.stage is :ready(_) and not io.exists(finished(folder, id, download)) {
     progress.abandon(:removed, Clock.now())
   }
+}
+
+// Returns false if the file has changed since it was delivered, or if there's no telling.
+pub fn is_untouched(folder: Folder, id: Int, download: Download) -> Bool {
+  claim if succeeds and result and download.progress.stage is :ready(_) {
+    last io.stat(path) returned some(found)
+      and path.display() == finished(folder, id, download).display()
+      and download.progress.delivered == Stamp { size: found.size, modified: found.modified }
+  }
+
+  if download.progress.stage is :ready(_) {
+    delivered = download.progress.delivered else return false
+    return stamp(finished(folder, id, download)) == delivered
+  }
+
+  // An interrupted run may have moved a whole file without putting that on record.
+  download.progress.remaining() != 0 or not io.exists(finished(folder, id, download))
 }
 
 pub fn remove_parts_except(folder: Folder, wanted: [Int]) {

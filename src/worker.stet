@@ -209,18 +209,19 @@ fn settle_all(folder: Folder, edit queue: Queue) {
 fn settle(folder: Folder, id: Int, download: Download, edit progress: Progress) {
   // A file isn't touched until it's whole, and it's only called ready once it's in files/.
   claim if (download.progress.remaining() else 0) > 0 { succeeds and progress == old progress }
-  claim before Progress.mark_ready(_, _) {
+  claim before Progress.mark_ready(_, _, _) {
     last shelf.deliver(_, delivered, _) returned true and delivered == id
   }
 
   if not progress.is_due(Clock.now()) { return }
   match download.progress.stage {
     :fetching(partial) if partial.have == partial.edition.size => {
+      stamp = shelf.stamp_before_delivery(folder, id)
       if not shelf.deliver(folder, id, download) {
         return progress.start_over(partial.edition, Clock.now())
       }
 
-      progress.mark_ready(Clock.now())
+      progress.mark_ready(Clock.now(), stamp)
       Log.line("download {id}: ready")
     }
     :ready(_) => shelf.notice_removal(folder, id, download, edit progress)
