@@ -285,6 +285,29 @@ test "lasting trouble with any one name holds up no other file, and none once it
   })
 }
 
+// Lets the video of the first tickets fill the disk. The ticket after those waits for a form.
+fn fill_disk(tickets: Int, free_bytes: Int = 9000) -> HostProcess {
+  write_file("tc/settings.json", plan().replace(`"10"`, `"400"`))
+  Web.publish("video", "v1", contents("v", 18_000))
+  Web.publish("form", "v1", "form")
+  for _ in 0..tickets { request("Ana", "video", "09:05") }
+  request("Bia", "form", "09:07")
+  main_host().edit_disk(disk => { disk.free_bytes = free_bytes })
+  worker = start_worker()
+  expect becomes_true(1m, () => worker.stderr().contains("can't go on for now"))
+  worker
+}
+
+test "a download that has filled the disk can be canceled, and the others go on" {
+  with_telecenter(() => {
+    _ = fill_disk(1)
+    _ = command("cancel Ana 1")
+    expect read_file("tc/parts/1") is none
+    request("Caio", "form", "09:07")
+    expect arrives("2-form", "form") and posts("3       files/2-form")
+  })
+}
+
 test "a power cut costs no more than one piece" {
   with_telecenter(() => {
     Web.publish("a", "v1", contents("a", 600))
