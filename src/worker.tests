@@ -308,6 +308,34 @@ test "a download that has filled the disk can be canceled, and the others go on"
   })
 }
 
+type Meanwhile = worker_runs | worker_is_stopped | power_fails
+
+test "each visitor can cancel on a full disk, and the pieces stay until the last one has" {
+  (tickets, meanwhile) = (each(1, 3), each(Meanwhile.all))
+
+  // The disk fills in the middle of a piece, or when a whole piece is to be put on record.
+  free_bytes = each(9000, 6700)
+  with_telecenter(() => {
+    worker = fill_disk(tickets, free_bytes)
+    main_host().edit_disk(disk => { disk.free_bytes = 0 })
+    if meanwhile is not :worker_runs { worker.signal(:kill) }
+    for ticket in 1..=tickets {
+      expect read_file("tc/parts/1")?.starts_with(contents("v", 6000)) == true
+      expect run_command("-f tc cancel Bia {ticket}").exit_code == 1
+      _ = command("cancel Ana {ticket}")
+      if meanwhile is :power_fails { power_loss() }
+      wait(31s)
+      expect command("list").count("video") == tickets - ticket
+      expect run_command("-f tc cancel Ana {ticket}").stderr.contains("no ticket")
+    }
+
+    expect read_file("tc/parts/1") is none
+    request("Caio", "form", "09:07")
+    if meanwhile is not :worker_runs { _ = start_worker() }
+    expect arrives("{tickets + 1}-form", "form")
+  })
+}
+
 test "a power cut costs no more than one piece" {
   with_telecenter(() => {
     Web.publish("a", "v1", contents("a", 600))
