@@ -18,8 +18,6 @@
 - **Should forecasts learn the real speed?** They count on nine tenths of `speed` from every server.
   One slow server can use up the night, and so can a helper that takes 3 seconds to connect. Files
   that were listed for the free hours then pay, or are late.
-- **Should disk space be kept in reserve?** None is, and a file may be any size. Once one has filled
-  the disk, nobody can ask or cancel until the operator frees some space, as by emptying parts/.
 - **Can the clock be trusted after a power cut?** If it comes back showing the free hours by day, and
   isn't behind the last call, the provider bills for bytes that aren't in the ledger. The worker
   could wait for someone to confirm the time, but then it wouldn't resume by itself.
@@ -36,6 +34,7 @@
 5. A power cut loses no accepted request, and no more than the piece that was being fetched.
 6. While the room is busy, downloads keep to the slower speed.
 7. My new request never gets a file that someone has already edited.
+8. I can cancel my download even when it has filled the disk.
 
 ## Other rules
 - A shared file is planned for the first of its visitors that it can be ready for.
@@ -80,4 +79,6 @@
   worker never removes a finished file.
 - The worker waits out trouble with the disk or the settings, but exits if the helper can't be run.
   Trouble with one file counts as a failure of that download, and holds up no other.
+- A file may be any size, and no disk space is kept in reserve. Once one has filled the disk, requests
+  and other downloads wait until its last ticket is canceled.
 - A damaged state.json is reported and never replaced, since it holds the month's paid bytes.

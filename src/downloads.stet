@@ -85,7 +85,7 @@ pub fn Queue.cancel(edit self, ticket: Int, name: Str) -> Bool {
   true
 }
 
-fn Queue.remove(edit self, ticket: Int) {
+pub fn Queue.remove(edit self, ticket: Int) {
   claim not @requests.has(ticket)
   claim every other: Int {
     other == ticket or @requests.get(other) == (old @requests).get(other)

@@ -7,6 +7,7 @@ import time
 import unicode
 import zone { LocalTime, Zone }
 import ./board
+import ./config { Config }
 import ./downloads { Queue }
 import ./folder { Folder }
 import ./link { Link }
@@ -73,13 +74,9 @@ Count is cli.Cli { lasts as "--for DURATION" }
 Work is cli.Cli { helper as "--helper PROGRAM" }
 Visit is cli.Cli { back as "--back TIME" }
 
-fn change_queue<R: Owned, E>(folder: Folder, local: Zone, apply: fn(edit Queue) -> R fails E) -> R {
-  // Visitors are served even if the settings can't be read. There's no list then, so no new
-  // promise.
-  config = folder.config() catch _ { none }
-  folder.change(
-    (edit state) => schedule.change_queue(edit state, config, local, Clock.now(), apply)
-  )
+// Visitors are served even if the settings can't be read. There's no list then, so no new promise.
+fn config_if_readable(folder: Folder) -> Config? {
+  folder.config() catch _ { none }
 }
 
 // Whether a new request may have the link's download. The worker may not have looked at files/ for
@@ -111,18 +108,33 @@ fn request(folder: Folder, local: Zone, name: Str, url: Str, visit: Visit) {
   }
 
   if back <= Clock.now() { fail error.other("that time has already passed") }
-  ticket = change_queue(folder, local, (edit queue) => {
-    // If the file can't even be looked at, it's fetched again.
-    may_share = check_for_sharing(folder, edit queue, link) catch _ { false }
-    queue.request(name, link, back, may_share)
+  config = config_if_readable(folder)
+  ticket = folder.change((edit state) => {
+    schedule.change_queue(edit state, config, local, Clock.now(), (edit queue) => {
+      // If the file can't even be looked at, it's fetched again.
+      may_share = check_for_sharing(folder, edit queue, link) catch _ { false }
+      queue.request(name, link, back, may_share)
+    })
   })
 
   Console.print("Ticket {ticket}")
 }
 
 fn cancel(folder: Folder, local: Zone, name: Str, ticket: Int) {
-  change_queue(folder, local, (edit queue) => {
-    if not queue.cancel(ticket, name) { fail error.other("that name has no ticket {ticket}") }
+  // Nobody else loses a piece.
+  claim before shelf.remove_parts_except(_, kept) {
+    last Folder.load returned was and every other, request in was.queue.requests {
+      if other != ticket and was.queue.downloads[request.download].progress.stage is :fetching(_) {
+        kept.has(request.download)
+      }
+    }
+  }
+
+  config = config_if_readable(folder)
+  folder.cancel(ticket, (edit state) => {
+    schedule.change_queue(edit state, config, local, Clock.now(), (edit queue) => {
+      if not queue.cancel(ticket, name) { fail error.other("that name has no ticket {ticket}") }
+    })
   })
 }
 

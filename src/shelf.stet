@@ -1,5 +1,5 @@
 // The downloaded bytes. A file grows in parts/, and moves to files/ when it's whole. Only the
-// worker changes either folder.
+// worker changes either folder, except that a cancellation clears away its pieces.
 import io
 import ./downloads { Download }
 import ./folder { Folder }

@@ -175,13 +175,12 @@ fn tidy(folder: Folder) {
     }
   }
 
-  wanted = folder.change((edit state) => {
+  folder.change((edit state) => {
+    // This comes first, since there may be no room to save until it's done.
+    shelf.remove_parts_except(folder, state.queue.being_fetched())
     state.queue.expire(Clock.now())
     settle_all(folder, edit state.queue)
-    state.queue.being_fetched()
   })
-
-  shelf.remove_parts_except(folder, wanted)
 }
 
 // Trouble with one file counts as that download's failure, so that it holds up no other.

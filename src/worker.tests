@@ -336,6 +336,31 @@ test "each visitor can cancel on a full disk, and the pieces stay until the last
   })
 }
 
+test "a cancellation on a full disk that's cut off leaves no ticket without its pieces" {
+  with_telecenter(() => {
+    fill_disk(1).signal(:kill)
+    outcome = simulate(only: [:crash, :power_loss], () => run_command("-f tc cancel Ana 1"))
+    if command("list").contains("video") {
+      expect outcome.exit_code != 0 and read_file("tc/parts/1") is not none
+      _ = command("cancel Ana 1")
+    }
+
+    _ = start_worker()
+    expect arrives("2-form", "form") and read_file("tc/canceled-1") is none
+  })
+}
+
+test "two visitors can cancel at once on a full disk" {
+  with_telecenter(() => {
+    _ = fill_disk(2)
+    _ = simulate(
+      only: [],
+      () => tasks.all(() => command("cancel Ana 1"), () => command("cancel Ana 2")),
+    )
+    expect read_file("tc/parts/1") is none and arrives("3-form", "form")
+  })
+}
+
 test "a power cut costs no more than one piece" {
   with_telecenter(() => {
     Web.publish("a", "v1", contents("a", 600))
