@@ -130,6 +130,73 @@ test "what the list promises while the worker is stopped outlasts a later cancel
   })
 }
 
+// Leaves a folder as an older build would, with a.mp4 promised before b.mp4. Each has 3.2 GB, and
+// a night brings in 4.8 GB. A visit is a return time, and the first ticket for its file.
+fn promise_videos(allowance: Str, visits: [(Str, Int)]) {
+  write_file("tc/settings.json", plan.replace("1MB", allowance).replace("1kB", "250kB"))
+  requests = List.filled_by(visits.size, at => {
+    (back, id) = visits[at]
+    """
+      [{at + 1}, \{"name": "Ana", "back": "{back}:00.000Z", "download": {id}}]
+      """
+  })
+
+  progress = `{"stage": {"fetching": {"edition": {"size": 3200000000, "version": "v"}, "have": 0}}}`
+  last = visits.size
+  state = """
+    \{"queue": \{"requests": [{requests.join(", ")}], "last_ticket": {last}, "downloads": [
+        [1, \{"link": "https://a.br/a.mp4", "progress": {progress}}],
+        [{last}, \{"link": "https://a.br/b.mp4", "progress": {progress}}]]},
+      "ledger": \{"stet_version": 2, "days": \{}}, "promised": [1, {last}]}
+    """
+  write_file("tc/state.json", state)
+}
+
+// The list's last column, for each ticket.
+fn listed_data() -> List<Text> {
+  rows = run("list").stdout.lines().filter(row => row.contains(".mp4")).map(row => Text(row))
+  rows.map(row => Text(row.split_text("  ").last() else panic("a row has columns")))
+}
+
+const caio_joins = "request Caio https://a.br/a.mp4 --back 2027-03-02T10:00"
+
+test "joining a file doesn't take someone else's night" {
+  (allowance, first, joiner) =
+    each(("1GB", "free hours", "free hours, LATE"), ("10GB", "1.5 GB paid", "1.5 GB paid"))
+  with_folder(() => {
+    promise_videos(allowance, [("2027-03-03T10:00", 1), ("2027-03-02T10:00", 2)])
+    expect listed_data() == ["free hours", "free hours"]
+    expect run(caio_joins) == CommandResult { stdout: "Ticket 3\n" }
+    expect listed_data() == [first, "free hours", joiner]
+  })
+}
+
+test "canceling doesn't make someone else pay, even while the settings are broken" {
+  is_broken = each(false, true)
+  with_folder(() => {
+    promise_videos("10GB", [
+      ("2027-03-01T18:00", 1),
+      ("2027-03-02T10:00", 1),
+      ("2027-03-02T10:00", 3),
+    ])
+    expect listed_data() == ["3.2 GB paid", "3.2 GB paid", "free hours"]
+    settings = read_file("tc/settings.json") else panic("they were written")
+    if is_broken { write_file("tc/settings.json", "[") }
+    expect run("cancel Ana 1") == CommandResult {}
+    write_file("tc/settings.json", settings)
+    expect listed_data() == ["1.5 GB paid", "free hours"]
+  })
+}
+
+test "visitors can join and leave a file that an older build promised" {
+  with_folder(() => {
+    promise_videos("10GB", [("2099-03-03T10:00", 1), ("2099-03-02T10:00", 2)])
+    expect run(caio_joins.replace("2027", "2099")) == CommandResult { stdout: "Ticket 3\n" }
+    expect run("cancel Ana 1") == CommandResult {}
+    expect run("cancel Ana 3") == refusal("that name has no ticket 3")
+  })
+}
+
 test "one visitor can cancel a file while another asks for it" {
   with_folder(() => {
     _ = run(ana_asks)
