@@ -1,4 +1,5 @@
 // These tests play whole days against a model of the helper, with no files or processes.
+import random
 import time
 import ./progress { Edition, Piece }
 import ./config { Amount }
@@ -19,16 +20,23 @@ type World {
   finished: Map<Int, Moment> = Map(),
 }
 
-fn World.ask(edit self, size: Size, back: Moment) {
-  file = link("{@sizes.size}")
-  ticket = change_queue(
+fn World.request(edit self, file: Link, back: Moment) -> Int {
+  change_queue(
     edit @state,
     @config,
     Zone.new_utc(),
     @now,
     (edit queue) => queue.request("Ana", file, back),
   )
+}
+
+fn World.ask(edit self, size: Size, back: Moment) {
+  ticket = @request(link("{@sizes.size}"), back)
   @sizes[ticket] = size
+}
+
+fn World.join(edit self, id: Int, back: Moment) {
+  _ = @request(@state.queue.downloads[id].link, back)
 }
 
 fn World.cancel(edit self, ticket: Int) {
@@ -441,4 +449,88 @@ test "a late file that a cancellation revives doesn't get ahead of one that was 
 
 test "a file with no room for a cushion is in time, once the one ahead of it is delivered" {
   check_free_promises([:ask(30, 0), :ask(0, 2), :ask(188, 2), :pass(1)], 1)
+}
+
+// What the list says of each ticket that's in time.
+fn World.in_time(self) -> Map<Int, Prediction> {
+  var listed = Map<Int, Prediction>()
+  for plan in outlook(@state, @config, Zone.new_utc(), @now).predictions {
+    ready = plan.ready_at else continue
+    for ticket, request in @state.queue.requests {
+      if request.download == plan.download and ready <= request.back { listed[ticket] = plan }
+    }
+  }
+
+  listed
+}
+
+// A visitor asks, joins or cancels. Nobody turns late, and only a file that was joined pays more.
+fn World.check_visit(edit self, edit rng: random.Rng) {
+  // Few times and round sizes make for ties, and for files that only just fit.
+  returns = [
+    march(1, 23h + 50m),
+    march(2, 5m),
+    march(2, 14m),
+    march(2, 9h),
+    march(3, 14m),
+    march(4, 9h),
+  ]
+  back = returns[rng.below(returns.size)]
+  before = @in_time()
+  tickets = @state.queue.requests.keys()
+  var joined: Int? = none
+  match (rng.below(5), tickets.get(rng.below(max(tickets.size, 1)))) {
+    (0, some(ticket)) => @cancel(ticket)
+    (1 | 2, some(ticket)) => {
+      id = @state.queue.requests[ticket].download
+      @join(id, back)
+      joined = id
+    }
+    else => {
+      @ask(63_000 * (1 + rng.below(7)) - 1000 * rng.below(4), back)
+      @learn_size(@sizes.keys().max() else panic("it was just added"))
+    }
+  }
+
+  after = @in_time()
+  for ticket, was in before {
+    if not @state.queue.requests.has(ticket) { continue }
+    expect after.has(ticket)
+
+    // A file that's paying already may pay more, for one of its own visitors who was late.
+    is_joined = joined == was.download
+      or was.paid > 0
+        and after.any((other, plan) => plan.download == was.download and not before.has(other))
+    if not is_joined { expect after[ticket].paid <= was.paid }
+  }
+}
+
+// A night brings in 378 kB, and the allowance renews before the second.
+fn short_nights(allowance: Size) -> World {
+  config = Config {
+    ..line(allowance),
+    renews_on: 3,
+    free_until: time.TimeOfDay { ..hour(0), minute: 10 },
+  }
+
+  World { config, now: march(1, 23h + 40m), delivers: true }
+}
+
+fn check_shared_files(seed: u32) {
+  var rng = random.new(seed)
+  var world = short_nights(allowance: 126_000 * rng.below(6))
+  for _ in 0..14 { world.check_visit(edit rng) }
+
+  // The worker then does as the list says.
+  listed = world.in_time()
+  world.run_until(march(4, 9h))
+  for ticket, plan in listed {
+    back = world.state.queue.requests[ticket].back
+    expect world.finished.get(plan.download) is some(at) and at <= back
+    expect (world.paid.get(plan.download) else 0) <= plan.paid
+  }
+}
+
+test "whoever joins or leaves a shared file, the list keeps its word to the others" (seed: u32) {
+  check_shared_files(seed)
 }
