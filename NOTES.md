@@ -11,10 +11,6 @@
 - **Who wins when there isn't enough for everyone?** The file that was first found able to be in
   time. A newcomer with an earlier deadline is fetched first, but only in the room that's left, so
   it may pay or be late though it would fit in the night by itself.
-- **Should a shared file keep its place when an urgent visitor joins or cancels?** It does. So it may
-  move into a night that a later file was counting on. That file then pays in its stead, or is late,
-  though it was listed for the free hours. Sending the shared file to the back would put that cost on
-  its own visitors.
 - **Should forecasts learn the real speed?** They count on nine tenths of `speed` from every server.
   One slow server can use up the night, and so can a helper that takes 3 seconds to connect. Files
   that were listed for the free hours then pay, or are late.
@@ -35,11 +31,18 @@
 6. While the room is busy, downloads keep to the slower speed.
 7. My new request never gets a file that someone has already edited.
 8. I can cancel my download even when it has filled the disk.
+9. Nobody else's request or cancellation makes my ticket late. If my file is listed for the free hours,
+   no request or cancellation for another file makes it pay.
 
 ## Other rules
-- A shared file is planned for the first of its visitors that it can be ready for.
-- If the urgent visitor cancels a shared file, its pieces are kept, and the rest waits for the free
-  hours if that's soon enough for the others.
+- A shared file is planned for the first of its visitors that it can be ready for. A joiner's earlier
+  return gets only the room that the promised files leave, so the shared file may pay for it.
+- If the urgent visitor cancels a shared file, or it falls behind for them, it keeps its pieces and its
+  room. It takes what's left of the free hours before the next visitor's return, and pays for the rest.
+- Room that opens up goes first to promised files that pay, and then to late tickets in their order,
+  whether they joined a file or asked for a new one.
+- If the line falls short, a file that was joined for an earlier night, or pays for its joiner, ranks as
+  a newcomer. Whenever a shared file has moved like that, or back, files that pay rank after free ones.
 - A forecast counts on nine tenths of the speed, and looks 62 days ahead. Nothing is paid for a
   deadline beyond that. It's made again for each piece, so an outage can turn a free file into a
   paid one.

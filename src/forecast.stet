@@ -1,7 +1,9 @@
 // Predicts which downloads need daytime data to be ready in time, and when each will be.
 //
 // Downloads are fetched in the order of their deadlines, but they book the line in the order that
-// they were promised. So a newcomer never makes an earlier file late, or makes it use paid data.
+// they were promised. Each promise is first booked as it stood, and all that's changed after that
+// has to fit in the room that's left. So no visitor makes another's file late, or makes it use paid
+// data.
 part proofs/forecast
 
 import ./capacity { Capacity, Lane, Volume }
@@ -29,109 +31,90 @@ fn Share.minus(self, other: Share) -> Share {
   Share { free: @free - other.free, paid: @paid - other.paid }
 }
 
-type Turn {
+// A download will be ready by `due`, which is the return of the first visitor that it's in time
+// for.
+pub data Promise {
   download: Int,
   due: Moment,
+  shortfall: Volume = 0,  // What the free hours lack to hold the rest of the file and its cushion.
+}
+
+type Turn {
+  promise: Promise,
   share: Share,
   booked: Share,  // Its share, and as much of a cushion as there was room for.
-  spare: Share,   // How many more bytes could go ahead of it without making it late.
+  holds: Share,   // All that the line can bring in by its deadline.
 }
 
-fn insert(edit turns: List<Turn>, at: Size, take turn: Turn) {
-  require at <= turns.size
-  claim adds_turn(old turns, turns, turn.download, turn.share.free + turn.share.paid)
-  claim turns.size == old turns.size + 1 and turns[at] == turn
-  claim every i in 0..at { turns[i] == (old turns)[i] }
-  claim every i in at + 1..turns.size {
-    turns[i].due == (old turns)[i - 1].due
-      and turns[i].spare.free == (old turns)[i - 1].spare.free - turn.booked.free
+fn Turn.need(self) -> Size { @share.free + @share.paid }
+
+// What the other downloads leave for this promise, without being late themselves.
+fn room_for(turns: [Turn], wanted: Promise, holds: Share) -> Share {
+  var room = holds, taken = Share { free: 0, paid: 0 }
+  for turn in turns {
+    if turn.promise.download == wanted.download { continue }
+    taken = Share { free: taken.free + turn.booked.free, paid: taken.paid + turn.booked.paid }
+    spare = (if turn.promise.due <= wanted.due { holds } else { turn.holds }).minus(taken)
+    room = Share { free: min(room.free, spare.free), paid: min(room.paid, spare.paid) }
   }
 
-  claim every time: Moment {
-    booked_by(turns, time)
-      == booked_by(old turns, time) + if turn.due <= time { turn.booked.free } else { 0 }
-  }
-
-  claim every id: Int {
-    paid_for(turns, id)
-      == paid_for(old turns, id) + if turn.download == id { turn.share.paid } else { 0 }
-  }
-
-  for edit later in turns[at..] { later.spare = later.spare.minus(turn.booked) }
-  turns.insert(at, turn)
+  room
 }
 
-// Returns false if the download can't be ready by `due` in the room that the others have left.
+// Replaces any turn that the download has. Returns false if there isn't room to be ready in time.
 fn book(
   edit turns: List<Turn>,
-  download: Int,
+  wanted: Promise,
   need: Size,
-  due: Moment,
   capacity: Capacity,
   now: Moment,
 ) -> Bool {
-  proved require is_in_order(turns), spares_all_it_can(turns, capacity.free)
-  claim is_in_order(turns)
-  claim spares_all_it_can(turns, capacity.free)
-  claim if result { adds_turn(old turns, turns, download, need) } else { turns == old turns }
-  claim every time: Moment {
-    booked_by(turns, time)
-      <= booked_by(old turns, time) + if due <= time { need + capacity.cushion } else { 0 }
-  }
-
-  claim every other: Int {
-    other == download or paid_for(turns, other) == paid_for(old turns, other)
-  }
-
-  claim if result {
-    need <= capacity.free.holds_by(due) + capacity.paid.holds_by(due)
-      or paid_for(turns, download) == paid_for(old turns, download)
-  }
-
-  claim paid_for(turns, download) == paid_for(old turns, download) or any time: Moment {
-    due <= time
-      and paid_for(turns, download) - paid_for(old turns, download)
-        <= need + booked_by(old turns, time) - capacity.free.holds_by(time)
-  }
-
-  at = turns.partition_point(turn => turn.due <= due)
-  var unused = Share { free: capacity.free.bytes_by(due), paid: capacity.paid.bytes_by(due) }
-  for done, earlier in turns[..at] {
-    invariant unused.free == capacity.free.holds_by(due) - booked_by(turns[..done], due)
-
-    unused = unused.minus(earlier.booked)
-  }
-
-  prove booked_by(turns[..at], due) <= booked_by(turns, due)
-
-  var room = unused
-  spec var tightest = due
-  for later in turns[at..] {
-    invariant due <= tightest
-      and room.free >= capacity.free.holds_by(tightest) - booked_by(turns, tightest)
-
-    spec tightest = if later.spare.free < room.free { later.due } else { tightest }
-    room = Share { free: min(room.free, later.spare.free), paid: min(room.paid, later.spare.paid) }
-  }
+  Promise { download, due, .. } = wanted
+  holds = Share { free: capacity.free.bytes_by(due), paid: capacity.paid.bytes_by(due) }
+  var room = room_for(turns, wanted, holds)
 
   // Free hours beyond the horizon aren't counted, and may be enough, so nothing is paid yet. The
   // paid room is still there for the others.
-  if due > now + tariffs.horizon { room = Share { ..room, paid: 0 } }
+  if due > now + tariffs.horizon { room.paid = 0 }
+
+  // The free bytes that it went without may be a later promise's, so it only takes them if it must.
+  whole = need + capacity.cushion
+  room.free = min(room.free, max(whole - wanted.shortfall, max(need - room.paid, 0)))
   share = split(need, room) else return false
-  booked = Share { ..share, free: min(need + capacity.cushion, room.free) }
-  insert(edit turns, at, Turn { download, due, share, booked, spare: unused.minus(booked) })
+  promise = Promise { ..wanted, shortfall: whole - room.free }
+  turns.retain(turn => turn.promise.download != download)
+  turns.insert(turns.partition_point(turn => turn.promise.due <= due), Turn {
+    promise,
+    share,
+    booked: Share { ..share, free: room.free },
+    holds,
+  })
+
   true
 }
 
 // A late download gets only free hours, as early as the others can spare them.
 fn book_late(edit turns: List<Turn>, download: Int, need: Size, now: Moment) {
-  claim adds_turn(old turns, turns, download, need)
-  claim every id: Int { paid_for(turns, id) == paid_for(old turns, id) }
+  var at = 0, taken = i128(0)
+  for place, turn in turns {
+    taken += turn.booked.free
+    if taken + need > turn.holds.free { at = place + 1 }
+  }
 
-  at = (turns.find_last_where(turn => turn.spare.free < need) else -1) + 1
   share = Share { free: need, paid: 0 }
-  spare = Share { free: 0, paid: 0 }
-  insert(edit turns, at, Turn { download, due: now, share, booked: share, spare })
+  holds = Share { free: 0, paid: 0 }
+  turns.insert(at, Turn { promise: Promise { download, due: now }, share, booked: share, holds })
+}
+
+// The downloads that have no turn are late, and go smallest first.
+fn book_the_rest(edit turns: List<Turn>, queue: Queue, now: Moment) {
+  in_time = Set.of(turns.map(turn => turn.promise.download))
+  var late = List<(Size, Int)>()
+  for id, download in queue.downloads {
+    if download.progress.remaining() is some(need) and not in_time.has(id) { late.push((need, id)) }
+  }
+
+  for (need, id) in late.sorted() { book_late(edit turns, id, need, now) }
 }
 
 // `free` and `paid` add up to the rest of the file. `ready_at` is none if it's beyond the horizon.
@@ -144,7 +127,7 @@ fn time_turns(turns: [Turn], capacity: Capacity, now: Moment) -> List<Prediction
   }
 
   claim every at, turn in turns {
-    result[at].download == turn.download
+    result[at].download == turn.promise.download
       and result[at].free == turn.share.free
       and result[at].paid == turn.share.paid
   }
@@ -155,7 +138,7 @@ fn time_turns(turns: [Turn], capacity: Capacity, now: Moment) -> List<Prediction
     free_done = if free == 0 { now } else { capacity.free.time_to_fetch(free_used + free) }
     paid_done = if paid == 0 { now } else { capacity.paid.time_to_fetch(paid_used + paid) }
     ready_at = if free_done is some(a) and paid_done is some(b) { max(a, b) } else { none }
-    predictions.push(Prediction { download: turn.download, free, paid, ready_at })
+    predictions.push(Prediction { download: turn.promise.download, free, paid, ready_at })
     free_used += turn.booked.free
     paid_used += turn.booked.paid
   }
@@ -165,7 +148,8 @@ fn time_turns(turns: [Turn], capacity: Capacity, now: Moment) -> List<Prediction
 
 pub data Forecast {
   predictions: List<Prediction>,  // For each unfinished download of known size, in fetching order.
-  promised: List<Int>,  // The downloads that will be in time. Pass these to the next forecast.
+  // For the downloads that will be in time. Pass these to the next forecast.
+  promised: List<Promise>,
 }
 
 spec fn is_fetching(queue: Queue, id: Int) -> Bool {
@@ -180,88 +164,151 @@ spec fn rest_of(queue: Queue, id: Int) -> Int {
   }
 }
 
-// The most that these downloads may take of the free hours before this time.
-spec fn demand(queue: Queue, ids: [Int], cushion: Int, time: Moment) -> Int {
-  ids.sum(id => if is_wanted_by(queue, id, time) { rest_of(queue, id) + cushion } else { 0 })
+// The most that the other promised downloads may take of the free hours before this time.
+spec fn demand(queue: Queue, promised: [Promise], id: Int, cushion: Int, time: Moment) -> Int {
+  promised.sum(other => {
+    if other.download != id and other.due <= time {
+      rest_of(queue, other.download) + cushion
+    } else {
+      0
+    }
+  })
 }
-
-spec fn is_wanted_by(queue: Queue, id: Int, time: Moment) -> Bool {
-  any _, request in queue.requests { request.download == id and request.back <= time }
-}
-
-pub spec fn promised_before(promised: [Int], id: Int) -> [Int] {
-  promised[..promised.find(id) else promised.size]
-}
-
-// Whether `after` has its downloads in the order of `before`, and any new ones last.
-pub spec fn keeps_order(before: [Int], after: [Int]) -> Bool {
-  every i in 0..after.size {
-    every j in i..after.size { place_in(before, after[i]) <= place_in(before, after[j]) }
-  }
-}
-
-spec fn place_in(ids: [Int], id: Int) -> Int { ids.find(id) else ids.size }
 
 // Whether the free hours are at least `bytes` short for a visitor whom the line could serve in
-// time. That is, by their return or a later deadline, they can't hold this download and those
-// `ahead`.
-pub spec fn is_short_by(queue: Queue, ahead: [Int], line: Capacity, id: Int, bytes: Int) -> Bool {
-  any _, request in queue.requests {
-    request.download == id
-      and is_short_for(queue, ahead, line, rest_of(queue, id), request.back, bytes)
-  }
-}
-
-spec fn is_short_for(
+// time. That is, by their return or a later deadline, they can't hold this download and the others
+// that are promised.
+pub spec fn is_short_by(
   queue: Queue,
-  ahead: [Int],
+  promised: [Promise],
   line: Capacity,
-  need: Int,
-  back: Moment,
+  id: Int,
   bytes: Int,
 ) -> Bool {
-  need <= line.free.holds_by(back) + line.paid.holds_by(back) and any time: Moment {
-    back <= time
-      and line.free.holds_by(time) + bytes <= need + demand(queue, ahead, line.cushion, time)
+  need = rest_of(queue, id)
+  any _, request in queue.requests {
+    request.download == id
+      and need <= line.free.holds_by(request.back) + line.paid.holds_by(request.back)
+      and any time: Moment {
+        request.back <= time
+          and line.free.holds_by(time) + bytes
+            <= need + demand(queue, promised, id, line.cushion, time)
+      }
   }
 }
 
-fn return_times(visitors: [Request]) -> List<Moment> {
-  claim every due in result {
-    any request in visitors { request.back == due }
+// Whether `after` has its downloads in the order of `before`, and any new ones last, unless a
+// shared file has gone to another visitor's return.
+pub spec fn keeps_order(before: [Promise], after: [Promise]) -> Bool {
+  (any promise in after {
+    any was in before { was.download == promise.download and was.due != promise.due }
+  })
+    or every i in 0..after.size {
+      every j in i..after.size {
+        place_in(before, after[i].download) <= place_in(before, after[j].download)
+      }
+    }
+}
+
+spec fn place_in(promised: [Promise], id: Int) -> Int {
+  promised.find_where(promise => promise.download == id) else promised.size
+}
+
+fn return_times(visitors: [Request], from: Moment) -> List<Moment> {
+  visitors.map(request => request.back).filter(back => back >= from).sorted()
+}
+
+// Books each promise as it stood, or for a later visitor if its download has fallen behind.
+fn book_promised(queue: Queue, promised: [Promise], capacity: Capacity, now: Moment) -> List<Turn> {
+  visitors = queue.requests.values().group_by(request => request.download)
+  var turns = List<Turn>()
+  for promise in promised {
+    download = queue.downloads.get(promise.download) else continue
+    need = download.progress.remaining() else continue
+    if book(edit turns, promise, need, capacity, now) { continue }
+    for due in return_times(visitors[promise.download], promise.due) {
+      if book(edit turns, Promise { ..promise, due }, need, capacity, now) { break }
+    }
   }
 
-  visitors.map(request => request.back).sorted()
+  // If a promise's visitor has canceled, the next visitor takes over its room.
+  for turn in copy turns {
+    promise = turn.promise
+    if return_times(visitors[promise.download], promise.due).first() is some(due)
+        and (due == promise.due
+          or book(edit turns, Promise { ..promise, due }, turn.need(), capacity, now)) {
+      continue
+    }
+
+    turns.retain(other => other.promise.download != promise.download)
+  }
+
+  turns
 }
 
-fn booking_order(queue: Queue, promised: [Int]) -> List<Int> {
-  claim keeps_order(promised, result) and result.all_distinct(id => id)
-  claim every id, _ in queue.downloads { result.has(id) }
-
-  var candidates = Set.of(promised)
-  prove keeps_order(promised, candidates.keys())
-  spec kept = candidates.keys()
-  candidates.extend(queue.downloads.keys())
-  prove every at in 0..kept.size { candidates.keys()[at] == kept[at] }
-  prove every at in kept.size..candidates.size { not promised.has(candidates.keys()[at]) }
-  prove keeps_order(promised, candidates.keys())
-  candidates.keys()
+// Gives what's left of the free hours to the promised files that lack some.
+fn top_up(edit turns: List<Turn>, ranked: [Turn], capacity: Capacity, now: Moment) {
+  for turn in ranked {
+    if turn.promise.shortfall == 0 { continue }
+    _ = book(edit turns, Promise { ..turn.promise, shortfall: 0 }, turn.need(), capacity, now)
+  }
 }
 
-pub fn predict(queue: Queue, promised: [Int], capacity: Capacity, now: Moment) -> Forecast {
-  // A download pays only for what won't fit in the free hours, beside those promised before it.
+// Tries the tickets that aren't in time yet, in order. If that moves a shared file to an earlier
+// return, it stops and returns true, since promised files have first call on the room that it left.
+fn admit(edit turns: List<Turn>, queue: Queue, capacity: Capacity, now: Moment) -> Bool {
+  var deadlines = Map.of(turns, turn => (turn.promise.download, turn.promise.due))
+  for _, request in queue.requests {
+    Request { download, back, .. } = request
+    need = queue.downloads[download].progress.remaining() else continue
+    if deadlines.get(download) is some(due) and due <= back { continue }
+    if not book(edit turns, Promise { download, due: back }, need, capacity, now) { continue }
+    if deadlines.has(download) { return true }
+    deadlines[download] = back
+  }
+
+  false
+}
+
+// A new deadline makes no difference to a file that stays free, and within the same free hours.
+fn Turn.has_moved(self, was: Promise, capacity: Capacity) -> Bool {
+  @promise.due != was.due and (@share.paid > 0 or @holds.free != capacity.free.bytes_by(was.due))
+}
+
+// Sorts the turns by who wins if the line falls short. Promises keep their order, and new ones
+// follow by ticket. That includes a joiner's earlier return.
+fn rank(turns: [Turn], queue: Queue, promised: [Promise], capacity: Capacity) -> List<Turn> {
+  var places = Map<Int, Int>(), tickets = Map<(Int, Moment), Int>()
+  for place, promise in promised { _ = places.get_or_insert(promise.download, place) }
+  for ticket, request in queue.requests {
+    _ = tickets.get_or_insert((request.download, request.back), ticket)
+  }
+
+  // After a move, a file that pays may have taken all that a later, free file had to spare. It goes
+  // behind, or the slightest delay would make the free one pay.
+  puts_free_first = turns.any(turn => {
+    places.get(turn.promise.download) is some(place) and turn.has_moved(promised[place], capacity)
+  })
+
+  turns.sorted_by(turn => {
+    Promise { download, due, .. } = turn.promise
+    place = places.get(download) else promised.size
+    is_joined = promised.get(place) is some(was) and due < was.due and turn.has_moved(was, capacity)
+    (
+      puts_free_first and turn.share.paid > 0,
+      if is_joined { promised.size } else { place },
+      tickets[(download, due)],
+    )
+  })
+}
+
+pub fn predict(queue: Queue, promised: [Promise], capacity: Capacity, now: Moment) -> Forecast {
+  // A download pays only for what won't fit in the free hours, beside the others that are promised.
   claim every prediction in result.predictions {
     prediction.paid == 0
-      or is_short_by(
-        queue,
-        promised_before(result.promised, prediction.download),
-        capacity,
-        prediction.download,
-        prediction.paid,
-      )
+      or is_short_by(queue, result.promised, capacity, prediction.download, prediction.paid)
   }
 
-  // Nothing gets ahead of a download that was promised before it.
   claim keeps_order(promised, result.promised)
 
   // Each unfinished download of known size is planned once, for just the bytes that it still needs.
@@ -274,80 +321,13 @@ pub fn predict(queue: Queue, promised: [Int], capacity: Capacity, now: Moment) -
     prediction.free + prediction.paid == rest_of(queue, prediction.download)
   }
 
-  candidates = booking_order(queue, promised)
-  visitors = queue.requests.values().group_by(request => request.download)
-
-  var turns = List<Turn>(), in_time = List<Int>(), late = List<(Size, Int)>()
-  for place, id in candidates {
-    invariant is_in_order(turns) and spares_all_it_can(turns, capacity.free)
-    invariant every time: Moment {
-      booked_by(turns, time) <= demand(queue, in_time, capacity.cushion, time)
-    }
-
-    invariant every other: Int {
-      is_planned(
-        queue,
-        turns,
-        late,
-        other,
-        is_fetching(queue, other) and candidates[..place].has(other),
-      )
-    }
-
-    invariant keeps_order(promised, in_time)
-    invariant every earlier in in_time {
-      place > 0 and place_in(promised, earlier) <= place_in(promised, candidates[place - 1])
-    }
-
-    invariant every other in in_time { candidates[..place].has(other) }
-    invariant every other: Int {
-      pays_fairly(queue, in_time, capacity, other, paid_for(turns, other))
-    }
-
-    download = queue.downloads.get(id) else continue
-    need = download.progress.remaining() else continue
-
-    // It's planned for the first of its visitors that it can be ready for.
-    var is_booked = false
-    spec before = turns
-    prove need == rest_of(queue, id) and not in_time.has(id) and paid_for(turns, id) == 0
-    for due in return_times(visitors[id]) {
-      invariant turns == before and not is_booked
-
-      prove any _, request in queue.requests { request.download == id and request.back == due }
-      is_booked = book(edit turns, id, need, due, capacity, now)
-      prove paid_for(turns, id) == 0
-        or is_short_for(queue, in_time, capacity, need, due, paid_for(turns, id))
-      prove paid_for(turns, id) == 0
-        or is_short_by(queue, in_time, capacity, id, paid_for(turns, id))
-      prove every time: Moment {
-        booked_by(turns, time) <= demand(queue, in_time + [id], capacity.cushion, time)
-      }
-
-      prove every other: Int {
-        pays_fairly(queue, in_time + [id], capacity, other, paid_for(turns, other))
-      } by {
-        later_promise_is_behind(in_time, id, other)
-      }
-
-      if is_booked { break }
-    }
-
-    if is_booked { in_time.push(id) } else { late.push((need, id)) }
+  var turns = book_promised(queue, promised, capacity, now)
+  loop {
+    top_up(edit turns, rank(turns, queue, promised, capacity), capacity, now)
+    if not admit(edit turns, queue, capacity, now) { break }
   }
 
-  spec timely = turns
-  smallest_first = late.sorted()
-  for done, (need, id) in smallest_first {
-    invariant every other: Int {
-      is_planned(queue, turns, smallest_first[done..], other, is_fetching(queue, other))
-    }
-
-    invariant every other: Int { paid_for(turns, other) == paid_for(timely, other) }
-
-    book_late(edit turns, id, need, now)
-  }
-
-  proof each_turn_is_right(queue, in_time, capacity, turns)
+  in_time = rank(turns, queue, promised, capacity).map(turn => turn.promise)
+  book_the_rest(edit turns, queue, now)
   Forecast { predictions: time_turns(turns, capacity, now), promised: in_time }
 }

@@ -65,7 +65,7 @@ test "a shared file is planned for the first visitor that it can be ready for" {
     == [(1, 9000)]
 }
 
-test "a shared file keeps its place without its urgent visitor, so a later one pays in its stead" {
+test "a shared file that pays for an urgent visitor leaves its night to a later one" {
   patient = [wish("a", 9000, march(2, 9h)), wish("b", night, march(2, 9h))]
   expect payments([patient[0], patient[1], wish("a", 9000, march(1, 10h))]) == [(1, 9000), (2, 0)]
   expect payments(patient) == [(1, 0), (2, 9000 + 3000)]

@@ -197,7 +197,7 @@ pub fn begin_call(edit state: State, config: Config, local: Zone, now: Moment) -
   claim if result is some(call) and call.tariff is :paid(_) and call.length > 0 {
     forecast.is_short_by(
       state.queue,
-      forecast.promised_before(state.promised, call.download),
+      state.promised,
       capacity.estimate(
         config,
         tariffs.windows(config, local, now),

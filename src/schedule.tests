@@ -57,7 +57,13 @@ fn World.answer(edit self, call: Call) {
   edition = Edition { size: @sizes[call.download], version: "v1" }
   piece = Piece { edition, offset: call.offset, bytes: List.filled(call.length, u8(0)) }
   now = @now
-  @state.end_call(call.download, took, now, (edit progress) => progress.add(piece, now))
+  @state.end_call(
+    call.download,
+    call.tariff,
+    took,
+    now,
+    (edit progress) => progress.add(piece, now),
+  )
   if call.tariff is :paid(_) { @paid.get_or_insert(call.download, 0) += call.length }
   if call.offset + call.length == edition.size {
     @finished[call.download] = now
@@ -73,10 +79,21 @@ fn World.learn_size(edit self, id: Int) {
   @state.queue.advance(id, (edit progress) => progress.add(lookup, now))
 }
 
+fn World.ask_with_size(edit self, size: Size, back: Moment) {
+  @ask(size, back)
+  @learn_size(@sizes.keys().max() else panic("it was just added"))
+}
+
 fn World.refuse(edit self, call: Call, takes: Duration) {
   @now += takes
   now = @now
-  @state.end_call(call.download, takes, now, (edit progress) => progress.note_failure(now))
+  @state.end_call(
+    call.download,
+    call.tariff,
+    takes,
+    now,
+    (edit progress) => progress.note_failure(now),
+  )
 }
 
 fn World.fail_call(edit self) -> Call? {
@@ -486,10 +503,7 @@ fn World.check_visit(edit self, edit rng: random.Rng) {
       @join(id, back)
       joined = id
     }
-    else => {
-      @ask(63_000 * (1 + rng.below(7)) - 1000 * rng.below(4), back)
-      @learn_size(@sizes.keys().max() else panic("it was just added"))
-    }
+    else => @ask_with_size(63_000 * (1 + rng.below(7)) - 1000 * rng.below(4), back)
   }
 
   after = @in_time()
@@ -519,18 +533,82 @@ fn short_nights(allowance: Size) -> World {
 fn check_shared_files(seed: u32) {
   var rng = random.new(seed)
   var world = short_nights(allowance: 126_000 * rng.below(6))
-  for _ in 0..14 { world.check_visit(edit rng) }
+  for _ in 0..14 {
+    world.check_visit(edit rng)
+    if rng.below(6) == 0 { world.run_until(world.now + 8m) }
+  }
 
-  // The worker then does as the list says.
-  listed = world.in_time()
-  world.run_until(march(4, 9h))
+  world.check_worker()
+}
+
+// The worker does as the list says. A file only pays more if that gets it to a visitor who was
+// late.
+fn World.check_worker(edit self) {
+  listed = @in_time()
+  @paid.clear()
+  @run_until(march(4, 9h))
   for ticket, plan in listed {
-    back = world.state.queue.requests[ticket].back
-    expect world.finished.get(plan.download) is some(at) and at <= back
-    expect (world.paid.get(plan.download) else 0) <= plan.paid
+    expect @finished.get(plan.download) is some(at) and at <= @state.queue.requests[ticket].back
+    has_caught_up = @state.queue.requests.any((other, request) => {
+      request.download == plan.download
+        and not listed.has(other)
+        and @finished[plan.download] <= request.back
+    })
+
+    if not has_caught_up { expect (@paid.get(plan.download) else 0) <= plan.paid }
   }
 }
 
 test "whoever joins or leaves a shared file, the list keeps its word to the others" (seed: u32) {
   check_shared_files(seed)
+}
+
+// What each ticket that's in time is listed to pay.
+fn World.payments(self) -> List<(Int, Int)> {
+  @in_time().map((ticket, plan) => (ticket, Int(plan.paid))).sorted()
+}
+
+test "room that opens up goes to a promised file that pays, and then to late tickets in order" {
+  var world = short_nights(allowance: 100_000)
+  world.ask_with_size(300_000, march(4, 9h))
+  for size in [275_000, 200_000, 150_000] { world.ask_with_size(size, march(2, 9h)) }
+  world.join(1, march(2, 9h))
+  expect world.payments() == [(1, 0), (2, 0), (3, 100_000)]
+  world.cancel(2)
+  expect world.payments() == [(1, 0), (3, 0), (4, 0)]
+}
+
+test "a joiner who needs no more room costs the file neither its night nor its place" {
+  var world = short_nights(allowance: 900_000)
+  for _ in 0..2 { world.ask_with_size(150_000, march(2, 9h)) }
+  world.ask_with_size(300_000, march(2, 9h))
+  world.join(1, march(2, 8h))
+  expect world.payments() == [(1, 0), (2, 0), (3, 228_000), (4, 0)]
+  world.now = march(2, 5m)
+  expect world.payments() == [(1, 0), (2, 141_000), (3, 300_000), (4, 0)]
+}
+
+test "after a shared file has moved into another's night, an outage falls on the shared file" {
+  (first, second, size) = each(
+    (march(3, 9h), march(2, 9h), 100_000),
+    (march(3, 9h), march(2, 9h), 250_000),
+    (march(1, 23h + 50m), march(2, 9h), 250_000),
+  )
+  var world = short_nights(allowance: 900_000)
+  world.ask_with_size(size, first)
+  world.ask_with_size(250_000, march(2, 9h))
+  world.join(1, second)
+  world.cancel(1)
+  world.now = march(2, 3m)
+  expect world.payments() == [(2, 0), (3, size - 17_000)]
+  world.check_worker()
+}
+
+test "a shared file that misses its urgent visitor doesn't take another's night for the next" {
+  var world = short_nights(allowance: 900_000)
+  world.ask_with_size(250_000, march(1, 23h + 50m))
+  world.ask_with_size(250_000, march(2, 9h))
+  world.join(1, march(2, 9h))
+  world.now = march(1, 23h + 55m)
+  expect world.payments() == [(2, 0), (3, 125_000)]
 }

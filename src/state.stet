@@ -3,28 +3,78 @@ import json { Json }
 import time
 import ./config { Config }
 import ./downloads { Queue }
+import ./forecast { Promise }
 import ./ledger { Ledger }
 import ./progress { Progress }
 import ./room { Room }
+import ./tariffs { Tariff }
 
 pub data State {
   queue: Queue = Queue.new(),
   ledger: Ledger = Ledger.new(),
-  promised: List<Int> = [],  // From the last forecast.
+  promised: List<Promise> = [],  // From the last forecast.
   room: Room = Room {},
   last_call: Moment? = none,
   stuck_yield_until: Moment = Moment.epoch(),  // Until then, stuck downloads only get an idle line.
 }
 
-pub State is Json { is_saved = true }
+pub State is Json {
+  is_saved = true
+  version = 2
+
+  // Each download took all the free hours that it could, for the first visitor that it could serve.
+  fn upgrade(take old: StateV1) -> State {
+    visitors = old.queue.requests.values().group_by(request => request.download)
+    promised = old.promised.filter_map(download => {
+      Promise { download, due: try (try visitors.get(download)).map(request => request.back).min() }
+    })
+
+    State {
+      queue: old.queue,
+      ledger: old.ledger,
+      promised,
+      room: old.room,
+      last_call: old.last_call,
+      stuck_yield_until: old.stuck_yield_until,
+    }
+  }
+}
+
+data StateV1 {
+  queue: Queue = Queue.new(),
+  ledger: Ledger = Ledger.new(),
+  promised: List<Int> = [],
+  room: Room = Room {},
+  last_call: Moment? = none,
+  stuck_yield_until: Moment = Moment.epoch(),
+}
+
+pub StateV1 is Json
 
 // This holds stuck downloads to a fifteenth of the line's time, where a forecast leaves a tenth.
 const yield_factor = 14
 
 // Records how a call went. If a stuck download has come right, the others may have too.
-pub fn State.end_call(edit self, id: Int, took: Duration, now: Moment, apply: fn(edit Progress)) {
+pub fn State.end_call(
+  edit self,
+  id: Int,
+  tariff: Tariff,
+  took: Duration,
+  now: Moment,
+  apply: fn(edit Progress),
+) {
+  had = (@queue.downloads.get(id) else return).progress.have()
   was_stuck = @queue.is_stuck(id)
   @queue.advance(id, apply)
+
+  // The free hours no longer lack what has been paid for.
+  fetched = @queue.downloads[id].progress.have() - had
+  if tariff is :paid(_) and fetched > 0 {
+    if edit @promised.first_where(promise => promise.download == id) is some(promise) {
+      promise.shortfall = max(promise.shortfall - fetched, 0)
+    }
+  }
+
   if was_stuck {
     @stuck_yield_until = if @queue.is_stuck(id) { now + took * yield_factor } else { now }
   }

@@ -123,25 +123,27 @@ fn charge_call(folder: Folder, config: Config, local: Zone) -> Call? {
 
 fn record(folder: Folder, call: Call, reply: Reply, took: Duration) {
   id = call.download
-  folder.change((edit state) => state.end_call(id, took, Clock.now(), (edit progress) => {
-    match reply {
-      :piece(piece) => {
-        store(folder, id, edit progress, piece)
-        if took < tariffs.call_limit / 3 { progress.note_quick_piece() }
-      } catch e {
-        Log.line("download {id}: can't store a piece: {e}")
-        progress.note_failure(Clock.now())
+  folder.change(
+    (edit state) => state.end_call(id, call.tariff, took, Clock.now(), (edit progress) => {
+      match reply {
+        :piece(piece) => {
+          store(folder, id, edit progress, piece)
+          if took < tariffs.call_limit / 3 { progress.note_quick_piece() }
+        } catch e {
+          Log.line("download {id}: can't store a piece: {e}")
+          progress.note_failure(Clock.now())
+        }
+        :missing => {
+          Log.line("download {id}: there's no such file")
+          progress.abandon(:missing, Clock.now())
+        }
+        :failed(reason) | :cannot_start(reason) => {
+          Log.line("download {id}: the helper failed: {reason}")
+          progress.note_failure(Clock.now())
+        }
       }
-      :missing => {
-        Log.line("download {id}: there's no such file")
-        progress.abandon(:missing, Clock.now())
-      }
-      :failed(reason) | :cannot_start(reason) => {
-        Log.line("download {id}: the helper failed: {reason}")
-        progress.note_failure(Clock.now())
-      }
-    }
-  }))
+    })
+  )
 }
 
 fn store(folder: Folder, id: Int, edit progress: Progress, piece: Piece) {

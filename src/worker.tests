@@ -152,6 +152,28 @@ test "a shared file is fetched once, and outlasts its first visitor's cancellati
   })
 }
 
+test "a file that's joined or left pays for itself, and for no other, also after a restart" {
+  is_joined = each(true, false)
+  with_telecenter(() => {
+    // These free hours bring in 1,080 bytes, and b books 30 more than it needs.
+    write_file("tc/settings.json", plan().replace("10:00", "09:15"))
+    for file in ["a", "b"] { Web.publish(file, "v1", contents(file, 750)) }
+    first = if is_joined { "2027-03-02T09:30" } else { "2027-03-01T09:08" }
+    _ = command("request Ana https://a.br/a --back {first}")
+    if not is_joined { request("Caio", "a", "09:30") }
+    run_worker_briefly()
+    request("Bia", "b", "09:30")
+    run_worker_briefly()
+    if is_joined { request("Caio", "a", "09:30") } else { _ = command("cancel Ana 1") }
+    power_loss()
+    _ = start_worker()
+    expect arrives("1-a", contents("a", 750), 15m)
+    expect arrives(if is_joined { "2-b" } else { "3-b" }, contents("b", 750))
+    by_day = Web.history().filter(asked => asked.at < march(1, 9h + 10m) and asked.length > 0)
+    expect by_day.all(asked => asked.name == "a") and by_day.sum(asked => asked.length) == 450
+  })
+}
+
 test "the last cancellation stops a download, and removes its pieces" {
   with_telecenter(() => {
     Web.publish("a", "v1", contents("a", 600))
