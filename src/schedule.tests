@@ -612,3 +612,30 @@ test "a shared file that misses its urgent visitor doesn't take another's night 
   world.now = march(1, 23h + 55m)
   expect world.payments() == [(2, 0), (3, 125_000)]
 }
+
+// The first file is listed for the free hours. Its joiner is late, since the second has the
+// allowance.
+fn with_late_joiner() -> World {
+  var world = short_nights(allowance: 100_000)
+  world.ask_with_size(100_000, march(2, 9h))
+  world.ask_with_size(100_000, march(1, 23h + 50m))
+  world.join(1, march(1, 23h + 50m))
+  expect world.payments() == [(1, 0), (2, 100_000)]
+  world
+}
+
+test "canceling another file doesn't make a free file pay for its late joiner, until they ask again" {
+  var world = with_late_joiner()
+  world.cancel(2)
+  expect world.payments() == [(1, 0)]
+  for _ in 0..3 { expect world.begin() is none }
+  world.join(1, march(1, 23h + 50m))
+  expect world.payments() == [(1, 100_000), (3, 100_000), (4, 100_000)]
+}
+
+test "a larger allowance serves a late joiner, whoever has asked for something else meanwhile" {
+  var world = with_late_joiner()
+  world.ask(1000, march(4, 9h))
+  world.config.allowance.bytes = 200_000
+  expect world.payments() == [(1, 100_000), (2, 100_000), (3, 100_000)]
+}
