@@ -1,6 +1,9 @@
 # Notes
 
 ## Open questions
+- **Should a free file pay for a late joiner once another file's cancellation makes that possible?**
+  It doesn't, since rule 9 forbids it. So that joiner stays late though the allowance could now serve
+  them. They can ask again, and the file then pays.
 - **Is asking for a file's size "using paid data"?** Nothing can be predicted without the size, so
   the worker asks at once, even by day. That fetches none of the file, but its `overhead` is charged
   to the allowance.

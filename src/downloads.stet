@@ -13,7 +13,7 @@ pub data Download { link: Link, progress: Progress = Progress.new() }
 pub type Queue {
   pub readonly requests: Map<Int, Request> = Map(),
   pub readonly downloads: Map<Int, Download> = Map(),
-  last_ticket: Size = 0,
+  pub readonly last_ticket: Size = 0,
 }
   // Every request has its download, and every download is still wanted by someone.
   claim every _, request in @requests { @downloads.has(request.download) }

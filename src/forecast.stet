@@ -31,12 +31,20 @@ fn Share.minus(self, other: Share) -> Share {
   Share { free: @free - other.free, paid: @paid - other.paid }
 }
 
+// Whether a file that's listed for the free hours may start to pay, to be in time for a late
+// joiner.
+pub type Joiners =
+  | may_pay
+  | just_joined  // It may, whatever other visitors do before the next forecast.
+  | free_only    // It may not, since the room for that would come from another visitor's change.
+
 // A download will be ready by `due`, which is the return of the first visitor that it's in time
 // for.
 pub data Promise {
   download: Int,
   due: Moment,
   shortfall: Volume = 0,  // What the free hours lack to hold the rest of the file and its cushion.
+  joiners: Joiners = :may_pay,
 }
 
 type Turn {
@@ -61,15 +69,9 @@ fn room_for(turns: [Turn], wanted: Promise, holds: Share) -> Share {
   room
 }
 
-// Replaces any turn that the download has. Returns false if there isn't room to be ready in time.
-fn book(
-  edit turns: List<Turn>,
-  wanted: Promise,
-  need: Size,
-  capacity: Capacity,
-  now: Moment,
-) -> Bool {
-  Promise { download, due, .. } = wanted
+// Returns none if the download can't be ready in time, in the room that the others have left.
+fn offer(turns: [Turn], wanted: Promise, need: Size, capacity: Capacity, now: Moment) -> Turn? {
+  due = wanted.due
   holds = Share { free: capacity.free.bytes_by(due), paid: capacity.paid.bytes_by(due) }
   var room = room_for(turns, wanted, holds)
 
@@ -80,16 +82,30 @@ fn book(
   // The free bytes that it went without may be a later promise's, so it only takes them if it must.
   whole = need + capacity.cushion
   room.free = min(room.free, max(whole - wanted.shortfall, max(need - room.paid, 0)))
-  share = split(need, room) else return false
-  promise = Promise { ..wanted, shortfall: whole - room.free }
-  turns.retain(turn => turn.promise.download != download)
-  turns.insert(turns.partition_point(turn => turn.promise.due <= due), Turn {
-    promise,
-    share,
-    booked: Share { ..share, free: room.free },
-    holds,
-  })
+  share = try split(need, room)
+  joiners = if share.paid > 0 { Joiners.may_pay } else { wanted.joiners }
+  promise = Promise { ..wanted, shortfall: whole - room.free, joiners }
+  Turn { promise, share, booked: Share { ..share, free: room.free }, holds }
+}
 
+fn unbook(edit turns: List<Turn>, download: Int) {
+  turns.retain(turn => turn.promise.download != download)
+}
+
+// Replaces any turn that the download has.
+fn put(edit turns: List<Turn>, turn: Turn) {
+  unbook(edit turns, turn.promise.download)
+  turns.insert(turns.partition_point(other => other.promise.due <= turn.promise.due), turn)
+}
+
+fn book(
+  edit turns: List<Turn>,
+  wanted: Promise,
+  need: Size,
+  capacity: Capacity,
+  now: Moment,
+) -> Bool {
+  put(edit turns, offer(turns, wanted, need, capacity, now) else return false)
   true
 }
 
@@ -256,15 +272,30 @@ fn top_up(edit turns: List<Turn>, ranked: [Turn], capacity: Capacity, now: Momen
 
 // Tries the tickets that aren't in time yet, in order. If that moves a shared file to an earlier
 // return, it stops and returns true, since promised files have first call on the room that it left.
-fn admit(edit turns: List<Turn>, queue: Queue, capacity: Capacity, now: Moment) -> Bool {
-  var deadlines = Map.of(turns, turn => (turn.promise.download, turn.promise.due))
+// `kept_free` gets each file that could have paid for a joiner, and may not.
+fn admit(
+  edit turns: List<Turn>,
+  edit kept_free: Set<Int>,
+  queue: Queue,
+  capacity: Capacity,
+  now: Moment,
+) -> Bool {
+  var promises = Map.of(turns, turn => (turn.promise.download, turn.promise))
   for _, request in queue.requests {
     Request { download, back, .. } = request
     need = queue.downloads[download].progress.remaining() else continue
-    if deadlines.get(download) is some(due) and due <= back { continue }
-    if not book(edit turns, Promise { download, due: back }, need, capacity, now) { continue }
-    if deadlines.has(download) { return true }
-    deadlines[download] = back
+    held = promises.get(download)
+    if held is some(promise) and promise.due <= back { continue }
+    wanted = Promise { download, due: back, joiners: held?.joiners else :may_pay }
+    turn = offer(turns, wanted, need, capacity, now) else continue
+    if turn.share.paid > 0 and wanted.joiners is :free_only {
+      kept_free.add(download)
+      continue
+    }
+
+    put(edit turns, turn)
+    if held is not none { return true }
+    promises[download] = turn.promise
   }
 
   false
@@ -321,13 +352,17 @@ pub fn predict(queue: Queue, promised: [Promise], capacity: Capacity, now: Momen
     prediction.free + prediction.paid == rest_of(queue, prediction.download)
   }
 
-  var turns = book_promised(queue, promised, capacity, now)
+  var turns = book_promised(queue, promised, capacity, now), kept_free = Set<Int>()
   loop {
     top_up(edit turns, rank(turns, queue, promised, capacity), capacity, now)
-    if not admit(edit turns, queue, capacity, now) { break }
+    if not admit(edit turns, edit kept_free, queue, capacity, now) { break }
   }
 
-  in_time = rank(turns, queue, promised, capacity).map(turn => turn.promise)
+  in_time = rank(turns, queue, promised, capacity).map(turn => Promise {
+    ..turn.promise,
+    joiners: if kept_free.has(turn.promise.download) { :free_only } else { :may_pay },
+  })
+
   book_the_rest(edit turns, queue, now)
   Forecast { predictions: time_turns(turns, capacity, now), promised: in_time }
 }

@@ -40,7 +40,7 @@ pub fn change_queue<R: Owned, E>(
   apply: fn(edit Queue) -> R fails E,
 ) -> R {
   record_promises(edit state, config, local, now)
-  outcome = apply(edit state.queue)
+  outcome = state.visit(apply)
   record_promises(edit state, config, local, now)
   outcome
 }

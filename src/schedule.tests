@@ -639,3 +639,5 @@ test "a larger allowance serves a late joiner, whoever has asked for something e
   world.config.allowance.bytes = 200_000
   expect world.payments() == [(1, 100_000), (2, 100_000), (3, 100_000)]
 }
+
+test "an evening when a cancellation would have made a free file pay" { check_shared_files(127) }
