@@ -264,6 +264,14 @@ test "with no allowance, even a size waits for the night" {
   expect world.finished[1] == march(2, 1m + 1s) and world.spent() == 0
 }
 
+test "looking up a newcomer's size doesn't use the allowance that a promised file needs" {
+  var world = World { config: line(allowance: 1015, overhead: 10), now: march(1, 9h) }
+  world.ask_with_size(1000, march(1, 12h))
+  world.ask(1000, march(2, 9h))
+  world.run_until(march(2, 9h))
+  expect world.finished == Map.of_pairs([(1, march(1, 9h + 1s)), (2, march(2, 1m + 1s))])
+}
+
 test "nothing is fetched while the clock is behind the last call" {
   var world = World { config: line(), now: march(1, 9h) }
   world.ask(1000, march(1, 12h))
