@@ -272,6 +272,18 @@ test "looking up a newcomer's size doesn't use the allowance that a promised fil
   expect world.finished == Map.of_pairs([(1, march(1, 9h + 1s)), (2, march(2, 1m + 1s))])
 }
 
+test "sizes are looked up by day for just as long as the allowance can spare it" (
+  spare: u8,
+  links: u8,
+) {
+  var world = World { config: line(allowance: 1010 + spare % 60, overhead: 10), now: march(1, 9h) }
+  world.ask_with_size(1000, march(1, 12h))
+  for _ in 0..links % 6 { world.ask(1000, march(2, 9h)) }
+  world.run_until(march(1, 12h))
+  expect world.finished.has(1)
+  expect world.spent() == 1010 + 10 * Int(min(links % 6, spare % 60 / 10))
+}
+
 test "nothing is fetched while the clock is behind the last call" {
   var world = World { config: line(), now: march(1, 9h) }
   world.ask(1000, march(1, 12h))
