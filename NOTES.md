@@ -4,9 +4,6 @@
 - **Should a free file pay for a late joiner once another file's cancellation makes that possible?**
   It doesn't, since rule 9 forbids it. So that joiner stays late though the allowance could now serve
   them. They can ask again, and the file then pays.
-- **Is asking for a file's size "using paid data"?** Nothing can be predicted without the size, so
-  the worker asks at once, even by day. That fetches none of the file, but its `overhead` is charged
-  to the allowance.
 - **What if even paid data can't make a file ready in time?** It gets none, so that the allowance is
   kept for visitors whom it can help. It's fetched in free hours, and listed as late. That goes
   for a file that falls behind partway, too, as when the room stays busy for longer than its count
@@ -38,6 +35,8 @@
    no request or cancellation for another file makes it pay.
 
 ## Other rules
+- A file's size is looked up at once, even by day, and its `overhead` is charged. It only waits for the
+  free hours if the allowance can't spare that from the promised files.
 - A shared file is planned for the first of its visitors that it can be ready for. A joiner's earlier
   return gets only the room that the promised files leave, so the shared file may pay for it.
 - If the urgent visitor cancels a shared file, or it falls behind for them, it keeps its pieces and its

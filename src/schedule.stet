@@ -68,6 +68,14 @@ fn due_lookups(queue: Queue, tariff: Tariff, now: Moment) -> List<Job> {
     .map(request => Job { download: request.download, length: 0 })
 }
 
+// A lookup's overhead comes out of the allowance, and the promised files may need all that's left.
+fn can_spare_lookup(state: State, config: Config, local: Zone, now: Moment) -> Bool {
+  if state.promised.all(promise => promise.shortfall == 0) { return true }
+  var charged = copy state
+  charged.ledger.charge(config, local.to_local(now).date, config.overhead.bytes)
+    and outlook(charged, config, local, now).promised == state.promised
+}
+
 fn due_piece(queue: Queue, download: Int, wanted: Size, limit: Size, now: Moment) -> Job? {
   progress = queue.downloads[download].progress
   length = min(wanted, progress.piece_size(limit))
@@ -130,8 +138,14 @@ fn choose(
     limit = min(limit, try Size.of(left - config.overhead.bytes))
   }
 
-  jobs =
-    due_lookups(state.queue, tariff, now) + due_pieces(state.queue, predicted, tariff, limit, now)
+  var lookups = due_lookups(state.queue, tariff, now)
+  if tariff is :paid(_)
+      and not lookups.is_empty()
+      and not can_spare_lookup(state, config, local, now) {
+    lookups.clear()
+  }
+
+  jobs = lookups + due_pieces(state.queue, predicted, tariff, limit, now)
   Job { download: id, length } = try next_job(state, jobs, now)
   download = state.queue.downloads[id]
   Call {
