@@ -27,10 +27,6 @@ fn split(need: Size, room: Share) -> Share? {
   Share { free: room.free, paid: need - room.free }
 }
 
-fn Share.minus(self, other: Share) -> Share {
-  Share { free: @free - other.free, paid: @paid - other.paid }
-}
-
 // Whether a file that's listed for the free hours may start to pay, to be in time for a late
 // joiner.
 pub type Joiners =
@@ -58,15 +54,16 @@ fn Turn.need(self) -> Size { @share.free + @share.paid }
 
 // What the other downloads leave for this promise, without being late themselves.
 fn room_for(turns: [Turn], wanted: Promise, holds: Share) -> Share {
-  var room = holds, taken = Share { free: 0, paid: 0 }
+  var free = holds.free, paid = holds.paid, free_taken = 0, paid_taken = 0
   for turn in turns {
     if turn.promise.download == wanted.download { continue }
-    taken = Share { free: taken.free + turn.booked.free, paid: taken.paid + turn.booked.paid }
-    spare = (if turn.promise.due <= wanted.due { holds } else { turn.holds }).minus(taken)
-    room = Share { free: min(room.free, spare.free), paid: min(room.paid, spare.paid) }
+    free_taken += turn.booked.free
+    paid_taken += turn.booked.paid
+    free = min(free, max(holds.free, turn.holds.free) - free_taken)
+    paid = min(paid, max(holds.paid, turn.holds.paid) - paid_taken)
   }
 
-  room
+  Share { free, paid }
 }
 
 // Returns none if the download can't be ready in time, in the room that the others have left.
@@ -89,7 +86,7 @@ fn offer(turns: [Turn], wanted: Promise, need: Size, capacity: Capacity, now: Mo
 }
 
 fn unbook(edit turns: List<Turn>, download: Int) {
-  turns.retain(turn => turn.promise.download != download)
+  _ = turns.remove(turns.find_where(turn => turn.promise.download == download) else return)
 }
 
 // Replaces any turn that the download has.
@@ -109,12 +106,13 @@ fn book(
   true
 }
 
-// A late download gets only free hours, as early as the others can spare them.
-fn book_late(edit turns: List<Turn>, download: Int, need: Size, now: Moment) {
-  var at = 0, taken = i128(0)
-  for place, turn in turns {
-    taken += turn.booked.free
-    if taken + need > turn.holds.free { at = place + 1 }
+// A late download gets only free hours, as early as the others can spare them. `booked` is the sum
+// of their free bytes.
+fn book_late(edit turns: List<Turn>, download: Int, need: Size, booked: i128, now: Moment) {
+  var at = turns.size, taken = booked
+  while at > 0 and taken + need <= turns[at - 1].holds.free {
+    at -= 1
+    taken -= turns[at].booked.free
   }
 
   share = Share { free: need, paid: 0 }
@@ -130,7 +128,11 @@ fn book_the_rest(edit turns: List<Turn>, queue: Queue, now: Moment) {
     if download.progress.remaining() is some(need) and not in_time.has(id) { late.push((need, id)) }
   }
 
-  for (need, id) in late.sorted() { book_late(edit turns, id, need, now) }
+  var booked = turns.sum(turn => i128(turn.booked.free))
+  for (need, id) in late.sorted() {
+    book_late(edit turns, id, need, booked, now)
+    booked += need
+  }
 }
 
 // `free` and `paid` add up to the rest of the file. `ready_at` is none if it's beyond the horizon.
@@ -256,7 +258,7 @@ fn book_promised(queue: Queue, promised: [Promise], capacity: Capacity, now: Mom
       continue
     }
 
-    turns.retain(other => other.promise.download != promise.download)
+    unbook(edit turns, promise.download)
   }
 
   turns
@@ -265,8 +267,11 @@ fn book_promised(queue: Queue, promised: [Promise], capacity: Capacity, now: Mom
 // Gives what's left of the free hours to the promised files that lack some.
 fn top_up(edit turns: List<Turn>, ranked: [Turn], capacity: Capacity, now: Moment) {
   for turn in ranked {
-    if turn.promise.shortfall == 0 { continue }
-    _ = book(edit turns, Promise { ..turn.promise, shortfall: 0 }, turn.need(), capacity, now)
+    if turn.promise.shortfall == 0 or turn.booked.free == turn.holds.free { continue }
+    wanted = Promise { ..turn.promise, shortfall: 0 }
+    better =
+      offer(turns, wanted, turn.need(), capacity, now) else panic("its own room is still there")
+    if better.booked.free > turn.booked.free { put(edit turns, better) }
   }
 }
 
