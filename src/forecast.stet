@@ -50,13 +50,50 @@ type Turn {
   holds: Share,   // All that the line can bring in by its deadline.
 }
 
-fn Turn.need(self) -> Size { @share.free + @share.paid }
+fn bytes_by(capacity: Capacity, due: Moment) -> Share {
+  Share { free: capacity.free.bytes_by(due), paid: capacity.paid.bytes_by(due) }
+}
 
-// What the other downloads leave for this promise, without being late themselves.
-fn room_for(turns: [Turn], wanted: Promise, holds: Share) -> Share {
+// What the other downloads leave for this one, without being late themselves.
+fn room_for(turns: [Turn], download: Int, due: Moment, capacity: Capacity) -> Share {
+  proved require is_in_order(turns),
+    every turn in turns {
+      turn.holds.free == capacity.free.holds_by(turn.promise.due)
+        and turn.holds.paid == capacity.paid.holds_by(turn.promise.due)
+    }
+
+  claim is_room(turns, capacity, download, due, :free, result.free)
+  claim is_room(turns, capacity, download, due, :paid, result.paid)
+
+  holds = bytes_by(capacity, due)
   var free = holds.free, paid = holds.paid, free_taken = 0, paid_taken = 0
-  for turn in turns {
-    if turn.promise.download == wanted.download { continue }
+  for done, turn in turns {
+    invariant free_taken == all_others(turns[..done], download, :free)
+    invariant paid_taken == all_others(turns[..done], download, :paid)
+    invariant is_room(turns[..done], capacity, download, due, :free, free)
+    invariant is_room(turns[..done], capacity, download, due, :paid, paid)
+
+    proof room_after_turn(
+      turns,
+      done,
+      capacity,
+      download,
+      due,
+      :free,
+      free,
+      all_others(turns[..done + 1], download, :free),
+    )
+    proof room_after_turn(
+      turns,
+      done,
+      capacity,
+      download,
+      due,
+      :paid,
+      paid,
+      all_others(turns[..done + 1], download, :paid),
+    )
+    if turn.promise.download == download { continue }
     free_taken += turn.booked.free
     paid_taken += turn.booked.paid
     free = min(free, max(holds.free, turn.holds.free) - free_taken)
@@ -67,10 +104,22 @@ fn room_for(turns: [Turn], wanted: Promise, holds: Share) -> Share {
 }
 
 // Returns none if the download can't be ready in time, in the room that the others have left.
-fn offer(turns: [Turn], wanted: Promise, need: Size, capacity: Capacity, now: Moment) -> Turn? {
+fn offer(turns: [Turn], wanted: Promise, queue: Queue, capacity: Capacity, now: Moment) -> Turn? {
+  proved require is_sound(turns, queue, capacity, now)
+  claim if result is some(turn) {
+    turn.promise.download == wanted.download
+      and turn.promise.due == wanted.due
+      and turn.is_right(queue, capacity, now)
+      and turn.fits_in(turns, capacity)
+  }
+
+  claim if result is some(turn) and turn.share.paid > 0 and wanted.shortfall == 0 {
+    is_room(turns, capacity, wanted.download, wanted.due, :free, turn.booked.free)
+  }
+
+  need = try (try queue.downloads.get(wanted.download)).progress.remaining()
   due = wanted.due
-  holds = Share { free: capacity.free.bytes_by(due), paid: capacity.paid.bytes_by(due) }
-  var room = room_for(turns, wanted, holds)
+  var room = room_for(turns, wanted.download, due, capacity)
 
   // Free hours beyond the horizon aren't counted, and may be enough, so nothing is paid yet. The
   // paid room is still there for the others.
@@ -82,15 +131,38 @@ fn offer(turns: [Turn], wanted: Promise, need: Size, capacity: Capacity, now: Mo
   share = try split(need, room)
   joiners = if share.paid > 0 { Joiners.may_pay } else { wanted.joiners }
   promise = Promise { ..wanted, shortfall: whole - room.free, joiners }
-  Turn { promise, share, booked: Share { ..share, free: room.free }, holds }
+  Turn {
+    promise,
+    share,
+    booked: Share { ..share, free: room.free },
+    holds: bytes_by(capacity, due),
+  }
 }
 
 fn unbook(edit turns: List<Turn>, download: Int) {
+  proved require is_in_order(turns), turns_of(turns, download) <= 1
+  claim is_in_order(turns)
+  claim every turn in turns { (old turns).has(turn) and turn.promise.download != download }
+  claim every turn in old turns { turn.promise.download == download or turns.has(turn) }
+  claim every id: Int {
+    turns_of(turns, id) == if id == download { 0 } else { turns_of(old turns, id) }
+  }
+
+  claim every hours: Hours {
+    every time: Moment {
+      booked_by(turns, hours, time) == others_by(old turns, download, hours, time)
+        and booked_by(turns, hours, time) <= booked_by(old turns, hours, time)
+    }
+  }
+
   _ = turns.remove(turns.find_where(turn => turn.promise.download == download) else return)
 }
 
 // Replaces any turn that the download has.
 fn put(edit turns: List<Turn>, turn: Turn) {
+  proved require is_in_order(turns), turns_of(turns, turn.promise.download) <= 1
+  claim replaces(old turns, turns, turn)
+
   unbook(edit turns, turn.promise.download)
   turns.insert(turns.partition_point(other => other.promise.due <= turn.promise.due), turn)
 }
@@ -98,17 +170,40 @@ fn put(edit turns: List<Turn>, turn: Turn) {
 fn book(
   edit turns: List<Turn>,
   wanted: Promise,
-  need: Size,
+  queue: Queue,
   capacity: Capacity,
   now: Moment,
 ) -> Bool {
-  put(edit turns, offer(turns, wanted, need, capacity, now) else return false)
+  proved require is_sound(turns, queue, capacity, now)
+  claim is_sound(turns, queue, capacity, now)
+  claim if result {
+    any turn in turns {
+      turn.promise.download == wanted.download
+        and turn.promise.due == wanted.due
+        and replaces(old turns, turns, turn)
+    }
+  } else {
+    turns == old turns
+  }
+
+  turn = offer(turns, wanted, queue, capacity, now) else return false
+  put(edit turns, turn)
+  proof stays_sound(old turns, turns, turn, queue, capacity, now)
   true
 }
 
 // A late download gets only free hours, as early as the others can spare them. `booked` is the sum
 // of their free bytes.
 fn book_late(edit turns: List<Turn>, download: Int, need: Size, booked: i128, now: Moment) {
+  claim every id: Int {
+    turns_of(turns, id) == turns_of(old turns, id) + if id == download { 1 } else { 0 }
+  }
+
+  claim every turn in turns {
+    (old turns).has(turn)
+      or turn.promise.download == download and turn.share == Share { free: need, paid: 0 }
+  }
+
   var at = turns.size, taken = booked
   while at > 0 and taken + need <= turns[at - 1].holds.free {
     at -= 1
@@ -122,14 +217,39 @@ fn book_late(edit turns: List<Turn>, download: Int, need: Size, booked: i128, no
 
 // The downloads that have no turn are late, and go smallest first.
 fn book_the_rest(edit turns: List<Turn>, queue: Queue, now: Moment) {
+  proved require every id: Int {
+    turns_of(turns, id) <= if is_fetching(queue, id) { 1 } else { 0 }
+  }
+
+  claim every id: Int {
+    turns_of(turns, id) == if is_fetching(queue, id) { 1 } else { 0 }
+  }
+
+  claim every turn in turns { (old turns).has(turn) or turn.is_all_free(queue) }
+
   in_time = Set.of(turns.map(turn => turn.promise.download))
+  prove every id: Int { in_time.has(id) == (turns_of(turns, id) > 0) }
   var late = List<(Size, Int)>()
   for id, download in queue.downloads {
+    invariant every other: Int {
+      if _rest.has(other) {
+        late.count(waiting => waiting.1 == other) == 0
+      } else {
+        is_planned(queue, turns, late, other)
+      }
+    }
+
+    invariant every waiting in late { waiting.0 == rest_of(queue, waiting.1) }
+
     if download.progress.remaining() is some(need) and not in_time.has(id) { late.push((need, id)) }
   }
 
   var booked = turns.sum(turn => i128(turn.booked.free))
-  for (need, id) in late.sorted() {
+  late.sort()
+  for done, (need, id) in late {
+    invariant every other: Int { is_planned(queue, turns, late[done..], other) }
+    invariant every turn in turns { (old turns).has(turn) or turn.is_all_free(queue) }
+
     book_late(edit turns, id, need, booked, now)
     booked += need
   }
@@ -182,6 +302,12 @@ spec fn rest_of(queue: Queue, id: Int) -> Int {
   }
 }
 
+spec type Hours = free | paid
+
+spec fn line_holds(line: Capacity, hours: Hours, time: Moment) -> Int {
+  if hours is :free { line.free.holds_by(time) } else { line.paid.holds_by(time) }
+}
+
 // The most that the other promised downloads may take of the free hours before this time.
 spec fn demand(queue: Queue, promised: [Promise], id: Int, cushion: Int, time: Moment) -> Int {
   promised.sum(other => {
@@ -232,47 +358,123 @@ spec fn place_in(promised: [Promise], id: Int) -> Int {
   promised.find_where(promise => promise.download == id) else promised.size
 }
 
+fn visitors_by_download(queue: Queue) -> Map<Int, List<Request>> {
+  claim are_visitors(result, queue)
+
+  queue.requests.values().group_by(request => request.download)
+}
+
 fn return_times(visitors: [Request], from: Moment) -> List<Moment> {
+  claim every due in result {
+    from <= due and any request in visitors { request.back == due }
+  }
+
   visitors.map(request => request.back).filter(back => back >= from).sorted()
 }
 
 // Books each promise as it stood, or for a later visitor if its download has fallen behind.
 fn book_promised(queue: Queue, promised: [Promise], capacity: Capacity, now: Moment) -> List<Turn> {
-  visitors = queue.requests.values().group_by(request => request.download)
+  claim is_sound(result, queue, capacity, now)
+
+  visitors = visitors_by_download(queue)
   var turns = List<Turn>()
+  proof line_grows(capacity, :free)
+  proof line_grows(capacity, :paid)
   for promise in promised {
-    download = queue.downloads.get(promise.download) else continue
-    need = download.progress.remaining() else continue
-    if book(edit turns, promise, need, capacity, now) { continue }
-    for due in return_times(visitors[promise.download], promise.due) {
-      if book(edit turns, Promise { ..promise, due }, need, capacity, now) { break }
-    }
-  }
+    invariant is_sound(turns, queue, capacity, now)
 
-  // If a promise's visitor has canceled, the next visitor takes over its room.
-  for turn in copy turns {
-    promise = turn.promise
-    if return_times(visitors[promise.download], promise.due).first() is some(due)
-        and (due == promise.due
-          or book(edit turns, Promise { ..promise, due }, turn.need(), capacity, now)) {
-      continue
-    }
+    if book(edit turns, promise, queue, capacity, now) { continue }
+    for due in return_times(visitors.get(promise.download) else continue, promise.due) {
+      invariant is_sound(turns, queue, capacity, now)
 
-    unbook(edit turns, promise.download)
+      if book(edit turns, Promise { ..promise, due }, queue, capacity, now) { break }
+    }
   }
 
   turns
 }
 
-// Gives what's left of the free hours to the promised files that lack some.
-fn top_up(edit turns: List<Turn>, ranked: [Turn], capacity: Capacity, now: Moment) {
-  for turn in ranked {
-    if turn.promise.shortfall == 0 or turn.booked.free == turn.holds.free { continue }
-    wanted = Promise { ..turn.promise, shortfall: 0 }
-    better =
-      offer(turns, wanted, turn.need(), capacity, now) else panic("its own room is still there")
-    if better.booked.free > turn.booked.free { put(edit turns, better) }
+// If a turn's visitor has canceled, the next visitor takes over its room.
+fn hand_over(edit turns: List<Turn>, queue: Queue, capacity: Capacity, now: Moment) {
+  proved require is_sound(turns, queue, capacity, now)
+  claim is_sound(turns, queue, capacity, now)
+  claim every turn in turns { turn.has_visitor(queue) }
+
+  visitors = visitors_by_download(queue)
+  booked = copy turns
+  for done, Turn { promise, .. } in booked {
+    invariant is_sound(turns, queue, capacity, now)
+    invariant every turn in turns { turn.has_visitor(queue) or booked[done..].has(turn) }
+
+    if return_times(visitors[promise.download], promise.due).first() is some(due)
+        and (due == promise.due
+          or book(edit turns, Promise { ..promise, due }, queue, capacity, now)) {
+      prove any _, request in queue.requests {
+        request.download == promise.download and request.back == due
+      }
+
+      continue
+    }
+
+    unbook(edit turns, promise.download)
   }
+}
+
+// Gives what's left of the free hours to the promised files that lack some.
+fn top_up(edit turns: List<Turn>, ranked: [Turn], queue: Queue, capacity: Capacity, now: Moment) {
+  proved require is_sound(turns, queue, capacity, now), is_permutation(ranked, turns)
+  proved require every turn in turns { turn.has_visitor(queue) }
+  claim is_sound(turns, queue, capacity, now) and pays_least(turns, capacity)
+  claim every turn in turns { turn.has_visitor(queue) }
+
+  prove every id: Int { turns_of(ranked, id) <= 1 }
+  for done, turn in ranked {
+    invariant is_sound(turns, queue, capacity, now)
+    invariant every other in turns { other.has_visitor(queue) }
+    invariant every other in ranked[done..] { turns.has(other) }
+    invariant every other in turns {
+      other.share.paid == 0
+        or is_full_by(turns, capacity, other.promise.due)
+        or ranked[done..].has(other)
+    }
+
+    proof comes_once(ranked, done)
+    top_up_one(edit turns, turn, queue, capacity, now)
+  }
+}
+
+fn top_up_one(edit turns: List<Turn>, turn: Turn, queue: Queue, capacity: Capacity, now: Moment) {
+  proved require is_sound(turns, queue, capacity, now), turns.has(turn)
+  claim is_sound(turns, queue, capacity, now)
+  claim every time: Moment {
+    booked_by(turns, :free, time) >= booked_by(old turns, :free, time)
+  }
+
+  claim every other in old turns {
+    other.promise.download == turn.promise.download or turns.has(other)
+  }
+
+  claim every other in turns {
+    if other.promise.download == turn.promise.download {
+      other.promise.due == turn.promise.due
+        and (other.share.paid == 0 or is_full_by(turns, capacity, other.promise.due))
+    } else {
+      (old turns).has(other)
+    }
+  }
+
+  proof others_and_own(turns, turn, :free)
+  prove every other in turns {
+    other.promise.download != turn.promise.download or other == turn
+  }
+
+  prove booked_by(turns, :free, turn.promise.due) >= turn.booked.free
+  if turn.promise.shortfall == 0 or turn.booked.free == turn.holds.free { return }
+  wanted = Promise { ..turn.promise, shortfall: 0 }
+  better = offer(turns, wanted, queue, capacity, now) else panic("its own room is still there")
+  if better.booked.free <= turn.booked.free { return }
+  put(edit turns, better)
+  proof stays_sound(old turns, turns, better, queue, capacity, now)
 }
 
 // Tries the tickets that aren't in time yet, in order. If that moves a shared file to an earlier
@@ -285,21 +487,36 @@ fn admit(
   capacity: Capacity,
   now: Moment,
 ) -> Bool {
+  proved require is_sound(turns, queue, capacity, now), pays_least(turns, capacity)
+  proved require every turn in turns { turn.has_visitor(queue) }
+  claim is_sound(turns, queue, capacity, now) and (result or pays_least(turns, capacity))
+  claim every turn in turns { turn.has_visitor(queue) }
+
   var promises = Map.of(turns, turn => (turn.promise.download, turn.promise))
   for _, request in queue.requests {
+    invariant is_sound(turns, queue, capacity, now) and pays_least(turns, capacity)
+    invariant every other in turns {
+      other.has_visitor(queue) and promises.get(other.promise.download) == other.promise
+    }
+
     Request { download, back, .. } = request
-    need = queue.downloads[download].progress.remaining() else continue
     held = promises.get(download)
     if held is some(promise) and promise.due <= back { continue }
     wanted = Promise { download, due: back, joiners: held?.joiners else :may_pay }
-    turn = offer(turns, wanted, need, capacity, now) else continue
+    turn = offer(turns, wanted, queue, capacity, now) else continue
     if turn.share.paid > 0 and wanted.joiners is :free_only {
       kept_free.add(download)
       continue
     }
 
+    spec before = turns
     put(edit turns, turn)
+    proof stays_sound(before, turns, turn, queue, capacity, now)
     if held is not none { return true }
+    prove every time: Moment {
+      others_by(before, download, :free, time) == booked_by(before, :free, time)
+    }
+
     promises[download] = turn.promise
   }
 
@@ -314,8 +531,18 @@ fn Turn.has_moved(self, was: Promise, capacity: Capacity) -> Bool {
 // Sorts the turns by who wins if the line falls short. Promises keep their order, and new ones
 // follow by ticket. That includes a joiner's earlier return.
 fn rank(turns: [Turn], queue: Queue, promised: [Promise], capacity: Capacity) -> List<Turn> {
+  claim is_permutation(result, turns)
+  claim keeps_order(promised, result.map(turn => turn.promise))
+
   var places = Map<Int, Int>(), tickets = Map<(Int, Moment), Int>()
-  for place, promise in promised { _ = places.get_or_insert(promise.download, place) }
+  for place, promise in promised {
+    invariant every id: Int {
+      places.get(id) == promised[..place].find_where(other => other.download == id)
+    }
+
+    _ = places.get_or_insert(promise.download, place)
+  }
+
   for ticket, request in queue.requests {
     _ = tickets.get_or_insert((request.download, request.back), ticket)
   }
@@ -358,15 +585,30 @@ pub fn predict(queue: Queue, promised: [Promise], capacity: Capacity, now: Momen
   }
 
   var turns = book_promised(queue, promised, capacity, now), kept_free = Set<Int>()
+  hand_over(edit turns, queue, capacity, now)
   loop {
-    top_up(edit turns, rank(turns, queue, promised, capacity), capacity, now)
+    invariant is_sound(turns, queue, capacity, now)
+    invariant every turn in turns { turn.has_visitor(queue) }
+
+    top_up(edit turns, rank(turns, queue, promised, capacity), queue, capacity, now)
     if not admit(edit turns, edit kept_free, queue, capacity, now) { break }
   }
 
-  in_time = rank(turns, queue, promised, capacity).map(turn => Promise {
+  ranked = rank(turns, queue, promised, capacity)
+  in_time = ranked.map(turn => Promise {
     ..turn.promise,
     joiners: if kept_free.has(turn.promise.download) { :free_only } else { :may_pay },
   })
+
+  proof promises_match(turns, ranked, in_time, queue, capacity, now)
+  prove keeps_order(promised, in_time)
+  prove every turn in turns {
+    if turn.share.paid > 0 {
+      is_short_by(queue, in_time, capacity, turn.promise.download, turn.share.paid)
+    }
+  } by {
+    full_means_short(turns, turn, in_time, queue, capacity, now)
+  }
 
   book_the_rest(edit turns, queue, now)
   Forecast { predictions: time_turns(turns, capacity, now), promised: in_time }

@@ -55,16 +55,18 @@ pub StateV1 is Json
 pub fn State.visit<R: Owned, E>(edit self, apply: fn(edit Queue) -> R fails E) -> R {
   next_ticket = @queue.last_ticket + 1
   outcome = apply(edit @queue)
-  joined = @queue.requests.get(next_ticket)?.download
-  for edit promise in @promised {
+  note_visit(edit @promised, @queue.requests.get(next_ticket)?.download)
+  outcome
+}
+
+fn note_visit(edit promised: List<Promise>, joined: Int?) {
+  for edit promise in promised {
     if joined == promise.download {
       promise.joiners = :just_joined
     } else if promise.joiners is :may_pay {
       promise.joiners = :free_only
     }
   }
-
-  outcome
 }
 
 // This holds stuck downloads to a fifteenth of the line's time, where a forecast leaves a tenth.

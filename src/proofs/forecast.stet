@@ -2,3 +2,286 @@
 part of forecast
 
 spec fn turns_of(turns: [Turn], id: Int) -> Int { turns.count(turn => turn.promise.download == id) }
+
+spec fn Share.bytes_in(self, hours: Hours) -> Int {
+  if hours is :free { @free } else { @paid }
+}
+
+spec fn Turn.takes_by(self, hours: Hours, time: Moment) -> Int {
+  if @promise.due <= time { @booked.bytes_in(hours) } else { 0 }
+}
+
+// The bytes that are booked for deadlines up to this time.
+spec fn booked_by(turns: [Turn], hours: Hours, time: Moment) -> Int {
+  turns.sum(turn => turn.takes_by(hours, time))
+}
+
+spec fn others_by(turns: [Turn], id: Int, hours: Hours, time: Moment) -> Int {
+  turns.sum(turn => if turn.promise.download == id { 0 } else { turn.takes_by(hours, time) })
+}
+
+// What the other downloads leave of the line by this time.
+spec fn left_by(turns: [Turn], line: Capacity, id: Int, hours: Hours, time: Moment) -> Int {
+  line_holds(line, hours, time) - others_by(turns, id, hours, time)
+}
+
+spec fn is_in_order(turns: [Turn]) -> Bool {
+  every i in 0..turns.size {
+    every j in i..turns.size { turns[i].promise.due <= turns[j].promise.due }
+  }
+}
+
+spec fn Turn.is_right(self, queue: Queue, line: Capacity, now: Moment) -> Bool {
+  need = rest_of(queue, @promise.download)
+  is_fetching(queue, @promise.download)
+    and @share.free + @share.paid == need
+    and @booked.free == need + line.cushion - @promise.shortfall
+    and @booked.paid == @share.paid
+    and @share.paid == max(need - @booked.free, 0)
+    and @holds.free == line.free.holds_by(@promise.due)
+    and @holds.paid == line.paid.holds_by(@promise.due)
+    and need <= @holds.free + @holds.paid
+    and (@share.paid == 0 or @promise.due <= now + tariffs.horizon and @promise.joiners is :may_pay)
+}
+
+spec fn is_sound(turns: [Turn], queue: Queue, line: Capacity, now: Moment) -> Bool {
+  is_in_order(turns)
+    and (every id: Int { turns_of(turns, id) <= 1 })
+    and (every turn in turns { turn.is_right(queue, line, now) })
+    and is_within(turns, line, :free)
+    and is_within(turns, line, :paid)
+}
+
+spec fn is_within(turns: [Turn], line: Capacity, hours: Hours) -> Bool {
+  every time: Moment {
+    booked_by(turns, hours, time) <= line_holds(line, hours, time)
+  }
+}
+
+// Whether `bytes` is just the most that the others leave, by the deadline and by every later time.
+spec fn is_room(
+  turns: [Turn],
+  line: Capacity,
+  id: Int,
+  due: Moment,
+  hours: Hours,
+  bytes: Int,
+) -> Bool {
+  (every time: Moment {
+    if due <= time { bytes <= left_by(turns, line, id, hours, time) }
+  })
+    and any time: Moment {
+      due <= time and bytes >= left_by(turns, line, id, hours, time)
+    }
+}
+
+// Whether the free hours are all booked, by this deadline or a later one.
+spec fn is_full_by(turns: [Turn], line: Capacity, due: Moment) -> Bool {
+  any time: Moment {
+    due <= time and booked_by(turns, :free, time) >= line.free.holds_by(time)
+  }
+}
+
+proof fn room_after_turn(
+  turns: [Turn],
+  done: Int,
+  line: Capacity,
+  id: Int,
+  due: Moment,
+  hours: Hours,
+  room: Int,
+  taken: Int,
+) {
+  require 0 <= done < turns.size, is_in_order(turns)
+  require is_room(turns[..done], line, id, due, hours, room)
+  require taken == all_others(turns[..done + 1], id, hours)
+  claim is_room(
+    turns[..done + 1],
+    line,
+    id,
+    due,
+    hours,
+    if turns[done].promise.download == id {
+      room
+    } else {
+      min(
+        room,
+        max(line_holds(line, hours, due), line_holds(line, hours, turns[done].promise.due)) - taken,
+      )
+    },
+  )
+
+  spec last = turns[done]
+  spec from = max(due, last.promise.due)
+  line_grows(line, hours)
+  prove every time: Moment {
+    others_by(turns[..done + 1], id, hours, time)
+      == others_by(turns[..done], id, hours, time)
+        + if last.promise.download == id { 0 } else { last.takes_by(hours, time) }
+  }
+
+  prove every time: Moment {
+    if from <= time { others_by(turns[..done + 1], id, hours, time) == taken }
+  }
+
+  prove left_by(turns[..done + 1], line, id, hours, from) == line_holds(line, hours, from) - taken
+}
+
+spec fn all_others(turns: [Turn], id: Int, hours: Hours) -> Int {
+  turns.sum(turn => if turn.promise.download == id { 0 } else { turn.booked.bytes_in(hours) })
+}
+
+proof fn line_grows(line: Capacity, hours: Hours) {
+  claim every early: Moment {
+    every late: Moment {
+      if early <= late {
+        0 <= line_holds(line, hours, early) <= line_holds(line, hours, late)
+      }
+    }
+  }
+}
+
+// Whether a turn can take the place of any that its download has.
+spec fn Turn.fits_in(self, turns: [Turn], line: Capacity) -> Bool {
+  every time: Moment {
+    if @promise.due <= time {
+      @booked.free <= left_by(turns, line, @promise.download, :free, time)
+        and @booked.paid <= left_by(turns, line, @promise.download, :paid, time)
+    }
+  }
+}
+
+spec fn Turn.has_visitor(self, queue: Queue) -> Bool {
+  any _, request in queue.requests {
+    request.download == @promise.download and request.back == @promise.due
+  }
+}
+
+spec fn Turn.is_all_free(self, queue: Queue) -> Bool {
+  @share.free == rest_of(queue, @promise.download) and @share.paid == 0
+}
+
+spec fn are_visitors(visitors: Map<Int, List<Request>>, queue: Queue) -> Bool {
+  every id, group in visitors {
+    every visitor in group {
+      any _, request in queue.requests { request.download == id and request.back == visitor.back }
+    }
+  }
+}
+
+spec fn pays_least(turns: [Turn], line: Capacity) -> Bool {
+  every turn in turns {
+    turn.share.paid == 0 or is_full_by(turns, line, turn.promise.due)
+  }
+}
+
+// A download that's being fetched has one turn, or is waiting for one among the late.
+spec fn is_planned(queue: Queue, turns: [Turn], late: [(Size, Int)], id: Int) -> Bool {
+  turns_of(turns, id) + late.count(waiting => waiting.1 == id)
+    == if is_fetching(queue, id) { 1 } else { 0 }
+}
+
+proof fn others_and_own(turns: [Turn], turn: Turn, hours: Hours) {
+  require turns.has(turn), turns_of(turns, turn.promise.download) <= 1
+  claim every time: Moment {
+    booked_by(turns, hours, time)
+      == others_by(turns, turn.promise.download, hours, time) + turn.takes_by(hours, time)
+  }
+}
+
+proof fn full_means_short(
+  turns: [Turn],
+  turn: Turn,
+  in_time: [Promise],
+  queue: Queue,
+  line: Capacity,
+  now: Moment,
+) {
+  require is_sound(turns, queue, line, now), turns.has(turn), turn.has_visitor(queue)
+  require turn.share.paid > 0, is_full_by(turns, line, turn.promise.due)
+  require every time: Moment {
+    others_by(turns, turn.promise.download, :free, time)
+      <= demand(queue, in_time, turn.promise.download, line.cushion, time)
+  }
+
+  claim is_short_by(queue, in_time, line, turn.promise.download, turn.share.paid)
+
+  others_and_own(turns, turn, :free)
+}
+
+spec fn replaces(before: [Turn], after: [Turn], turn: Turn) -> Bool {
+  download = turn.promise.download
+  is_in_order(after)
+    and after.has(turn)
+    and (every other in before { other.promise.download == download or after.has(other) })
+    and (every other in after {
+      if other.promise.download == download { other == turn } else { before.has(other) }
+    })
+    and (every id: Int {
+      turns_of(after, id) == if id == download { 1 } else { turns_of(before, id) }
+    })
+    and every hours: Hours {
+      every time: Moment {
+        booked_by(after, hours, time)
+          == others_by(before, download, hours, time) + turn.takes_by(hours, time)
+      }
+    }
+}
+
+proof fn stays_sound(
+  before: [Turn],
+  after: [Turn],
+  turn: Turn,
+  queue: Queue,
+  line: Capacity,
+  now: Moment,
+) {
+  require is_sound(before, queue, line, now), replaces(before, after, turn)
+  require turn.is_right(queue, line, now), turn.fits_in(before, line)
+  claim is_sound(after, queue, line, now)
+
+  prove every time: Moment {
+    others_by(before, turn.promise.download, :free, time) <= booked_by(before, :free, time)
+  }
+
+  prove every time: Moment {
+    others_by(before, turn.promise.download, :paid, time) <= booked_by(before, :paid, time)
+  }
+}
+
+proof fn promises_match(
+  turns: [Turn],
+  ranked: [Turn],
+  in_time: [Promise],
+  queue: Queue,
+  line: Capacity,
+  now: Moment,
+) {
+  require is_sound(turns, queue, line, now),
+    is_permutation(ranked, turns),
+    in_time.size == ranked.size
+  require every at, turn in ranked {
+    in_time[at] == Promise { ..turn.promise, joiners: in_time[at].joiners }
+  }
+
+  claim every id: Int {
+    every time: Moment {
+      others_by(turns, id, :free, time) <= demand(queue, in_time, id, line.cushion, time)
+    }
+  }
+
+  prove every turn in ranked { turn.is_right(queue, line, now) }
+  prove every id: Int {
+    every time: Moment {
+      others_by(ranked, id, :free, time) <= demand(queue, in_time, id, line.cushion, time)
+    }
+  }
+}
+
+proof fn comes_once(turns: [Turn], at: Int) {
+  require 0 <= at < turns.size, turns_of(turns, turns[at].promise.download) <= 1
+  claim every later in turns[at + 1..] { later.promise.download != turns[at].promise.download }
+
+  spec id = turns[at].promise.download
+  prove turns_of(turns, id) == turns_of(turns[..at + 1], id) + turns_of(turns[at + 1..], id)
+}
