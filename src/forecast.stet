@@ -117,6 +117,11 @@ fn offer(turns: [Turn], wanted: Promise, queue: Queue, capacity: Capacity, now: 
     is_room(turns, capacity, wanted.download, wanted.due, :free, turn.booked.free)
   }
 
+  claim if result is some(turn) and turn.share.paid == 0 { turn.promise.joiners == wanted.joiners }
+  claim if wanted.has_room(turns, queue, capacity, now) {
+    result is some(turn) and turn.is_just(wanted, queue, capacity)
+  }
+
   need = try (try queue.downloads.get(wanted.download)).progress.remaining()
   due = wanted.due
   var room = room_for(turns, wanted.download, due, capacity)
@@ -186,6 +191,12 @@ fn book(
     turns == old turns
   }
 
+  claim if wanted.has_room(old turns, queue, capacity, now)
+      or not is_fetching(queue, wanted.download) {
+    result == is_fetching(queue, wanted.download)
+      and books_just(old turns, turns, wanted, queue, capacity)
+  }
+
   turn = offer(turns, wanted, queue, capacity, now) else return false
   put(edit turns, turn)
   proof stays_sound(old turns, turns, turn, queue, capacity, now)
@@ -195,6 +206,7 @@ fn book(
 // A late download gets only free hours, as early as the others can spare them. `booked` is the sum
 // of their free bytes.
 fn book_late(edit turns: List<Turn>, download: Int, need: Size, booked: i128, now: Moment) {
+  claim every turn in old turns { turns.has(turn) }
   claim every id: Int {
     turns_of(turns, id) == turns_of(old turns, id) + if id == download { 1 } else { 0 }
   }
@@ -225,6 +237,7 @@ fn book_the_rest(edit turns: List<Turn>, queue: Queue, now: Moment) {
     turns_of(turns, id) == if is_fetching(queue, id) { 1 } else { 0 }
   }
 
+  claim every turn in old turns { turns.has(turn) }
   claim every turn in turns { (old turns).has(turn) or turn.is_all_free(queue) }
 
   in_time = Set.of(turns.map(turn => turn.promise.download))
@@ -248,6 +261,7 @@ fn book_the_rest(edit turns: List<Turn>, queue: Queue, now: Moment) {
   late.sort()
   for done, (need, id) in late {
     invariant every other: Int { is_planned(queue, turns, late[done..], other) }
+    invariant every turn in old turns { turns.has(turn) }
     invariant every turn in turns { (old turns).has(turn) or turn.is_all_free(queue) }
 
     book_late(edit turns, id, need, booked, now)
@@ -306,6 +320,72 @@ spec type Hours = free | paid
 
 spec fn line_holds(line: Capacity, hours: Hours, time: Moment) -> Int {
   if hours is :free { line.free.holds_by(time) } else { line.paid.holds_by(time) }
+}
+
+spec fn Promise.takes_by(self, queue: Queue, line: Capacity, hours: Hours, time: Moment) -> Int {
+  if time < @due or not is_fetching(queue, @download) { return 0 }
+  need = rest_of(queue, @download)
+  free = max(need + line.cushion - @shortfall, 0)
+  if hours is :free { free } else { max(need - free, 0) }
+}
+
+spec fn promised_by(
+  promised: [Promise],
+  queue: Queue,
+  line: Capacity,
+  hours: Hours,
+  time: Moment,
+) -> Int {
+  promised.sum(promise => promise.takes_by(queue, line, hours, time))
+}
+
+pub spec fn Promise.pays(self, line: Capacity) -> Int { max(@shortfall - line.cushion, 0) }
+
+// Whether the line has room for all of these promises together.
+pub spec fn can_keep(promised: [Promise], queue: Queue, line: Capacity, now: Moment) -> Bool {
+  (every id: Int { promised.count(promise => promise.download == id) <= 1 })
+    and (every promise in promised {
+      promise.pays(line) == 0 or promise.due <= now + tariffs.horizon
+    })
+    and every time: Moment {
+      promised_by(promised, queue, line, :free, time) <= line.free.holds_by(time)
+        and promised_by(promised, queue, line, :paid, time) <= line.paid.holds_by(time)
+    }
+}
+
+// Whether a visitor who's back within the horizon still counts on this promise.
+pub spec fn Promise.is_owed(self, queue: Queue, now: Moment) -> Bool {
+  is_fetching(queue, @download) and any _, request in queue.requests {
+    request.download == @download and @due <= request.back <= now + tariffs.horizon
+  }
+}
+
+// Whoever was in time still is. The file pays no more, unless that's to be in time for someone
+// else.
+pub spec fn Promise.honors(self, was: Promise, queue: Queue, line: Capacity) -> Bool {
+  @download == was.download
+    and (every _, request in queue.requests {
+      if request.download == @download and was.due <= request.back { @due <= request.back }
+    })
+    and (@pays(line) <= was.pays(line) or @due < was.due and not was.is_kept_free(line))
+}
+
+pub spec fn honors_all(
+  after: [Promise],
+  before: [Promise],
+  queue: Queue,
+  line: Capacity,
+  now: Moment,
+) -> Bool {
+  every was in before {
+    if was.is_owed(queue, now) {
+      any promise in after { promise.honors(was, queue, line) }
+    }
+  }
+}
+
+spec fn Promise.is_kept_free(self, line: Capacity) -> Bool {
+  @pays(line) == 0 and @joiners is :free_only
 }
 
 // The most that the other promised downloads may take of the free hours before this time.
@@ -369,29 +449,64 @@ fn return_times(visitors: [Request], from: Moment) -> List<Moment> {
     from <= due and any request in visitors { request.back == due }
   }
 
+  claim every request in visitors {
+    if from <= request.back { result.size > 0 and result[0] <= request.back }
+  }
+
   visitors.map(request => request.back).filter(back => back >= from).sorted()
 }
 
 // Books each promise as it stood, or for a later visitor if its download has fallen behind.
 fn book_promised(queue: Queue, promised: [Promise], capacity: Capacity, now: Moment) -> List<Turn> {
   claim is_sound(result, queue, capacity, now)
+  claim if can_keep(promised, queue, capacity, now) {
+    are_rebooked(result, promised, queue, capacity)
+  }
 
   visitors = visitors_by_download(queue)
   var turns = List<Turn>()
   proof line_grows(capacity, :free)
   proof line_grows(capacity, :paid)
-  for promise in promised {
+  for done, promise in promised {
     invariant is_sound(turns, queue, capacity, now)
+    invariant if can_keep(promised, queue, capacity, now) {
+      are_rebooked(turns, promised[..done], queue, capacity)
+    }
 
-    if book(edit turns, promise, queue, capacity, now) { continue }
-    for due in return_times(visitors.get(promise.download) else continue, promise.due) {
-      invariant is_sound(turns, queue, capacity, now)
-
-      if book(edit turns, Promise { ..promise, due }, queue, capacity, now) { break }
+    spec before = turns
+    proof next_has_room(turns, promised, done, queue, capacity, now)
+    book_again(edit turns, promise, visitors.get(promise.download) else [], queue, capacity, now)
+    prove if can_keep(promised, queue, capacity, now) {
+      are_rebooked(turns, promised[..done + 1], queue, capacity)
+    } by {
+      one_more_rebooked(before, turns, promised, done, queue, capacity)
     }
   }
 
   turns
+}
+
+fn book_again(
+  edit turns: List<Turn>,
+  promise: Promise,
+  visitors: [Request],
+  queue: Queue,
+  capacity: Capacity,
+  now: Moment,
+) {
+  proved require is_sound(turns, queue, capacity, now)
+  claim is_sound(turns, queue, capacity, now)
+  claim if promise.has_room(old turns, queue, capacity, now)
+      or not is_fetching(queue, promise.download) {
+    books_just(old turns, turns, promise, queue, capacity)
+  }
+
+  if book(edit turns, promise, queue, capacity, now) { return }
+  for due in return_times(visitors, promise.due) {
+    invariant turns == old turns
+
+    if book(edit turns, Promise { ..promise, due }, queue, capacity, now) { return }
+  }
 }
 
 // If a turn's visitor has canceled, the next visitor takes over its room.
@@ -399,25 +514,73 @@ fn hand_over(edit turns: List<Turn>, queue: Queue, capacity: Capacity, now: Mome
   proved require is_sound(turns, queue, capacity, now)
   claim is_sound(turns, queue, capacity, now)
   claim every turn in turns { turn.has_visitor(queue) }
+  claim every was: Promise {
+    if is_held(old turns, was, capacity) and was.is_owed(queue, now) {
+      is_kept(turns, was, queue, capacity)
+    }
+  }
 
   visitors = visitors_by_download(queue)
   booked = copy turns
-  for done, Turn { promise, .. } in booked {
+  for done, turn in booked {
     invariant is_sound(turns, queue, capacity, now)
-    invariant every turn in turns { turn.has_visitor(queue) or booked[done..].has(turn) }
-
-    if return_times(visitors[promise.download], promise.due).first() is some(due)
-        and (due == promise.due
-          or book(edit turns, Promise { ..promise, due }, queue, capacity, now)) {
-      prove any _, request in queue.requests {
-        request.download == promise.download and request.back == due
+    invariant every other in turns { other.has_visitor(queue) or booked[done..].has(other) }
+    invariant every other in booked[done..] { turns.has(other) }
+    invariant every was: Promise {
+      if is_held(booked[..done], was, capacity) and was.is_owed(queue, now) {
+        is_kept(turns, was, queue, capacity)
       }
-
-      continue
     }
 
-    unbook(edit turns, promise.download)
+    proof comes_once(booked, done)
+    hand_over_one(edit turns, turn, visitors, queue, capacity, now)
   }
+}
+
+fn hand_over_one(
+  edit turns: List<Turn>,
+  turn: Turn,
+  visitors: Map<Int, List<Request>>,
+  queue: Queue,
+  capacity: Capacity,
+  now: Moment,
+) {
+  proved require is_sound(turns, queue, capacity, now),
+    turns.has(turn),
+    are_visitors(visitors, queue)
+  claim is_sound(turns, queue, capacity, now)
+    and changes_only(old turns, turns, turn.promise.download)
+  claim every other in turns {
+    other.promise.download != turn.promise.download or other.has_visitor(queue)
+  }
+
+  claim every was: Promise {
+    if turn.matches(was, capacity) and turn.promise.due == was.due and was.is_owed(queue, now) {
+      is_kept(turns, was, queue, capacity)
+    }
+  }
+
+  promise = turn.promise
+  prove every other in turns { other.promise.download != promise.download or other == turn }
+  if return_times(visitors[promise.download], promise.due).first() is some(due) {
+    prove any _, request in queue.requests {
+      request.download == promise.download and request.back == due
+    }
+
+    prove every _, request in queue.requests {
+      if request.download == promise.download and promise.due <= request.back {
+        due <= request.back
+      }
+    }
+
+    proof later_has_room(turns, turn, due, queue, capacity, now)
+    if due == promise.due or book(edit turns, Promise { ..promise, due }, queue, capacity, now) {
+      return
+    }
+  }
+
+  prove not promise.is_owed(queue, now)
+  unbook(edit turns, promise.download)
 }
 
 // Gives what's left of the free hours to the promised files that lack some.
@@ -425,12 +588,14 @@ fn top_up(edit turns: List<Turn>, ranked: [Turn], queue: Queue, capacity: Capaci
   proved require is_sound(turns, queue, capacity, now), is_permutation(ranked, turns)
   proved require every turn in turns { turn.has_visitor(queue) }
   claim is_sound(turns, queue, capacity, now) and pays_least(turns, capacity)
+  claim keeps_as_much(old turns, turns, queue, capacity)
   claim every turn in turns { turn.has_visitor(queue) }
 
   prove every id: Int { turns_of(ranked, id) <= 1 }
   for done, turn in ranked {
     invariant is_sound(turns, queue, capacity, now)
     invariant every other in turns { other.has_visitor(queue) }
+    invariant keeps_as_much(old turns, turns, queue, capacity)
     invariant every other in ranked[done..] { turns.has(other) }
     invariant every other in turns {
       other.share.paid == 0
@@ -446,6 +611,7 @@ fn top_up(edit turns: List<Turn>, ranked: [Turn], queue: Queue, capacity: Capaci
 fn top_up_one(edit turns: List<Turn>, turn: Turn, queue: Queue, capacity: Capacity, now: Moment) {
   proved require is_sound(turns, queue, capacity, now), turns.has(turn)
   claim is_sound(turns, queue, capacity, now)
+  claim keeps_as_much(old turns, turns, queue, capacity)
   claim every time: Moment {
     booked_by(turns, :free, time) >= booked_by(old turns, :free, time)
   }
@@ -490,11 +656,13 @@ fn admit(
   proved require is_sound(turns, queue, capacity, now), pays_least(turns, capacity)
   proved require every turn in turns { turn.has_visitor(queue) }
   claim is_sound(turns, queue, capacity, now) and (result or pays_least(turns, capacity))
+  claim keeps_as_much(old turns, turns, queue, capacity)
   claim every turn in turns { turn.has_visitor(queue) }
 
   var promises = Map.of(turns, turn => (turn.promise.download, turn.promise))
   for _, request in queue.requests {
     invariant is_sound(turns, queue, capacity, now) and pays_least(turns, capacity)
+    invariant keeps_as_much(old turns, turns, queue, capacity)
     invariant every other in turns {
       other.has_visitor(queue) and promises.get(other.promise.download) == other.promise
     }
@@ -512,6 +680,7 @@ fn admit(
     spec before = turns
     put(edit turns, turn)
     proof stays_sound(before, turns, turn, queue, capacity, now)
+    proof earlier_keeps_as_much(before, turns, turn, queue, capacity)
     if held is not none { return true }
     prove every time: Moment {
       others_by(before, download, :free, time) == booked_by(before, :free, time)
@@ -572,6 +741,19 @@ pub fn predict(queue: Queue, promised: [Promise], capacity: Capacity, now: Momen
       or is_short_by(queue, result.promised, capacity, prediction.download, prediction.paid)
   }
 
+  // The line has room for all that's promised, and a promise is kept for as long as that's so.
+  claim can_keep(result.promised, queue, capacity, now)
+  claim if can_keep(promised, queue, capacity, now) {
+    honors_all(result.promised, promised, queue, capacity, now)
+  }
+
+  // A promised file is listed to pay just what its promise says.
+  claim every promise in result.promised {
+    is_fetching(queue, promise.download) and every prediction in result.predictions {
+      if prediction.download == promise.download { prediction.paid == promise.pays(capacity) }
+    }
+  }
+
   claim keeps_order(promised, result.promised)
 
   // Each unfinished download of known size is planned once, for just the bytes that it still needs.
@@ -610,6 +792,20 @@ pub fn predict(queue: Queue, promised: [Promise], capacity: Capacity, now: Momen
     full_means_short(turns, turn, in_time, queue, capacity, now)
   }
 
+  prove every was: Promise {
+    if is_kept(turns, was, queue, capacity) {
+      any promise in in_time { promise.honors(was, queue, capacity) }
+    }
+  }
+
   book_the_rest(edit turns, queue, now)
+  prove every held in ranked {
+    every turn in turns {
+      turn.promise.download != held.promise.download or turn == held
+    }
+  } by {
+    is_the_only(turns, held)
+  }
+
   Forecast { predictions: time_turns(turns, capacity, now), promised: in_time }
 }

@@ -162,11 +162,14 @@ spec fn Turn.is_all_free(self, queue: Queue) -> Bool {
 }
 
 spec fn are_visitors(visitors: Map<Int, List<Request>>, queue: Queue) -> Bool {
-  every id, group in visitors {
-    every visitor in group {
-      any _, request in queue.requests { request.download == id and request.back == visitor.back }
+  (every _, request in queue.requests {
+    visitors.get(request.download) is some(group) and group.has(request)
+  })
+    and every id, group in visitors {
+      every visitor in group {
+        any _, request in queue.requests { request.download == id and request.back == visitor.back }
+      }
     }
-  }
 }
 
 spec fn pays_least(turns: [Turn], line: Capacity) -> Bool {
@@ -270,7 +273,19 @@ proof fn promises_match(
     }
   }
 
+  claim can_keep(in_time, queue, line, now)
+
   prove every turn in ranked { turn.is_right(queue, line, now) }
+  prove every id: Int {
+    in_time.count(promise => promise.download == id) == turns_of(ranked, id)
+  }
+
+  prove every hours: Hours {
+    every time: Moment {
+      promised_by(in_time, queue, line, hours, time) == booked_by(ranked, hours, time)
+    }
+  }
+
   prove every id: Int {
     every time: Moment {
       others_by(ranked, id, :free, time) <= demand(queue, in_time, id, line.cushion, time)
@@ -280,8 +295,184 @@ proof fn promises_match(
 
 proof fn comes_once(turns: [Turn], at: Int) {
   require 0 <= at < turns.size, turns_of(turns, turns[at].promise.download) <= 1
+  claim every earlier in turns[..at] { earlier.promise.download != turns[at].promise.download }
   claim every later in turns[at + 1..] { later.promise.download != turns[at].promise.download }
 
   spec id = turns[at].promise.download
+  prove turns_of(turns, id) == turns_of(turns[..at], id) + turns_of(turns[at..], id)
   prove turns_of(turns, id) == turns_of(turns[..at + 1], id) + turns_of(turns[at + 1..], id)
+}
+
+// Whether a turn has all that was promised, apart from the deadline.
+spec fn Turn.matches(self, was: Promise, line: Capacity) -> Bool {
+  @promise.download == was.download
+    and @promise.pays(line) <= was.pays(line)
+    and (@promise.is_kept_free(line) or not was.is_kept_free(line))
+}
+
+spec fn is_held(turns: [Turn], was: Promise, line: Capacity) -> Bool {
+  any turn in turns { turn.matches(was, line) and turn.promise.due == was.due }
+}
+
+spec fn Turn.keeps(self, was: Promise, queue: Queue, line: Capacity) -> Bool {
+  @promise.honors(was, queue, line) and (@promise.is_kept_free(line) or not was.is_kept_free(line))
+}
+
+spec fn is_kept(turns: [Turn], was: Promise, queue: Queue, line: Capacity) -> Bool {
+  any turn in turns { turn.keeps(was, queue, line) }
+}
+
+spec fn keeps_as_much(before: [Turn], after: [Turn], queue: Queue, line: Capacity) -> Bool {
+  every was: Promise {
+    if is_kept(before, was, queue, line) { is_kept(after, was, queue, line) }
+  }
+}
+
+spec fn Promise.has_room(self, turns: [Turn], queue: Queue, line: Capacity, now: Moment) -> Bool {
+  is_fetching(queue, @download)
+    and (@pays(line) == 0 or @due <= now + tariffs.horizon)
+    and every time: Moment {
+      if @due <= time {
+        @takes_by(queue, line, :free, @due) <= left_by(turns, line, @download, :free, time)
+          and @takes_by(queue, line, :paid, @due) <= left_by(turns, line, @download, :paid, time)
+      }
+    }
+}
+
+spec fn Turn.is_just(self, wanted: Promise, queue: Queue, line: Capacity) -> Bool {
+  @matches(wanted, line)
+    and @booked.free == wanted.takes_by(queue, line, :free, wanted.due)
+    and @booked.paid == wanted.takes_by(queue, line, :paid, wanted.due)
+}
+
+// Whether the turns are these promises as they stood, and no more.
+spec fn are_rebooked(turns: [Turn], promised: [Promise], queue: Queue, line: Capacity) -> Bool {
+  (every was in promised {
+    if is_fetching(queue, was.download) { is_held(turns, was, line) }
+  })
+    and every hours: Hours {
+      every time: Moment {
+        booked_by(turns, hours, time) <= promised_by(promised, queue, line, hours, time)
+      }
+    }
+}
+
+proof fn next_has_room(
+  turns: [Turn],
+  promised: [Promise],
+  at: Int,
+  queue: Queue,
+  line: Capacity,
+  now: Moment,
+) {
+  require 0 <= at < promised.size
+  claim if can_keep(promised, queue, line, now)
+      and are_rebooked(turns, promised[..at], queue, line)
+      and is_fetching(queue, promised[at].download) {
+    promised[at].has_room(turns, queue, line, now)
+  }
+
+  prove every hours: Hours {
+    every time: Moment {
+      promised_by(promised[..at], queue, line, hours, time)
+          + promised[at].takes_by(queue, line, hours, time)
+        <= promised_by(promised, queue, line, hours, time)
+    }
+  }
+
+  others_take_less(turns, promised[at].download)
+}
+
+proof fn others_take_less(turns: [Turn], id: Int) {
+  claim every hours: Hours {
+    every time: Moment {
+      others_by(turns, id, hours, time) <= booked_by(turns, hours, time)
+    }
+  }
+}
+
+// What `book` leaves, for a promise that has room or needs none.
+spec fn books_just(
+  before: [Turn],
+  after: [Turn],
+  wanted: Promise,
+  queue: Queue,
+  line: Capacity,
+) -> Bool {
+  if not is_fetching(queue, wanted.download) { return after == before }
+  any turn in after {
+    turn.promise.due == wanted.due
+      and turn.is_just(wanted, queue, line)
+      and replaces(before, after, turn)
+  }
+}
+
+proof fn one_more_rebooked(
+  before: [Turn],
+  after: [Turn],
+  promised: [Promise],
+  at: Int,
+  queue: Queue,
+  line: Capacity,
+) {
+  require 0 <= at < promised.size,
+    promised.count(promise => promise.download == promised[at].download) <= 1
+  require are_rebooked(before, promised[..at], queue, line),
+    books_just(before, after, promised[at], queue, line)
+  claim are_rebooked(after, promised[..at + 1], queue, line)
+
+  spec id = promised[at].download
+  others_take_less(before, id)
+  prove promised.count(promise => promise.download == id)
+    == promised[..at].count(promise => promise.download == id)
+      + promised[at..].count(promise => promise.download == id)
+  prove every was in promised[..at] { was.download != id }
+}
+
+proof fn later_has_room(
+  turns: [Turn],
+  turn: Turn,
+  due: Moment,
+  queue: Queue,
+  line: Capacity,
+  now: Moment,
+) {
+  require is_sound(turns, queue, line, now), turns.has(turn)
+  claim if turn.promise.due <= due <= now + tariffs.horizon {
+    Promise { ..turn.promise, due }.has_room(turns, queue, line, now)
+  }
+
+  others_and_own(turns, turn, :free)
+  others_and_own(turns, turn, :paid)
+}
+
+// Whether every other download has just the turn that it had.
+spec fn changes_only(before: [Turn], after: [Turn], id: Int) -> Bool {
+  (every turn in before { turn.promise.download == id or after.has(turn) })
+    and every turn in after { turn.promise.download == id or before.has(turn) }
+}
+
+proof fn earlier_keeps_as_much(
+  before: [Turn],
+  after: [Turn],
+  turn: Turn,
+  queue: Queue,
+  line: Capacity,
+) {
+  require replaces(before, after, turn), turn.has_visitor(queue)
+  require every held in before {
+    if held.promise.download == turn.promise.download {
+      turn.promise.due < held.promise.due
+        and (turn.promise.is_kept_free(line) or not held.promise.is_kept_free(line))
+    }
+  }
+
+  claim keeps_as_much(before, after, queue, line)
+}
+
+proof fn is_the_only(turns: [Turn], turn: Turn) {
+  require turns.has(turn), turns_of(turns, turn.promise.download) <= 1
+  claim every other in turns {
+    other.promise.download != turn.promise.download or other == turn
+  }
 }
