@@ -367,7 +367,7 @@ pub spec fn Promise.honors(self, was: Promise, queue: Queue, line: Capacity) -> 
     and (every _, request in queue.requests {
       if request.download == @download and was.due <= request.back { @due <= request.back }
     })
-    and (@pays(line) <= was.pays(line) or @due < was.due and not was.is_kept_free(line))
+    and (@pays(line) <= was.pays(line) or @due < was.due)
 }
 
 pub spec fn honors_all(
@@ -379,7 +379,28 @@ pub spec fn honors_all(
 ) -> Bool {
   every was in before {
     if was.is_owed(queue, now) {
-      any promise in after { promise.honors(was, queue, line) }
+      any promise in after {
+        promise.honors(was, queue, line) and (promise.pays(line) == 0 or not was.is_kept_free(line))
+      }
+    }
+  }
+}
+
+// Nobody who was promised a file in time turns late, and no free file pays unless it was joined.
+pub spec fn harms_nobody(
+  before: [Promise],
+  after: [Promise],
+  joined: Int?,
+  queue: Queue,
+  line: Capacity,
+  now: Moment,
+) -> Bool {
+  every was in before {
+    if was.is_owed(queue, now) {
+      any promise in after {
+        promise.honors(was, queue, line)
+          and (promise.pays(line) == 0 or was.pays(line) > 0 or joined == was.download)
+      }
     }
   }
 }
@@ -747,6 +768,8 @@ pub fn predict(queue: Queue, promised: [Promise], capacity: Capacity, now: Momen
     honors_all(result.promised, promised, queue, capacity, now)
   }
 
+  claim every promise in result.promised { promise.joiners is not :just_joined }
+
   // A promised file is listed to pay just what its promise says.
   claim every promise in result.promised {
     is_fetching(queue, promise.download) and every prediction in result.predictions {
@@ -769,6 +792,10 @@ pub fn predict(queue: Queue, promised: [Promise], capacity: Capacity, now: Momen
   var turns = book_promised(queue, promised, capacity, now), kept_free = Set<Int>()
   hand_over(edit turns, queue, capacity, now)
   loop {
+    invariant if can_keep(promised, queue, capacity, now) {
+      keeps_all(turns, promised, queue, capacity, now)
+    }
+
     invariant is_sound(turns, queue, capacity, now)
     invariant every turn in turns { turn.has_visitor(queue) }
 
@@ -782,7 +809,7 @@ pub fn predict(queue: Queue, promised: [Promise], capacity: Capacity, now: Momen
     joiners: if kept_free.has(turn.promise.download) { :free_only } else { :may_pay },
   })
 
-  proof promises_match(turns, ranked, in_time, queue, capacity, now)
+  proof promises_match(turns, ranked, promised, in_time, queue, capacity, now)
   prove keeps_order(promised, in_time)
   prove every turn in turns {
     if turn.share.paid > 0 {
@@ -790,12 +817,6 @@ pub fn predict(queue: Queue, promised: [Promise], capacity: Capacity, now: Momen
     }
   } by {
     full_means_short(turns, turn, in_time, queue, capacity, now)
-  }
-
-  prove every was: Promise {
-    if is_kept(turns, was, queue, capacity) {
-      any promise in in_time { promise.honors(was, queue, capacity) }
-    }
   }
 
   book_the_rest(edit turns, queue, now)

@@ -82,6 +82,10 @@ fn config_if_readable(folder: Folder) -> Config? {
 // Whether a new request may have the link's download. The worker may not have looked at files/ for
 // hours.
 fn check_for_sharing(folder: Folder, edit queue: Queue, link: Link) -> Bool {
+  claim every id, was in (old queue).downloads {
+    if was.progress.stage is not :ready(_) { queue.downloads.get(id) == was }
+  }
+
   id = queue.find_download(link) else return false
   download = queue.downloads[id]
   if shelf.is_untouched(folder, id, download) { return true }

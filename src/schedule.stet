@@ -1,7 +1,7 @@
 // Chooses the next call to the helper, and charges it to the allowance.
 import time
 import zone { Zone }
-import ./capacity
+import ./capacity { Capacity }
 import ./config { Config, Speed }
 import ./downloads { Queue }
 import ./forecast { Forecast, Prediction }
@@ -24,10 +24,12 @@ pub data Call {
 // A call that could be made now.
 data Job { download: Int, length: Size }
 
+fn line_at(state: State, config: Config, local: Zone, now: Moment) -> Capacity {
+  capacity.estimate(config, tariffs.windows(config, local, now), state.ledger, state.room)
+}
+
 pub fn outlook(state: State, config: Config, local: Zone, now: Moment) -> Forecast {
-  windows = tariffs.windows(config, local, now)
-  line = capacity.estimate(config, windows, state.ledger, state.room)
-  forecast.predict(state.queue, state.promised, line, now)
+  forecast.predict(state.queue, state.promised, line_at(state, config, local, now), now)
 }
 
 // The list can promise a file before the worker's next call puts that on record. So a visitor's
@@ -39,17 +41,40 @@ pub fn change_queue<R: Owned, E>(
   now: Moment,
   apply: fn(edit Queue) -> R fails E,
 ) -> R {
-  record_promises(edit state, config, local, now)
+  claim if succeeds and config is some(settings) and not state.is_clock_behind(now) {
+    forecast.harms_nobody(
+      outlook(old state, settings, local, now).promised,
+      state.promised,
+      state.queue.requests.get((old state).queue.last_ticket + 1)?.download,
+      state.queue,
+      line_at(old state, settings, local, now),
+      now,
+    )
+  }
+
+  settings = config else return state.visit(apply)
+  if state.is_clock_behind(now) { return state.visit(apply) }
+  line = line_at(state, settings, local, now)
+  state.promised = forecast.predict(state.queue, state.promised, line, now).promised
+  spec before = state
   outcome = state.visit(apply)
-  record_promises(edit state, config, local, now)
+  spec noted = state.promised
+  proof forecast.can_still_keep(
+    before.promised, state.promised, before.queue, state.queue, line, now,
+  )
+  state.promised = forecast.predict(state.queue, state.promised, line, now).promised
+  prove identical(line, line_at(old state, settings, local, now))
+  prove before.promised == outlook(old state, settings, local, now).promised
+  proof forecast.only_joined_pays(
+    before.promised,
+    noted,
+    state.promised,
+    state.queue.requests.get(before.queue.last_ticket + 1)?.download,
+    state.queue,
+    line,
+    now,
+  )
   outcome
-}
-
-fn record_promises(edit state: State, config: Config?, local: Zone, now: Moment) {
-  claim identical(state, State { ..old state, promised: state.promised })
-
-  if state.is_clock_behind(now) { return }
-  state.promised = outlook(state, config else return, local, now).promised
 }
 
 // By day, a size has to be of use to a visitor who is still to return.

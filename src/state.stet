@@ -53,6 +53,12 @@ pub StateV1 is Json
 
 // Makes one request or cancellation, and tells the next forecast which file may pay for it.
 pub fn State.visit<R: Owned, E>(edit self, apply: fn(edit Queue) -> R fails E) -> R {
+  claim every id, download in (old @queue).downloads {
+    if succeeds and download.progress.stage is :fetching(_) and @queue.downloads.has(id) {
+      @queue.downloads.get(id) == download
+    }
+  }
+
   next_ticket = @queue.last_ticket + 1
   outcome = apply(edit @queue)
   note_visit(edit @promised, @queue.requests.get(next_ticket)?.download)
@@ -60,6 +66,18 @@ pub fn State.visit<R: Owned, E>(edit self, apply: fn(edit Queue) -> R fails E) -
 }
 
 fn note_visit(edit promised: List<Promise>, joined: Int?) {
+  claim promised.size == old promised.size
+  claim every at, was in old promised {
+    promised[at] == Promise {
+      ..was,
+      joiners: if joined == was.download or was.joiners is :just_joined {
+        :just_joined
+      } else {
+        :free_only
+      },
+    }
+  }
+
   for edit promise in promised {
     if joined == promise.download {
       promise.joiners = :just_joined

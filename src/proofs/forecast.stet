@@ -255,6 +255,7 @@ proof fn stays_sound(
 proof fn promises_match(
   turns: [Turn],
   ranked: [Turn],
+  promised: [Promise],
   in_time: [Promise],
   queue: Queue,
   line: Capacity,
@@ -274,6 +275,9 @@ proof fn promises_match(
   }
 
   claim can_keep(in_time, queue, line, now)
+  claim if keeps_all(turns, promised, queue, line, now) {
+    honors_all(in_time, promised, queue, line, now)
+  }
 
   prove every turn in ranked { turn.is_right(queue, line, now) }
   prove every id: Int {
@@ -320,6 +324,18 @@ spec fn Turn.keeps(self, was: Promise, queue: Queue, line: Capacity) -> Bool {
 
 spec fn is_kept(turns: [Turn], was: Promise, queue: Queue, line: Capacity) -> Bool {
   any turn in turns { turn.keeps(was, queue, line) }
+}
+
+spec fn keeps_all(
+  turns: [Turn],
+  promised: [Promise],
+  queue: Queue,
+  line: Capacity,
+  now: Moment,
+) -> Bool {
+  every was in promised {
+    if was.is_owed(queue, now) { is_kept(turns, was, queue, line) }
+  }
 }
 
 spec fn keeps_as_much(before: [Turn], after: [Turn], queue: Queue, line: Capacity) -> Bool {
@@ -475,4 +491,55 @@ proof fn is_the_only(turns: [Turn], turn: Turn) {
   claim every other in turns {
     other.promise.download != turn.promise.download or other == turn
   }
+}
+
+// Promises still fit after a change to the queue that gives none of their files more to fetch.
+pub proof fn can_still_keep(
+  was: [Promise],
+  promised: [Promise],
+  before: Queue,
+  after: Queue,
+  line: Capacity,
+  now: Moment,
+) {
+  require can_keep(was, before, line, now), promised.size == was.size
+  require every at, promise in was {
+    promised[at] == Promise { ..promise, joiners: promised[at].joiners }
+  }
+
+  require every promise in was {
+    not after.downloads.has(promise.download)
+      or after.downloads.get(promise.download) == before.downloads.get(promise.download)
+  }
+
+  claim can_keep(promised, after, line, now)
+
+  prove every id: Int {
+    promised.count(promise => promise.download == id)
+      == was.count(promise => promise.download == id)
+  }
+
+  prove every hours: Hours {
+    every time: Moment {
+      promised_by(promised, after, line, hours, time) <= promised_by(was, before, line, hours, time)
+    }
+  }
+}
+
+pub proof fn only_joined_pays(
+  before: [Promise],
+  noted: [Promise],
+  after: [Promise],
+  joined: Int?,
+  queue: Queue,
+  line: Capacity,
+  now: Moment,
+) {
+  require honors_all(after, noted, queue, line, now), noted.size == before.size
+  require every at, was in before {
+    noted[at]
+      == Promise { ..was, joiners: if joined == was.download { :just_joined } else { :free_only } }
+  }
+
+  claim harms_nobody(before, after, joined, queue, line, now)
 }
