@@ -4,28 +4,11 @@
 // they were promised. Each promise is first booked as it stood, and all that's changed after that
 // has to fit in the room that's left. So no visitor makes another's file late, or makes it use paid
 // data.
-part proofs/forecast
+part forecast/rules, forecast/turns, proofs/forecast
 
 import ./capacity { Capacity, Lane, Volume }
 import ./downloads { Queue, Request }
 import ./tariffs
-
-data Share { free: Volume, paid: Volume }
-
-// Splits a download between the free and the paid bytes that can arrive before its deadline.
-// Returns none if the two together are too few.
-fn split(need: Size, room: Share) -> Share? {
-  claim (result is none) == (need > room.free + room.paid)
-  claim if result is some(share) { share.free + share.paid == need }
-
-  // A file that fits in the free hours gets no paid data, and any other pays only for its
-  // shortfall.
-  claim if result is some(share) { share.paid == max(need - room.free, 0) }
-
-  if need <= room.free { return Share { free: need, paid: 0 } }
-  if need - room.free > room.paid { return none }
-  Share { free: room.free, paid: need - room.free }
-}
 
 // Whether a file that's listed for the free hours may start to pay, to be in time for a late
 // joiner.
@@ -41,232 +24,6 @@ pub data Promise {
   due: Moment,
   shortfall: Volume = 0,  // What the free hours lack to hold the rest of the file and its cushion.
   joiners: Joiners = :may_pay,
-}
-
-type Turn {
-  promise: Promise,
-  share: Share,
-  booked: Share,  // Its share, and as much of a cushion as there was room for.
-  holds: Share,   // All that the line can bring in by its deadline.
-}
-
-fn bytes_by(capacity: Capacity, due: Moment) -> Share {
-  Share { free: capacity.free.bytes_by(due), paid: capacity.paid.bytes_by(due) }
-}
-
-// What the other downloads leave for this one, without being late themselves.
-fn room_for(turns: [Turn], download: Int, due: Moment, capacity: Capacity) -> Share {
-  proved require is_in_order(turns),
-    every turn in turns {
-      turn.holds.free == capacity.free.holds_by(turn.promise.due)
-        and turn.holds.paid == capacity.paid.holds_by(turn.promise.due)
-    }
-
-  claim is_room(turns, capacity, download, due, :free, result.free)
-  claim is_room(turns, capacity, download, due, :paid, result.paid)
-
-  holds = bytes_by(capacity, due)
-  var free = holds.free, paid = holds.paid, free_taken = 0, paid_taken = 0
-  for done, turn in turns {
-    invariant free_taken == all_others(turns[..done], download, :free)
-    invariant paid_taken == all_others(turns[..done], download, :paid)
-    invariant is_room(turns[..done], capacity, download, due, :free, free)
-    invariant is_room(turns[..done], capacity, download, due, :paid, paid)
-
-    proof room_after_turn(
-      turns,
-      done,
-      capacity,
-      download,
-      due,
-      :free,
-      free,
-      all_others(turns[..done + 1], download, :free),
-    )
-    proof room_after_turn(
-      turns,
-      done,
-      capacity,
-      download,
-      due,
-      :paid,
-      paid,
-      all_others(turns[..done + 1], download, :paid),
-    )
-    if turn.promise.download == download { continue }
-    free_taken += turn.booked.free
-    paid_taken += turn.booked.paid
-    free = min(free, max(holds.free, turn.holds.free) - free_taken)
-    paid = min(paid, max(holds.paid, turn.holds.paid) - paid_taken)
-  }
-
-  Share { free, paid }
-}
-
-// Returns none if the download can't be ready in time, in the room that the others have left.
-fn offer(turns: [Turn], wanted: Promise, queue: Queue, capacity: Capacity, now: Moment) -> Turn? {
-  proved require is_sound(turns, queue, capacity, now)
-  claim if result is some(turn) {
-    turn.promise.download == wanted.download
-      and turn.promise.due == wanted.due
-      and turn.is_right(queue, capacity, now)
-      and turn.fits_in(turns, capacity)
-  }
-
-  claim if result is some(turn) and turn.share.paid > 0 and wanted.shortfall == 0 {
-    is_room(turns, capacity, wanted.download, wanted.due, :free, turn.booked.free)
-  }
-
-  claim if result is some(turn) and turn.share.paid == 0 { turn.promise.joiners == wanted.joiners }
-  claim if wanted.has_room(turns, queue, capacity, now) {
-    result is some(turn) and turn.is_just(wanted, queue, capacity)
-  }
-
-  need = try (try queue.downloads.get(wanted.download)).progress.remaining()
-  due = wanted.due
-  var room = room_for(turns, wanted.download, due, capacity)
-
-  // Free hours beyond the horizon aren't counted, and may be enough, so nothing is paid yet. The
-  // paid room is still there for the others.
-  if due > now + tariffs.horizon { room.paid = 0 }
-
-  // The free bytes that it went without may be a later promise's, so it only takes them if it must.
-  whole = need + capacity.cushion
-  room.free = min(room.free, max(whole - wanted.shortfall, max(need - room.paid, 0)))
-  share = try split(need, room)
-  joiners = if share.paid > 0 { Joiners.may_pay } else { wanted.joiners }
-  promise = Promise { ..wanted, shortfall: whole - room.free, joiners }
-  Turn {
-    promise,
-    share,
-    booked: Share { ..share, free: room.free },
-    holds: bytes_by(capacity, due),
-  }
-}
-
-fn unbook(edit turns: List<Turn>, download: Int) {
-  proved require is_in_order(turns), turns_of(turns, download) <= 1
-  claim is_in_order(turns)
-  claim every turn in turns { (old turns).has(turn) and turn.promise.download != download }
-  claim every turn in old turns { turn.promise.download == download or turns.has(turn) }
-  claim every id: Int {
-    turns_of(turns, id) == if id == download { 0 } else { turns_of(old turns, id) }
-  }
-
-  claim every hours: Hours {
-    every time: Moment {
-      booked_by(turns, hours, time) == others_by(old turns, download, hours, time)
-        and booked_by(turns, hours, time) <= booked_by(old turns, hours, time)
-    }
-  }
-
-  _ = turns.remove(turns.find_where(turn => turn.promise.download == download) else return)
-}
-
-// Replaces any turn that the download has.
-fn put(edit turns: List<Turn>, turn: Turn) {
-  proved require is_in_order(turns), turns_of(turns, turn.promise.download) <= 1
-  claim replaces(old turns, turns, turn)
-
-  unbook(edit turns, turn.promise.download)
-  turns.insert(turns.partition_point(other => other.promise.due <= turn.promise.due), turn)
-}
-
-fn book(
-  edit turns: List<Turn>,
-  wanted: Promise,
-  queue: Queue,
-  capacity: Capacity,
-  now: Moment,
-) -> Bool {
-  proved require is_sound(turns, queue, capacity, now)
-  claim is_sound(turns, queue, capacity, now)
-  claim if result {
-    any turn in turns {
-      turn.promise.download == wanted.download
-        and turn.promise.due == wanted.due
-        and replaces(old turns, turns, turn)
-    }
-  } else {
-    turns == old turns
-  }
-
-  claim if wanted.has_room(old turns, queue, capacity, now)
-      or not is_fetching(queue, wanted.download) {
-    result == is_fetching(queue, wanted.download)
-      and books_just(old turns, turns, wanted, queue, capacity)
-  }
-
-  turn = offer(turns, wanted, queue, capacity, now) else return false
-  put(edit turns, turn)
-  proof stays_sound(old turns, turns, turn, queue, capacity, now)
-  true
-}
-
-// A late download gets only free hours, as early as the others can spare them. `booked` is the sum
-// of their free bytes.
-fn book_late(edit turns: List<Turn>, download: Int, need: Size, booked: i128, now: Moment) {
-  claim every turn in old turns { turns.has(turn) }
-  claim every id: Int {
-    turns_of(turns, id) == turns_of(old turns, id) + if id == download { 1 } else { 0 }
-  }
-
-  claim every turn in turns {
-    (old turns).has(turn)
-      or turn.promise.download == download and turn.share == Share { free: need, paid: 0 }
-  }
-
-  var at = turns.size, taken = booked
-  while at > 0 and taken + need <= turns[at - 1].holds.free {
-    at -= 1
-    taken -= turns[at].booked.free
-  }
-
-  share = Share { free: need, paid: 0 }
-  holds = Share { free: 0, paid: 0 }
-  turns.insert(at, Turn { promise: Promise { download, due: now }, share, booked: share, holds })
-}
-
-// The downloads that have no turn are late, and go smallest first.
-fn book_the_rest(edit turns: List<Turn>, queue: Queue, now: Moment) {
-  proved require every id: Int {
-    turns_of(turns, id) <= if is_fetching(queue, id) { 1 } else { 0 }
-  }
-
-  claim every id: Int {
-    turns_of(turns, id) == if is_fetching(queue, id) { 1 } else { 0 }
-  }
-
-  claim every turn in old turns { turns.has(turn) }
-  claim every turn in turns { (old turns).has(turn) or turn.is_all_free(queue) }
-
-  in_time = Set.of(turns.map(turn => turn.promise.download))
-  prove every id: Int { in_time.has(id) == (turns_of(turns, id) > 0) }
-  var late = List<(Size, Int)>()
-  for id, download in queue.downloads {
-    invariant every other: Int {
-      if _rest.has(other) {
-        late.count(waiting => waiting.1 == other) == 0
-      } else {
-        is_planned(queue, turns, late, other)
-      }
-    }
-
-    invariant every waiting in late { waiting.0 == rest_of(queue, waiting.1) }
-
-    if download.progress.remaining() is some(need) and not in_time.has(id) { late.push((need, id)) }
-  }
-
-  var booked = turns.sum(turn => i128(turn.booked.free))
-  late.sort()
-  for done, (need, id) in late {
-    invariant every other: Int { is_planned(queue, turns, late[done..], other) }
-    invariant every turn in old turns { turns.has(turn) }
-    invariant every turn in turns { (old turns).has(turn) or turn.is_all_free(queue) }
-
-    book_late(edit turns, id, need, booked, now)
-    booked += need
-  }
 }
 
 // `free` and `paid` add up to the rest of the file. `ready_at` is none if it's beyond the horizon.
@@ -302,161 +59,6 @@ pub data Forecast {
   predictions: List<Prediction>,  // For each unfinished download of known size, in fetching order.
   // For the downloads that will be in time. Pass these to the next forecast.
   promised: List<Promise>,
-}
-
-spec fn is_fetching(queue: Queue, id: Int) -> Bool {
-  queue.downloads.get(id)?.progress.stage is some(:fetching(_))
-}
-
-spec fn rest_of(queue: Queue, id: Int) -> Int {
-  if queue.downloads.get(id)?.progress.stage is some(:fetching(partial)) {
-    partial.edition.size - partial.have
-  } else {
-    0
-  }
-}
-
-spec type Hours = free | paid
-
-spec fn line_holds(line: Capacity, hours: Hours, time: Moment) -> Int {
-  if hours is :free { line.free.holds_by(time) } else { line.paid.holds_by(time) }
-}
-
-spec fn Promise.takes_by(self, queue: Queue, line: Capacity, hours: Hours, time: Moment) -> Int {
-  if time < @due or not is_fetching(queue, @download) { return 0 }
-  need = rest_of(queue, @download)
-  free = max(need + line.cushion - @shortfall, 0)
-  if hours is :free { free } else { max(need - free, 0) }
-}
-
-spec fn promised_by(
-  promised: [Promise],
-  queue: Queue,
-  line: Capacity,
-  hours: Hours,
-  time: Moment,
-) -> Int {
-  promised.sum(promise => promise.takes_by(queue, line, hours, time))
-}
-
-pub spec fn Promise.pays(self, line: Capacity) -> Int { max(@shortfall - line.cushion, 0) }
-
-// Whether the line has room for all of these promises together.
-pub spec fn can_keep(promised: [Promise], queue: Queue, line: Capacity, now: Moment) -> Bool {
-  (every id: Int { promised.count(promise => promise.download == id) <= 1 })
-    and (every promise in promised {
-      promise.pays(line) == 0 or promise.due <= now + tariffs.horizon
-    })
-    and every time: Moment {
-      promised_by(promised, queue, line, :free, time) <= line.free.holds_by(time)
-        and promised_by(promised, queue, line, :paid, time) <= line.paid.holds_by(time)
-    }
-}
-
-// Whether a visitor who's back within the horizon still counts on this promise.
-pub spec fn Promise.is_owed(self, queue: Queue, now: Moment) -> Bool {
-  is_fetching(queue, @download) and any _, request in queue.requests {
-    request.download == @download and @due <= request.back <= now + tariffs.horizon
-  }
-}
-
-// Whoever was in time still is. The file pays no more, unless that's to be in time for someone
-// else.
-pub spec fn Promise.honors(self, was: Promise, queue: Queue, line: Capacity) -> Bool {
-  @download == was.download
-    and (every _, request in queue.requests {
-      if request.download == @download and was.due <= request.back { @due <= request.back }
-    })
-    and (@pays(line) <= was.pays(line) or @due < was.due)
-}
-
-pub spec fn honors_all(
-  after: [Promise],
-  before: [Promise],
-  queue: Queue,
-  line: Capacity,
-  now: Moment,
-) -> Bool {
-  every was in before {
-    if was.is_owed(queue, now) {
-      any promise in after {
-        promise.honors(was, queue, line) and (promise.pays(line) == 0 or not was.is_kept_free(line))
-      }
-    }
-  }
-}
-
-// Nobody who was promised a file in time turns late, and no free file pays unless it was joined.
-pub spec fn harms_nobody(
-  before: [Promise],
-  after: [Promise],
-  joined: Int?,
-  queue: Queue,
-  line: Capacity,
-  now: Moment,
-) -> Bool {
-  every was in before {
-    if was.is_owed(queue, now) {
-      any promise in after {
-        promise.honors(was, queue, line)
-          and (promise.pays(line) == 0 or was.pays(line) > 0 or joined == was.download)
-      }
-    }
-  }
-}
-
-spec fn Promise.is_kept_free(self, line: Capacity) -> Bool {
-  @pays(line) == 0 and @joiners is :free_only
-}
-
-// The most that the other promised downloads may take of the free hours before this time.
-spec fn demand(queue: Queue, promised: [Promise], id: Int, cushion: Int, time: Moment) -> Int {
-  promised.sum(other => {
-    if other.download != id and other.due <= time {
-      rest_of(queue, other.download) + cushion
-    } else {
-      0
-    }
-  })
-}
-
-// Whether the free hours are at least `bytes` short for a visitor whom the line could serve in
-// time. That is, by their return or a later deadline, they can't hold this download and the others
-// that are promised.
-pub spec fn is_short_by(
-  queue: Queue,
-  promised: [Promise],
-  line: Capacity,
-  id: Int,
-  bytes: Int,
-) -> Bool {
-  need = rest_of(queue, id)
-  any _, request in queue.requests {
-    request.download == id
-      and need <= line.free.holds_by(request.back) + line.paid.holds_by(request.back)
-      and any time: Moment {
-        request.back <= time
-          and line.free.holds_by(time) + bytes
-            <= need + demand(queue, promised, id, line.cushion, time)
-      }
-  }
-}
-
-// Whether `after` has its downloads in the order of `before`, and any new ones last, unless a
-// shared file has gone to another visitor's return.
-pub spec fn keeps_order(before: [Promise], after: [Promise]) -> Bool {
-  (any promise in after {
-    any was in before { was.download == promise.download and was.due != promise.due }
-  })
-    or every i in 0..after.size {
-      every j in i..after.size {
-        place_in(before, after[i].download) <= place_in(before, after[j].download)
-      }
-    }
-}
-
-spec fn place_in(promised: [Promise], id: Int) -> Int {
-  promised.find_where(promise => promise.download == id) else promised.size
 }
 
 fn visitors_by_download(queue: Queue) -> Map<Int, List<Request>> {

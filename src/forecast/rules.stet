@@ -1,0 +1,157 @@
+// What visitors can rely on in a forecast, as terms for the claims.
+part of forecast
+
+spec fn is_fetching(queue: Queue, id: Int) -> Bool {
+  queue.downloads.get(id)?.progress.stage is some(:fetching(_))
+}
+
+spec fn rest_of(queue: Queue, id: Int) -> Int {
+  if queue.downloads.get(id)?.progress.stage is some(:fetching(partial)) {
+    partial.edition.size - partial.have
+  } else {
+    0
+  }
+}
+
+spec type Hours = free | paid
+
+spec fn line_holds(line: Capacity, hours: Hours, time: Moment) -> Int {
+  if hours is :free { line.free.holds_by(time) } else { line.paid.holds_by(time) }
+}
+
+spec fn Promise.takes_by(self, queue: Queue, line: Capacity, hours: Hours, time: Moment) -> Int {
+  if time < @due or not is_fetching(queue, @download) { return 0 }
+  need = rest_of(queue, @download)
+  free = max(need + line.cushion - @shortfall, 0)
+  if hours is :free { free } else { max(need - free, 0) }
+}
+
+spec fn promised_by(
+  promised: [Promise],
+  queue: Queue,
+  line: Capacity,
+  hours: Hours,
+  time: Moment,
+) -> Int {
+  promised.sum(promise => promise.takes_by(queue, line, hours, time))
+}
+
+pub spec fn Promise.pays(self, line: Capacity) -> Int { max(@shortfall - line.cushion, 0) }
+
+// Whether the line has room for all of these promises together.
+pub spec fn can_keep(promised: [Promise], queue: Queue, line: Capacity, now: Moment) -> Bool {
+  (every id: Int { promised.count(promise => promise.download == id) <= 1 })
+    and (every promise in promised {
+      promise.pays(line) == 0 or promise.due <= now + tariffs.horizon
+    })
+    and every time: Moment {
+      promised_by(promised, queue, line, :free, time) <= line.free.holds_by(time)
+        and promised_by(promised, queue, line, :paid, time) <= line.paid.holds_by(time)
+    }
+}
+
+// Whether a visitor who's back within the horizon still counts on this promise.
+pub spec fn Promise.is_owed(self, queue: Queue, now: Moment) -> Bool {
+  is_fetching(queue, @download) and any _, request in queue.requests {
+    request.download == @download and @due <= request.back <= now + tariffs.horizon
+  }
+}
+
+// Whoever was in time still is. The file pays no more, unless that's to be in time for someone
+// else.
+pub spec fn Promise.honors(self, was: Promise, queue: Queue, line: Capacity) -> Bool {
+  @download == was.download
+    and (every _, request in queue.requests {
+      if request.download == @download and was.due <= request.back { @due <= request.back }
+    })
+    and (@pays(line) <= was.pays(line) or @due < was.due)
+}
+
+pub spec fn honors_all(
+  after: [Promise],
+  before: [Promise],
+  queue: Queue,
+  line: Capacity,
+  now: Moment,
+) -> Bool {
+  every was in before {
+    if was.is_owed(queue, now) {
+      any promise in after {
+        promise.honors(was, queue, line) and (promise.pays(line) == 0 or not was.is_kept_free(line))
+      }
+    }
+  }
+}
+
+// Nobody who was promised a file in time turns late, and no free file pays unless it was joined.
+pub spec fn harms_nobody(
+  before: [Promise],
+  after: [Promise],
+  joined: Int?,
+  queue: Queue,
+  line: Capacity,
+  now: Moment,
+) -> Bool {
+  every was in before {
+    if was.is_owed(queue, now) {
+      any promise in after {
+        promise.honors(was, queue, line)
+          and (promise.pays(line) == 0 or was.pays(line) > 0 or joined == was.download)
+      }
+    }
+  }
+}
+
+spec fn Promise.is_kept_free(self, line: Capacity) -> Bool {
+  @pays(line) == 0 and @joiners is :free_only
+}
+
+// The most that the other promised downloads may take of the free hours before this time.
+spec fn demand(queue: Queue, promised: [Promise], id: Int, cushion: Int, time: Moment) -> Int {
+  promised.sum(other => {
+    if other.download != id and other.due <= time {
+      rest_of(queue, other.download) + cushion
+    } else {
+      0
+    }
+  })
+}
+
+// Whether the free hours are at least `bytes` short for a visitor whom the line could serve in
+// time. That is, by their return or a later deadline, they can't hold this download and the others
+// that are promised.
+pub spec fn is_short_by(
+  queue: Queue,
+  promised: [Promise],
+  line: Capacity,
+  id: Int,
+  bytes: Int,
+) -> Bool {
+  need = rest_of(queue, id)
+  any _, request in queue.requests {
+    request.download == id
+      and need <= line.free.holds_by(request.back) + line.paid.holds_by(request.back)
+      and any time: Moment {
+        request.back <= time
+          and line.free.holds_by(time) + bytes
+            <= need + demand(queue, promised, id, line.cushion, time)
+      }
+  }
+}
+
+// Whether `after` has its downloads in the order of `before`, and any new ones last, unless a
+// shared file has gone to another visitor's return.
+pub spec fn keeps_order(before: [Promise], after: [Promise]) -> Bool {
+  (any promise in after {
+    any was in before { was.download == promise.download and was.due != promise.due }
+  })
+    or every i in 0..after.size {
+      every j in i..after.size {
+        place_in(before, after[i].download) <= place_in(before, after[j].download)
+      }
+    }
+}
+
+spec fn place_in(promised: [Promise], id: Int) -> Int {
+  promised.find_where(promise => promise.download == id) else promised.size
+}
