@@ -305,10 +305,7 @@ fn admit(
     proof stays_sound(before, turns, turn, queue, capacity, now)
     proof earlier_keeps_as_much(before, turns, turn, queue, capacity)
     if held is not none { return true }
-    prove every time: Moment {
-      others_by(before, download, :free, time) == booked_by(before, :free, time)
-    }
-
+    proof newcomer_pays_least(before, turns, turn, capacity)
     promises[download] = turn.promise
   }
 

@@ -59,6 +59,11 @@ pub fn change_queue<R: Owned, E>(
   spec before = state
   outcome = state.visit(apply)
   spec noted = state.promised
+  spec joined = state.queue.requests.get(before.queue.last_ticket + 1)?.download
+  prove every at, was in before.promised {
+    noted[at].joiners == if joined == was.download { :just_joined } else { :free_only }
+  }
+
   proof forecast.can_still_keep(
     before.promised, state.promised, before.queue, state.queue, line, now,
   )
@@ -66,13 +71,7 @@ pub fn change_queue<R: Owned, E>(
   prove identical(line, line_at(old state, settings, local, now))
   prove before.promised == outlook(old state, settings, local, now).promised
   proof forecast.only_joined_pays(
-    before.promised,
-    noted,
-    state.promised,
-    state.queue.requests.get(before.queue.last_ticket + 1)?.download,
-    state.queue,
-    line,
-    now,
+    before.promised, noted, state.promised, joined, state.queue, line, now,
   )
   outcome
 }

@@ -543,3 +543,15 @@ pub proof fn only_joined_pays(
 
   claim harms_nobody(before, after, joined, queue, line, now)
 }
+
+proof fn newcomer_pays_least(before: [Turn], after: [Turn], turn: Turn, line: Capacity) {
+  require replaces(before, after, turn), pays_least(before, line)
+  require every other in before { other.promise.download != turn.promise.download }
+  require turn.share.paid == 0
+    or is_room(before, line, turn.promise.download, turn.promise.due, :free, turn.booked.free)
+  claim pays_least(after, line)
+
+  prove every time: Moment {
+    others_by(before, turn.promise.download, :free, time) == booked_by(before, :free, time)
+  }
+}
