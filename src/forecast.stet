@@ -88,10 +88,7 @@ fn book_promised(queue: Queue, promised: [Promise], capacity: Capacity, now: Mom
 
   visitors = visitors_by_download(queue)
   var turns = List<Turn>()
-  proof line_grows(capacity, :free)
-  proof line_grows(capacity, :paid)
   for done, promise in promised {
-    invariant is_sound(turns, queue, capacity, now)
     invariant if can_keep(promised, queue, capacity, now) {
       are_rebooked(turns, promised[..done], queue, capacity)
     }
@@ -126,8 +123,6 @@ fn book_again(
 
   if book(edit turns, promise, queue, capacity, now) { return }
   for due in return_times(visitors, promise.due) {
-    invariant turns == old turns
-
     if book(edit turns, Promise { ..promise, due }, queue, capacity, now) { return }
   }
 }
@@ -146,14 +141,8 @@ fn hand_over(edit turns: List<Turn>, queue: Queue, capacity: Capacity, now: Mome
   visitors = visitors_by_download(queue)
   booked = copy turns
   for done, turn in booked {
-    invariant is_sound(turns, queue, capacity, now)
     invariant every other in turns { other.has_visitor(queue) or booked[done..].has(other) }
     invariant every other in booked[done..] { turns.has(other) }
-    invariant every was: Promise {
-      if is_held(booked[..done], was, capacity) and was.is_owed(queue, now) {
-        is_kept(turns, was, queue, capacity)
-      }
-    }
 
     proof comes_once(booked, done)
     hand_over_one(edit turns, turn, visitors, queue, capacity, now)
@@ -184,16 +173,9 @@ fn hand_over_one(
   }
 
   promise = turn.promise
-  prove every other in turns { other.promise.download != promise.download or other == turn }
   if return_times(visitors[promise.download], promise.due).first() is some(due) {
     prove any _, request in queue.requests {
       request.download == promise.download and request.back == due
-    }
-
-    prove every _, request in queue.requests {
-      if request.download == promise.download and promise.due <= request.back {
-        due <= request.back
-      }
     }
 
     proof later_has_room(turns, turn, due, queue, capacity, now)
@@ -202,7 +184,6 @@ fn hand_over_one(
     }
   }
 
-  prove not promise.is_owed(queue, now)
   unbook(edit turns, promise.download)
 }
 
@@ -214,11 +195,7 @@ fn top_up(edit turns: List<Turn>, ranked: [Turn], queue: Queue, capacity: Capaci
   claim keeps_as_much(old turns, turns, queue, capacity)
   claim every turn in turns { turn.has_visitor(queue) }
 
-  prove every id: Int { turns_of(ranked, id) <= 1 }
   for done, turn in ranked {
-    invariant is_sound(turns, queue, capacity, now)
-    invariant every other in turns { other.has_visitor(queue) }
-    invariant keeps_as_much(old turns, turns, queue, capacity)
     invariant every other in ranked[done..] { turns.has(other) }
     invariant every other in turns {
       other.share.paid == 0
@@ -391,12 +368,12 @@ pub fn predict(queue: Queue, promised: [Promise], capacity: Capacity, now: Momen
   var turns = book_promised(queue, promised, capacity, now), kept_free = Set<Int>()
   hand_over(edit turns, queue, capacity, now)
   loop {
+    // The line is never overbooked, and each turn is for the return of one of its visitors.
+    invariant is_sound(turns, queue, capacity, now)
+      and every turn in turns { turn.has_visitor(queue) }
     invariant if can_keep(promised, queue, capacity, now) {
       keeps_all(turns, promised, queue, capacity, now)
     }
-
-    invariant is_sound(turns, queue, capacity, now)
-    invariant every turn in turns { turn.has_visitor(queue) }
 
     top_up(edit turns, rank(turns, queue, promised, capacity), queue, capacity, now)
     if not admit(edit turns, edit kept_free, queue, capacity, now) { break }

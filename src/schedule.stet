@@ -68,8 +68,6 @@ pub fn change_queue<R: Owned, E>(
     before.promised, state.promised, before.queue, state.queue, line, now,
   )
   state.promised = forecast.predict(state.queue, state.promised, line, now).promised
-  prove identical(line, line_at(old state, settings, local, now))
-  prove before.promised == outlook(old state, settings, local, now).promised
   proof forecast.only_joined_pays(
     before.promised, noted, state.promised, joined, state.queue, line, now,
   )

@@ -236,8 +236,6 @@ fn book_the_rest(edit turns: List<Turn>, queue: Queue, now: Moment) {
   late.sort()
   for done, (need, id) in late {
     invariant every other: Int { is_planned(queue, turns, late[done..], other) }
-    invariant every turn in old turns { turns.has(turn) }
-    invariant every turn in turns { (old turns).has(turn) or turn.is_all_free(queue) }
 
     book_late(edit turns, id, need, booked, now)
     booked += need

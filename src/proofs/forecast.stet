@@ -114,17 +114,10 @@ proof fn room_after_turn(
   spec last = turns[done]
   spec from = max(due, last.promise.due)
   line_grows(line, hours)
-  prove every time: Moment {
-    others_by(turns[..done + 1], id, hours, time)
-      == others_by(turns[..done], id, hours, time)
-        + if last.promise.download == id { 0 } else { last.takes_by(hours, time) }
-  }
 
   prove every time: Moment {
     if from <= time { others_by(turns[..done + 1], id, hours, time) == taken }
   }
-
-  prove left_by(turns[..done + 1], line, id, hours, from) == line_holds(line, hours, from) - taken
 }
 
 spec fn all_others(turns: [Turn], id: Int, hours: Hours) -> Int {
@@ -301,10 +294,6 @@ proof fn comes_once(turns: [Turn], at: Int) {
   require 0 <= at < turns.size, turns_of(turns, turns[at].promise.download) <= 1
   claim every earlier in turns[..at] { earlier.promise.download != turns[at].promise.download }
   claim every later in turns[at + 1..] { later.promise.download != turns[at].promise.download }
-
-  spec id = turns[at].promise.download
-  prove turns_of(turns, id) == turns_of(turns[..at], id) + turns_of(turns[at..], id)
-  prove turns_of(turns, id) == turns_of(turns[..at + 1], id) + turns_of(turns[at + 1..], id)
 }
 
 // Whether a turn has all that was promised, apart from the deadline.
@@ -388,14 +377,6 @@ proof fn next_has_room(
     promised[at].has_room(turns, queue, line, now)
   }
 
-  prove every hours: Hours {
-    every time: Moment {
-      promised_by(promised[..at], queue, line, hours, time)
-          + promised[at].takes_by(queue, line, hours, time)
-        <= promised_by(promised, queue, line, hours, time)
-    }
-  }
-
   others_take_less(turns, promised[at].download)
 }
 
@@ -439,10 +420,6 @@ proof fn one_more_rebooked(
 
   spec id = promised[at].download
   others_take_less(before, id)
-  prove promised.count(promise => promise.download == id)
-    == promised[..at].count(promise => promise.download == id)
-      + promised[at..].count(promise => promise.download == id)
-  prove every was in promised[..at] { was.download != id }
 }
 
 proof fn later_has_room(
@@ -458,7 +435,6 @@ proof fn later_has_room(
     Promise { ..turn.promise, due }.has_room(turns, queue, line, now)
   }
 
-  others_and_own(turns, turn, :free)
   others_and_own(turns, turn, :paid)
 }
 
@@ -518,12 +494,6 @@ pub proof fn can_still_keep(
     promised.count(promise => promise.download == id)
       == was.count(promise => promise.download == id)
   }
-
-  prove every hours: Hours {
-    every time: Moment {
-      promised_by(promised, after, line, hours, time) <= promised_by(was, before, line, hours, time)
-    }
-  }
 }
 
 pub proof fn only_joined_pays(
@@ -550,8 +520,4 @@ proof fn newcomer_pays_least(before: [Turn], after: [Turn], turn: Turn, line: Ca
   require turn.share.paid == 0
     or is_room(before, line, turn.promise.download, turn.promise.due, :free, turn.booked.free)
   claim pays_least(after, line)
-
-  prove every time: Moment {
-    others_by(before, turn.promise.download, :free, time) == booked_by(before, :free, time)
-  }
 }
