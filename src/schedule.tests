@@ -661,3 +661,7 @@ test "a larger allowance serves a late joiner, whoever has asked for something e
 }
 
 test "an evening when a cancellation would have made a free file pay" { check_shared_files(127) }
+
+test "an evening when rounding wore a shared file's night away" {
+  check_shared_files(2_106_593_114)
+}
