@@ -406,3 +406,18 @@ pub fn predict(queue: Queue, promised: [Promise], capacity: Capacity, now: Momen
 
   Forecast { predictions: time_turns(turns, capacity, now), promised: in_time }
 }
+
+// Room that a delay has taken from a file should go back to it when the line catches up, and not to
+// another that pays. So while the same promises stand, none is put on record with a larger
+// shortfall.
+pub fn without_setbacks(before: [Promise], after: [Promise]) -> List<Promise> {
+  claim have_same_deadlines(result, after)
+
+  is_same = before.map(was => (was.download, was.due))
+    == after.map(promise => (promise.download, promise.due))
+  if not is_same { return copy after }
+  List.filled_by(after.size, at => Promise {
+    ..after[at],
+    shortfall: min(before[at].shortfall, after[at].shortfall),
+  })
+}

@@ -92,10 +92,9 @@ fn due_lookups(queue: Queue, tariff: Tariff, now: Moment) -> List<Job> {
 
 // A lookup's overhead comes out of the allowance, and the promised files may need all that's left.
 fn can_spare_lookup(state: State, config: Config, local: Zone, now: Moment) -> Bool {
-  if state.promised.all(promise => promise.shortfall == 0) { return true }
   var charged = copy state
   charged.ledger.charge(config, local.to_local(now).date, config.overhead.bytes)
-    and outlook(charged, config, local, now).promised == state.promised
+    and outlook(charged, config, local, now).promised == outlook(state, config, local, now).promised
 }
 
 fn due_piece(queue: Queue, download: Int, wanted: Size, limit: Size, now: Moment) -> Job? {
@@ -163,6 +162,7 @@ fn choose(
   var lookups = due_lookups(state.queue, tariff, now)
   if tariff is :paid(_)
       and not lookups.is_empty()
+      and predicted.any(plan => plan.paid > 0)
       and not can_spare_lookup(state, config, local, now) {
     lookups.clear()
   }
@@ -269,7 +269,14 @@ pub fn begin_call(edit state: State, config: Config, local: Zone, now: Moment) -
 
   if state.is_clock_behind(now) { return none }
   Forecast { predictions, promised } = outlook(state, config, local, now)
-  state.promised = promised
+  state.promised = forecast.without_setbacks(state.promised, promised)
+  proof forecast.shortfalls_are_ignored(
+    state.promised,
+    promised,
+    (old state).promised,
+    state.queue,
+    line_at(old state, config, local, now),
+  )
   call = try choose(state, predictions, config, local, now)
   if call.tariff is :paid(_) {
     cost = call.length + config.overhead.bytes

@@ -521,3 +521,30 @@ proof fn newcomer_pays_least(before: [Turn], after: [Turn], turn: Turn, line: Ca
     or is_room(before, line, turn.promise.download, turn.promise.due, :free, turn.booked.free)
   claim pays_least(after, line)
 }
+
+pub spec fn have_same_deadlines(a: [Promise], b: [Promise]) -> Bool {
+  a.size == b.size
+    and every at in 0..a.size { a[at].download == b[at].download and a[at].due == b[at].due }
+}
+
+pub proof fn shortfalls_are_ignored(
+  a: [Promise],
+  b: [Promise],
+  before: [Promise],
+  queue: Queue,
+  line: Capacity,
+) {
+  require have_same_deadlines(a, b), keeps_order(before, b)
+  claim keeps_order(before, a)
+  claim every id: Int {
+    every bytes: Int {
+      if is_short_by(queue, b, line, id, bytes) { is_short_by(queue, a, line, id, bytes) }
+    }
+  }
+
+  prove every id: Int {
+    every time: Moment {
+      demand(queue, a, id, line.cushion, time) == demand(queue, b, id, line.cushion, time)
+    }
+  }
+}
