@@ -61,6 +61,14 @@ test "$(grep -c 'patient.mp4 .* free hours$' tc/list.txt)" = 200
 test "$(ls tc/files)" = 1-urgent.mp4
 kill_worker
 
+# The finished file is shared until one byte of it is changed.
+tc request Davi https://a.br/urgent.mp4 --back "$next_week" > /dev/null
+printf x | dd of=tc/files/1-urgent.mp4 conv=notrunc status=none
+tc request Eva https://a.br/urgent.mp4 --back "$next_week" > /dev/null
+tc list > list
+grep -q '^203  *files/1-urgent.mp4' list
+grep -q '^204  *urgent.mp4 .* not known yet' list
+
 # Nothing that a helper started goes on downloading once the worker is dead.
 printf '#!/bin/sh\nsleep 50 &\necho $! > child\nwait\n' > stuck
 chmod +x stuck
