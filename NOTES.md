@@ -4,23 +4,11 @@
 - **Should a free file pay for a late joiner once another file's cancellation makes that possible?**
   It doesn't, since rule 9 forbids it. So that joiner stays late though the allowance could now serve
   them. They can ask again, and the file then pays.
-- **What if even paid data can't make a file ready in time?** It gets none, so that the allowance is
-  kept for visitors whom it can help. It's fetched in free hours, and listed as late. That goes
-  for a file that falls behind partway, too, as when the room stays busy for longer than its count
-  said. On a plan with no free hours, a late file waits until someone asks for it again.
-- **Who wins when there isn't enough for everyone?** The file that was first found able to be in
-  time. A newcomer with an earlier deadline is fetched first, but only in the room that's left, so
-  it may pay or be late though it would fit in the night by itself.
-- **Should forecasts learn the real speed?** They count on nine tenths of `speed` from every server.
-  One slow server can use up the night, and so can a helper that takes 3 seconds to connect. Files
-  that were listed for the free hours then pay, or are late.
-- **Can the clock be trusted after a power cut?** If it comes back showing the free hours by day, and
-  isn't behind the last call, the provider bills for bytes that aren't in the ledger. The worker
-  could wait for someone to confirm the time, but then it wouldn't resume by itself.
-- **Should the list be in Portuguese?** It's in English, as the spec is.
-- **How does the worker know that the room is busy?** The spec doesn't say, so an attendant or a
-  login script tells it, with the `room` command.
-- **What does the supplied helper look like?** The spec doesn't say, so README.md defines it.
+- **Does rule 9 cover a file that's listed as "free hours, LATE" for all its visitors?** It's taken
+  not to. If a cancellation lets paid data bring that file in on time, it pays.
+- **Should a forecast count the piece that's on its way?** It counts the cost, and not yet the bytes.
+  So a file with less than a piece to spare can show as late for those seconds. A request or a
+  cancellation just then puts that on record, and a late ticket may get its room.
 
 ## Rules that must always hold
 1. We never pay for more than the month's allowance, counting pieces that failed or were cut off.
@@ -35,6 +23,10 @@
    no request or cancellation for another file makes it pay.
 
 ## Other rules
+- A file that even paid data can't make ready in time gets none. It's fetched in free hours, and listed
+  as late, as is one that falls behind partway. With no free hours, it waits until it's asked for again.
+- When there isn't enough for everyone, the file that was first found able to be in time wins. A
+  newcomer with an earlier deadline is fetched first, but only in the room that's left.
 - A file's size is looked up at once, even by day, and its `overhead` is charged. It only waits for the
   free hours if the allowance can't spare that from the promised files.
 - A shared file is planned for the first of its visitors that it can be ready for. A joiner's earlier
@@ -73,7 +65,7 @@
 - Every request gets its own ticket. Canceling takes the ticket and the name, in any case.
 - Visitors can ask and cancel even while settings.json is broken.
 - A return time that the clocks skip or show twice takes its earlier reading.
-- The list shows tickets and file names, and never visitors' names or whole addresses.
+- The list is in English. It shows tickets and file names, and never visitors' names or whole addresses.
 - A finished file is shared, without a check for a newer version, while it's on the list and untouched
   in files/. A new request for one that was edited, removed or given up starts a new download, which
   later ones share. An edited file stays with the tickets that had it.
