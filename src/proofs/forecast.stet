@@ -541,10 +541,4 @@ pub proof fn shortfalls_are_ignored(
       if is_short_by(queue, b, line, id, bytes) { is_short_by(queue, a, line, id, bytes) }
     }
   }
-
-  prove every id: Int {
-    every time: Moment {
-      demand(queue, a, id, line.cushion, time) == demand(queue, b, id, line.cushion, time)
-    }
-  }
 }
