@@ -1,14 +1,14 @@
 # Notes
 
 ## Open questions
-- **Should a free file pay for a late joiner once another file's cancellation makes that possible?**
-  It doesn't, since rule 9 forbids it. So that joiner stays late though the allowance could now serve
-  them. They can ask again, and the file then pays.
-- **Does rule 9 cover a file that's listed as "free hours, LATE" for all its visitors?** It's taken
-  not to. If a cancellation lets paid data bring that file in on time, it pays.
-- **Should a forecast count the piece that's on its way?** It counts the cost, and not yet the bytes.
-  So a file with less than a piece to spare can show as late for those seconds. A request or a
-  cancellation just then puts that on record, and a late ticket may get its room.
+- **Is a joiner "already in time" if they're back before the payer, but after the file should be
+  ready?** They're taken to be an earlier joiner, since only a promise for their own return keeps
+  others from making them late. So they take over, or are listed as "LATE, over limit" though the
+  file may well be there.
+- **Does one who canceled pay to the end?** They do, even once the rest would fit in the next visitor's
+  limit. It's only decided again when the file is planned for yet another ticket.
+- **Should `trust-clock` bring grants back too?** It brings back only charges. A grant stays on the day
+  that the clock showed, so the attendant has to give it again.
 
 ## Rules that must always hold
 1. We never pay for more than the month's allowance, counting pieces that failed or were cut off.
@@ -19,8 +19,11 @@
 6. While the room is busy, downloads keep to the slower speed.
 7. My new request never gets a file that someone has already edited.
 8. I can cancel my download even when it has filled the disk.
-9. Nobody else's request or cancellation makes my ticket late. If my file is listed for the free hours,
-   no request or cancellation for another file makes it pay.
+9. Nobody else's request, cancellation or larger grant makes my ticket late. If my file is listed in
+   time for the free hours, no request or cancellation for another file makes it pay.
+10. No paid call takes a visitor past their limit, or large files into the reserve, counting pieces
+    that failed or were cut off.
+11. A piece that's on its way never costs a file its promise.
 
 ## Other rules
 - A file that even paid data can't make ready in time gets none. It's fetched in free hours, and listed
@@ -35,6 +38,19 @@
   room. It takes what's left of the free hours before the next visitor's return, and pays for the rest.
 - Room that opens up goes first to promised files that pay, and then to late tickets in their order,
   whether they joined a file or asked for a new one.
+- If another file's cancellation would let a free file pay for its late joiner, it stays free until they
+  ask again or get a larger grant. A file that's late for all its visitors pays as soon as that helps.
+- Of visitors who return at the same time, the first ticket that the file can be promised to pays.
+- A joiner who's over their limit takes over once the rest fits in it, if they can still be in time.
+- If a shared file falls behind for its payer, or no longer fits in their limit, the first later
+  visitor whose limit has room pays. A smaller grant can so make a shared file late, but takes no free
+  hours from another file.
+- A forecast counts a piece that's on its way as if it will arrive. If the worker was stopped, that ends
+  two minutes after the call began, or when the worker starts again.
+- Each file that pays keeps one `overhead` from the others, since its last piece may be a short one.
+- Against a visitor's limit, a forecast counts each call's `overhead`, as if each of their files had the
+  smaller pieces for as long as the room is busy.
+- A later month's reserve isn't counted on while large files can still use an earlier month's data.
 - If the line falls short, a file that was joined for an earlier night, or pays for its joiner, ranks as
   a newcomer. Whenever a shared file has moved like that, or back, files that pay rank after free ones.
 - A forecast counts on nine tenths of the speed, and looks 62 days ahead. Nothing is paid for a
@@ -48,6 +64,8 @@
   `renews_on`, the allowance renews on the last day.
 - A call is charged to the local day that it starts on, so a change of `renews_on` recounts the month.
   In a state.json from before days were kept, each month's total counts on that month's last day.
+- A grant belongs to the local day that it was given on, and the last one given in a billing month counts.
+  A grant of 0 doesn't set how a name is spelled.
 - `trust-clock` leaves the bytes on the later months too, so each further use counts them again.
 - A failed or interrupted call is charged in full.
 - The speed limits count a file's bytes, and not a call's `overhead`.
