@@ -46,7 +46,7 @@ fn section(title: Str, headings: List<Text>, rows: List<List<Text>>) -> Text {
 
 pub fn render(state: State, config: Config, local: Zone, now: Moment) -> Text {
   predictions = Map.of(
-    schedule.outlook(state, config, local, now).predictions,
+    schedule.listing(state, config, local, now).predictions,
     prediction => (prediction.download, prediction),
   )
 

@@ -108,6 +108,13 @@ pub fn Progress.add(edit self, piece: Piece, now: Moment) {
   }
 }
 
+// Counts bytes that haven't arrived, so it's only for a forecast's copy.
+pub fn Progress.count_on(edit self, bytes: Size) {
+  if @stage is :fetching(partial) {
+    @stage = :fetching(Partial { ..partial, have: partial.have + bytes })
+  }
+}
+
 pub fn Progress.start_over(edit self, edition: Edition, now: Moment) {
   if @restarts >= max_restarts { return @abandon(:keeps_changing, now) }
   @restarts += 1

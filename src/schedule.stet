@@ -5,6 +5,7 @@ import ./capacity { Capacity }
 import ./config { Config, Speed }
 import ./downloads { Queue }
 import ./forecast { Forecast, Prediction }
+import ./incoming { Incoming }
 import ./ledger
 import ./link { Link }
 import ./state { State }
@@ -21,6 +22,14 @@ pub data Call {
   ends_by: Moment,
 }
 
+// How long it takes at its speed.
+pub fn Call.duration(self) -> Duration { Duration.from_ms((@length * 1000).ceil_div(@speed)) }
+
+fn Call.piece(self, now: Moment) -> Incoming {
+  paid = if @tariff is :free { 0 } else { @length }
+  Incoming { download: @download, free: @length - paid, paid, expected_at: now + @duration() }
+}
+
 // A call that could be made now.
 data Job { download: Int, length: Size }
 
@@ -28,8 +37,27 @@ fn line_at(state: State, config: Config, local: Zone, now: Moment) -> Capacity {
   capacity.estimate(config, tariffs.windows(config, local, now), state.ledger, state.room)
 }
 
-pub fn outlook(state: State, config: Config, local: Zone, now: Moment) -> Forecast {
+// The forecast between two calls.
+fn outlook(state: State, config: Config, local: Zone, now: Moment) -> Forecast {
   forecast.predict(state.queue, state.promised, line_at(state, config, local, now), now)
+}
+
+// The forecast for when this piece has arrived.
+fn outlook_after(piece: Incoming, state: State, line: Capacity) -> Forecast {
+  promised = piece.promises_after(state.promised)
+  forecast.predict(piece.queue_after(state.queue), promised, line, piece.expected_at)
+}
+
+// The forecast that visitors see, at any moment.
+pub fn listing(state: State, config: Config, local: Zone, now: Moment) -> Forecast {
+  piece = state.incoming_at(now)
+  var listed = outlook_after(piece, state, line_at(state, config, local, piece.expected_at))
+  for edit plan in listed.predictions { plan = piece.prediction_before(plan) }
+  listed
+}
+
+fn record_promises(edit state: State, piece: Incoming, line: Capacity) {
+  state.promised = piece.promises_before(outlook_after(piece, state, line).promised)
 }
 
 // The list can promise a file before the worker's next call puts that on record. So a visitor's
@@ -42,35 +70,24 @@ pub fn change_queue<R: Owned, E>(
   apply: fn(edit Queue) -> R fails E,
 ) -> R {
   claim if succeeds and config is some(settings) and not state.is_clock_behind(now) {
+    piece = (old state).incoming_at(now)
     forecast.harms_nobody(
-      outlook(old state, settings, local, now).promised,
-      state.promised,
+      listing(old state, settings, local, now).promised,
+      piece.promises_after(state.promised),
       state.queue.requests.get((old state).queue.last_ticket + 1)?.download,
-      state.queue,
-      line_at(old state, settings, local, now),
-      now,
+      piece.queue_after(state.queue),
+      line_at(old state, settings, local, piece.expected_at),
+      piece.expected_at,
     )
   }
 
   settings = config else return state.visit(apply)
   if state.is_clock_behind(now) { return state.visit(apply) }
-  line = line_at(state, settings, local, now)
-  state.promised = forecast.predict(state.queue, state.promised, line, now).promised
-  spec before = state
+  piece = state.incoming_at(now)
+  line = line_at(state, settings, local, piece.expected_at)
+  record_promises(edit state, piece, line)
   outcome = state.visit(apply)
-  spec noted = state.promised
-  spec joined = state.queue.requests.get(before.queue.last_ticket + 1)?.download
-  prove every at, was in before.promised {
-    noted[at].joiners == if joined == was.download { :just_joined } else { :free_only }
-  }
-
-  proof forecast.can_still_keep(
-    before.promised, state.promised, before.queue, state.queue, line, now,
-  )
-  state.promised = forecast.predict(state.queue, state.promised, line, now).promised
-  proof forecast.only_joined_pays(
-    before.promised, noted, state.promised, joined, state.queue, line, now,
-  )
+  record_promises(edit state, piece, line)
   outcome
 }
 
@@ -268,6 +285,7 @@ pub fn begin_call(edit state: State, config: Config, local: Zone, now: Moment) -
   }
 
   if state.is_clock_behind(now) { return none }
+  state.incoming = none  // There's only one worker, so any that's still on record was cut off.
   Forecast { predictions, promised } = outlook(state, config, local, now)
   state.promised = forecast.without_setbacks(state.promised, promised)
   proof forecast.shortfalls_are_ignored(
@@ -284,5 +302,6 @@ pub fn begin_call(edit state: State, config: Config, local: Zone, now: Moment) -
   }
 
   state.last_call = now
+  if call.length > 0 { state.incoming = call.piece(now) }
   call
 }

@@ -491,7 +491,7 @@ test "a file with no room for a cushion is in time, once the one ahead of it is 
 // What the list says of each ticket that's in time.
 fn World.in_time(self) -> Map<Int, Prediction> {
   var listed = Map<Int, Prediction>()
-  for plan in outlook(@state, @config, Zone.new_utc(), @now).predictions {
+  for plan in listing(@state, @config, Zone.new_utc(), @now).predictions {
     ready = plan.ready_at else continue
     for ticket, request in @state.queue.requests {
       if request.download == plan.download and ready <= request.back { listed[ticket] = plan }
@@ -664,4 +664,56 @@ test "an evening when a cancellation would have made a free file pay" { check_sh
 
 test "an evening when rounding wore a shared file's night away" {
   check_shared_files(2_106_593_114)
+}
+
+// A line of 250 kB a second at 09:00, with the usual overhead. A piece is 3.75 MB.
+fn morning(allowance: Size) -> World {
+  config = Config { ..line(allowance, overhead: 10_000), speed: Amount { bytes: 250_000 } }
+  World { config, now: march(1, 9h), delivers: true }
+}
+
+fn World.begin_piece(edit self) -> Call { @begin() else panic("a piece is due") }
+
+test "a request while a paid piece is on its way doesn't give its file's room to a late one" {
+  var world = morning(allowance: 10_000_000)
+  for size in [9_000_000, 5_000_000] { world.ask_with_size(size, march(1, 18h)) }
+  call = world.begin_piece()
+  expect world.payments() == [(1, 9_000_000)]
+  world.now += each(0s, 10s, 59s)
+  world.ask(1000, march(3, 9h))
+  expect world.payments() == [(1, 9_000_000)]
+  world.answer(call)
+  expect world.payments() == [(1, 5_250_000)]
+  world.run_until(march(1, 18h))
+  expect world.finished.keys() == [1] and not world.paid.has(2)
+}
+
+test "the time that a free piece takes is neither lost to its file nor promised to another" {
+  var world = short_nights(allowance: 0)
+  for size in [378_000, 9000] { world.ask_with_size(size, march(2, 9h)) }
+  world.now = march(2, 1m)
+  _ = world.begin_piece()
+  world.now += each(0s, 14s, 16s)
+  world.ask(1000, march(4, 9h))
+  expect world.payments() == [(1, 0)]
+}
+
+test "whether a paid piece arrives or fails after a request, a later file keeps its night" {
+  var world = short_nights(allowance: 900_000)
+  world.ask_with_size(250_000, march(2, 9h))
+  world.ask_with_size(250_000, march(2, 9h))
+  call = world.begin_piece()
+  world.state.promised.reverse()  // The file that pays now books the night first.
+  world.ask(1000, march(4, 9h))
+  arrives = each(true, false)
+  if arrives { world.answer(call) } else { world.refuse(call, 1s) }
+  expect world.payments() == [(1, 0), (2, if arrives { 110_000 } else { 125_000 })]
+}
+
+test "a piece that was cut off isn't counted on for long" {
+  var world = morning(allowance: 10_000_000)
+  world.ask_with_size(9_000_000, march(1, 18h))
+  _ = world.begin_piece()
+  if each(true, false) { world.now += 2m } else { expect world.begin() is none }
+  expect world.payments() == []
 }

@@ -4,6 +4,7 @@ import time
 import ./config { Config }
 import ./downloads { Queue }
 import ./forecast { Promise }
+import ./incoming { Incoming }
 import ./ledger { Ledger }
 import ./progress { Progress }
 import ./room { Room }
@@ -16,6 +17,7 @@ pub data State {
   room: Room = Room {},
   last_call: Moment? = none,
   stuck_yield_until: Moment = Moment.epoch(),  // Until then, stuck downloads only get an idle line.
+  incoming: Incoming? = none,                  // The last call's piece, until that call ends.
 }
 
 pub State is Json {
@@ -87,6 +89,19 @@ fn note_visit(edit promised: List<Promise>, joined: Int?) {
   }
 }
 
+// A worker that was stopped never ends its call. One that wasn't needs time to store the piece.
+const incoming_limit = tariffs.call_limit * 2
+
+pub fn State.incoming_at(self, now: Moment) -> Incoming {
+  if @incoming is some(piece)
+      and @last_call is some(began)
+      and began <= now < began + incoming_limit {
+    return Incoming { ..piece, expected_at: max(piece.expected_at, now) }
+  }
+
+  Incoming { expected_at: now }
+}
+
 // This holds stuck downloads to a fifteenth of the line's time, where a forecast leaves a tenth.
 const yield_factor = 14
 
@@ -99,6 +114,7 @@ pub fn State.end_call(
   now: Moment,
   apply: fn(edit Progress),
 ) {
+  @incoming = none
   had = (@queue.downloads.get(id) else return).progress.have()
   was_stuck = @queue.is_stuck(id)
   @queue.advance(id, apply)

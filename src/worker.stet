@@ -99,7 +99,7 @@ fn take_turn(folder: Folder, program: system.Setting, local: Zone) -> Duration {
   if reply is :cannot_start(reason) { fail CannotStart { reason } }
 
   // This keeps to the speed even if the helper doesn't.
-  max(started + Duration.from_ms((call.length * 1000).ceil_div(call.speed)) - Clock.monotonic(), 0s)
+  max(started + call.duration() - Clock.monotonic(), 0s)
 }
 
 fn charge_call(folder: Folder, config: Config, local: Zone) -> Call? {

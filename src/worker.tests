@@ -336,9 +336,10 @@ test "each visitor can cancel on a full disk, and the pieces stay until the last
   (tickets, meanwhile) = (each(1, 3), each(Meanwhile.all))
 
   // The disk fills in the middle of a piece, or when a whole piece is to be put on record.
-  free_bytes = each(9000, 6700)
+  (free_bytes, is_midway) = each((10_000, true), (7300, false))
   with_telecenter(() => {
     worker = fill_disk(tickets, free_bytes)
+    expect worker.stderr().contains("can't store a piece") == is_midway
     main_host().edit_disk(disk => { disk.free_bytes = 0 })
     if meanwhile is not :worker_runs { worker.signal(:kill) }
     for ticket in 1..=tickets {
