@@ -59,7 +59,13 @@ pub fn Lane.time_to_fetch(self, bytes: i128) -> Moment? {
 // of the night.
 const cushion_seconds = 3
 
-pub data Capacity { free: Lane, paid: Lane, cushion: Size }
+pub data Capacity { free: Lane, paid: Lane, cushion: Size, overhead: Size }
+
+// The paid lane allows for one short piece, but every file ends with its own. So each books an
+// overhead more than it needs, and the line is taken to hold one more.
+pub fn Capacity.padded(self, paid: Volume) -> Volume {
+  if paid == 0 { 0 } else { paid + @overhead }
+}
 
 // How much of a file a budget pays for, once each piece's overhead is taken out.
 fn affordable(budget: Size, piece: Size, overhead: Size) -> Size {
@@ -131,5 +137,10 @@ pub fn estimate(config: Config, windows: [Window], ledger: Ledger, room: Room) -
     }
   }
 
-  Capacity { free, paid, cushion: cushion_seconds * config.speed.bytes }
+  Capacity {
+    free,
+    paid,
+    cushion: cushion_seconds * config.speed.bytes,
+    overhead: config.overhead.bytes,
+  }
 }

@@ -717,3 +717,12 @@ test "a piece that was cut off isn't counted on for long" {
   if each(true, false) { world.now += 2m } else { expect world.begin() is none }
   expect world.payments() == []
 }
+
+test "the overhead of a newcomer's short piece doesn't come out of a promised file's allowance" {
+  (allowance, finished) = each((2019, 1), (2020, 2))
+  var world = World { config: line(allowance, overhead: 10), now: march(1, 9h) }
+  world.ask_with_size(1000, march(1, 12h))
+  world.ask_with_size(1000, march(1, 11h))
+  world.run_until(march(1, 12h))
+  expect world.finished.has(1) and world.finished.size == finished
+}

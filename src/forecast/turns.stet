@@ -21,12 +21,12 @@ fn split(need: Size, room: Share) -> Share? {
 type Turn {
   promise: Promise,
   share: Share,
-  booked: Share,  // Its share, and as much of a cushion as there was room for.
+  booked: Share,  // Its share, padded, and as much of a cushion as there was room for.
   holds: Share,   // All that the line can bring in by its deadline.
 }
 
 fn bytes_by(capacity: Capacity, due: Moment) -> Share {
-  Share { free: capacity.free.bytes_by(due), paid: capacity.paid.bytes_by(due) }
+  Share { free: capacity.free.bytes_by(due), paid: capacity.paid.bytes_by(due) + capacity.overhead }
 }
 
 // What the other downloads leave for this one, without being late themselves.
@@ -100,6 +100,7 @@ fn offer(turns: [Turn], wanted: Promise, queue: Queue, capacity: Capacity, now: 
   need = try (try queue.downloads.get(wanted.download)).progress.remaining()
   due = wanted.due
   var room = room_for(turns, wanted.download, due, capacity)
+  room.paid = max(room.paid - capacity.overhead, 0)
 
   // Free hours beyond the horizon aren't counted, and may be enough, so nothing is paid yet. The
   // paid room is still there for the others.
@@ -114,7 +115,7 @@ fn offer(turns: [Turn], wanted: Promise, queue: Queue, capacity: Capacity, now: 
   Turn {
     promise,
     share,
-    booked: Share { ..share, free: room.free },
+    booked: Share { free: room.free, paid: capacity.padded(share.paid) },
     holds: bytes_by(capacity, due),
   }
 }
