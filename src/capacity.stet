@@ -59,7 +59,14 @@ pub fn Lane.time_to_fetch(self, bytes: i128) -> Moment? {
 // of the night.
 const cushion_seconds = 3
 
-pub data Capacity { free: Lane, paid: Lane, cushion: Size, overhead: Size }
+pub data Capacity {
+  free: Lane,
+  paid: Lane,
+  large: Lane,  // The most that large files may have of the paid lane.
+  cushion: Size,
+  overhead: Size,
+  small_file: Size,
+}
 
 // The paid lane allows for one short piece, but every file ends with its own. So each books an
 // overhead more than it needs, and the line is taken to hold one more.
@@ -70,6 +77,23 @@ pub fn Capacity.padded(self, paid: Volume) -> Volume {
 // How much of a file a budget pays for, once each piece's overhead is taken out.
 fn affordable(budget: Size, piece: Size, overhead: Size) -> Size {
   max(budget - budget.ceil_div(piece + overhead) * overhead, 0)
+}
+
+// Adds as much of the run as the budget pays for.
+fn Lane.buy(edit self, run: Run, edit budget: Size, piece: Size, overhead: Size) {
+  bytes = min(run.bytes, affordable(budget, piece, overhead))
+  budget -= bytes + bytes.ceil_div(piece) * overhead
+  @runs.push(Run { ..run, bytes })
+}
+
+data Budget { paid: Size, large: Size }
+
+// A small file is fetched straight away. So one that counted on a later month's reserve would use
+// the data that a large file was promised in an earlier month.
+fn budget_for(ledger: Ledger, config: Config, month: YearMonth, earlier_large: Lane) -> Budget {
+  large = ledger.left_for_large(config, month)
+  counts_reserve = earlier_large.runs.all(run => run.bytes == 0)
+  Budget { paid: if counts_reserve { ledger.left(config, month) } else { large }, large }
 }
 
 // Cuts a window in two where the room's count runs out, so that each part has one speed.
@@ -105,7 +129,7 @@ pub fn estimate(config: Config, windows: [Window], ledger: Ledger, room: Room) -
     parts_add_up(config, windows, room, deadline)
   }
 
-  var free = Lane {}, paid = Lane {}, budgets = Map<YearMonth, Size>()
+  var free = Lane {}, paid = Lane {}, large = Lane {}, budgets = Map<YearMonth, Budget>()
   parts = windows.flat_map(window => cut_at(window, room.until))
   prove parts == windows.flat_map(window => parts_of(window, room.until))
   for done, window in parts {
@@ -125,14 +149,14 @@ pub fn estimate(config: Config, windows: [Window], ledger: Ledger, room: Room) -
           == free_in_part(config, window, room, deadline)
     }
 
+    run = Run { start: window.start, speed, bytes }
     match window.tariff {
-      :free => free.runs.push(Run { start: window.start, speed, bytes })
+      :free => free.runs.push(run)
       :paid(month) => {
-        edit budget = budgets.get_or_insert(month, ledger.left(config, month))
-        piece = piece_size(line_speed)
-        fetched = min(bytes, affordable(budget, piece, config.overhead.bytes))
-        budget -= fetched + fetched.ceil_div(piece) * config.overhead.bytes
-        paid.runs.push(Run { start: window.start, speed, bytes: fetched })
+        edit budget =
+          budgets.get_or_insert_by(month, () => budget_for(ledger, config, month, large))
+        paid.buy(run, edit budget.paid, piece_size(line_speed), config.overhead.bytes)
+        large.buy(run, edit budget.large, piece_size(line_speed), config.overhead.bytes)
       }
     }
   }
@@ -140,7 +164,9 @@ pub fn estimate(config: Config, windows: [Window], ledger: Ledger, room: Room) -
   Capacity {
     free,
     paid,
+    large,
     cushion: cushion_seconds * config.speed.bytes,
     overhead: config.overhead.bytes,
+    small_file: config.small_file.bytes,
   }
 }

@@ -25,7 +25,7 @@ test "the free lane only moves at night" {
 
 test "the paid lane stops at what's left of the allowance, until it renews" {
   var ledger = Ledger.new()
-  expect ledger.charge(line(), time.date(march(1, 0h)), 4000)
+  expect ledger.charge(line(), time.date(march(1, 0h)), 4000, :small)
   paid = from(march(1, 9h), line(allowance: 5000), ledger).paid
   expect paid.bytes_by(march(31, 23h)) == 1000
   expect paid.bytes_by(march(32, 12h)) == 6000

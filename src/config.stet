@@ -30,6 +30,8 @@ pub data Config {
   busy_speed: Amount? = none,
   busy_people: People = 1,
   overhead: Amount = Amount { bytes: 10_000 },  // What a call costs besides the file's own bytes.
+  small_file: Amount = Amount { bytes: 5_000_000 },
+  reserve: Amount = Amount { bytes: 0 },  // The part of the allowance that large files can't use.
 } where 1 <= speed.bytes <= 100_000_000_000, "speed must be from 1 byte to 100GB"
 
 pub Config is Json
@@ -37,3 +39,5 @@ pub Config is Json
 pub fn Config.speed_when_busy(self) -> Size {
   min(@busy_speed?.bytes else @speed.bytes / 5, @speed.bytes)
 }
+
+pub fn Config.large_allowance(self) -> Size { max(@allowance.bytes - @reserve.bytes, 0) }

@@ -29,6 +29,8 @@ pub data Promise {
 // `free` and `paid` add up to the rest of the file. `ready_at` is none if it's beyond the horizon.
 pub data Prediction { download: Int, free: Size, paid: Size, ready_at: Moment? }
 
+fn later(a: Moment?, b: Moment?) -> Moment? { max(try a, try b) }
+
 fn time_turns(turns: [Turn], capacity: Capacity, now: Moment) -> List<Prediction> {
   claim result.size == turns.size
   claim every id: Int {
@@ -41,15 +43,22 @@ fn time_turns(turns: [Turn], capacity: Capacity, now: Moment) -> List<Prediction
       and result[at].paid == turn.share.paid
   }
 
-  var predictions = List<Prediction>(), free_used = i128(0), paid_used = 0
+  var predictions = List<Prediction>(), free_used = i128(0), paid_used = 0, large_used = 0
   for turn in turns {
     Share { free, paid } = turn.share
     free_done = if free == 0 { now } else { capacity.free.time_to_fetch(free_used + free) }
     paid_done = if paid == 0 { now } else { capacity.paid.time_to_fetch(paid_used + paid) }
-    ready_at = if free_done is some(a) and paid_done is some(b) { max(a, b) } else { none }
+    large_done = if turn.booked.large == 0 {
+      now
+    } else {
+      capacity.large.time_to_fetch(large_used + paid)
+    }
+
+    ready_at = later(free_done, later(paid_done, large_done))
     predictions.push(Prediction { download: turn.promise.download, free, paid, ready_at })
     free_used += turn.booked.free
     paid_used += turn.booked.paid
+    large_used += turn.booked.large
   }
 
   predictions

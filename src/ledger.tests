@@ -1,3 +1,4 @@
+import ./config { Amount }
 import ./samples { line }
 import ./state { State }
 
@@ -7,15 +8,15 @@ const april = YearMonth { year: 2027, month: 4 }
 test "each month's allowance can be used to its last byte, and no further" {
   config = line(allowance: 100)
   var ledger = Ledger.new()
-  expect ledger.charge(config, march.first_day(), 60)
-  expect not ledger.charge(config, march.last_day(), 41)
-  expect ledger.charge(config, march.last_day(), 40)
+  expect ledger.charge(config, march.first_day(), 60, :small)
+  expect not ledger.charge(config, march.last_day(), 41, :small)
+  expect ledger.charge(config, march.last_day(), 40, :small)
   expect ledger.left(config, march) == 0 and ledger.left(config, april) == 100
 }
 
 test "nothing is left of an allowance that was lowered" {
   var ledger = Ledger.new()
-  expect ledger.charge(line(allowance: 100), march.first_day(), 60)
+  expect ledger.charge(line(allowance: 100), march.first_day(), 60, :small)
   expect ledger.left(line(allowance: 50), march) == 0
 }
 
@@ -23,4 +24,16 @@ test "a ledger that was saved by months keeps each month's total" (renews_on: ti
   config = Config { ..line(), renews_on }
   ledger = json.decode_saved<State>(`{"ledger": {"months": {"2027-03": 60, "2027-04": 7}}}`).ledger
   expect ledger.spent(config, march) == 60 and ledger.spent(config, april) == 7
+  expect ledger.spent_on_large(config, march) == 60
+}
+
+test "large files stop at the reserve, and small ones may use all of the allowance" {
+  config = Config { ..line(allowance: 100), reserve: Amount { bytes: 30 } }
+  var ledger = Ledger.new()
+  expect ledger.charge(config, march.first_day(), 20, :small)
+  expect not ledger.charge(config, march.first_day(), 71, :large)
+  expect ledger.charge(config, march.first_day(), 70, :large)
+  expect ledger.left_for_large(config, march) == 0 and ledger.left(config, march) == 10
+  expect ledger.charge(config, april.first_day(), 90, :small)
+  expect ledger.left_for_large(config, april) == 10
 }

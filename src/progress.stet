@@ -58,6 +58,11 @@ pub fn Progress.remaining(self) -> Size? {
   if @stage is :fetching(partial) { partial.edition.size - partial.have } else { none }
 }
 
+// It goes by the whole file, however little of it is left.
+pub fn Progress.is_large(self, small_file: Size) -> Bool {
+  @stage is :fetching(partial) and partial.edition.size > small_file
+}
+
 pub fn Progress.ended_at(self) -> Moment? {
   match @stage {
     :ready(at) | :abandoned(at, _) => at

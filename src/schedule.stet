@@ -6,7 +6,7 @@ import ./config { Config, Speed }
 import ./downloads { Queue }
 import ./forecast { Forecast, Prediction }
 import ./incoming { Incoming }
-import ./ledger
+import ./ledger { Purpose }
 import ./link { Link }
 import ./state { State }
 import ./tariffs { Tariff }
@@ -110,12 +110,28 @@ fn due_lookups(queue: Queue, tariff: Tariff, now: Moment) -> List<Job> {
 // A lookup's overhead comes out of the allowance, and the promised files may need all that's left.
 fn can_spare_lookup(state: State, config: Config, local: Zone, now: Moment) -> Bool {
   var charged = copy state
-  charged.ledger.charge(config, local.to_local(now).date, config.overhead.bytes)
+  charged.ledger.charge(config, local.to_local(now).date, config.overhead.bytes, :small)
     and outlook(charged, config, local, now).promised == outlook(state, config, local, now).promised
 }
 
-fn due_piece(queue: Queue, download: Int, wanted: Size, limit: Size, now: Moment) -> Job? {
+// The most that a call may fetch now. It's less for a large file that has come up to the reserve.
+data Longest { piece: Size, large_piece: Size, small_file: Size } where large_piece <= piece
+
+// Returns none if not even a lookup can be paid for.
+fn longest_now(state: State, config: Config, tariff: Tariff, speed: Speed) -> Longest? {
+  var piece = capacity.piece_size(speed), large_piece = piece
+  if tariff is :paid(month) {
+    overhead = config.overhead.bytes
+    piece = min(piece, try Size.of(state.ledger.left(config, month) - overhead))
+    large_piece = min(piece, max(state.ledger.left_for_large(config, month) - overhead, 0))
+  }
+
+  Longest { piece, large_piece, small_file: config.small_file.bytes }
+}
+
+fn due_piece(queue: Queue, download: Int, wanted: Size, longest: Longest, now: Moment) -> Job? {
   progress = queue.downloads[download].progress
+  limit = if progress.is_large(longest.small_file) { longest.large_piece } else { longest.piece }
   length = min(wanted, progress.piece_size(limit))
   if length > 0 and progress.is_due(now) { Job { download, length } } else { none }
 }
@@ -124,17 +140,17 @@ fn due_pieces(
   queue: Queue,
   predicted: [Prediction],
   tariff: Tariff,
-  limit: Size,
+  longest: Longest,
   now: Moment,
 ) -> List<Job> {
-  claim every job in result { job.length <= limit }
+  claim every job in result { job.length <= longest.piece }
   claim every job in result {
     tariff is :free or any prediction in predicted {
       prediction.download == job.download and job.length <= prediction.paid
     }
   }
 
-  claim if result.is_empty() and tariff is :free and limit > 0 {
+  claim if result.is_empty() and tariff is :free and longest.large_piece > 0 {
     every prediction in predicted {
       prediction.free + prediction.paid == 0
         or not queue.downloads[prediction.download].progress.is_due(now)
@@ -142,9 +158,9 @@ fn due_pieces(
   }
 
   // If those who were promised the free hours can't use them, they go to bytes that would be paid.
-  paid = predicted.filter_map(plan => due_piece(queue, plan.download, plan.paid, limit, now))
+  paid = predicted.filter_map(plan => { due_piece(queue, plan.download, plan.paid, longest, now) })
   if tariff is :paid(_) { return paid }
-  predicted.filter_map(plan => due_piece(queue, plan.download, plan.free, limit, now)) + paid
+  predicted.filter_map(plan => due_piece(queue, plan.download, plan.free, longest, now)) + paid
 }
 
 // Takes the first job that isn't stuck, unless the stuck ones before it are owed a turn.
@@ -169,12 +185,7 @@ fn choose(
   if window.start > now { return none }
   tariff = window.tariff
   speed = try state.room.speed_at(config, now)
-
-  var limit = capacity.piece_size(speed)
-  if tariff is :paid(month) {
-    left = state.ledger.left(config, month)
-    limit = min(limit, try Size.of(left - config.overhead.bytes))
-  }
+  longest = try longest_now(state, config, tariff, speed)
 
   var lookups = due_lookups(state.queue, tariff, now)
   if tariff is :paid(_)
@@ -184,7 +195,7 @@ fn choose(
     lookups.clear()
   }
 
-  jobs = lookups + due_pieces(state.queue, predicted, tariff, limit, now)
+  jobs = lookups + due_pieces(state.queue, predicted, tariff, longest, now)
   Job { download: id, length } = try next_job(state, jobs, now)
   download = state.queue.downloads[id]
   Call {
@@ -196,6 +207,11 @@ fn choose(
     tariff,
     ends_by: now + tariffs.call_limit,
   }
+}
+
+fn purpose_of(call: Call, state: State, config: Config) -> Purpose {
+  progress = state.queue.downloads[call.download].progress
+  if progress.is_large(config.small_file.bytes) { :large } else { :small }
 }
 
 spec fn may_use_free_hours(state: State, config: Config, local: Zone, now: Moment) -> Bool {
@@ -298,7 +314,8 @@ pub fn begin_call(edit state: State, config: Config, local: Zone, now: Moment) -
   call = try choose(state, predictions, config, local, now)
   if call.tariff is :paid(_) {
     cost = call.length + config.overhead.bytes
-    if not state.ledger.charge(config, local.to_local(now).date, cost) { return none }
+    purpose = purpose_of(call, state, config)
+    if not state.ledger.charge(config, local.to_local(now).date, cost, purpose) { return none }
   }
 
   state.last_call = now

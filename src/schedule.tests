@@ -726,3 +726,43 @@ test "the overhead of a newcomer's short piece doesn't come out of a promised fi
   world.run_until(march(1, 12h))
   expect world.finished.has(1) and world.finished.size == finished
 }
+
+test "a film stays out of the reserve, and a form that's due before it can still be fetched" {
+  var world = morning(allowance: 12_050_000)
+  world.config.reserve.bytes = 3_020_000  // The form's cost, and the overhead that the film keeps.
+  for size in [9_000_001, 9_000_000] { world.ask_with_size(size, march(1, 18h)) }
+  world.ask_with_size(3_000_000, march(1, 9h + 20s))
+  expect world.payments() == [(2, 9_000_000), (3, 3_000_000)]
+  world.run_until(march(1, 18h))
+  expect world.finished.keys() == [3, 2] and not world.paid.has(1)
+}
+
+test "small files may use more than the reserve, but none of what's promised" {
+  var world = morning(allowance: 15_000_000)
+  world.config.reserve.bytes = 1_000_000
+  world.ask_with_size(9_000_000, march(1, 18h))
+  for size in [5_000_000, 1_000_000] { world.ask_with_size(size, march(1, 10h)) }
+  expect world.payments() == [(1, 9_000_000), (2, 5_000_000)]
+}
+
+test "a film that needs two months' data waits at the reserve, and loses none of it to a form" {
+  var world = morning(allowance: 15_000_000)
+  world.config = Config {
+    ..world.config,
+    reserve: Amount { bytes: 4_000_000 },
+    renews_on: 2,
+    free_until: hour(0),
+  }
+
+  world.ask_with_size(21_900_000, march(2, 18h))
+
+  // The second form is promised once the film has reached the reserve. It may then still go first.
+  (first_back, first_done) = each((17h, 2), (19h, 3))
+  for back in [first_back, 17h] { world.ask_with_size(3_000_000, march(2, back)) }
+  expect world.payments() == [(1, 21_900_000), (2, 3_000_000)]
+  expect world.in_time()[1].ready_at is some(at) and at > march(2, 0h)
+  world.run_until(march(1, 23h))
+  expect world.finished.keys() == [first_done] and world.paid[1] == 11_000_000 - 3 * 10_000
+  world.run_until(march(2, 17h))
+  expect world.finished.size == 3
+}

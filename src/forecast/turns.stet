@@ -18,19 +18,26 @@ fn split(need: Size, room: Share) -> Share? {
   Share { free: room.free, paid: need - room.free }
 }
 
+// Bytes in each of the line's lanes. A large file's paid bytes are in both of the last two.
+data Load { free: Volume, paid: Volume = 0, large: Volume = 0 }
+
 type Turn {
   promise: Promise,
   share: Share,
-  booked: Share,  // Its share, padded, and as much of a cushion as there was room for.
-  holds: Share,   // All that the line can bring in by its deadline.
+  booked: Load,  // Its share, padded, and as much of a cushion as there was room for.
+  holds: Load,   // All that the line can bring in by its deadline.
 }
 
-fn bytes_by(capacity: Capacity, due: Moment) -> Share {
-  Share { free: capacity.free.bytes_by(due), paid: capacity.paid.bytes_by(due) + capacity.overhead }
+fn bytes_by(capacity: Capacity, due: Moment) -> Load {
+  Load {
+    free: capacity.free.bytes_by(due),
+    paid: capacity.paid.bytes_by(due) + capacity.overhead,
+    large: capacity.large.bytes_by(due) + capacity.overhead,
+  }
 }
 
 // What the other downloads leave for this one, without being late themselves.
-fn room_for(turns: [Turn], download: Int, due: Moment, capacity: Capacity) -> Share {
+fn room_for(turns: [Turn], download: Int, due: Moment, capacity: Capacity) -> Load {
   proved require is_in_order(turns),
     every turn in turns {
       turn.holds.free == capacity.free.holds_by(turn.promise.due)
@@ -41,7 +48,8 @@ fn room_for(turns: [Turn], download: Int, due: Moment, capacity: Capacity) -> Sh
   claim is_room(turns, capacity, download, due, :paid, result.paid)
 
   holds = bytes_by(capacity, due)
-  var free = holds.free, paid = holds.paid, free_taken = 0, paid_taken = 0
+  var free = holds.free, paid = holds.paid, large = holds.large
+  var free_taken = 0, paid_taken = 0, large_taken = 0
   for done, turn in turns {
     invariant free_taken == all_others(turns[..done], download, :free)
     invariant paid_taken == all_others(turns[..done], download, :paid)
@@ -71,11 +79,13 @@ fn room_for(turns: [Turn], download: Int, due: Moment, capacity: Capacity) -> Sh
     if turn.promise.download == download { continue }
     free_taken += turn.booked.free
     paid_taken += turn.booked.paid
+    large_taken += turn.booked.large
     free = min(free, max(holds.free, turn.holds.free) - free_taken)
     paid = min(paid, max(holds.paid, turn.holds.paid) - paid_taken)
+    large = min(large, max(holds.large, turn.holds.large) - large_taken)
   }
 
-  Share { free, paid }
+  Load { free, paid, large }
 }
 
 // Returns none if the download can't be ready in time, in the room that the others have left.
@@ -97,10 +107,13 @@ fn offer(turns: [Turn], wanted: Promise, queue: Queue, capacity: Capacity, now: 
     result is some(turn) and turn.is_just(wanted, queue, capacity)
   }
 
-  need = try (try queue.downloads.get(wanted.download)).progress.remaining()
+  progress = (try queue.downloads.get(wanted.download)).progress
+  need = try progress.remaining()
+  is_large = progress.is_large(capacity.small_file)
   due = wanted.due
-  var room = room_for(turns, wanted.download, due, capacity)
-  room.paid = max(room.paid - capacity.overhead, 0)
+  left = room_for(turns, wanted.download, due, capacity)
+  paid_left = if is_large { min(left.paid, left.large) } else { left.paid }
+  var room = Share { free: left.free, paid: max(paid_left - capacity.overhead, 0) }
 
   // Free hours beyond the horizon aren't counted, and may be enough, so nothing is paid yet. The
   // paid room is still there for the others.
@@ -112,10 +125,11 @@ fn offer(turns: [Turn], wanted: Promise, queue: Queue, capacity: Capacity, now: 
   share = try split(need, room)
   joiners = if share.paid > 0 { Joiners.may_pay } else { wanted.joiners }
   promise = Promise { ..wanted, shortfall: whole - room.free, joiners }
+  paid = capacity.padded(share.paid)
   Turn {
     promise,
     share,
-    booked: Share { free: room.free, paid: capacity.padded(share.paid) },
+    booked: Load { free: room.free, paid, large: if is_large { paid } else { 0 } },
     holds: bytes_by(capacity, due),
   }
 }
@@ -198,9 +212,12 @@ fn book_late(edit turns: List<Turn>, download: Int, need: Size, booked: i128, no
     taken -= turns[at].booked.free
   }
 
-  share = Share { free: need, paid: 0 }
-  holds = Share { free: 0, paid: 0 }
-  turns.insert(at, Turn { promise: Promise { download, due: now }, share, booked: share, holds })
+  turns.insert(at, Turn {
+    promise: Promise { download, due: now },
+    share: Share { free: need, paid: 0 },
+    booked: Load { free: need },
+    holds: Load { free: 0 },
+  })
 }
 
 // The downloads that have no turn are late, and go smallest first.

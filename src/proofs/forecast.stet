@@ -3,7 +3,7 @@ part of forecast
 
 spec fn turns_of(turns: [Turn], id: Int) -> Int { turns.count(turn => turn.promise.download == id) }
 
-spec fn Share.bytes_in(self, hours: Hours) -> Int {
+spec fn Load.bytes_in(self, hours: Hours) -> Int {
   if hours is :free { @free } else { @paid }
 }
 
