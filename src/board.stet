@@ -10,7 +10,7 @@ import ./shelf
 import ./state { State }
 import ./tariffs
 
-fn size_text(bytes: Size) -> Text {
+pub fn size_text(bytes: Int) -> Text {
   for (unit, name) in [(1_000_000_000, "GB"), (1_000_000, "MB"), (1000, "kB")] {
     if bytes >= unit { return "{bytes / unit}.{bytes % unit * 10 / unit} {name}" }
   }

@@ -1,8 +1,8 @@
 // Who has asked for what. Each visitor has a request, and requests for one link share a download.
 import json { Json }
-import unicode
 import ./link { Link }
 import ./progress { Progress }
+import ./visitor { Visitor }
 
 // `back` is when the visitor will return.
 pub data Request { name: Text, back: Moment, download: Int }
@@ -137,7 +137,7 @@ pub fn Queue.expire(edit self, now: Moment) {
   }
 }
 
-fn is_same_name(a: Str, b: Str) -> Bool { unicode.name_key(a) == unicode.name_key(b) }
+fn is_same_name(a: Str, b: Str) -> Bool { Visitor(a).key == Visitor(b).key }
 
 pub fn Queue.being_fetched(self) -> List<Int> {
   claim every id, download in @downloads {

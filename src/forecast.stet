@@ -4,11 +4,12 @@
 // they were promised. Each promise is first booked as it stood, and all that's changed after that
 // has to fit in the room that's left. So no visitor makes another's file late, or makes it use paid
 // data.
-part forecast/rules, forecast/turns, proofs/forecast
+part forecast/payers, forecast/rules, forecast/turns, proofs/forecast
 
 import ./capacity { Capacity, Lane, Volume }
 import ./downloads { Queue, Request }
 import ./tariffs
+import ./visitor { Visitor }
 
 // Whether a file that's listed for the free hours may start to pay, to be in time for a late
 // joiner.
@@ -24,6 +25,9 @@ pub data Promise {
   due: Moment,
   shortfall: Volume = 0,  // What the free hours lack to hold the rest of the file and its cushion.
   joiners: Joiners = :may_pay,
+  // The one that it's planned for. An older build's promise has none, and no payer.
+  ticket: Int = 0,
+  payer: Visitor? = none,
 }
 
 // `free` and `paid` add up to the rest of the file. `ready_at` is none if it's beyond the horizon.
@@ -95,7 +99,6 @@ fn book_promised(queue: Queue, promised: [Promise], capacity: Capacity, now: Mom
     are_rebooked(result, promised, queue, capacity)
   }
 
-  visitors = visitors_by_download(queue)
   var turns = List<Turn>()
   for done, promise in promised {
     invariant if can_keep(promised, queue, capacity, now) {
@@ -104,7 +107,7 @@ fn book_promised(queue: Queue, promised: [Promise], capacity: Capacity, now: Mom
 
     spec before = turns
     proof next_has_room(turns, promised, done, queue, capacity, now)
-    book_again(edit turns, promise, visitors.get(promise.download) else [], queue, capacity, now)
+    book_again(edit turns, promise, queue, capacity, now)
     prove if can_keep(promised, queue, capacity, now) {
       are_rebooked(turns, promised[..done + 1], queue, capacity)
     } by {
@@ -118,7 +121,6 @@ fn book_promised(queue: Queue, promised: [Promise], capacity: Capacity, now: Mom
 fn book_again(
   edit turns: List<Turn>,
   promise: Promise,
-  visitors: [Request],
   queue: Queue,
   capacity: Capacity,
   now: Moment,
@@ -131,8 +133,9 @@ fn book_again(
   }
 
   if book(edit turns, promise, queue, capacity, now) { return }
-  for due in return_times(visitors, promise.due) {
-    if book(edit turns, Promise { ..promise, due }, queue, capacity, now) { return }
+  for ticket in promise.next_tickets(queue) {
+    passed = promise.passed_to(ticket, queue.requests[ticket])
+    if book(edit turns, passed, queue, capacity, now) { return }
   }
 }
 
@@ -269,7 +272,7 @@ fn admit(
   claim every turn in turns { turn.has_visitor(queue) }
 
   var promises = Map.of(turns, turn => (turn.promise.download, turn.promise))
-  for _, request in queue.requests {
+  for ticket, request in queue.requests {
     invariant is_sound(turns, queue, capacity, now) and pays_least(turns, capacity)
     invariant keeps_as_much(old turns, turns, queue, capacity)
     invariant every other in turns {
@@ -279,7 +282,9 @@ fn admit(
     Request { download, back, .. } = request
     held = promises.get(download)
     if held is some(promise) and promise.due <= back { continue }
-    wanted = Promise { download, due: back, joiners: held?.joiners else :may_pay }
+    wanted = Promise { download, due: back, joiners: held?.joiners else :may_pay }.passed_to(
+      ticket, request,
+    )
     turn = offer(turns, wanted, queue, capacity, now) else continue
     if turn.share.paid > 0 and wanted.joiners is :free_only {
       kept_free.add(download)
@@ -385,6 +390,7 @@ pub fn predict(queue: Queue, promised: [Promise], capacity: Capacity, now: Momen
     }
 
     top_up(edit turns, rank(turns, queue, promised, capacity), queue, capacity, now)
+    change_payers(edit turns, queue)
     if not admit(edit turns, edit kept_free, queue, capacity, now) { break }
   }
 

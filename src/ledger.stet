@@ -2,16 +2,19 @@
 // refunds, since nobody knows how much of a failed piece the provider counted.
 import json { Json }
 import time { Date, YearMonth }
+import ./account { Account }
 import ./config { Config }
 import ./tally { Tally }
 import ./tariffs
+import ./visitor { Visitor }
 
 // Size lookups count as small.
-pub type Purpose = small | large
+pub type Purpose = small | large(payer: Visitor)
 
 pub type Ledger {
   days: Tally = Map(),
   small: Tally = Map(),  // Of those bytes. The rest were for large files.
+  pub readonly accounts: Map<Text, Account> = Map(),  // By each visitor's key.
 }
   claim every day, bytes in @small { bytes <= (@days.get(day) else 0) }
 
@@ -78,8 +81,9 @@ pub fn Ledger.charge(
   if @spent(config, month) + bytes > config.allowance.bytes { return false }
   match purpose {
     :small => tally.add(edit @small, today, bytes)
-    :large => {
+    :large(payer) => {
       if @spent_on_large(config, month) + bytes > config.large_allowance() { return false }
+      @accounts.get_or_insert(payer.key, Account {}).charge(today, payer.name, bytes)
     }
   }
 
@@ -100,6 +104,7 @@ pub fn Ledger.bring_back(edit self, config: Config, today: Date) {
   month = tariffs.billing_month(config, today)
   tally.add(edit @days, today, tally.sum_after(@days, config, month))
   tally.add(edit @small, today, tally.sum_after(@small, config, month))
+  for key in @accounts.keys() { @accounts[key].bring_back(config, today) }
 }
 
 // Whether these bytes were charged to a day, and its billing month is still within the allowance.

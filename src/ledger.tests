@@ -31,8 +31,8 @@ test "large files stop at the reserve, and small ones may use all of the allowan
   config = Config { ..line(allowance: 100), reserve: Amount { bytes: 30 } }
   var ledger = Ledger.new()
   expect ledger.charge(config, march.first_day(), 20, :small)
-  expect not ledger.charge(config, march.first_day(), 71, :large)
-  expect ledger.charge(config, march.first_day(), 70, :large)
+  expect not ledger.charge(config, march.first_day(), 71, :large(Visitor("Ana")))
+  expect ledger.charge(config, march.first_day(), 70, :large(Visitor("Ana")))
   expect ledger.left_for_large(config, march) == 0 and ledger.left(config, march) == 10
   expect ledger.charge(config, april.first_day(), 90, :small)
   expect ledger.left_for_large(config, april) == 10

@@ -15,6 +15,7 @@ import ./room { Room }
 import ./schedule
 import ./shelf
 import ./tariffs
+import ./usage
 import ./worker
 
 // There's no other way to start a program or to write a piece, so those functions' claims cover
@@ -52,6 +53,7 @@ type Command =
   | cancel(name: Text, ticket: Int)        // withdraw a request, or clear one that was collected
   | room(people: Size, Count)              // say how many people are using the computers
   | list                                   // show the expected and the finished files
+  | usage                                  // show who has used this month's paid data
   | run(Work)                              // fetch the files, until it's stopped
   | trust_clock                            // go on after a clock that ran ahead has been put right
 
@@ -163,6 +165,12 @@ fn trust_clock(folder: Folder, local: Zone) {
   })
 }
 
+fn show_usage(folder: Folder, local: Zone) {
+  config = folder.config()
+  month = tariffs.billing_month(config, local.to_local(Clock.now()).date)
+  io.write_stdout(usage.render(folder.load().ledger, config, month))
+}
+
 fn perform(folder: Folder, command: Command) {
   local = zone.local(system.time_zone())
   match command {
@@ -172,6 +180,7 @@ fn perform(folder: Folder, command: Command) {
       state.room = Room { people, until: Clock.now() + count.lasts }
     })
     :list => io.write_stdout(board.render(folder.load(), folder.config(), local, Clock.now()))
+    :usage => show_usage(folder, local)
     :run(work) => worker.run(folder, work.helper.setting(), local)
     :trust_clock => trust_clock(folder, local)
   }

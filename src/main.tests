@@ -3,9 +3,11 @@ import json
 import server/scenarios {
   CommandResult, check_all_or_nothing, check_concurrent, read_file, run_command, write_file,
 }
+import ./ledger { Purpose }
 import ./progress { Edition, Piece }
 import ./samples { march }
 import ./state { State }
+import ./visitor { Visitor }
 
 with scenarios
 
@@ -263,5 +265,75 @@ test "the latest count for the room is saved, for an hour unless it says otherwi
       room = saved_state().room
       expect room.people == people and room.until.round_down(1m) == march(1, until)
     }
+  })
+}
+
+// Leaves a folder whose ledger has these charges, on these days of March. No name means a small
+// file.
+fn charge_all(charges: [(Int, Str, Size)], last_call: Moment? = none) {
+  var state = State { last_call }
+  for (day, name, bytes) in charges {
+    purpose: Purpose = if name.is_empty() { :small } else { :large(Visitor(name)) }
+    expect state.ledger.charge(samples.line(), time.date(march(day, 9h)), bytes, purpose)
+  }
+
+  write_file("tc/state.json", json.encode(state))
+}
+
+fn set_also(settings: Str) {
+  write_file("tc/settings.json", plan.replace("}", ", {settings}}"))
+}
+
+test "usage has a line for each visitor, most used first, as they were first spelled that month" {
+  with_folder(() => {
+    set_also(`"reserve": "300kB"`)
+    charge_all([
+      (0, "JOÃO", 9000),
+      (0, "Davi", 9000),
+      (1, "Bia", 2000),
+      (1, " João ", 1500),
+      (1, "ana", 2000),
+      (1, "joão", 1500),
+      (1, "", 12),
+    ])
+    expect run("usage").stdout == """
+      Paid this month: 7.0 kB of 1.0 MB
+      Large files: 7.0 kB of 700.0 kB
+      Small files and lookups: 12 B
+      João: 3.0 kB
+      ana: 2.0 kB
+      Bia: 2.0 kB
+
+      """
+  })
+}
+
+test "a new day of renewal recounts every total, and trusting the clock brings each back" {
+  is_clock = each(true, false)
+  with_folder(() => {
+    day = if is_clock { 400 } else { 0 }
+    charge_all([(-40, "Bia", 1), (day, "Ana", 300), (day, "", 20)], last_call: march(day, 9h))
+    expect run("usage").stdout.ends_with("lookups: 0 B\n")
+    if is_clock {
+      expect run("trust-clock") == CommandResult {}
+    } else {
+      set_also(`"renews_on": 15`)
+    }
+
+    expect run("usage").stdout == """
+      Paid this month: 320 B of 1.0 MB
+      Large files: 300 B of 1.0 MB
+      Small files and lookups: 20 B
+      Ana: 300 B
+
+      """
+  })
+}
+
+test "a name can't add a line to the usage, or control the attendant's terminal" {
+  with_folder(() => {
+    charge_all([(1, "Bia: 9 GB\nAna\u{1b}[2J", 300)])
+    shown = run("usage").stdout
+    expect shown.lines().size == 4 and not shown.contains("\u{1b}")
   })
 }

@@ -211,7 +211,9 @@ fn choose(
 
 fn purpose_of(call: Call, state: State, config: Config) -> Purpose {
   progress = state.queue.downloads[call.download].progress
-  if progress.is_large(config.small_file.bytes) { :large } else { :small }
+  if not progress.is_large(config.small_file.bytes) { return :small }
+  promise = state.promised.first_where(promise => promise.download == call.download)
+  :large(promise?.payer else panic("a file only gets paid data for a visitor's return"))
 }
 
 spec fn may_use_free_hours(state: State, config: Config, local: Zone, now: Moment) -> Bool {

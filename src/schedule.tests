@@ -20,32 +20,33 @@ type World {
   finished: Map<Int, Moment> = Map(),
 }
 
-fn World.request(edit self, file: Link, back: Moment) -> Int {
+fn World.request(edit self, file: Link, back: Moment, name: Str) -> Int {
   change_queue(
     edit @state,
     @config,
     Zone.new_utc(),
     @now,
-    (edit queue) => queue.request("Ana", file, back),
+    (edit queue) => queue.request(name, file, back),
   )
 }
 
-fn World.ask(edit self, size: Size, back: Moment) {
-  ticket = @request(link("{@sizes.size}"), back)
+fn World.ask(edit self, size: Size, back: Moment, name: Str = "Ana") {
+  ticket = @request(link("{@sizes.size}"), back, name)
   @sizes[ticket] = size
 }
 
-fn World.join(edit self, id: Int, back: Moment) {
-  _ = @request(@state.queue.downloads[id].link, back)
+fn World.join(edit self, id: Int, back: Moment, name: Str = "Ana") {
+  _ = @request(@state.queue.downloads[id].link, back, name)
 }
 
 fn World.cancel(edit self, ticket: Int) {
+  name = copy @state.queue.requests.get(ticket)?.name else "Ana"
   _ = change_queue(
     edit @state,
     @config,
     Zone.new_utc(),
     @now,
-    (edit queue) => queue.cancel(ticket, "Ana"),
+    (edit queue) => queue.cancel(ticket, name),
   )
 }
 
@@ -79,8 +80,8 @@ fn World.learn_size(edit self, id: Int) {
   @state.queue.advance(id, (edit progress) => progress.add(lookup, now))
 }
 
-fn World.ask_with_size(edit self, size: Size, back: Moment) {
-  @ask(size, back)
+fn World.ask_with_size(edit self, size: Size, back: Moment, name: Str = "Ana") {
+  @ask(size, back, name)
   @learn_size(@sizes.keys().max() else panic("it was just added"))
 }
 
@@ -765,4 +766,47 @@ test "a film that needs two months' data waits at the reserve, and loses none of
   expect world.finished.keys() == [first_done] and world.paid[1] == 11_000_000 - 3 * 10_000
   world.run_until(march(2, 17h))
   expect world.finished.size == 3
+}
+
+// All that each visitor has been charged, by their key.
+fn World.charges(self) -> List<(Text, Int)> {
+  @state.ledger.accounts
+    .map((key, account) => (Text(key), account.charges.values().sum(bytes => Int(bytes))))
+    .filter(charge => charge.1 > 0)
+    .sorted()
+}
+
+test "a large file is charged to its visitor with its overhead and failures, and nothing else is" {
+  var world = morning(allowance: 100_000_000)
+  world.ask_with_size(5_000_001, march(1, 18h), "Ana")
+  _ = world.fail_call()
+  world.now += 1m
+  world.ask(5_000_000, march(1, 18h), "Bia")
+  world.ask(9_000_000, march(2, 18h), "Caio")
+  world.run_until(march(2, 18h))
+  expect world.finished.size == 3
+  expect world.charges() == [("ana", 3_750_000 + 5_000_001 + 4 * 10_000)]
+}
+
+test "an earlier joiner pays for the rest of a file, and any other pays nothing" {
+  var world = morning(allowance: 100_000_000)
+  world.ask_with_size(9_000_000, march(1, 18h), "Ana")
+  call = world.begin_piece()
+  back = each(17h, 18h, 19h)
+  world.join(1, march(1, back), "Bia")
+  world.answer(call)
+  world.run_until(march(1, 17h))
+  expect world.charges()
+    == if back < 18h { [("ana", 3_760_000), ("bia", 5_270_000)] } else { [("ana", 9_030_000)] }
+}
+
+test "when the payer cancels, the next visitor pays for the rest" {
+  var world = morning(allowance: 100_000_000)
+  world.ask_with_size(9_000_000, march(1, 18h), "Ana")
+  world.join(1, march(1, 20h), "Caio")
+  world.join(1, march(1, each(18h, 19h)), "Bia")
+  world.answer(world.begin_piece())
+  world.cancel(1)
+  world.run_until(march(1, 17h))
+  expect world.charges() == [("ana", 3_760_000), ("bia", 5_270_000)]
 }

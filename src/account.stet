@@ -1,0 +1,30 @@
+// What one visitor's large files have cost.
+import time { Date, YearMonth }
+import ./config { Config }
+import ./tally { Tally }
+import ./tariffs
+
+pub data Account {
+  charges: Tally = Map(),
+  spellings: Map<Date, Text> = Map(),  // Each day's first, in the order that they were used.
+}
+
+pub fn Account.name_in(self, config: Config, month: YearMonth) -> Text? {
+  @spellings.entry_list()
+    .first_where(entry => tariffs.renewals_since(config, month, entry.key) == 0)?.value
+}
+
+pub fn Account.charge(edit self, today: Date, name: Str, bytes: Size) {
+  tally.add(edit @charges, today, bytes)
+  _ = @spellings.get_or_insert(today, name)
+}
+
+// Charges today with all that was charged to later months.
+pub fn Account.bring_back(edit self, config: Config, today: Date) {
+  month = tariffs.billing_month(config, today)
+  for day, name in copy @spellings {
+    if tariffs.renewals_since(config, month, day) > 0 and @charges.get(day) is some(bytes) {
+      @charge(today, name, bytes)
+    }
+  }
+}
