@@ -9,6 +9,10 @@ pub data Account {
   spellings: Map<Date, Text> = Map(),  // Each day's first, in the order that they were used.
 }
 
+pub fn Account.used(self, config: Config, month: YearMonth) -> Int {
+  tally.sum(@charges, config, month)
+}
+
 pub fn Account.name_in(self, config: Config, month: YearMonth) -> Text? {
   @spellings.entry_list()
     .first_where(entry => tariffs.renewals_since(config, month, entry.key) == 0)?.value

@@ -24,6 +24,7 @@ fn expectation(
   request: Request,
   partial: Partial,
   prediction: Prediction,
+  is_over_limit: Bool,
   local: Zone,
   now: Moment,
 ) -> List<Text> {
@@ -37,7 +38,8 @@ fn expectation(
 
   data = if prediction.paid == 0 { "free hours" } else { "{size_text(prediction.paid)} paid" }
   is_late = request.back < (prediction.ready_at else now + tariffs.horizon)
-  [size_text(size), "{done}%", ready, if is_late { "{data}, LATE" } else { data }]
+  warning = if is_over_limit { ", LATE, over limit" } else if is_late { ", LATE" } else { "" }
+  [size_text(size), "{done}%", ready, "{data}{warning}"]
 }
 
 fn section(title: Str, headings: List<Text>, rows: List<List<Text>>) -> Text {
@@ -45,10 +47,8 @@ fn section(title: Str, headings: List<Text>, rows: List<List<Text>>) -> Text {
 }
 
 pub fn render(state: State, config: Config, local: Zone, now: Moment) -> Text {
-  predictions = Map.of(
-    schedule.listing(state, config, local, now).predictions,
-    prediction => (prediction.download, prediction),
-  )
+  listed = schedule.listing(state, config, local, now)
+  predictions = Map.of(listed.predictions, prediction => (prediction.download, prediction))
 
   var expected = List<List<Text>>(), finished = List<List<Text>>(), abandoned = List<List<Text>>()
   for ticket, request in state.queue.requests {
@@ -59,7 +59,9 @@ pub fn render(state: State, config: Config, local: Zone, now: Moment) -> Text {
       :size_unknown => expected.push(label + ["?", "0%", "not known yet", "?"] + trouble)
       :fetching(partial) => {
         prediction = predictions[request.download]
-        expected.push(label + expectation(request, partial, prediction, local, now) + trouble)
+        outlook =
+          expectation(request, partial, prediction, listed.over_limit.has(ticket), local, now)
+        expected.push(label + outlook + trouble)
       }
       :ready(at) => {
         name = shelf.finished_name(request.download, download)

@@ -4,6 +4,7 @@ part proofs/capacity
 import time { YearMonth }
 import ./config { Config, Speed }
 import ./ledger { Ledger }
+import ./limits { Limits }
 import ./room { Room }
 import ./tariffs { Window }
 
@@ -66,6 +67,7 @@ pub data Capacity {
   cushion: Size,
   overhead: Size,
   small_file: Size,
+  limits: Limits? = none,
 }
 
 // The paid lane allows for one short piece, but every file ends with its own. So each books an

@@ -32,6 +32,8 @@ pub data Config {
   overhead: Amount = Amount { bytes: 10_000 },  // What a call costs besides the file's own bytes.
   small_file: Amount = Amount { bytes: 5_000_000 },
   reserve: Amount = Amount { bytes: 0 },  // The part of the allowance that large files can't use.
+  // The paid bytes that one visitor's large files may use in a month.
+  visitor_limit: Amount? = none,
 } where 1 <= speed.bytes <= 100_000_000_000, "speed must be from 1 byte to 100GB"
 
 pub Config is Json

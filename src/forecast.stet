@@ -72,6 +72,7 @@ pub data Forecast {
   predictions: List<Prediction>,  // For each unfinished download of known size, in fetching order.
   // For the downloads that will be in time. Pass these to the next forecast.
   promised: List<Promise>,
+  over_limit: Set<Int>,  // The tickets that are late for that reason alone.
 }
 
 fn visitors_by_download(queue: Queue) -> Map<Int, List<Request>> {
@@ -135,6 +136,11 @@ fn book_again(
   if book(edit turns, promise, queue, capacity, now) { return }
   for ticket in promise.next_tickets(queue) {
     passed = promise.passed_to(ticket, queue.requests[ticket])
+    if promise.has_payer_left(queue)
+        and book(edit turns, Promise { ..promise, due: passed.due }, queue, capacity, now) {
+      return
+    }
+
     if book(edit turns, passed, queue, capacity, now) { return }
   }
 }
@@ -286,6 +292,7 @@ fn admit(
       ticket, request,
     )
     turn = offer(turns, wanted, queue, capacity, now) else continue
+    if not turn.can_be_paid(turns, capacity) { continue }
     if turn.share.paid > 0 and wanted.joiners is :free_only {
       kept_free.add(download)
       continue
@@ -390,7 +397,7 @@ pub fn predict(queue: Queue, promised: [Promise], capacity: Capacity, now: Momen
     }
 
     top_up(edit turns, rank(turns, queue, promised, capacity), queue, capacity, now)
-    change_payers(edit turns, queue)
+    change_payers(edit turns, queue, capacity)
     if not admit(edit turns, edit kept_free, queue, capacity, now) { break }
   }
 
@@ -410,6 +417,7 @@ pub fn predict(queue: Queue, promised: [Promise], capacity: Capacity, now: Momen
     full_means_short(turns, turn, in_time, queue, capacity, now)
   }
 
+  over_limit = find_over_limit(turns, queue, capacity, now)
   book_the_rest(edit turns, queue, now)
   prove every held in ranked {
     every turn in turns {
@@ -419,7 +427,7 @@ pub fn predict(queue: Queue, promised: [Promise], capacity: Capacity, now: Momen
     is_the_only(turns, held)
   }
 
-  Forecast { predictions: time_turns(turns, capacity, now), promised: in_time }
+  Forecast { predictions: time_turns(turns, capacity, now), promised: in_time, over_limit }
 }
 
 // Room that a delay has taken from a file should go back to it when the line catches up, and not to

@@ -62,6 +62,18 @@ pub fn Ledger.left_for_large(self, config: Config, month: YearMonth) -> Size {
   min(max(config.large_allowance() - @spent_on_large(config, month), 0), @left(config, month))
 }
 
+fn Ledger.is_within_limit(
+  self,
+  config: Config,
+  month: YearMonth,
+  payer: Visitor,
+  bytes: Size,
+) -> Bool {
+  limit = config.visitor_limit else return true
+  account = @accounts.get(payer.key) else return bytes <= limit.bytes
+  account.used(config, month) + bytes <= limit.bytes
+}
+
 pub fn Ledger.charge(
   edit self,
   config: Config,
@@ -83,6 +95,7 @@ pub fn Ledger.charge(
     :small => tally.add(edit @small, today, bytes)
     :large(payer) => {
       if @spent_on_large(config, month) + bytes > config.large_allowance() { return false }
+      if not @is_within_limit(config, month, payer, bytes) { return false }
       @accounts.get_or_insert(payer.key, Account {}).charge(today, payer.name, bytes)
     }
   }

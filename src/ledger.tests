@@ -37,3 +37,13 @@ test "large files stop at the reserve, and small ones may use all of the allowan
   expect ledger.charge(config, april.first_day(), 90, :small)
   expect ledger.left_for_large(config, april) == 10
 }
+
+test "a visitor's limit can be used to its last byte each month, however their name is typed" {
+  config = Config { ..line(), visitor_limit: Amount { bytes: 100 } }
+  var ledger = Ledger.new()
+  expect not ledger.charge(config, march.first_day(), 101, :large(Visitor("Ana")))
+  expect ledger.charge(config, march.first_day(), 100, :large(Visitor("Ana")))
+  expect not ledger.charge(config, march.last_day(), 1, :large(Visitor(" ANA ")))
+  expect ledger.charge(config, march.last_day(), 100, :large(Visitor("Bia")))
+  expect ledger.charge(config, april.first_day(), 100, :large(Visitor("Ana")))
+}

@@ -337,3 +337,12 @@ test "a name can't add a line to the usage, or control the attendant's terminal"
     expect shown.lines().size == 4 and not shown.contains("\u{1b}")
   })
 }
+
+test "the files that an older build promised count against their visitor's limit" {
+  with_folder(() => {
+    promise_videos("10GB", [("2027-03-01T23:00", 1), ("2027-03-01T22:00", 2)])
+    settings = read_file("tc/settings.json") else panic("they were written")
+    write_file("tc/settings.json", settings.replace("}", `, "visitor_limit": "4GB"}`))
+    expect listed_data() == ["3.2 GB paid", "free hours, LATE, over limit"]
+  })
+}

@@ -7,6 +7,7 @@ import ./downloads { Queue }
 import ./forecast { Forecast, Prediction }
 import ./incoming { Incoming }
 import ./ledger { Purpose }
+import ./limits
 import ./link { Link }
 import ./state { State }
 import ./tariffs { Tariff }
@@ -34,7 +35,11 @@ fn Call.piece(self, now: Moment) -> Incoming {
 data Job { download: Int, length: Size }
 
 fn line_at(state: State, config: Config, local: Zone, now: Moment) -> Capacity {
-  capacity.estimate(config, tariffs.windows(config, local, now), state.ledger, state.room)
+  month = tariffs.billing_month(config, local.to_local(now).date)
+  Capacity {
+    ..capacity.estimate(config, tariffs.windows(config, local, now), state.ledger, state.room),
+    limits: limits.find(config, state.ledger, month, state.room, now),
+  }
 }
 
 // The forecast between two calls.
@@ -304,7 +309,7 @@ pub fn begin_call(edit state: State, config: Config, local: Zone, now: Moment) -
 
   if state.is_clock_behind(now) { return none }
   state.incoming = none  // There's only one worker, so any that's still on record was cut off.
-  Forecast { predictions, promised } = outlook(state, config, local, now)
+  Forecast { predictions, promised, .. } = outlook(state, config, local, now)
   state.promised = forecast.without_setbacks(state.promised, promised)
   proof forecast.shortfalls_are_ignored(
     state.promised,

@@ -371,6 +371,7 @@ test "every file is planned in full at the limits of the settings" {
     ..line(allowance: each(0, Size.largest()), overhead: each(0, Size.largest())),
     speed: Amount { bytes: each(1, 100_000_000_000) },
     free_until: hour(each(0, 23)),
+    visitor_limit: each(none, Amount { bytes: Size.largest() }),
   }
 
   size = each(1, Size.largest())
@@ -809,4 +810,99 @@ test "when the payer cancels, the next visitor pays for the rest" {
   world.cancel(1)
   world.run_until(march(1, 17h))
   expect world.charges() == [("ana", 3_760_000), ("bia", 5_270_000)]
+}
+
+// A file of 9 MB takes three calls, and so costs 9,030,000 bytes.
+fn limited(limit: Size, allowance: Size = 100_000_000) -> World {
+  var world = morning(allowance)
+  world.config.visitor_limit = Amount { bytes: limit }
+  world
+}
+
+fn World.over_limit(self) -> List<Int> {
+  listing(@state, @config, Zone.new_utc(), @now).over_limit.keys()
+}
+
+test "a visitor's files share their limit to the byte, and the first promised wins" {
+  fits = each(true, false)
+  var world = limited(if fits { 18_060_000 } else { 18_059_999 })
+  world.ask_with_size(9_000_000, march(1, 18h), "Ana")
+  world.ask_with_size(9_000_000, march(1, 12h), " ANA")
+  world.ask_with_size(5_000_000, march(1, 12h), "Ana")
+  world.ask_with_size(9_000_000, march(1, 12h), "Bia")
+  expect world.over_limit() == if fits { [] } else { [2] }
+  world.run_until(march(2, 9h))
+  expect world.finished.size == 4
+  expect world.charges() == [("ana", if fits { 18_060_000 } else { 9_030_000 }), ("bia", 9_030_000)]
+}
+
+test "a ticket isn't over the limit if the reserve or the time would stop it too" {
+  var world = limited(1_000_000)
+  world.config.reserve.bytes = 90_000_000
+  world.ask_with_size(11_000_000, march(1, 18h))
+  world.ask_with_size(9_000_000, march(1, 9h + 30s))
+  world.ask_with_size(9_000_000, march(1, 18h))
+  world.ask_with_size(9_000_000, march(2, 18h))
+  expect world.over_limit() == [3] and world.payments() == [(4, 0)]
+}
+
+test "a forecast doesn't count on next month's limit" {
+  var world = limited(5_000_000)
+  world.config.free_until = hour(0)
+  world.ask_with_size(9_000_000, march(40, 18h))
+  expect world.over_limit() == [1] and world.begin() is none
+}
+
+test "a busy room's smaller pieces count against the limit before any is paid for" {
+  // Four pieces of 750 kB come in the busy minute, and two more after it.
+  limit = each(9_059_999, 9_060_000)
+  var world = limited(limit)
+  world.state.room = Room { people: 1, until: world.now + 1m }
+  world.ask_with_size(9_000_000, march(1, 18h))
+  world.run_until(march(1, 18h))
+  expect world.spent() == if limit == 9_060_000 { limit } else { 0 }
+}
+
+test "an earlier joiner whose limit is taken is late, and pays nothing for the shared file" {
+  var world = limited(9_030_000)
+  world.ask_with_size(9_000_000, march(1, 18h), "Ana")
+  world.ask_with_size(9_000_000, march(1, 19h), "Bia")
+  world.join(1, march(1, 12h), "Bia")
+  expect world.over_limit() == [3]
+  world.run_until(march(1, 18h))
+  expect world.charges() == [("ana", 9_030_000), ("bia", 9_030_000)]
+}
+
+test "one who cancels goes on paying if the next visitor can't, even for a file that fell behind" {
+  var world = limited(9_030_000)
+  world.ask_with_size(9_000_000, march(1, 12h), "Ana")
+  world.ask_with_size(6_000_000, march(1, 19h), "Bia")
+  for back in [each(12h, 13h), 18h] { world.join(1, march(1, back), "Bia") }
+  world.cancel(1)
+  world.now = march(1, each(9h, 14h))
+  world.ask_with_size(9_000_000, march(1, 17h), "Ana")
+  expect world.over_limit() == [5]
+  world.run_until(march(1, 18h))
+  expect world.finished.keys() == [1, 2]
+  expect world.charges() == [("ana", 9_030_000), ("bia", 6_020_000)]
+}
+
+test "a file that falls behind for its payer is only paid for by a visitor who's still to come" {
+  var world = limited(9_030_000)
+  world.ask_with_size(9_000_000, march(1, 19h), "Bia")
+  world.ask_with_size(9_000_000, march(1, 12h), "Ana")
+  world.join(2, march(1, 17h), "Bia")
+  world.join(2, march(1, 18h), "Caio")
+  world.now = march(1, 13h)
+  world.run_until(march(1, 18h))
+  expect world.charges() == [("bia", 9_030_000), ("caio", 9_030_000)]
+}
+
+test "a piece on its way doesn't give its visitor's limit to their next file" {
+  var world = limited(10_000_000)
+  for size in [9_000_000, 6_000_000] { world.ask_with_size(size, march(1, 18h)) }
+  call = world.begin_piece()
+  world.ask(1000, march(3, 9h), "Bia")
+  world.answer(call)
+  expect world.payments() == [(1, 5_250_000)] and world.over_limit() == [2]
 }

@@ -1,4 +1,4 @@
-// Who pays for each turn.
+// Who pays for each turn, and whether their limit has room for it.
 part of forecast
 
 // The same promise, for this ticket's return and at its visitor's cost.
@@ -15,13 +15,54 @@ fn Promise.next_tickets(self, queue: Queue) -> List<Int> {
     .sorted_by(ticket => queue.requests[ticket].back)
 }
 
-// Where a turn's ticket was canceled, the visitor that it's now for becomes its payer.
-fn change_payers(edit turns: List<Turn>, queue: Queue) {
+fn Promise.is_paid_by(self, key: Str) -> Bool { @payer is some(payer) and payer.key == key }
+
+fn Promise.has_payer_left(self, queue: Queue) -> Bool {
+  not queue.requests.any((_, request) => {
+    request.download == @download and @is_paid_by(Visitor(request.name).key)
+  })
+}
+
+// Whether its payer's limit has room for it, beside their other files.
+fn Turn.can_be_paid(self, turns: [Turn], capacity: Capacity) -> Bool {
+  limits = capacity.limits else return true
+  if @booked.large == 0 { return true }
+  payer = @promise.payer else return false
+  others = turns.sum(other => {
+    if other.booked.large > 0
+        and other.promise.download != @promise.download
+        and other.promise.is_paid_by(payer.key) {
+      limits.pricing.cost(other.share.paid)
+    } else {
+      0
+    }
+  })
+
+  others + limits.pricing.cost(@share.paid) <= limits.left_for(payer.key)
+}
+
+// Where a turn's ticket was canceled, the visitor that it's now for takes over if their limit has
+// room. Otherwise the one who canceled goes on paying.
+fn change_payers(edit turns: List<Turn>, queue: Queue, capacity: Capacity) {
   for turn in turns.filter(turn => not queue.requests.has(turn.promise.ticket)) {
     ticket = turn.promise.next_tickets(queue).first() else panic("every turn has a visitor")
-    put(edit turns, Turn {
-      ..turn,
-      promise: turn.promise.passed_to(ticket, queue.requests[ticket]),
-    })
+    var next = Turn { ..turn, promise: turn.promise.passed_to(ticket, queue.requests[ticket]) }
+    if not next.can_be_paid(turns, capacity) { next.promise.payer = turn.promise.payer }
+    put(edit turns, next)
   }
+}
+
+// The tickets that only their visitor's limit keeps from being in time.
+fn find_over_limit(turns: [Turn], queue: Queue, capacity: Capacity, now: Moment) -> Set<Int> {
+  proved require is_sound(turns, queue, capacity, now)
+
+  if capacity.limits is none { return Set() }
+  dues = Map.of(turns, turn => (turn.promise.download, turn.promise.due))
+  Set.of(queue.requests.filter_map((ticket, request) => {
+    Request { download, back, .. } = request
+    if dues.get(download) is some(due) and due <= back { return none }
+    wanted = Promise { download, due: back }.passed_to(ticket, request)
+    turn = try offer(turns, wanted, queue, capacity, now)
+    if turn.can_be_paid(turns, capacity) { none } else { ticket }
+  }))
 }

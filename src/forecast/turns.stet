@@ -188,6 +188,7 @@ fn book(
   }
 
   turn = offer(turns, wanted, queue, capacity, now) else return false
+  if not turn.can_be_paid(turns, capacity) { return false }
   put(edit turns, turn)
   proof stays_sound(old turns, turns, turn, queue, capacity, now)
   true

@@ -1,0 +1,46 @@
+// What's left of each visitor's limit this month, and what a large file's paid bytes take of it.
+import time { YearMonth }
+import ./capacity { Volume }
+import ./config { Config }
+import ./ledger { Ledger }
+import ./room { Room }
+import ./tariffs
+
+type PieceSize = Int where it >= 1
+
+// The first `busy_bytes` come while the room is busy, in smaller pieces.
+pub type Pricing { overhead: Size, piece: PieceSize, busy_piece: PieceSize, busy_bytes: Volume }
+
+fn Pricing.new(config: Config, room: Room, now: Moment) -> Pricing {
+  speed = room.speed_at(config, now) else config.speed.bytes
+  busy_piece = capacity.piece_size(speed)
+  seconds = (room.until - now).clamp(0s, tariffs.horizon).ms().ceil_div(1000)
+  Pricing {
+    overhead: config.overhead.bytes,
+    piece: capacity.piece_size(config.speed.bytes),
+    busy_piece,
+    busy_bytes: (seconds * speed).round_up(busy_piece),
+  }
+}
+
+pub fn Pricing.cost(self, bytes: Volume) -> i128 {
+  busy = min(bytes, @busy_bytes)
+  calls = busy.ceil_div(@busy_piece) + (bytes - busy).ceil_div(@piece)
+  bytes + i128(calls) * @overhead
+}
+
+pub type Limits {
+  pub readonly pricing: Pricing,
+  whole: Size,              // For a visitor who has no account.
+  left: Map<Text, Volume>,  // By each account's key.
+}
+
+// Returns none if visitors have no limit.
+pub fn find(config: Config, ledger: Ledger, month: YearMonth, room: Room, now: Moment) -> Limits? {
+  whole = (try config.visitor_limit).bytes
+  var left = Map<Text, Volume>()
+  for key, account in ledger.accounts { left[key] = max(whole - account.used(config, month), 0) }
+  Limits { pricing: Pricing(config, room, now), whole, left }
+}
+
+pub fn Limits.left_for(self, key: Str) -> Volume { @left.get(key) else @whole }
