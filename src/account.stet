@@ -1,16 +1,28 @@
-// What one visitor's large files have cost.
+// What one visitor's large files have cost, and the extra limits that they were granted.
 import time { Date, YearMonth }
 import ./config { Config }
 import ./tally { Tally }
 import ./tariffs
 
+pub data Grant { day: Date, bytes: Size }
+
 pub data Account {
   charges: Tally = Map(),
+  grants: List<Grant> = [],            // In the order that they were given.
   spellings: Map<Date, Text> = Map(),  // Each day's first, in the order that they were used.
 }
 
 pub fn Account.used(self, config: Config, month: YearMonth) -> Int {
   tally.sum(@charges, config, month)
+}
+
+pub fn Account.extra(self, config: Config, month: YearMonth) -> Size {
+  @grants.last_where(grant => tariffs.renewals_since(config, month, grant.day) == 0)?.bytes else 0
+}
+
+// Returns none if visitors have no limit.
+pub fn Account.limit(self, config: Config, month: YearMonth) -> Int? {
+  (try config.visitor_limit).bytes + @extra(config, month)
 }
 
 pub fn Account.name_in(self, config: Config, month: YearMonth) -> Text? {
@@ -21,6 +33,11 @@ pub fn Account.name_in(self, config: Config, month: YearMonth) -> Text? {
 pub fn Account.charge(edit self, today: Date, name: Str, bytes: Size) {
   tally.add(edit @charges, today, bytes)
   _ = @spellings.get_or_insert(today, name)
+}
+
+pub fn Account.grant(edit self, today: Date, name: Str, bytes: Size) {
+  @grants.push(Grant { day: today, bytes })
+  if bytes > 0 { _ = @spellings.get_or_insert(today, name) }
 }
 
 // Charges today with all that was charged to later months.

@@ -62,16 +62,12 @@ pub fn Ledger.left_for_large(self, config: Config, month: YearMonth) -> Size {
   min(max(config.large_allowance() - @spent_on_large(config, month), 0), @left(config, month))
 }
 
-fn Ledger.is_within_limit(
-  self,
-  config: Config,
-  month: YearMonth,
-  payer: Visitor,
-  bytes: Size,
-) -> Bool {
-  limit = config.visitor_limit else return true
-  account = @accounts.get(payer.key) else return bytes <= limit.bytes
-  account.used(config, month) + bytes <= limit.bytes
+pub fn Ledger.account(self, key: Str) -> Account { @accounts.get(key) else Account {} }
+
+pub fn Ledger.grant(edit self, today: Date, visitor: Visitor, bytes: Size) {
+  var account = @account(visitor.key)
+  account.grant(today, visitor.name, bytes)
+  @accounts[visitor.key] = account
 }
 
 pub fn Ledger.charge(
@@ -95,8 +91,14 @@ pub fn Ledger.charge(
     :small => tally.add(edit @small, today, bytes)
     :large(payer) => {
       if @spent_on_large(config, month) + bytes > config.large_allowance() { return false }
-      if not @is_within_limit(config, month, payer, bytes) { return false }
-      @accounts.get_or_insert(payer.key, Account {}).charge(today, payer.name, bytes)
+      var account = @account(payer.key)
+      if account.limit(config, month) is some(limit)
+          and account.used(config, month) + bytes > limit {
+        return false
+      }
+
+      account.charge(today, payer.name, bytes)
+      @accounts[payer.key] = account
     }
   }
 

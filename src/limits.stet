@@ -39,7 +39,10 @@ pub type Limits {
 pub fn find(config: Config, ledger: Ledger, month: YearMonth, room: Room, now: Moment) -> Limits? {
   whole = (try config.visitor_limit).bytes
   var left = Map<Text, Volume>()
-  for key, account in ledger.accounts { left[key] = max(whole - account.used(config, month), 0) }
+  for key, account in ledger.accounts {
+    left[key] = max(whole + account.extra(config, month) - account.used(config, month), 0)
+  }
+
   Limits { pricing: Pricing(config, room, now), whole, left }
 }
 

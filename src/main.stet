@@ -7,7 +7,7 @@ import time
 import unicode
 import zone { LocalTime, Zone }
 import ./board
-import ./config { Config }
+import ./config { Amount, Config }
 import ./downloads { Queue }
 import ./folder { Folder }
 import ./link { Link }
@@ -16,6 +16,7 @@ import ./schedule
 import ./shelf
 import ./tariffs
 import ./usage
+import ./visitor { Visitor }
 import ./worker
 
 // There's no other way to start a program or to write a piece, so those functions' claims cover
@@ -54,6 +55,7 @@ type Command =
   | room(people: Size, Count)              // say how many people are using the computers
   | list                                   // show the expected and the finished files
   | usage                                  // show who has used this month's paid data
+  | grant(name: Text, size: Amount)        // set a visitor's extra limit for this month
   | run(Work)                              // fetch the files, until it's stopped
   | trust_clock                            // go on after a clock that ran ahead has been put right
 
@@ -95,6 +97,10 @@ fn check_for_sharing(folder: Folder, edit queue: Queue, link: Link) -> Bool {
   false
 }
 
+fn check_name(name: Str) {
+  if unicode.trim(name).is_empty() { fail error.other("the name is blank") }
+}
+
 fn request(folder: Folder, local: Zone, name: Str, url: Str, visit: Visit) {
   // The deadline is the first moment when the clocks show the visitor's time, if they ever do.
   claim before Queue.request(_, _, _, back, _) {
@@ -105,7 +111,7 @@ fn request(folder: Folder, local: Zone, name: Str, url: Str, visit: Visit) {
     }
   }
 
-  if unicode.trim(name).is_empty() { fail error.other("the name is blank") }
+  check_name(name)
   link = Link.read(url) else fail error.other("that isn't an http or https address")
 
   // If the clocks change at that time, the earlier reading keeps the file from being late.
@@ -165,6 +171,15 @@ fn trust_clock(folder: Folder, local: Zone) {
   })
 }
 
+fn grant(folder: Folder, local: Zone, name: Str, size: Amount) {
+  check_name(name)
+  config = folder.config()
+  if config.visitor_limit is none { fail error.other("settings.json has no visitor_limit") }
+  folder.change((edit state) => {
+    schedule.grant(edit state, config, local, Clock.now(), Visitor(name), size.bytes)
+  })
+}
+
 fn show_usage(folder: Folder, local: Zone) {
   config = folder.config()
   month = tariffs.billing_month(config, local.to_local(Clock.now()).date)
@@ -181,6 +196,7 @@ fn perform(folder: Folder, command: Command) {
     })
     :list => io.write_stdout(board.render(folder.load(), folder.config(), local, Clock.now()))
     :usage => show_usage(folder, local)
+    :grant(name, size) => grant(folder, local, name, size)
     :run(work) => worker.run(folder, work.helper.setting(), local)
     :trust_clock => trust_clock(folder, local)
   }

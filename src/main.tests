@@ -346,3 +346,79 @@ test "the files that an older build promised count against their visitor's limit
     expect listed_data() == ["3.2 GB paid", "free hours, LATE, over limit"]
   })
 }
+
+const fair_plan = `{"allowance": "5GB", "speed": "250kB", "free_from": "00:00", `
+  + `"free_until": "06:00", "visitor_limit": "500MB", "reserve": "300MB"}`
+
+test "a grant replaces the last one, and an older build's bytes are large and nobody's" {
+  with_folder(() => {
+    write_file("tc/settings.json", fair_plan.replace("}", `, "small_file": "2MB"}`))
+    write_file(
+      "tc/state.json",
+      `{"stet_version": 2, "ledger": {"stet_version": 2, "days": {"2027-03-01": 1200000000}}}`,
+    )
+    for given in ["' Bia ' 2GB", "BIA 1GB", "ana 200MB", "Caio 0", "Davi 1GB", "davi 0"] {
+      expect run("grant {given}") == CommandResult {}
+    }
+
+    expect run("grant ' ' 1GB") == refusal("the name is blank")
+    expect run("grant Ana lots").exit_code == 2
+    expect run("usage").stdout == """
+      Paid this month: 1.2 GB of 5.0 GB
+      Large files: 1.2 GB of 4.7 GB
+      Small files and lookups: 0 B
+      ana: 0 B of 700.0 MB
+      Bia: 0 B of 1.5 GB
+
+      """
+  })
+}
+
+test "there's no grant without a limit, and a reserve may be more than the allowance" {
+  with_folder(() => {
+    write_file("tc/settings.json", plan.replace(`"1MB"`, `"5GB", "reserve": "6GB"`))
+    expect run("grant Ana 1GB") == refusal("settings.json has no visitor_limit")
+    expect run("usage").stdout
+      == "Paid this month: 0 B of 5.0 GB\nLarge files: 0 B of 0 B\nSmall files and lookups: 0 B\n"
+  })
+}
+
+test "a grant ends with its billing month, wherever that's moved to" {
+  with_folder(() => {
+    write_file("tc/settings.json", fair_plan)
+    _ = run("grant Ana 200MB")
+    scenarios.move_clock(24h * 9)
+    expect run("usage").stdout.ends_with("Ana: 0 B of 700.0 MB\n")
+    write_file("tc/settings.json", fair_plan.replace("}", `, "renews_on": 5}`))
+    expect run("usage").stdout.ends_with("lookups: 0 B\n")
+    _ = run("grant ANA 100MB")
+    expect run("usage").stdout.ends_with("ANA: 0 B of 600.0 MB\n")
+    write_file("tc/settings.json", fair_plan)
+    expect run("usage").stdout.ends_with("Ana: 0 B of 600.0 MB\n")
+  })
+}
+
+test "Ana's second film is over her limit until a grant, and her form is in time either way" {
+  var state = State {}
+  for size in [300_000_000, 300_000_000, 5_000_000] {
+    id = state.queue.request("Ana", samples.link("{state.queue.requests.size}.mp4"), march(1, 18h))
+    lookup = Piece { edition: Edition { size, version: "v1" }, offset: 0, bytes: [] }
+    state.queue.advance(id, (edit progress) => progress.add(lookup, march(1, 9h)))
+  }
+
+  with_folder(() => {
+    write_file("tc/settings.json", fair_plan)
+    write_file("tc/state.json", json.encode(state))
+    expect listed_data() == ["300.0 MB paid", "free hours, LATE, over limit", "5.0 MB paid"]
+    expect not run("list").stdout.contains("Ana")
+    expect run("grant Ana 200MB") == CommandResult {}
+    expect listed_data() == ["300.0 MB paid", "300.0 MB paid", "5.0 MB paid"]
+  })
+}
+
+test "a grant can be given while a visitor asks" {
+  with_folder(() => {
+    write_file("tc/settings.json", fair_plan)
+    check_concurrent("-f tc grant Ana 1GB", "-f tc {ana_asks}")
+  })
+}

@@ -7,10 +7,11 @@ import ./downloads { Queue }
 import ./forecast { Forecast, Prediction }
 import ./incoming { Incoming }
 import ./ledger { Purpose }
-import ./limits
+import ./limits { Limits }
 import ./link { Link }
 import ./state { State }
 import ./tariffs { Tariff }
+import ./visitor { Visitor }
 
 // With a length of 0, it only asks for the file's size and version.
 pub data Call {
@@ -34,12 +35,14 @@ fn Call.piece(self, now: Moment) -> Incoming {
 // A call that could be made now.
 data Job { download: Int, length: Size }
 
-fn line_at(state: State, config: Config, local: Zone, now: Moment) -> Capacity {
+fn limits_at(state: State, config: Config, local: Zone, now: Moment) -> Limits? {
   month = tariffs.billing_month(config, local.to_local(now).date)
-  Capacity {
-    ..capacity.estimate(config, tariffs.windows(config, local, now), state.ledger, state.room),
-    limits: limits.find(config, state.ledger, month, state.room, now),
-  }
+  limits.find(config, state.ledger, month, state.room, now)
+}
+
+fn line_at(state: State, config: Config, local: Zone, now: Moment) -> Capacity {
+  line = capacity.estimate(config, tariffs.windows(config, local, now), state.ledger, state.room)
+  Capacity { ..line, limits: limits_at(state, config, local, now) }
 }
 
 // The forecast between two calls.
@@ -94,6 +97,25 @@ pub fn change_queue<R: Owned, E>(
   outcome = state.visit(apply)
   record_promises(edit state, piece, line)
   outcome
+}
+
+// Like a visitor's change, it records the promises on both sides of it.
+pub fn grant(
+  edit state: State,
+  config: Config,
+  local: Zone,
+  now: Moment,
+  visitor: Visitor,
+  bytes: Size,
+) {
+  today = local.to_local(now).date
+  if state.is_clock_behind(now) { return state.grant(config, today, visitor, bytes) }
+  piece = state.incoming_at(now)
+  var line = line_at(state, config, local, piece.expected_at)
+  record_promises(edit state, piece, line)
+  state.grant(config, today, visitor, bytes)
+  line.limits = limits_at(state, config, local, piece.expected_at)
+  record_promises(edit state, piece, line)
 }
 
 // By day, a size has to be of use to a visitor who is still to return.

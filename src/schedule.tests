@@ -906,3 +906,42 @@ test "a piece on its way doesn't give its visitor's limit to their next file" {
   world.answer(call)
   expect world.payments() == [(1, 5_250_000)] and world.over_limit() == [2]
 }
+
+fn World.grant(edit self, name: Str, bytes: Size) {
+  grant(edit @state, @config, Zone.new_utc(), @now, Visitor(name), bytes)
+}
+
+test "a larger grant gets only the room that's left, though its ticket came first" {
+  var world = limited(8_000_000, allowance: 10_000_000)
+  world.ask_with_size(9_000_000, march(1, 12h), "Ana")
+  world.ask_with_size(6_000_000, march(1, 18h), "Bia")
+  world.grant("Ana", 9_000_000)
+  expect world.payments() == [(2, 6_000_000)] and world.over_limit() == []
+}
+
+test "only a late joiner's own, larger grant lets a free file pay for them" {
+  var world = with_late_joiner()
+  world.config.small_file.bytes = 0
+  world.config.visitor_limit = Amount { bytes: 100_000 }
+  world.grant("Ana", 2)
+  world.cancel(2)
+  for (name, bytes) in [("Bia", 9), ("Ana", 2), ("Ana", 1)] { world.grant(name, bytes) }
+  expect world.payments() == [(1, 0)]
+  world.grant("ana", 2)
+  expect world.payments() == [(1, 100_000), (3, 100_000)]
+}
+
+test "a smaller grant stops the visitor's last promised file, and takes nobody's night" {
+  var world = short_nights(allowance: 900_000)
+  world.config.small_file.bytes = 0
+  world.config.visitor_limit = Amount { bytes: 100_000 }
+  world.grant("Ana", 125_000)
+  world.ask_with_size(250_000, march(2, 9h), "Bia")
+  world.ask_with_size(100_000, march(1, 23h + 50m))
+  world.ask_with_size(250_000, march(2, 9h))
+  world.grant("Ana", 125_000)
+  world.state.promised.push(world.state.promised.remove(0))  // Bia's file now books the night last.
+  expect world.payments() == [(1, 0), (2, 100_000), (3, 125_000)]
+  world.grant("Ana", 124_999)
+  expect world.payments() == [(1, 0), (2, 100_000)] and world.over_limit() == [3]
+}

@@ -9,6 +9,7 @@ import ./ledger { Ledger }
 import ./progress { Progress }
 import ./room { Room }
 import ./tariffs { Tariff }
+import ./visitor { Visitor }
 
 pub data State {
   queue: Queue = Queue.new(),
@@ -63,16 +64,38 @@ pub fn State.visit<R: Owned, E>(edit self, apply: fn(edit Queue) -> R fails E) -
 
   next_ticket = @queue.last_ticket + 1
   outcome = apply(edit @queue)
-  note_visit(edit @promised, @queue.requests.get(next_ticket)?.download)
+  joined: List<Int> = if @queue.requests.get(next_ticket) is some(added) {
+    [added.download]
+  } else {
+    []
+  }
+
+  note_visit(edit @promised, joined)
   outcome
 }
 
-fn note_visit(edit promised: List<Promise>, joined: Int?) {
+// A larger grant counts as asking again for each of the visitor's late tickets.
+pub fn State.grant(edit self, config: Config, today: time.Date, visitor: Visitor, bytes: Size) {
+  month = tariffs.billing_month(config, today)
+  is_larger = bytes > @ledger.account(visitor.key).extra(config, month)
+  late = @queue.requests.values().filter(request => {
+    is_larger
+      and Visitor(request.name).key == visitor.key
+      and @promised.any(
+        promise => promise.download == request.download and request.back < promise.due
+      )
+  })
+
+  @ledger.grant(today, visitor, bytes)
+  note_visit(edit @promised, late.map(request => request.download))
+}
+
+fn note_visit(edit promised: List<Promise>, joined: [Int]) {
   claim promised.size == old promised.size
   claim every at, was in old promised {
     promised[at] == Promise {
       ..was,
-      joiners: if joined == was.download or was.joiners is :just_joined {
+      joiners: if joined.has(was.download) or was.joiners is :just_joined {
         :just_joined
       } else {
         :free_only
@@ -81,7 +104,7 @@ fn note_visit(edit promised: List<Promise>, joined: Int?) {
   }
 
   for edit promise in promised {
-    if joined == promise.download {
+    if joined.has(promise.download) {
       promise.joiners = :just_joined
     } else if promise.joiners is :may_pay {
       promise.joiners = :free_only

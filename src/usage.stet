@@ -6,12 +6,15 @@ import ./board { size_text }
 import ./config { Config }
 import ./ledger { Ledger }
 
-data Row { name: Text, used: Int }
+data Row { name: Text, used: Int, limit: Int? }
 
 fn rows(ledger: Ledger, config: Config, month: YearMonth) -> List<Row> {
   ledger.accounts
     .filter_map((_, account) => {
-      Row { name: try account.name_in(config, month), used: account.used(config, month) }
+      used = account.used(config, month)
+      if used == 0 and account.extra(config, month) == 0 { return none }
+      name = account.name_in(config, month) else panic("each charge and grant records a name")
+      Row { name, used, limit: account.limit(config, month) }
     })
     .sorted_by(row => (-row.used, unicode.lower(row.name)))
 }
@@ -21,8 +24,8 @@ pub fn render(ledger: Ledger, config: Config, month: YearMonth) -> Text {
   var text = "Paid this month: {size_text(spent)} of {size_text(config.allowance.bytes)}\n"
   text.add("Large files: {size_text(large)} of {size_text(config.large_allowance())}\n")
   text.add("Small files and lookups: {size_text(spent - large)}\n")
-  for Row { name, used } in rows(ledger, config, month) {
-    of_limit = if config.visitor_limit is some(limit) { " of {size_text(limit.bytes)}" } else { "" }
+  for Row { name, used, limit } in rows(ledger, config, month) {
+    of_limit = if limit is some(most) { " of {size_text(most)}" } else { "" }
     text.add("{printf.replace_control_chars(name)}: {size_text(used)}{of_limit}\n")
   }
 
