@@ -945,3 +945,81 @@ test "a smaller grant stops the visitor's last promised file, and takes nobody's
   world.grant("Ana", 124_999)
   expect world.payments() == [(1, 0), (2, 100_000)] and world.over_limit() == [3]
 }
+
+// Visitors ask, join, cancel and get larger grants, often while a piece is on its way. Nobody turns
+// late, then or later, and the limits hold.
+fn check_fair_shares(seed: u32) {
+  var rng = random.new(seed)
+  var world = short_nights(allowance: 126_000 * (1 + rng.below(6)))
+  limit = 63_000 * rng.below(5)
+  world.config.visitor_limit = Amount { bytes: limit }
+  world.config.small_file.bytes = 63_000
+  world.config.reserve.bytes = 63_000 * rng.below(4)
+  world.config.overhead.bytes = 100 * rng.below(3)
+
+  returns = [march(1, 23h + 50m), march(1, 23h + 58m), march(2, 14m), march(2, 9h), march(3, 9h)]
+  var grants = Map<Text, Size>(), under_way: Call? = none
+  for _ in 0..16 {
+    name = ["ana", "bia", "caio"][rng.below(3)]
+    back = returns[rng.below(returns.size)]
+    tickets = world.state.queue.requests.keys()
+    before = world.listed_in_time()
+    if rng.below(3) == 0 {
+      if under_way is some(call) { world.answer(call) }
+      under_way = world.begin()
+    }
+
+    match (rng.below(7), tickets.get(rng.below(max(tickets.size, 1)))) {
+      (0, some(ticket)) => world.cancel(ticket)
+      (1 | 2, some(ticket)) => {
+        id = world.state.queue.requests[ticket].download
+        if not world.finished.has(id) { world.join(id, back, name) }
+      }
+      (3, _) => {
+        grants.get_or_insert(name, 0) += 63_000
+        world.grant(name, grants[name])
+      }
+      else => world.ask_with_size(63_000 * (1 + rng.below(5)) - 1000 * rng.below(4), back, name)
+    }
+
+    after = world.listed_in_time()
+    expect before.all(ticket => after.has(ticket) or not world.state.queue.requests.has(ticket))
+  }
+
+  listed = world.listed_in_time()
+  if under_way is some(call) { world.answer(call) }
+  world.run_until(march(2, 23h))
+  for (name, bytes) in world.charges() { expect bytes <= limit + (grants.get(name) else 0) }
+  large = world.paid.filter_map((id, bytes) => if world.sizes[id] > 63_000 { bytes } else { none })
+  expect large.sum()
+    <= world.charges().sum(charge => charge.1)
+    <= max(world.config.allowance.bytes - world.config.reserve.bytes, 0)
+
+  // The month ends, and the attendant renews the grants.
+  world.now = march(3, 0h)
+  for name, bytes in grants {
+    world.state.ledger.grant(time.date(world.now), Visitor(name), bytes)
+  }
+
+  world.run_until(march(3, 9h))
+  expect listed.all(ticket => world.was_ready_for(ticket))
+}
+
+fn World.was_ready_for(self, ticket: Int) -> Bool {
+  request = @state.queue.requests[ticket]
+  @finished.get(request.download) is some(at) and at <= request.back
+}
+
+// The tickets that the list shows as finished in time, or as expected and not LATE.
+fn World.listed_in_time(self) -> List<Int> {
+  (expected, over) = (@in_time(), @over_limit())
+  @state.queue.requests.keys().filter(ticket => {
+    @was_ready_for(ticket) or expected.has(ticket) and not over.has(ticket)
+  })
+}
+
+test "whoever asks, cancels or gets a grant, the limits hold and nobody else turns late" (
+  seed: u32,
+) {
+  check_fair_shares(seed)
+}

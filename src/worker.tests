@@ -698,3 +698,46 @@ test "visitors can ask and cancel while the worker stores a piece" {
     expect Web.history().sum(asked => asked.length) == 300
   })
 }
+
+test "whatever fails, no visitor passes their limit and no large file uses the reserve" {
+  limits = each(`"visitor_limit": "400",`, `"reserve": "99600",`)
+  with_telecenter(() => {
+    write_file("tc/settings.json", plan(more: `"small_file": "100", ` + limits))
+    Web.publish("a", "v1", contents("a", 300))
+    request("Ana", "a", "09:07")
+    worker = simulate(() => {
+      started = start_worker()
+      wait(2s)
+      started
+    })
+
+    worker.signal(:kill)
+    power_loss()
+    _ = start_worker()
+    expect arrives("1-a", contents("a", 300), 30m)
+    by_day = Web.history().filter(asked => asked.at < march(1, 9h + 10m) and asked.length > 0)
+    ledger = json.decode_saved<State>(read_file("tc/state.json") else "").ledger
+    recorded = ledger.account("ana").charges.values().sum(bytes => Int(bytes))
+    expect by_day.sum(asked => asked.length + 5) <= recorded <= 400
+  })
+}
+
+test "visitors and the attendant can act at once while a piece is on its way, and it keeps its room" {
+  with_telecenter(allowance: 80, () => {
+    write_file("tc/settings.json", plan(80, `"small_file": "10", "visitor_limit": "55",`))
+    for (file, size) in [("slow", 50), ("b", 11)] { Web.publish(file, "v1", contents(file, size)) }
+    request("Ana", "slow", "09:06")
+    request("Bia", "b", "09:07")
+    _ = start_worker()
+    wait_for_calls(3)
+    _ = tasks.all(
+      () => request("Caio", "slow", "09:07"),
+      () => command("grant Bia 100"),
+      () => command("usage"),
+    )
+
+    expect command("list").count("50 B paid\n") == 2
+    expect arrives("1-slow", contents("slow", 50))
+    expect command("usage").ends_with("lookups: 10 B\nAna: 55 B of 55 B\nBia: 0 B of 155 B\n")
+  })
+}
