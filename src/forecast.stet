@@ -8,6 +8,7 @@ part forecast/payers, forecast/rules, forecast/turns, proofs/forecast
 
 import ./capacity { Capacity, Lane, Volume }
 import ./downloads { Queue, Request }
+import ./limits { Cost }
 import ./tariffs
 import ./visitor { Visitor }
 

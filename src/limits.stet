@@ -6,6 +6,7 @@ import ./ledger { Ledger }
 import ./room { Room }
 import ./tariffs
 
+pub type Cost = i128 where it >= 0
 type PieceSize = Int where it >= 1
 
 // The first `busy_bytes` come while the room is busy, in smaller pieces.
@@ -23,7 +24,7 @@ fn Pricing.new(config: Config, room: Room, now: Moment) -> Pricing {
   }
 }
 
-pub fn Pricing.cost(self, bytes: Volume) -> i128 {
+pub fn Pricing.cost(self, bytes: Volume) -> Cost {
   busy = min(bytes, @busy_bytes)
   calls = busy.ceil_div(@busy_piece) + (bytes - busy).ceil_div(@piece)
   bytes + i128(calls) * @overhead

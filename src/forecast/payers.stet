@@ -25,20 +25,17 @@ fn Promise.has_payer_left(self, queue: Queue) -> Bool {
 
 // Whether its payer's limit has room for it, beside their other files.
 fn Turn.can_be_paid(self, turns: [Turn], capacity: Capacity) -> Bool {
-  limits = capacity.limits else return true
-  if @booked.large == 0 { return true }
+  if @charge == 0 { return true }
   payer = @promise.payer else return false
   others = turns.sum(other => {
-    if other.booked.large > 0
-        and other.promise.download != @promise.download
-        and other.promise.is_paid_by(payer.key) {
-      limits.pricing.cost(other.share.paid)
+    if other.promise.download != @promise.download and other.promise.is_paid_by(payer.key) {
+      i128(other.charge)
     } else {
       0
     }
   })
 
-  others + limits.pricing.cost(@share.paid) <= limits.left_for(payer.key)
+  capacity.limits is some(monthly) and others + @charge <= monthly.left_for(payer.key)
 }
 
 // Where a turn's ticket was canceled, the visitor that it's now for takes over if their limit has

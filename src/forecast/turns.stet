@@ -24,8 +24,9 @@ data Load { free: Volume, paid: Volume = 0, large: Volume = 0 }
 type Turn {
   promise: Promise,
   share: Share,
-  booked: Load,  // Its share, padded, and as much of a cushion as there was room for.
-  holds: Load,   // All that the line can bring in by its deadline.
+  booked: Load,      // Its share, padded, and as much of a cushion as there was room for.
+  holds: Load,       // All that the line can bring in by its deadline.
+  charge: Cost = 0,  // What it takes of its payer's limit.
 }
 
 fn bytes_by(capacity: Capacity, due: Moment) -> Load {
@@ -78,9 +79,10 @@ fn room_for(turns: [Turn], download: Int, due: Moment, capacity: Capacity) -> Lo
     )
     if turn.promise.download == download { continue }
     free_taken += turn.booked.free
+    free = min(free, max(holds.free, turn.holds.free) - free_taken)
+    if turn.booked.paid == 0 { continue }  // Most turns pay nothing, and this loop is the hot one.
     paid_taken += turn.booked.paid
     large_taken += turn.booked.large
-    free = min(free, max(holds.free, turn.holds.free) - free_taken)
     paid = min(paid, max(holds.paid, turn.holds.paid) - paid_taken)
     large = min(large, max(holds.large, turn.holds.large) - large_taken)
   }
@@ -131,6 +133,11 @@ fn offer(turns: [Turn], wanted: Promise, queue: Queue, capacity: Capacity, now: 
     share,
     booked: Load { free: room.free, paid, large: if is_large { paid } else { 0 } },
     holds: bytes_by(capacity, due),
+    charge: if is_large and capacity.limits is some(monthly) {
+      monthly.pricing.cost(share.paid)
+    } else {
+      0
+    },
   }
 }
 
