@@ -16,7 +16,13 @@ pub fn Account.used(self, config: Config, month: YearMonth) -> Int {
   tally.sum(@charges, config, month)
 }
 
+pub spec fn Account.last_grant(self, config: Config, month: YearMonth) -> Int {
+  @grants.last_where(grant => tariffs.is_in_billing_month(config, grant.day, month))?.bytes else 0
+}
+
 pub fn Account.extra(self, config: Config, month: YearMonth) -> Size {
+  claim result == @last_grant(config, month)
+
   @grants.last_where(grant => tariffs.renewals_since(config, month, grant.day) == 0)?.bytes else 0
 }
 
@@ -42,6 +48,8 @@ pub fn Account.grant(edit self, today: Date, name: Str, bytes: Size) {
 
 // Charges today with all that was charged to later months.
 pub fn Account.bring_back(edit self, config: Config, today: Date) {
+  claim tally.keeps(old @charges, @charges)
+
   month = tariffs.billing_month(config, today)
   for day, name in copy @spellings {
     if tariffs.renewals_since(config, month, day) > 0 and @charges.get(day) is some(bytes) {

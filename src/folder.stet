@@ -4,8 +4,8 @@ import error
 import io
 import json
 import settings
-import time
 import ./config { Config }
+import ./ledger
 import ./shelf
 import ./state { State }
 
@@ -41,7 +41,9 @@ pub fn Folder.load(self) -> State {
 // When this returns, the change is on the disk. If `apply` fails, nothing is changed.
 pub fn Folder.change<R: Owned, E>(self, apply: fn(edit State) -> R fails E) -> R {
   // No command and no turn of the worker gives back bytes that were charged.
-  claim before Folder.save(_, saved) { last Folder.load returned was and keeps_charges(was, saved) }
+  claim before Folder.save(_, saved) {
+    last Folder.load returned was and ledger.keeps_charges(was.ledger, saved.ledger)
+  }
 
   _lock = io.lock("{@top}/")
   before = @load()
@@ -54,7 +56,9 @@ pub fn Folder.change<R: Owned, E>(self, apply: fn(edit State) -> R fails E) -> R
 // Like `change`, for an `apply` that cancels this ticket. It also clears away the pieces that
 // nobody wants any more, and works on a full disk.
 pub fn Folder.cancel<E>(self, ticket: Int, apply: fn(edit State) fails E) {
-  claim before Folder.save(_, saved) { last Folder.load returned was and keeps_charges(was, saved) }
+  claim before Folder.save(_, saved) {
+    last Folder.load returned was and ledger.keeps_charges(was.ledger, saved.ledger)
+  }
 
   _lock = io.lock("{@top}/")
   var state = @load()
@@ -74,10 +78,6 @@ pub fn Folder.cancel<E>(self, ticket: Int, apply: fn(edit State) fails E) {
 fn finds_room(write: fn() fails io.Error) -> Bool {
   write() catch io.Error { reason: :full, .. } { return false }
   true
-}
-
-spec fn keeps_charges(was: State, saved: State) -> Bool {
-  every day: time.Date { saved.ledger.spent_on(day) >= was.ledger.spent_on(day) }
 }
 
 fn Folder.save(self, state: State) {

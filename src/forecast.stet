@@ -248,7 +248,7 @@ fn top_up_one(edit turns: List<Turn>, turn: Turn, queue: Queue, capacity: Capaci
     }
   }
 
-  proof others_and_own(turns, turn, :free)
+  proof others_and_own(turns, turn)
   prove every other in turns {
     other.promise.download != turn.promise.download or other == turn
   }
@@ -258,6 +258,7 @@ fn top_up_one(edit turns: List<Turn>, turn: Turn, queue: Queue, capacity: Capaci
   wanted = Promise { ..turn.promise, shortfall: 0 }
   better = offer(turns, wanted, queue, capacity, now) else panic("its own room is still there")
   if better.booked.free <= turn.booked.free { return }
+  proof cheaper_fits(turns, turn, better, queue, capacity, now)
   put(edit turns, better)
   proof stays_sound(old turns, turns, better, queue, capacity, now)
 }
@@ -398,7 +399,7 @@ pub fn predict(queue: Queue, promised: [Promise], capacity: Capacity, now: Momen
     }
 
     top_up(edit turns, rank(turns, queue, promised, capacity), queue, capacity, now)
-    change_payers(edit turns, queue, capacity)
+    change_payers(edit turns, queue, capacity, now)
     if not admit(edit turns, edit kept_free, queue, capacity, now) { break }
   }
 

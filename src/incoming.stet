@@ -25,6 +25,8 @@ pub fn Incoming.promises_after(self, promised: [Promise]) -> List<Promise> {
 
 // The piece may yet fail, so the promises that go on record still lack it.
 pub fn Incoming.promises_before(self, promised: [Promise]) -> List<Promise> {
+  claim @promises_after(result) == promised
+
   promised.map(promise => Promise {
     ..promise,
     shortfall: promise.shortfall + @paid_for(promise.download),

@@ -42,6 +42,18 @@ pub spec fn Ledger.total_after(self, config: Config, month: YearMonth) -> Int {
   tally.total_after(@days, config, month)
 }
 
+spec fn Ledger.large_total(self, config: Config, month: YearMonth) -> Int {
+  @total(config, month) - tally.total(@small, config, month)
+}
+
+pub spec fn Ledger.charged_to(self, key: Str, config: Config, month: YearMonth) -> Int {
+  if @accounts.get(key) is some(account) { tally.total(account.charges, config, month) } else { 0 }
+}
+
+pub spec fn Ledger.granted_to(self, key: Str, config: Config, month: YearMonth) -> Int {
+  if @accounts.get(key) is some(account) { account.last_grant(config, month) } else { 0 }
+}
+
 pub fn Ledger.spent(self, config: Config, month: YearMonth) -> Int {
   claim result == @total(config, month)
 
@@ -65,6 +77,9 @@ pub fn Ledger.left_for_large(self, config: Config, month: YearMonth) -> Size {
 pub fn Ledger.account(self, key: Str) -> Account { @accounts.get(key) else Account {} }
 
 pub fn Ledger.grant(edit self, today: Date, visitor: Visitor, bytes: Size) {
+  claim keeps_charges(old self, self)
+  claim every config: Config { grants(old self, self, config, today, visitor.key, bytes) }
+
   var account = @account(visitor.key)
   account.grant(today, visitor.name, bytes)
   @accounts[visitor.key] = account
@@ -77,12 +92,14 @@ pub fn Ledger.charge(
   bytes: Size,
   purpose: Purpose,
 ) -> Bool {
-  claim if purpose is :small {
-    result
-      == ((old self).total(config, tariffs.billing_month(config, today)) + bytes
-        <= config.allowance.bytes)
+  claim result == (old self).has_room(config, tariffs.billing_month(config, today), bytes, purpose)
+  claim if result and purpose is :large(payer) {
+    pays_for_large(old self, self, config, today, bytes, payer.key)
+  } else {
+    spares_visitors(old self, self, config)
   }
 
+  claim keeps_charges(old self, self)
   claim tally.adds(old @days, @days, today, if result { bytes } else { 0 })
 
   month = tariffs.billing_month(config, today)
@@ -115,10 +132,20 @@ pub fn Ledger.bring_back(edit self, config: Config, today: Date) {
     today,
     (old self).total_after(config, tariffs.billing_month(config, today)),
   )
+  claim keeps_charges(old self, self)
 
   month = tariffs.billing_month(config, today)
+  later_small = @days.entry_list().sum(entry => {
+    if tariffs.renewals_since(config, month, entry.key) > 0 {
+      @small.get(entry.key) else 0
+    } else {
+      0
+    }
+  })
+
+  prove later_small <= @total_after(config, month)
   tally.add(edit @days, today, tally.sum_after(@days, config, month))
-  tally.add(edit @small, today, tally.sum_after(@small, config, month))
+  tally.add(edit @small, today, later_small)
   for key in @accounts.keys() { @accounts[key].bring_back(config, today) }
 }
 
@@ -127,6 +154,89 @@ pub spec fn pays_for(before: Ledger, after: Ledger, config: Config, day: Date, b
   tally.adds(before.days, after.days, day, bytes) and every month: YearMonth {
     if tariffs.is_in_billing_month(config, day, month) {
       after.total(config, month) <= config.allowance.bytes
+    }
+  }
+}
+
+spec fn Ledger.has_room(
+  self,
+  config: Config,
+  month: YearMonth,
+  bytes: Int,
+  purpose: Purpose,
+) -> Bool {
+  @total(config, month) + bytes <= config.allowance.bytes
+    and if purpose is :large(payer) { @is_fair(config, month, bytes, payer.key) }
+}
+
+// Whether these bytes would keep large files out of the reserve, and this visitor within their
+// limit.
+spec fn Ledger.is_fair(self, config: Config, month: YearMonth, bytes: Int, key: Str) -> Bool {
+  @large_total(config, month) + bytes <= max(config.allowance.bytes - config.reserve.bytes, 0)
+    and if config.visitor_limit is some(limit) {
+      @charged_to(key, config, month) + bytes <= limit.bytes + @granted_to(key, config, month)
+    }
+}
+
+// Whether these bytes were charged in full to large files and to just this visitor, who both had
+// room.
+pub spec fn pays_for_large(
+  before: Ledger,
+  after: Ledger,
+  config: Config,
+  day: Date,
+  bytes: Int,
+  key: Str,
+) -> Bool {
+  every month: YearMonth {
+    if tariffs.is_in_billing_month(config, day, month) {
+      before.is_fair(config, month, bytes, key)
+        and after.large_total(config, month) == before.large_total(config, month) + bytes
+        and every other: Text {
+          after.charged_to(other, config, month)
+            == before.charged_to(other, config, month) + if other == key { bytes } else { 0 }
+        }
+    }
+  }
+}
+
+// Whether nothing was charged to any visitor, or to large files.
+pub spec fn spares_visitors(before: Ledger, after: Ledger, config: Config) -> Bool {
+  identical(after.accounts, before.accounts) and every month: YearMonth {
+    after.large_total(config, month) == before.large_total(config, month)
+  }
+}
+
+spec fn Ledger.large_on(self, day: Date) -> Int {
+  (@days.get(day) else 0) - (@small.get(day) else 0)
+}
+
+// Whether no day has lost any bytes: of the allowance, of large files or of a visitor.
+pub spec fn keeps_charges(before: Ledger, after: Ledger) -> Bool {
+  (every day: Date {
+    after.spent_on(day) >= before.spent_on(day) and after.large_on(day) >= before.large_on(day)
+  })
+    and every key, was in before.accounts {
+      after.accounts.get(key) is some(account) and tally.keeps(was.charges, account.charges)
+    }
+}
+
+// Whether this is now the visitor's extra limit for that day's month, and no other figure has
+// changed.
+pub spec fn grants(
+  before: Ledger,
+  after: Ledger,
+  config: Config,
+  day: Date,
+  key: Str,
+  bytes: Int,
+) -> Bool {
+  every month: YearMonth {
+    every other: Text {
+      is_replaced = other == key and tariffs.is_in_billing_month(config, day, month)
+      after.charged_to(other, config, month) == before.charged_to(other, config, month)
+        and after.granted_to(other, config, month)
+          == if is_replaced { bytes } else { before.granted_to(other, config, month) }
     }
   }
 }

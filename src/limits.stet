@@ -24,7 +24,27 @@ fn Pricing.new(config: Config, room: Room, now: Moment) -> Pricing {
   }
 }
 
+pub spec fn Pricing.price(self, bytes: Int) -> Int {
+  opaque
+
+  claim result >= 0 and (bytes > 0 or result == 0)
+
+  if bytes <= 0 { 0 } else { bytes + @calls_for(bytes) * @overhead }
+}
+
+spec fn Pricing.calls_for(self, bytes: Int) -> Int {
+  min(bytes, @busy_bytes).ceil_div(@busy_piece) + max(bytes - @busy_bytes, 0).ceil_div(@piece)
+}
+
+pub proof fn fewer_cost_less(pricing: Pricing, fewer: Int, more: Int) {
+  claim if fewer <= more { pricing.price(fewer) <= pricing.price(more) }
+
+  prove if 0 < fewer <= more { pricing.calls_for(fewer) <= pricing.calls_for(more) }
+}
+
 pub fn Pricing.cost(self, bytes: Volume) -> Cost {
+  claim result == @price(bytes)
+
   busy = min(bytes, @busy_bytes)
   calls = busy.ceil_div(@busy_piece) + (bytes - busy).ceil_div(@piece)
   bytes + i128(calls) * @overhead
@@ -38,6 +58,16 @@ pub type Limits {
 
 // Returns none if visitors have no limit.
 pub fn find(config: Config, ledger: Ledger, month: YearMonth, room: Room, now: Moment) -> Limits? {
+  claim result?.pricing == config.visitor_limit.map(_ => Pricing(config, room, now))
+  claim if result is some(found) and config.visitor_limit is some(limit) {
+    every key: Text {
+      found.holds_for(key) == max(
+        limit.bytes + ledger.granted_to(key, config, month) - ledger.charged_to(key, config, month),
+        0,
+      )
+    }
+  }
+
   whole = (try config.visitor_limit).bytes
   var left = Map<Text, Volume>()
   for key, account in ledger.accounts {
@@ -47,4 +77,10 @@ pub fn find(config: Config, ledger: Ledger, month: YearMonth, room: Room, now: M
   Limits { pricing: Pricing(config, room, now), whole, left }
 }
 
-pub fn Limits.left_for(self, key: Str) -> Volume { @left.get(key) else @whole }
+pub spec fn Limits.holds_for(self, key: Text) -> Int { @left.get(key) else @whole }
+
+pub fn Limits.left_for(self, key: Str) -> Volume {
+  claim result == @holds_for(key)
+
+  @left.get(key) else @whole
+}

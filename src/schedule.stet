@@ -4,7 +4,7 @@ import zone { Zone }
 import ./capacity { Capacity }
 import ./config { Config, Speed }
 import ./downloads { Queue }
-import ./forecast { Forecast, Prediction }
+import ./forecast { Forecast, Prediction, Promise }
 import ./incoming { Incoming }
 import ./ledger { Purpose }
 import ./limits { Limits }
@@ -52,20 +52,25 @@ fn outlook(state: State, config: Config, local: Zone, now: Moment) -> Forecast {
 
 // The forecast for when this piece has arrived.
 fn outlook_after(piece: Incoming, state: State, line: Capacity) -> Forecast {
+  claim forecast.can_keep(result.promised, piece.queue_after(state.queue), line, piece.expected_at)
+
   promised = piece.promises_after(state.promised)
   forecast.predict(piece.queue_after(state.queue), promised, line, piece.expected_at)
 }
 
 // The forecast that visitors see, at any moment.
 pub fn listing(state: State, config: Config, local: Zone, now: Moment) -> Forecast {
+  claim result.promised
+    == outlook_after(
+      state.incoming_at(now),
+      state,
+      line_at(state, config, local, state.incoming_at(now).expected_at),
+    ).promised
+
   piece = state.incoming_at(now)
   var listed = outlook_after(piece, state, line_at(state, config, local, piece.expected_at))
   for edit plan in listed.predictions { plan = piece.prediction_before(plan) }
   listed
-}
-
-fn record_promises(edit state: State, piece: Incoming, line: Capacity) {
-  state.promised = piece.promises_before(outlook_after(piece, state, line).promised)
 }
 
 // The list can promise a file before the worker's next call puts that on record. So a visitor's
@@ -79,12 +84,13 @@ pub fn change_queue<R: Owned, E>(
 ) -> R {
   claim if succeeds and config is some(settings) and not state.is_clock_behind(now) {
     piece = (old state).incoming_at(now)
+    line = line_at(old state, settings, local, piece.expected_at)
     forecast.harms_nobody(
-      listing(old state, settings, local, now).promised,
+      outlook_after(piece, old state, line).promised,
       piece.promises_after(state.promised),
       state.queue.requests.get((old state).queue.last_ticket + 1)?.download,
       piece.queue_after(state.queue),
-      line_at(old state, settings, local, piece.expected_at),
+      line,
       piece.expected_at,
     )
   }
@@ -93,9 +99,36 @@ pub fn change_queue<R: Owned, E>(
   if state.is_clock_behind(now) { return state.visit(apply) }
   piece = state.incoming_at(now)
   line = line_at(state, settings, local, piece.expected_at)
-  record_promises(edit state, piece, line)
+  state.promised = piece.promises_before(outlook_after(piece, state, line).promised)
+  spec before = state
+  spec was = piece.promises_after(state.promised)
+  prove was == outlook_after(piece, old state, line).promised
+  prove every promise in state.promised { promise.joiners is not :just_joined }
   outcome = state.visit(apply)
-  record_promises(edit state, piece, line)
+  spec noted = piece.promises_after(state.promised)
+  spec joined = state.queue.requests.get(before.queue.last_ticket + 1)?.download
+  prove forecast.notes_just(before.promised, state.promised, joined)
+  prove forecast.notes_just(was, noted, joined)
+  proof forecast.can_still_keep(
+    was,
+    noted,
+    piece.queue_after(before.queue),
+    piece.queue_after(state.queue),
+    line,
+    piece.expected_at,
+  )
+  spec visited = state
+  state.promised = piece.promises_before(outlook_after(piece, state, line).promised)
+  prove piece.promises_after(state.promised) == outlook_after(piece, visited, line).promised
+  proof forecast.only_joined_pays(
+    outlook_after(piece, old state, line).promised,
+    noted,
+    piece.promises_after(state.promised),
+    joined,
+    piece.queue_after(state.queue),
+    line,
+    piece.expected_at,
+  )
   outcome
 }
 
@@ -108,14 +141,50 @@ pub fn grant(
   visitor: Visitor,
   bytes: Size,
 ) {
+  // A grant that's no smaller than the one that it replaces makes nobody late.
+  claim if not state.is_clock_behind(now)
+      and bytes >= (old state).ledger.granted_to(
+        visitor.key,
+        config,
+        tariffs.billing_month(config, local.to_local(now).date),
+      ) {
+    piece = (old state).incoming_at(now)
+    line = line_at(old state, config, local, piece.expected_at)
+    forecast.makes_nobody_late(
+      outlook_after(piece, old state, line).promised,
+      piece.promises_after(state.promised),
+      piece.queue_after(state.queue),
+      line,
+      piece.expected_at,
+    )
+  }
+
   today = local.to_local(now).date
   if state.is_clock_behind(now) { return state.grant(config, today, visitor, bytes) }
   piece = state.incoming_at(now)
   var line = line_at(state, config, local, piece.expected_at)
-  record_promises(edit state, piece, line)
+  state.promised = piece.promises_before(outlook_after(piece, state, line).promised)
+  spec was = piece.promises_after(state.promised)
+  prove was == outlook_after(piece, old state, line).promised
+  spec narrower = line
   state.grant(config, today, visitor, bytes)
   line.limits = limits_at(state, config, local, piece.expected_at)
-  record_promises(edit state, piece, line)
+  spec noted = piece.promises_after(state.promised)
+  prove if bytes
+      >= (old state).ledger.granted_to(visitor.key, config, tariffs.billing_month(config, today)) {
+    forecast.only_widens(narrower, line)
+  }
+
+  state.promised = piece.promises_before(outlook_after(piece, state, line).promised)
+  proof forecast.wider_harms_nobody(
+    was,
+    noted,
+    piece.promises_after(state.promised),
+    piece.queue_after(state.queue),
+    narrower,
+    line,
+    piece.expected_at,
+  )
 }
 
 // By day, a size has to be of use to a visitor who is still to return.
@@ -208,6 +277,10 @@ fn choose(
   local: Zone,
   now: Moment,
 ) -> Call? {
+  claim if result is some(call) and call.tariff is :paid(_) and call.length > 0 {
+    any plan in predicted { plan.download == call.download and call.length <= plan.paid }
+  }
+
   window = copy try tariffs.windows(config, local, now).first()
   if window.start > now { return none }
   tariff = window.tariff
@@ -241,6 +314,27 @@ fn purpose_of(call: Call, state: State, config: Config) -> Purpose {
   if not progress.is_large(config.small_file.bytes) { return :small }
   promise = state.promised.first_where(promise => promise.download == call.download)
   :large(promise?.payer else panic("a file only gets paid data for a visitor's return"))
+}
+
+pub spec fn Call.is_paid_and_large(self, queue: Queue, config: Config) -> Bool {
+  @tariff is :paid(_)
+    and queue.downloads.get(@download)?.progress.stage is some(:fetching(partial))
+    and partial.edition.size > config.small_file.bytes
+}
+
+pub spec fn Call.is_charged_fairly(
+  self,
+  before: State,
+  after: State,
+  config: Config,
+  day: time.Date,
+) -> Bool {
+  cost = @length + config.overhead.bytes
+  any promise in after.promised {
+    promise.download == @download
+      and promise.payer is some(payer)
+      and ledger.pays_for_large(before.ledger, after.ledger, config, day, cost, payer.key)
+  }
 }
 
 spec fn may_use_free_hours(state: State, config: Config, local: Zone, now: Moment) -> Bool {
@@ -277,6 +371,14 @@ pub fn begin_call(edit state: State, config: Config, local: Zone, now: Moment) -
     )
   }
 
+  // Only a paid call for a large file counts against a visitor or the reserve. It's charged in full
+  // to the file's payer, and takes neither past their limit.
+  claim if result is some(call) and call.is_paid_and_large((old state).queue, config) {
+    call.is_charged_fairly(old state, state, config, local.to_local(now).date)
+  } else {
+    ledger.spares_visitors((old state).ledger, state.ledger, config)
+  }
+
   // By day, a download gets no more than the forecast says that it has to pay for.
   claim if result is some(call) and call.tariff is :paid(_) and call.length > 0 {
     any prediction in outlook(old state, config, local, now).predictions {
@@ -296,12 +398,7 @@ pub fn begin_call(edit state: State, config: Config, local: Zone, now: Moment) -
     forecast.is_short_by(
       state.queue,
       state.promised,
-      capacity.estimate(
-        config,
-        tariffs.windows(config, local, now),
-        (old state).ledger,
-        state.room,
-      ),
+      line_at(old state, config, local, now),
       call.download,
       call.length,
     )
@@ -325,9 +422,7 @@ pub fn begin_call(edit state: State, config: Config, local: Zone, now: Moment) -
       and call.length <= min(15 * call.speed, 16_000_000)
   }
 
-  claim every day: time.Date {
-    state.ledger.spent_on(day) >= (old state).ledger.spent_on(day)
-  }
+  claim ledger.keeps_charges((old state).ledger, state.ledger)
 
   if state.is_clock_behind(now) { return none }
   state.incoming = none  // There's only one worker, so any that's still on record was cut off.
@@ -342,6 +437,7 @@ pub fn begin_call(edit state: State, config: Config, local: Zone, now: Moment) -
   )
   call = try choose(state, predictions, config, local, now)
   if call.tariff is :paid(_) {
+    prove every plan in predictions { plan.download != call.download or call.length <= plan.paid }
     cost = call.length + config.overhead.bytes
     purpose = purpose_of(call, state, config)
     if not state.ledger.charge(config, local.to_local(now).date, cost, purpose) { return none }

@@ -62,6 +62,14 @@ pub fn State.visit<R: Owned, E>(edit self, apply: fn(edit Queue) -> R fails E) -
     }
   }
 
+  claim if succeeds and (every was in old @promised { was.joiners is not :just_joined }) {
+    forecast.notes_just(
+      old @promised,
+      @promised,
+      @queue.requests.get((old @queue).last_ticket + 1)?.download,
+    )
+  }
+
   next_ticket = @queue.last_ticket + 1
   outcome = apply(edit @queue)
   joined: List<Int> = if @queue.requests.get(next_ticket) is some(added) {
@@ -70,12 +78,19 @@ pub fn State.visit<R: Owned, E>(edit self, apply: fn(edit Queue) -> R fails E) -
     []
   }
 
+  prove every id: Int {
+    joined.has(id) == (@queue.requests.get(next_ticket)?.download == id)
+  }
+
   note_visit(edit @promised, joined)
   outcome
 }
 
 // A larger grant counts as asking again for each of the visitor's late tickets.
 pub fn State.grant(edit self, config: Config, today: time.Date, visitor: Visitor, bytes: Size) {
+  claim ledger.grants(old @ledger, @ledger, config, today, visitor.key, bytes)
+  claim forecast.differ_in_joiners(old @promised, @promised)
+
   month = tariffs.billing_month(config, today)
   is_larger = bytes > @ledger.account(visitor.key).extra(config, month)
   late = @queue.requests.values().filter(request => {
@@ -161,6 +176,12 @@ pub fn State.is_clock_behind(self, now: Moment) -> Bool { now < (@last_call else
 
 // For when the clock is right, and it was the last call's time that was wrong.
 pub fn State.trust_clock(edit self, config: Config, today: time.Date) {
+  claim any month: time.YearMonth {
+    tariffs.is_in_billing_month(config, today, month)
+      and @ledger.total(config, month)
+        == (old @ledger).total(config, month) + (old @ledger).total_after(config, month)
+  }
+
   @last_call = none
   @stuck_yield_until = Moment.epoch()
   @ledger.bring_back(config, today)

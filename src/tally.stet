@@ -53,3 +53,7 @@ pub spec fn adds(before: Tally, after: Tally, day: Date, bytes: Int) -> Bool {
       }
     }
 }
+
+pub spec fn keeps(before: Tally, after: Tally) -> Bool {
+  every day: Date { (after.get(day) else 0) >= (before.get(day) else 0) }
+}

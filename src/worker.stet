@@ -118,6 +118,17 @@ fn charge_call(folder: Folder, config: Config, local: Zone) -> Call? {
         )
   }
 
+  // A large file's is also on its payer's account there, within their limit and outside the
+  // reserve.
+  claim if succeeds and result is some(call) and call.length > 0 {
+    last Folder.load returned was
+      and if call.is_paid_and_large(was.queue, config) {
+        last Folder.save(_, saved) returned _
+          and last Clock.now returned now
+          and call.is_charged_fairly(was, saved, config, local.to_local(now).date)
+      }
+  }
+
   folder.change((edit state) => schedule.begin_call(edit state, config, local, Clock.now()))
 }
 

@@ -25,6 +25,10 @@ fn Promise.has_payer_left(self, queue: Queue) -> Bool {
 
 // Whether its payer's limit has room for it, beside their other files.
 fn Turn.can_be_paid(self, turns: [Turn], capacity: Capacity) -> Bool {
+  proved require is_in_order(turns), every hours: Hours { is_within(turns, capacity, hours) }
+  claim if @fits_lanes(turns, capacity) { result == @fits_in(turns, capacity) }
+
+  proof fits_limit(turns, self, capacity)
   if @charge == 0 { return true }
   payer = @promise.payer else return false
   others = turns.sum(other => {
@@ -40,13 +44,36 @@ fn Turn.can_be_paid(self, turns: [Turn], capacity: Capacity) -> Bool {
 
 // Where a turn's ticket was canceled, the visitor that it's now for takes over if their limit has
 // room. Otherwise the one who canceled goes on paying.
-fn change_payers(edit turns: List<Turn>, queue: Queue, capacity: Capacity) {
-  for turn in turns.filter(turn => not queue.requests.has(turn.promise.ticket)) {
-    ticket = turn.promise.next_tickets(queue).first() else panic("every turn has a visitor")
-    var next = Turn { ..turn, promise: turn.promise.passed_to(ticket, queue.requests[ticket]) }
-    if not next.can_be_paid(turns, capacity) { next.promise.payer = turn.promise.payer }
-    put(edit turns, next)
+fn change_payers(edit turns: List<Turn>, queue: Queue, capacity: Capacity, now: Moment) {
+  proved require is_settled(turns, queue, capacity, now)
+  claim is_settled(turns, queue, capacity, now) and keeps_as_much(old turns, turns, queue, capacity)
+
+  booked = copy turns
+  for done, turn in booked {
+    invariant every other in booked[done..] { turns.has(other) }
+
+    proof comes_once(booked, done)
+    if not queue.requests.has(turn.promise.ticket) {
+      change_payer(edit turns, turn, queue, capacity, now)
+    }
   }
+}
+
+fn change_payer(edit turns: List<Turn>, turn: Turn, queue: Queue, capacity: Capacity, now: Moment) {
+  proved require is_settled(turns, queue, capacity, now), turns.has(turn)
+  claim is_settled(turns, queue, capacity, now) and keeps_as_much(old turns, turns, queue, capacity)
+  claim changes_only(old turns, turns, turn.promise.download)
+
+  ticket = turn.promise.next_tickets(queue).first() else panic("every turn has a visitor")
+  payer = Visitor(queue.requests[ticket].name)
+  var next = Turn { ..turn, promise: Promise { ..turn.promise, ticket, payer } }
+  proof own_room_fits(turns, turn, queue, capacity, now)
+  prove next.fits_lanes(turns, capacity)
+  if not next.can_be_paid(turns, capacity) { next.promise.payer = turn.promise.payer }
+  prove next.fits_in(turns, capacity)
+  put(edit turns, next)
+  proof stays_sound(old turns, turns, next, queue, capacity, now)
+  proof payer_is_ignored(old turns, turns, turn, next, queue, capacity)
 }
 
 // The tickets that only their visitor's limit keeps from being in time.

@@ -13,17 +13,49 @@ spec fn rest_of(queue: Queue, id: Int) -> Int {
   }
 }
 
-spec type Hours = free | paid
+spec fn is_large_file(queue: Queue, line: Capacity, id: Int) -> Bool {
+  queue.downloads.get(id)?.progress.stage is some(:fetching(partial))
+    and partial.edition.size > line.small_file
+}
+
+// All that files compete for. A limit goes by its payer's key, and there's none without a payer.
+spec type Hours = free | paid | large | limit(Text?)
 
 spec fn line_holds(line: Capacity, hours: Hours, time: Moment) -> Int {
-  if hours is :free { line.free.holds_by(time) } else { line.paid.holds_by(time) }
+  match hours {
+    :free => line.free.holds_by(time)
+    :paid => line.paid.holds_by(time) + line.overhead
+    :large => line.large.holds_by(time) + line.overhead
+    :limit(payer) => if payer is some(key) and line.limits is some(monthly) {
+      monthly.holds_for(key)
+    } else {
+      0
+    }
+  }
+}
+
+spec fn charge_for(queue: Queue, line: Capacity, id: Int, paid: Int) -> Int {
+  if is_large_file(queue, line, id) and line.limits is some(monthly) {
+    monthly.pricing.price(paid)
+  } else {
+    0
+  }
 }
 
 spec fn Promise.takes_by(self, queue: Queue, line: Capacity, hours: Hours, time: Moment) -> Int {
+  claim result >= 0
+
   if time < @due or not is_fetching(queue, @download) { return 0 }
   need = rest_of(queue, @download)
   free = max(need + line.cushion - @shortfall, 0)
-  if hours is :free { free } else { max(need - free, 0) }
+  paid = max(need - free, 0)
+  padded = if paid == 0 { 0 } else { paid + line.overhead }
+  match hours {
+    :free => free
+    :paid => padded
+    :large => if is_large_file(queue, line, @download) { padded } else { 0 }
+    :limit(key) => if @payer?.key == key { charge_for(queue, line, @download, paid) } else { 0 }
+  }
 }
 
 spec fn promised_by(
@@ -44,9 +76,10 @@ pub spec fn can_keep(promised: [Promise], queue: Queue, line: Capacity, now: Mom
     and (every promise in promised {
       promise.pays(line) == 0 or promise.due <= now + tariffs.horizon
     })
-    and every time: Moment {
-      promised_by(promised, queue, line, :free, time) <= line.free.holds_by(time)
-        and promised_by(promised, queue, line, :paid, time) <= line.paid.holds_by(time)
+    and every hours: Hours {
+      every time: Moment {
+        promised_by(promised, queue, line, hours, time) <= line_holds(line, hours, time)
+      }
     }
 }
 
@@ -92,12 +125,28 @@ pub spec fn harms_nobody(
   line: Capacity,
   now: Moment,
 ) -> Bool {
+  opaque
+
   every was in before {
     if was.is_owed(queue, now) {
       any promise in after {
         promise.honors(was, queue, line)
           and (promise.pays(line) == 0 or was.pays(line) > 0 or joined == was.download)
       }
+    }
+  }
+}
+
+pub spec fn makes_nobody_late(
+  before: [Promise],
+  after: [Promise],
+  queue: Queue,
+  line: Capacity,
+  now: Moment,
+) -> Bool {
+  every was in before {
+    if was.is_owed(queue, now) {
+      any promise in after { promise.honors(was, queue, line) }
     }
   }
 }

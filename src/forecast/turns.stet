@@ -41,12 +41,12 @@ fn bytes_by(capacity: Capacity, due: Moment) -> Load {
 fn room_for(turns: [Turn], download: Int, due: Moment, capacity: Capacity) -> Load {
   proved require is_in_order(turns),
     every turn in turns {
-      turn.holds.free == capacity.free.holds_by(turn.promise.due)
-        and turn.holds.paid == capacity.paid.holds_by(turn.promise.due)
+      turn.holds.is_line_by(capacity, turn.promise.due) and turn.booked.large <= turn.booked.paid
     }
 
   claim is_room(turns, capacity, download, due, :free, result.free)
   claim is_room(turns, capacity, download, due, :paid, result.paid)
+  claim is_room(turns, capacity, download, due, :large, result.large)
 
   holds = bytes_by(capacity, due)
   var free = holds.free, paid = holds.paid, large = holds.large
@@ -54,29 +54,14 @@ fn room_for(turns: [Turn], download: Int, due: Moment, capacity: Capacity) -> Lo
   for done, turn in turns {
     invariant free_taken == all_others(turns[..done], download, :free)
     invariant paid_taken == all_others(turns[..done], download, :paid)
+    invariant large_taken == all_others(turns[..done], download, :large)
     invariant is_room(turns[..done], capacity, download, due, :free, free)
     invariant is_room(turns[..done], capacity, download, due, :paid, paid)
+    invariant is_room(turns[..done], capacity, download, due, :large, large)
 
-    proof room_after_turn(
-      turns,
-      done,
-      capacity,
-      download,
-      due,
-      :free,
-      free,
-      all_others(turns[..done + 1], download, :free),
-    )
-    proof room_after_turn(
-      turns,
-      done,
-      capacity,
-      download,
-      due,
-      :paid,
-      paid,
-      all_others(turns[..done + 1], download, :paid),
-    )
+    proof room_after_turn(turns, done, capacity, download, due, :free, free)
+    proof room_after_turn(turns, done, capacity, download, due, :paid, paid)
+    proof room_after_turn(turns, done, capacity, download, due, :large, large)
     if turn.promise.download == download { continue }
     free_taken += turn.booked.free
     free = min(free, max(holds.free, turn.holds.free) - free_taken)
@@ -97,7 +82,8 @@ fn offer(turns: [Turn], wanted: Promise, queue: Queue, capacity: Capacity, now: 
     turn.promise.download == wanted.download
       and turn.promise.due == wanted.due
       and turn.is_right(queue, capacity, now)
-      and turn.fits_in(turns, capacity)
+      and turn.fits_lanes(turns, capacity)
+      and turn.promise.payer == wanted.payer
   }
 
   claim if result is some(turn) and turn.share.paid > 0 and wanted.shortfall == 0 {
@@ -114,6 +100,8 @@ fn offer(turns: [Turn], wanted: Promise, queue: Queue, capacity: Capacity, now: 
   is_large = progress.is_large(capacity.small_file)
   due = wanted.due
   left = room_for(turns, wanted.download, due, capacity)
+  prove left.free <= line_holds(capacity, :free, due)
+    and left.paid <= line_holds(capacity, :paid, due)
   paid_left = if is_large { min(left.paid, left.large) } else { left.paid }
   var room = Share { free: left.free, paid: max(paid_left - capacity.overhead, 0) }
 

@@ -3,12 +3,19 @@ part of forecast
 
 spec fn turns_of(turns: [Turn], id: Int) -> Int { turns.count(turn => turn.promise.download == id) }
 
-spec fn Load.bytes_in(self, hours: Hours) -> Int {
-  if hours is :free { @free } else { @paid }
+spec fn Turn.booked_in(self, hours: Hours) -> Int {
+  claim result >= 0
+
+  match hours {
+    :free => @booked.free
+    :paid => @booked.paid
+    :large => @booked.large
+    :limit(key) => if @promise.payer?.key == key { Int(@charge) } else { 0 }
+  }
 }
 
 spec fn Turn.takes_by(self, hours: Hours, time: Moment) -> Int {
-  if @promise.due <= time { @booked.bytes_in(hours) } else { 0 }
+  if @promise.due <= time { @booked_in(hours) } else { 0 }
 }
 
 // The bytes that are booked for deadlines up to this time.
@@ -31,16 +38,24 @@ spec fn is_in_order(turns: [Turn]) -> Bool {
   }
 }
 
+spec fn Load.is_line_by(self, line: Capacity, due: Moment) -> Bool {
+  @free == line_holds(line, :free, due)
+    and @paid == line_holds(line, :paid, due)
+    and @large == line_holds(line, :large, due)
+}
+
 spec fn Turn.is_right(self, queue: Queue, line: Capacity, now: Moment) -> Bool {
   need = rest_of(queue, @promise.download)
   is_fetching(queue, @promise.download)
     and @share.free + @share.paid == need
     and @booked.free == need + line.cushion - @promise.shortfall
-    and @booked.paid == @share.paid
+    and @booked.paid == (if @share.paid == 0 { 0 } else { @share.paid + line.overhead })
+    and @booked.large
+      == (if is_large_file(queue, line, @promise.download) { @booked.paid } else { 0 })
+    and @charge == charge_for(queue, line, @promise.download, @share.paid)
     and @share.paid == max(need - @booked.free, 0)
-    and @holds.free == line.free.holds_by(@promise.due)
-    and @holds.paid == line.paid.holds_by(@promise.due)
-    and need <= @holds.free + @holds.paid
+    and @holds.is_line_by(line, @promise.due)
+    and need <= @holds.free + @holds.paid - line.overhead
     and (@share.paid == 0 or @promise.due <= now + tariffs.horizon and @promise.joiners is :may_pay)
 }
 
@@ -48,8 +63,7 @@ spec fn is_sound(turns: [Turn], queue: Queue, line: Capacity, now: Moment) -> Bo
   is_in_order(turns)
     and (every id: Int { turns_of(turns, id) <= 1 })
     and (every turn in turns { turn.is_right(queue, line, now) })
-    and is_within(turns, line, :free)
-    and is_within(turns, line, :paid)
+    and every hours: Hours { is_within(turns, line, hours) }
 }
 
 spec fn is_within(turns: [Turn], line: Capacity, hours: Hours) -> Bool {
@@ -67,6 +81,8 @@ spec fn is_room(
   hours: Hours,
   bytes: Int,
 ) -> Bool {
+  opaque
+
   (every time: Moment {
     if due <= time { bytes <= left_by(turns, line, id, hours, time) }
   })
@@ -90,28 +106,28 @@ proof fn room_after_turn(
   due: Moment,
   hours: Hours,
   room: Int,
-  taken: Int,
 ) {
   require 0 <= done < turns.size, is_in_order(turns)
   require is_room(turns[..done], line, id, due, hours, room)
-  require taken == all_others(turns[..done + 1], id, hours)
   claim is_room(
     turns[..done + 1],
     line,
     id,
     due,
     hours,
-    if turns[done].promise.download == id {
+    if turns[done].promise.download == id or turns[done].booked_in(hours) == 0 {
       room
     } else {
       min(
         room,
-        max(line_holds(line, hours, due), line_holds(line, hours, turns[done].promise.due)) - taken,
+        max(line_holds(line, hours, due), line_holds(line, hours, turns[done].promise.due))
+          - all_others(turns[..done + 1], id, hours),
       )
     },
   )
 
   spec last = turns[done]
+  spec taken = all_others(turns[..done + 1], id, hours)
   spec from = max(due, last.promise.due)
   line_grows(line, hours)
 
@@ -121,7 +137,7 @@ proof fn room_after_turn(
 }
 
 spec fn all_others(turns: [Turn], id: Int, hours: Hours) -> Int {
-  turns.sum(turn => if turn.promise.download == id { 0 } else { turn.booked.bytes_in(hours) })
+  turns.sum(turn => if turn.promise.download == id { 0 } else { turn.booked_in(hours) })
 }
 
 proof fn line_grows(line: Capacity, hours: Hours) {
@@ -136,12 +152,41 @@ proof fn line_grows(line: Capacity, hours: Hours) {
 
 // Whether a turn can take the place of any that its download has.
 spec fn Turn.fits_in(self, turns: [Turn], line: Capacity) -> Bool {
+  every hours: Hours { @fits(turns, line, hours) }
+}
+
+spec fn Turn.fits_lanes(self, turns: [Turn], line: Capacity) -> Bool {
+  @fits(turns, line, :free) and @fits(turns, line, :paid) and @fits(turns, line, :large)
+}
+
+spec fn Turn.fits(self, turns: [Turn], line: Capacity, hours: Hours) -> Bool {
   every time: Moment {
     if @promise.due <= time {
-      @booked.free <= left_by(turns, line, @promise.download, :free, time)
-        and @booked.paid <= left_by(turns, line, @promise.download, :paid, time)
+      @booked_in(hours) <= left_by(turns, line, @promise.download, hours, time)
     }
   }
+}
+
+proof fn cheaper_fits(
+  turns: [Turn],
+  turn: Turn,
+  better: Turn,
+  queue: Queue,
+  line: Capacity,
+  now: Moment,
+) {
+  require is_sound(turns, queue, line, now), turns.has(turn)
+  require better.is_right(queue, line, now), better.fits_lanes(turns, line)
+  require better.promise.download == turn.promise.download, better.promise.due == turn.promise.due
+  require better.promise.payer == turn.promise.payer, better.share.paid <= turn.share.paid
+  claim better.fits_in(turns, line)
+
+  others_and_own(turns, turn)
+  if line.limits is some(monthly) {
+    limits.fewer_cost_less(monthly.pricing, better.share.paid, turn.share.paid)
+  }
+
+  prove better.charge <= turn.charge
 }
 
 spec fn Turn.has_visitor(self, queue: Queue) -> Bool {
@@ -177,11 +222,13 @@ spec fn is_planned(queue: Queue, turns: [Turn], late: [(Size, Int)], id: Int) ->
     == if is_fetching(queue, id) { 1 } else { 0 }
 }
 
-proof fn others_and_own(turns: [Turn], turn: Turn, hours: Hours) {
+proof fn others_and_own(turns: [Turn], turn: Turn) {
   require turns.has(turn), turns_of(turns, turn.promise.download) <= 1
-  claim every time: Moment {
-    booked_by(turns, hours, time)
-      == others_by(turns, turn.promise.download, hours, time) + turn.takes_by(hours, time)
+  claim every hours: Hours {
+    every time: Moment {
+      booked_by(turns, hours, time)
+        == others_by(turns, turn.promise.download, hours, time) + turn.takes_by(hours, time)
+    }
   }
 }
 
@@ -202,7 +249,7 @@ proof fn full_means_short(
 
   claim is_short_by(queue, in_time, line, turn.promise.download, turn.share.paid)
 
-  others_and_own(turns, turn, :free)
+  others_and_own(turns, turn)
 }
 
 spec fn replaces(before: [Turn], after: [Turn], turn: Turn) -> Bool {
@@ -236,13 +283,7 @@ proof fn stays_sound(
   require turn.is_right(queue, line, now), turn.fits_in(before, line)
   claim is_sound(after, queue, line, now)
 
-  prove every time: Moment {
-    others_by(before, turn.promise.download, :free, time) <= booked_by(before, :free, time)
-  }
-
-  prove every time: Moment {
-    others_by(before, turn.promise.download, :paid, time) <= booked_by(before, :paid, time)
-  }
+  others_take_less(before, turn.promise.download)
 }
 
 proof fn promises_match(
@@ -336,18 +377,19 @@ spec fn keeps_as_much(before: [Turn], after: [Turn], queue: Queue, line: Capacit
 spec fn Promise.has_room(self, turns: [Turn], queue: Queue, line: Capacity, now: Moment) -> Bool {
   is_fetching(queue, @download)
     and (@pays(line) == 0 or @due <= now + tariffs.horizon)
-    and every time: Moment {
-      if @due <= time {
-        @takes_by(queue, line, :free, @due) <= left_by(turns, line, @download, :free, time)
-          and @takes_by(queue, line, :paid, @due) <= left_by(turns, line, @download, :paid, time)
+    and every hours: Hours {
+      every time: Moment {
+        if @due <= time {
+          @takes_by(queue, line, hours, @due) <= left_by(turns, line, @download, hours, time)
+        }
       }
     }
 }
 
 spec fn Turn.is_just(self, wanted: Promise, queue: Queue, line: Capacity) -> Bool {
-  @matches(wanted, line)
-    and @booked.free == wanted.takes_by(queue, line, :free, wanted.due)
-    and @booked.paid == wanted.takes_by(queue, line, :paid, wanted.due)
+  @matches(wanted, line) and every hours: Hours {
+    @booked_in(hours) == wanted.takes_by(queue, line, hours, wanted.due)
+  }
 }
 
 // Whether the turns are these promises as they stood, and no more.
@@ -435,7 +477,7 @@ proof fn later_has_room(
     Promise { ..turn.promise, due }.has_room(turns, queue, line, now)
   }
 
-  others_and_own(turns, turn, :paid)
+  others_and_own(turns, turn)
 }
 
 // Whether every other download has just the turn that it had.
@@ -478,11 +520,7 @@ pub proof fn can_still_keep(
   line: Capacity,
   now: Moment,
 ) {
-  require can_keep(was, before, line, now), promised.size == was.size
-  require every at, promise in was {
-    promised[at] == Promise { ..promise, joiners: promised[at].joiners }
-  }
-
+  require can_keep(was, before, line, now), differ_in_joiners(was, promised)
   require every promise in was {
     not after.downloads.has(promise.download)
       or after.downloads.get(promise.download) == before.downloads.get(promise.download)
@@ -496,6 +534,13 @@ pub proof fn can_still_keep(
   }
 }
 
+pub spec fn notes_just(before: [Promise], noted: [Promise], joined: Int?) -> Bool {
+  noted.size == before.size and every at, was in before {
+    noted[at]
+      == Promise { ..was, joiners: if joined == was.download { :just_joined } else { :free_only } }
+  }
+}
+
 pub proof fn only_joined_pays(
   before: [Promise],
   noted: [Promise],
@@ -505,12 +550,7 @@ pub proof fn only_joined_pays(
   line: Capacity,
   now: Moment,
 ) {
-  require honors_all(after, noted, queue, line, now), noted.size == before.size
-  require every at, was in before {
-    noted[at]
-      == Promise { ..was, joiners: if joined == was.download { :just_joined } else { :free_only } }
-  }
-
+  require honors_all(after, noted, queue, line, now), notes_just(before, noted, joined)
   claim harms_nobody(before, after, joined, queue, line, now)
 }
 
@@ -541,4 +581,104 @@ pub proof fn shortfalls_are_ignored(
       if is_short_by(queue, b, line, id, bytes) { is_short_by(queue, a, line, id, bytes) }
     }
   }
+}
+
+// A limit is the same at every time, so it's enough to add up all of the payer's turns.
+proof fn fits_limit(turns: [Turn], turn: Turn, line: Capacity) {
+  require is_in_order(turns), every hours: Hours { is_within(turns, line, hours) }
+  claim if turn.fits_lanes(turns, line) {
+    own = Hours.limit(turn.promise.payer?.key)
+    turn.fits_in(turns, line)
+      == (turn.charge == 0
+        or all_others(turns, turn.promise.download, own) + turn.charge
+          <= line_holds(line, own, turn.promise.due))
+  }
+
+  spec own = Hours.limit(turn.promise.payer?.key)
+  spec id = turn.promise.download
+  spec end = max(turn.promise.due, turns.last()?.promise.due else turn.promise.due)
+  others_take_less(turns, id)
+  prove others_by(turns, id, own, end) == all_others(turns, id, own)
+  prove every time: Moment {
+    others_by(turns, id, own, time) <= all_others(turns, id, own)
+  }
+
+  prove if turn.fits(turns, line, own) { turn.charge <= left_by(turns, line, id, own, end) }
+}
+
+spec fn is_settled(turns: [Turn], queue: Queue, line: Capacity, now: Moment) -> Bool {
+  is_sound(turns, queue, line, now)
+    and pays_least(turns, line)
+    and every turn in turns { turn.has_visitor(queue) }
+}
+
+proof fn own_room_fits(turns: [Turn], turn: Turn, queue: Queue, line: Capacity, now: Moment) {
+  require is_sound(turns, queue, line, now), turns.has(turn)
+  claim turn.fits_in(turns, line) and turn.fits_lanes(turns, line)
+
+  others_and_own(turns, turn)
+}
+
+proof fn payer_is_ignored(
+  before: [Turn],
+  after: [Turn],
+  turn: Turn,
+  next: Turn,
+  queue: Queue,
+  line: Capacity,
+) {
+  require before.has(turn),
+    turns_of(before, turn.promise.download) <= 1,
+    replaces(before, after, next)
+  require next == Turn {
+    ..turn,
+    promise: Promise { ..turn.promise, ticket: next.promise.ticket, payer: next.promise.payer },
+  }
+
+  claim if pays_least(before, line) { pays_least(after, line) }
+  claim keeps_as_much(before, after, queue, line)
+
+  others_and_own(before, turn)
+  is_the_only(before, turn)
+  prove every time: Moment {
+    booked_by(after, :free, time) == booked_by(before, :free, time)
+  }
+}
+
+pub spec fn differ_in_joiners(before: [Promise], after: [Promise]) -> Bool {
+  after.size == before.size
+    and every at, was in before { after[at] == Promise { ..was, joiners: after[at].joiners } }
+}
+
+// Whether nothing has changed, but that some visitors have more of their limit left.
+pub spec fn only_widens(before: Capacity, after: Capacity) -> Bool {
+  identical(after, Capacity { ..before, limits: after.limits })
+    and after.limits?.pricing == before.limits?.pricing
+    and if before.limits is some(narrow) and after.limits is some(wide) {
+      every key: Text { narrow.holds_for(key) <= wide.holds_for(key) }
+    }
+}
+
+pub proof fn wider_harms_nobody(
+  was: [Promise],
+  noted: [Promise],
+  after: [Promise],
+  queue: Queue,
+  narrow: Capacity,
+  wide: Capacity,
+  now: Moment,
+) {
+  require can_keep(was, queue, narrow, now), differ_in_joiners(was, noted)
+  require if can_keep(noted, queue, wide, now) { honors_all(after, noted, queue, wide, now) }
+  claim if only_widens(narrow, wide) { makes_nobody_late(was, after, queue, narrow, now) }
+
+  if not only_widens(narrow, wide) { return }
+  can_still_keep(was, noted, queue, queue, narrow, now)
+  prove every hours: Hours {
+    every time: Moment {
+      promised_by(noted, queue, wide, hours, time) == promised_by(noted, queue, narrow, hours, time)
+    }
+  }
+
+  prove can_keep(noted, queue, wide, now)
 }
