@@ -25,7 +25,7 @@ fn Promise.has_payer_left(self, queue: Queue) -> Bool {
 
 // Whether its payer's limit has room for it, beside their other files.
 fn Turn.can_be_paid(self, turns: [Turn], capacity: Capacity) -> Bool {
-  proved require is_in_order(turns), every hours: Hours { is_within(turns, capacity, hours) }
+  proved require is_in_order(turns), every supply: Supply { is_within(turns, capacity, supply) }
   claim if @fits_lanes(turns, capacity) { result == @fits_in(turns, capacity) }
 
   proof fits_limit(turns, self, capacity)

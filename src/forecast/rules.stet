@@ -19,10 +19,10 @@ spec fn is_large_file(queue: Queue, line: Capacity, id: Int) -> Bool {
 }
 
 // All that files compete for. A limit goes by its payer's key, and there's none without a payer.
-spec type Hours = free | paid | large | limit(Text?)
+spec type Supply = free | paid | large | limit(Text?)
 
-spec fn line_holds(line: Capacity, hours: Hours, time: Moment) -> Int {
-  match hours {
+spec fn line_holds(line: Capacity, supply: Supply, time: Moment) -> Int {
+  match supply {
     :free => line.free.holds_by(time)
     :paid => line.paid.holds_by(time) + line.overhead
     :large => line.large.holds_by(time) + line.overhead
@@ -42,7 +42,7 @@ spec fn charge_for(queue: Queue, line: Capacity, id: Int, paid: Int) -> Int {
   }
 }
 
-spec fn Promise.takes_by(self, queue: Queue, line: Capacity, hours: Hours, time: Moment) -> Int {
+spec fn Promise.takes_by(self, queue: Queue, line: Capacity, supply: Supply, time: Moment) -> Int {
   claim result >= 0
 
   if time < @due or not is_fetching(queue, @download) { return 0 }
@@ -50,7 +50,7 @@ spec fn Promise.takes_by(self, queue: Queue, line: Capacity, hours: Hours, time:
   free = max(need + line.cushion - @shortfall, 0)
   paid = max(need - free, 0)
   padded = if paid == 0 { 0 } else { paid + line.overhead }
-  match hours {
+  match supply {
     :free => free
     :paid => padded
     :large => if is_large_file(queue, line, @download) { padded } else { 0 }
@@ -62,10 +62,10 @@ spec fn promised_by(
   promised: [Promise],
   queue: Queue,
   line: Capacity,
-  hours: Hours,
+  supply: Supply,
   time: Moment,
 ) -> Int {
-  promised.sum(promise => promise.takes_by(queue, line, hours, time))
+  promised.sum(promise => promise.takes_by(queue, line, supply, time))
 }
 
 pub spec fn Promise.pays(self, line: Capacity) -> Int { max(@shortfall - line.cushion, 0) }
@@ -76,9 +76,9 @@ pub spec fn can_keep(promised: [Promise], queue: Queue, line: Capacity, now: Mom
     and (every promise in promised {
       promise.pays(line) == 0 or promise.due <= now + tariffs.horizon
     })
-    and every hours: Hours {
+    and every supply: Supply {
       every time: Moment {
-        promised_by(promised, queue, line, hours, time) <= line_holds(line, hours, time)
+        promised_by(promised, queue, line, supply, time) <= line_holds(line, supply, time)
       }
     }
 }

@@ -138,10 +138,10 @@ fn unbook(edit turns: List<Turn>, download: Int) {
     turns_of(turns, id) == if id == download { 0 } else { turns_of(old turns, id) }
   }
 
-  claim every hours: Hours {
+  claim every supply: Supply {
     every time: Moment {
-      booked_by(turns, hours, time) == others_by(old turns, download, hours, time)
-        and booked_by(turns, hours, time) <= booked_by(old turns, hours, time)
+      booked_by(turns, supply, time) == others_by(old turns, download, supply, time)
+        and booked_by(turns, supply, time) <= booked_by(old turns, supply, time)
     }
   }
 

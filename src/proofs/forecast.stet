@@ -3,10 +3,10 @@ part of forecast
 
 spec fn turns_of(turns: [Turn], id: Int) -> Int { turns.count(turn => turn.promise.download == id) }
 
-spec fn Turn.booked_in(self, hours: Hours) -> Int {
+spec fn Turn.booked_in(self, supply: Supply) -> Int {
   claim result >= 0
 
-  match hours {
+  match supply {
     :free => @booked.free
     :paid => @booked.paid
     :large => @booked.large
@@ -14,22 +14,22 @@ spec fn Turn.booked_in(self, hours: Hours) -> Int {
   }
 }
 
-spec fn Turn.takes_by(self, hours: Hours, time: Moment) -> Int {
-  if @promise.due <= time { @booked_in(hours) } else { 0 }
+spec fn Turn.takes_by(self, supply: Supply, time: Moment) -> Int {
+  if @promise.due <= time { @booked_in(supply) } else { 0 }
 }
 
 // The bytes that are booked for deadlines up to this time.
-spec fn booked_by(turns: [Turn], hours: Hours, time: Moment) -> Int {
-  turns.sum(turn => turn.takes_by(hours, time))
+spec fn booked_by(turns: [Turn], supply: Supply, time: Moment) -> Int {
+  turns.sum(turn => turn.takes_by(supply, time))
 }
 
-spec fn others_by(turns: [Turn], id: Int, hours: Hours, time: Moment) -> Int {
-  turns.sum(turn => if turn.promise.download == id { 0 } else { turn.takes_by(hours, time) })
+spec fn others_by(turns: [Turn], id: Int, supply: Supply, time: Moment) -> Int {
+  turns.sum(turn => if turn.promise.download == id { 0 } else { turn.takes_by(supply, time) })
 }
 
 // What the other downloads leave of the line by this time.
-spec fn left_by(turns: [Turn], line: Capacity, id: Int, hours: Hours, time: Moment) -> Int {
-  line_holds(line, hours, time) - others_by(turns, id, hours, time)
+spec fn left_by(turns: [Turn], line: Capacity, id: Int, supply: Supply, time: Moment) -> Int {
+  line_holds(line, supply, time) - others_by(turns, id, supply, time)
 }
 
 spec fn is_in_order(turns: [Turn]) -> Bool {
@@ -63,12 +63,12 @@ spec fn is_sound(turns: [Turn], queue: Queue, line: Capacity, now: Moment) -> Bo
   is_in_order(turns)
     and (every id: Int { turns_of(turns, id) <= 1 })
     and (every turn in turns { turn.is_right(queue, line, now) })
-    and every hours: Hours { is_within(turns, line, hours) }
+    and every supply: Supply { is_within(turns, line, supply) }
 }
 
-spec fn is_within(turns: [Turn], line: Capacity, hours: Hours) -> Bool {
+spec fn is_within(turns: [Turn], line: Capacity, supply: Supply) -> Bool {
   every time: Moment {
-    booked_by(turns, hours, time) <= line_holds(line, hours, time)
+    booked_by(turns, supply, time) <= line_holds(line, supply, time)
   }
 }
 
@@ -78,16 +78,16 @@ spec fn is_room(
   line: Capacity,
   id: Int,
   due: Moment,
-  hours: Hours,
+  supply: Supply,
   bytes: Int,
 ) -> Bool {
   opaque
 
   (every time: Moment {
-    if due <= time { bytes <= left_by(turns, line, id, hours, time) }
+    if due <= time { bytes <= left_by(turns, line, id, supply, time) }
   })
     and any time: Moment {
-      due <= time and bytes >= left_by(turns, line, id, hours, time)
+      due <= time and bytes >= left_by(turns, line, id, supply, time)
     }
 }
 
@@ -104,47 +104,47 @@ proof fn room_after_turn(
   line: Capacity,
   id: Int,
   due: Moment,
-  hours: Hours,
+  supply: Supply,
   room: Int,
 ) {
   require 0 <= done < turns.size, is_in_order(turns)
-  require is_room(turns[..done], line, id, due, hours, room)
+  require is_room(turns[..done], line, id, due, supply, room)
   claim is_room(
     turns[..done + 1],
     line,
     id,
     due,
-    hours,
-    if turns[done].promise.download == id or turns[done].booked_in(hours) == 0 {
+    supply,
+    if turns[done].promise.download == id or turns[done].booked_in(supply) == 0 {
       room
     } else {
       min(
         room,
-        max(line_holds(line, hours, due), line_holds(line, hours, turns[done].promise.due))
-          - all_others(turns[..done + 1], id, hours),
+        max(line_holds(line, supply, due), line_holds(line, supply, turns[done].promise.due))
+          - all_others(turns[..done + 1], id, supply),
       )
     },
   )
 
   spec last = turns[done]
-  spec taken = all_others(turns[..done + 1], id, hours)
+  spec taken = all_others(turns[..done + 1], id, supply)
   spec from = max(due, last.promise.due)
-  line_grows(line, hours)
+  line_grows(line, supply)
 
   prove every time: Moment {
-    if from <= time { others_by(turns[..done + 1], id, hours, time) == taken }
+    if from <= time { others_by(turns[..done + 1], id, supply, time) == taken }
   }
 }
 
-spec fn all_others(turns: [Turn], id: Int, hours: Hours) -> Int {
-  turns.sum(turn => if turn.promise.download == id { 0 } else { turn.booked_in(hours) })
+spec fn all_others(turns: [Turn], id: Int, supply: Supply) -> Int {
+  turns.sum(turn => if turn.promise.download == id { 0 } else { turn.booked_in(supply) })
 }
 
-proof fn line_grows(line: Capacity, hours: Hours) {
+proof fn line_grows(line: Capacity, supply: Supply) {
   claim every early: Moment {
     every late: Moment {
       if early <= late {
-        0 <= line_holds(line, hours, early) <= line_holds(line, hours, late)
+        0 <= line_holds(line, supply, early) <= line_holds(line, supply, late)
       }
     }
   }
@@ -152,17 +152,17 @@ proof fn line_grows(line: Capacity, hours: Hours) {
 
 // Whether a turn can take the place of any that its download has.
 spec fn Turn.fits_in(self, turns: [Turn], line: Capacity) -> Bool {
-  every hours: Hours { @fits(turns, line, hours) }
+  every supply: Supply { @fits(turns, line, supply) }
 }
 
 spec fn Turn.fits_lanes(self, turns: [Turn], line: Capacity) -> Bool {
   @fits(turns, line, :free) and @fits(turns, line, :paid) and @fits(turns, line, :large)
 }
 
-spec fn Turn.fits(self, turns: [Turn], line: Capacity, hours: Hours) -> Bool {
+spec fn Turn.fits(self, turns: [Turn], line: Capacity, supply: Supply) -> Bool {
   every time: Moment {
     if @promise.due <= time {
-      @booked_in(hours) <= left_by(turns, line, @promise.download, hours, time)
+      @booked_in(supply) <= left_by(turns, line, @promise.download, supply, time)
     }
   }
 }
@@ -224,10 +224,10 @@ spec fn is_planned(queue: Queue, turns: [Turn], late: [(Size, Int)], id: Int) ->
 
 proof fn others_and_own(turns: [Turn], turn: Turn) {
   require turns.has(turn), turns_of(turns, turn.promise.download) <= 1
-  claim every hours: Hours {
+  claim every supply: Supply {
     every time: Moment {
-      booked_by(turns, hours, time)
-        == others_by(turns, turn.promise.download, hours, time) + turn.takes_by(hours, time)
+      booked_by(turns, supply, time)
+        == others_by(turns, turn.promise.download, supply, time) + turn.takes_by(supply, time)
     }
   }
 }
@@ -263,10 +263,10 @@ spec fn replaces(before: [Turn], after: [Turn], turn: Turn) -> Bool {
     and (every id: Int {
       turns_of(after, id) == if id == download { 1 } else { turns_of(before, id) }
     })
-    and every hours: Hours {
+    and every supply: Supply {
       every time: Moment {
-        booked_by(after, hours, time)
-          == others_by(before, download, hours, time) + turn.takes_by(hours, time)
+        booked_by(after, supply, time)
+          == others_by(before, download, supply, time) + turn.takes_by(supply, time)
       }
     }
 }
@@ -318,9 +318,9 @@ proof fn promises_match(
     in_time.count(promise => promise.download == id) == turns_of(ranked, id)
   }
 
-  prove every hours: Hours {
+  prove every supply: Supply {
     every time: Moment {
-      promised_by(in_time, queue, line, hours, time) == booked_by(ranked, hours, time)
+      promised_by(in_time, queue, line, supply, time) == booked_by(ranked, supply, time)
     }
   }
 
@@ -377,18 +377,18 @@ spec fn keeps_as_much(before: [Turn], after: [Turn], queue: Queue, line: Capacit
 spec fn Promise.has_room(self, turns: [Turn], queue: Queue, line: Capacity, now: Moment) -> Bool {
   is_fetching(queue, @download)
     and (@pays(line) == 0 or @due <= now + tariffs.horizon)
-    and every hours: Hours {
+    and every supply: Supply {
       every time: Moment {
         if @due <= time {
-          @takes_by(queue, line, hours, @due) <= left_by(turns, line, @download, hours, time)
+          @takes_by(queue, line, supply, @due) <= left_by(turns, line, @download, supply, time)
         }
       }
     }
 }
 
 spec fn Turn.is_just(self, wanted: Promise, queue: Queue, line: Capacity) -> Bool {
-  @matches(wanted, line) and every hours: Hours {
-    @booked_in(hours) == wanted.takes_by(queue, line, hours, wanted.due)
+  @matches(wanted, line) and every supply: Supply {
+    @booked_in(supply) == wanted.takes_by(queue, line, supply, wanted.due)
   }
 }
 
@@ -397,9 +397,9 @@ spec fn are_rebooked(turns: [Turn], promised: [Promise], queue: Queue, line: Cap
   (every was in promised {
     if is_fetching(queue, was.download) { is_held(turns, was, line) }
   })
-    and every hours: Hours {
+    and every supply: Supply {
       every time: Moment {
-        booked_by(turns, hours, time) <= promised_by(promised, queue, line, hours, time)
+        booked_by(turns, supply, time) <= promised_by(promised, queue, line, supply, time)
       }
     }
 }
@@ -423,9 +423,9 @@ proof fn next_has_room(
 }
 
 proof fn others_take_less(turns: [Turn], id: Int) {
-  claim every hours: Hours {
+  claim every supply: Supply {
     every time: Moment {
-      others_by(turns, id, hours, time) <= booked_by(turns, hours, time)
+      others_by(turns, id, supply, time) <= booked_by(turns, supply, time)
     }
   }
 }
@@ -585,16 +585,16 @@ pub proof fn shortfalls_are_ignored(
 
 // A limit is the same at every time, so it's enough to add up all of the payer's turns.
 proof fn fits_limit(turns: [Turn], turn: Turn, line: Capacity) {
-  require is_in_order(turns), every hours: Hours { is_within(turns, line, hours) }
+  require is_in_order(turns), every supply: Supply { is_within(turns, line, supply) }
   claim if turn.fits_lanes(turns, line) {
-    own = Hours.limit(turn.promise.payer?.key)
+    own = Supply.limit(turn.promise.payer?.key)
     turn.fits_in(turns, line)
       == (turn.charge == 0
         or all_others(turns, turn.promise.download, own) + turn.charge
           <= line_holds(line, own, turn.promise.due))
   }
 
-  spec own = Hours.limit(turn.promise.payer?.key)
+  spec own = Supply.limit(turn.promise.payer?.key)
   spec id = turn.promise.download
   spec end = max(turn.promise.due, turns.last()?.promise.due else turn.promise.due)
   others_take_less(turns, id)
@@ -674,9 +674,10 @@ pub proof fn wider_harms_nobody(
 
   if not only_widens(narrow, wide) { return }
   can_still_keep(was, noted, queue, queue, narrow, now)
-  prove every hours: Hours {
+  prove every supply: Supply {
     every time: Moment {
-      promised_by(noted, queue, wide, hours, time) == promised_by(noted, queue, narrow, hours, time)
+      promised_by(noted, queue, wide, supply, time)
+        == promised_by(noted, queue, narrow, supply, time)
     }
   }
 
