@@ -38,8 +38,6 @@ spec fn Pricing.calls_for(self, bytes: Int) -> Int {
 
 pub proof fn fewer_cost_less(pricing: Pricing, fewer: Int, more: Int) {
   claim if fewer <= more { pricing.price(fewer) <= pricing.price(more) }
-
-  prove if 0 < fewer <= more { pricing.calls_for(fewer) <= pricing.calls_for(more) }
 }
 
 pub fn Pricing.cost(self, bytes: Volume) -> Cost {

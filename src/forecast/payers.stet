@@ -50,8 +50,6 @@ fn change_payers(edit turns: List<Turn>, queue: Queue, capacity: Capacity, now: 
 
   booked = copy turns
   for done, turn in booked {
-    invariant every other in booked[done..] { turns.has(other) }
-
     proof comes_once(booked, done)
     if not queue.requests.has(turn.promise.ticket) {
       change_payer(edit turns, turn, queue, capacity, now)

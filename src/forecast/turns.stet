@@ -55,6 +55,8 @@ fn room_for(turns: [Turn], download: Int, due: Moment, capacity: Capacity) -> Lo
     invariant free_taken == all_others(turns[..done], download, :free)
     invariant paid_taken == all_others(turns[..done], download, :paid)
     invariant large_taken == all_others(turns[..done], download, :large)
+
+    // In each lane, this is the room that the turns so far leave.
     invariant is_room(turns[..done], capacity, download, due, :free, free)
     invariant is_room(turns[..done], capacity, download, due, :paid, paid)
     invariant is_room(turns[..done], capacity, download, due, :large, large)

@@ -185,8 +185,6 @@ proof fn cheaper_fits(
   if line.limits is some(monthly) {
     limits.fewer_cost_less(monthly.pricing, better.share.paid, turn.share.paid)
   }
-
-  prove better.charge <= turn.charge
 }
 
 spec fn Turn.has_visitor(self, queue: Queue) -> Bool {
@@ -418,8 +416,6 @@ proof fn next_has_room(
       and is_fetching(queue, promised[at].download) {
     promised[at].has_room(turns, queue, line, now)
   }
-
-  others_take_less(turns, promised[at].download)
 }
 
 proof fn others_take_less(turns: [Turn], id: Int) {
@@ -602,8 +598,6 @@ proof fn fits_limit(turns: [Turn], turn: Turn, line: Capacity) {
   prove every time: Moment {
     others_by(turns, id, own, time) <= all_others(turns, id, own)
   }
-
-  prove if turn.fits(turns, line, own) { turn.charge <= left_by(turns, line, id, own, end) }
 }
 
 spec fn is_settled(turns: [Turn], queue: Queue, line: Capacity, now: Moment) -> Bool {
@@ -638,8 +632,6 @@ proof fn payer_is_ignored(
   claim if pays_least(before, line) { pays_least(after, line) }
   claim keeps_as_much(before, after, queue, line)
 
-  others_and_own(before, turn)
-  is_the_only(before, turn)
   prove every time: Moment {
     booked_by(after, :free, time) == booked_by(before, :free, time)
   }
