@@ -59,6 +59,10 @@ wait_for grep -qs '^2  *files/1-urgent.mp4' tc/list.txt
 cmp site/urgent.mp4 tc/files/1-urgent.mp4
 test "$(grep -c 'patient.mp4 .* free hours$' tc/list.txt)" = 200
 test "$(ls tc/files)" = 1-urgent.mp4
+tc usage > usage
+grep -q '^Large files: 2[01][0-9]\.[0-9] MB of 1.0 GB$' usage
+grep -q '^Ana: .* MB$' usage
+test "$(grep -c '^Caio' usage)" = 0
 kill_worker
 
 # The finished file is shared until one byte of it is changed.
