@@ -1,14 +1,11 @@
 # Notes
 
 ## Open questions
-- **Is a joiner "already in time" if they're back before the payer, but after the file should be
-  ready?** They're taken to be an earlier joiner, since only a promise for their own return keeps
-  others from making them late. So they take over, or are listed as "LATE, over limit" though the
-  file may well be there.
-- **Does one who canceled pay to the end?** They do, even once the rest would fit in the next visitor's
-  limit. It's only decided again when the file is planned for yet another ticket.
-- **Should `trust-clock` bring grants back too?** It brings back only charges. A grant stays on the day
-  that the clock showed, so the attendant has to give it again.
+- **Does a payer who reschedules go on paying for someone else?** It's taken to be like canceling. If
+  the file is now planned for another visitor whose limit has no room, the one who moved still pays, so
+  that the other doesn't turn late. A later return then may save them nothing.
+- **Should a time that can't be met keep the old time's room?** It doesn't, since a late file gets no
+  paid data. Others may take that room at once, so going back to the old time can leave the ticket late.
 
 ## Rules that must always hold
 1. We never pay for more than the month's allowance, counting pieces that failed or were cut off.
@@ -19,11 +16,14 @@
 6. While the room is busy, downloads keep to the slower speed.
 7. My new request never gets a file that someone has already edited.
 8. I can cancel my download even when it has filled the disk.
-9. Nobody else's request, cancellation or larger grant makes my ticket late. If my file is listed in
-   time for the free hours, no request or cancellation for another file makes it pay.
+9. Nobody else's request, cancellation, reschedule or larger grant makes my ticket late. If my file is
+   listed in time for the free hours, no request, cancellation or reschedule for another file makes it pay.
 10. No paid call takes a visitor past their limit, or large files into the reserve, counting pieces
     that failed or were cut off.
 11. A piece that's on its way never costs a file its promise.
+12. Rescheduling loses no piece, and changes no other ticket's return time.
+13. A refused reschedule changes nothing.
+14. Once my new time has been printed, a power cut doesn't lose it.
 
 ## Other rules
 - A file that even paid data can't make ready in time gets none. It's fetched in free hours, and listed
@@ -38,9 +38,21 @@
   room. It takes what's left of the free hours before the next visitor's return, and pays for the rest.
 - Room that opens up goes first to promised files that pay, and then to late tickets in their order,
   whether they joined a file or asked for a new one.
-- If another file's cancellation would let a free file pay for its late joiner, it stays free until they
-  ask again or get a larger grant. A file that's late for all its visitors pays as soon as that helps.
-- Of visitors who return at the same time, the first ticket that the file can be promised to pays.
+- If another file's cancellation or reschedule would let a free file pay for its late joiner, it stays
+  free until it's asked for again or they get a larger grant. Rescheduling one of its tickets, even to
+  the same time, counts as asking. A file that's late for all its visitors pays as soon as that helps.
+- A rescheduled file keeps as much of its room as the new time can use. Any more comes from the room
+  that the promised files leave, as for a joiner.
+- If a payer moves to after another of the file's visitors, or to a time that can't be met, the file
+  passes on as if they had canceled.
+- One who canceled and goes on paying does so to the end, even once the rest would fit in the next
+  visitor's limit. It's only decided again when the file is planned for yet another ticket, or when that
+  visitor moves to a time that needs more paid data. Then all the rest has to fit in their own limit.
+- Of visitors who return at the same time, the first ticket that the file can be promised to pays. If
+  it's a reschedule that makes the tie, the payer stays.
+- A joiner who's back before the payer counts as earlier, even if the file should be ready by then. If
+  they're over their limit, and its "Ready by" is no later than their return, the list says "not
+  promised, over limit". They count as late in every other way.
 - A joiner who's over their limit takes over once the rest fits in it, if they can still be in time.
 - If a shared file falls behind for its payer, or no longer fits in their limit, the first later
   visitor whose limit has room pays. A smaller grant can so make a shared file late, but takes no free
@@ -51,8 +63,9 @@
 - Against a visitor's limit, a forecast counts each call's `overhead`, as if each of their files had the
   smaller pieces for as long as the room is busy.
 - A later month's reserve isn't counted on while large files can still use an earlier month's data.
-- If the line falls short, a file that was joined for an earlier night, or pays for its joiner, ranks as
-  a newcomer. Whenever a shared file has moved like that, or back, files that pay rank after free ones.
+- If the line falls short, a file that was joined or rescheduled for an earlier night, or pays for such
+  an earlier return, ranks as a newcomer. Whenever a file has moved like that, or back, files that pay
+  rank after free ones.
 - A forecast counts on nine tenths of the speed, and looks 62 days ahead. Nothing is paid for a
   deadline beyond that. It's made again for each piece, so an outage can turn a free file into a
   paid one.
@@ -66,7 +79,8 @@
   In a state.json from before days were kept, each month's total counts on that month's last day.
 - A grant belongs to the local day that it was given on, and the last one given in a billing month counts.
   A grant of 0 doesn't set how a name is spelled.
-- `trust-clock` leaves the bytes on the later months too, so each further use counts them again.
+- `trust-clock` leaves the bytes on the later months too, so each further use counts them again. It
+  brings back no grant, so the attendant has to give that again.
 - A failed or interrupted call is charged in full.
 - The speed limits count a file's bytes, and not a call's `overhead`.
 - A piece is 15 seconds of data, and at most 16 MB. One that's on its way is left to finish when the
@@ -81,7 +95,7 @@
   in the case of the scheme or the host, or in having `ç` for `%C3%A7`. A host with accents has to be
   given in its `xn--` form.
 - Every request gets its own ticket. Canceling takes the ticket and the name, in any case.
-- Visitors can ask and cancel even while settings.json is broken.
+- Visitors can ask, reschedule and cancel even while settings.json is broken.
 - A return time that the clocks skip or show twice takes its earlier reading.
 - The list is in English. It shows tickets and file names, and never visitors' names or whole addresses.
 - A finished file is shared, without a check for a newer version, while it's on the list and untouched
@@ -94,6 +108,6 @@
   worker never removes a finished file.
 - The worker waits out trouble with the disk or the settings, but exits if the helper can't be run.
   Trouble with one file counts as a failure of that download, and holds up no other.
-- A file may be any size, and no disk space is kept in reserve. Once one has filled the disk, requests
-  and other downloads wait until its last ticket is canceled.
+- A file may be any size, and no disk space is kept in reserve. Once one has filled the disk, requests,
+  reschedules and other downloads wait until its last ticket is canceled.
 - A damaged state.json is reported and never replaced, since it holds the month's paid bytes.
