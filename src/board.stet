@@ -30,15 +30,16 @@ fn expectation(
 ) -> List<Text> {
   size = partial.edition.size
   done = if size == 0 { 100 } else { partial.have * 100 / size }
-  ready = if prediction.ready_at is some(at) {
-    time_text(local, at.round_up(1m))
-  } else {
-    "not soon"
-  }
-
+  ready_by = prediction.ready_at.map(at => at.round_up(1m))
+  ready = if ready_by is some(at) { time_text(local, at) } else { "not soon" }
   data = if prediction.paid == 0 { "free hours" } else { "{size_text(prediction.paid)} paid" }
   is_late = request.back < (prediction.ready_at else now + tariffs.horizon)
-  warning = if is_over_limit { ", LATE, over limit" } else if is_late { ", LATE" } else { "" }
+  warning = match (is_over_limit, ready_by) {
+    (true, some(at)) if at <= request.back => ", not promised, over limit"
+    (true, _) => ", LATE, over limit"
+    (false, _) => if is_late { ", LATE" } else { "" }
+  }
+
   [size_text(size), "{done}%", ready, "{data}{warning}"]
 }
 

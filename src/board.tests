@@ -1,5 +1,8 @@
+import time
+import ./config { Amount }
 import ./progress { Edition, Piece }
 import ./samples { line, link, march }
+import ./visitor { Visitor }
 
 const now = march(1, 9h)
 
@@ -47,4 +50,22 @@ test "the list has a line for each ticket" {
 
 test "the list says why a wrong clock has stopped the work" {
   expect render(State { last_call: now + 1h }, line(), Zone.new_utc(), now).contains("STOPPED")
+}
+
+test "an over-limit joiner isn't called late if the file should be ready by their return" {
+  // The file takes 100 seconds, which the list rounds up. No limit would help in less.
+  (back, warning) = each(
+    (1m, "LATE"),
+    (1m + 50s, "LATE, over limit"),
+    (2m, "not promised, over limit"),
+    (5h, "not promised, over limit"),
+  )
+  config = Config { ..line(), small_file: Amount { bytes: 0 }, visitor_limit: Amount { bytes: 0 } }
+  var state = State {}
+  state.grant(config, time.date(now), Visitor("Ana"), 90_000)
+  ask(edit state, "video.mp4", march(1, 18h), 90_000)
+  _ = state.queue.request("Bia", link("video.mp4"), now + back)
+  list = render(state, config, Zone.new_utc(), now)
+  expect list.contains("09:02  90.0 kB paid\n2 ")
+  expect list.ends_with("09:02  90.0 kB paid, {warning}\n")
 }
