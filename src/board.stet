@@ -18,7 +18,7 @@ pub fn size_text(bytes: Int) -> Text {
   "{bytes} B"
 }
 
-fn time_text(local: Zone, moment: Moment) -> Text { local.format("%Y-%m-%d %H:%M", moment) }
+pub fn time_text(local: Zone, moment: Moment) -> Text { local.format("%Y-%m-%d %H:%M", moment) }
 
 fn expectation(
   request: Request,

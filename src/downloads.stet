@@ -85,6 +85,26 @@ pub fn Queue.cancel(edit self, ticket: Int, name: Str) -> Bool {
   true
 }
 
+// Returns the old time, or none unless the ticket is this visitor's.
+pub fn Queue.reschedule(edit self, ticket: Int, name: Str, back: Moment) -> Moment? {
+  claim if (old @requests).get(ticket) is some(held) and is_same_name(held.name, name) {
+    result == held.back and @requests.get(ticket) == Request { ..held, back }
+  } else {
+    result is none and identical(self, old self)
+  }
+
+  // Nothing else changes.
+  claim identical(@downloads, old @downloads) and @last_ticket == old @last_ticket
+  claim every other: Int {
+    other == ticket or @requests.get(other) == (old @requests).get(other)
+  }
+
+  held = copy try @requests.get(ticket)
+  if not is_same_name(held.name, name) { return none }
+  @requests[ticket] = Request { ..held, back }
+  held.back
+}
+
 pub fn Queue.remove(edit self, ticket: Int) {
   claim not @requests.has(ticket)
   claim every other: Int {

@@ -35,6 +35,7 @@ claim before Queue.request(queue, _, link, _, may_share) {
 // Tariffs and deadlines go by the machine's own zone.
 claim before schedule.begin_call(_, _, local, _) { is_machines_zone(local) }
 claim before request(_, local, _, _, _) { is_machines_zone(local) }
+claim before reschedule(_, local, _, _, _) { is_machines_zone(local) }
 claim before trust_clock(_, local) { is_machines_zone(local) }
 
 spec fn is_machines_zone(local: Zone) -> Bool {
@@ -51,13 +52,14 @@ data Options {
 
 type Command =
   | request(name: Text, url: Text, Visit)  // ask for a file, and get a ticket
-  | cancel(name: Text, ticket: Int)        // withdraw a request, or clear one that was collected
-  | room(people: Size, Count)              // say how many people are using the computers
-  | list                                   // show the expected and the finished files
-  | usage                                  // show who has used this month's paid data
-  | grant(name: Text, size: Amount)        // set a visitor's extra limit for this month
-  | run(Work)                              // fetch the files, until it's stopped
-  | trust_clock                            // go on after a clock that ran ahead has been put right
+  | reschedule(name: Text, ticket: Int, Visit)  // change when a visitor will return
+  | cancel(name: Text, ticket: Int)  // withdraw a request, or clear one that was collected
+  | room(people: Size, Count)  // say how many people are using the computers
+  | list  // show the expected and the finished files
+  | usage  // show who has used this month's paid data
+  | grant(name: Text, size: Amount)  // set a visitor's extra limit for this month
+  | run(Work)  // fetch the files, until it's stopped
+  | trust_clock  // go on after a clock that ran ahead has been put right
 
 data Visit {
   back: LocalTime,  // when the visitor will return, as in 2027-03-02T14:00
@@ -101,25 +103,33 @@ fn check_name(name: Str) {
   if unicode.trim(name).is_empty() { fail error.other("the name is blank") }
 }
 
-fn request(folder: Folder, local: Zone, name: Str, url: Str, visit: Visit) {
-  // The deadline is the first moment when the clocks show the visitor's time, if they ever do.
-  claim before Queue.request(_, _, _, back, _) {
-    every moment: Moment {
-      if 0 < visit.back.date.year < 9999 and local.shows(moment, visit.back) {
-        back <= moment and local.shows(back, visit.back)
-      }
+// Whether this is the first moment when the clocks show the visitor's time, if they ever do.
+spec fn Visit.is_first_at(self, local: Zone, back: Moment) -> Bool {
+  every moment: Moment {
+    if 0 < @back.date.year < 9999 and local.shows(moment, @back) {
+      back <= moment and local.shows(back, @back)
     }
   }
+}
 
-  check_name(name)
-  link = Link.read(url) else fail error.other("that isn't an http or https address")
-
+fn Visit.deadline(self, local: Zone) -> Moment {
   // If the clocks change at that time, the earlier reading keeps the file from being late.
-  back = match local.to_moment(visit.back) {
+  back = match local.to_moment(@back) {
     :unique(moment) | :ambiguous(moment, _) | :skipped(moment, _) => moment
   }
 
   if back <= Clock.now() { fail error.other("that time has already passed") }
+  back
+}
+
+fn no_such_ticket(ticket: Int) -> error.Error { error.other("that name has no ticket {ticket}") }
+
+fn request(folder: Folder, local: Zone, name: Str, url: Str, visit: Visit) {
+  claim before Queue.request(_, _, _, back, _) { visit.is_first_at(local, back) }
+
+  check_name(name)
+  link = Link.read(url) else fail error.other("that isn't an http or https address")
+  back = visit.deadline(local)
   config = config_if_readable(folder)
   ticket = folder.change((edit state) => {
     schedule.change_queue(edit state, config, local, Clock.now(), (edit queue) => {
@@ -130,6 +140,25 @@ fn request(folder: Folder, local: Zone, name: Str, url: Str, visit: Visit) {
   })
 
   Console.print("Ticket {ticket}")
+}
+
+fn reschedule(folder: Folder, local: Zone, name: Str, ticket: Int, visit: Visit) {
+  claim before Queue.reschedule(_, _, _, back) { visit.is_first_at(local, back) }
+
+  back = visit.deadline(local)
+  config = config_if_readable(folder)
+  was = folder.change((edit state) => {
+    schedule.change_queue(edit state, config, local, Clock.now(), (edit queue) => {
+      queue.reschedule(ticket, name, back) else fail no_such_ticket(ticket)
+    })
+  })
+
+  // The same time again needs no save, but the run that saved it may have been killed before its
+  // sync.
+  io.sync(folder.top)
+  Console.print(
+    "Ticket {ticket}: back {board.time_text(local, back)}, was {board.time_text(local, was)}"
+  )
 }
 
 fn cancel(folder: Folder, local: Zone, name: Str, ticket: Int) {
@@ -145,7 +174,7 @@ fn cancel(folder: Folder, local: Zone, name: Str, ticket: Int) {
   config = config_if_readable(folder)
   folder.cancel(ticket, (edit state) => {
     schedule.change_queue(edit state, config, local, Clock.now(), (edit queue) => {
-      if not queue.cancel(ticket, name) { fail error.other("that name has no ticket {ticket}") }
+      if not queue.cancel(ticket, name) { fail no_such_ticket(ticket) }
     })
   })
 }
@@ -190,6 +219,7 @@ fn perform(folder: Folder, command: Command) {
   local = zone.local(system.time_zone())
   match command {
     :request(name, url, visit) => request(folder, local, name, url, visit)
+    :reschedule(name, ticket, visit) => reschedule(folder, local, name, ticket, visit)
     :cancel(name, ticket) => cancel(folder, local, name, ticket)
     :room(people, count) => folder.change((edit state) => {
       state.room = Room { people, until: Clock.now() + count.lasts }

@@ -422,3 +422,75 @@ test "a grant can be given while a visitor asks" {
     check_concurrent("-f tc grant Ana 1GB", "-f tc {ana_asks}")
   })
 }
+
+fn moved(ticket: Int, back: Str, was: Str) -> CommandResult {
+  CommandResult { stdout: "Ticket {ticket}: back {back}, was {was}\n" }
+}
+
+test "a visitor can reschedule only their own ticket, even while the settings are broken" {
+  is_broken = each(false, true)
+  with_folder(() => {
+    if is_broken { write_file("tc/settings.json", "[") }
+    _ = run("request Ana https://example.org/lesson.mp4 --back 2099-03-02T14:00")
+    _ = run("request Bia https://example.org/lesson.mp4 --back 2099-03-04T10:00")
+    expect run("reschedule ' ANA ' 1 --back 2099-03-05T09:30")
+      == moved(1, "2099-03-05 09:30", "2099-03-02 14:00")
+    expect run("reschedule Ana 2 --back 2099-03-06T11:00") == refusal("that name has no ticket 2")
+    expect run("reschedule Ana 1 --back 2020-03-06T11:00")
+      == refusal("that time has already passed")
+    expect run("reschedule Ana 1 --back 2099-03-01T08:00")
+      == moved(1, "2099-03-01 08:00", "2099-03-05 09:30")
+    expect run("reschedule Bia 2 --back 2099-03-04T10:00")
+      == moved(2, "2099-03-04 10:00", "2099-03-04 10:00")
+    expect run("request Caio https://example.org/form.pdf --back 2099-03-02T14:00")
+      == CommandResult { stdout: "Ticket 3\n" }
+  })
+}
+
+test "a refused reschedule changes nothing, and a time that has passed is the first complaint" {
+  (words, message) = each(
+    ("Bia 1 --back 2027-03-04T10:00", "that name has no ticket 1"),
+    ("' ' 1 --back 2027-03-04T10:00", "that name has no ticket 1"),
+    ("Ana 3 --back 2027-03-04T10:00", "that name has no ticket 3"),
+    ("Ana 1 --back 2027-03-01T09:00", "that time has already passed"),
+    ("Bia 3 --back 2027-03-01T08:00", "that time has already passed"),
+  )
+  with_folder(() => {
+    promise_videos("10GB", [("2027-03-03T10:00", 1), ("2027-03-02T10:00", 2)])
+    before = read_file("tc/state.json")
+    expect run("reschedule {words}") == refusal(message)
+    expect read_file("tc/state.json") == before
+  })
+}
+
+test "a new time is read and printed by the local clock, as it changes" {
+  // The clocks go from 02:00 to 03:00 on 14 March, and from 03:00 back to 02:00 on 21 March.
+  local = "TZ=BRT3BRST,M3.2.0/2,M3.3.0/3 -f tc"
+  (back, shown, in_utc) = each(
+    ("14T02:30", "14 01:30", march(14, 4h + 30m)),
+    ("21T02:30", "21 02:30", march(21, 4h + 30m)),
+  )
+  with_folder(() => {
+    _ = run_command("{local} {ana_asks}")
+    expect run_command("{local} reschedule Ana 1 --back 2027-03-{back}")
+      == moved(1, "2027-03-{shown}", "2027-03-02 14:00")
+    expect saved_state().queue.requests[1].back == in_utc
+  })
+}
+
+const ana_moves = "reschedule Ana 1 --back 2027-03-05T09:30"
+
+test "whatever fails, a new time that was printed outlasts a power cut" {
+  with_folder(() => {
+    _ = run(ana_asks)
+    check_all_or_nothing("-f tc {ana_moves}")
+  })
+}
+
+test "a visitor can reschedule during another command" {
+  other = each(bia_asks, "cancel Ana 1", "reschedule Ana 1 --back 2027-03-01T12:00")
+  with_folder(() => {
+    _ = run(ana_asks)
+    check_concurrent("-f tc {ana_moves}", "-f tc {other}")
+  })
+}

@@ -741,3 +741,23 @@ test "visitors and the attendant can act at once while a piece is on its way, an
     expect command("usage").ends_with("lookups: 10 B\nAna: 55 B of 55 B\nBia: 0 B of 155 B\n")
   })
 }
+
+test "a rescheduled ticket whose download has ended stays for a week, and nothing is fetched again" {
+  exists = each(true, false)
+  with_telecenter(() => {
+    if exists { Web.publish("a", "v1", "form") }
+    row = if exists { "files/1-a" } else { "not found" }
+    request("Ana", "a", "09:05")
+    _ = start_worker()
+    expect posts(row)
+    calls = Web.history().size
+    move_clock(24h)
+    _ = command("reschedule Ana 1 --back 2027-03-04T09:05")
+    move_clock(24h * 9)
+    wait(1m)
+    expect command("list").contains(row)
+    move_clock(5m)
+    expect becomes_true(1m, () => not command("list").contains(row))
+    expect Web.history().size == calls
+  })
+}
