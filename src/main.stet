@@ -148,9 +148,16 @@ fn reschedule(folder: Folder, local: Zone, name: Str, ticket: Int, visit: Visit)
   back = visit.deadline(local)
   config = config_if_readable(folder)
   was = folder.change((edit state) => {
-    schedule.change_queue(edit state, config, local, Clock.now(), (edit queue) => {
-      queue.reschedule(ticket, name, back) else fail no_such_ticket(ticket)
-    })
+    schedule.change_queue(
+      edit state,
+      config,
+      local,
+      Clock.now(),
+      rescheduled: ticket,
+      (edit queue) => {
+        queue.reschedule(ticket, name, back) else fail no_such_ticket(ticket)
+      },
+    )
   })
 
   // The same time again needs no save, but the run that saved it may have been killed before its

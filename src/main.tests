@@ -494,3 +494,21 @@ test "a visitor can reschedule during another command" {
     check_concurrent("-f tc {ana_moves}", "-f tc {other}")
   })
 }
+
+test "a shared file pays for an earlier return, and stops for a later one" {
+  (ticket, is_broken) = (each(1, 2), each(false, true))
+  with_folder(() => {
+    promise_videos("10GB", [
+      ("2027-03-02T10:00", 1),
+      ("2027-03-02T11:00", 1),
+      ("2027-03-09T10:00", 3),
+    ])
+    settings = read_file("tc/settings.json") else panic("they were written")
+    for (back, listed) in [("01T18:00", "3.2 GB paid"), ("05T10:00", "free hours")] {
+      if is_broken { write_file("tc/settings.json", "[") }
+      expect run("reschedule Ana {ticket} --back 2027-03-{back}").exit_code == 0
+      write_file("tc/settings.json", settings)
+      expect listed_data() == [listed, listed, "free hours"]
+    }
+  })
+}

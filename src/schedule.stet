@@ -81,6 +81,7 @@ pub fn change_queue<R: Owned, E>(
   local: Zone,
   now: Moment,
   apply: fn(edit Queue) -> R fails E,
+  rescheduled: Int? = none,
 ) -> R {
   claim if succeeds and config is some(settings) and not state.is_clock_behind(now) {
     piece = (old state).incoming_at(now)
@@ -88,15 +89,15 @@ pub fn change_queue<R: Owned, E>(
     forecast.harms_nobody(
       outlook_after(piece, old state, line).promised,
       piece.promises_after(state.promised),
-      state.queue.requests.get((old state).queue.last_ticket + 1)?.download,
+      state.queue.requests.get(rescheduled else ((old state).queue.last_ticket + 1))?.download,
       piece.queue_after(state.queue),
       line,
       piece.expected_at,
     )
   }
 
-  settings = config else return state.visit(apply)
-  if state.is_clock_behind(now) { return state.visit(apply) }
+  settings = config else return state.visit(apply, rescheduled)
+  if state.is_clock_behind(now) { return state.visit(apply, rescheduled) }
   piece = state.incoming_at(now)
   line = line_at(state, settings, local, piece.expected_at)
   state.promised = piece.promises_before(outlook_after(piece, state, line).promised)
@@ -104,9 +105,9 @@ pub fn change_queue<R: Owned, E>(
   spec was = piece.promises_after(state.promised)
   prove was == outlook_after(piece, old state, line).promised
   prove every promise in state.promised { promise.joiners is not :just_joined }
-  outcome = state.visit(apply)
+  outcome = state.visit(apply, rescheduled)
   spec noted = piece.promises_after(state.promised)
-  spec joined = state.queue.requests.get(before.queue.last_ticket + 1)?.download
+  spec joined = state.queue.requests.get(rescheduled else (before.queue.last_ticket + 1))?.download
   prove forecast.notes_just(before.promised, state.promised, joined)
   prove forecast.notes_just(was, noted, joined)
   proof forecast.can_still_keep(

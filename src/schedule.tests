@@ -50,6 +50,18 @@ fn World.cancel(edit self, ticket: Int) {
   )
 }
 
+fn World.reschedule(edit self, ticket: Int, back: Moment, has_settings: Bool = true) {
+  name = copy @state.queue.requests[ticket].name
+  _ = change_queue(
+    edit @state,
+    if has_settings { @config } else { none },
+    Zone.new_utc(),
+    @now,
+    rescheduled: ticket,
+    (edit queue) => queue.reschedule(ticket, name, back),
+  )
+}
+
 fn World.begin(edit self) -> Call? { begin_call(edit @state, @config, Zone.new_utc(), @now) }
 
 fn World.answer(edit self, call: Call) {
@@ -1022,4 +1034,12 @@ test "whoever asks, cancels or gets a grant, the limits hold and nobody else tur
   seed: u32,
 ) {
   check_fair_shares(seed)
+}
+
+test "another file's later return doesn't make a free file pay, until its late joiner asks again" {
+  var world = with_late_joiner()
+  world.reschedule(2, march(2, 9h))
+  expect world.payments() == [(1, 0), (2, 0)]
+  world.reschedule(3, march(1, 23h + 50m))
+  expect world.payments() == [(1, 100_000), (2, 0), (3, 100_000)]
 }

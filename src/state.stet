@@ -54,8 +54,13 @@ data StateV1 {
 
 pub StateV1 is Json
 
-// Makes one request or cancellation, and tells the next forecast which file may pay for it.
-pub fn State.visit<R: Owned, E>(edit self, apply: fn(edit Queue) -> R fails E) -> R {
+// Makes one visitor's change, and tells the next forecast which file may pay for it. That's a new
+// ticket's, or the rescheduled one's.
+pub fn State.visit<R: Owned, E>(
+  edit self,
+  apply: fn(edit Queue) -> R fails E,
+  rescheduled: Int? = none,
+) -> R {
   claim every id, download in (old @queue).downloads {
     if succeeds and download.progress.stage is :fetching(_) and @queue.downloads.has(id) {
       @queue.downloads.get(id) == download
@@ -66,20 +71,20 @@ pub fn State.visit<R: Owned, E>(edit self, apply: fn(edit Queue) -> R fails E) -
     forecast.notes_just(
       old @promised,
       @promised,
-      @queue.requests.get((old @queue).last_ticket + 1)?.download,
+      @queue.requests.get(rescheduled else ((old @queue).last_ticket + 1))?.download,
     )
   }
 
-  next_ticket = @queue.last_ticket + 1
+  ticket = rescheduled else (@queue.last_ticket + 1)
   outcome = apply(edit @queue)
-  joined: List<Int> = if @queue.requests.get(next_ticket) is some(added) {
-    [added.download]
+  joined: List<Int> = if @queue.requests.get(ticket) is some(request) {
+    [request.download]
   } else {
     []
   }
 
   prove every id: Int {
-    joined.has(id) == (@queue.requests.get(next_ticket)?.download == id)
+    joined.has(id) == (@queue.requests.get(ticket)?.download == id)
   }
 
   note_visit(edit @promised, joined)
