@@ -146,7 +146,8 @@ fn book_again(
   }
 }
 
-// If a turn's visitor has canceled, the next visitor takes over its room.
+// If a turn's visitor has canceled or rescheduled, its room goes to their earlier return, or else
+// to the next that's later.
 fn hand_over(edit turns: List<Turn>, queue: Queue, capacity: Capacity, now: Moment) {
   proved require is_sound(turns, queue, capacity, now)
   claim is_sound(turns, queue, capacity, now)
@@ -191,6 +192,7 @@ fn hand_over_one(
     }
   }
 
+  if bring_forward(edit turns, turn, queue, capacity, now) { return }
   promise = turn.promise
   if return_times(visitors[promise.download], promise.due).first() is some(due) {
     prove any _, request in queue.requests {
@@ -204,6 +206,33 @@ fn hand_over_one(
   }
 
   unbook(edit turns, promise.download)
+}
+
+// Returns false unless the turn's visitor is now back earlier, and the file can be ready by then.
+fn bring_forward(
+  edit turns: List<Turn>,
+  turn: Turn,
+  queue: Queue,
+  capacity: Capacity,
+  now: Moment,
+) -> Bool {
+  proved require is_sound(turns, queue, capacity, now), turns.has(turn)
+
+  was = turn.promise
+  request = queue.requests.get(was.ticket) else return false
+  if request.download != was.download or request.back >= was.due { return false }
+  wanted = Promise { ..was, due: request.back }
+  var next = offer(turns, wanted, queue, capacity, now) else return false
+
+  // Someone else may be paying for them, but not for more than before.
+  if next.share.paid > turn.share.paid {
+    if was.joiners is :free_only { return false }
+    next.promise.payer = Visitor(request.name)
+  }
+
+  if not next.can_be_paid(turns, capacity) { return false }
+  put(edit turns, next)
+  true
 }
 
 // Gives what's left of the free hours to the promised files that lack some.
