@@ -1077,3 +1077,71 @@ test "an earlier return takes no other file's night, and is late if it can't pay
   world.check_worker()
   expect world.was_ready_for(1) and not world.paid.has(2)
 }
+
+test "the rest is charged to the visitor that a rescheduled file is now planned for" {
+  (ticket, back, passes_on) = each(
+    (1, 11h, false),
+    (1, 13h, false),
+    (1, 14h, false),
+    (1, 15h, true),
+    (1, 9h + 20s, true),  // The file can't be ready by then.
+    (2, 11h, true),
+    (2, 12h, false),
+  )
+  var world = morning(allowance: 100_000_000)
+  world.ask_with_size(9_000_000, march(1, 12h), "Ana")
+  world.join(1, march(1, 14h), "Bia")
+  call = world.begin_piece()
+  world.reschedule(ticket, march(1, back), has_settings: each(true, false))
+  world.answer(call)
+  world.run_until(march(1, 11h))
+  expect world.charges()
+    == if passes_on { [("ana", 3_760_000), ("bia", 5_270_000)] } else { [("ana", 9_030_000)] }
+}
+
+// Ana pays for the first file. Bia has joined it by ticket 3, and her limit has no room for it.
+fn with_carried_joiner() -> World {
+  var world = limited(9_030_000)
+  world.ask_with_size(9_000_000, march(1, 12h), "Ana")
+  world.ask_with_size(9_000_000, march(1, 19h), "Bia")
+  world.join(1, march(1, 14h), "Bia")
+  world
+}
+
+test "a payer who moves away goes on paying for a joiner whose limit is taken" {
+  var world = with_carried_joiner()
+  world.reschedule(1, each(march(5, 9h), march(1, 9h + 1s)))
+  expect world.listed_in_time().has(3)
+  world.run_until(march(1, 14h))
+  expect world.was_ready_for(3) and world.charges() == [("ana", 9_030_000), ("bia", 9_030_000)]
+}
+
+test "one who canceled pays to the end, wherever the next visitor moves to at no more cost" {
+  var world = with_carried_joiner()
+  world.cancel(1)
+  world.grant("Bia", each(0, 9_030_000))
+  world.reschedule(3, march(1, each(13h, 14h, 15h)))
+  world.run_until(march(1, 13h))
+  expect world.charges() == [("ana", 9_030_000), ("bia", 9_030_000)]
+}
+
+test "one who canceled stops paying once the file is planned for a third visitor who has room" {
+  var world = with_carried_joiner()
+  world.join(1, march(1, 16h), "Caio")
+  world.cancel(1)
+  if each(true, false) { world.reschedule(3, march(1, 17h)) } else { world.now = march(1, 15h) }
+  world.run_until(march(1, 16h))
+  expect world.charges() == [("bia", 9_030_000), ("caio", 9_030_000)]
+}
+
+test "one who canceled doesn't pay for a new time that needs more paid data" {
+  has_room = each(true, false)
+  var world = with_carried_joiner()
+  world.cancel(1)
+  world.reschedule(3, march(2, 9h))
+  if has_room { world.grant("Bia", 9_030_000) }
+  world.reschedule(3, march(1, 14h))
+  expect world.over_limit() == if has_room { [] } else { [3] }
+  world.run_until(march(1, 14h))
+  expect world.charges() == [("bia", if has_room { 18_060_000 } else { 9_030_000 })]
+}

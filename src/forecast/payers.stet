@@ -42,8 +42,8 @@ fn Turn.can_be_paid(self, turns: [Turn], capacity: Capacity) -> Bool {
   capacity.limits is some(monthly) and others + @charge <= monthly.left_for(payer.key)
 }
 
-// Where a turn's ticket was canceled, the visitor that it's now for takes over if their limit has
-// room. Otherwise the one who canceled goes on paying.
+// Where a turn is no longer for its ticket's return, the visitor that it's now for takes over if
+// their limit has room. Otherwise the payer stays, even one who has canceled.
 fn change_payers(edit turns: List<Turn>, queue: Queue, capacity: Capacity, now: Moment) {
   proved require is_settled(turns, queue, capacity, now)
   claim is_settled(turns, queue, capacity, now) and keeps_as_much(old turns, turns, queue, capacity)
@@ -51,7 +51,7 @@ fn change_payers(edit turns: List<Turn>, queue: Queue, capacity: Capacity, now: 
   booked = copy turns
   for done, turn in booked {
     proof comes_once(booked, done)
-    if not queue.requests.has(turn.promise.ticket) {
+    if queue.requests.get(turn.promise.ticket)?.back != turn.promise.due {
       change_payer(edit turns, turn, queue, capacity, now)
     }
   }
