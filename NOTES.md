@@ -95,7 +95,8 @@
   in the case of the scheme or the host, or in having `ç` for `%C3%A7`. A host with accents has to be
   given in its `xn--` form.
 - Every request gets its own ticket. Canceling takes the ticket and the name, in any case.
-- Visitors can ask, reschedule and cancel even while settings.json is broken.
+- Visitors can ask, reschedule and cancel even while settings.json is broken. Only the promises that are
+  on record then come first, which leaves out one that the list has made since the worker's last turn.
 - A return time that the clocks skip or show twice takes its earlier reading.
 - The list is in English. It shows tickets and file names, and never visitors' names or whole addresses.
 - A finished file is shared, without a check for a newer version, while it's on the list and untouched

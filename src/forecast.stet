@@ -29,7 +29,11 @@ pub data Promise {
   // The one that it's planned for. An older build's promise has none, and no payer.
   ticket: Int = 0,
   payer: Visitor? = none,
+  // Its tickets that were rescheduled while no forecast could be made, oldest first.
+  moves: List<Move> = [],
 }
+
+pub data Move { ticket: Int, was: Moment }
 
 // `free` and `paid` add up to the rest of the file. `ready_at` is none if it's beyond the horizon.
 pub data Prediction { download: Int, free: Size, paid: Size, ready_at: Moment? }

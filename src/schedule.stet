@@ -96,8 +96,8 @@ pub fn change_queue<R: Owned, E>(
     )
   }
 
-  settings = config else return state.visit(apply, rescheduled)
-  if state.is_clock_behind(now) { return state.visit(apply, rescheduled) }
+  settings = config else return state.visit_unplanned(apply, rescheduled)
+  if state.is_clock_behind(now) { return state.visit_unplanned(apply, rescheduled) }
   piece = state.incoming_at(now)
   line = line_at(state, settings, local, piece.expected_at)
   state.promised = piece.promises_before(outlook_after(piece, state, line).promised)

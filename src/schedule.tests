@@ -1145,3 +1145,17 @@ test "one who canceled doesn't pay for a new time that needs more paid data" {
   world.run_until(march(1, 14h))
   expect world.charges() == [("bia", if has_room { 18_060_000 } else { 9_030_000 })]
 }
+
+test "a visitor who missed their return gets only the room that's left" {
+  var world = short_nights(allowance: 900_000)
+  for day in [2, 3] { world.ask_with_size(300_000, march(day, 9h)) }
+  world.join(1, march(2, 10h))
+
+  // The worker was stopped all night.
+  world.now = march(2, 11h)
+  (ticket, has_settings) = (each(1, 3), each(true, false))
+  for back in [7h, 8h] { world.reschedule(ticket, march(3, back), has_settings) }
+  expect world.payments() == [(ticket, 225_000), (2, 0)].sorted()
+  _ = world.begin_piece()
+  expect world.state.promised.all(promise => promise.moves.is_empty())
+}

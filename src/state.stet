@@ -3,7 +3,7 @@ import json { Json }
 import time
 import ./config { Config }
 import ./downloads { Queue }
-import ./forecast { Promise }
+import ./forecast { Move, Promise }
 import ./incoming { Incoming }
 import ./ledger { Ledger }
 import ./progress { Progress }
@@ -89,6 +89,22 @@ pub fn State.visit<R: Owned, E>(
 
   note_visit(edit @promised, joined)
   outcome
+}
+
+// Like `visit`, for when no forecast can be made first.
+pub fn State.visit_unplanned<R: Owned, E>(
+  edit self,
+  apply: fn(edit Queue) -> R fails E,
+  rescheduled: Int?,
+) -> R {
+  if rescheduled is some(ticket) and @queue.requests.get(ticket) is some(request) {
+    if edit @promised.first_where(promise => promise.download == request.download)
+        is some(promise) {
+      promise.moves.push(Move { ticket, was: request.back })
+    }
+  }
+
+  @visit(apply, rescheduled)
 }
 
 // A larger grant counts as asking again for each of the visitor's late tickets.
