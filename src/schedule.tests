@@ -959,8 +959,8 @@ test "a smaller grant stops the visitor's last promised file, and takes nobody's
 }
 
 // Visitors ask, join, cancel and get larger grants, often while a piece is on its way. Nobody turns
-// late, then or later, and the limits hold.
-fn check_fair_shares(seed: u32) {
+// late, then or later, unless they reschedule, and the limits hold.
+fn check_fair_shares(seed: u32, reschedules: Bool = false) {
   var rng = random.new(seed)
   var world = short_nights(allowance: 126_000 * (1 + rng.below(6)))
   limit = 63_000 * rng.below(5)
@@ -996,6 +996,9 @@ fn check_fair_shares(seed: u32) {
 
     after = world.listed_in_time()
     expect before.all(ticket => after.has(ticket) or not world.state.queue.requests.has(ticket))
+    if reschedules and rng.choice(world.state.queue.requests.keys()) is some(ticket) {
+      world.check_reschedule(ticket, returns[rng.below(returns.size)], rng.below(3) > 0)
+    }
   }
 
   listed = world.listed_in_time()
@@ -1158,4 +1161,25 @@ test "a visitor who missed their return gets only the room that's left" {
   expect world.payments() == [(ticket, 225_000), (2, 0)].sorted()
   _ = world.begin_piece()
   expect world.state.promised.all(promise => promise.moves.is_empty())
+}
+
+// Nobody else turns late, nor does one who moves later, and no other file that was free pays.
+fn World.check_reschedule(edit self, ticket: Int, back: Moment, has_settings: Bool) {
+  @cancel(0)  // There's no such ticket, so this only puts the list's promises on record.
+  (before, listed, plans) = (copy @state.queue, @listed_in_time(), @in_time())
+  moved = before.requests[ticket]
+  @reschedule(ticket, back, has_settings)
+  expect @state.queue.downloads == before.downloads
+
+  (still_listed, new_plans) = (@listed_in_time(), @in_time())
+  for other in listed.filter(other => other != ticket or back >= moved.back) {
+    expect still_listed.has(other)
+    if plans.get(other) is some(plan) and plan.download != moved.download and plan.paid == 0 {
+      expect new_plans[other].paid == 0
+    }
+  }
+}
+
+test "whoever reschedules, the limits hold and nobody else turns late" (seed: u32) {
+  check_fair_shares(seed, reschedules: true)
 }

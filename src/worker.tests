@@ -761,3 +761,43 @@ test "a rescheduled ticket whose download has ended stays for a week, and nothin
     expect Web.history().size == calls
   })
 }
+
+test "a running worker stops paying for a later return, and goes on for an earlier one" {
+  with_telecenter(() => {
+    Web.publish("a", "v1", contents("a", 600))
+    request("Ana", "a", "09:07")
+    _ = start_worker()
+    wait_for_calls(3)
+    _ = command("reschedule Ana 1 --back 2027-03-01T11:00")
+    wait(1m)
+    expect Web.history().size == 3 and read_file("tc/parts/1") == contents("a", 300)
+    _ = command("reschedule Ana 1 --back 2027-03-01T09:05")
+    expect arrives("1-a", contents("a", 600), 1m)
+    expect Web.history().sum(asked => asked.length) == 600
+  })
+}
+
+test "two visitors can reschedule while the worker stores a piece" {
+  with_telecenter(() => {
+    Web.publish("a", "v1", contents("a", 300))
+    for name in ["Ana", "Bia"] { request(name, "a", "09:07") }
+    _ = simulate(
+      only: [],
+      () => tasks.all(
+        () => {
+          _ = start_worker()
+          wait(1s)
+        },
+        () => command("reschedule Ana 1 --back 2027-03-01T11:00"),
+        () => command("reschedule Bia 2 --back 2027-03-01T09:06"),
+      ),
+    )
+
+    expect arrives("1-a", contents("a", 300))
+    expect Web.history().sum(asked => asked.length) == 300
+    power_loss()
+    queue = json.decode_saved<State>(read_file("tc/state.json") else "").queue
+    expect queue.requests.values().map(request => request.back)
+      == [march(1, 11h), march(1, 9h + 6m)]
+  })
+}

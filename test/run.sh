@@ -40,7 +40,8 @@ echo '{"allowance": "1GB", "speed": "50MB", "free_from": "00:00", "free_until": 
 head -c 200000000 /dev/urandom > site/urgent.mp4
 echo 'a lesson' > site/patient.mp4
 
-# A large, shared file outlasts a cancellation and a kill, while 200 others wait for the night.
+# A large, shared file outlasts a cancellation, a kill and a new return time, while 200 others wait
+# for the night.
 tc request Ana https://a.br/urgent.mp4 --back "$(later '1 hour')" > /dev/null
 tc request Bia https://a.br/urgent.mp4 --back "$(later '2 hours')" > /dev/null
 start_worker "$helper"
@@ -48,6 +49,8 @@ wait_for has_pieces 1
 tc cancel Ana 1
 kill_worker
 test ! -e tc/files/1-urgent.mp4
+tc reschedule Bia 2 --back "$(later '90 minutes')" | grep -q '^Ticket 2: back .*, was '
+has_pieces 1
 
 next_week=$(later '7 days')
 for n in $(seq 200); do
