@@ -30,7 +30,7 @@ pub data Promise {
   ticket: Int = 0,
   payer: Visitor? = none,
   // Its tickets that were rescheduled while no forecast could be made, oldest first.
-  moves: List<Move> = [],
+  moves: List<Move>? = none,
 }
 
 pub data Move { ticket: Int, was: Moment }
@@ -142,7 +142,13 @@ fn book_again(
   for ticket in promise.next_tickets(queue) {
     passed = promise.passed_to(ticket, queue.requests[ticket])
     if promise.has_payer_left(queue)
-        and book(edit turns, Promise { ..promise, due: passed.due }, queue, capacity, now) {
+        and book(
+          edit turns,
+          Promise { ..promise, due: passed.due, moves: none },
+          queue,
+          capacity,
+          now,
+        ) {
       return
     }
 
@@ -321,7 +327,7 @@ fn admit(
     }
 
     Request { download, back, .. } = request
-    held = promises.get(download)
+    held: read Promise? = promises.get(download)
     if held is some(promise) and promise.due <= back { continue }
     wanted = Promise { download, due: back, joiners: held?.joiners else :may_pay }.passed_to(
       ticket, request,

@@ -1160,7 +1160,7 @@ test "a visitor who missed their return gets only the room that's left" {
   for back in [7h, 8h] { world.reschedule(ticket, march(3, back), has_settings) }
   expect world.payments() == [(ticket, 225_000), (2, 0)].sorted()
   _ = world.begin_piece()
-  expect world.state.promised.all(promise => promise.moves.is_empty())
+  expect world.state.promised.all(promise => promise.moves is none)
 }
 
 // Nobody else turns late, nor does one who moves later, and no other file that was free pays.

@@ -100,7 +100,7 @@ pub fn State.visit_unplanned<R: Owned, E>(
   if rescheduled is some(ticket) and @queue.requests.get(ticket) is some(request) {
     if edit @promised.first_where(promise => promise.download == request.download)
         is some(promise) {
-      promise.moves.push(Move { ticket, was: request.back })
+      promise.moves = (promise.moves else []) + [Move { ticket, was: request.back }]
     }
   }
 

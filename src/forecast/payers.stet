@@ -4,7 +4,8 @@ part of forecast
 // A promise that fell behind passes on by the old times, or a new one would get ahead of other
 // files.
 fn Promise.return_of(self, ticket: Int, request: Request) -> Moment {
-  @moves.first_where(move => move.ticket == ticket)?.was else request.back
+  moves = @moves else return request.back
+  moves.first_where(move => move.ticket == ticket)?.was else request.back
 }
 
 // The same promise, for this ticket's return and at its visitor's cost.

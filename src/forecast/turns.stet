@@ -116,7 +116,7 @@ fn offer(turns: [Turn], wanted: Promise, queue: Queue, capacity: Capacity, now: 
   room.free = min(room.free, max(whole - wanted.shortfall, max(need - room.paid, 0)))
   share = try split(need, room)
   joiners = if share.paid > 0 { Joiners.may_pay } else { wanted.joiners }
-  promise = Promise { ..wanted, shortfall: whole - room.free, joiners, moves: [] }
+  promise = Promise { ..wanted, shortfall: whole - room.free, joiners, moves: none }
   paid = capacity.padded(share.paid)
   Turn {
     promise,
