@@ -227,6 +227,18 @@ fn bring_forward(
   now: Moment,
 ) -> Bool {
   proved require is_sound(turns, queue, capacity, now), turns.has(turn)
+  claim is_sound(turns, queue, capacity, now)
+  claim if result {
+    any next in turns {
+      next.promise.download == turn.promise.download
+        and next.promise.due < turn.promise.due
+        and next.has_visitor(queue)
+        and (next.promise.is_kept_free(capacity) or not turn.promise.is_kept_free(capacity))
+        and replaces(old turns, turns, next)
+    }
+  } else {
+    turns == old turns
+  }
 
   was = turn.promise
   request = queue.requests.get(was.ticket) else return false
@@ -240,8 +252,10 @@ fn bring_forward(
     next.promise.payer = Visitor(request.name)
   }
 
+  prove next.fits_lanes(turns, capacity)
   if not next.can_be_paid(turns, capacity) { return false }
   put(edit turns, next)
+  proof stays_sound(old turns, turns, next, queue, capacity, now)
   true
 }
 

@@ -8,7 +8,7 @@ import unicode
 import zone { LocalTime, Zone }
 import ./board
 import ./config { Amount, Config }
-import ./downloads { Queue }
+import ./downloads { Queue, Request }
 import ./folder { Folder }
 import ./link { Link }
 import ./room { Room }
@@ -144,6 +144,22 @@ fn request(folder: Folder, local: Zone, name: Str, url: Str, visit: Visit) {
 
 fn reschedule(folder: Folder, local: Zone, name: Str, ticket: Int, visit: Visit) {
   claim before Queue.reschedule(_, _, _, back) { visit.is_first_at(local, back) }
+
+  // Only the visitor's own ticket is moved, and every download is saved just as it was.
+  claim before Folder.save(_, saved) {
+    last Folder.load returned loaded
+      and last Visit.deadline returned due
+      and loaded.queue.requests.get(ticket) is some(held)
+      and Visitor(held.name).key == Visitor(name).key
+      and saved.queue.requests.get(ticket) == Request { ..held, back: due }
+      and identical(saved.queue.downloads, loaded.queue.downloads)
+      and every other: Int {
+        other == ticket or saved.queue.requests.get(other) == loaded.queue.requests.get(other)
+      }
+  }
+
+  // That save is all that it writes, so it loses no piece, and a refusal changes nothing.
+  claim never uses files except [files.read, io.lock, io.sync, Folder.save]
 
   back = visit.deadline(local)
   config = config_if_readable(folder)

@@ -89,7 +89,7 @@ pub fn change_queue<R: Owned, E>(
     forecast.harms_nobody(
       outlook_after(piece, old state, line).promised,
       piece.promises_after(state.promised),
-      state.queue.requests.get(rescheduled else ((old state).queue.last_ticket + 1))?.download,
+      state.asked_for(old state, rescheduled),
       piece.queue_after(state.queue),
       line,
       piece.expected_at,
@@ -107,7 +107,7 @@ pub fn change_queue<R: Owned, E>(
   prove every promise in state.promised { promise.joiners is not :just_joined }
   outcome = state.visit(apply, rescheduled)
   spec noted = piece.promises_after(state.promised)
-  spec joined = state.queue.requests.get(rescheduled else (before.queue.last_ticket + 1))?.download
+  spec joined = state.asked_for(old state, rescheduled)
   prove forecast.notes_just(before.promised, state.promised, joined)
   prove forecast.notes_just(was, noted, joined)
   proof forecast.can_still_keep(

@@ -54,8 +54,12 @@ data StateV1 {
 
 pub StateV1 is Json
 
-// Makes one visitor's change, and tells the next forecast which file may pay for it. That's a new
-// ticket's, or the rescheduled one's.
+// The download of the ticket that was rescheduled, or else of a new one.
+pub spec fn State.asked_for(self, before: State, rescheduled: Int?) -> Int? {
+  @queue.requests.get(rescheduled else (before.queue.last_ticket + 1))?.download
+}
+
+// Makes one visitor's change, and tells the next forecast which file may pay for it.
 pub fn State.visit<R: Owned, E>(
   edit self,
   apply: fn(edit Queue) -> R fails E,
@@ -68,11 +72,7 @@ pub fn State.visit<R: Owned, E>(
   }
 
   claim if succeeds and (every was in old @promised { was.joiners is not :just_joined }) {
-    forecast.notes_just(
-      old @promised,
-      @promised,
-      @queue.requests.get(rescheduled else ((old @queue).last_ticket + 1))?.download,
-    )
+    forecast.notes_just(old @promised, @promised, @asked_for(old self, rescheduled))
   }
 
   ticket = rescheduled else (@queue.last_ticket + 1)
