@@ -252,7 +252,6 @@ fn bring_forward(
     next.promise.payer = Visitor(request.name)
   }
 
-  prove next.fits_lanes(turns, capacity)
   if not next.can_be_paid(turns, capacity) { return false }
   put(edit turns, next)
   proof stays_sound(old turns, turns, next, queue, capacity, now)

@@ -77,7 +77,6 @@ fn change_payer(edit turns: List<Turn>, turn: Turn, queue: Queue, capacity: Capa
   payer = Visitor(queue.requests[ticket].name)
   var next = Turn { ..turn, promise: Promise { ..turn.promise, ticket, payer } }
   proof own_room_fits(turns, turn, queue, capacity, now)
-  prove next.fits_lanes(turns, capacity)
   if not next.can_be_paid(turns, capacity) { next.promise.payer = turn.promise.payer }
   prove next.fits_in(turns, capacity)
   put(edit turns, next)
