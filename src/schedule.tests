@@ -1183,3 +1183,34 @@ fn World.check_reschedule(edit self, ticket: Int, back: Moment, has_settings: Bo
 test "whoever reschedules, the limits hold and nobody else turns late" (seed: u32) {
   check_fair_shares(seed, reschedules: true)
 }
+
+// Like `run_until`, but with the real worker's gaps. It looks for work every five seconds, and
+// takes `gap` between two calls.
+fn World.run_with_gaps(edit self, end: Moment, gap: Duration) {
+  while @now < end {
+    if @begin() is some(call) {
+      @serve(call)
+      @now += gap
+      continue
+    }
+
+    windows = tariffs.windows(@config, Zone.new_utc(), @now)
+    next = min(end, windows.first_where(window => window.start > @now)?.start else end)
+    @now += 5s * (next - @now).ms().ceil_div(5000)
+  }
+}
+
+test "a file that fills the night keeps it from a late one, wherever the worker's pause falls" {
+  (from, until, allowance, size, back) =
+    each((22, 8, 5_000_000_000, 8_070_000_000, 8h), (0, 6, 11_000_000, 4_830_000_000, 10h))
+  var world = limited(500_000_000, allowance)
+  world.config = Config { ..world.config, free_from: hour(from), free_until: hour(until) }
+  night = if from == 0 { march(2, 0h) } else { march(1, 22h) }
+  world.now = night - 3m - 10s + 1s * each(0..5)
+  world.ask(size, march(2, back), "Ana")
+  world.ask(3_000_000_000, march(2, back), "Bia")
+  world.run_with_gaps(night, 20ms)
+  expect world.payments() == [(1, 0)] and world.paid[1] == 10_500_000
+  world.run_with_gaps(night + 4m, 20ms)
+  expect world.payments() == [(1, 0)] and world.state.queue.downloads[2].progress.have() == 0
+}

@@ -801,3 +801,21 @@ test "two visitors can reschedule while the worker stores a piece" {
       == [march(1, 11h), march(1, 9h + 6m)]
   })
 }
+
+test "a file that fills the night has it, though the worker is asleep as it begins" {
+  // These free hours bring in 1,080 bytes, so one file pays for 20 and the other just fits.
+  (size, offset) = (each(1100, 1080), each(0s, 2s, 4s))
+  with_telecenter(() => {
+    limits = `"small_file": "100", "visitor_limit": "100",`
+    write_file("tc/settings.json", plan(more: limits).replace("10:00", "09:15"))
+    Web.publish("a", "v1", contents("a", size))
+    Web.publish("b", "v1", contents("b", 600))
+    move_clock(7m + offset)
+    request("Ana", "a", "09:15")
+    request("Bia", "b", "09:15")
+    _ = start_worker()
+    expect arrives("1-a", contents("a", size), 7m)
+    by_day = Web.history().filter(asked => asked.at < march(1, 9h + 10m))
+    expect by_day.sum(asked => asked.length) == size - 1080
+  })
+}
