@@ -1214,3 +1214,56 @@ test "a file that fills the night keeps it from a late one, wherever the worker'
   world.run_with_gaps(night + 4m, 20ms)
   expect world.payments() == [(1, 0)] and world.state.queue.downloads[2].progress.have() == 0
 }
+
+// A size that takes all or nearly all that the promised files leave by then.
+fn World.tight_size(self, back: Moment, edit rng: random.Rng) -> Size {
+  windows = tariffs.windows(@config, Zone.new_utc(), @now)
+  line = capacity.estimate(@config, windows, @state.ledger, @state.room)
+  taken = @in_time().values().sum(plan => plan.free + plan.paid + line.cushion)
+  paid = [0, 20_000, line.paid.bytes_by(back)][rng.below(3)]
+  max(line.free.bytes_by(back) + paid - taken - 900 * rng.below(3), 1)
+}
+
+// Nothing fails, slows or changes, and visitors only ask for new files, around the start of a
+// night. Whatever the list promises at any of those moments is kept, though the worker has its
+// usual gaps.
+fn check_promises_with_gaps(seed: u32) {
+  var rng = random.new(seed)
+  var world = short_nights(allowance: [0, 21_000, 900_000][rng.below(3)])
+  world.config.overhead.bytes = 10
+  world.now = march(1, 23h + 55m) + 1ms * rng.below(300_000)
+  if rng.below(3) == 0 {
+    world.state.room = Room { people: 1, until: march(2, 1s * rng.below(200)) }
+  }
+
+  gap = [20ms, 300ms, 1s][rng.below(3)]
+
+  returns = [march(2, 5m), march(2, 10m), march(2, 13m), march(2, 9h), march(3, 10m)]
+  var paid_when_promised = Map<Int, Int>(), promised = Set<Int>()
+  for _ in 0..8 {
+    back = returns[rng.below(returns.size)]
+    match rng.below(4) {
+      0 => for _ in 0..rng.below(40) { world.ask(1 + rng.below(500), back) }
+      1 => world.ask(100_000, back)
+      else => world.ask(world.tight_size(back, edit rng), back)
+    }
+
+    world.run_with_gaps(world.now + 1s * (1 + rng.below(60)), gap)
+    world.cancel(0)  // There's no such ticket, so this only puts the list's promises on record.
+    for promise in world.state.promised {
+      id = promise.download
+      promised.add(id)
+      if world.in_time().get(id)?.paid == 0 and not paid_when_promised.has(id) {
+        paid_when_promised[id] = world.paid.get(id) else 0
+      }
+    }
+  }
+
+  world.run_with_gaps(march(3, 10m), gap)
+  expect promised.all(ticket => world.was_ready_for(ticket))
+  expect paid_when_promised.all((id, paid) => (world.paid.get(id) else 0) == paid)
+}
+
+test "the worker's own gaps cost no file its promise, and make no free file pay" (seed: u32) {
+  check_promises_with_gaps(seed)
+}
