@@ -24,6 +24,7 @@
 12. Rescheduling loses no piece, and changes no other ticket's return time.
 13. A refused reschedule changes nothing.
 14. Once my new time has been printed, a power cut doesn't lose it.
+15. My promised file keeps its night unless something fails, slows or changes.
 
 ## Other rules
 - A file that even paid data can't make ready in time gets none. It's fetched in free hours, and listed
@@ -31,7 +32,8 @@
 - When there isn't enough for everyone, the file that was first found able to be in time wins. A
   newcomer with an earlier deadline is fetched first, but only in the room that's left.
 - A file's size is looked up at once, even by day, and its `overhead` is charged. It only waits for the
-  free hours if the allowance can't spare that from the promised files.
+  free hours if the allowance can't spare that from the promised files. It also waits for a promised
+  file to make up a lag.
 - A shared file is planned for the first of its visitors that it can be ready for. A joiner's earlier
   return gets only the room that the promised files leave, so the shared file may pay for it.
 - If the urgent visitor cancels a shared file, or it falls behind for them, it keeps its pieces and its
@@ -69,6 +71,8 @@
 - A forecast counts on nine tenths of the speed, and looks 62 days ahead. Nothing is paid for a
   deadline beyond that. It's made again for each piece, so an outage can turn a free file into a
   paid one.
+- A promise stands while the line lags by up to 30 seconds, if the spare tenth can make that up before
+  the return. Its file pays nothing extra for that, and "Ready by" may be that much early meanwhile.
 - A file that needs paid data gets it straight away, and not just before its deadline.
 - Late files go smallest first, as early as the others can spare the free hours.
 - No call starts in the two minutes before the tariff or the billing month changes, or in the minute

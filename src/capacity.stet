@@ -81,21 +81,29 @@ fn affordable(budget: Size, piece: Size, overhead: Size) -> Size {
   max(budget - budget.ceil_div(piece + overhead) * overhead, 0)
 }
 
-// Adds as much of the run as the budget pays for.
-fn Lane.buy(edit self, run: Run, edit budget: Size, piece: Size, overhead: Size) {
-  bytes = min(run.bytes, affordable(budget, piece, overhead))
-  budget -= bytes + bytes.ceil_div(piece) * overhead
+// `prepaid` is what the runs so far have left of their last piece.
+data Purse { left: Size, prepaid: Size = 0 }
+
+// Adds as much of the run as the purse pays for. A piece isn't cut short where a run ends, so what
+// the purse buys in all doesn't change as time passes.
+fn Lane.buy(edit self, run: Run, edit purse: Purse, piece: Size, overhead: Size) {
+  pieces = max(run.bytes - purse.prepaid, 0).ceil_div(piece)
+  cost = Size(min(i128(pieces) * (piece + overhead), purse.left))
+  bought = purse.prepaid + affordable(cost, piece, overhead)
+  bytes = min(run.bytes, bought)
+  purse = Purse { left: purse.left - cost, prepaid: bought - bytes }
   @runs.push(Run { ..run, bytes })
 }
 
-data Budget { paid: Size, large: Size }
+data Budget { paid: Purse, large: Purse }
 
 // A small file is fetched straight away. So one that counted on a later month's reserve would use
 // the data that a large file was promised in an earlier month.
 fn budget_for(ledger: Ledger, config: Config, month: YearMonth, earlier_large: Lane) -> Budget {
   large = ledger.left_for_large(config, month)
   counts_reserve = earlier_large.runs.all(run => run.bytes == 0)
-  Budget { paid: if counts_reserve { ledger.left(config, month) } else { large }, large }
+  paid = if counts_reserve { ledger.left(config, month) } else { large }
+  Budget { paid: Purse { left: paid }, large: Purse { left: large } }
 }
 
 // Cuts a window in two where the room's count runs out, so that each part has one speed.

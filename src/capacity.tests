@@ -42,6 +42,11 @@ test "overhead comes out of the allowance" {
     == 30_700
 }
 
+test "what the allowance buys doesn't depend on where a night cuts in" {
+  paid = from(march(1, 23h + 57m) + 1s * each(0..60), line(allowance: 61_000, overhead: 100)).paid
+  expect paid.bytes_by(march(9, 0h)) == 60_500
+}
+
 test "the bytes that are due by a time are fetched by then" (
   allowance: u32,
   overhead: u16,

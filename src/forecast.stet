@@ -77,7 +77,8 @@ pub data Forecast {
   predictions: List<Prediction>,  // For each unfinished download of known size, in fetching order.
   // For the downloads that will be in time. Pass these to the next forecast.
   promised: List<Promise>,
-  over_limit: Set<Int>,  // The tickets that are late for that reason alone.
+  over_limit: Set<Int>,     // The tickets that are late for that reason alone.
+  setbacks: List<Promise>,  // The old promises that the line has no room to keep as they stood.
 }
 
 fn visitors_by_download(queue: Queue) -> Map<Int, List<Request>> {
@@ -154,6 +155,31 @@ fn book_again(
 
     if book(edit turns, passed, queue, capacity, now) { return }
   }
+}
+
+// The promises whose files weren't booked for the same return, or were free and now pay.
+fn setbacks_in(
+  turns: [Turn],
+  queue: Queue,
+  promised: [Promise],
+  capacity: Capacity,
+) -> List<Promise> {
+  booked = Map.of(turns, turn => (turn.promise.download, (turn.promise.due, turn.share.paid)))
+  promised.filter(was => {
+    if queue.downloads.get(was.download)?.progress.stage is not some(:fetching(_)) { return false }
+    (due, paid) = booked.get(was.download) else return true
+    due != was.due or paid > 0 and was.shortfall <= capacity.cushion
+  })
+}
+
+// Just that part of a forecast.
+pub fn setbacks(
+  queue: Queue,
+  promised: [Promise],
+  capacity: Capacity,
+  now: Moment,
+) -> List<Promise> {
+  setbacks_in(book_promised(queue, promised, capacity, now), queue, promised, capacity)
 }
 
 // If a turn's visitor has canceled or rescheduled, its room goes to their earlier return, or else
@@ -441,6 +467,7 @@ pub fn predict(queue: Queue, promised: [Promise], capacity: Capacity, now: Momen
   }
 
   var turns = book_promised(queue, promised, capacity, now), kept_free = Set<Int>()
+  set_back = setbacks_in(turns, queue, promised, capacity)
   hand_over(edit turns, queue, capacity, now)
   loop {
     // The line is never overbooked, and each turn is for the return of one of its visitors.
@@ -481,13 +508,19 @@ pub fn predict(queue: Queue, promised: [Promise], capacity: Capacity, now: Momen
     is_the_only(turns, held)
   }
 
-  Forecast { predictions: time_turns(turns, capacity, now), promised: in_time, over_limit }
+  Forecast {
+    predictions: time_turns(turns, capacity, now),
+    promised: in_time,
+    over_limit,
+    setbacks: set_back,
+  }
 }
 
 // Room that a delay has taken from a file should go back to it when the line catches up, and not to
 // another that pays. So while the same promises stand, none is put on record with a larger
-// shortfall.
-pub fn without_setbacks(before: [Promise], after: [Promise]) -> List<Promise> {
+// shortfall. While the line lags, none gets a smaller one either, or the lag would never be made
+// up.
+pub fn without_setbacks(before: [Promise], after: [Promise], is_lagging: Bool) -> List<Promise> {
   claim have_same_deadlines(result, after)
 
   is_same = before.map(was => (was.download, was.due))
@@ -495,6 +528,10 @@ pub fn without_setbacks(before: [Promise], after: [Promise]) -> List<Promise> {
   if not is_same { return copy after }
   List.filled_by(after.size, at => Promise {
     ..after[at],
-    shortfall: min(before[at].shortfall, after[at].shortfall),
+    shortfall: if is_lagging {
+      before[at].shortfall
+    } else {
+      min(before[at].shortfall, after[at].shortfall)
+    },
   })
 }

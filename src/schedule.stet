@@ -40,17 +40,79 @@ fn limits_at(state: State, config: Config, local: Zone, now: Moment) -> Limits? 
   limits.find(config, state.ledger, month, state.room, now)
 }
 
-fn line_at(state: State, config: Config, local: Zone, now: Moment) -> Capacity {
-  line = capacity.estimate(config, tariffs.windows(config, local, now), state.ledger, state.room)
+// The worker loses seconds with nothing going wrong. It's asleep as a window opens, looks up sizes
+// and waits out a piece that came early. A file that only just fits would lose its promise for
+// that, though each piece wins some back from the tenth that a forecast leaves. So a forecast may
+// count this many seconds as still to come.
+const max_lag = 30
+type Lag = Int where 0 <= it <= max_lag
+
+// The line as if its current or next window had begun `lag` seconds sooner.
+fn line_at(state: State, config: Config, local: Zone, now: Moment, lag: Lag) -> Capacity {
+  var windows = tariffs.windows(config, local, now)
+  if edit windows.first() is some(window) { window.start -= 1s * lag }
+  line = capacity.estimate(config, windows, state.ledger, state.room)
   Capacity { ..line, limits: limits_at(state, config, local, now) }
 }
 
-// The forecast between two calls.
-fn outlook(state: State, config: Config, local: Zone, now: Moment) -> Forecast {
-  forecast.predict(state.queue, state.promised, line_at(state, config, local, now), now)
+// The fewest seconds that undo all the setbacks that a lag can. Any more would go to newcomers.
+fn least_lag(setbacks: [Promise], now: Moment, count_with: fn(Lag) -> Int) -> Lag {
+  last_due = setbacks.map(promise => promise.due).max() else return 0
+  if last_due <= now { return 0 }
+
+  // It takes nine seconds to win one back, and a forecast rounds one away.
+  most = min((last_due - now).seconds() / 9 + 1, max_lag)
+  fewest = count_with(most)
+  if fewest >= setbacks.size { return 0 }
+  for lag in 1..most {
+    if count_with(lag) <= fewest { return lag }
+  }
+
+  most
 }
 
-// The forecast for when this piece has arrived.
+data Plan { lag: Lag, line: Capacity, forecast: Forecast }
+
+fn make_plan(
+  queue: Queue,
+  promised: [Promise],
+  state: State,
+  config: Config,
+  local: Zone,
+  now: Moment,
+) -> Plan {
+  claim identical(result.line, line_at(state, config, local, now, result.lag))
+  claim identical(result.forecast, forecast.predict(queue, promised, result.line, now))
+
+  line = line_at(state, config, local, now, 0)
+  predicted = forecast.predict(queue, promised, line, now)
+  lag = least_lag(predicted.setbacks, now, lag => {
+    forecast.setbacks(queue, promised, line_at(state, config, local, now, lag), now).size
+  })
+
+  if lag == 0 { return Plan { lag, line, forecast: predicted } }
+  longer = line_at(state, config, local, now, lag)
+  Plan { lag, line: longer, forecast: forecast.predict(queue, promised, longer, now) }
+}
+
+// The plan between two calls.
+fn plan_now(state: State, config: Config, local: Zone, now: Moment) -> Plan {
+  make_plan(state.queue, state.promised, state, config, local, now)
+}
+
+fn outlook(state: State, config: Config, local: Zone, now: Moment) -> Forecast {
+  plan_now(state, config, local, now).forecast
+}
+
+// The plan for when this piece has arrived.
+fn plan_after(piece: Incoming, state: State, config: Config, local: Zone) -> Plan {
+  claim identical(result.forecast, outlook_after(piece, state, result.line))
+
+  promised = piece.promises_after(state.promised)
+  make_plan(piece.queue_after(state.queue), promised, state, config, local, piece.expected_at)
+}
+
+// The same forecast, on a given line.
 fn outlook_after(piece: Incoming, state: State, line: Capacity) -> Forecast {
   claim forecast.can_keep(result.promised, piece.queue_after(state.queue), line, piece.expected_at)
 
@@ -61,14 +123,10 @@ fn outlook_after(piece: Incoming, state: State, line: Capacity) -> Forecast {
 // The forecast that visitors see, at any moment.
 pub fn listing(state: State, config: Config, local: Zone, now: Moment) -> Forecast {
   claim result.promised
-    == outlook_after(
-      state.incoming_at(now),
-      state,
-      line_at(state, config, local, state.incoming_at(now).expected_at),
-    ).promised
+    == plan_after(state.incoming_at(now), state, config, local).forecast.promised
 
   piece = state.incoming_at(now)
-  var listed = outlook_after(piece, state, line_at(state, config, local, piece.expected_at))
+  var listed = plan_after(piece, state, config, local).forecast
   for edit plan in listed.predictions { plan = piece.prediction_before(plan) }
   listed
 }
@@ -85,7 +143,7 @@ pub fn change_queue<R: Owned, E>(
 ) -> R {
   claim if succeeds and config is some(settings) and not state.is_clock_behind(now) {
     piece = (old state).incoming_at(now)
-    line = line_at(old state, settings, local, piece.expected_at)
+    line = plan_after(piece, old state, settings, local).line
     forecast.harms_nobody(
       outlook_after(piece, old state, line).promised,
       piece.promises_after(state.promised),
@@ -99,8 +157,8 @@ pub fn change_queue<R: Owned, E>(
   settings = config else return state.visit_unplanned(apply, rescheduled)
   if state.is_clock_behind(now) { return state.visit_unplanned(apply, rescheduled) }
   piece = state.incoming_at(now)
-  line = line_at(state, settings, local, piece.expected_at)
-  state.promised = piece.promises_before(outlook_after(piece, state, line).promised)
+  Plan { line, forecast: listed, .. } = plan_after(piece, state, settings, local)
+  state.promised = piece.promises_before(listed.promised)
   spec before = state
   spec was = piece.promises_after(state.promised)
   prove was == outlook_after(piece, old state, line).promised
@@ -150,7 +208,7 @@ pub fn grant(
         tariffs.billing_month(config, local.to_local(now).date),
       ) {
     piece = (old state).incoming_at(now)
-    line = line_at(old state, config, local, piece.expected_at)
+    line = plan_after(piece, old state, config, local).line
     forecast.makes_nobody_late(
       outlook_after(piece, old state, line).promised,
       piece.promises_after(state.promised),
@@ -163,8 +221,9 @@ pub fn grant(
   today = local.to_local(now).date
   if state.is_clock_behind(now) { return state.grant(config, today, visitor, bytes) }
   piece = state.incoming_at(now)
-  var line = line_at(state, config, local, piece.expected_at)
-  state.promised = piece.promises_before(outlook_after(piece, state, line).promised)
+  plan = plan_after(piece, state, config, local)
+  var line = take plan.line
+  state.promised = piece.promises_before(plan.forecast.promised)
   spec was = piece.promises_after(state.promised)
   prove was == outlook_after(piece, old state, line).promised
   spec narrower = line
@@ -274,6 +333,7 @@ fn next_job(state: State, jobs: [Job], now: Moment) -> Job? {
 fn choose(
   state: State,
   predicted: [Prediction],
+  is_lagging: Bool,
   config: Config,
   local: Zone,
   now: Moment,
@@ -296,7 +356,9 @@ fn choose(
     lookups.clear()
   }
 
-  jobs = lookups + due_pieces(state.queue, predicted, tariff, longest, now)
+  // A lookup only adds to a lag.
+  pieces = due_pieces(state.queue, predicted, tariff, longest, now)
+  jobs = if is_lagging { pieces + lookups } else { lookups + pieces }
   Job { download: id, length } = try next_job(state, jobs, now)
   download = state.queue.downloads[id]
   Call {
@@ -399,7 +461,7 @@ pub fn begin_call(edit state: State, config: Config, local: Zone, now: Moment) -
     forecast.is_short_by(
       state.queue,
       state.promised,
-      line_at(old state, config, local, now),
+      plan_now(old state, config, local, now).line,
       call.download,
       call.length,
     )
@@ -427,16 +489,17 @@ pub fn begin_call(edit state: State, config: Config, local: Zone, now: Moment) -
 
   if state.is_clock_behind(now) { return none }
   state.incoming = none  // There's only one worker, so any that's still on record was cut off.
-  Forecast { predictions, promised, .. } = outlook(state, config, local, now)
-  state.promised = forecast.without_setbacks(state.promised, promised)
+  Plan { lag, forecast: planned, .. } = plan_now(state, config, local, now)
+  Forecast { predictions, promised, .. } = planned
+  state.promised = forecast.without_setbacks(state.promised, promised, lag > 0)
   proof forecast.shortfalls_are_ignored(
     state.promised,
     promised,
     (old state).promised,
     state.queue,
-    line_at(old state, config, local, now),
+    plan_now(old state, config, local, now).line,
   )
-  call = try choose(state, predictions, config, local, now)
+  call = try choose(state, predictions, lag > 0, config, local, now)
   if call.tariff is :paid(_) {
     prove every plan in predictions { plan.download != call.download or call.length <= plan.paid }
     cost = call.length + config.overhead.bytes

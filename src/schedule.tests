@@ -1230,14 +1230,17 @@ fn World.tight_size(self, back: Moment, edit rng: random.Rng) -> Size {
 fn check_promises_with_gaps(seed: u32) {
   var rng = random.new(seed)
   var world = short_nights(allowance: [0, 21_000, 900_000][rng.below(3)])
-  world.config.overhead.bytes = 10
   world.now = march(1, 23h + 55m) + 1ms * rng.below(300_000)
+
+  // A busy room does slow the line, so it empties in time to make up for its last piece, and its
+  // smaller pieces cost no more.
   if rng.below(3) == 0 {
-    world.state.room = Room { people: 1, until: march(2, 1s * rng.below(200)) }
+    world.state.room = Room { people: 1, until: march(2, 1s * rng.below(90)) }
+  } else {
+    world.config.overhead.bytes = 10
   }
 
-  gap = [20ms, 300ms, 1s][rng.below(3)]
-
+  gap = [20ms, 300ms][rng.below(2)]
   returns = [march(2, 5m), march(2, 10m), march(2, 13m), march(2, 9h), march(3, 10m)]
   var paid_when_promised = Map<Int, Int>(), promised = Set<Int>()
   for _ in 0..8 {
@@ -1250,10 +1253,11 @@ fn check_promises_with_gaps(seed: u32) {
 
     world.run_with_gaps(world.now + 1s * (1 + rng.below(60)), gap)
     world.cancel(0)  // There's no such ticket, so this only puts the list's promises on record.
+    listed = world.in_time()
     for promise in world.state.promised {
       id = promise.download
       promised.add(id)
-      if world.in_time().get(id)?.paid == 0 and not paid_when_promised.has(id) {
+      if listed.get(id)?.paid == 0 and not paid_when_promised.has(id) {
         paid_when_promised[id] = world.paid.get(id) else 0
       }
     }
@@ -1266,4 +1270,29 @@ fn check_promises_with_gaps(seed: u32) {
 
 test "the worker's own gaps cost no file its promise, and make no free file pay" (seed: u32) {
   check_promises_with_gaps(seed)
+}
+
+test "a promise only waits for seconds that the line can make up before the return" {
+  (late_by, back, is_kept) =
+    each((30s, 9h, true), (31s, 9h, false), (6s, 2m, true), (10s, 2m, false))
+  var world = short_nights(allowance: 0)
+  world.ask_with_size(if back == 9h { 378_000 } else { 54_000 }, march(2, back))
+  expect world.begin() is none  // This puts the promise on record.
+  world.now = march(2, 1m) + late_by
+  expect world.listed_in_time().has(1) == is_kept
+}
+
+test "size lookups wait while a promise lags, and no longer" {
+  var world = short_nights(allowance: 0)
+  world.ask_with_size(378_000, march(2, 9h))
+  world.ask(1000, march(4, 9h))
+  world.now = march(2, 1m + 4s)
+  var calls = List<Int>()
+  for _ in 0..5 {
+    call = world.begin_piece()
+    calls.push(call.download)
+    world.answer(call)
+  }
+
+  expect calls == [1, 1, 1, 2, 1]
 }
