@@ -1296,3 +1296,26 @@ test "size lookups wait while a promise lags, and no longer" {
 
   expect calls == [1, 1, 1, 2, 1]
 }
+
+// Ana pays for a file of two pieces, and Bia has joined it with no room in her limit.
+test "one who leaves during the last piece goes on paying if it's lost" {
+  var world = limited(1_000_000)
+  world.grant("Ana", 20_000_000)
+  world.ask_with_size(7_000_000, march(1, 14h), "Ana")
+  world.join(1, march(1, 16h), "Bia")
+  world.answer(world.begin_piece())
+  call = world.begin_piece()
+  world.now += 2s
+  match each(none, march(4, 10h), world.now + 20s) {
+    some(back) => world.reschedule(1, back)
+    none => world.cancel(1)
+  }
+
+  // The piece fails, or the worker is killed and starts again.
+  if each(true, false) { world.refuse(call, 2s) } else { world.now += each(10s, 3m) }
+  expect world.listed_in_time().has(2)
+  end = world.now + 1m
+  world.run_with_gaps(world.now + 30s, 0s)
+  world.run_with_gaps(end, 0s)
+  expect world.was_ready_for(2) and world.charges().map(charge => charge.0) == ["ana"]
+}

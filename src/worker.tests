@@ -819,3 +819,25 @@ test "a file that fills the night has it, though the worker is asleep as it begi
     expect by_day.sum(asked => asked.length) == size - 1080
   })
 }
+
+test "a download goes on for its joiner if the payer leaves during a last piece that's lost" {
+  leaves = each("cancel Ana 1", "reschedule Ana 1 --back 2027-03-04T09:05")
+  is_killed = each(true, false)
+  with_telecenter(() => {
+    write_file("tc/settings.json", plan(more: `"small_file": "10", "visitor_limit": "10",`))
+    Web.publish("a", "v1", contents("a", 280))
+    _ = command("grant Ana 1000")
+    request("Ana", "a", "09:06")
+    request("Bia", "a", "09:07")
+    worker = start_worker()
+    wait_for_calls(2)
+    Web.set_down(true)
+    while Web.history().size < 3 { wait(50ms) }
+    Web.set_down(false)
+    if is_killed { worker.signal(:kill) }
+    _ = command(leaves)
+    if is_killed { _ = start_worker() }
+    expect arrives("1-a", contents("a", 280))
+    expect command("usage").contains("Ana: ") and not command("usage").contains("Bia: ")
+  })
+}
