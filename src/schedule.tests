@@ -1319,3 +1319,69 @@ test "one who leaves during the last piece goes on paying if it's lost" {
   world.run_with_gaps(end, 0s)
   expect world.was_ready_for(2) and world.charges().map(charge => charge.0) == ["ana"]
 }
+
+fn World.is_promised(self, ticket: Int) -> Bool {
+  request = @state.queue.requests.get(ticket) else return false
+  listing(@state, @config, Zone.new_utc(), @now).promised
+    .any(promise => promise.download == request.download and promise.due <= request.back)
+}
+
+// The call fails, or the worker is killed. Either way it's about to try again.
+fn World.lose(edit self, call: Call, is_killed: Bool) {
+  if not is_killed { @refuse(call, 0s) }
+  @now += 30s
+  @state.incoming = none
+}
+
+// Visitors share files of a few pieces, within tight limits. Some cancel or reschedule during a
+// piece that's then lost. Anyone else who'd have stayed promised without that still is.
+fn check_lost_piece(seed: u32) {
+  var rng = random.new(seed)
+  var world = World { config: line(overhead: 10), now: march(1, 9h), delivers: true }
+  world.config.small_file.bytes = 0
+  world.config.visitor_limit = Amount { bytes: 0 }
+  names = ["ana", "bia", "caio", "davi"]
+  for name in names {
+    world.grant(name, [0, 0, 16_000, 31_000, 200_000][rng.below(5)])
+  }
+
+  returns = [march(1, 12h), march(1, 14h), march(1, 16h), march(2, 9h)]
+  for _ in 0..6 {
+    (name, back) = (names[rng.below(4)], returns[rng.below(4)])
+    if rng.below(4) > 0 and rng.choice(world.sizes.keys()) is some(id) {
+      world.join(id, back, name)
+    } else {
+      world.ask_with_size(14_000 * (1 + rng.below(3)), back, name)
+    }
+  }
+
+  if rng.below(3) == 0 { world.cancel(1) }
+  for _ in 0..rng.below(3) { world.answer(world.begin() else break) }
+  call = world.begin() else return
+  tickets = world.state.queue.requests.keys()
+  var promised = tickets.filter(ticket => world.is_promised(ticket)), undisturbed = copy world
+  for _ in 0..=rng.below(3) {
+    ticket = rng.choice(world.state.queue.requests.keys()) else panic("there are several")
+    promised.retain(other => other != ticket)
+    match rng.below(4) {
+      0 => world.reschedule(ticket, world.now + 10s * (1 + rng.below(6)))
+      1 => world.reschedule(ticket, returns[rng.below(4)])
+      else => world.cancel(ticket)
+    }
+  }
+
+  is_killed = rng.below(2) == 0
+  world.lose(call, is_killed)
+  undisturbed.lose(call, is_killed)
+  for ticket in promised.filter(ticket => undisturbed.is_promised(ticket)) {
+    if world.state.queue.requests[ticket].download == call.download {
+      expect world.is_promised(ticket)
+    }
+  }
+}
+
+test "whoever leaves or moves during a piece that's lost, its download goes on for the others" (
+  seed: u32,
+) {
+  for n in 0..8 { check_lost_piece(seed +% u32(n)) }
+}
