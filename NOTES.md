@@ -11,7 +11,7 @@
 1. We never pay for more than the month's allowance, counting pieces that failed or were cut off.
 2. A file that's expected to finish in free hours before I'm back uses no paid data.
 3. My file is one version from start to end, and never pieces of two.
-4. Somebody else's cancellation never stops my download.
+4. Nobody else's cancellation or reschedule stops my promised download, even in the middle of a piece.
 5. A power cut loses no accepted request, and no more than the piece that was being fetched.
 6. While the room is busy, downloads keep to the slower speed.
 7. My new request never gets a file that someone has already edited.
@@ -61,6 +61,9 @@
   hours from another file.
 - A forecast counts a piece that's on its way as if it will arrive. If the worker was stopped, that ends
   two minutes after the call began, or when the worker starts again.
+- If a file passes to another payer or time during a piece that's then lost, and can't be promised that
+  way any more, the old payer goes on paying, within their limit. That's only for visitors who were in
+  time before, and is only open until a piece of the file arrives.
 - Each file that pays keeps one `overhead` from the others, since its last piece may be a short one.
 - Against a visitor's limit, a forecast counts each call's `overhead`, as if each of their files had the
   smaller pieces for as long as the room is busy.

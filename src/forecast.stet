@@ -31,9 +31,14 @@ pub data Promise {
   payer: Visitor? = none,
   // Its tickets that were rescheduled while no forecast could be made, oldest first.
   moves: List<Move>? = none,
+  // What it stood on before it was changed during a piece that hasn't arrived, newest first.
+  backers: List<Backer>? = none,
 }
 
 pub data Move { ticket: Int, was: Moment }
+
+// This visitor was paying to have the file ready by `due`.
+pub data Backer { payer: Visitor, due: Moment }
 
 // `free` and `paid` add up to the rest of the file. `ready_at` is none if it's beyond the horizon.
 pub data Prediction { download: Int, free: Size, paid: Size, ready_at: Moment? }
@@ -154,6 +159,11 @@ fn book_again(
     }
 
     if book(edit turns, passed, queue, capacity, now) { return }
+    for Backer { payer, due } in promise.backers else [] {
+      if due <= passed.due and book(edit turns, Promise { ..passed, payer }, queue, capacity, now) {
+        return
+      }
+    }
   }
 }
 
@@ -368,9 +378,13 @@ fn admit(
     Request { download, back, .. } = request
     held: read Promise? = promises.get(download)
     if held is some(promise) and promise.due <= back { continue }
-    wanted = Promise { download, due: back, joiners: held?.joiners else :may_pay }.passed_to(
-      ticket, request,
-    )
+    wanted = Promise {
+      download,
+      due: back,
+      joiners: held?.joiners else :may_pay,
+      backers: held?.backers,
+    }.passed_to(ticket, request)
+
     turn = offer(turns, wanted, queue, capacity, now) else continue
     if not turn.can_be_paid(turns, capacity) { continue }
     if turn.share.paid > 0 and wanted.joiners is :free_only {

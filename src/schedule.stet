@@ -157,6 +157,7 @@ pub fn change_queue<R: Owned, E>(
   settings = config else return state.visit_unplanned(apply, rescheduled)
   if state.is_clock_behind(now) { return state.visit_unplanned(apply, rescheduled) }
   piece = state.incoming_at(now)
+  backed = state.promise_for(piece.download)
   Plan { line, forecast: listed, .. } = plan_after(piece, state, settings, local)
   state.promised = piece.promises_before(listed.promised)
   spec before = state
@@ -188,6 +189,7 @@ pub fn change_queue<R: Owned, E>(
     line,
     piece.expected_at,
   )
+  state.keep_backers(backed)
   outcome
 }
 
@@ -221,6 +223,7 @@ pub fn grant(
   today = local.to_local(now).date
   if state.is_clock_behind(now) { return state.grant(config, today, visitor, bytes) }
   piece = state.incoming_at(now)
+  backed = state.promise_for(piece.download)
   plan = plan_after(piece, state, config, local)
   var line = take plan.line
   state.promised = piece.promises_before(plan.forecast.promised)
@@ -245,6 +248,7 @@ pub fn grant(
     line,
     piece.expected_at,
   )
+  state.keep_backers(backed)
 }
 
 // By day, a size has to be of use to a visitor who is still to return.

@@ -1320,6 +1320,24 @@ test "one who leaves during the last piece goes on paying if it's lost" {
   expect world.was_ready_for(2) and world.charges().map(charge => charge.0) == ["ana"]
 }
 
+test "one who left during a piece only pays again if it's lost and the next visitor has no room" {
+  // Two pieces are left of three. The limit has room for the last, or for both.
+  (limit, arrives) = (each(1_510_000, 9_000_000), each(true, false))
+  var world = limited(limit)
+  world.grant("Ana", 20_000_000)
+  world.ask_with_size(9_000_000, march(1, 14h), "Ana")
+  world.join(1, march(1, 16h), "Bia")
+  world.answer(world.begin_piece())
+  call = world.begin_piece()
+  world.cancel(1)
+  if arrives { world.answer(call) } else { world.refuse(call, 1s) }
+  expect (world.state.promised[0].backers is none) == arrives
+  world.now += 30s
+  world.run_until(march(1, 16h))
+  expect world.was_ready_for(2)
+  expect world.charges().any(charge => charge.0 == "bia") == (arrives or limit == 9_000_000)
+}
+
 fn World.is_promised(self, ticket: Int) -> Bool {
   request = @state.queue.requests.get(ticket) else return false
   listing(@state, @config, Zone.new_utc(), @now).promised
@@ -1358,6 +1376,7 @@ fn check_lost_piece(seed: u32) {
   if rng.below(3) == 0 { world.cancel(1) }
   for _ in 0..rng.below(3) { world.answer(world.begin() else break) }
   call = world.begin() else return
+  payer = world.state.promise_for(call.download)?.payer
   tickets = world.state.queue.requests.keys()
   var promised = tickets.filter(ticket => world.is_promised(ticket)), undisturbed = copy world
   for _ in 0..=rng.below(3) {
@@ -1373,6 +1392,10 @@ fn check_lost_piece(seed: u32) {
   is_killed = rng.below(2) == 0
   world.lose(call, is_killed)
   undisturbed.lose(call, is_killed)
+
+  // If the payer has no room to try again, it's the loss that stops the file.
+  undisturbed.cancel(0)  // There's no such ticket, so this only puts the list's promises on record.
+  if undisturbed.state.promise_for(call.download)?.payer != payer { return }
   for ticket in promised.filter(ticket => undisturbed.is_promised(ticket)) {
     if world.state.queue.requests[ticket].download == call.download {
       expect world.is_promised(ticket)

@@ -3,7 +3,7 @@ import json { Json }
 import time
 import ./config { Config }
 import ./downloads { Queue }
-import ./forecast { Move, Promise }
+import ./forecast { Backer, Move, Promise }
 import ./incoming { Incoming }
 import ./ledger { Ledger }
 import ./progress { Progress }
@@ -161,6 +161,23 @@ pub fn State.incoming_at(self, now: Moment) -> Incoming {
   Incoming { expected_at: now }
 }
 
+pub fn State.promise_for(self, download: Int) -> Promise? {
+  @promised.first_where(promise => promise.download == download)
+}
+
+// A forecast counts on the piece that's on its way, so it may pass the file to a payer or a time
+// that has no room for that piece again. `was` is its promise from before, to fall back on if it's
+// lost.
+pub fn State.keep_backers(edit self, was: Promise?) {
+  Promise { download, due, payer: some(payer), backers, .. } = was else return
+  edit promise = @promised.first_where(promise => promise.download == download) else return
+  promise.backers = if promise.payer == payer and promise.due == due {
+    backers
+  } else {
+    [Backer { payer, due }] + (backers else [])
+  }
+}
+
 // This holds stuck downloads to a fifteenth of the line's time, where a forecast leaves a tenth.
 const yield_factor = 14
 
@@ -178,11 +195,13 @@ pub fn State.end_call(
   was_stuck = @queue.is_stuck(id)
   @queue.advance(id, apply)
 
-  // The free hours no longer lack what has been paid for.
   fetched = @queue.downloads[id].progress.have() - had
-  if tariff is :paid(_) and fetched > 0 {
+  if fetched > 0 {
     if edit @promised.first_where(promise => promise.download == id) is some(promise) {
-      promise.shortfall = max(promise.shortfall - fetched, 0)
+      promise.backers = none
+
+      // The free hours no longer lack what has been paid for.
+      if tariff is :paid(_) { promise.shortfall = max(promise.shortfall - fetched, 0) }
     }
   }
 
