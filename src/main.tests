@@ -512,3 +512,21 @@ test "a shared file pays for an earlier return, and stops for a later one" {
     }
   })
 }
+
+const unreadable_time = CommandResult {
+  exit_code: 2,
+  stderr: "telecenter: --back must be a date and time with no zone, such as 2026-01-02T03:04 "
+    + "(see --help)\n",
+}
+
+test "a date with no time is refused, and a typed midnight isn't" {
+  with_folder(() => {
+    asks = "request Ana https://example.org/lesson.mp4 --back"
+    expect run("{asks} tomorrow") == unreadable_time
+    expect run("{asks} 2099-03-02") == unreadable_time and read_file("tc/state.json") is none
+    expect run("{asks} 2099-03-02T00:00") == CommandResult { stdout: "Ticket 1\n" }
+    expect run("reschedule Ana 1 --back 20990305") == unreadable_time
+    expect run("reschedule Ana 1 --back '2099-03-05 09:30'")
+      == moved(1, "2099-03-05 09:30", "2099-03-02 00:00")
+  })
+}
