@@ -530,3 +530,37 @@ test "a date with no time is refused, and a typed midnight isn't" {
       == moved(1, "2099-03-05 09:30", "2099-03-02 00:00")
   })
 }
+
+test "however a return is spelled, it's saved just if it has a time of day, and with that time" {
+  (date, colon) = each(
+    ("2027-03-05", ":"),
+    ("2027-W09-5", ":"),
+    ("2027-064", ":"),
+    ("20270305", ""),
+    ("2027W095", ""),
+    ("2027064", ""),
+  )
+  (clock, meant): (Text, Duration?) = each(
+    ("", none),
+    ("T", none),
+    (" ", none),
+    ("T00", 0h),
+    ("t00{colon}00", 0h),
+    (if colon.is_empty() { "T0930" } else { " 09:30" }, 9h + 30m),
+    ("T09{colon}30{colon}15,5", 9h + 30m + 15500ms),
+    ("T24{colon}00", 24h),
+  )
+  (words, ticket) =
+    each((ana_asks.replace("2027-03-02T14:00", ""), 2), ("reschedule Ana 1 --back", 1))
+  with_folder(() => {
+    _ = run(ana_asks)
+    before = read_file("tc/state.json")
+    outcome = run("{words} '{date}{clock}'")
+    if meant is some(time_of_day) {
+      expect outcome.exit_code == 0
+      expect saved_state().queue.requests[ticket].back == march(5, time_of_day)
+    } else {
+      expect outcome == unreadable_time and read_file("tc/state.json") == before
+    }
+  })
+}
