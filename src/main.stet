@@ -62,7 +62,21 @@ type Command =
   | trust_clock  // go on after a clock that ran ahead has been put right
 
 data Visit {
-  back: LocalTime,  // when the visitor will return, as in 2027-03-02T14:00
+  back: ReturnTime,  // when the visitor will return, as in 2027-03-02T14:00
+}
+
+// A LocalTime would take a date alone for the midnight that begins it.
+data ReturnTime { wall: LocalTime }
+
+ReturnTime is Shown, FromText {
+  misfit = "must be a date and time with no zone, such as 2026-01-02T03:04"
+
+  fn text(self) -> Text { @wall.text() }
+
+  fn read(text: Str) -> ReturnTime? {
+    has_time = text.chars.any(char => char is 'T' | 't' | ' ')
+    if has_time { ReturnTime { wall: try LocalTime.read(text) } } else { none }
+  }
 }
 
 data Count {
@@ -106,15 +120,15 @@ fn check_name(name: Str) {
 // Whether this is the first moment when the clocks show the visitor's time, if they ever do.
 spec fn Visit.is_first_at(self, local: Zone, back: Moment) -> Bool {
   every moment: Moment {
-    if 0 < @back.date.year < 9999 and local.shows(moment, @back) {
-      back <= moment and local.shows(back, @back)
+    if 0 < @back.wall.date.year < 9999 and local.shows(moment, @back.wall) {
+      back <= moment and local.shows(back, @back.wall)
     }
   }
 }
 
 fn Visit.deadline(self, local: Zone) -> Moment {
   // If the clocks change at that time, the earlier reading keeps the file from being late.
-  back = match local.to_moment(@back) {
+  back = match local.to_moment(@back.wall) {
     :unique(moment) | :ambiguous(moment, _) | :skipped(moment, _) => moment
   }
 
