@@ -3,12 +3,12 @@ import ./samples { link }
 
 with Exec, Scripts = FakeExec.new(), Net = FakeStreams.new()
 
-fn reply_to(script: Script, time_left: Duration = 60s) -> Reply {
+fn reply_to(script: Script, time_left: Duration = 60s, file: Str = "a") -> Reply {
   Exec.register("helper", script)
   ends_by = Clock.now() + time_left
   fetch("helper", Call {
     download: 1,
-    link: link("a"),
+    link: link(file),
     offset: 2,
     length: 3,
     speed: 50,
@@ -50,4 +50,9 @@ test "no helper runs past its call's end" {
     == :failed("it took too long")
   expect Clock.now() - started < 61s
   expect reply_to(Script {}, time_left: 0s) is :failed(_) and Exec.calls.size == 1
+}
+
+test "an address that's too long to hand over is only that download's failure" {
+  Exec.spawn.answer_next(:failed(:too_large))
+  expect reply_to(Script {}, file: "f.pdf?q={"ç".repeat(22_000)}") is :failed(_)
 }

@@ -564,3 +564,28 @@ test "however a return is spelled, it's saved just if it has a time of day, and 
     }
   })
 }
+
+test "an address is refused if the helper would get over 8,000 characters" {
+  // That's 22 characters, and 7,974 for the accents.
+  asks = "request Bia https://e.org/f.pdf?q={"ç".repeat(1329)}"
+  with_folder(() => {
+    for rest in ["aaaaa", "ç".repeat(20_671)] {
+      expect run("{asks}{rest} --back 2099-03-02T14:00") == refusal("that address is too long")
+    }
+
+    expect read_file("tc/state.json") is none
+    expect run("{asks}aaaa#page=2 --back 2099-03-02T14:00")
+      == CommandResult { stdout: "Ticket 1\n" }
+  })
+}
+
+test "a longer address that's already queued stays" {
+  var state = State {}
+  _ = state.queue.request("Ana", samples.link("f.pdf?q={"a".repeat(8100)}"), march(2, 14h))
+  with_folder(() => {
+    write_file("tc/state.json", json.encode(state))
+    expect run(bia_asks) == CommandResult { stdout: "Ticket 2\n" }
+    expect run("list").stdout.contains("1       f.pdf")
+    expect run("cancel Ana 1") == CommandResult {}
+  })
+}
