@@ -25,6 +25,7 @@
 13. A refused reschedule changes nothing.
 14. Once my new time has been printed, a power cut doesn't lose it.
 15. My promised file keeps its night unless something fails, slows or changes.
+16. No address stops the worker.
 
 ## Other rules
 - A file that even paid data can't make ready in time gets none. It's fetched in free hours, and listed
@@ -101,6 +102,8 @@
 - Only http and https addresses are accepted. Two are identical if they differ only in the fragment,
   in the case of the scheme or the host, or in having `ç` for `%C3%A7`. A host with accents has to be
   given in its `xn--` form.
+- An address that's over the limit and already queued is still tried. If the system can't pass it to the
+  helper, that's a failed call like any other.
 - Every request gets its own ticket. Canceling takes the ticket and the name, in any case.
 - Visitors can ask, reschedule and cancel even while settings.json is broken. Only the promises that are
   on record then come first, which leaves out one that the list has made since the worker's last turn.

@@ -63,6 +63,7 @@ pub fn fetch(program: system.Setting, call: Call) -> Reply {
     :too_large => :failed("it sent more than was asked for")
     :needs_terminal => :failed("it needed the terminal")
     :not_runnable => :cannot_start("it isn't a program")
+    :failed(:too_large) if call.link.is_too_long() => :failed("the address is too long")
     :failed(e) => :cannot_start("{e}")
   }
 }

@@ -55,4 +55,8 @@ test "no helper runs past its call's end" {
 test "an address that's too long to hand over is only that download's failure" {
   Exec.spawn.answer_next(:failed(:too_large))
   expect reply_to(Script {}, file: "f.pdf?q={"ç".repeat(22_000)}") is :failed(_)
+
+  // With a short one, no call could ever start.
+  Exec.spawn.answer_next(:failed(:too_large))
+  expect reply_to(Script {}) is :cannot_start(_)
 }

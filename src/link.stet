@@ -19,6 +19,12 @@ pub fn Link.read(text: Str) -> Link? {
   Link.of(try url.Parts { ..parts, raw_scheme: scheme, raw_host: host, fragment: none }.text())
 }
 
+const max_size = 8000
+
+// It's counted as the helper gets it. This isn't part of the type, since older builds queued such
+// addresses.
+pub fn Link.is_too_long(self) -> Bool { Text(self).size > max_size }
+
 // Leaves room for a number in front, within the 255 bytes that a disk allows for a name.
 const max_name_bytes = 200
 

@@ -143,6 +143,7 @@ fn request(folder: Folder, local: Zone, name: Str, url: Str, visit: Visit) {
 
   check_name(name)
   link = Link.read(url) else fail error.other("that isn't an http or https address")
+  if link.is_too_long() { fail error.other("that address is too long") }
   back = visit.deadline(local)
   config = config_if_readable(folder)
   ticket = folder.change((edit state) => {
