@@ -589,3 +589,16 @@ test "a longer address that's already queued stays" {
     expect run("cancel Ana 1") == CommandResult {}
   })
 }
+
+test "a request for a file whose return was missed takes nobody's night, even with broken settings" {
+  (allowance, joiner) = each(("1MB", "free hours, LATE"), ("10GB", "1.5 GB paid"))
+  is_broken = each(false, true)
+  with_folder(() => {
+    promise_videos(allowance, [("2027-03-01T08:00", 1), ("2027-03-02T10:00", 2)])
+    settings = read_file("tc/settings.json") else panic("they were written")
+    if is_broken { write_file("tc/settings.json", "[") }
+    expect run(caio_joins) == CommandResult { stdout: "Ticket 3\n" }
+    write_file("tc/settings.json", settings)
+    expect listed_data()[1..] == ["free hours", joiner]
+  })
+}
