@@ -3,6 +3,7 @@ import random
 import time
 import ./progress { Edition, Piece }
 import ./config { Amount }
+import ./downloads { Request }
 import ./room { Room }
 import ./samples { hour, line, link, march }
 
@@ -1407,4 +1408,64 @@ test "whoever leaves or moves during a piece that's lost, its download goes on f
   seed: u32,
 ) {
   for n in 0..8 { check_lost_piece(seed +% u32(n)) }
+}
+
+// The worker is off for a while, and then visitors come while no forecast can be made. Whoever was
+// promised on record and still in time stays so, and no other file that was free pays.
+fn check_unplanned_visits(seed: u32) {
+  var rng = random.new(seed)
+  var world = short_nights(allowance: 126_000 * rng.below(6))
+  world.config.small_file.bytes = 0
+  world.config.visitor_limit = Amount { bytes: 0 }
+  names = ["ana", "bia", "caio"]
+  for name in names { world.grant(name, [0, 200_000, 900_000][rng.below(3)]) }
+
+  returns = [march(1, 23h + 50m), march(2, 5m), march(2, 9h), march(3, 9h), march(4, 9h)]
+  for _ in 0..5 {
+    (name, back) = (names[rng.below(3)], returns[rng.below(5)])
+    if rng.below(3) == 0 and rng.choice(world.sizes.keys()) is some(id) {
+      world.join(id, back, name)
+    } else {
+      world.ask_with_size(63_000 * (1 + rng.below(6)), back, name)
+    }
+  }
+
+  world.cancel(0)  // There's no such ticket, so this only puts the list's promises on record.
+  tickets = world.state.queue.requests.keys()
+  var owed = tickets.filter(ticket => world.is_promised(ticket))
+  var free = world.in_time().filter((_, plan) => plan.paid == 0).keys()
+  world.now = [march(1, 23h + 49m), march(1, 23h + 55m), march(2, 4m), march(2, 11h)][rng.below(4)]
+  owed.retain(ticket => world.is_promised(ticket))
+  free.retain(ticket => world.in_time().get(ticket)?.paid == 0)
+
+  for _ in 0..=rng.below(3) {
+    ticket = rng.choice(world.state.queue.requests.keys()) else panic("there are several")
+    Request { name, download, .. } = copy world.state.queue.requests[ticket]
+    (visitor, back, kind) = (names[rng.below(3)], march(3 + rng.below(2), 9h), rng.below(4))
+    free.retain(other => world.state.queue.requests[other].download != download)
+    if kind < 2 { owed.retain(other => other != ticket) }
+    file = world.state.queue.downloads[download].link
+    if kind == 0 {
+      world.reschedule(ticket, back, has_settings: false)
+    } else {
+      change_queue(edit world.state, none, Zone.new_utc(), world.now, (edit queue) => {
+        if kind == 1 {
+          _ = queue.cancel(ticket, name)
+        } else {
+          _ = queue.request(visitor, file, back)
+        }
+      })
+    }
+  }
+
+  for ticket in owed {
+    expect world.is_promised(ticket)
+    if free.has(ticket) { expect world.in_time()[ticket].paid == 0 }
+  }
+}
+
+test "after an outage, no visit with broken settings makes anyone else late, or makes them pay" (
+  seed: u32,
+) {
+  for n in 0..8 { check_unplanned_visits(seed +% u32(n)) }
 }
