@@ -107,6 +107,7 @@
 - Every request gets its own ticket. Canceling takes the ticket and the name, in any case.
 - Visitors can ask, reschedule and cancel even while settings.json is broken. Only the promises that are
   on record then come first, which leaves out one that the list has made since the worker's last turn.
+  A promise that has fallen behind doesn't pass to a ticket from that time, which counts as a newcomer.
 - A return time that the clocks skip or show twice takes its earlier reading.
 - The list is in English. It shows tickets and file names, and never visitors' names or whole addresses.
 - A finished file is shared, without a check for a newer version, while it's on the list and untouched

@@ -29,7 +29,7 @@ pub data Promise {
   // The one that it's planned for. An older build's promise has none, and no payer.
   ticket: Int = 0,
   payer: Visitor? = none,
-  // Its tickets that were rescheduled while no forecast could be made, oldest first.
+  // Its tickets that were made or rescheduled while no forecast could be made, oldest first.
   moves: List<Move>? = none,
   // What it stood on before it was changed during a piece that hasn't arrived, newest first.
   backers: List<Backer>? = none,
@@ -410,8 +410,15 @@ fn Turn.has_moved(self, was: Promise, capacity: Capacity) -> Bool {
 }
 
 // Sorts the turns by who wins if the line falls short. Promises keep their order, and new ones
-// follow by ticket. That includes a joiner's earlier return.
-fn rank(turns: [Turn], queue: Queue, promised: [Promise], capacity: Capacity) -> List<Turn> {
+// follow by ticket. That includes a joiner's earlier return, and another return for a file whose
+// old promise isn't `standing`.
+fn rank(
+  turns: [Turn],
+  queue: Queue,
+  promised: [Promise],
+  standing: Set<Int>,
+  capacity: Capacity,
+) -> List<Turn> {
   claim is_permutation(result, turns)
   claim keeps_order(promised, result.map(turn => turn.promise))
 
@@ -437,10 +444,16 @@ fn rank(turns: [Turn], queue: Queue, promised: [Promise], capacity: Capacity) ->
   turns.sorted_by(turn => {
     Promise { download, due, .. } = turn.promise
     place = places.get(download) else promised.size
-    is_joined = promised.get(place) is some(was) and due < was.due and turn.has_moved(was, capacity)
+    is_new = promised.get(place) is some(was)
+      and if standing.has(download) {
+        due < was.due and turn.has_moved(was, capacity)
+      } else {
+        due != was.due
+      }
+
     (
       puts_free_first and turn.share.paid > 0,
-      if is_joined { promised.size } else { place },
+      if is_new { promised.size } else { place },
       tickets[(download, due)],
     )
   })
@@ -481,6 +494,7 @@ pub fn predict(queue: Queue, promised: [Promise], capacity: Capacity, now: Momen
   }
 
   var turns = book_promised(queue, promised, capacity, now), kept_free = Set<Int>()
+  standing = Set.of(turns.map(turn => turn.promise.download))
   set_back = setbacks_in(turns, queue, promised, capacity)
   hand_over(edit turns, queue, capacity, now)
   loop {
@@ -491,12 +505,12 @@ pub fn predict(queue: Queue, promised: [Promise], capacity: Capacity, now: Momen
       keeps_all(turns, promised, queue, capacity, now)
     }
 
-    top_up(edit turns, rank(turns, queue, promised, capacity), queue, capacity, now)
+    top_up(edit turns, rank(turns, queue, promised, standing, capacity), queue, capacity, now)
     change_payers(edit turns, queue, capacity, now)
     if not admit(edit turns, edit kept_free, queue, capacity, now) { break }
   }
 
-  ranked = rank(turns, queue, promised, capacity)
+  ranked = rank(turns, queue, promised, standing, capacity)
   in_time = ranked.map(turn => Promise {
     ..turn.promise,
     joiners: if kept_free.has(turn.promise.download) { :free_only } else { :may_pay },

@@ -154,8 +154,8 @@ pub fn change_queue<R: Owned, E>(
     )
   }
 
-  settings = config else return state.visit_unplanned(apply, rescheduled)
-  if state.is_clock_behind(now) { return state.visit_unplanned(apply, rescheduled) }
+  settings = config else return state.visit_unplanned(apply, rescheduled, now)
+  if state.is_clock_behind(now) { return state.visit_unplanned(apply, rescheduled, now) }
   piece = state.incoming_at(now)
   backed = state.promise_for(piece.download)
   Plan { line, forecast: listed, .. } = plan_after(piece, state, settings, local)

@@ -1435,7 +1435,16 @@ fn check_unplanned_visits(seed: u32) {
   var owed = tickets.filter(ticket => world.is_promised(ticket))
   var free = world.in_time().filter((_, plan) => plan.paid == 0).keys()
   world.now = [march(1, 23h + 49m), march(1, 23h + 55m), march(2, 4m), march(2, 11h)][rng.below(4)]
-  owed.retain(ticket => world.is_promised(ticket))
+
+  // A promise that the list has made since then isn't on record.
+  listed = listing(world.state, world.config, Zone.new_utc(), world.now).promised
+  owed.retain(ticket => {
+    id = world.state.queue.requests[ticket].download
+    listed.any(
+      promise => promise.download == id and promise.due == world.state.promise_for(id)?.due
+    )
+  })
+
   free.retain(ticket => world.in_time().get(ticket)?.paid == 0)
 
   for _ in 0..=rng.below(3) {
@@ -1448,7 +1457,7 @@ fn check_unplanned_visits(seed: u32) {
     if kind == 0 {
       world.reschedule(ticket, back, has_settings: false)
     } else {
-      change_queue(edit world.state, none, Zone.new_utc(), world.now, (edit queue) => {
+      world.visit_unplanned((edit queue) => {
         if kind == 1 {
           _ = queue.cancel(ticket, name)
         } else {
@@ -1468,4 +1477,33 @@ test "after an outage, no visit with broken settings makes anyone else late, or 
   seed: u32,
 ) {
   for n in 0..8 { check_unplanned_visits(seed +% u32(n)) }
+}
+
+fn World.visit_unplanned(edit self, apply: fn(edit Queue)) {
+  change_queue(edit @state, none, Zone.new_utc(), @now, apply)
+}
+
+test "a request with broken settings doesn't get a missed promise's place in the line" {
+  var world = short_nights(allowance: 0)
+  for day in [2, 3] { world.ask_with_size(180_000, march(day, 9h)) }
+  expect world.begin() is none  // The worker's next turn puts the second promise on record.
+  world.now = march(2, 11h)
+  world.visit_unplanned((edit queue) => { _ = queue.request("Caio", link("0"), march(3, 9h)) })
+  expect world.begin() is none and world.payments() == [(2, 0), (3, 0)]
+  world.now = march(3, 3m)
+  expect world.listed_in_time() == [2]
+}
+
+test "a payer who missed their return and cancels with broken settings takes nobody's night" {
+  var world = short_nights(allowance: 900_000)
+  world.config.small_file.bytes = 0
+  world.config.visitor_limit = Amount { bytes: 0 }
+  world.grant("Ana", 900_000)
+  world.ask_with_size(500_000, march(2, 9h), "Ana")
+  world.ask_with_size(300_000, march(3, 9h), "Bia")
+  world.join(1, march(3, 9h), "Caio")
+  world.now = march(2, 11h)
+  expect world.listed_in_time() == [2]
+  world.visit_unplanned((edit queue) => { _ = queue.cancel(1, "Ana") })
+  expect world.listed_in_time() == [2]
 }

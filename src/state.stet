@@ -96,15 +96,26 @@ pub fn State.visit_unplanned<R: Owned, E>(
   edit self,
   apply: fn(edit Queue) -> R fails E,
   rescheduled: Int?,
+  now: Moment,
 ) -> R {
-  if rescheduled is some(ticket) and @queue.requests.get(ticket) is some(request) {
+  // A payer who has missed their return can't carry the file on to a later one by canceling.
+  for edit promise in @promised {
+    if promise.due < now and not promise.has_payer_left(@queue) { promise.payer = none }
+  }
+
+  ticket = rescheduled else (@queue.last_ticket + 1)
+
+  // A new ticket counts as moved from long ago, so no promise that fell behind passes to it.
+  was = @queue.requests.get(ticket)?.back else Moment.epoch()
+  outcome = @visit(apply, rescheduled)
+  if @queue.requests.get(ticket) is some(request) {
     if edit @promised.first_where(promise => promise.download == request.download)
         is some(promise) {
-      promise.moves = (promise.moves else []) + [Move { ticket, was: request.back }]
+      promise.moves = (promise.moves else []) + [Move { ticket, was }]
     }
   }
 
-  @visit(apply, rescheduled)
+  outcome
 }
 
 // A larger grant counts as asking again for each of the visitor's late tickets.

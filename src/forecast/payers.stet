@@ -28,7 +28,7 @@ fn Promise.next_tickets(self, queue: Queue) -> List<Int> {
 
 fn Promise.is_paid_by(self, key: Str) -> Bool { @payer is some(payer) and payer.key == key }
 
-fn Promise.has_payer_left(self, queue: Queue) -> Bool {
+pub fn Promise.has_payer_left(self, queue: Queue) -> Bool {
   not queue.requests.any((_, request) => {
     request.download == @download and @is_paid_by(Visitor(request.name).key)
   })
