@@ -55,20 +55,24 @@ fn line_at(state: State, config: Config, local: Zone, now: Moment, lag: Lag) -> 
   Capacity { ..line, limits: limits_at(state, config, local, now) }
 }
 
-// The fewest seconds that undo all the setbacks that a lag can. Any more would go to newcomers.
-fn least_lag(setbacks: [Promise], now: Moment, count_with: fn(Lag) -> Int) -> Lag {
-  last_due = setbacks.map(promise => promise.due).max() else return 0
-  if last_due <= now { return 0 }
+// The fewest seconds that undo the most setbacks. Any more would go to newcomers.
+fn least_lag(setbacks: [Promise], now: Moment, setbacks_with: fn(Lag) -> List<Promise>) -> Lag {
+  if setbacks.all(promise => promise.due <= now) { return 0 }
+  hopeless = setbacks_with(max_lag).size
+  if hopeless >= setbacks.size { return 0 }
+  var least: Lag = 0, fewest = setbacks.size
+  for lag in 1..=max_lag {
+    left = Set.of(setbacks_with(lag).map(promise => promise.download))
 
-  // It takes nine seconds to win one back, and a forecast rounds one away.
-  most = min((last_due - now).seconds() / 9 + 1, max_lag)
-  fewest = count_with(most)
-  if fewest >= setbacks.size { return 0 }
-  for lag in 1..most {
-    if count_with(lag) <= fewest { return lag }
+    // It takes nine seconds to win one back, and a forecast rounds one away.
+    made_up_at = now + 9s * (lag - 1)
+    too_soon =
+      setbacks.count(promise => promise.due <= made_up_at and not left.has(promise.download))
+    if left.size + too_soon < fewest { (least, fewest) = (lag, left.size + too_soon) }
+    if left.size <= hopeless { break }
   }
 
-  most
+  least
 }
 
 data Plan { lag: Lag, line: Capacity, forecast: Forecast }
@@ -87,7 +91,7 @@ fn make_plan(
   line = line_at(state, config, local, now, 0)
   predicted = forecast.predict(queue, promised, line, now)
   lag = least_lag(predicted.setbacks, now, lag => {
-    forecast.setbacks(queue, promised, line_at(state, config, local, now, lag), now).size
+    forecast.setbacks(queue, promised, line_at(state, config, local, now, lag), now)
   })
 
   if lag == 0 { return Plan { lag, line, forecast: predicted } }

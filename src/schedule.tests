@@ -1247,7 +1247,7 @@ fn check_promises_with_gaps(seed: u32) {
   for _ in 0..8 {
     back = returns[rng.below(returns.size)]
     match rng.below(4) {
-      0 => for _ in 0..rng.below(40) { world.ask(1 + rng.below(500), back) }
+      0 => for _ in world.sizes.size..rng.below(60) { world.ask(1 + rng.below(500), back) }
       1 => world.ask(100_000, back)
       else => world.ask(world.tight_size(back, edit rng), back)
     }
@@ -1281,6 +1281,19 @@ test "a promise only waits for seconds that the line can make up before the retu
   expect world.begin() is none  // This puts the promise on record.
   world.now = march(2, 1m) + late_by
   expect world.listed_in_time().has(1) == is_kept
+}
+
+test "a later promise that's lost anyway doesn't keep one that can't be in time" {
+  var world = short_nights(allowance: 0)
+  world.ask_with_size(54_000, march(2, 2m))
+  world.ask_with_size(300_000, march(2, 9h))
+  expect world.begin() is none and world.payments() == [(1, 0), (2, 0)]
+  world.state.queue.advance(2, (edit progress) => {
+    progress.start_over(Edition { size: 900_000, version: "v2" }, march(2, 0h))
+  })
+
+  world.now = march(2, 1m + 20s)
+  expect world.listed_in_time() == []
 }
 
 test "size lookups wait while a promise lags, and no longer" {
