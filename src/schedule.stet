@@ -101,6 +101,8 @@ fn make_plan(
 
 // The plan between two calls.
 fn plan_now(state: State, config: Config, local: Zone, now: Moment) -> Plan {
+  claim identical(result.forecast, forecast.predict(state.queue, state.promised, result.line, now))
+
   make_plan(state.queue, state.promised, state, config, local, now)
 }
 
@@ -193,7 +195,21 @@ pub fn change_queue<R: Owned, E>(
     line,
     piece.expected_at,
   )
+  spec planned = state
   state.keep_backers(backed)
+  prove forecast.differ_in_backers(
+    piece.promises_after(planned.promised),
+    piece.promises_after(state.promised),
+  )
+  proof forecast.backers_are_ignored(
+    outlook_after(piece, old state, line).promised,
+    piece.promises_after(planned.promised),
+    piece.promises_after(state.promised),
+    joined,
+    piece.queue_after(state.queue),
+    line,
+    piece.expected_at,
+  )
   outcome
 }
 
@@ -252,7 +268,21 @@ pub fn grant(
     line,
     piece.expected_at,
   )
+  spec planned = state
   state.keep_backers(backed)
+  prove forecast.differ_in_backers(
+    piece.promises_after(planned.promised),
+    piece.promises_after(state.promised),
+  )
+  proof forecast.backers_are_ignored(
+    was,
+    piece.promises_after(planned.promised),
+    piece.promises_after(state.promised),
+    none,
+    piece.queue_after(state.queue),
+    narrower,
+    piece.expected_at,
+  )
 }
 
 // By day, a size has to be of use to a visitor who is still to return.
@@ -348,6 +378,12 @@ fn choose(
 ) -> Call? {
   claim if result is some(call) and call.tariff is :paid(_) and call.length > 0 {
     any plan in predicted { plan.download == call.download and call.length <= plan.paid }
+  }
+
+  claim if result is none and may_use_free_hours(state, config, local, now) {
+    every plan in predicted {
+      plan.free + plan.paid == 0 or not state.queue.downloads[plan.download].progress.is_due(now)
+    }
   }
 
   window = copy try tariffs.windows(config, local, now).first()
@@ -452,14 +488,14 @@ pub fn begin_call(edit state: State, config: Config, local: Zone, now: Moment) -
 
   // By day, a download gets no more than the forecast says that it has to pay for.
   claim if result is some(call) and call.tariff is :paid(_) and call.length > 0 {
-    any prediction in outlook(old state, config, local, now).predictions {
+    any prediction in plan_now(old state, config, local, now).forecast.predictions {
       prediction.download == call.download and call.length <= prediction.paid
     }
   }
 
   // So a file that's listed for the free hours gets no paid bytes at all.
   claim if result is some(call) and call.tariff is :paid(_) {
-    every prediction in outlook(old state, config, local, now).predictions {
+    every prediction in plan_now(old state, config, local, now).forecast.predictions {
       prediction.download != call.download or call.length <= prediction.paid
     }
   }
@@ -496,17 +532,34 @@ pub fn begin_call(edit state: State, config: Config, local: Zone, now: Moment) -
   claim ledger.keeps_charges((old state).ledger, state.ledger)
 
   if state.is_clock_behind(now) { return none }
-  state.incoming = none  // There's only one worker, so any that's still on record was cut off.
-  Plan { lag, forecast: planned, .. } = plan_now(state, config, local, now)
+  Plan { lag, line, forecast: planned } = plan_now(state, config, local, now)
   Forecast { predictions, promised, .. } = planned
+  prove identical(planned, forecast.predict(state.queue, state.promised, line, now))
+  prove forecast.keeps_order((old state).promised, promised)
+  prove every id: Int { predictions.count(plan => plan.download == id) <= 1 }
+  state.incoming = none  // There's only one worker, so any that's still on record was cut off.
   state.promised = forecast.without_setbacks(state.promised, promised, lag > 0)
   proof forecast.shortfalls_are_ignored(
     state.promised,
     promised,
     (old state).promised,
     state.queue,
-    plan_now(old state, config, local, now).line,
+    line,
   )
+  prove every id, download in state.queue.downloads {
+    if download.progress.stage is :fetching(_) {
+      predictions.count(plan => plan.download == id) == 1
+    }
+  }
+
+  prove every plan in predictions {
+    if state.queue.downloads.get(plan.download)?.progress.stage is some(:fetching(partial)) {
+      plan.free + plan.paid == partial.edition.size - partial.have
+    }
+  }
+
+  prove may_use_free_hours(state, config, local, now)
+    == may_use_free_hours(old state, config, local, now)
   call = try choose(state, predictions, lag > 0, config, local, now)
   if call.tariff is :paid(_) {
     prove every plan in predictions { plan.download != call.download or call.length <= plan.paid }

@@ -180,6 +180,9 @@ pub fn State.promise_for(self, download: Int) -> Promise? {
 // that has no room for that piece again. `was` is its promise from before, to fall back on if it's
 // lost.
 pub fn State.keep_backers(edit self, was: Promise?) {
+  claim identical(self, State { ..old self, promised: @promised })
+  claim forecast.differ_in_backers(old @promised, @promised)
+
   Promise { download, due, payer: some(payer), backers, .. } = was else return
   edit promise = @promised.first_where(promise => promise.download == download) else return
   promise.backers = if promise.payer == payer and promise.due == due {

@@ -675,3 +675,27 @@ pub proof fn wider_harms_nobody(
 
   prove can_keep(noted, queue, wide, now)
 }
+
+pub spec fn differ_in_backers(before: [Promise], after: [Promise]) -> Bool {
+  after.size == before.size
+    and every at, was in before { after[at] == Promise { ..was, backers: after[at].backers } }
+}
+
+pub proof fn backers_are_ignored(
+  before: [Promise],
+  after: [Promise],
+  backed: [Promise],
+  joined: Int?,
+  queue: Queue,
+  line: Capacity,
+  now: Moment,
+) {
+  require differ_in_backers(after, backed)
+  claim if harms_nobody(before, after, joined, queue, line, now) {
+    harms_nobody(before, backed, joined, queue, line, now)
+  }
+
+  claim if makes_nobody_late(before, after, queue, line, now) {
+    makes_nobody_late(before, backed, queue, line, now)
+  }
+}
