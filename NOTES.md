@@ -1,11 +1,7 @@
 # Notes
 
 ## Open questions
-- **Does a payer who reschedules go on paying for someone else?** It's taken to be like canceling. If
-  the file is now planned for another visitor whose limit has no room, the one who moved still pays, so
-  that the other doesn't turn late. A later return then may save them nothing.
-- **Should a time that can't be met keep the old time's room?** It doesn't, since a late file gets no
-  paid data. Others may take that room at once, so going back to the old time can leave the ticket late.
+None.
 
 ## Rules that must always hold
 1. We never pay for more than the month's allowance, counting pieces that failed or were cut off.
@@ -47,7 +43,8 @@
 - A rescheduled file keeps as much of its room as the new time can use. Any more comes from the room
   that the promised files leave, as for a joiner.
 - If a payer moves to after another of the file's visitors, or to a time that can't be met, the file
-  passes on as if they had canceled.
+  passes on as if they had canceled. So they may go on paying, and a later return may save them nothing.
+- A time that can't be met keeps none of the old time's room.
 - One who canceled and goes on paying does so to the end, even once the rest would fit in the next
   visitor's limit. It's only decided again when the file is planned for yet another ticket, or when that
   visitor moves to a time that needs more paid data. Then all the rest has to fit in their own limit.
@@ -108,6 +105,7 @@
 - Visitors can ask, reschedule and cancel even while settings.json is broken. Only the promises that are
   on record then come first, which leaves out one that the list has made since the worker's last turn.
   A promise that has fallen behind doesn't pass to a ticket from that time, which counts as a newcomer.
+  A payer who has missed their return and cancels then doesn't go on paying.
 - A return time that the clocks skip or show twice takes its earlier reading.
 - The list is in English. It shows tickets and file names, and never visitors' names or whole addresses.
 - A finished file is shared, without a check for a newer version, while it's on the list and untouched

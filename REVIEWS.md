@@ -1,4 +1,5 @@
 # Reviews
+Bugs 1 to 4 below have since been fixed, and a date with no time is refused.
 
 ## 2027-01-08, at 9f8212b
 Two bugs, both seen on the built program with its own commands and the real clock. Unless a case says
