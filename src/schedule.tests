@@ -1296,6 +1296,21 @@ test "a later promise that's lost anyway doesn't keep one that can't be in time"
   expect world.listed_in_time() == []
 }
 
+test "what each piece wins back goes to a lag, and not to a file that pays" {
+  var world = short_nights(allowance: 900_000)
+  world.ask_with_size(330_000, march(2, 9h))
+  world.ask_with_size(250_000, march(2, 10h))
+  world.cancel(0)  // There's no such ticket, so this only puts the list's promises on record.
+
+  // The file that pays now books the night first, and the other has no cushion.
+  world.state.promised.reverse()
+  world.state.promised[1].shortfall = 3000
+  world.now = march(2, 1m + 10s)
+  expect plan_now(world.state, world.config, Zone.new_utc(), world.now).lag == 7
+  world.run_with_gaps(march(2, 5m), 1s)
+  expect plan_now(world.state, world.config, Zone.new_utc(), world.now).lag == 0
+}
+
 test "size lookups wait while a promise lags, and no longer" {
   var world = short_nights(allowance: 0)
   world.ask_with_size(378_000, march(2, 9h))
