@@ -67,10 +67,37 @@ test "a return time is local, and takes its earlier reading if the clocks change
 }
 
 test "a damaged state is reported, and isn't replaced" {
+  damaged = each("[", `{"queue": `)
   with_folder(() => {
-    write_file("tc/state.json", "[")
-    expect run(ana_asks).stderr.contains("state.json is damaged")
-    expect read_file("tc/state.json") == "["
+    write_file("tc/state.json", damaged)
+    outcome = run(ana_asks)
+    expect outcome.exit_code == 1 and outcome.stderr.contains("state.json is damaged")
+    expect read_file("tc/state.json") == damaged
+  })
+}
+
+test "a promise with every special case opens, and is saved again in the same words" {
+  promise = `{"download":1,"due":"2099-03-02T16:00:00.000Z","shortfall":0,`
+    + `"joiners":"just_joined","ticket":2,"payer":{"key":"bia","name":"Bia"},`
+    + `"moves":[{"ticket":3,"was":"1970-01-01T00:00:00.000Z"}],`
+    + `"backers":[{"payer":{"key":"ana","name":"Ana"},"due":"2099-03-02T14:00:00.000Z"}]}`
+  state = """
+    \{"stet_version": 2, "queue": \{"last_ticket": 3, "requests": [
+        [2, \{"name": "Bia", "back": "2099-03-02T16:00:00.000Z", "download": 1}],
+        [3, \{"name": "Caio", "back": "2099-03-03T10:00:00.000Z", "download": 1}]],
+      "downloads": [[1, \{"link": "https://example.org/lesson.mp4", "progress":
+        \{"stage": \{"fetching": \{"edition": \{"size": 7000000, "version": "v1"}, "have": 0}}}}]]},
+      "promised": [{promise}], "last_call": "2025-01-10T03:00:00.000Z", "incoming":
+        \{"download": 1, "free": 3750000, "paid": 0, "expected_at": "2025-01-10T03:00:15.000Z"}}
+    """
+  with_folder(() => {
+    write_file("tc/state.json", state)
+    write_file("tc/canceled-3", "")
+    expect run("cancel Caio 3") == refusal("that name has no ticket 3")
+    expect run("room 0") == CommandResult {}
+    expect read_file("tc/state.json") is some(saved) and saved != state and saved.contains(promise)
+    expect run("request Davi https://example.org/lesson.mp4 --back 2099-03-04T10:00")
+      == CommandResult { stdout: "Ticket 4\n" }
   })
 }
 
@@ -253,6 +280,8 @@ test "a count for the room has to make sense" {
   with_folder(() => {
     expect run("room 0") == CommandResult {}
     expect run("room -1").exit_code == 2 and run("room 3 --for 0s").exit_code == 2
+    expect run("room 3 --for 0s").stderr.contains("--for")
+    expect run("room 3 --for 2h") == CommandResult {}
     _ = run("room 3 --for 99999999h")
     expect run("list").exit_code == 0
   })
@@ -371,6 +400,30 @@ test "a grant replaces the last one, and an older build's bytes are large and no
       Bia: 0 B of 1.5 GB
 
       """
+  })
+}
+
+test "trusting the clock brings back a visitor's charges, but not their grant" {
+  with_folder(() => {
+    write_file("tc/settings.json", fair_plan)
+    write_file(
+      "tc/state.json",
+      `{"stet_version": 2, "last_call": "2099-03-02T14:00:00.000Z", "ledger": {"stet_version": 2, `
+        + `"days": {"2025-01-10": 900000000, "2099-03-02": 320000000}, `
+        + `"small": {"2099-03-02": 20000000}, `
+        + `"accounts": {"ana": {"charges": {"2099-03-02": 300000000}, `
+        + `"grants": [{"day": "2099-03-02", "bytes": 1000000000}], `
+        + `"spellings": {"2099-03-02": "Ana"}}}}}`,
+    )
+    expect run("trust-clock") == CommandResult {}
+    expect run("usage").stdout == """
+      Paid this month: 320.0 MB of 5.0 GB
+      Large files: 300.0 MB of 4.7 GB
+      Small files and lookups: 20.0 MB
+      Ana: 300.0 MB of 500.0 MB
+
+      """
+    expect run("trust-clock") == refusal("the clock isn't behind")
   })
 }
 
