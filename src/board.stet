@@ -4,8 +4,8 @@ import zone { Zone }
 import ./config { Config }
 import ./downloads { Request }
 import ./forecast { Prediction }
+import ./planner
 import ./progress { Partial }
-import ./schedule
 import ./shelf
 import ./state { State }
 import ./tariffs
@@ -48,7 +48,7 @@ fn section(title: Str, headings: List<Text>, rows: List<List<Text>>) -> Text {
 }
 
 pub fn render(state: State, config: Config, local: Zone, now: Moment) -> Text {
-  listed = schedule.listing(state, config, local, now)
+  listed = planner.listing(state, config, local, now)
   predictions = Map.of(listed.predictions, prediction => (prediction.download, prediction))
 
   var expected = List<List<Text>>(), finished = List<List<Text>>(), abandoned = List<List<Text>>()

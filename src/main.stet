@@ -17,6 +17,7 @@ import ./shelf
 import ./tariffs
 import ./usage
 import ./visitor { Visitor }
+import ./visits
 import ./worker
 
 // There's no other way to start a program or to write a piece, so those functions' claims cover
@@ -147,7 +148,7 @@ fn request(folder: Folder, local: Zone, name: Str, url: Str, visit: Visit) {
   back = visit.deadline(local)
   config = config_if_readable(folder)
   ticket = folder.change((edit state) => {
-    schedule.change_queue(edit state, config, local, Clock.now(), (edit queue) => {
+    visits.change_queue(edit state, config, local, Clock.now(), (edit queue) => {
       // If the file can't even be looked at, it's fetched again.
       may_share = check_for_sharing(folder, edit queue, link) catch _ { false }
       queue.request(name, link, back, may_share)
@@ -179,7 +180,7 @@ fn reschedule(folder: Folder, local: Zone, name: Str, ticket: Int, visit: Visit)
   back = visit.deadline(local)
   config = config_if_readable(folder)
   was = folder.change((edit state) => {
-    schedule.change_queue(
+    visits.change_queue(
       edit state,
       config,
       local,
@@ -211,7 +212,7 @@ fn cancel(folder: Folder, local: Zone, name: Str, ticket: Int) {
 
   config = config_if_readable(folder)
   folder.cancel(ticket, (edit state) => {
-    schedule.change_queue(edit state, config, local, Clock.now(), (edit queue) => {
+    visits.change_queue(edit state, config, local, Clock.now(), (edit queue) => {
       if not queue.cancel(ticket, name) { fail no_such_ticket(ticket) }
     })
   })
@@ -243,7 +244,7 @@ fn grant(folder: Folder, local: Zone, name: Str, size: Amount) {
   config = folder.config()
   if config.visitor_limit is none { fail error.other("settings.json has no visitor_limit") }
   folder.change((edit state) => {
-    schedule.grant(edit state, config, local, Clock.now(), Visitor(name), size.bytes)
+    visits.grant(edit state, config, local, Clock.now(), Visitor(name), size.bytes)
   })
 }
 

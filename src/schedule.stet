@@ -1,17 +1,16 @@
 // Chooses the next call to the helper, and charges it to the allowance.
 import time
 import zone { Zone }
-import ./capacity { Capacity }
+import ./capacity
 import ./config { Config, Speed }
 import ./downloads { Queue }
-import ./forecast { Forecast, Prediction, Promise }
+import ./forecast { Forecast, Prediction }
 import ./incoming { Incoming }
 import ./ledger { Purpose }
-import ./limits { Limits }
 import ./link { Link }
+import ./planner
 import ./state { State }
 import ./tariffs { Tariff }
-import ./visitor { Visitor }
 
 // With a length of 0, it only asks for the file's size and version.
 pub data Call {
@@ -35,256 +34,6 @@ fn Call.piece(self, now: Moment) -> Incoming {
 // A call that could be made now.
 data Job { download: Int, length: Size }
 
-fn limits_at(state: State, config: Config, local: Zone, now: Moment) -> Limits? {
-  month = tariffs.billing_month(config, local.to_local(now).date)
-  limits.find(config, state.ledger, month, state.room, now)
-}
-
-// The worker loses seconds with nothing going wrong. It's asleep as a window opens, looks up sizes
-// and waits out a piece that came early. A file that only just fits would lose its promise for
-// that, though each piece wins some back from the tenth that a forecast leaves. So a forecast may
-// count this many seconds as still to come.
-const max_lag = 30
-type Lag = Int where 0 <= it <= max_lag
-
-// The line as if its current or next window had begun `lag` seconds sooner.
-fn line_at(state: State, config: Config, local: Zone, now: Moment, lag: Lag) -> Capacity {
-  var windows = tariffs.windows(config, local, now)
-  if edit windows.first() is some(window) { window.start -= 1s * lag }
-  line = capacity.estimate(config, windows, state.ledger, state.room)
-  Capacity { ..line, limits: limits_at(state, config, local, now) }
-}
-
-// The fewest seconds that undo the most setbacks. Any more would go to newcomers.
-fn least_lag(setbacks: [Promise], now: Moment, setbacks_with: fn(Lag) -> List<Promise>) -> Lag {
-  if setbacks.all(promise => promise.due <= now) { return 0 }
-  hopeless = setbacks_with(max_lag).size
-  if hopeless >= setbacks.size { return 0 }
-  var least: Lag = 0, fewest = setbacks.size
-  for lag in 1..=max_lag {
-    left = Set.of(setbacks_with(lag).map(promise => promise.download))
-
-    // It takes nine seconds to win one back, and a forecast rounds one away.
-    made_up_at = now + 9s * (lag - 1)
-    too_soon =
-      setbacks.count(promise => promise.due <= made_up_at and not left.has(promise.download))
-    if left.size + too_soon < fewest { (least, fewest) = (lag, left.size + too_soon) }
-    if left.size <= hopeless { break }
-  }
-
-  least
-}
-
-data Plan { lag: Lag, line: Capacity, forecast: Forecast }
-
-fn make_plan(
-  queue: Queue,
-  promised: [Promise],
-  state: State,
-  config: Config,
-  local: Zone,
-  now: Moment,
-) -> Plan {
-  claim identical(result.line, line_at(state, config, local, now, result.lag))
-  claim identical(result.forecast, forecast.predict(queue, promised, result.line, now))
-
-  line = line_at(state, config, local, now, 0)
-  predicted = forecast.predict(queue, promised, line, now)
-  lag = least_lag(predicted.setbacks, now, lag => {
-    forecast.setbacks(queue, promised, line_at(state, config, local, now, lag), now)
-  })
-
-  if lag == 0 { return Plan { lag, line, forecast: predicted } }
-  longer = line_at(state, config, local, now, lag)
-  Plan { lag, line: longer, forecast: forecast.predict(queue, promised, longer, now) }
-}
-
-// The plan between two calls.
-fn plan_now(state: State, config: Config, local: Zone, now: Moment) -> Plan {
-  claim identical(result.forecast, forecast.predict(state.queue, state.promised, result.line, now))
-
-  make_plan(state.queue, state.promised, state, config, local, now)
-}
-
-fn outlook(state: State, config: Config, local: Zone, now: Moment) -> Forecast {
-  plan_now(state, config, local, now).forecast
-}
-
-// The plan for when this piece has arrived.
-fn plan_after(piece: Incoming, state: State, config: Config, local: Zone) -> Plan {
-  claim identical(result.forecast, outlook_after(piece, state, result.line))
-
-  promised = piece.promises_after(state.promised)
-  make_plan(piece.queue_after(state.queue), promised, state, config, local, piece.expected_at)
-}
-
-// The same forecast, on a given line.
-fn outlook_after(piece: Incoming, state: State, line: Capacity) -> Forecast {
-  claim forecast.can_keep(result.promised, piece.queue_after(state.queue), line, piece.expected_at)
-
-  promised = piece.promises_after(state.promised)
-  forecast.predict(piece.queue_after(state.queue), promised, line, piece.expected_at)
-}
-
-// The forecast that visitors see, at any moment.
-pub fn listing(state: State, config: Config, local: Zone, now: Moment) -> Forecast {
-  claim result.promised
-    == plan_after(state.incoming_at(now), state, config, local).forecast.promised
-
-  piece = state.incoming_at(now)
-  var listed = plan_after(piece, state, config, local).forecast
-  for edit plan in listed.predictions { plan = piece.prediction_before(plan) }
-  listed
-}
-
-// The list can promise a file before the worker's next call puts that on record. So a visitor's
-// change records the promises on both sides of it, or a late file that it revives could get ahead.
-pub fn change_queue<R: Owned, E>(
-  edit state: State,
-  config: Config?,
-  local: Zone,
-  now: Moment,
-  apply: fn(edit Queue) -> R fails E,
-  rescheduled: Int? = none,
-) -> R {
-  claim if succeeds and config is some(settings) and not state.is_clock_behind(now) {
-    piece = (old state).incoming_at(now)
-    line = plan_after(piece, old state, settings, local).line
-    forecast.harms_nobody(
-      outlook_after(piece, old state, line).promised,
-      piece.promises_after(state.promised),
-      state.asked_for(old state, rescheduled),
-      piece.queue_after(state.queue),
-      line,
-      piece.expected_at,
-    )
-  }
-
-  settings = config else return state.visit_unplanned(apply, rescheduled, now)
-  if state.is_clock_behind(now) { return state.visit_unplanned(apply, rescheduled, now) }
-  piece = state.incoming_at(now)
-  backed = state.promise_for(piece.download)
-  Plan { line, forecast: listed, .. } = plan_after(piece, state, settings, local)
-  state.promised = piece.promises_before(listed.promised)
-  spec before = state
-  spec was = piece.promises_after(state.promised)
-  prove was == outlook_after(piece, old state, line).promised
-  prove every promise in state.promised { promise.joiners is not :just_joined }
-  outcome = state.visit(apply, rescheduled)
-  spec noted = piece.promises_after(state.promised)
-  spec joined = state.asked_for(old state, rescheduled)
-  prove forecast.notes_just(before.promised, state.promised, joined)
-  prove forecast.notes_just(was, noted, joined)
-  proof forecast.can_still_keep(
-    was,
-    noted,
-    piece.queue_after(before.queue),
-    piece.queue_after(state.queue),
-    line,
-    piece.expected_at,
-  )
-  spec visited = state
-  state.promised = piece.promises_before(outlook_after(piece, state, line).promised)
-  prove piece.promises_after(state.promised) == outlook_after(piece, visited, line).promised
-  proof forecast.only_joined_pays(
-    outlook_after(piece, old state, line).promised,
-    noted,
-    piece.promises_after(state.promised),
-    joined,
-    piece.queue_after(state.queue),
-    line,
-    piece.expected_at,
-  )
-  spec planned = state
-  state.keep_backers(backed)
-  prove forecast.differ_in_backers(
-    piece.promises_after(planned.promised),
-    piece.promises_after(state.promised),
-  )
-  proof forecast.backers_are_ignored(
-    outlook_after(piece, old state, line).promised,
-    piece.promises_after(planned.promised),
-    piece.promises_after(state.promised),
-    joined,
-    piece.queue_after(state.queue),
-    line,
-    piece.expected_at,
-  )
-  outcome
-}
-
-// Like a visitor's change, it records the promises on both sides of it.
-pub fn grant(
-  edit state: State,
-  config: Config,
-  local: Zone,
-  now: Moment,
-  visitor: Visitor,
-  bytes: Size,
-) {
-  // A grant that's no smaller than the one that it replaces makes nobody late.
-  claim if not state.is_clock_behind(now)
-      and bytes >= (old state).ledger.granted_to(
-        visitor.key,
-        config,
-        tariffs.billing_month(config, local.to_local(now).date),
-      ) {
-    piece = (old state).incoming_at(now)
-    line = plan_after(piece, old state, config, local).line
-    forecast.makes_nobody_late(
-      outlook_after(piece, old state, line).promised,
-      piece.promises_after(state.promised),
-      piece.queue_after(state.queue),
-      line,
-      piece.expected_at,
-    )
-  }
-
-  today = local.to_local(now).date
-  if state.is_clock_behind(now) { return state.grant(config, today, visitor, bytes) }
-  piece = state.incoming_at(now)
-  backed = state.promise_for(piece.download)
-  plan = plan_after(piece, state, config, local)
-  var line = take plan.line
-  state.promised = piece.promises_before(plan.forecast.promised)
-  spec was = piece.promises_after(state.promised)
-  prove was == outlook_after(piece, old state, line).promised
-  spec narrower = line
-  state.grant(config, today, visitor, bytes)
-  line.limits = limits_at(state, config, local, piece.expected_at)
-  spec noted = piece.promises_after(state.promised)
-  prove if bytes
-      >= (old state).ledger.granted_to(visitor.key, config, tariffs.billing_month(config, today)) {
-    forecast.only_widens(narrower, line)
-  }
-
-  state.promised = piece.promises_before(outlook_after(piece, state, line).promised)
-  proof forecast.wider_harms_nobody(
-    was,
-    noted,
-    piece.promises_after(state.promised),
-    piece.queue_after(state.queue),
-    narrower,
-    line,
-    piece.expected_at,
-  )
-  spec planned = state
-  state.keep_backers(backed)
-  prove forecast.differ_in_backers(
-    piece.promises_after(planned.promised),
-    piece.promises_after(state.promised),
-  )
-  proof forecast.backers_are_ignored(
-    was,
-    piece.promises_after(planned.promised),
-    piece.promises_after(state.promised),
-    none,
-    piece.queue_after(state.queue),
-    narrower,
-    piece.expected_at,
-  )
-}
-
 // By day, a size has to be of use to a visitor who is still to return.
 fn due_lookups(queue: Queue, tariff: Tariff, now: Moment) -> List<Job> {
   claim every job in result { job.length == 0 }
@@ -305,7 +54,8 @@ fn due_lookups(queue: Queue, tariff: Tariff, now: Moment) -> List<Job> {
 fn can_spare_lookup(state: State, config: Config, local: Zone, now: Moment) -> Bool {
   var charged = copy state
   charged.ledger.charge(config, local.to_local(now).date, config.overhead.bytes, :small)
-    and outlook(charged, config, local, now).promised == outlook(state, config, local, now).promised
+    and planner.outlook(charged, config, local, now).promised
+      == planner.outlook(state, config, local, now).promised
 }
 
 // The most that a call may fetch now. It's less for a large file that has come up to the reserve.
@@ -488,14 +238,14 @@ pub fn begin_call(edit state: State, config: Config, local: Zone, now: Moment) -
 
   // By day, a download gets no more than the forecast says that it has to pay for.
   claim if result is some(call) and call.tariff is :paid(_) and call.length > 0 {
-    any prediction in plan_now(old state, config, local, now).forecast.predictions {
+    any prediction in planner.plan_now(old state, config, local, now).forecast.predictions {
       prediction.download == call.download and call.length <= prediction.paid
     }
   }
 
   // So a file that's listed for the free hours gets no paid bytes at all.
   claim if result is some(call) and call.tariff is :paid(_) {
-    every prediction in plan_now(old state, config, local, now).forecast.predictions {
+    every prediction in planner.plan_now(old state, config, local, now).forecast.predictions {
       prediction.download != call.download or call.length <= prediction.paid
     }
   }
@@ -505,7 +255,7 @@ pub fn begin_call(edit state: State, config: Config, local: Zone, now: Moment) -
     forecast.is_short_by(
       state.queue,
       state.promised,
-      plan_now(old state, config, local, now).line,
+      planner.plan_now(old state, config, local, now).line,
       call.download,
       call.length,
     )
@@ -532,7 +282,7 @@ pub fn begin_call(edit state: State, config: Config, local: Zone, now: Moment) -
   claim ledger.keeps_charges((old state).ledger, state.ledger)
 
   if state.is_clock_behind(now) { return none }
-  Plan { lag, line, forecast: planned } = plan_now(state, config, local, now)
+  planner.Plan { lag, line, forecast: planned } = planner.plan_now(state, config, local, now)
   Forecast { predictions, promised, .. } = planned
   prove identical(planned, forecast.predict(state.queue, state.promised, line, now))
   prove forecast.keeps_order((old state).promised, promised)

@@ -1,11 +1,14 @@
 // These tests play whole days against a model of the helper, with no files or processes.
 import random
 import time
-import ./progress { Edition, Piece }
 import ./config { Amount }
 import ./downloads { Request }
+import ./planner
+import ./progress { Edition, Piece }
 import ./room { Room }
 import ./samples { hour, line, link, march }
+import ./visitor { Visitor }
+import ./visits
 
 // A download's next calls fail this many times, and each takes this long.
 data Fault { times: Int, takes: Duration }
@@ -22,7 +25,7 @@ type World {
 }
 
 fn World.request(edit self, file: Link, back: Moment, name: Str) -> Int {
-  change_queue(
+  visits.change_queue(
     edit @state,
     @config,
     Zone.new_utc(),
@@ -42,7 +45,7 @@ fn World.join(edit self, id: Int, back: Moment, name: Str = "Ana") {
 
 fn World.cancel(edit self, ticket: Int) {
   name = copy @state.queue.requests.get(ticket)?.name else "Ana"
-  _ = change_queue(
+  _ = visits.change_queue(
     edit @state,
     @config,
     Zone.new_utc(),
@@ -53,7 +56,7 @@ fn World.cancel(edit self, ticket: Int) {
 
 fn World.reschedule(edit self, ticket: Int, back: Moment, has_settings: Bool = true) {
   name = copy @state.queue.requests[ticket].name
-  _ = change_queue(
+  _ = visits.change_queue(
     edit @state,
     if has_settings { @config } else { none },
     Zone.new_utc(),
@@ -394,7 +397,7 @@ test "every file is planned in full at the limits of the settings" {
     world.learn_size(world.sizes.size)
   }
 
-  planned = outlook(world.state, config, Zone.new_utc(), world.now).predictions
+  planned = planner.outlook(world.state, config, Zone.new_utc(), world.now).predictions
   expect planned.map(plan => plan.free + plan.paid) == [size, size, size]
   _ = world.begin()
   expect world.spent() <= config.allowance.bytes
@@ -416,7 +419,7 @@ fn check_first_forecast(wishes: Wishes, allowance: u8) {
     world.answer(world.begin() else panic("the size is looked up"))
   }
 
-  promised = outlook(world.state, config, Zone.new_utc(), world.now).predictions
+  promised = planner.outlook(world.state, config, Zone.new_utc(), world.now).predictions
   world.run_until(march(9, 0h))
   expect world.finished.size == wishes.size and world.spent() <= config.allowance.bytes
   for promise in promised {
@@ -467,7 +470,7 @@ fn check_free_promises(events: Events, allowance: u8) {
       :pass(minutes) => world.run_until(world.now + 1m * (minutes % 30))
     }
 
-    for promise in outlook(world.state, config, Zone.new_utc(), world.now).predictions {
+    for promise in planner.outlook(world.state, config, Zone.new_utc(), world.now).predictions {
       id = promise.download
       back = world.state.queue.requests[id].back
       if promise.paid == 0
@@ -506,7 +509,7 @@ test "a file with no room for a cushion is in time, once the one ahead of it is 
 // What the list says of each ticket that's in time.
 fn World.in_time(self) -> Map<Int, Prediction> {
   var listed = Map<Int, Prediction>()
-  for plan in listing(@state, @config, Zone.new_utc(), @now).predictions {
+  for plan in planner.listing(@state, @config, Zone.new_utc(), @now).predictions {
     ready = plan.ready_at else continue
     for ticket, request in @state.queue.requests {
       if request.download == plan.download and ready <= request.back { listed[ticket] = plan }
@@ -833,7 +836,7 @@ fn limited(limit: Size, allowance: Size = 100_000_000) -> World {
 }
 
 fn World.over_limit(self) -> List<Int> {
-  listing(@state, @config, Zone.new_utc(), @now).over_limit.keys()
+  planner.listing(@state, @config, Zone.new_utc(), @now).over_limit.keys()
 }
 
 test "a visitor's files share their limit to the byte, and the first promised wins" {
@@ -921,7 +924,7 @@ test "a piece on its way doesn't give its visitor's limit to their next file" {
 }
 
 fn World.grant(edit self, name: Str, bytes: Size) {
-  grant(edit @state, @config, Zone.new_utc(), @now, Visitor(name), bytes)
+  visits.grant(edit @state, @config, Zone.new_utc(), @now, Visitor(name), bytes)
 }
 
 test "a larger grant gets only the room that's left, though its ticket came first" {
@@ -1306,9 +1309,9 @@ test "what each piece wins back goes to a lag, and not to a file that pays" {
   world.state.promised.reverse()
   world.state.promised[1].shortfall = 3000
   world.now = march(2, 1m + 10s)
-  expect plan_now(world.state, world.config, Zone.new_utc(), world.now).lag == 7
+  expect planner.plan_now(world.state, world.config, Zone.new_utc(), world.now).lag == 7
   world.run_with_gaps(march(2, 5m), 1s)
-  expect plan_now(world.state, world.config, Zone.new_utc(), world.now).lag == 0
+  expect planner.plan_now(world.state, world.config, Zone.new_utc(), world.now).lag == 0
 }
 
 test "size lookups wait while a promise lags, and no longer" {
@@ -1369,7 +1372,7 @@ test "one who left during a piece only pays again if it's lost and the next visi
 
 fn World.is_promised(self, ticket: Int) -> Bool {
   request = @state.queue.requests.get(ticket) else return false
-  listing(@state, @config, Zone.new_utc(), @now).promised
+  planner.listing(@state, @config, Zone.new_utc(), @now).promised
     .any(promise => promise.download == request.download and promise.due <= request.back)
 }
 
@@ -1465,7 +1468,7 @@ fn check_unplanned_visits(seed: u32) {
   world.now = [march(1, 23h + 49m), march(1, 23h + 55m), march(2, 4m), march(2, 11h)][rng.below(4)]
 
   // A promise that the list has made since then isn't on record.
-  listed = listing(world.state, world.config, Zone.new_utc(), world.now).promised
+  listed = planner.listing(world.state, world.config, Zone.new_utc(), world.now).promised
   owed.retain(ticket => {
     id = world.state.queue.requests[ticket].download
     listed.any(
@@ -1508,7 +1511,7 @@ test "after an outage, no visit with broken settings makes anyone else late, or 
 }
 
 fn World.visit_unplanned(edit self, apply: fn(edit Queue)) {
-  change_queue(edit @state, none, Zone.new_utc(), @now, apply)
+  visits.change_queue(edit @state, none, Zone.new_utc(), @now, apply)
 }
 
 test "a request with broken settings doesn't get a missed promise's place in the line" {

@@ -1,0 +1,112 @@
+// Makes the plan: what the line can bring in, and the forecast that follows from that.
+import zone { Zone }
+import ./capacity { Capacity }
+import ./config { Config }
+import ./downloads { Queue }
+import ./forecast { Forecast, Promise }
+import ./incoming { Incoming }
+import ./limits { Limits }
+import ./state { State }
+import ./tariffs
+
+pub fn limits_at(state: State, config: Config, local: Zone, now: Moment) -> Limits? {
+  month = tariffs.billing_month(config, local.to_local(now).date)
+  limits.find(config, state.ledger, month, state.room, now)
+}
+
+// The worker loses seconds with nothing going wrong. It's asleep as a window opens, looks up sizes
+// and waits out a piece that came early. A file that only just fits would lose its promise for
+// that, though each piece wins some back from the tenth that a forecast leaves. So a forecast may
+// count this many seconds as still to come.
+const max_lag = 30
+type Lag = Int where 0 <= it <= max_lag
+
+// The line as if its current or next window had begun `lag` seconds sooner.
+fn line_at(state: State, config: Config, local: Zone, now: Moment, lag: Lag) -> Capacity {
+  var windows = tariffs.windows(config, local, now)
+  if edit windows.first() is some(window) { window.start -= 1s * lag }
+  line = capacity.estimate(config, windows, state.ledger, state.room)
+  Capacity { ..line, limits: limits_at(state, config, local, now) }
+}
+
+// The fewest seconds that undo the most setbacks. Any more would go to newcomers.
+fn least_lag(setbacks: [Promise], now: Moment, setbacks_with: fn(Lag) -> List<Promise>) -> Lag {
+  if setbacks.all(promise => promise.due <= now) { return 0 }
+  hopeless = setbacks_with(max_lag).size
+  if hopeless >= setbacks.size { return 0 }
+  var least: Lag = 0, fewest = setbacks.size
+  for lag in 1..=max_lag {
+    left = Set.of(setbacks_with(lag).map(promise => promise.download))
+
+    // It takes nine seconds to win one back, and a forecast rounds one away.
+    made_up_at = now + 9s * (lag - 1)
+    too_soon =
+      setbacks.count(promise => promise.due <= made_up_at and not left.has(promise.download))
+    if left.size + too_soon < fewest { (least, fewest) = (lag, left.size + too_soon) }
+    if left.size <= hopeless { break }
+  }
+
+  least
+}
+
+pub data Plan { lag: Lag, line: Capacity, forecast: Forecast }
+
+fn make_plan(
+  queue: Queue,
+  promised: [Promise],
+  state: State,
+  config: Config,
+  local: Zone,
+  now: Moment,
+) -> Plan {
+  claim identical(result.line, line_at(state, config, local, now, result.lag))
+  claim identical(result.forecast, forecast.predict(queue, promised, result.line, now))
+
+  line = line_at(state, config, local, now, 0)
+  predicted = forecast.predict(queue, promised, line, now)
+  lag = least_lag(predicted.setbacks, now, lag => {
+    forecast.setbacks(queue, promised, line_at(state, config, local, now, lag), now)
+  })
+
+  if lag == 0 { return Plan { lag, line, forecast: predicted } }
+  longer = line_at(state, config, local, now, lag)
+  Plan { lag, line: longer, forecast: forecast.predict(queue, promised, longer, now) }
+}
+
+// The plan between two calls.
+pub fn plan_now(state: State, config: Config, local: Zone, now: Moment) -> Plan {
+  claim identical(result.forecast, forecast.predict(state.queue, state.promised, result.line, now))
+
+  make_plan(state.queue, state.promised, state, config, local, now)
+}
+
+pub fn outlook(state: State, config: Config, local: Zone, now: Moment) -> Forecast {
+  plan_now(state, config, local, now).forecast
+}
+
+// The plan for when this piece has arrived.
+pub fn plan_after(piece: Incoming, state: State, config: Config, local: Zone) -> Plan {
+  claim identical(result.forecast, outlook_after(piece, state, result.line))
+
+  promised = piece.promises_after(state.promised)
+  make_plan(piece.queue_after(state.queue), promised, state, config, local, piece.expected_at)
+}
+
+// The same forecast, on a given line.
+pub fn outlook_after(piece: Incoming, state: State, line: Capacity) -> Forecast {
+  claim forecast.can_keep(result.promised, piece.queue_after(state.queue), line, piece.expected_at)
+
+  promised = piece.promises_after(state.promised)
+  forecast.predict(piece.queue_after(state.queue), promised, line, piece.expected_at)
+}
+
+// The forecast that visitors see, at any moment.
+pub fn listing(state: State, config: Config, local: Zone, now: Moment) -> Forecast {
+  claim result.promised
+    == plan_after(state.incoming_at(now), state, config, local).forecast.promised
+
+  piece = state.incoming_at(now)
+  var listed = plan_after(piece, state, config, local).forecast
+  for edit plan in listed.predictions { plan = piece.prediction_before(plan) }
+  listed
+}
