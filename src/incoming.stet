@@ -3,29 +3,35 @@
 import ./downloads { Queue }
 import ./forecast { Prediction, Promise }
 
-// Its bytes are all free or all paid. With neither, nothing is on its way.
+// Its bytes are all free or all paid. The defaults are only part of state.json's format.
 pub data Incoming { download: Int = 0, free: Size = 0, paid: Size = 0, expected_at: Moment }
 
+// The moment that a forecast starts from, and any piece that it counts as having arrived by then.
+pub data Outset { at: Moment, piece: Incoming? = none }
+
 // This is only for a forecast, and is never saved.
-pub fn Incoming.queue_after(self, take queue: Queue) -> Queue {
-  queue.advance(@download, (edit progress) => progress.count_on(@free + @paid))
+pub fn Outset.queue_from(self, take queue: Queue) -> Queue {
+  if @piece is some(piece) {
+    queue.advance(piece.download, (edit progress) => progress.count_on(piece.free + piece.paid))
+  }
+
   queue
 }
 
-fn Incoming.paid_for(self, download: Int) -> Size {
-  if download == @download { @paid } else { 0 }
+fn Outset.paid_for(self, download: Int) -> Size {
+  if @piece is some(piece) and piece.download == download { piece.paid } else { 0 }
 }
 
-pub fn Incoming.promises_after(self, promised: [Promise]) -> List<Promise> {
-  promised.map(promise => Promise {
+pub fn Outset.promises_from(self, recorded: [Promise]) -> List<Promise> {
+  recorded.map(promise => Promise {
     ..promise,
     shortfall: max(promise.shortfall - @paid_for(promise.download), 0),
   })
 }
 
 // The piece may yet fail, so the promises that go on record still lack it.
-pub fn Incoming.promises_before(self, promised: [Promise]) -> List<Promise> {
-  claim @promises_after(result) == promised
+pub fn Outset.promises_to_record(self, promised: [Promise]) -> List<Promise> {
+  claim @promises_from(result) == promised
 
   promised.map(promise => Promise {
     ..promise,
@@ -33,7 +39,13 @@ pub fn Incoming.promises_before(self, promised: [Promise]) -> List<Promise> {
   })
 }
 
-pub fn Incoming.prediction_before(self, plan: Prediction) -> Prediction {
-  if plan.download != @download { return plan }
-  Prediction { ..plan, free: plan.free + @free, paid: plan.paid + @paid }
+// The list shows the piece as still to come.
+pub fn Outset.prediction_to_list(self, prediction: Prediction) -> Prediction {
+  piece = @piece else return prediction
+  if prediction.download != piece.download { return prediction }
+  Prediction {
+    ..prediction,
+    free: prediction.free + piece.free,
+    paid: prediction.paid + piece.paid,
+  }
 }

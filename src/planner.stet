@@ -2,9 +2,8 @@
 import zone { Zone }
 import ./capacity { Capacity }
 import ./config { Config }
-import ./downloads { Queue }
 import ./forecast { Forecast, Promise }
-import ./incoming { Incoming }
+import ./incoming { Outset }
 import ./limits { Limits }
 import ./state { State }
 import ./tariffs
@@ -51,17 +50,20 @@ fn least_lag(setbacks: [Promise], now: Moment, setbacks_with: fn(Lag) -> List<Pr
 
 pub data Plan { lag: Lag, line: Capacity, forecast: Forecast }
 
-fn make_plan(
-  queue: Queue,
-  promised: [Promise],
-  state: State,
-  config: Config,
-  local: Zone,
-  now: Moment,
-) -> Plan {
-  claim identical(result.line, line_at(state, config, local, now, result.lag))
-  claim identical(result.forecast, forecast.predict(queue, promised, result.line, now))
+pub fn make_plan(state: State, config: Config, local: Zone, outset: Outset) -> Plan {
+  claim identical(result.line, line_at(state, config, local, outset.at, result.lag))
+  claim identical(result.forecast, forecast_with(state, outset, result.line))
+  claim if outset.piece is none {
+    identical(
+      result.forecast,
+      forecast.predict(state.queue, state.promised, result.line, outset.at),
+    )
+  }
 
+  // With no piece on its way, nothing needs copying.
+  Outset { at: now, piece } = outset
+  queue = if piece is none { state.queue } else { outset.queue_from(state.queue) }
+  promised = if piece is none { state.promised } else { outset.promises_from(state.promised) }
   line = line_at(state, config, local, now, 0)
   predicted = forecast.predict(queue, promised, line, now)
   lag = least_lag(predicted.setbacks, now, lag => {
@@ -73,40 +75,20 @@ fn make_plan(
   Plan { lag, line: longer, forecast: forecast.predict(queue, promised, longer, now) }
 }
 
-// The plan between two calls.
-pub fn plan_now(state: State, config: Config, local: Zone, now: Moment) -> Plan {
-  claim identical(result.forecast, forecast.predict(state.queue, state.promised, result.line, now))
+// A plan's forecast, for a capacity that's already been chosen.
+pub fn forecast_with(state: State, outset: Outset, line: Capacity) -> Forecast {
+  claim forecast.can_keep(result.promised, outset.queue_from(state.queue), line, outset.at)
 
-  make_plan(state.queue, state.promised, state, config, local, now)
-}
-
-pub fn outlook(state: State, config: Config, local: Zone, now: Moment) -> Forecast {
-  plan_now(state, config, local, now).forecast
-}
-
-// The plan for when this piece has arrived.
-pub fn plan_after(piece: Incoming, state: State, config: Config, local: Zone) -> Plan {
-  claim identical(result.forecast, outlook_after(piece, state, result.line))
-
-  promised = piece.promises_after(state.promised)
-  make_plan(piece.queue_after(state.queue), promised, state, config, local, piece.expected_at)
-}
-
-// The same forecast, on a given line.
-pub fn outlook_after(piece: Incoming, state: State, line: Capacity) -> Forecast {
-  claim forecast.can_keep(result.promised, piece.queue_after(state.queue), line, piece.expected_at)
-
-  promised = piece.promises_after(state.promised)
-  forecast.predict(piece.queue_after(state.queue), promised, line, piece.expected_at)
+  promised = outset.promises_from(state.promised)
+  forecast.predict(outset.queue_from(state.queue), promised, line, outset.at)
 }
 
 // The forecast that visitors see, at any moment.
 pub fn listing(state: State, config: Config, local: Zone, now: Moment) -> Forecast {
-  claim result.promised
-    == plan_after(state.incoming_at(now), state, config, local).forecast.promised
+  claim result.promised == make_plan(state, config, local, state.outset(now)).forecast.promised
 
-  piece = state.incoming_at(now)
-  var listed = plan_after(piece, state, config, local).forecast
-  for edit plan in listed.predictions { plan = piece.prediction_before(plan) }
+  outset = state.outset(now)
+  var listed = make_plan(state, config, local, outset).forecast
+  for edit prediction in listed.predictions { prediction = outset.prediction_to_list(prediction) }
   listed
 }

@@ -5,7 +5,7 @@ import ./capacity
 import ./config { Config, Speed }
 import ./downloads { Queue }
 import ./forecast { Forecast, Prediction }
-import ./incoming { Incoming }
+import ./incoming { Incoming, Outset }
 import ./ledger { Purpose }
 import ./link { Link }
 import ./planner
@@ -52,10 +52,11 @@ fn due_lookups(queue: Queue, tariff: Tariff, now: Moment) -> List<Job> {
 
 // A lookup's overhead comes out of the allowance, and the promised files may need all that's left.
 fn can_spare_lookup(state: State, config: Config, local: Zone, now: Moment) -> Bool {
+  outset = Outset { at: now }
   var charged = copy state
   charged.ledger.charge(config, local.to_local(now).date, config.overhead.bytes, :small)
-    and planner.outlook(charged, config, local, now).promised
-      == planner.outlook(state, config, local, now).promised
+    and planner.make_plan(charged, config, local, outset).forecast.promised
+      == planner.make_plan(state, config, local, outset).forecast.promised
 }
 
 // The most that a call may fetch now. It's less for a large file that has come up to the reserve.
@@ -238,14 +239,18 @@ pub fn begin_call(edit state: State, config: Config, local: Zone, now: Moment) -
 
   // By day, a download gets no more than the forecast says that it has to pay for.
   claim if result is some(call) and call.tariff is :paid(_) and call.length > 0 {
-    any prediction in planner.plan_now(old state, config, local, now).forecast.predictions {
+    any prediction in planner.make_plan(old state, config, local, Outset {
+      at: now,
+    }).forecast.predictions {
       prediction.download == call.download and call.length <= prediction.paid
     }
   }
 
   // So a file that's listed for the free hours gets no paid bytes at all.
   claim if result is some(call) and call.tariff is :paid(_) {
-    every prediction in planner.plan_now(old state, config, local, now).forecast.predictions {
+    every prediction in planner.make_plan(old state, config, local, Outset {
+      at: now,
+    }).forecast.predictions {
       prediction.download != call.download or call.length <= prediction.paid
     }
   }
@@ -255,7 +260,7 @@ pub fn begin_call(edit state: State, config: Config, local: Zone, now: Moment) -
     forecast.is_short_by(
       state.queue,
       state.promised,
-      planner.plan_now(old state, config, local, now).line,
+      planner.make_plan(old state, config, local, Outset { at: now }).line,
       call.download,
       call.length,
     )
@@ -282,7 +287,8 @@ pub fn begin_call(edit state: State, config: Config, local: Zone, now: Moment) -
   claim ledger.keeps_charges((old state).ledger, state.ledger)
 
   if state.is_clock_behind(now) { return none }
-  planner.Plan { lag, line, forecast: planned } = planner.plan_now(state, config, local, now)
+  planner.Plan { lag, line, forecast: planned } =
+    planner.make_plan(state, config, local, Outset { at: now })
   Forecast { predictions, promised, .. } = planned
   prove identical(planned, forecast.predict(state.queue, state.promised, line, now))
   prove forecast.keeps_order((old state).promised, promised)

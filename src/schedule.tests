@@ -397,7 +397,10 @@ test "every file is planned in full at the limits of the settings" {
     world.learn_size(world.sizes.size)
   }
 
-  planned = planner.outlook(world.state, config, Zone.new_utc(), world.now).predictions
+  planned = planner.make_plan(world.state, config, Zone.new_utc(), Outset {
+    at: world.now,
+  }).forecast.predictions
+
   expect planned.map(plan => plan.free + plan.paid) == [size, size, size]
   _ = world.begin()
   expect world.spent() <= config.allowance.bytes
@@ -419,7 +422,10 @@ fn check_first_forecast(wishes: Wishes, allowance: u8) {
     world.answer(world.begin() else panic("the size is looked up"))
   }
 
-  promised = planner.outlook(world.state, config, Zone.new_utc(), world.now).predictions
+  promised = planner.make_plan(world.state, config, Zone.new_utc(), Outset {
+    at: world.now,
+  }).forecast.predictions
+
   world.run_until(march(9, 0h))
   expect world.finished.size == wishes.size and world.spent() <= config.allowance.bytes
   for promise in promised {
@@ -470,7 +476,9 @@ fn check_free_promises(events: Events, allowance: u8) {
       :pass(minutes) => world.run_until(world.now + 1m * (minutes % 30))
     }
 
-    for promise in planner.outlook(world.state, config, Zone.new_utc(), world.now).predictions {
+    for promise in planner.make_plan(world.state, config, Zone.new_utc(), Outset {
+      at: world.now,
+    }).forecast.predictions {
       id = promise.download
       back = world.state.queue.requests[id].back
       if promise.paid == 0
@@ -1309,9 +1317,11 @@ test "what each piece wins back goes to a lag, and not to a file that pays" {
   world.state.promised.reverse()
   world.state.promised[1].shortfall = 3000
   world.now = march(2, 1m + 10s)
-  expect planner.plan_now(world.state, world.config, Zone.new_utc(), world.now).lag == 7
+  expect planner.make_plan(world.state, world.config, Zone.new_utc(), Outset { at: world.now }).lag
+    == 7
   world.run_with_gaps(march(2, 5m), 1s)
-  expect planner.plan_now(world.state, world.config, Zone.new_utc(), world.now).lag == 0
+  expect planner.make_plan(world.state, world.config, Zone.new_utc(), Outset { at: world.now }).lag
+    == 0
 }
 
 test "size lookups wait while a promise lags, and no longer" {

@@ -4,7 +4,7 @@ import time
 import ./config { Config }
 import ./downloads { Queue }
 import ./forecast { Backer, Move, Promise }
-import ./incoming { Incoming }
+import ./incoming { Incoming, Outset }
 import ./ledger { Ledger }
 import ./progress { Progress }
 import ./room { Room }
@@ -162,14 +162,15 @@ fn note_visit(edit promised: List<Promise>, joined: [Int]) {
 // A worker that was stopped never ends its call. One that wasn't needs time to store the piece.
 const incoming_limit = tariffs.call_limit * 2
 
-pub fn State.incoming_at(self, now: Moment) -> Incoming {
+// While a piece is on its way, a forecast starts from when it should arrive.
+pub fn State.outset(self, now: Moment) -> Outset {
   if @incoming is some(piece)
       and @last_call is some(began)
       and began <= now < began + incoming_limit {
-    return Incoming { ..piece, expected_at: max(piece.expected_at, now) }
+    return Outset { at: max(piece.expected_at, now), piece }
   }
 
-  Incoming { expected_at: now }
+  Outset { at: now }
 }
 
 pub fn State.promise_for(self, download: Int) -> Promise? {

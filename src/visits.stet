@@ -19,67 +19,68 @@ pub fn change_queue<R: Owned, E>(
   rescheduled: Int? = none,
 ) -> R {
   claim if succeeds and config is some(settings) and not state.is_clock_behind(now) {
-    piece = (old state).incoming_at(now)
-    line = planner.plan_after(piece, old state, settings, local).line
+    outset = (old state).outset(now)
+    line = planner.make_plan(old state, settings, local, outset).line
     forecast.harms_nobody(
-      planner.outlook_after(piece, old state, line).promised,
-      piece.promises_after(state.promised),
+      planner.forecast_with(old state, outset, line).promised,
+      outset.promises_from(state.promised),
       state.asked_for(old state, rescheduled),
-      piece.queue_after(state.queue),
+      outset.queue_from(state.queue),
       line,
-      piece.expected_at,
+      outset.at,
     )
   }
 
   settings = config else return state.visit_unplanned(apply, rescheduled, now)
   if state.is_clock_behind(now) { return state.visit_unplanned(apply, rescheduled, now) }
-  piece = state.incoming_at(now)
-  backed = state.promise_for(piece.download)
-  Plan { line, forecast: listed, .. } = planner.plan_after(piece, state, settings, local)
-  state.promised = piece.promises_before(listed.promised)
+  outset = state.outset(now)
+  backed = if outset.piece is some(piece) { state.promise_for(piece.download) } else { none }
+  Plan { line, forecast: listed, .. } = planner.make_plan(state, settings, local, outset)
+  state.promised = outset.promises_to_record(listed.promised)
   spec before = state
-  spec was = piece.promises_after(state.promised)
-  prove was == planner.outlook_after(piece, old state, line).promised
+  spec was = outset.promises_from(state.promised)
+  prove was == planner.forecast_with(old state, outset, line).promised
   prove every promise in state.promised { promise.joiners is not :just_joined }
   outcome = state.visit(apply, rescheduled)
-  spec noted = piece.promises_after(state.promised)
+  spec noted = outset.promises_from(state.promised)
   spec joined = state.asked_for(old state, rescheduled)
   prove forecast.notes_just(before.promised, state.promised, joined)
   prove forecast.notes_just(was, noted, joined)
   proof forecast.can_still_keep(
     was,
     noted,
-    piece.queue_after(before.queue),
-    piece.queue_after(state.queue),
+    outset.queue_from(before.queue),
+    outset.queue_from(state.queue),
     line,
-    piece.expected_at,
+    outset.at,
   )
   spec visited = state
-  state.promised = piece.promises_before(planner.outlook_after(piece, state, line).promised)
-  prove piece.promises_after(state.promised) == planner.outlook_after(piece, visited, line).promised
+  state.promised = outset.promises_to_record(planner.forecast_with(state, outset, line).promised)
+  prove outset.promises_from(state.promised)
+    == planner.forecast_with(visited, outset, line).promised
   proof forecast.only_joined_pays(
-    planner.outlook_after(piece, old state, line).promised,
+    planner.forecast_with(old state, outset, line).promised,
     noted,
-    piece.promises_after(state.promised),
+    outset.promises_from(state.promised),
     joined,
-    piece.queue_after(state.queue),
+    outset.queue_from(state.queue),
     line,
-    piece.expected_at,
+    outset.at,
   )
   spec planned = state
   state.keep_backers(backed)
   prove forecast.differ_in_backers(
-    piece.promises_after(planned.promised),
-    piece.promises_after(state.promised),
+    outset.promises_from(planned.promised),
+    outset.promises_from(state.promised),
   )
   proof forecast.backers_are_ignored(
-    planner.outlook_after(piece, old state, line).promised,
-    piece.promises_after(planned.promised),
-    piece.promises_after(state.promised),
+    planner.forecast_with(old state, outset, line).promised,
+    outset.promises_from(planned.promised),
+    outset.promises_from(state.promised),
     joined,
-    piece.queue_after(state.queue),
+    outset.queue_from(state.queue),
     line,
-    piece.expected_at,
+    outset.at,
   )
   outcome
 }
@@ -100,58 +101,58 @@ pub fn grant(
         config,
         tariffs.billing_month(config, local.to_local(now).date),
       ) {
-    piece = (old state).incoming_at(now)
-    line = planner.plan_after(piece, old state, config, local).line
+    outset = (old state).outset(now)
+    line = planner.make_plan(old state, config, local, outset).line
     forecast.makes_nobody_late(
-      planner.outlook_after(piece, old state, line).promised,
-      piece.promises_after(state.promised),
-      piece.queue_after(state.queue),
+      planner.forecast_with(old state, outset, line).promised,
+      outset.promises_from(state.promised),
+      outset.queue_from(state.queue),
       line,
-      piece.expected_at,
+      outset.at,
     )
   }
 
   today = local.to_local(now).date
   if state.is_clock_behind(now) { return state.grant(config, today, visitor, bytes) }
-  piece = state.incoming_at(now)
-  backed = state.promise_for(piece.download)
-  plan = planner.plan_after(piece, state, config, local)
+  outset = state.outset(now)
+  backed = if outset.piece is some(piece) { state.promise_for(piece.download) } else { none }
+  plan = planner.make_plan(state, config, local, outset)
   var line = take plan.line
-  state.promised = piece.promises_before(plan.forecast.promised)
-  spec was = piece.promises_after(state.promised)
-  prove was == planner.outlook_after(piece, old state, line).promised
+  state.promised = outset.promises_to_record(plan.forecast.promised)
+  spec was = outset.promises_from(state.promised)
+  prove was == planner.forecast_with(old state, outset, line).promised
   spec narrower = line
   state.grant(config, today, visitor, bytes)
-  line.limits = planner.limits_at(state, config, local, piece.expected_at)
-  spec noted = piece.promises_after(state.promised)
+  line.limits = planner.limits_at(state, config, local, outset.at)
+  spec noted = outset.promises_from(state.promised)
   prove if bytes
       >= (old state).ledger.granted_to(visitor.key, config, tariffs.billing_month(config, today)) {
     forecast.only_widens(narrower, line)
   }
 
-  state.promised = piece.promises_before(planner.outlook_after(piece, state, line).promised)
+  state.promised = outset.promises_to_record(planner.forecast_with(state, outset, line).promised)
   proof forecast.wider_harms_nobody(
     was,
     noted,
-    piece.promises_after(state.promised),
-    piece.queue_after(state.queue),
+    outset.promises_from(state.promised),
+    outset.queue_from(state.queue),
     narrower,
     line,
-    piece.expected_at,
+    outset.at,
   )
   spec planned = state
   state.keep_backers(backed)
   prove forecast.differ_in_backers(
-    piece.promises_after(planned.promised),
-    piece.promises_after(state.promised),
+    outset.promises_from(planned.promised),
+    outset.promises_from(state.promised),
   )
   proof forecast.backers_are_ignored(
     was,
-    piece.promises_after(planned.promised),
-    piece.promises_after(state.promised),
+    outset.promises_from(planned.promised),
+    outset.promises_from(state.promised),
     none,
-    piece.queue_after(state.queue),
+    outset.queue_from(state.queue),
     narrower,
-    piece.expected_at,
+    outset.at,
   )
 }
