@@ -1,15 +1,78 @@
 // Applies a visitor's request, reschedule, cancellation or grant, and keeps the others' promises.
 import zone { Zone }
+import ./capacity { Capacity }
 import ./config { Config }
 import ./downloads { Queue }
-import ./forecast
-import ./planner { Plan }
+import ./forecast { Promise }
+import ./incoming { Outset }
+import ./planner
 import ./state { State }
 import ./tariffs
 import ./visitor { Visitor }
 
-// The list can promise a file before the worker's next call puts that on record. So a visitor's
-// change records the promises on both sides of it, or a late file that it revives could get ahead.
+// The list can promise a file before the worker's next call puts that on record. So the promises
+// are recorded on both sides of a change, or a late file that it revives could get ahead.
+fn change_between_forecasts<R: Owned, E>(
+  edit state: State,
+  config: Config,
+  local: Zone,
+  now: Moment,
+  change: fn(edit State, edit Capacity) -> R fails E,
+) -> R {
+  outset = state.outset(now)
+  under_way = if outset.piece is some(piece) { state.promise_for(piece.download) } else { none }
+  var line = plan_first(edit state, config, local, outset)
+  outcome = change(edit state, edit line)
+  plan_again(edit state, outset, line, under_way)
+  outcome
+}
+
+// Returns the capacity that the plan counted on.
+fn plan_first(edit state: State, config: Config, local: Zone, outset: Outset) -> Capacity {
+  claim identical(state, State { ..old state, promised: state.promised })
+  claim identical(result, planner.make_plan(old state, config, local, outset).line)
+  claim outset.promises_from(state.promised)
+    == planner.forecast_with(old state, outset, result).promised
+  claim forecast.can_keep(
+    outset.promises_from(state.promised),
+    outset.queue_from(state.queue),
+    result,
+    outset.at,
+  )
+  claim every promise in state.promised {
+    promise.joiners is not :just_joined and forecast.is_fetching(state.queue, promise.download)
+  }
+
+  plan = planner.make_plan(state, config, local, outset)
+  state.promised = outset.promises_to_record(plan.forecast.promised)
+  plan.line
+}
+
+// `under_way` is the promise that the file with a piece on its way had before the change.
+fn plan_again(edit state: State, outset: Outset, line: Capacity, under_way: Promise?) {
+  claim identical(state, State { ..old state, promised: state.promised })
+  claim {
+    queue = outset.queue_from(state.queue)
+    was = outset.promises_from((old state).promised)
+    if forecast.can_keep(was, queue, line, outset.at) {
+      forecast.honors_all(outset.promises_from(state.promised), was, queue, line, outset.at)
+    }
+  }
+
+  promised = planner.forecast_with(state, outset, line).promised
+  state.promised = outset.promises_to_record(promised)
+  state.keep_backers(under_way)
+
+  proof forecast.backers_are_ignored(
+    outset.promises_from((old state).promised),
+    promised,
+    outset.promises_from(state.promised),
+    outset.queue_from(state.queue),
+    line,
+    outset.at,
+  )
+}
+
 pub fn change_queue<R: Owned, E>(
   edit state: State,
   config: Config?,
@@ -33,59 +96,32 @@ pub fn change_queue<R: Owned, E>(
 
   settings = config else return state.visit_unplanned(apply, rescheduled, now)
   if state.is_clock_behind(now) { return state.visit_unplanned(apply, rescheduled, now) }
-  outset = state.outset(now)
-  backed = if outset.piece is some(piece) { state.promise_for(piece.download) } else { none }
-  Plan { line, forecast: listed, .. } = planner.make_plan(state, settings, local, outset)
-  state.promised = outset.promises_to_record(listed.promised)
-  spec before = state
-  spec was = outset.promises_from(state.promised)
-  prove was == planner.forecast_with(old state, outset, line).promised
-  prove every promise in state.promised { promise.joiners is not :just_joined }
-  outcome = state.visit(apply, rescheduled)
-  spec noted = outset.promises_from(state.promised)
-  spec joined = state.asked_for(old state, rescheduled)
-  prove forecast.notes_just(before.promised, state.promised, joined)
-  prove forecast.notes_just(was, noted, joined)
-  proof forecast.can_still_keep(
-    was,
-    noted,
-    outset.queue_from(before.queue),
-    outset.queue_from(state.queue),
-    line,
-    outset.at,
-  )
-  spec visited = state
-  state.promised = outset.promises_to_record(planner.forecast_with(state, outset, line).promised)
-  prove outset.promises_from(state.promised)
-    == planner.forecast_with(visited, outset, line).promised
-  proof forecast.only_joined_pays(
-    planner.forecast_with(old state, outset, line).promised,
-    noted,
-    outset.promises_from(state.promised),
-    joined,
-    outset.queue_from(state.queue),
-    line,
-    outset.at,
-  )
-  spec planned = state
-  state.keep_backers(backed)
-  prove forecast.differ_in_backers(
-    outset.promises_from(planned.promised),
-    outset.promises_from(state.promised),
-  )
-  proof forecast.backers_are_ignored(
-    planner.forecast_with(old state, outset, line).promised,
-    outset.promises_from(planned.promised),
-    outset.promises_from(state.promised),
-    joined,
-    outset.queue_from(state.queue),
-    line,
-    outset.at,
-  )
-  outcome
+  change_between_forecasts(edit state, settings, local, now, (edit changed, edit line) => {
+    spec before = changed
+    outcome = changed.visit(apply, rescheduled)
+
+    spec outset = before.outset(now)
+    spec joined = changed.asked_for(before, rescheduled)
+    prove forecast.notes_just(before.promised, changed.promised, joined)
+    prove every promise in outset.promises_from(before.promised) {
+      not changed.queue.downloads.has(promise.download)
+        or changed.queue.downloads.get(promise.download)
+          == before.queue.downloads.get(promise.download)
+    }
+
+    proof forecast.only_joined_pays(
+      outset.promises_from(before.promised),
+      outset.promises_from(changed.promised),
+      joined,
+      outset.queue_from(before.queue),
+      outset.queue_from(changed.queue),
+      line,
+      outset.at,
+    )
+    outcome
+  })
 }
 
-// Like a visitor's change, it records the promises on both sides of it.
 pub fn grant(
   edit state: State,
   config: Config,
@@ -115,44 +151,23 @@ pub fn grant(
   today = local.to_local(now).date
   if state.is_clock_behind(now) { return state.grant(config, today, visitor, bytes) }
   outset = state.outset(now)
-  backed = if outset.piece is some(piece) { state.promise_for(piece.download) } else { none }
-  plan = planner.make_plan(state, config, local, outset)
-  var line = take plan.line
-  state.promised = outset.promises_to_record(plan.forecast.promised)
-  spec was = outset.promises_from(state.promised)
-  prove was == planner.forecast_with(old state, outset, line).promised
-  spec narrower = line
-  state.grant(config, today, visitor, bytes)
-  line.limits = planner.limits_at(state, config, local, outset.at)
-  spec noted = outset.promises_from(state.promised)
-  prove if bytes
-      >= (old state).ledger.granted_to(visitor.key, config, tariffs.billing_month(config, today)) {
-    forecast.only_widens(narrower, line)
-  }
+  change_between_forecasts(edit state, config, local, now, (edit changed, edit line) => {
+    spec before = changed
+    spec narrower = line
+    changed.grant(config, today, visitor, bytes)
+    line.limits = planner.limits_at(changed, config, local, outset.at)
+    prove if bytes
+        >= before.ledger.granted_to(visitor.key, config, tariffs.billing_month(config, today)) {
+      forecast.only_widens(narrower, line)
+    }
 
-  state.promised = outset.promises_to_record(planner.forecast_with(state, outset, line).promised)
-  proof forecast.wider_harms_nobody(
-    was,
-    noted,
-    outset.promises_from(state.promised),
-    outset.queue_from(state.queue),
-    narrower,
-    line,
-    outset.at,
-  )
-  spec planned = state
-  state.keep_backers(backed)
-  prove forecast.differ_in_backers(
-    outset.promises_from(planned.promised),
-    outset.promises_from(state.promised),
-  )
-  proof forecast.backers_are_ignored(
-    was,
-    outset.promises_from(planned.promised),
-    outset.promises_from(state.promised),
-    none,
-    outset.queue_from(state.queue),
-    narrower,
-    outset.at,
-  )
+    proof forecast.wider_harms_nobody(
+      outset.promises_from(before.promised),
+      outset.promises_from(changed.promised),
+      outset.queue_from(changed.queue),
+      narrower,
+      line,
+      outset.at,
+    )
+  })
 }

@@ -1,7 +1,7 @@
 // What visitors can rely on in a forecast, as terms for the claims.
 part of forecast
 
-spec fn is_fetching(queue: Queue, id: Int) -> Bool {
+pub spec fn is_fetching(queue: Queue, id: Int) -> Bool {
   queue.downloads.get(id)?.progress.stage is some(:fetching(_))
 }
 
@@ -107,6 +107,8 @@ pub spec fn honors_all(
   line: Capacity,
   now: Moment,
 ) -> Bool {
+  opaque
+
   every was in before {
     if was.is_owed(queue, now) {
       any promise in after {
@@ -144,6 +146,8 @@ pub spec fn makes_nobody_late(
   line: Capacity,
   now: Moment,
 ) -> Bool {
+  opaque
+
   every was in before {
     if was.is_owed(queue, now) {
       any promise in after { promise.honors(was, queue, line) }

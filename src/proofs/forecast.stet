@@ -508,7 +508,7 @@ proof fn is_the_only(turns: [Turn], turn: Turn) {
 }
 
 // Promises still fit after a change to the queue that gives none of their files more to fetch.
-pub proof fn can_still_keep(
+proof fn can_still_keep(
   was: [Promise],
   promised: [Promise],
   before: Queue,
@@ -537,17 +537,30 @@ pub spec fn notes_just(before: [Promise], noted: [Promise], joined: Int?) -> Boo
   }
 }
 
+// After a visit the promises can still be kept, and any forecast that honors them harms nobody.
 pub proof fn only_joined_pays(
-  before: [Promise],
+  was: [Promise],
   noted: [Promise],
-  after: [Promise],
   joined: Int?,
+  before: Queue,
   queue: Queue,
   line: Capacity,
   now: Moment,
 ) {
-  require honors_all(after, noted, queue, line, now), notes_just(before, noted, joined)
-  claim harms_nobody(before, after, joined, queue, line, now)
+  require can_keep(was, before, line, now), notes_just(was, noted, joined)
+  require every promise in was {
+    not queue.downloads.has(promise.download)
+      or queue.downloads.get(promise.download) == before.downloads.get(promise.download)
+  }
+
+  claim can_keep(noted, queue, line, now)
+  claim every after: List<Promise> {
+    if honors_all(after, noted, queue, line, now) {
+      harms_nobody(was, after, joined, queue, line, now)
+    }
+  }
+
+  can_still_keep(was, noted, before, queue, line, now)
 }
 
 proof fn newcomer_pays_least(before: [Turn], after: [Turn], turn: Turn, line: Capacity) {
@@ -654,15 +667,18 @@ pub spec fn only_widens(before: Capacity, after: Capacity) -> Bool {
 pub proof fn wider_harms_nobody(
   was: [Promise],
   noted: [Promise],
-  after: [Promise],
   queue: Queue,
   narrow: Capacity,
   wide: Capacity,
   now: Moment,
 ) {
   require can_keep(was, queue, narrow, now), differ_in_joiners(was, noted)
-  require if can_keep(noted, queue, wide, now) { honors_all(after, noted, queue, wide, now) }
-  claim if only_widens(narrow, wide) { makes_nobody_late(was, after, queue, narrow, now) }
+  claim if only_widens(narrow, wide) { can_keep(noted, queue, wide, now) }
+  claim every after: List<Promise> {
+    if only_widens(narrow, wide) and honors_all(after, noted, queue, wide, now) {
+      makes_nobody_late(was, after, queue, narrow, now)
+    }
+  }
 
   if not only_widens(narrow, wide) { return }
   can_still_keep(was, noted, queue, queue, narrow, now)
@@ -685,17 +701,12 @@ pub proof fn backers_are_ignored(
   before: [Promise],
   after: [Promise],
   backed: [Promise],
-  joined: Int?,
   queue: Queue,
   line: Capacity,
   now: Moment,
 ) {
   require differ_in_backers(after, backed)
-  claim if harms_nobody(before, after, joined, queue, line, now) {
-    harms_nobody(before, backed, joined, queue, line, now)
-  }
-
-  claim if makes_nobody_late(before, after, queue, line, now) {
-    makes_nobody_late(before, backed, queue, line, now)
+  claim if honors_all(after, before, queue, line, now) {
+    honors_all(backed, before, queue, line, now)
   }
 }
