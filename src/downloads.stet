@@ -28,6 +28,8 @@ pub Queue is Json
 
 pub fn Queue.new() -> Queue { Queue {} }
 
+pub fn Queue.next_ticket(self) -> Int { @last_ticket + 1 }
+
 // Returns the visitor's ticket.
 pub fn Queue.request(
   edit self,
@@ -36,6 +38,7 @@ pub fn Queue.request(
   back: Moment,
   may_share: Bool = true,
 ) -> Int {
+  claim result == (old self).next_ticket()
   claim not (old @requests).has(result)
   claim @requests.get(result) is some(added) and added.name == name and added.back == back
   claim @downloads[@requests[result].download].link == link

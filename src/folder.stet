@@ -34,7 +34,7 @@ pub fn Folder.load(self) -> State {
     fail error.other("state.json is damaged: {e}")
   }
 
-  for ticket in canceled { state.visit((edit queue) => queue.remove(ticket)) }
+  for ticket in canceled { state.visit(:cancel, (edit queue) => queue.remove(ticket)) }
   state
 }
 

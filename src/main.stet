@@ -148,7 +148,7 @@ fn request(folder: Folder, local: Zone, name: Str, url: Str, visit: Visit) {
   back = visit.deadline(local)
   config = config_if_readable(folder)
   ticket = folder.change((edit state) => {
-    visits.change_queue(edit state, config, local, Clock.now(), (edit queue) => {
+    visits.change_queue(edit state, config, local, Clock.now(), :request, (edit queue) => {
       // If the file can't even be looked at, it's fetched again.
       may_share = check_for_sharing(folder, edit queue, link) catch _ { false }
       queue.request(name, link, back, may_share)
@@ -185,7 +185,7 @@ fn reschedule(folder: Folder, local: Zone, name: Str, ticket: Int, visit: Visit)
       config,
       local,
       Clock.now(),
-      rescheduled: ticket,
+      :reschedule(ticket),
       (edit queue) => {
         queue.reschedule(ticket, name, back) else fail no_such_ticket(ticket)
       },
@@ -212,7 +212,7 @@ fn cancel(folder: Folder, local: Zone, name: Str, ticket: Int) {
 
   config = config_if_readable(folder)
   folder.cancel(ticket, (edit state) => {
-    visits.change_queue(edit state, config, local, Clock.now(), (edit queue) => {
+    visits.change_queue(edit state, config, local, Clock.now(), :cancel, (edit queue) => {
       if not queue.cancel(ticket, name) { fail no_such_ticket(ticket) }
     })
   })

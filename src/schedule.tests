@@ -7,6 +7,7 @@ import ./planner
 import ./progress { Edition, Piece }
 import ./room { Room }
 import ./samples { hour, line, link, march }
+import ./state { VisitKind }
 import ./visitor { Visitor }
 import ./visits
 
@@ -30,6 +31,7 @@ fn World.request(edit self, file: Link, back: Moment, name: Str) -> Int {
     @config,
     Zone.new_utc(),
     @now,
+    :request,
     (edit queue) => queue.request(name, file, back),
   )
 }
@@ -50,6 +52,7 @@ fn World.cancel(edit self, ticket: Int) {
     @config,
     Zone.new_utc(),
     @now,
+    :cancel,
     (edit queue) => queue.cancel(ticket, name),
   )
 }
@@ -61,7 +64,7 @@ fn World.reschedule(edit self, ticket: Int, back: Moment, has_settings: Bool = t
     if has_settings { @config } else { none },
     Zone.new_utc(),
     @now,
-    rescheduled: ticket,
+    :reschedule(ticket),
     (edit queue) => queue.reschedule(ticket, name, back),
   )
 }
@@ -1497,14 +1500,10 @@ fn check_unplanned_visits(seed: u32) {
     file = world.state.queue.downloads[download].link
     if kind == 0 {
       world.reschedule(ticket, back, has_settings: false)
+    } else if kind == 1 {
+      world.visit_unplanned(:cancel, (edit queue) => { _ = queue.cancel(ticket, name) })
     } else {
-      world.visit_unplanned((edit queue) => {
-        if kind == 1 {
-          _ = queue.cancel(ticket, name)
-        } else {
-          _ = queue.request(visitor, file, back)
-        }
-      })
+      world.visit_unplanned(:request, (edit queue) => { _ = queue.request(visitor, file, back) })
     }
   }
 
@@ -1520,8 +1519,8 @@ test "after an outage, no visit with broken settings makes anyone else late, or 
   for n in 0..8 { check_unplanned_visits(seed +% u32(n)) }
 }
 
-fn World.visit_unplanned(edit self, apply: fn(edit Queue)) {
-  visits.change_queue(edit @state, none, Zone.new_utc(), @now, apply)
+fn World.visit_unplanned(edit self, kind: VisitKind, apply: fn(edit Queue)) {
+  visits.change_queue(edit @state, none, Zone.new_utc(), @now, kind, apply)
 }
 
 test "a request with broken settings doesn't get a missed promise's place in the line" {
@@ -1529,7 +1528,10 @@ test "a request with broken settings doesn't get a missed promise's place in the
   for day in [2, 3] { world.ask_with_size(180_000, march(day, 9h)) }
   expect world.begin() is none  // The worker's next turn puts the second promise on record.
   world.now = march(2, 11h)
-  world.visit_unplanned((edit queue) => { _ = queue.request("Caio", link("0"), march(3, 9h)) })
+  world.visit_unplanned(:request, (edit queue) => {
+    _ = queue.request("Caio", link("0"), march(3, 9h))
+  })
+
   expect world.begin() is none and world.payments() == [(2, 0), (3, 0)]
   world.now = march(3, 3m)
   expect world.listed_in_time() == [2]
@@ -1545,6 +1547,6 @@ test "a payer who missed their return and cancels with broken settings takes nob
   world.join(1, march(3, 9h), "Caio")
   world.now = march(2, 11h)
   expect world.listed_in_time() == [2]
-  world.visit_unplanned((edit queue) => { _ = queue.cancel(1, "Ana") })
+  world.visit_unplanned(:cancel, (edit queue) => { _ = queue.cancel(1, "Ana") })
   expect world.listed_in_time() == [2]
 }

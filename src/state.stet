@@ -54,16 +54,31 @@ data StateV1 {
 
 pub StateV1 is Json
 
-// The download of the ticket that was rescheduled, or else of a new one.
-pub spec fn State.asked_for(self, before: State, rescheduled: Int?) -> Int? {
-  @queue.requests.get(rescheduled else (before.queue.last_ticket + 1))?.download
+pub type VisitKind = request | reschedule(ticket: Int) | cancel
+
+// The ticket that the visit gives a return time, by the queue from before it.
+fn VisitKind.ticket(self, before: Queue) -> Int? {
+  match self {
+    :request => before.next_ticket()
+    :reschedule(ticket) => ticket
+    :cancel => none
+  }
+}
+
+// The download of the ticket that was made or rescheduled.
+pub spec fn State.asked_for(self, before: State, kind: VisitKind) -> Int? {
+  match kind {
+    :request => @queue.requests.get(before.queue.last_ticket + 1)?.download
+    :reschedule(ticket) => @queue.requests.get(ticket)?.download
+    :cancel => none
+  }
 }
 
 // Makes one visitor's change, and tells the next forecast which file may pay for it.
 pub fn State.visit<R: Owned, E>(
   edit self,
+  kind: VisitKind,
   apply: fn(edit Queue) -> R fails E,
-  rescheduled: Int? = none,
 ) -> R {
   claim every id, download in (old @queue).downloads {
     if succeeds and download.progress.stage is :fetching(_) and @queue.downloads.has(id) {
@@ -72,20 +87,18 @@ pub fn State.visit<R: Owned, E>(
   }
 
   claim if succeeds and (every was in old @promised { was.joiners is not :just_joined }) {
-    forecast.notes_just(old @promised, @promised, @asked_for(old self, rescheduled))
+    forecast.notes_just(old @promised, @promised, @asked_for(old self, kind))
   }
 
-  ticket = rescheduled else (@queue.last_ticket + 1)
+  asking = kind.ticket(@queue)
   outcome = apply(edit @queue)
-  joined: List<Int> = if @queue.requests.get(ticket) is some(request) {
+  joined: List<Int> = if asking is some(ticket) and @queue.requests.get(ticket) is some(request) {
     [request.download]
   } else {
     []
   }
 
-  prove every id: Int {
-    joined.has(id) == (@queue.requests.get(ticket)?.download == id)
-  }
+  prove every id: Int { joined.has(id) == (@asked_for(old self, kind) == id) }
 
   note_visit(edit @promised, joined)
   outcome
@@ -94,20 +107,20 @@ pub fn State.visit<R: Owned, E>(
 // Like `visit`, for when no forecast can be made first.
 pub fn State.visit_unplanned<R: Owned, E>(
   edit self,
-  apply: fn(edit Queue) -> R fails E,
-  rescheduled: Int?,
+  kind: VisitKind,
   now: Moment,
+  apply: fn(edit Queue) -> R fails E,
 ) -> R {
   // A payer who has missed their return can't carry the file on to a later one by canceling.
   for edit promise in @promised {
     if promise.due < now and not promise.has_payer_left(@queue) { promise.payer = none }
   }
 
-  ticket = rescheduled else (@queue.last_ticket + 1)
+  ticket = kind.ticket(@queue) else return @visit(kind, apply)
 
   // A new ticket counts as moved from long ago, so no promise that fell behind passes to it.
   was = @queue.requests.get(ticket)?.back else Moment.epoch()
-  outcome = @visit(apply, rescheduled)
+  outcome = @visit(kind, apply)
   if @queue.requests.get(ticket) is some(request) {
     if edit @promised.first_where(promise => promise.download == request.download)
         is some(promise) {

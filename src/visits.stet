@@ -6,7 +6,7 @@ import ./downloads { Queue }
 import ./forecast { Promise }
 import ./incoming { Outset }
 import ./planner
-import ./state { State }
+import ./state { State, VisitKind }
 import ./tariffs
 import ./visitor { Visitor }
 
@@ -78,8 +78,8 @@ pub fn change_queue<R: Owned, E>(
   config: Config?,
   local: Zone,
   now: Moment,
+  kind: VisitKind,
   apply: fn(edit Queue) -> R fails E,
-  rescheduled: Int? = none,
 ) -> R {
   claim if succeeds and config is some(settings) and not state.is_clock_behind(now) {
     outset = (old state).outset(now)
@@ -87,21 +87,21 @@ pub fn change_queue<R: Owned, E>(
     forecast.harms_nobody(
       planner.forecast_with(old state, outset, line).promised,
       outset.promises_from(state.promised),
-      state.asked_for(old state, rescheduled),
+      state.asked_for(old state, kind),
       outset.queue_from(state.queue),
       line,
       outset.at,
     )
   }
 
-  settings = config else return state.visit_unplanned(apply, rescheduled, now)
-  if state.is_clock_behind(now) { return state.visit_unplanned(apply, rescheduled, now) }
+  settings = config else return state.visit_unplanned(kind, now, apply)
+  if state.is_clock_behind(now) { return state.visit_unplanned(kind, now, apply) }
   change_between_forecasts(edit state, settings, local, now, (edit changed, edit line) => {
     spec before = changed
-    outcome = changed.visit(apply, rescheduled)
+    outcome = changed.visit(kind, apply)
 
     spec outset = before.outset(now)
-    spec joined = changed.asked_for(before, rescheduled)
+    spec joined = changed.asked_for(before, kind)
     prove forecast.notes_just(before.promised, changed.promised, joined)
     prove every promise in outset.promises_from(before.promised) {
       not changed.queue.downloads.has(promise.download)
