@@ -4,41 +4,13 @@
 // they were promised. Each promise is first booked as it stood, and all that's changed after that
 // has to fit in the room that's left. So no visitor makes another's file late, or makes it use paid
 // data.
-part forecast/payers, forecast/rules, forecast/turns, proofs/forecast
+part forecast/payers, forecast/promise, forecast/rules, forecast/turns, proofs/forecast
 
 import ./capacity { Capacity, Lane, Volume }
 import ./downloads { Queue, Request }
 import ./limits { Cost }
-import ./tariffs
+import ./tariffs { Tariff }
 import ./visitor { Visitor }
-
-// Whether a file that's listed for the free hours may start to pay, to be in time for a late
-// joiner.
-pub type Joiners =
-  | may_pay
-  | just_joined  // It may, whatever other visitors do before the next forecast.
-  | free_only    // It may not, since the room for that would come from another visitor's change.
-
-// A download will be ready by `due`, which is the return of the first visitor that it's in time
-// for.
-pub data Promise {
-  download: Int,
-  due: Moment,
-  shortfall: Volume = 0,  // What the free hours lack to hold the rest of the file and its cushion.
-  joiners: Joiners = :may_pay,
-  // The one that it's planned for. An older build's promise has none, and no payer.
-  ticket: Int = 0,
-  payer: Visitor? = none,
-  // Its tickets that were made or rescheduled while no forecast could be made, oldest first.
-  moves: List<Move>? = none,
-  // What it stood on before it was changed during a piece that hasn't arrived, newest first.
-  backers: List<Backer>? = none,
-}
-
-pub data Move { ticket: Int, was: Moment }
-
-// This visitor was paying to have the file ready by `due`.
-pub data Backer { payer: Visitor, due: Moment }
 
 // `free` and `paid` add up to the rest of the file. `ready_at` is none if it's beyond the horizon.
 pub data Prediction { download: Int, free: Size, paid: Size, ready_at: Moment? }

@@ -170,7 +170,7 @@ fn choose(
 fn purpose_of(call: Call, state: State, config: Config) -> Purpose {
   progress = state.queue.downloads[call.download].progress
   if not progress.is_large(config.small_file.bytes) { return :small }
-  promise = state.promised.first_where(promise => promise.download == call.download)
+  promise = state.promise_for(call.download)
   :large(promise?.payer else panic("a file only gets paid data for a visitor's return"))
 }
 

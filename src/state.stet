@@ -3,7 +3,7 @@ import json { Json }
 import time
 import ./config { Config }
 import ./downloads { Queue }
-import ./forecast { Backer, Move, Promise }
+import ./forecast { Move, Promise }
 import ./incoming { Incoming, Outset }
 import ./ledger { Ledger }
 import ./progress { Progress }
@@ -53,6 +53,10 @@ data StateV1 {
 }
 
 pub StateV1 is Json
+
+pub fn State.promise_for(self, download: Int) -> edit Promise? {
+  @promised.first_where(promise => promise.download == download)
+}
 
 pub type VisitKind = request | reschedule(ticket: Int) | cancel
 
@@ -111,20 +115,15 @@ pub fn State.visit_unplanned<R: Owned, E>(
   now: Moment,
   apply: fn(edit Queue) -> R fails E,
 ) -> R {
-  // A payer who has missed their return can't carry the file on to a later one by canceling.
-  for edit promise in @promised {
-    if promise.due < now and not promise.has_payer_left(@queue) { promise.payer = none }
-  }
-
+  for edit promise in @promised { promise.release_missed_payer(@queue, now) }
   ticket = kind.ticket(@queue) else return @visit(kind, apply)
 
   // A new ticket counts as moved from long ago, so no promise that fell behind passes to it.
   was = @queue.requests.get(ticket)?.back else Moment.epoch()
   outcome = @visit(kind, apply)
   if @queue.requests.get(ticket) is some(request) {
-    if edit @promised.first_where(promise => promise.download == request.download)
-        is some(promise) {
-      promise.moves = (promise.moves else []) + [Move { ticket, was }]
+    if edit @promise_for(request.download) is some(promise) {
+      promise.note_move(Move { ticket, was })
     }
   }
 
@@ -186,24 +185,11 @@ pub fn State.outset(self, now: Moment) -> Outset {
   Outset { at: now }
 }
 
-pub fn State.promise_for(self, download: Int) -> Promise? {
-  @promised.first_where(promise => promise.download == download)
-}
-
-// A forecast counts on the piece that's on its way, so it may pass the file to a payer or a time
-// that has no room for that piece again. `was` is its promise from before, to fall back on if it's
-// lost.
-pub fn State.keep_backers(edit self, was: Promise?) {
+pub fn State.keep_backers(edit self, was: Promise) {
   claim identical(self, State { ..old self, promised: @promised })
   claim forecast.differ_in_backers(old @promised, @promised)
 
-  Promise { download, due, payer: some(payer), backers, .. } = was else return
-  edit promise = @promised.first_where(promise => promise.download == download) else return
-  promise.backers = if promise.payer == payer and promise.due == due {
-    backers
-  } else {
-    [Backer { payer, due }] + (backers else [])
-  }
+  if edit @promise_for(was.download) is some(promise) { promise.keep_backers(was) }
 }
 
 // This holds stuck downloads to a fifteenth of the line's time, where a forecast leaves a tenth.
@@ -225,12 +211,7 @@ pub fn State.end_call(
 
   fetched = @queue.downloads[id].progress.have() - had
   if fetched > 0 {
-    if edit @promised.first_where(promise => promise.download == id) is some(promise) {
-      promise.backers = none
-
-      // The free hours no longer lack what has been paid for.
-      if tariff is :paid(_) { promise.shortfall = max(promise.shortfall - fetched, 0) }
-    }
+    if edit @promise_for(id) is some(promise) { promise.note_arrival(fetched, tariff) }
   }
 
   if was_stuck {

@@ -61,7 +61,7 @@ fn plan_again(edit state: State, outset: Outset, line: Capacity, under_way: Prom
 
   promised = planner.forecast_with(state, outset, line).promised
   state.promised = outset.promises_to_record(promised)
-  state.keep_backers(under_way)
+  if under_way is some(was) { state.keep_backers(was) }
 
   proof forecast.backers_are_ignored(
     outset.promises_from((old state).promised),

@@ -1,39 +1,6 @@
 // Who pays for each turn, and whether their limit has room for it.
 part of forecast
 
-// A promise that fell behind passes on by the old times, or a new one would get ahead of other
-// files.
-fn Promise.return_of(self, ticket: Int, request: Request) -> Moment {
-  moves = @moves else return request.back
-  moves.first_where(move => move.ticket == ticket)?.was else request.back
-}
-
-// The same promise, for this ticket's return and at its visitor's cost.
-fn Promise.passed_to(self, ticket: Int, request: Request) -> Promise {
-  Promise { ..self, due: @return_of(ticket, request), ticket, payer: Visitor(request.name) }
-}
-
-// The tickets for a promised download that are due with it or after it, in that order.
-fn Promise.next_tickets(self, queue: Queue) -> List<Int> {
-  queue.requests
-    .filter_map((ticket, request) => {
-      if request.download == @download and @return_of(ticket, request) >= @due {
-        ticket
-      } else {
-        none
-      }
-    })
-    .sorted_by(ticket => @return_of(ticket, queue.requests[ticket]))
-}
-
-fn Promise.is_paid_by(self, key: Str) -> Bool { @payer is some(payer) and payer.key == key }
-
-pub fn Promise.has_payer_left(self, queue: Queue) -> Bool {
-  not queue.requests.any((_, request) => {
-    request.download == @download and @is_paid_by(Visitor(request.name).key)
-  })
-}
-
 // Whether its payer's limit has room for it, beside their other files.
 fn Turn.can_be_paid(self, turns: [Turn], capacity: Capacity) -> Bool {
   proved require is_in_order(turns), every supply: Supply { is_within(turns, capacity, supply) }
