@@ -102,6 +102,7 @@ fn book_promised(queue: Queue, promised: [Promise], capacity: Capacity, now: Mom
   turns
 }
 
+// If it doesn't fit as it stood, the soonest return that fits leaves the fewest visitors late.
 fn book_again(
   edit turns: List<Turn>,
   promise: Promise,
@@ -117,24 +118,9 @@ fn book_again(
   }
 
   if book(edit turns, promise, queue, capacity, now) { return }
-  for ticket in promise.next_tickets(queue) {
-    passed = promise.passed_to(ticket, queue.requests[ticket])
-    if promise.has_payer_left(queue)
-        and book(
-          edit turns,
-          Promise { ..promise, due: passed.due, moves: none },
-          queue,
-          capacity,
-          now,
-        ) {
-      return
-    }
-
-    if book(edit turns, passed, queue, capacity, now) { return }
-    for Backer { payer, due } in promise.backers else [] {
-      if due <= passed.due and book(edit turns, Promise { ..passed, payer }, queue, capacity, now) {
-        return
-      }
+  for next in promise.next_returns(queue) {
+    for fallback in promise.fallbacks(next, queue) {
+      if book(edit turns, fallback, queue, capacity, now) { return }
     }
   }
 }

@@ -117,14 +117,10 @@ pub fn State.visit_unplanned<R: Owned, E>(
 ) -> R {
   for edit promise in @promised { promise.release_missed_payer(@queue, now) }
   ticket = kind.ticket(@queue) else return @visit(kind, apply)
-
-  // A new ticket counts as moved from long ago, so no promise that fell behind passes to it.
-  was = @queue.requests.get(ticket)?.back else Moment.epoch()
+  move = Move { ticket, was: @queue.requests.get(ticket)?.back }
   outcome = @visit(kind, apply)
   if @queue.requests.get(ticket) is some(request) {
-    if edit @promise_for(request.download) is some(promise) {
-      promise.note_move(Move { ticket, was })
-    }
+    if edit @promise_for(request.download) is some(promise) { promise.note_move(move) }
   }
 
   outcome

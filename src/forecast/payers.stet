@@ -40,7 +40,7 @@ fn change_payer(edit turns: List<Turn>, turn: Turn, queue: Queue, capacity: Capa
   claim is_settled(turns, queue, capacity, now) and keeps_as_much(old turns, turns, queue, capacity)
   claim changes_only(old turns, turns, turn.promise.download)
 
-  ticket = turn.promise.next_tickets(queue).first() else panic("every turn has a visitor")
+  ticket = turn.promise.next_returns(queue).first()?.ticket else panic("every turn has a visitor")
   payer = Visitor(queue.requests[ticket].name)
   var next = Turn { ..turn, promise: Promise { ..turn.promise, ticket, payer } }
   proof own_room_fits(turns, turn, queue, capacity, now)

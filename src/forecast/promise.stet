@@ -25,7 +25,19 @@ pub type Joiners =
   | just_joined  // It may, whatever other visitors do before the next forecast.
   | free_only    // It may not, since the room for that would come from another visitor's change.
 
-pub data Move { ticket: Int, was: Moment }
+// `was` is the ticket's old return time, or none if the ticket is new.
+pub data Move { ticket: Int, was: Moment? }
+
+// In state.json, a new ticket's old time is written as the epoch.
+pub data SavedMove { ticket: Int, was: Moment }
+
+pub Move is StandIn {
+  fn stand_in(self) -> SavedMove { SavedMove { ticket: @ticket, was: @was else Moment.epoch() } }
+
+  fn from_stand_in(take saved: SavedMove) -> Move? {
+    Move { ticket: saved.ticket, was: if saved.was == Moment.epoch() { none } else { saved.was } }
+  }
+}
 
 // This visitor was paying to have the file ready by `due`.
 pub data Backer { payer: Visitor, due: Moment }
@@ -67,27 +79,52 @@ pub fn Promise.note_arrival(edit self, bytes: Int, tariff: Tariff) {
   if tariff is :paid(_) { @shortfall = max(@shortfall - bytes, 0) }
 }
 
-// A promise that fell behind passes on by the old times, or a new one would get ahead of other
-// files.
-fn Promise.return_of(self, ticket: Int, request: Request) -> Moment {
+// A promise that fell behind passes on by the old times, and never to a new ticket, or that visitor
+// would get ahead of other files.
+fn Promise.return_of(self, ticket: Int, request: Request) -> Moment? {
   moves = @moves else return request.back
-  moves.first_where(move => move.ticket == ticket)?.was else request.back
+  if moves.first_where(move => move.ticket == ticket) is some(move) {
+    move.was
+  } else {
+    request.back
+  }
 }
 
-// The tickets for a promised download that are due with it or after it, in that order.
-fn Promise.next_tickets(self, queue: Queue) -> List<Int> {
+data Return { ticket: Int, due: Moment }
+
+// The returns of a promised download's visitors that are due with it or after it, in that order.
+fn Promise.next_returns(self, queue: Queue) -> List<Return> {
   queue.requests
     .filter_map((ticket, request) => {
-      if request.download == @download and @return_of(ticket, request) >= @due {
-        ticket
-      } else {
-        none
-      }
+      if request.download != @download { return none }
+      due = try @return_of(ticket, request)
+      if due >= @due { Return { ticket, due } } else { none }
     })
-    .sorted_by(ticket => @return_of(ticket, queue.requests[ticket]))
+    .sorted_by(next => next.due)
 }
 
-// The same promise, for this ticket's return and at its visitor's cost.
+// The same promise, for this ticket and at its visitor's cost.
 fn Promise.passed_to(self, ticket: Int, request: Request) -> Promise {
-  Promise { ..self, due: @return_of(ticket, request), ticket, payer: Visitor(request.name) }
+  Promise { ..self, ticket, payer: Visitor(request.name) }
+}
+
+// The ways to serve a return when the promise no longer fits as it stood, best first.
+fn Promise.fallbacks(self, next: Return, queue: Queue) -> List<Promise> {
+  put_off = Promise { ..self, due: next.due }
+  passed = put_off.passed_to(next.ticket, queue.requests[next.ticket])
+  var ways = List<Promise>()
+
+  // A payer who has canceled goes on paying. That comes first, since the visitor's limit may be
+  // promised to files that aren't booked yet. `change_payers` sees later if they have room.
+  if @has_payer_left(queue) { ways.push(put_off) }
+
+  // The usual way is for the visitor to pay for their own return.
+  ways.push(passed)
+
+  // A backer only pays if the visitor can't, and for no earlier return than they were paying for.
+  for Backer { payer, due } in @backers else [] {
+    if due <= next.due { ways.push(Promise { ..passed, payer }) }
+  }
+
+  ways
 }
