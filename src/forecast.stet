@@ -6,6 +6,7 @@
 // data.
 part forecast/payers, forecast/promise, forecast/rules, forecast/turns, proofs/forecast
 
+import json { Json }
 import ./capacity { Capacity, Lane, Volume }
 import ./downloads { Queue, Request }
 import ./limits { Cost }
@@ -242,7 +243,7 @@ fn bring_forward(
 
   // Someone else may be paying for them, but not for more than before.
   if next.share.paid > turn.share.paid {
-    if was.joiners is :free_only { return false }
+    if was.permit is :free_only { return false }
     next.promise.payer = Visitor(request.name)
   }
 
@@ -339,13 +340,13 @@ fn admit(
     wanted = Promise {
       download,
       due: back,
-      joiners: held?.joiners else :may_pay,
+      permit: held?.permit else :may_pay,
       backers: held?.backers,
     }.passed_to(ticket, request)
 
     turn = offer(turns, wanted, queue, capacity, now) else continue
     if not turn.can_be_paid(turns, capacity) { continue }
-    if turn.share.paid > 0 and wanted.joiners is :free_only {
+    if turn.share.paid > 0 and wanted.permit is :free_only {
       kept_free.add(download)
       continue
     }
@@ -363,7 +364,7 @@ fn admit(
 }
 
 // A new deadline makes no difference to a file that stays free, and within the same free hours.
-fn Turn.has_moved(self, was: Promise, capacity: Capacity) -> Bool {
+fn Turn.takes_other_room(self, was: Promise, capacity: Capacity) -> Bool {
   @promise.due != was.due and (@share.paid > 0 or @holds.free != capacity.free.bytes_by(was.due))
 }
 
@@ -393,10 +394,11 @@ fn rank(
     _ = tickets.get_or_insert((request.download, request.back), ticket)
   }
 
-  // After a move, a file that pays may have taken all that a later, free file had to spare. It goes
-  // behind, or the slightest delay would make the free one pay.
+  // Once a file takes other room, one that pays may have all that a later, free file had to spare.
+  // It goes behind, or the slightest delay would make the free one pay.
   puts_free_first = turns.any(turn => {
-    places.get(turn.promise.download) is some(place) and turn.has_moved(promised[place], capacity)
+    places.get(turn.promise.download) is some(place)
+      and turn.takes_other_room(promised[place], capacity)
   })
 
   turns.sorted_by(turn => {
@@ -404,7 +406,7 @@ fn rank(
     place = places.get(download) else promised.size
     is_new = promised.get(place) is some(was)
       and if standing.has(download) {
-        due < was.due and turn.has_moved(was, capacity)
+        due < was.due and turn.takes_other_room(was, capacity)
       } else {
         due != was.due
       }
@@ -430,7 +432,7 @@ pub fn predict(queue: Queue, promised: [Promise], capacity: Capacity, now: Momen
     honors_all(result.promised, promised, queue, capacity, now)
   }
 
-  claim every promise in result.promised { promise.joiners is not :just_joined }
+  claim every promise in result.promised { promise.permit is not :just_asked }
 
   // A promised file is listed to pay just what its promise says.
   claim every promise in result.promised {
@@ -471,7 +473,7 @@ pub fn predict(queue: Queue, promised: [Promise], capacity: Capacity, now: Momen
   ranked = rank(turns, queue, promised, standing, capacity)
   in_time = ranked.map(turn => Promise {
     ..turn.promise,
-    joiners: if kept_free.has(turn.promise.download) { :free_only } else { :may_pay },
+    permit: if kept_free.has(turn.promise.download) { :free_only } else { :may_pay },
   })
 
   proof promises_match(turns, ranked, promised, in_time, queue, capacity, now)
@@ -506,7 +508,11 @@ pub fn predict(queue: Queue, promised: [Promise], capacity: Capacity, now: Momen
 // another that pays. So while the same promises stand, none is put on record with a larger
 // shortfall. While the line lags, none gets a smaller one either, or the lag would never be made
 // up.
-pub fn without_setbacks(before: [Promise], after: [Promise], is_lagging: Bool) -> List<Promise> {
+pub fn with_steady_shortfalls(
+  before: [Promise],
+  after: [Promise],
+  is_lagging: Bool,
+) -> List<Promise> {
   claim have_same_deadlines(result, after)
 
   is_same = before.map(was => (was.download, was.due))

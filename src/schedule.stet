@@ -294,7 +294,7 @@ pub fn begin_call(edit state: State, config: Config, local: Zone, now: Moment) -
   prove forecast.keeps_order((old state).promised, promised)
   prove every id: Int { predictions.count(plan => plan.download == id) <= 1 }
   state.incoming = none  // There's only one worker, so any that's still on record was cut off.
-  state.promised = forecast.without_setbacks(state.promised, promised, lag > 0)
+  state.promised = forecast.with_steady_shortfalls(state.promised, promised, lag > 0)
   proof forecast.shortfalls_are_ignored(
     state.promised,
     promised,

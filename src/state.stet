@@ -90,21 +90,22 @@ pub fn State.visit<R: Owned, E>(
     }
   }
 
-  claim if succeeds and (every was in old @promised { was.joiners is not :just_joined }) {
+  claim if succeeds and (every was in old @promised { was.permit is not :just_asked }) {
     forecast.notes_just(old @promised, @promised, @asked_for(old self, kind))
   }
 
   asking = kind.ticket(@queue)
   outcome = apply(edit @queue)
-  joined: List<Int> = if asking is some(ticket) and @queue.requests.get(ticket) is some(request) {
+  asked_for: List<Int> = if asking is some(ticket)
+      and @queue.requests.get(ticket) is some(request) {
     [request.download]
   } else {
     []
   }
 
-  prove every id: Int { joined.has(id) == (@asked_for(old self, kind) == id) }
+  prove every id: Int { asked_for.has(id) == (@asked_for(old self, kind) == id) }
 
-  note_visit(edit @promised, joined)
+  note_visit(edit @promised, asked_for)
   outcome
 }
 
@@ -129,7 +130,7 @@ pub fn State.visit_unplanned<R: Owned, E>(
 // A larger grant counts as asking again for each of the visitor's late tickets.
 pub fn State.grant(edit self, config: Config, today: time.Date, visitor: Visitor, bytes: Size) {
   claim ledger.grants(old @ledger, @ledger, config, today, visitor.key, bytes)
-  claim forecast.differ_in_joiners(old @promised, @promised)
+  claim forecast.differ_in_permits(old @promised, @promised)
 
   month = tariffs.billing_month(config, today)
   is_larger = bytes > @ledger.account(visitor.key).extra(config, month)
@@ -145,13 +146,13 @@ pub fn State.grant(edit self, config: Config, today: time.Date, visitor: Visitor
   note_visit(edit @promised, late.map(request => request.download))
 }
 
-fn note_visit(edit promised: List<Promise>, joined: [Int]) {
+fn note_visit(edit promised: List<Promise>, asked_for: [Int]) {
   claim promised.size == old promised.size
   claim every at, was in old promised {
     promised[at] == Promise {
       ..was,
-      joiners: if joined.has(was.download) or was.joiners is :just_joined {
-        :just_joined
+      permit: if asked_for.has(was.download) or was.permit is :just_asked {
+        :just_asked
       } else {
         :free_only
       },
@@ -159,10 +160,10 @@ fn note_visit(edit promised: List<Promise>, joined: [Int]) {
   }
 
   for edit promise in promised {
-    if joined.has(promise.download) {
-      promise.joiners = :just_joined
-    } else if promise.joiners is :may_pay {
-      promise.joiners = :free_only
+    if asked_for.has(promise.download) {
+      promise.permit = :just_asked
+    } else if promise.permit is :may_pay {
+      promise.permit = :free_only
     }
   }
 }

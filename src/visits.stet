@@ -40,7 +40,7 @@ fn plan_first(edit state: State, config: Config, local: Zone, outset: Outset) ->
     outset.at,
   )
   claim every promise in state.promised {
-    promise.joiners is not :just_joined and forecast.is_fetching(state.queue, promise.download)
+    promise.permit is not :just_asked and forecast.is_fetching(state.queue, promise.download)
   }
 
   plan = planner.make_plan(state, config, local, outset)
@@ -101,18 +101,18 @@ pub fn change_queue<R: Owned, E>(
     outcome = changed.visit(kind, apply)
 
     spec outset = before.outset(now)
-    spec joined = changed.asked_for(before, kind)
-    prove forecast.notes_just(before.promised, changed.promised, joined)
+    spec asked_for = changed.asked_for(before, kind)
+    prove forecast.notes_just(before.promised, changed.promised, asked_for)
     prove every promise in outset.promises_from(before.promised) {
       not changed.queue.downloads.has(promise.download)
         or changed.queue.downloads.get(promise.download)
           == before.queue.downloads.get(promise.download)
     }
 
-    proof forecast.only_joined_pays(
+    proof forecast.only_asked_for_pays(
       outset.promises_from(before.promised),
       outset.promises_from(changed.promised),
-      joined,
+      asked_for,
       outset.queue_from(before.queue),
       outset.queue_from(changed.queue),
       line,

@@ -8,7 +8,7 @@ pub data Promise {
   download: Int,
   due: Moment,
   shortfall: Volume = 0,  // What the free hours lack to hold the rest of the file and its cushion.
-  joiners: Joiners = :may_pay,
+  permit: PayPermit = :may_pay,
   ticket: Int = 0,  // The one that it's planned for, or 0 if an older build didn't save that.
   // There's none if an older build didn't save one, or after `release_missed_payer`.
   payer: Visitor? = none,
@@ -18,12 +18,18 @@ pub data Promise {
   backers: List<Backer>? = none,
 }
 
-// Whether a file that's listed for the free hours may start to pay, to be in time for a late
-// joiner.
-pub type Joiners =
+// Whether a file that's listed for the free hours may start to pay, to serve a late ticket.
+pub type PayPermit =
   | may_pay
-  | just_joined  // It may, whatever other visitors do before the next forecast.
-  | free_only    // It may not, since the room for that would come from another visitor's change.
+  // It may, whatever other visitors do before the next forecast. A request, a reschedule and a late
+  // visitor's larger grant all count as asking for the file.
+  | just_asked
+  // It may not, since the room for that would come from another visitor's change.
+  | free_only
+
+// state.json keeps the names from when only a joiner could ask.
+pub Promise is Json { permit as "joiners" }
+pub PayPermit is Json { just_asked as "just_joined" }
 
 // `was` is the ticket's old return time, or none if the ticket is new.
 pub data Move { ticket: Int, was: Moment? }

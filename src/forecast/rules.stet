@@ -118,11 +118,11 @@ pub spec fn honors_all(
   }
 }
 
-// Nobody who was promised a file in time turns late, and no free file pays unless it was joined.
+// Nobody who was promised a file in time turns late, and no free file pays unless it was asked for.
 pub spec fn harms_nobody(
   before: [Promise],
   after: [Promise],
-  joined: Int?,
+  asked_for: Int?,
   queue: Queue,
   line: Capacity,
   now: Moment,
@@ -133,7 +133,7 @@ pub spec fn harms_nobody(
     if was.is_owed(queue, now) {
       any promise in after {
         promise.honors(was, queue, line)
-          and (promise.pays(line) == 0 or was.pays(line) > 0 or joined == was.download)
+          and (promise.pays(line) == 0 or was.pays(line) > 0 or asked_for == was.download)
       }
     }
   }
@@ -156,7 +156,7 @@ pub spec fn makes_nobody_late(
 }
 
 spec fn Promise.is_kept_free(self, line: Capacity) -> Bool {
-  @pays(line) == 0 and @joiners is :free_only
+  @pays(line) == 0 and @permit is :free_only
 }
 
 // The most that the other promised downloads may take of the free hours before this time.

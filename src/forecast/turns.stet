@@ -92,7 +92,7 @@ fn offer(turns: [Turn], wanted: Promise, queue: Queue, capacity: Capacity, now: 
     is_room(turns, capacity, wanted.download, wanted.due, :free, turn.booked.free)
   }
 
-  claim if result is some(turn) and turn.share.paid == 0 { turn.promise.joiners == wanted.joiners }
+  claim if result is some(turn) and turn.share.paid == 0 { turn.promise.permit == wanted.permit }
   claim if wanted.has_room(turns, queue, capacity, now) {
     result is some(turn) and turn.is_just(wanted, queue, capacity)
   }
@@ -115,8 +115,8 @@ fn offer(turns: [Turn], wanted: Promise, queue: Queue, capacity: Capacity, now: 
   whole = need + capacity.cushion
   room.free = min(room.free, max(whole - wanted.shortfall, max(need - room.paid, 0)))
   share = try split(need, room)
-  joiners = if share.paid > 0 { Joiners.may_pay } else { wanted.joiners }
-  promise = Promise { ..wanted, shortfall: whole - room.free, joiners, moves: none }
+  permit = if share.paid > 0 { PayPermit.may_pay } else { wanted.permit }
+  promise = Promise { ..wanted, shortfall: whole - room.free, permit, moves: none }
   paid = capacity.padded(share.paid)
   Turn {
     promise,

@@ -56,7 +56,7 @@ spec fn Turn.is_right(self, queue: Queue, line: Capacity, now: Moment) -> Bool {
     and @share.paid == max(need - @booked.free, 0)
     and @holds.is_line_by(line, @promise.due)
     and need <= @holds.free + @holds.paid - line.overhead
-    and (@share.paid == 0 or @promise.due <= now + tariffs.horizon and @promise.joiners is :may_pay)
+    and (@share.paid == 0 or @promise.due <= now + tariffs.horizon and @promise.permit is :may_pay)
 }
 
 spec fn is_sound(turns: [Turn], queue: Queue, line: Capacity, now: Moment) -> Bool {
@@ -297,7 +297,7 @@ proof fn promises_match(
     is_permutation(ranked, turns),
     in_time.size == ranked.size
   require every at, turn in ranked {
-    in_time[at] == Promise { ..turn.promise, joiners: in_time[at].joiners }
+    in_time[at] == Promise { ..turn.promise, permit: in_time[at].permit }
   }
 
   claim every id: Int {
@@ -516,7 +516,7 @@ proof fn can_still_keep(
   line: Capacity,
   now: Moment,
 ) {
-  require can_keep(was, before, line, now), differ_in_joiners(was, promised)
+  require can_keep(was, before, line, now), differ_in_permits(was, promised)
   require every promise in was {
     not after.downloads.has(promise.download)
       or after.downloads.get(promise.download) == before.downloads.get(promise.download)
@@ -530,24 +530,24 @@ proof fn can_still_keep(
   }
 }
 
-pub spec fn notes_just(before: [Promise], noted: [Promise], joined: Int?) -> Bool {
+pub spec fn notes_just(before: [Promise], noted: [Promise], asked_for: Int?) -> Bool {
   noted.size == before.size and every at, was in before {
     noted[at]
-      == Promise { ..was, joiners: if joined == was.download { :just_joined } else { :free_only } }
+      == Promise { ..was, permit: if asked_for == was.download { :just_asked } else { :free_only } }
   }
 }
 
 // After a visit the promises can still be kept, and any forecast that honors them harms nobody.
-pub proof fn only_joined_pays(
+pub proof fn only_asked_for_pays(
   was: [Promise],
   noted: [Promise],
-  joined: Int?,
+  asked_for: Int?,
   before: Queue,
   queue: Queue,
   line: Capacity,
   now: Moment,
 ) {
-  require can_keep(was, before, line, now), notes_just(was, noted, joined)
+  require can_keep(was, before, line, now), notes_just(was, noted, asked_for)
   require every promise in was {
     not queue.downloads.has(promise.download)
       or queue.downloads.get(promise.download) == before.downloads.get(promise.download)
@@ -556,7 +556,7 @@ pub proof fn only_joined_pays(
   claim can_keep(noted, queue, line, now)
   claim every after: List<Promise> {
     if honors_all(after, noted, queue, line, now) {
-      harms_nobody(was, after, joined, queue, line, now)
+      harms_nobody(was, after, asked_for, queue, line, now)
     }
   }
 
@@ -650,9 +650,9 @@ proof fn payer_is_ignored(
   }
 }
 
-pub spec fn differ_in_joiners(before: [Promise], after: [Promise]) -> Bool {
+pub spec fn differ_in_permits(before: [Promise], after: [Promise]) -> Bool {
   after.size == before.size
-    and every at, was in before { after[at] == Promise { ..was, joiners: after[at].joiners } }
+    and every at, was in before { after[at] == Promise { ..was, permit: after[at].permit } }
 }
 
 // Whether nothing has changed, but that some visitors have more of their limit left.
@@ -672,7 +672,7 @@ pub proof fn wider_harms_nobody(
   wide: Capacity,
   now: Moment,
 ) {
-  require can_keep(was, queue, narrow, now), differ_in_joiners(was, noted)
+  require can_keep(was, queue, narrow, now), differ_in_permits(was, noted)
   claim if only_widens(narrow, wide) { can_keep(noted, queue, wide, now) }
   claim every after: List<Promise> {
     if only_widens(narrow, wide) and honors_all(after, noted, queue, wide, now) {
