@@ -20,12 +20,12 @@ pub fn limits_at(state: State, config: Config, local: Zone, now: Moment) -> Limi
 const max_lag = 30
 type Lag = Int where 0 <= it <= max_lag
 
-// The line as if its current or next window had begun `lag` seconds sooner.
-fn line_at(state: State, config: Config, local: Zone, now: Moment, lag: Lag) -> Capacity {
+// The capacity as if the current or next window had begun `lag` seconds sooner.
+fn capacity_at(state: State, config: Config, local: Zone, now: Moment, lag: Lag) -> Capacity {
   var windows = tariffs.windows(config, local, now)
   if edit windows.first() is some(window) { window.start -= 1s * lag }
-  line = capacity.estimate(config, windows, state.ledger, state.room)
-  Capacity { ..line, limits: limits_at(state, config, local, now) }
+  estimated = capacity.estimate(config, windows, state.ledger, state.room)
+  Capacity { ..estimated, limits: limits_at(state, config, local, now) }
 }
 
 // The fewest seconds that undo the most setbacks. Any more would go to newcomers.
@@ -48,15 +48,15 @@ fn least_lag(setbacks: [Promise], now: Moment, setbacks_with: fn(Lag) -> List<Pr
   least
 }
 
-pub data Plan { lag: Lag, line: Capacity, forecast: Forecast }
+pub data Plan { lag: Lag, capacity: Capacity, forecast: Forecast }
 
 pub fn make_plan(state: State, config: Config, local: Zone, outset: Outset) -> Plan {
-  claim identical(result.line, line_at(state, config, local, outset.at, result.lag))
-  claim identical(result.forecast, forecast_with(state, outset, result.line))
+  claim identical(result.capacity, capacity_at(state, config, local, outset.at, result.lag))
+  claim identical(result.forecast, forecast_with(state, outset, result.capacity))
   claim if outset.piece is none {
     identical(
       result.forecast,
-      forecast.predict(state.queue, state.promised, result.line, outset.at),
+      forecast.predict(state.queue, state.promised, result.capacity, outset.at),
     )
   }
 
@@ -64,23 +64,23 @@ pub fn make_plan(state: State, config: Config, local: Zone, outset: Outset) -> P
   Outset { at: now, piece } = outset
   queue = if piece is none { state.queue } else { outset.queue_from(state.queue) }
   promised = if piece is none { state.promised } else { outset.promises_from(state.promised) }
-  line = line_at(state, config, local, now, 0)
-  predicted = forecast.predict(queue, promised, line, now)
+  capacity = capacity_at(state, config, local, now, 0)
+  predicted = forecast.predict(queue, promised, capacity, now)
   lag = least_lag(predicted.setbacks, now, lag => {
-    forecast.setbacks(queue, promised, line_at(state, config, local, now, lag), now)
+    forecast.setbacks(queue, promised, capacity_at(state, config, local, now, lag), now)
   })
 
-  if lag == 0 { return Plan { lag, line, forecast: predicted } }
-  longer = line_at(state, config, local, now, lag)
-  Plan { lag, line: longer, forecast: forecast.predict(queue, promised, longer, now) }
+  if lag == 0 { return Plan { lag, capacity, forecast: predicted } }
+  longer = capacity_at(state, config, local, now, lag)
+  Plan { lag, capacity: longer, forecast: forecast.predict(queue, promised, longer, now) }
 }
 
 // A plan's forecast, for a capacity that's already been chosen.
-pub fn forecast_with(state: State, outset: Outset, line: Capacity) -> Forecast {
-  claim forecast.can_keep(result.promised, outset.queue_from(state.queue), line, outset.at)
+pub fn forecast_with(state: State, outset: Outset, capacity: Capacity) -> Forecast {
+  claim forecast.can_keep(result.promised, outset.queue_from(state.queue), capacity, outset.at)
 
   promised = outset.promises_from(state.promised)
-  forecast.predict(outset.queue_from(state.queue), promised, line, outset.at)
+  forecast.predict(outset.queue_from(state.queue), promised, capacity, outset.at)
 }
 
 // The forecast that visitors see, at any moment.

@@ -103,9 +103,14 @@ fn due_pieces(
   }
 
   // If those who were promised the free hours can't use them, they go to bytes that would be paid.
-  paid = predicted.filter_map(plan => { due_piece(queue, plan.download, plan.paid, longest, now) })
+  paid = predicted.filter_map(prediction => {
+    due_piece(queue, prediction.download, prediction.paid, longest, now)
+  })
+
   if tariff is :paid(_) { return paid }
-  predicted.filter_map(plan => due_piece(queue, plan.download, plan.free, longest, now)) + paid
+  predicted.filter_map(
+    prediction => due_piece(queue, prediction.download, prediction.free, longest, now)
+  ) + paid
 }
 
 // Takes the first job that isn't stuck, unless the stuck ones before it are owed a turn.
@@ -128,12 +133,15 @@ fn choose(
   now: Moment,
 ) -> Call? {
   claim if result is some(call) and call.tariff is :paid(_) and call.length > 0 {
-    any plan in predicted { plan.download == call.download and call.length <= plan.paid }
+    any prediction in predicted {
+      prediction.download == call.download and call.length <= prediction.paid
+    }
   }
 
   claim if result is none and may_use_free_hours(state, config, local, now) {
-    every plan in predicted {
-      plan.free + plan.paid == 0 or not state.queue.downloads[plan.download].progress.is_due(now)
+    every prediction in predicted {
+      prediction.free + prediction.paid == 0
+        or not state.queue.downloads[prediction.download].progress.is_due(now)
     }
   }
 
@@ -146,7 +154,7 @@ fn choose(
   var lookups = due_lookups(state.queue, tariff, now)
   if tariff is :paid(_)
       and not lookups.is_empty()
-      and predicted.any(plan => plan.paid > 0)
+      and predicted.any(prediction => prediction.paid > 0)
       and not can_spare_lookup(state, config, local, now) {
     lookups.clear()
   }
@@ -260,7 +268,7 @@ pub fn begin_call(edit state: State, config: Config, local: Zone, now: Moment) -
     forecast.is_short_by(
       state.queue,
       state.promised,
-      planner.make_plan(old state, config, local, Outset { at: now }).line,
+      planner.make_plan(old state, config, local, Outset { at: now }).capacity,
       call.download,
       call.length,
     )
@@ -287,12 +295,15 @@ pub fn begin_call(edit state: State, config: Config, local: Zone, now: Moment) -
   claim ledger.keeps_charges((old state).ledger, state.ledger)
 
   if state.is_clock_behind(now) { return none }
-  planner.Plan { lag, line, forecast: planned } =
+  planner.Plan { lag, capacity, forecast: planned } =
     planner.make_plan(state, config, local, Outset { at: now })
   Forecast { predictions, promised, .. } = planned
-  prove identical(planned, forecast.predict(state.queue, state.promised, line, now))
+  prove identical(planned, forecast.predict(state.queue, state.promised, capacity, now))
   prove forecast.keeps_order((old state).promised, promised)
-  prove every id: Int { predictions.count(plan => plan.download == id) <= 1 }
+  prove every id: Int {
+    predictions.count(prediction => prediction.download == id) <= 1
+  }
+
   state.incoming = none  // There's only one worker, so any that's still on record was cut off.
   state.promised = forecast.with_steady_shortfalls(state.promised, promised, lag > 0)
   proof forecast.shortfalls_are_ignored(
@@ -300,17 +311,17 @@ pub fn begin_call(edit state: State, config: Config, local: Zone, now: Moment) -
     promised,
     (old state).promised,
     state.queue,
-    line,
+    capacity,
   )
   prove every id, download in state.queue.downloads {
     if download.progress.stage is :fetching(_) {
-      predictions.count(plan => plan.download == id) == 1
+      predictions.count(prediction => prediction.download == id) == 1
     }
   }
 
-  prove every plan in predictions {
-    if state.queue.downloads.get(plan.download)?.progress.stage is some(:fetching(partial)) {
-      plan.free + plan.paid == partial.edition.size - partial.have
+  prove every prediction in predictions {
+    if state.queue.downloads.get(prediction.download)?.progress.stage is some(:fetching(partial)) {
+      prediction.free + prediction.paid == partial.edition.size - partial.have
     }
   }
 
@@ -318,7 +329,10 @@ pub fn begin_call(edit state: State, config: Config, local: Zone, now: Moment) -
     == may_use_free_hours(old state, config, local, now)
   call = try choose(state, predictions, lag > 0, config, local, now)
   if call.tariff is :paid(_) {
-    prove every plan in predictions { plan.download != call.download or call.length <= plan.paid }
+    prove every prediction in predictions {
+      prediction.download != call.download or call.length <= prediction.paid
+    }
+
     cost = call.length + config.overhead.bytes
     purpose = purpose_of(call, state, config)
     if not state.ledger.charge(config, local.to_local(now).date, cost, purpose) { return none }

@@ -21,16 +21,16 @@ fn change_between_forecasts<R: Owned, E>(
 ) -> R {
   outset = state.outset(now)
   under_way = if outset.piece is some(piece) { state.promise_for(piece.download) } else { none }
-  var line = plan_first(edit state, config, local, outset)
-  outcome = change(edit state, edit line)
-  plan_again(edit state, outset, line, under_way)
+  var capacity = plan_first(edit state, config, local, outset)
+  outcome = change(edit state, edit capacity)
+  plan_again(edit state, outset, capacity, under_way)
   outcome
 }
 
 // Returns the capacity that the plan counted on.
 fn plan_first(edit state: State, config: Config, local: Zone, outset: Outset) -> Capacity {
   claim identical(state, State { ..old state, promised: state.promised })
-  claim identical(result, planner.make_plan(old state, config, local, outset).line)
+  claim identical(result, planner.make_plan(old state, config, local, outset).capacity)
   claim outset.promises_from(state.promised)
     == planner.forecast_with(old state, outset, result).promised
   claim forecast.can_keep(
@@ -45,21 +45,21 @@ fn plan_first(edit state: State, config: Config, local: Zone, outset: Outset) ->
 
   plan = planner.make_plan(state, config, local, outset)
   state.promised = outset.promises_to_record(plan.forecast.promised)
-  plan.line
+  plan.capacity
 }
 
 // `under_way` is the promise that the file with a piece on its way had before the change.
-fn plan_again(edit state: State, outset: Outset, line: Capacity, under_way: Promise?) {
+fn plan_again(edit state: State, outset: Outset, capacity: Capacity, under_way: Promise?) {
   claim identical(state, State { ..old state, promised: state.promised })
   claim {
     queue = outset.queue_from(state.queue)
     was = outset.promises_from((old state).promised)
-    if forecast.can_keep(was, queue, line, outset.at) {
-      forecast.honors_all(outset.promises_from(state.promised), was, queue, line, outset.at)
+    if forecast.can_keep(was, queue, capacity, outset.at) {
+      forecast.honors_all(outset.promises_from(state.promised), was, queue, capacity, outset.at)
     }
   }
 
-  promised = planner.forecast_with(state, outset, line).promised
+  promised = planner.forecast_with(state, outset, capacity).promised
   state.promised = outset.promises_to_record(promised)
   if under_way is some(was) { state.keep_backers(was) }
 
@@ -68,7 +68,7 @@ fn plan_again(edit state: State, outset: Outset, line: Capacity, under_way: Prom
     promised,
     outset.promises_from(state.promised),
     outset.queue_from(state.queue),
-    line,
+    capacity,
     outset.at,
   )
 }
@@ -83,20 +83,20 @@ pub fn change_queue<R: Owned, E>(
 ) -> R {
   claim if succeeds and config is some(settings) and not state.is_clock_behind(now) {
     outset = (old state).outset(now)
-    line = planner.make_plan(old state, settings, local, outset).line
+    capacity = planner.make_plan(old state, settings, local, outset).capacity
     forecast.harms_nobody(
-      planner.forecast_with(old state, outset, line).promised,
+      planner.forecast_with(old state, outset, capacity).promised,
       outset.promises_from(state.promised),
       state.asked_for(old state, kind),
       outset.queue_from(state.queue),
-      line,
+      capacity,
       outset.at,
     )
   }
 
   settings = config else return state.visit_unplanned(kind, now, apply)
   if state.is_clock_behind(now) { return state.visit_unplanned(kind, now, apply) }
-  change_between_forecasts(edit state, settings, local, now, (edit changed, edit line) => {
+  change_between_forecasts(edit state, settings, local, now, (edit changed, edit capacity) => {
     spec before = changed
     outcome = changed.visit(kind, apply)
 
@@ -115,7 +115,7 @@ pub fn change_queue<R: Owned, E>(
       asked_for,
       outset.queue_from(before.queue),
       outset.queue_from(changed.queue),
-      line,
+      capacity,
       outset.at,
     )
     outcome
@@ -138,12 +138,12 @@ pub fn grant(
         tariffs.billing_month(config, local.to_local(now).date),
       ) {
     outset = (old state).outset(now)
-    line = planner.make_plan(old state, config, local, outset).line
+    capacity = planner.make_plan(old state, config, local, outset).capacity
     forecast.makes_nobody_late(
-      planner.forecast_with(old state, outset, line).promised,
+      planner.forecast_with(old state, outset, capacity).promised,
       outset.promises_from(state.promised),
       outset.queue_from(state.queue),
-      line,
+      capacity,
       outset.at,
     )
   }
@@ -151,14 +151,14 @@ pub fn grant(
   today = local.to_local(now).date
   if state.is_clock_behind(now) { return state.grant(config, today, visitor, bytes) }
   outset = state.outset(now)
-  change_between_forecasts(edit state, config, local, now, (edit changed, edit line) => {
+  change_between_forecasts(edit state, config, local, now, (edit changed, edit capacity) => {
     spec before = changed
-    spec narrower = line
+    spec narrower = capacity
     changed.grant(config, today, visitor, bytes)
-    line.limits = planner.limits_at(changed, config, local, outset.at)
+    capacity.limits = planner.limits_at(changed, config, local, outset.at)
     prove if bytes
         >= before.ledger.granted_to(visitor.key, config, tariffs.billing_month(config, today)) {
-      forecast.only_widens(narrower, line)
+      forecast.only_widens(narrower, capacity)
     }
 
     proof forecast.wider_harms_nobody(
@@ -166,7 +166,7 @@ pub fn grant(
       outset.promises_from(changed.promised),
       outset.queue_from(changed.queue),
       narrower,
-      line,
+      capacity,
       outset.at,
     )
   })

@@ -13,20 +13,20 @@ spec fn rest_of(queue: Queue, id: Int) -> Int {
   }
 }
 
-spec fn is_large_file(queue: Queue, line: Capacity, id: Int) -> Bool {
+spec fn is_large_file(queue: Queue, capacity: Capacity, id: Int) -> Bool {
   queue.downloads.get(id)?.progress.stage is some(:fetching(partial))
-    and partial.edition.size > line.small_file
+    and partial.edition.size > capacity.small_file
 }
 
 // All that files compete for. A limit goes by its payer's key, and there's none without a payer.
 spec type Supply = free | paid | large | limit(Text?)
 
-spec fn line_holds(line: Capacity, supply: Supply, time: Moment) -> Int {
+spec fn supply_by(capacity: Capacity, supply: Supply, time: Moment) -> Int {
   match supply {
-    :free => line.free.holds_by(time)
-    :paid => line.paid.holds_by(time) + line.overhead
-    :large => line.large.holds_by(time) + line.overhead
-    :limit(payer) => if payer is some(key) and line.limits is some(monthly) {
+    :free => capacity.free.holds_by(time)
+    :paid => capacity.paid.holds_by(time) + capacity.overhead
+    :large => capacity.large.holds_by(time) + capacity.overhead
+    :limit(payer) => if payer is some(key) and capacity.limits is some(monthly) {
       monthly.holds_for(key)
     } else {
       0
@@ -34,51 +34,57 @@ spec fn line_holds(line: Capacity, supply: Supply, time: Moment) -> Int {
   }
 }
 
-spec fn charge_for(queue: Queue, line: Capacity, id: Int, paid: Int) -> Int {
-  if is_large_file(queue, line, id) and line.limits is some(monthly) {
+spec fn charge_for(queue: Queue, capacity: Capacity, id: Int, paid: Int) -> Int {
+  if is_large_file(queue, capacity, id) and capacity.limits is some(monthly) {
     monthly.pricing.price(paid)
   } else {
     0
   }
 }
 
-spec fn Promise.takes_by(self, queue: Queue, line: Capacity, supply: Supply, time: Moment) -> Int {
+spec fn Promise.takes_by(
+  self,
+  queue: Queue,
+  capacity: Capacity,
+  supply: Supply,
+  time: Moment,
+) -> Int {
   claim result >= 0
 
   if time < @due or not is_fetching(queue, @download) { return 0 }
   need = rest_of(queue, @download)
-  free = max(need + line.cushion - @shortfall, 0)
+  free = max(need + capacity.cushion - @shortfall, 0)
   paid = max(need - free, 0)
-  padded = if paid == 0 { 0 } else { paid + line.overhead }
+  padded = if paid == 0 { 0 } else { paid + capacity.overhead }
   match supply {
     :free => free
     :paid => padded
-    :large => if is_large_file(queue, line, @download) { padded } else { 0 }
-    :limit(key) => if @payer?.key == key { charge_for(queue, line, @download, paid) } else { 0 }
+    :large => if is_large_file(queue, capacity, @download) { padded } else { 0 }
+    :limit(key) => if @payer?.key == key { charge_for(queue, capacity, @download, paid) } else { 0 }
   }
 }
 
 spec fn promised_by(
   promised: [Promise],
   queue: Queue,
-  line: Capacity,
+  capacity: Capacity,
   supply: Supply,
   time: Moment,
 ) -> Int {
-  promised.sum(promise => promise.takes_by(queue, line, supply, time))
+  promised.sum(promise => promise.takes_by(queue, capacity, supply, time))
 }
 
-pub spec fn Promise.pays(self, line: Capacity) -> Int { max(@shortfall - line.cushion, 0) }
+pub spec fn Promise.pays(self, capacity: Capacity) -> Int { max(@shortfall - capacity.cushion, 0) }
 
 // Whether the line has room for all of these promises together.
-pub spec fn can_keep(promised: [Promise], queue: Queue, line: Capacity, now: Moment) -> Bool {
+pub spec fn can_keep(promised: [Promise], queue: Queue, capacity: Capacity, now: Moment) -> Bool {
   (every id: Int { promised.count(promise => promise.download == id) <= 1 })
     and (every promise in promised {
-      promise.pays(line) == 0 or promise.due <= now + tariffs.horizon
+      promise.pays(capacity) == 0 or promise.due <= now + tariffs.horizon
     })
     and every supply: Supply {
       every time: Moment {
-        promised_by(promised, queue, line, supply, time) <= line_holds(line, supply, time)
+        promised_by(promised, queue, capacity, supply, time) <= supply_by(capacity, supply, time)
       }
     }
 }
@@ -92,19 +98,19 @@ pub spec fn Promise.is_owed(self, queue: Queue, now: Moment) -> Bool {
 
 // Whoever was in time still is. The file pays no more, unless that's to be in time for someone
 // else.
-pub spec fn Promise.honors(self, was: Promise, queue: Queue, line: Capacity) -> Bool {
+pub spec fn Promise.honors(self, was: Promise, queue: Queue, capacity: Capacity) -> Bool {
   @download == was.download
     and (every _, request in queue.requests {
       if request.download == @download and was.due <= request.back { @due <= request.back }
     })
-    and (@pays(line) <= was.pays(line) or @due < was.due)
+    and (@pays(capacity) <= was.pays(capacity) or @due < was.due)
 }
 
 pub spec fn honors_all(
   after: [Promise],
   before: [Promise],
   queue: Queue,
-  line: Capacity,
+  capacity: Capacity,
   now: Moment,
 ) -> Bool {
   opaque
@@ -112,7 +118,8 @@ pub spec fn honors_all(
   every was in before {
     if was.is_owed(queue, now) {
       any promise in after {
-        promise.honors(was, queue, line) and (promise.pays(line) == 0 or not was.is_kept_free(line))
+        promise.honors(was, queue, capacity)
+          and (promise.pays(capacity) == 0 or not was.is_kept_free(capacity))
       }
     }
   }
@@ -124,7 +131,7 @@ pub spec fn harms_nobody(
   after: [Promise],
   asked_for: Int?,
   queue: Queue,
-  line: Capacity,
+  capacity: Capacity,
   now: Moment,
 ) -> Bool {
   opaque
@@ -132,8 +139,8 @@ pub spec fn harms_nobody(
   every was in before {
     if was.is_owed(queue, now) {
       any promise in after {
-        promise.honors(was, queue, line)
-          and (promise.pays(line) == 0 or was.pays(line) > 0 or asked_for == was.download)
+        promise.honors(was, queue, capacity)
+          and (promise.pays(capacity) == 0 or was.pays(capacity) > 0 or asked_for == was.download)
       }
     }
   }
@@ -143,20 +150,20 @@ pub spec fn makes_nobody_late(
   before: [Promise],
   after: [Promise],
   queue: Queue,
-  line: Capacity,
+  capacity: Capacity,
   now: Moment,
 ) -> Bool {
   opaque
 
   every was in before {
     if was.is_owed(queue, now) {
-      any promise in after { promise.honors(was, queue, line) }
+      any promise in after { promise.honors(was, queue, capacity) }
     }
   }
 }
 
-spec fn Promise.is_kept_free(self, line: Capacity) -> Bool {
-  @pays(line) == 0 and @permit is :free_only
+spec fn Promise.is_kept_free(self, capacity: Capacity) -> Bool {
+  @pays(capacity) == 0 and @permit is :free_only
 }
 
 // The most that the other promised downloads may take of the free hours before this time.
@@ -176,18 +183,18 @@ spec fn demand(queue: Queue, promised: [Promise], id: Int, cushion: Int, time: M
 pub spec fn is_short_by(
   queue: Queue,
   promised: [Promise],
-  line: Capacity,
+  capacity: Capacity,
   id: Int,
   bytes: Int,
 ) -> Bool {
   need = rest_of(queue, id)
   any _, request in queue.requests {
     request.download == id
-      and need <= line.free.holds_by(request.back) + line.paid.holds_by(request.back)
+      and need <= capacity.free.holds_by(request.back) + capacity.paid.holds_by(request.back)
       and any time: Moment {
         request.back <= time
-          and line.free.holds_by(time) + bytes
-            <= need + demand(queue, promised, id, line.cushion, time)
+          and capacity.free.holds_by(time) + bytes
+            <= need + demand(queue, promised, id, capacity.cushion, time)
       }
   }
 }

@@ -41,7 +41,8 @@ fn bytes_by(capacity: Capacity, due: Moment) -> Load {
 fn room_for(turns: [Turn], download: Int, due: Moment, capacity: Capacity) -> Load {
   proved require is_in_order(turns),
     every turn in turns {
-      turn.holds.is_line_by(capacity, turn.promise.due) and turn.booked.large <= turn.booked.paid
+      turn.holds.is_capacity_by(capacity, turn.promise.due)
+        and turn.booked.large <= turn.booked.paid
     }
 
   claim is_room(turns, capacity, download, due, :free, result.free)
@@ -102,8 +103,8 @@ fn offer(turns: [Turn], wanted: Promise, queue: Queue, capacity: Capacity, now: 
   is_large = progress.is_large(capacity.small_file)
   due = wanted.due
   left = room_for(turns, wanted.download, due, capacity)
-  prove left.free <= line_holds(capacity, :free, due)
-    and left.paid <= line_holds(capacity, :paid, due)
+  prove left.free <= supply_by(capacity, :free, due)
+    and left.paid <= supply_by(capacity, :paid, due)
   paid_left = if is_large { min(left.paid, left.large) } else { left.paid }
   var room = Share { free: left.free, paid: max(paid_left - capacity.overhead, 0) }
 

@@ -28,8 +28,8 @@ spec fn others_by(turns: [Turn], id: Int, supply: Supply, time: Moment) -> Int {
 }
 
 // What the other downloads leave of the line by this time.
-spec fn left_by(turns: [Turn], line: Capacity, id: Int, supply: Supply, time: Moment) -> Int {
-  line_holds(line, supply, time) - others_by(turns, id, supply, time)
+spec fn left_by(turns: [Turn], capacity: Capacity, id: Int, supply: Supply, time: Moment) -> Int {
+  supply_by(capacity, supply, time) - others_by(turns, id, supply, time)
 }
 
 spec fn is_in_order(turns: [Turn]) -> Bool {
@@ -38,44 +38,44 @@ spec fn is_in_order(turns: [Turn]) -> Bool {
   }
 }
 
-spec fn Load.is_line_by(self, line: Capacity, due: Moment) -> Bool {
-  @free == line_holds(line, :free, due)
-    and @paid == line_holds(line, :paid, due)
-    and @large == line_holds(line, :large, due)
+spec fn Load.is_capacity_by(self, capacity: Capacity, due: Moment) -> Bool {
+  @free == supply_by(capacity, :free, due)
+    and @paid == supply_by(capacity, :paid, due)
+    and @large == supply_by(capacity, :large, due)
 }
 
-spec fn Turn.is_right(self, queue: Queue, line: Capacity, now: Moment) -> Bool {
+spec fn Turn.is_right(self, queue: Queue, capacity: Capacity, now: Moment) -> Bool {
   need = rest_of(queue, @promise.download)
   is_fetching(queue, @promise.download)
     and @share.free + @share.paid == need
-    and @booked.free == need + line.cushion - @promise.shortfall
-    and @booked.paid == (if @share.paid == 0 { 0 } else { @share.paid + line.overhead })
+    and @booked.free == need + capacity.cushion - @promise.shortfall
+    and @booked.paid == (if @share.paid == 0 { 0 } else { @share.paid + capacity.overhead })
     and @booked.large
-      == (if is_large_file(queue, line, @promise.download) { @booked.paid } else { 0 })
-    and @charge == charge_for(queue, line, @promise.download, @share.paid)
+      == (if is_large_file(queue, capacity, @promise.download) { @booked.paid } else { 0 })
+    and @charge == charge_for(queue, capacity, @promise.download, @share.paid)
     and @share.paid == max(need - @booked.free, 0)
-    and @holds.is_line_by(line, @promise.due)
-    and need <= @holds.free + @holds.paid - line.overhead
+    and @holds.is_capacity_by(capacity, @promise.due)
+    and need <= @holds.free + @holds.paid - capacity.overhead
     and (@share.paid == 0 or @promise.due <= now + tariffs.horizon and @promise.permit is :may_pay)
 }
 
-spec fn is_sound(turns: [Turn], queue: Queue, line: Capacity, now: Moment) -> Bool {
+spec fn is_sound(turns: [Turn], queue: Queue, capacity: Capacity, now: Moment) -> Bool {
   is_in_order(turns)
     and (every id: Int { turns_of(turns, id) <= 1 })
-    and (every turn in turns { turn.is_right(queue, line, now) })
-    and every supply: Supply { is_within(turns, line, supply) }
+    and (every turn in turns { turn.is_right(queue, capacity, now) })
+    and every supply: Supply { is_within(turns, capacity, supply) }
 }
 
-spec fn is_within(turns: [Turn], line: Capacity, supply: Supply) -> Bool {
+spec fn is_within(turns: [Turn], capacity: Capacity, supply: Supply) -> Bool {
   every time: Moment {
-    booked_by(turns, supply, time) <= line_holds(line, supply, time)
+    booked_by(turns, supply, time) <= supply_by(capacity, supply, time)
   }
 }
 
 // Whether `bytes` is just the most that the others leave, by the deadline and by every later time.
 spec fn is_room(
   turns: [Turn],
-  line: Capacity,
+  capacity: Capacity,
   id: Int,
   due: Moment,
   supply: Supply,
@@ -84,34 +84,34 @@ spec fn is_room(
   opaque
 
   (every time: Moment {
-    if due <= time { bytes <= left_by(turns, line, id, supply, time) }
+    if due <= time { bytes <= left_by(turns, capacity, id, supply, time) }
   })
     and any time: Moment {
-      due <= time and bytes >= left_by(turns, line, id, supply, time)
+      due <= time and bytes >= left_by(turns, capacity, id, supply, time)
     }
 }
 
 // Whether the free hours are all booked, by this deadline or a later one.
-spec fn is_full_by(turns: [Turn], line: Capacity, due: Moment) -> Bool {
+spec fn is_full_by(turns: [Turn], capacity: Capacity, due: Moment) -> Bool {
   any time: Moment {
-    due <= time and booked_by(turns, :free, time) >= line.free.holds_by(time)
+    due <= time and booked_by(turns, :free, time) >= capacity.free.holds_by(time)
   }
 }
 
 proof fn room_after_turn(
   turns: [Turn],
   done: Int,
-  line: Capacity,
+  capacity: Capacity,
   id: Int,
   due: Moment,
   supply: Supply,
   room: Int,
 ) {
   require 0 <= done < turns.size, is_in_order(turns)
-  require is_room(turns[..done], line, id, due, supply, room)
+  require is_room(turns[..done], capacity, id, due, supply, room)
   claim is_room(
     turns[..done + 1],
-    line,
+    capacity,
     id,
     due,
     supply,
@@ -120,7 +120,7 @@ proof fn room_after_turn(
     } else {
       min(
         room,
-        max(line_holds(line, supply, due), line_holds(line, supply, turns[done].promise.due))
+        max(supply_by(capacity, supply, due), supply_by(capacity, supply, turns[done].promise.due))
           - all_others(turns[..done + 1], id, supply),
       )
     },
@@ -129,7 +129,7 @@ proof fn room_after_turn(
   spec last = turns[done]
   spec taken = all_others(turns[..done + 1], id, supply)
   spec from = max(due, last.promise.due)
-  line_grows(line, supply)
+  line_grows(capacity, supply)
 
   prove every time: Moment {
     if from <= time { others_by(turns[..done + 1], id, supply, time) == taken }
@@ -140,29 +140,29 @@ spec fn all_others(turns: [Turn], id: Int, supply: Supply) -> Int {
   turns.sum(turn => if turn.promise.download == id { 0 } else { turn.booked_in(supply) })
 }
 
-proof fn line_grows(line: Capacity, supply: Supply) {
+proof fn line_grows(capacity: Capacity, supply: Supply) {
   claim every early: Moment {
     every late: Moment {
       if early <= late {
-        0 <= line_holds(line, supply, early) <= line_holds(line, supply, late)
+        0 <= supply_by(capacity, supply, early) <= supply_by(capacity, supply, late)
       }
     }
   }
 }
 
 // Whether a turn can take the place of any that its download has.
-spec fn Turn.fits_in(self, turns: [Turn], line: Capacity) -> Bool {
-  every supply: Supply { @fits(turns, line, supply) }
+spec fn Turn.fits_in(self, turns: [Turn], capacity: Capacity) -> Bool {
+  every supply: Supply { @fits(turns, capacity, supply) }
 }
 
-spec fn Turn.fits_lanes(self, turns: [Turn], line: Capacity) -> Bool {
-  @fits(turns, line, :free) and @fits(turns, line, :paid) and @fits(turns, line, :large)
+spec fn Turn.fits_lanes(self, turns: [Turn], capacity: Capacity) -> Bool {
+  @fits(turns, capacity, :free) and @fits(turns, capacity, :paid) and @fits(turns, capacity, :large)
 }
 
-spec fn Turn.fits(self, turns: [Turn], line: Capacity, supply: Supply) -> Bool {
+spec fn Turn.fits(self, turns: [Turn], capacity: Capacity, supply: Supply) -> Bool {
   every time: Moment {
     if @promise.due <= time {
-      @booked_in(supply) <= left_by(turns, line, @promise.download, supply, time)
+      @booked_in(supply) <= left_by(turns, capacity, @promise.download, supply, time)
     }
   }
 }
@@ -172,17 +172,17 @@ proof fn cheaper_fits(
   turn: Turn,
   better: Turn,
   queue: Queue,
-  line: Capacity,
+  capacity: Capacity,
   now: Moment,
 ) {
-  require is_sound(turns, queue, line, now), turns.has(turn)
-  require better.is_right(queue, line, now), better.fits_lanes(turns, line)
+  require is_sound(turns, queue, capacity, now), turns.has(turn)
+  require better.is_right(queue, capacity, now), better.fits_lanes(turns, capacity)
   require better.promise.download == turn.promise.download, better.promise.due == turn.promise.due
   require better.promise.payer == turn.promise.payer, better.share.paid <= turn.share.paid
-  claim better.fits_in(turns, line)
+  claim better.fits_in(turns, capacity)
 
   others_and_own(turns, turn)
-  if line.limits is some(monthly) {
+  if capacity.limits is some(monthly) {
     limits.fewer_cost_less(monthly.pricing, better.share.paid, turn.share.paid)
   }
 }
@@ -208,9 +208,9 @@ spec fn are_visitors(visitors: Map<Int, List<Request>>, queue: Queue) -> Bool {
     }
 }
 
-spec fn pays_least(turns: [Turn], line: Capacity) -> Bool {
+spec fn pays_least(turns: [Turn], capacity: Capacity) -> Bool {
   every turn in turns {
-    turn.share.paid == 0 or is_full_by(turns, line, turn.promise.due)
+    turn.share.paid == 0 or is_full_by(turns, capacity, turn.promise.due)
   }
 }
 
@@ -235,17 +235,17 @@ proof fn full_means_short(
   turn: Turn,
   in_time: [Promise],
   queue: Queue,
-  line: Capacity,
+  capacity: Capacity,
   now: Moment,
 ) {
-  require is_sound(turns, queue, line, now), turns.has(turn), turn.has_visitor(queue)
-  require turn.share.paid > 0, is_full_by(turns, line, turn.promise.due)
+  require is_sound(turns, queue, capacity, now), turns.has(turn), turn.has_visitor(queue)
+  require turn.share.paid > 0, is_full_by(turns, capacity, turn.promise.due)
   require every time: Moment {
     others_by(turns, turn.promise.download, :free, time)
-      <= demand(queue, in_time, turn.promise.download, line.cushion, time)
+      <= demand(queue, in_time, turn.promise.download, capacity.cushion, time)
   }
 
-  claim is_short_by(queue, in_time, line, turn.promise.download, turn.share.paid)
+  claim is_short_by(queue, in_time, capacity, turn.promise.download, turn.share.paid)
 
   others_and_own(turns, turn)
 }
@@ -274,12 +274,12 @@ proof fn stays_sound(
   after: [Turn],
   turn: Turn,
   queue: Queue,
-  line: Capacity,
+  capacity: Capacity,
   now: Moment,
 ) {
-  require is_sound(before, queue, line, now), replaces(before, after, turn)
-  require turn.is_right(queue, line, now), turn.fits_in(before, line)
-  claim is_sound(after, queue, line, now)
+  require is_sound(before, queue, capacity, now), replaces(before, after, turn)
+  require turn.is_right(queue, capacity, now), turn.fits_in(before, capacity)
+  claim is_sound(after, queue, capacity, now)
 
   others_take_less(before, turn.promise.download)
 }
@@ -290,10 +290,10 @@ proof fn promises_match(
   promised: [Promise],
   in_time: [Promise],
   queue: Queue,
-  line: Capacity,
+  capacity: Capacity,
   now: Moment,
 ) {
-  require is_sound(turns, queue, line, now),
+  require is_sound(turns, queue, capacity, now),
     is_permutation(ranked, turns),
     in_time.size == ranked.size
   require every at, turn in ranked {
@@ -302,29 +302,29 @@ proof fn promises_match(
 
   claim every id: Int {
     every time: Moment {
-      others_by(turns, id, :free, time) <= demand(queue, in_time, id, line.cushion, time)
+      others_by(turns, id, :free, time) <= demand(queue, in_time, id, capacity.cushion, time)
     }
   }
 
-  claim can_keep(in_time, queue, line, now)
-  claim if keeps_all(turns, promised, queue, line, now) {
-    honors_all(in_time, promised, queue, line, now)
+  claim can_keep(in_time, queue, capacity, now)
+  claim if keeps_all(turns, promised, queue, capacity, now) {
+    honors_all(in_time, promised, queue, capacity, now)
   }
 
-  prove every turn in ranked { turn.is_right(queue, line, now) }
+  prove every turn in ranked { turn.is_right(queue, capacity, now) }
   prove every id: Int {
     in_time.count(promise => promise.download == id) == turns_of(ranked, id)
   }
 
   prove every supply: Supply {
     every time: Moment {
-      promised_by(in_time, queue, line, supply, time) == booked_by(ranked, supply, time)
+      promised_by(in_time, queue, capacity, supply, time) == booked_by(ranked, supply, time)
     }
   }
 
   prove every id: Int {
     every time: Moment {
-      others_by(ranked, id, :free, time) <= demand(queue, in_time, id, line.cushion, time)
+      others_by(ranked, id, :free, time) <= demand(queue, in_time, id, capacity.cushion, time)
     }
   }
 }
@@ -336,68 +336,76 @@ proof fn comes_once(turns: [Turn], at: Int) {
 }
 
 // Whether a turn has all that was promised, apart from the deadline.
-spec fn Turn.matches(self, was: Promise, line: Capacity) -> Bool {
+spec fn Turn.matches(self, was: Promise, capacity: Capacity) -> Bool {
   @promise.download == was.download
-    and @promise.pays(line) <= was.pays(line)
-    and (@promise.is_kept_free(line) or not was.is_kept_free(line))
+    and @promise.pays(capacity) <= was.pays(capacity)
+    and (@promise.is_kept_free(capacity) or not was.is_kept_free(capacity))
 }
 
-spec fn is_held(turns: [Turn], was: Promise, line: Capacity) -> Bool {
-  any turn in turns { turn.matches(was, line) and turn.promise.due == was.due }
+spec fn is_held(turns: [Turn], was: Promise, capacity: Capacity) -> Bool {
+  any turn in turns { turn.matches(was, capacity) and turn.promise.due == was.due }
 }
 
-spec fn Turn.keeps(self, was: Promise, queue: Queue, line: Capacity) -> Bool {
-  @promise.honors(was, queue, line) and (@promise.is_kept_free(line) or not was.is_kept_free(line))
+spec fn Turn.keeps(self, was: Promise, queue: Queue, capacity: Capacity) -> Bool {
+  @promise.honors(was, queue, capacity)
+    and (@promise.is_kept_free(capacity) or not was.is_kept_free(capacity))
 }
 
-spec fn is_kept(turns: [Turn], was: Promise, queue: Queue, line: Capacity) -> Bool {
-  any turn in turns { turn.keeps(was, queue, line) }
+spec fn is_kept(turns: [Turn], was: Promise, queue: Queue, capacity: Capacity) -> Bool {
+  any turn in turns { turn.keeps(was, queue, capacity) }
 }
 
 spec fn keeps_all(
   turns: [Turn],
   promised: [Promise],
   queue: Queue,
-  line: Capacity,
+  capacity: Capacity,
   now: Moment,
 ) -> Bool {
   every was in promised {
-    if was.is_owed(queue, now) { is_kept(turns, was, queue, line) }
+    if was.is_owed(queue, now) { is_kept(turns, was, queue, capacity) }
   }
 }
 
-spec fn keeps_as_much(before: [Turn], after: [Turn], queue: Queue, line: Capacity) -> Bool {
+spec fn keeps_as_much(before: [Turn], after: [Turn], queue: Queue, capacity: Capacity) -> Bool {
   every was: Promise {
-    if is_kept(before, was, queue, line) { is_kept(after, was, queue, line) }
+    if is_kept(before, was, queue, capacity) { is_kept(after, was, queue, capacity) }
   }
 }
 
-spec fn Promise.has_room(self, turns: [Turn], queue: Queue, line: Capacity, now: Moment) -> Bool {
+spec fn Promise.has_room(
+  self,
+  turns: [Turn],
+  queue: Queue,
+  capacity: Capacity,
+  now: Moment,
+) -> Bool {
   is_fetching(queue, @download)
-    and (@pays(line) == 0 or @due <= now + tariffs.horizon)
+    and (@pays(capacity) == 0 or @due <= now + tariffs.horizon)
     and every supply: Supply {
       every time: Moment {
         if @due <= time {
-          @takes_by(queue, line, supply, @due) <= left_by(turns, line, @download, supply, time)
+          @takes_by(queue, capacity, supply, @due)
+            <= left_by(turns, capacity, @download, supply, time)
         }
       }
     }
 }
 
-spec fn Turn.is_just(self, wanted: Promise, queue: Queue, line: Capacity) -> Bool {
-  @matches(wanted, line) and every supply: Supply {
-    @booked_in(supply) == wanted.takes_by(queue, line, supply, wanted.due)
+spec fn Turn.is_just(self, wanted: Promise, queue: Queue, capacity: Capacity) -> Bool {
+  @matches(wanted, capacity) and every supply: Supply {
+    @booked_in(supply) == wanted.takes_by(queue, capacity, supply, wanted.due)
   }
 }
 
 // Whether the turns are these promises as they stood, and no more.
-spec fn are_rebooked(turns: [Turn], promised: [Promise], queue: Queue, line: Capacity) -> Bool {
+spec fn are_rebooked(turns: [Turn], promised: [Promise], queue: Queue, capacity: Capacity) -> Bool {
   (every was in promised {
-    if is_fetching(queue, was.download) { is_held(turns, was, line) }
+    if is_fetching(queue, was.download) { is_held(turns, was, capacity) }
   })
     and every supply: Supply {
       every time: Moment {
-        booked_by(turns, supply, time) <= promised_by(promised, queue, line, supply, time)
+        booked_by(turns, supply, time) <= promised_by(promised, queue, capacity, supply, time)
       }
     }
 }
@@ -407,14 +415,14 @@ proof fn next_has_room(
   promised: [Promise],
   at: Int,
   queue: Queue,
-  line: Capacity,
+  capacity: Capacity,
   now: Moment,
 ) {
   require 0 <= at < promised.size
-  claim if can_keep(promised, queue, line, now)
-      and are_rebooked(turns, promised[..at], queue, line)
+  claim if can_keep(promised, queue, capacity, now)
+      and are_rebooked(turns, promised[..at], queue, capacity)
       and is_fetching(queue, promised[at].download) {
-    promised[at].has_room(turns, queue, line, now)
+    promised[at].has_room(turns, queue, capacity, now)
   }
 }
 
@@ -432,12 +440,12 @@ spec fn books_just(
   after: [Turn],
   wanted: Promise,
   queue: Queue,
-  line: Capacity,
+  capacity: Capacity,
 ) -> Bool {
   if not is_fetching(queue, wanted.download) { return after == before }
   any turn in after {
     turn.promise.due == wanted.due
-      and turn.is_just(wanted, queue, line)
+      and turn.is_just(wanted, queue, capacity)
       and replaces(before, after, turn)
   }
 }
@@ -448,13 +456,13 @@ proof fn one_more_rebooked(
   promised: [Promise],
   at: Int,
   queue: Queue,
-  line: Capacity,
+  capacity: Capacity,
 ) {
   require 0 <= at < promised.size,
     promised.count(promise => promise.download == promised[at].download) <= 1
-  require are_rebooked(before, promised[..at], queue, line),
-    books_just(before, after, promised[at], queue, line)
-  claim are_rebooked(after, promised[..at + 1], queue, line)
+  require are_rebooked(before, promised[..at], queue, capacity),
+    books_just(before, after, promised[at], queue, capacity)
+  claim are_rebooked(after, promised[..at + 1], queue, capacity)
 
   spec id = promised[at].download
   others_take_less(before, id)
@@ -465,12 +473,12 @@ proof fn later_has_room(
   turn: Turn,
   due: Moment,
   queue: Queue,
-  line: Capacity,
+  capacity: Capacity,
   now: Moment,
 ) {
-  require is_sound(turns, queue, line, now), turns.has(turn)
+  require is_sound(turns, queue, capacity, now), turns.has(turn)
   claim if turn.promise.due <= due <= now + tariffs.horizon {
-    Promise { ..turn.promise, due }.has_room(turns, queue, line, now)
+    Promise { ..turn.promise, due }.has_room(turns, queue, capacity, now)
   }
 
   others_and_own(turns, turn)
@@ -487,17 +495,17 @@ proof fn earlier_keeps_as_much(
   after: [Turn],
   turn: Turn,
   queue: Queue,
-  line: Capacity,
+  capacity: Capacity,
 ) {
   require replaces(before, after, turn), turn.has_visitor(queue)
   require every held in before {
     if held.promise.download == turn.promise.download {
       turn.promise.due < held.promise.due
-        and (turn.promise.is_kept_free(line) or not held.promise.is_kept_free(line))
+        and (turn.promise.is_kept_free(capacity) or not held.promise.is_kept_free(capacity))
     }
   }
 
-  claim keeps_as_much(before, after, queue, line)
+  claim keeps_as_much(before, after, queue, capacity)
 }
 
 proof fn is_the_only(turns: [Turn], turn: Turn) {
@@ -513,16 +521,16 @@ proof fn can_still_keep(
   promised: [Promise],
   before: Queue,
   after: Queue,
-  line: Capacity,
+  capacity: Capacity,
   now: Moment,
 ) {
-  require can_keep(was, before, line, now), differ_in_permits(was, promised)
+  require can_keep(was, before, capacity, now), differ_in_permits(was, promised)
   require every promise in was {
     not after.downloads.has(promise.download)
       or after.downloads.get(promise.download) == before.downloads.get(promise.download)
   }
 
-  claim can_keep(promised, after, line, now)
+  claim can_keep(promised, after, capacity, now)
 
   prove every id: Int {
     promised.count(promise => promise.download == id)
@@ -544,31 +552,31 @@ pub proof fn only_asked_for_pays(
   asked_for: Int?,
   before: Queue,
   queue: Queue,
-  line: Capacity,
+  capacity: Capacity,
   now: Moment,
 ) {
-  require can_keep(was, before, line, now), notes_just(was, noted, asked_for)
+  require can_keep(was, before, capacity, now), notes_just(was, noted, asked_for)
   require every promise in was {
     not queue.downloads.has(promise.download)
       or queue.downloads.get(promise.download) == before.downloads.get(promise.download)
   }
 
-  claim can_keep(noted, queue, line, now)
+  claim can_keep(noted, queue, capacity, now)
   claim every after: List<Promise> {
-    if honors_all(after, noted, queue, line, now) {
-      harms_nobody(was, after, asked_for, queue, line, now)
+    if honors_all(after, noted, queue, capacity, now) {
+      harms_nobody(was, after, asked_for, queue, capacity, now)
     }
   }
 
-  can_still_keep(was, noted, before, queue, line, now)
+  can_still_keep(was, noted, before, queue, capacity, now)
 }
 
-proof fn newcomer_pays_least(before: [Turn], after: [Turn], turn: Turn, line: Capacity) {
-  require replaces(before, after, turn), pays_least(before, line)
+proof fn newcomer_pays_least(before: [Turn], after: [Turn], turn: Turn, capacity: Capacity) {
+  require replaces(before, after, turn), pays_least(before, capacity)
   require every other in before { other.promise.download != turn.promise.download }
   require turn.share.paid == 0
-    or is_room(before, line, turn.promise.download, turn.promise.due, :free, turn.booked.free)
-  claim pays_least(after, line)
+    or is_room(before, capacity, turn.promise.download, turn.promise.due, :free, turn.booked.free)
+  claim pays_least(after, capacity)
 }
 
 pub spec fn have_same_deadlines(a: [Promise], b: [Promise]) -> Bool {
@@ -581,26 +589,26 @@ pub proof fn shortfalls_are_ignored(
   b: [Promise],
   before: [Promise],
   queue: Queue,
-  line: Capacity,
+  capacity: Capacity,
 ) {
   require have_same_deadlines(a, b), keeps_order(before, b)
   claim keeps_order(before, a)
   claim every id: Int {
     every bytes: Int {
-      if is_short_by(queue, b, line, id, bytes) { is_short_by(queue, a, line, id, bytes) }
+      if is_short_by(queue, b, capacity, id, bytes) { is_short_by(queue, a, capacity, id, bytes) }
     }
   }
 }
 
 // A limit is the same at every time, so it's enough to add up all of the payer's turns.
-proof fn fits_limit(turns: [Turn], turn: Turn, line: Capacity) {
-  require is_in_order(turns), every supply: Supply { is_within(turns, line, supply) }
-  claim if turn.fits_lanes(turns, line) {
+proof fn fits_limit(turns: [Turn], turn: Turn, capacity: Capacity) {
+  require is_in_order(turns), every supply: Supply { is_within(turns, capacity, supply) }
+  claim if turn.fits_lanes(turns, capacity) {
     own = Supply.limit(turn.promise.payer?.key)
-    turn.fits_in(turns, line)
+    turn.fits_in(turns, capacity)
       == (turn.charge == 0
         or all_others(turns, turn.promise.download, own) + turn.charge
-          <= line_holds(line, own, turn.promise.due))
+          <= supply_by(capacity, own, turn.promise.due))
   }
 
   spec own = Supply.limit(turn.promise.payer?.key)
@@ -613,15 +621,15 @@ proof fn fits_limit(turns: [Turn], turn: Turn, line: Capacity) {
   }
 }
 
-spec fn is_settled(turns: [Turn], queue: Queue, line: Capacity, now: Moment) -> Bool {
-  is_sound(turns, queue, line, now)
-    and pays_least(turns, line)
+spec fn is_settled(turns: [Turn], queue: Queue, capacity: Capacity, now: Moment) -> Bool {
+  is_sound(turns, queue, capacity, now)
+    and pays_least(turns, capacity)
     and every turn in turns { turn.has_visitor(queue) }
 }
 
-proof fn own_room_fits(turns: [Turn], turn: Turn, queue: Queue, line: Capacity, now: Moment) {
-  require is_sound(turns, queue, line, now), turns.has(turn)
-  claim turn.fits_in(turns, line) and turn.fits_lanes(turns, line)
+proof fn own_room_fits(turns: [Turn], turn: Turn, queue: Queue, capacity: Capacity, now: Moment) {
+  require is_sound(turns, queue, capacity, now), turns.has(turn)
+  claim turn.fits_in(turns, capacity) and turn.fits_lanes(turns, capacity)
 
   others_and_own(turns, turn)
 }
@@ -632,7 +640,7 @@ proof fn payer_is_ignored(
   turn: Turn,
   next: Turn,
   queue: Queue,
-  line: Capacity,
+  capacity: Capacity,
 ) {
   require before.has(turn),
     turns_of(before, turn.promise.download) <= 1,
@@ -642,8 +650,8 @@ proof fn payer_is_ignored(
     promise: Promise { ..turn.promise, ticket: next.promise.ticket, payer: next.promise.payer },
   }
 
-  claim if pays_least(before, line) { pays_least(after, line) }
-  claim keeps_as_much(before, after, queue, line)
+  claim if pays_least(before, capacity) { pays_least(after, capacity) }
+  claim keeps_as_much(before, after, queue, capacity)
 
   prove every time: Moment {
     booked_by(after, :free, time) == booked_by(before, :free, time)
@@ -702,11 +710,11 @@ pub proof fn backers_are_ignored(
   after: [Promise],
   backed: [Promise],
   queue: Queue,
-  line: Capacity,
+  capacity: Capacity,
   now: Moment,
 ) {
   require differ_in_backers(after, backed)
-  claim if honors_all(after, before, queue, line, now) {
-    honors_all(backed, before, queue, line, now)
+  claim if honors_all(after, before, queue, capacity, now) {
+    honors_all(backed, before, queue, capacity, now)
   }
 }
