@@ -1,7 +1,7 @@
 import time
 import ./config { Amount }
 import ./progress { Edition, Piece }
-import ./samples { line, link, march }
+import ./samples { link, march, slow_config }
 import ./visitor { Visitor }
 
 const now = march(1, 9h)
@@ -25,7 +25,7 @@ test "the list has a line for each ticket" {
   state.queue.advance(4, (edit progress) => progress.note_failure(now))
   state.queue.advance(6, (edit progress) => progress.mark_ready(now))
   state.queue.advance(7, (edit progress) => progress.abandon(:missing, now))
-  expect render(state, line(), Zone.new_utc(), now) == """
+  expect render(state, slow_config(), Zone.new_utc(), now) == """
     Downloads at 2027-03-01 09:00
     Paid data left this month: 1.0 GB of 1.0 GB
 
@@ -49,7 +49,8 @@ test "the list has a line for each ticket" {
 }
 
 test "the list says why a wrong clock has stopped the work" {
-  expect render(State { last_call: now + 1h }, line(), Zone.new_utc(), now).contains("STOPPED")
+  expect render(State { last_call: now + 1h }, slow_config(), Zone.new_utc(), now)
+    .contains("STOPPED")
 }
 
 test "an over-limit joiner isn't called late if the file should be ready by their return" {
@@ -60,7 +61,12 @@ test "an over-limit joiner isn't called late if the file should be ready by thei
     (2m, "not promised, over limit"),
     (5h, "not promised, over limit"),
   )
-  config = Config { ..line(), small_file: Amount { bytes: 0 }, visitor_limit: Amount { bytes: 0 } }
+  config = Config {
+    ..slow_config(),
+    small_file: Amount { bytes: 0 },
+    visitor_limit: Amount { bytes: 0 },
+  }
+
   var state = State {}
   state.grant(config, time.date(now), Visitor("Ana"), 90_000)
   ask(edit state, "video.mp4", march(1, 18h), 90_000)

@@ -2,7 +2,7 @@ import zone { Zone }
 import ./ledger { Ledger }
 import ./progress { Edition, Piece }
 import ./room { Room }
-import ./samples { line, link, march }
+import ./samples { link, march, slow_config }
 import ./tariffs
 
 const now = march(1, 9h)
@@ -20,7 +20,7 @@ fn predicted(wishes: [Wish], allowance: Size = 1_000_000_000) -> List<Prediction
     queue.advance(ticket, (edit progress) => progress.add(lookup, now))
   }
 
-  config = line(allowance)
+  config = slow_config(allowance)
   windows = tariffs.windows(config, Zone.new_utc(), now)
   predict(queue, [], capacity.estimate(config, windows, Ledger.new(), Room {}), now).predictions
 }

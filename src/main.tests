@@ -303,7 +303,7 @@ fn charge_all(charges: [(Int, Str, Size)], last_call: Moment? = none) {
   var state = State { last_call }
   for (day, name, bytes) in charges {
     purpose: Purpose = if name.is_empty() { :small } else { :large(Visitor(name)) }
-    expect state.ledger.charge(samples.line(), time.date(march(day, 9h)), bytes, purpose)
+    expect state.ledger.charge(samples.slow_config(), time.date(march(day, 9h)), bytes, purpose)
   }
 
   write_file("tc/state.json", json.encode(state))

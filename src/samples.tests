@@ -16,7 +16,7 @@ pub fn hour(number: time.Hour) -> TimeOfDay {
 }
 
 // A line of 1 kB a second, which is free from midnight to 06:00.
-pub fn line(allowance: Size = 1_000_000_000, overhead: Size = 0) -> Config {
+pub fn slow_config(allowance: Size = 1_000_000_000, overhead: Size = 0) -> Config {
   Config {
     allowance: Amount { bytes: allowance },
     free_from: hour(0),

@@ -6,7 +6,7 @@ import ./downloads { Request }
 import ./planner
 import ./progress { Edition, Piece }
 import ./room { Room }
-import ./samples { hour, line, link, march }
+import ./samples { hour, link, march, slow_config }
 import ./state { VisitKind }
 import ./visitor { Visitor }
 import ./visits
@@ -146,7 +146,7 @@ fn World.spent(self) -> Int {
 }
 
 test "an urgent file is fetched by day, and a patient one at night" {
-  var world = World { config: line(overhead: 10), now: march(1, 9h) }
+  var world = World { config: slow_config(overhead: 10), now: march(1, 9h) }
   world.ask(40_000, march(2, 9h))
   world.ask(20_000, march(1, 10h))
   world.run_until(march(2, 9h))
@@ -155,7 +155,7 @@ test "an urgent file is fetched by day, and a patient one at night" {
 }
 
 test "failed pieces are charged and shrink, and stop when the file can't be afforded" {
-  var world = World { config: line(allowance: 58_000), now: march(1, 9h) }
+  var world = World { config: slow_config(allowance: 58_000), now: march(1, 9h) }
   world.ask(30_000, march(1, 23h))
   world.answer(world.begin() else panic("the size is looked up"))
   var lengths = List<Int>()
@@ -169,7 +169,7 @@ test "failed pieces are charged and shrink, and stop when the file can't be affo
 }
 
 test "a dead link holds up no other file, and costs nothing once its visitor has been" {
-  var world = World { config: line(overhead: 10), now: march(1, 9h) }
+  var world = World { config: slow_config(overhead: 10), now: march(1, 9h) }
   world.ask(1000, march(1, 12h))
   for _ in 0..3 {
     expect world.fail_call()?.download == 1
@@ -185,7 +185,7 @@ test "a dead link holds up no other file, and costs nothing once its visitor has
 }
 
 test "a file that's waiting to be tried again holds up no other" {
-  var world = World { config: line(), now: march(1, 9h) }
+  var world = World { config: slow_config(), now: march(1, 9h) }
   for back in [12h, 13h] {
     world.ask(1000, march(1, back))
     world.answer(world.begin() else panic("the size is looked up"))
@@ -196,7 +196,7 @@ test "a file that's waiting to be tried again holds up no other" {
 }
 
 test "a form whose size couldn't be looked up is tried again while a video is on its way" {
-  var world = World { config: line(), now: march(1, 9h) }
+  var world = World { config: slow_config(), now: march(1, 9h) }
   world.ask(1000, march(1, 10h))
   world.ask(5_000_000, march(1, 18h))
   world.faults[1] = Fault { times: 3, takes: 1s }
@@ -205,7 +205,7 @@ test "a form whose size couldn't be looked up is tried again while a video is on
 }
 
 test "a course on a server that hangs doesn't take the whole night from another file" {
-  var world = World { config: line(allowance: 0), now: march(1, 23h) }
+  var world = World { config: slow_config(allowance: 0), now: march(1, 23h) }
   for lesson in 1..=20 {
     world.ask(1000, march(2, 8h))
     world.answer(world.begin() else panic("the size is looked up"))
@@ -218,7 +218,7 @@ test "a course on a server that hangs doesn't take the whole night from another 
 }
 
 test "after an outage, an urgent file goes first again as soon as its own pause is over" {
-  var world = World { config: line(), now: march(1, 9h) }
+  var world = World { config: slow_config(), now: march(1, 9h) }
   world.ask(1000, march(1, 10h))
   world.ask(5_000_000, march(1, 18h))
   for id in [1, 2] { world.learn_size(id) }
@@ -238,7 +238,7 @@ test "files that fail and a file that doesn't never keep the line from each othe
   troubles: Troubles,
 ) {
   // The video alone would fill the rest of this day, which is nearly all free.
-  var world = World { config: Config { ..line(), free_until: hour(23) }, now: march(1, 1h) }
+  var world = World { config: Config { ..slow_config(), free_until: hour(23) }, now: march(1, 1h) }
   var first_tries = 0s, later_tries = 0s
   for Trouble { has_size, times, hangs, copies } in troubles {
     fault = Fault { times: times % 7, takes: if hangs { 60s } else { 1s } }
@@ -268,7 +268,7 @@ test "files that fail and a file that doesn't never keep the line from each othe
 
 test "a file doesn't pay by day for want of free hours that nobody was using" {
   // The first file is promised the whole night, and then its server goes down.
-  var world = World { config: line(), now: march(2, 1m) }
+  var world = World { config: slow_config(), now: march(2, 1m) }
   world.ask(20_000_000, march(2, 18h))
   world.ask(100_000, march(2, 18h))
   for id in [1, 2] { world.learn_size(id) }
@@ -278,14 +278,14 @@ test "a file doesn't pay by day for want of free hours that nobody was using" {
 }
 
 test "with no allowance, even a size waits for the night" {
-  var world = World { config: line(allowance: 0, overhead: 10), now: march(1, 9h) }
+  var world = World { config: slow_config(allowance: 0, overhead: 10), now: march(1, 9h) }
   world.ask(1000, march(1, 12h))
   world.run_until(march(2, 9h))
   expect world.finished[1] == march(2, 1m + 1s) and world.spent() == 0
 }
 
 test "looking up a newcomer's size doesn't use the allowance that a promised file needs" {
-  var world = World { config: line(allowance: 1015, overhead: 10), now: march(1, 9h) }
+  var world = World { config: slow_config(allowance: 1015, overhead: 10), now: march(1, 9h) }
   world.ask_with_size(1000, march(1, 12h))
   world.ask(1000, march(2, 9h))
   world.run_until(march(2, 9h))
@@ -296,7 +296,11 @@ test "sizes are looked up by day for just as long as the allowance can spare it"
   spare: u8,
   links: u8,
 ) {
-  var world = World { config: line(allowance: 1010 + spare % 60, overhead: 10), now: march(1, 9h) }
+  var world = World {
+    config: slow_config(allowance: 1010 + spare % 60, overhead: 10),
+    now: march(1, 9h),
+  }
+
   world.ask_with_size(1000, march(1, 12h))
   for _ in 0..links % 6 { world.ask(1000, march(2, 9h)) }
   world.run_until(march(1, 12h))
@@ -305,7 +309,7 @@ test "sizes are looked up by day for just as long as the allowance can spare it"
 }
 
 test "nothing is fetched while the clock is behind the last call" {
-  var world = World { config: line(), now: march(1, 9h) }
+  var world = World { config: slow_config(), now: march(1, 9h) }
   world.ask(1000, march(1, 12h))
   world.answer(world.begin() else panic("the size is looked up"))
   world.now = each(march(1, 3h), Moment.epoch() + 9h)
@@ -313,7 +317,7 @@ test "nothing is fetched while the clock is behind the last call" {
 }
 
 test "once a clock that ran ahead is trusted again, its charges count for this month" {
-  var world = World { config: line(overhead: 10), now: march(400, 9h) }
+  var world = World { config: slow_config(overhead: 10), now: march(400, 9h) }
   world.ask(1000, march(401, 12h))
   expect world.fail_call() is not none
   world.now = march(1, 9h)
@@ -322,7 +326,7 @@ test "once a clock that ran ahead is trusted again, its charges count for this m
 }
 
 test "a clock that ran ahead doesn't leave a stuck download waiting for that date" {
-  var world = World { config: line(), now: march(400, 9h) }
+  var world = World { config: slow_config(), now: march(400, 9h) }
   world.ask(1000, march(401, 12h))
   for _ in 0..4 {
     expect world.fail_call() is not none
@@ -353,7 +357,7 @@ test "however the day of renewal changes, a call is made just if the provider's 
   purchases: Purchases,
 ) {
   // The allowance pays for two calls.
-  var world = World { config: line(allowance: 20, overhead: 10), now: march(1, 9h) }
+  var world = World { config: slow_config(allowance: 20, overhead: 10), now: march(1, 9h) }
   var bill = List<Moment>()
   world.ask(1000, march(900, 9h))
   for Purchase { days_later, renews_on } in purchases {
@@ -367,7 +371,7 @@ test "however the day of renewal changes, a call is made just if the provider's 
 }
 
 test "a busy speed of nothing pauses the work, once there are enough people" {
-  config = Config { ..line(), busy_speed: Amount { bytes: 0 }, busy_people: 3 }
+  config = Config { ..slow_config(), busy_speed: Amount { bytes: 0 }, busy_people: 3 }
   var world = World { config, now: march(1, 9h) }
   world.ask(1000, march(1, 12h))
   world.state.room = Room { people: 3, until: march(1, 10h) }
@@ -377,7 +381,7 @@ test "a busy speed of nothing pauses the work, once there are enough people" {
 }
 
 test "the fastest line that the settings allow can be forecast" {
-  config = Config { ..line(), speed: Amount { bytes: 100_000_000_000 } }
+  config = Config { ..slow_config(), speed: Amount { bytes: 100_000_000_000 } }
   var world = World { config, now: march(1, 9h) }
   world.ask(1000, march(60, 9h))
   world.learn_size(1)
@@ -387,7 +391,7 @@ test "the fastest line that the settings allow can be forecast" {
 
 test "every file is planned in full at the limits of the settings" {
   config = Config {
-    ..line(allowance: each(0, Size.largest()), overhead: each(0, Size.largest())),
+    ..slow_config(allowance: each(0, Size.largest()), overhead: each(0, Size.largest())),
     speed: Amount { bytes: each(1, 100_000_000_000) },
     free_until: hour(each(0, 23)),
     visitor_limit: each(none, Amount { bytes: Size.largest() }),
@@ -404,7 +408,7 @@ test "every file is planned in full at the limits of the settings" {
     at: world.now,
   }).forecast.predictions
 
-  expect planned.map(plan => plan.free + plan.paid) == [size, size, size]
+  expect planned.map(prediction => prediction.free + prediction.paid) == [size, size, size]
   _ = world.begin()
   expect world.spent() <= config.allowance.bytes
 }
@@ -415,7 +419,7 @@ type Wishes = List<(u8, u8)> where it.size <= 5
 fn check_first_forecast(wishes: Wishes, allowance: u8) {
   // A night of ten minutes keeps the test quick, and makes the files compete.
   config = Config {
-    ..line(allowance: allowance * 4000),
+    ..slow_config(allowance: allowance * 4000),
     free_until: time.TimeOfDay { ..hour(0), minute: 10 },
   }
 
@@ -463,7 +467,7 @@ type Events = List<Event> where it.size <= 10
 // Visitors come and go all evening. Once a file has been expected in time for free, it stays so.
 fn check_free_promises(events: Events, allowance: u8) {
   config = Config {
-    ..line(allowance: allowance * 4000 + 1000, overhead: 10),
+    ..slow_config(allowance: allowance * 4000 + 1000, overhead: 10),
     free_until: time.TimeOfDay { ..hour(0), minute: 10 },
   }
 
@@ -520,10 +524,12 @@ test "a file with no room for a cushion is in time, once the one ahead of it is 
 // What the list says of each ticket that's in time.
 fn World.in_time(self) -> Map<Int, Prediction> {
   var listed = Map<Int, Prediction>()
-  for plan in planner.listing(@state, @config, Zone.new_utc(), @now).predictions {
-    ready = plan.ready_at else continue
+  for prediction in planner.listing(@state, @config, Zone.new_utc(), @now).predictions {
+    ready = prediction.ready_at else continue
     for ticket, request in @state.queue.requests {
-      if request.download == plan.download and ready <= request.back { listed[ticket] = plan }
+      if request.download == prediction.download and ready <= request.back {
+        listed[ticket] = prediction
+      }
     }
   }
 
@@ -563,7 +569,9 @@ fn World.check_visit(edit self, edit rng: random.Rng) {
     // A file that's paying already may pay more, for one of its own visitors who was late.
     is_joined = joined == was.download
       or was.paid > 0
-        and after.any((other, plan) => plan.download == was.download and not before.has(other))
+        and after.any(
+          (other, prediction) => prediction.download == was.download and not before.has(other)
+        )
     if not is_joined { expect after[ticket].paid <= was.paid }
   }
 }
@@ -571,7 +579,7 @@ fn World.check_visit(edit self, edit rng: random.Rng) {
 // A night brings in 378 kB, and the allowance renews before the second.
 fn short_nights(allowance: Size) -> World {
   config = Config {
-    ..line(allowance),
+    ..slow_config(allowance),
     renews_on: 3,
     free_until: time.TimeOfDay { ..hour(0), minute: 10 },
   }
@@ -596,15 +604,18 @@ fn World.check_worker(edit self) {
   listed = @in_time()
   @paid.clear()
   @run_until(march(4, 9h))
-  for ticket, plan in listed {
-    expect @finished.get(plan.download) is some(at) and at <= @state.queue.requests[ticket].back
+  for ticket, prediction in listed {
+    expect @finished.get(prediction.download) is some(at)
+      and at <= @state.queue.requests[ticket].back
     has_caught_up = @state.queue.requests.any((other, request) => {
-      request.download == plan.download
+      request.download == prediction.download
         and not listed.has(other)
-        and @finished[plan.download] <= request.back
+        and @finished[prediction.download] <= request.back
     })
 
-    if not has_caught_up { expect (@paid.get(plan.download) else 0) <= plan.paid }
+    if not has_caught_up {
+      expect (@paid.get(prediction.download) else 0) <= prediction.paid
+    }
   }
 }
 
@@ -614,7 +625,7 @@ test "whoever joins or leaves a shared file, the list keeps its word to the othe
 
 // What each ticket that's in time is listed to pay.
 fn World.payments(self) -> List<(Int, Int)> {
-  @in_time().map((ticket, plan) => (ticket, Int(plan.paid))).sorted()
+  @in_time().map((ticket, prediction) => (ticket, Int(prediction.paid))).sorted()
 }
 
 test "room that opens up goes to a promised file that pays, and then to late tickets in order" {
@@ -697,7 +708,7 @@ test "an evening when rounding wore a shared file's night away" {
 
 // A line of 250 kB a second at 09:00, with the usual overhead. A piece is 3.75 MB.
 fn morning(allowance: Size) -> World {
-  config = Config { ..line(allowance, overhead: 10_000), speed: Amount { bytes: 250_000 } }
+  config = Config { ..slow_config(allowance, overhead: 10_000), speed: Amount { bytes: 250_000 } }
   World { config, now: march(1, 9h), delivers: true }
 }
 
@@ -749,7 +760,7 @@ test "a piece that was cut off isn't counted on for long" {
 
 test "the overhead of a newcomer's short piece doesn't come out of a promised file's allowance" {
   (allowance, finished) = each((2019, 1), (2020, 2))
-  var world = World { config: line(allowance, overhead: 10), now: march(1, 9h) }
+  var world = World { config: slow_config(allowance, overhead: 10), now: march(1, 9h) }
   world.ask_with_size(1000, march(1, 12h))
   world.ask_with_size(1000, march(1, 11h))
   world.run_until(march(1, 12h))
@@ -1181,16 +1192,18 @@ test "a visitor who missed their return gets only the room that's left" {
 // Nobody else turns late, nor does one who moves later, and no other file that was free pays.
 fn World.check_reschedule(edit self, ticket: Int, back: Moment, has_settings: Bool) {
   @cancel(0)  // There's no such ticket, so this only puts the list's promises on record.
-  (before, listed, plans) = (copy @state.queue, @listed_in_time(), @in_time())
+  (before, listed, predictions) = (copy @state.queue, @listed_in_time(), @in_time())
   moved = before.requests[ticket]
   @reschedule(ticket, back, has_settings)
   expect @state.queue.downloads == before.downloads
 
-  (still_listed, new_plans) = (@listed_in_time(), @in_time())
+  (still_listed, new_predictions) = (@listed_in_time(), @in_time())
   for other in listed.filter(other => other != ticket or back >= moved.back) {
     expect still_listed.has(other)
-    if plans.get(other) is some(plan) and plan.download != moved.download and plan.paid == 0 {
-      expect new_plans[other].paid == 0
+    if predictions.get(other) is some(prediction)
+        and prediction.download != moved.download
+        and prediction.paid == 0 {
+      expect new_predictions[other].paid == 0
     }
   }
 }
@@ -1233,10 +1246,11 @@ test "a file that fills the night keeps it from a late one, wherever the worker'
 // A size that takes all or nearly all that the promised files leave by then.
 fn World.tight_size(self, back: Moment, edit rng: random.Rng) -> Size {
   windows = tariffs.windows(@config, Zone.new_utc(), @now)
-  line = capacity.estimate(@config, windows, @state.ledger, @state.room)
-  taken = @in_time().values().sum(plan => plan.free + plan.paid + line.cushion)
-  paid = [0, 20_000, line.paid.bytes_by(back)][rng.below(3)]
-  max(line.free.bytes_by(back) + paid - taken - 900 * rng.below(3), 1)
+  estimated = capacity.estimate(@config, windows, @state.ledger, @state.room)
+  taken =
+    @in_time().values().sum(prediction => prediction.free + prediction.paid + estimated.cushion)
+  paid = [0, 20_000, estimated.paid.bytes_by(back)][rng.below(3)]
+  max(estimated.free.bytes_by(back) + paid - taken - 900 * rng.below(3), 1)
 }
 
 // Nothing fails, slows or changes, and visitors only ask for new files, around the start of a
@@ -1400,7 +1414,7 @@ fn World.lose(edit self, call: Call, is_killed: Bool) {
 // piece that's then lost. Anyone else who'd have stayed promised without that still is.
 fn check_lost_piece(seed: u32) {
   var rng = random.new(seed)
-  var world = World { config: line(overhead: 10), now: march(1, 9h), delivers: true }
+  var world = World { config: slow_config(overhead: 10), now: march(1, 9h), delivers: true }
   world.config.small_file.bytes = 0
   world.config.visitor_limit = Amount { bytes: 0 }
   names = ["ana", "bia", "caio", "davi"]
@@ -1477,7 +1491,7 @@ fn check_unplanned_visits(seed: u32) {
   world.cancel(0)  // There's no such ticket, so this only puts the list's promises on record.
   tickets = world.state.queue.requests.keys()
   var owed = tickets.filter(ticket => world.is_promised(ticket))
-  var free = world.in_time().filter((_, plan) => plan.paid == 0).keys()
+  var free = world.in_time().filter((_, prediction) => prediction.paid == 0).keys()
   world.now = [march(1, 23h + 49m), march(1, 23h + 55m), march(2, 4m), march(2, 11h)][rng.below(4)]
 
   // A promise that the list has made since then isn't on record.

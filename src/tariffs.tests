@@ -1,23 +1,23 @@
-import ./samples { hour, line, march }
+import ./samples { hour, march, slow_config }
 
 fn month(number: time.Month) -> YearMonth { YearMonth { year: 2027, month: number } }
 
 test "windows keep clear of each change of tariff" {
-  expect windows(line(), Zone.new_utc(), march(1, 9h))[..2] == [
+  expect windows(slow_config(), Zone.new_utc(), march(1, 9h))[..2] == [
     Window { start: march(1, 9h), end: march(1, 23h + 58m), tariff: :paid(month(3)) },
     Window { start: march(2, 1m), end: march(2, 5h + 58m), tariff: :free },
   ]
 }
 
 test "free hours can cross midnight, and follow the local clock" {
-  config = Config { ..line(), free_from: hour(23) }
+  config = Config { ..slow_config(), free_from: hour(23) }
   brasilia = zone.parse_posix("<-03>3") else panic("not a zone")
   expect windows(config, brasilia, march(1, 12h))[1]
     == Window { start: march(2, 2h + 1m), end: march(2, 8h + 58m), tariff: :free }
 }
 
 test "the allowance renews on its day, or on the last of a short month" {
-  config = Config { ..line(), renews_on: 31 }
+  config = Config { ..slow_config(), renews_on: 31 }
   expect billing_month(config, time.date(march(-1, 0h))) == month(1)
   expect billing_month(config, time.date(march(0, 0h))) == month(2)
   expect billing_month(config, time.date(march(30, 0h))) == month(2)
@@ -38,7 +38,7 @@ test "a call that starts in a window is billed at its tariff, even as the clocks
   minute: u16,
 ) {
   config = Config {
-    ..line(),
+    ..slow_config(),
     free_from: hour(from),
     free_until: hour(until),
     renews_on: Int(renews_on) % 28 + 1,
@@ -63,16 +63,16 @@ fn changeable() -> Zone {
 }
 
 test "a night is an hour shorter or longer if the clocks change in the middle of it" {
-  expect windows(line(), changeable(), march(13, 12h))[1]
+  expect windows(slow_config(), changeable(), march(13, 12h))[1]
     == Window { start: march(14, 3h + 1m), end: march(14, 7h + 58m), tariff: :free }
-  expect windows(line(), changeable(), march(20, 12h))[1]
+  expect windows(slow_config(), changeable(), march(20, 12h))[1]
     == Window { start: march(21, 2h + 1m), end: march(21, 8h + 58m), tariff: :free }
 }
 
 // The claims would allow a free night to be left out, and a file would then pay for no reason.
 test "no minute is left out of the windows unless the tariff changes near it" {
   (from, until) = each((0, 6), (22, 3), (2, 1), (5, 5))
-  config = Config { ..line(), free_from: hour(from), free_until: hour(until), renews_on: 14 }
+  config = Config { ..slow_config(), free_from: hour(from), free_until: hour(until), renews_on: 14 }
   local = changeable()
   found = windows(config, local, march(13, 0h))
   for day in [13, 14, 21, 73] {
