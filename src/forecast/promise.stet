@@ -116,6 +116,8 @@ fn Promise.passed_to(self, ticket: Int, request: Request) -> Promise {
 
 // The ways to serve a return when the promise no longer fits as it stood, best first.
 fn Promise.fallbacks(self, next: Return, queue: Queue) -> List<Promise> {
+  claim every way in result { way.download == @download }
+
   put_off = Promise { ..self, due: next.due }
   passed = put_off.passed_to(next.ticket, queue.requests[next.ticket])
   var ways = List<Promise>()
