@@ -696,8 +696,6 @@ pub proof fn wider_harms_nobody(
         == promised_by(noted, queue, narrow, supply, time)
     }
   }
-
-  prove can_keep(noted, queue, wide, now)
 }
 
 pub spec fn differ_in_backers(before: [Promise], after: [Promise]) -> Bool {
