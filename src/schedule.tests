@@ -4,146 +4,11 @@ import time
 import ./config { Amount }
 import ./downloads { Request }
 import ./planner
-import ./progress { Edition, Piece }
+import ./progress { Edition }
 import ./room { Room }
 import ./samples { hour, link, march, slow_config }
-import ./state { VisitKind }
 import ./visitor { Visitor }
-import ./visits
-
-// A download's next calls fail this many times, and each takes this long.
-data Fault { times: Int, takes: Duration }
-
-type World {
-  config: Config,
-  now: Moment,
-  delivers: Bool = false,  // The worker does, and a whole file then gives up its cushion.
-  state: State = State {},
-  sizes: Map<Int, Size> = Map(),
-  faults: Map<Int, Fault> = Map(),
-  paid: Map<Int, Int> = Map(),
-  finished: Map<Int, Moment> = Map(),
-}
-
-fn World.request(edit self, file: Link, back: Moment, name: Str) -> Int {
-  visits.change_queue(
-    edit @state,
-    @config,
-    Zone.new_utc(),
-    @now,
-    :request,
-    (edit queue) => queue.request(name, file, back),
-  )
-}
-
-fn World.ask(edit self, size: Size, back: Moment, name: Str = "Ana") {
-  ticket = @request(link("{@sizes.size}"), back, name)
-  @sizes[ticket] = size
-}
-
-fn World.join(edit self, id: Int, back: Moment, name: Str = "Ana") {
-  _ = @request(@state.queue.downloads[id].link, back, name)
-}
-
-fn World.cancel(edit self, ticket: Int) {
-  name = copy @state.queue.requests.get(ticket)?.name else "Ana"
-  _ = visits.change_queue(
-    edit @state,
-    @config,
-    Zone.new_utc(),
-    @now,
-    :cancel,
-    (edit queue) => queue.cancel(ticket, name),
-  )
-}
-
-fn World.reschedule(edit self, ticket: Int, back: Moment, has_settings: Bool = true) {
-  name = copy @state.queue.requests[ticket].name
-  _ = visits.change_queue(
-    edit @state,
-    if has_settings { @config } else { none },
-    Zone.new_utc(),
-    @now,
-    :reschedule(ticket),
-    (edit queue) => queue.reschedule(ticket, name, back),
-  )
-}
-
-fn World.begin(edit self) -> Call? { begin_call(edit @state, @config, Zone.new_utc(), @now) }
-
-fn World.answer(edit self, call: Call) {
-  took = Duration.from_ms(call.length * 1000 / call.speed)
-  @now += took
-  edition = Edition { size: @sizes[call.download], version: "v1" }
-  piece = Piece { edition, offset: call.offset, bytes: List.filled(call.length, u8(0)) }
-  now = @now
-  @state.end_call(
-    call.download,
-    call.tariff,
-    took,
-    now,
-    (edit progress) => progress.add(piece, now),
-  )
-  if call.tariff is :paid(_) { @paid.get_or_insert(call.download, 0) += call.length }
-  if call.offset + call.length == edition.size {
-    @finished[call.download] = now
-    if @delivers {
-      @state.queue.advance(call.download, (edit progress) => progress.mark_ready(now))
-    }
-  }
-}
-
-fn World.learn_size(edit self, id: Int) {
-  lookup = Piece { edition: Edition { size: @sizes[id], version: "v1" }, offset: 0, bytes: [] }
-  now = @now
-  @state.queue.advance(id, (edit progress) => progress.add(lookup, now))
-}
-
-fn World.ask_with_size(edit self, size: Size, back: Moment, name: Str = "Ana") {
-  @ask(size, back, name)
-  @learn_size(@sizes.keys().max() else panic("it was just added"))
-}
-
-fn World.refuse(edit self, call: Call, takes: Duration) {
-  @now += takes
-  now = @now
-  @state.end_call(
-    call.download,
-    call.tariff,
-    takes,
-    now,
-    (edit progress) => progress.note_failure(now),
-  )
-}
-
-fn World.fail_call(edit self) -> Call? {
-  call = try @begin()
-  @refuse(call, 0s)
-  call
-}
-
-fn World.serve(edit self, call: Call) {
-  fault = @faults.get(call.download) else return @answer(call)
-  if fault.times == 0 { return @answer(call) }
-  @faults[call.download].times -= 1
-  @refuse(call, fault.takes)
-}
-
-// While there's nothing to do, it skips to the next window.
-fn World.run_until(edit self, end: Moment) {
-  while @now < end {
-    if @begin() is some(call) {
-      @serve(call)
-    } else {
-      windows = tariffs.windows(@config, Zone.new_utc(), @now)
-      @now = min(end, (windows.first_where(window => window.start > @now) else return).start)
-    }
-  }
-}
-
-fn World.spent(self) -> Int {
-  @state.ledger.spent(@config, time.YearMonth { year: 2027, month: 3 })
-}
+import ./whole_days/world { Fault, World, limited, morning, short_nights, with_late_joiner }
 
 test "an urgent file is fetched by day, and a patient one at night" {
   var world = World { config: slow_config(overhead: 10), now: march(1, 9h) }
@@ -521,21 +386,6 @@ test "a file with no room for a cushion is in time, once the one ahead of it is 
   check_free_promises([:ask(30, 0), :ask(0, 2), :ask(188, 2), :pass(1)], 1)
 }
 
-// What the list says of each ticket that's in time.
-fn World.in_time(self) -> Map<Int, Prediction> {
-  var listed = Map<Int, Prediction>()
-  for prediction in planner.listing(@state, @config, Zone.new_utc(), @now).predictions {
-    ready = prediction.ready_at else continue
-    for ticket, request in @state.queue.requests {
-      if request.download == prediction.download and ready <= request.back {
-        listed[ticket] = prediction
-      }
-    }
-  }
-
-  listed
-}
-
 // A visitor asks, joins or cancels. Nobody turns late, and only a file that was joined pays more.
 fn World.check_visit(edit self, edit rng: random.Rng) {
   // Few times and round sizes make for ties, and for files that only just fit.
@@ -576,17 +426,6 @@ fn World.check_visit(edit self, edit rng: random.Rng) {
   }
 }
 
-// A night brings in 378 kB, and the allowance renews before the second.
-fn short_nights(allowance: Size) -> World {
-  config = Config {
-    ..slow_config(allowance),
-    renews_on: 3,
-    free_until: time.TimeOfDay { ..hour(0), minute: 10 },
-  }
-
-  World { config, now: march(1, 23h + 40m), delivers: true }
-}
-
 fn check_shared_files(seed: u32) {
   var rng = random.new(seed)
   var world = short_nights(allowance: 126_000 * rng.below(6))
@@ -621,11 +460,6 @@ fn World.check_worker(edit self) {
 
 test "whoever joins or leaves a shared file, the list keeps its word to the others" (seed: u32) {
   check_shared_files(seed)
-}
-
-// What each ticket that's in time is listed to pay.
-fn World.payments(self) -> List<(Int, Int)> {
-  @in_time().map((ticket, prediction) => (ticket, Int(prediction.paid))).sorted()
 }
 
 test "room that opens up goes to a promised file that pays, and then to late tickets in order" {
@@ -673,17 +507,6 @@ test "a shared file that misses its urgent visitor doesn't take another's night 
   expect world.payments() == [(2, 0), (3, 125_000)]
 }
 
-// The first file is listed for the free hours. Its joiner is late, since the second has the
-// allowance.
-fn with_late_joiner() -> World {
-  var world = short_nights(allowance: 100_000)
-  world.ask_with_size(100_000, march(2, 9h))
-  world.ask_with_size(100_000, march(1, 23h + 50m))
-  world.join(1, march(1, 23h + 50m))
-  expect world.payments() == [(1, 0), (2, 100_000)]
-  world
-}
-
 test "canceling another file doesn't make a free file pay for its late joiner, until they ask again" {
   var world = with_late_joiner()
   world.cancel(2)
@@ -705,14 +528,6 @@ test "an evening when a cancellation would have made a free file pay" { check_sh
 test "an evening when rounding wore a shared file's night away" {
   check_shared_files(2_106_593_114)
 }
-
-// A line of 250 kB a second at 09:00, with the usual overhead. A piece is 3.75 MB.
-fn morning(allowance: Size) -> World {
-  config = Config { ..slow_config(allowance, overhead: 10_000), speed: Amount { bytes: 250_000 } }
-  World { config, now: march(1, 9h), delivers: true }
-}
-
-fn World.begin_piece(edit self) -> Call { @begin() else panic("a piece is due") }
 
 test "a request while a paid piece is on its way doesn't give its file's room to a late one" {
   var world = morning(allowance: 10_000_000)
@@ -807,14 +622,6 @@ test "a film that needs two months' data waits at the reserve, and loses none of
   expect world.finished.size == 3
 }
 
-// All that each visitor has been charged, by their key.
-fn World.charges(self) -> List<(Text, Int)> {
-  @state.ledger.accounts
-    .map((key, account) => (Text(key), account.charges.values().sum(bytes => Int(bytes))))
-    .filter(charge => charge.1 > 0)
-    .sorted()
-}
-
 test "a large file is charged to its visitor with its overhead and failures, and nothing else is" {
   var world = morning(allowance: 100_000_000)
   world.ask_with_size(5_000_001, march(1, 18h), "Ana")
@@ -848,17 +655,6 @@ test "when the payer cancels, the next visitor pays for the rest" {
   world.cancel(1)
   world.run_until(march(1, 17h))
   expect world.charges() == [("ana", 3_760_000), ("bia", 5_270_000)]
-}
-
-// A file of 9 MB takes three calls, and so costs 9,030,000 bytes.
-fn limited(limit: Size, allowance: Size = 100_000_000) -> World {
-  var world = morning(allowance)
-  world.config.visitor_limit = Amount { bytes: limit }
-  world
-}
-
-fn World.over_limit(self) -> List<Int> {
-  planner.listing(@state, @config, Zone.new_utc(), @now).over_limit.keys()
 }
 
 test "a visitor's files share their limit to the byte, and the first promised wins" {
@@ -943,10 +739,6 @@ test "a piece on its way doesn't give its visitor's limit to their next file" {
   world.ask(1000, march(3, 9h), "Bia")
   world.answer(call)
   expect world.payments() == [(1, 5_250_000)] and world.over_limit() == [2]
-}
-
-fn World.grant(edit self, name: Str, bytes: Size) {
-  visits.grant(edit @state, @config, Zone.new_utc(), @now, Visitor(name), bytes)
 }
 
 test "a larger grant gets only the room that's left, though its ticket came first" {
@@ -1044,19 +836,6 @@ fn check_fair_shares(seed: u32, reschedules: Bool = false) {
 
   world.run_until(march(3, 9h))
   expect listed.all(ticket => world.was_ready_for(ticket))
-}
-
-fn World.was_ready_for(self, ticket: Int) -> Bool {
-  request = @state.queue.requests[ticket]
-  @finished.get(request.download) is some(at) and at <= request.back
-}
-
-// The tickets that the list shows as finished in time, or as expected and not LATE.
-fn World.listed_in_time(self) -> List<Int> {
-  (expected, over) = (@in_time(), @over_limit())
-  @state.queue.requests.keys().filter(ticket => {
-    @was_ready_for(ticket) or expected.has(ticket) and not over.has(ticket)
-  })
 }
 
 test "whoever asks, cancels or gets a grant, the limits hold and nobody else turns late" (
@@ -1210,22 +989,6 @@ fn World.check_reschedule(edit self, ticket: Int, back: Moment, has_settings: Bo
 
 test "whoever reschedules, the limits hold and nobody else turns late" (seed: u32) {
   check_fair_shares(seed, reschedules: true)
-}
-
-// Like `run_until`, but with the real worker's gaps. It looks for work every five seconds, and
-// takes `gap` between two calls.
-fn World.run_with_gaps(edit self, end: Moment, gap: Duration) {
-  while @now < end {
-    if @begin() is some(call) {
-      @serve(call)
-      @now += gap
-      continue
-    }
-
-    windows = tariffs.windows(@config, Zone.new_utc(), @now)
-    next = min(end, windows.first_where(window => window.start > @now)?.start else end)
-    @now += 5s * (next - @now).ms().ceil_div(5000)
-  }
 }
 
 test "a file that fills the night keeps it from a late one, wherever the worker's pause falls" {
@@ -1397,19 +1160,6 @@ test "one who left during a piece only pays again if it's lost and the next visi
   expect world.charges().any(charge => charge.0 == "bia") == (arrives or limit == 9_000_000)
 }
 
-fn World.is_promised(self, ticket: Int) -> Bool {
-  request = @state.queue.requests.get(ticket) else return false
-  planner.listing(@state, @config, Zone.new_utc(), @now).promised
-    .any(promise => promise.download == request.download and promise.due <= request.back)
-}
-
-// The call fails, or the worker is killed. Either way it's about to try again.
-fn World.lose(edit self, call: Call, is_killed: Bool) {
-  if not is_killed { @refuse(call, 0s) }
-  @now += 30s
-  @state.incoming = none
-}
-
 // Visitors share files of a few pieces, within tight limits. Some cancel or reschedule during a
 // piece that's then lost. Anyone else who'd have stayed promised without that still is.
 fn check_lost_piece(seed: u32) {
@@ -1531,10 +1281,6 @@ test "after an outage, no visit with broken settings makes anyone else late, or 
   seed: u32,
 ) {
   for n in 0..8 { check_unplanned_visits(seed +% u32(n)) }
-}
-
-fn World.visit_unplanned(edit self, kind: VisitKind, apply: fn(edit Queue)) {
-  visits.change_queue(edit @state, none, Zone.new_utc(), @now, kind, apply)
 }
 
 test "a request with broken settings doesn't get a missed promise's place in the line" {

@@ -1,0 +1,271 @@
+// The tests in this folder play whole days against a model of the helper, with no files or
+// processes. This is the telecenter that they share.
+import time
+import zone { Zone }
+import ../config { Amount, Config }
+import ../downloads { Queue }
+import ../forecast { Prediction }
+import ../link { Link }
+import ../planner
+import ../progress { Edition, Piece }
+import ../samples { hour, march, slow_config }
+import ../schedule { Call }
+import ../state { State, VisitKind }
+import ../tariffs
+import ../visitor { Visitor }
+import ../visits
+
+// A download's next calls fail this many times, and each takes this long.
+pub data Fault { times: Int, takes: Duration }
+
+pub data World {
+  config: Config,
+  now: Moment,
+  delivers: Bool = false,  // The worker does, and a whole file then gives up its cushion.
+  state: State = State {},
+  sizes: Map<Int, Size> = Map(),
+  faults: Map<Int, Fault> = Map(),
+  paid: Map<Int, Int> = Map(),
+  finished: Map<Int, Moment> = Map(),
+}
+
+// A night brings in 378 kB, and the allowance renews before the second.
+pub fn short_nights(allowance: Size) -> World {
+  config = Config {
+    ..slow_config(allowance),
+    renews_on: 3,
+    free_until: time.TimeOfDay { ..hour(0), minute: 10 },
+  }
+
+  World { config, now: march(1, 23h + 40m), delivers: true }
+}
+
+// A line of 250 kB a second at 09:00, with the usual overhead. A piece is 3.75 MB.
+pub fn morning(allowance: Size) -> World {
+  config = Config { ..slow_config(allowance, overhead: 10_000), speed: Amount { bytes: 250_000 } }
+  World { config, now: march(1, 9h), delivers: true }
+}
+
+// A file of 9 MB takes three calls, and so costs 9,030,000 bytes.
+pub fn limited(limit: Size, allowance: Size = 100_000_000) -> World {
+  var world = morning(allowance)
+  world.config.visitor_limit = Amount { bytes: limit }
+  world
+}
+
+// The first file is listed for the free hours. Its joiner is late, since the second has the
+// allowance.
+pub fn with_late_joiner() -> World {
+  var world = short_nights(allowance: 100_000)
+  world.ask_with_size(100_000, march(2, 9h))
+  world.ask_with_size(100_000, march(1, 23h + 50m))
+  world.join(1, march(1, 23h + 50m))
+  expect world.payments() == [(1, 0), (2, 100_000)]
+  world
+}
+
+pub fn World.request(edit self, file: Link, back: Moment, name: Str) -> Int {
+  visits.change_queue(
+    edit @state,
+    @config,
+    Zone.new_utc(),
+    @now,
+    :request,
+    (edit queue) => queue.request(name, file, back),
+  )
+}
+
+pub fn World.ask(edit self, size: Size, back: Moment, name: Str = "Ana") {
+  ticket = @request(samples.link("{@sizes.size}"), back, name)
+  @sizes[ticket] = size
+}
+
+pub fn World.learn_size(edit self, id: Int) {
+  lookup = Piece { edition: Edition { size: @sizes[id], version: "v1" }, offset: 0, bytes: [] }
+  now = @now
+  @state.queue.advance(id, (edit progress) => progress.add(lookup, now))
+}
+
+pub fn World.ask_with_size(edit self, size: Size, back: Moment, name: Str = "Ana") {
+  @ask(size, back, name)
+  @learn_size(@sizes.keys().max() else panic("it was just added"))
+}
+
+pub fn World.join(edit self, id: Int, back: Moment, name: Str = "Ana") {
+  _ = @request(@state.queue.downloads[id].link, back, name)
+}
+
+pub fn World.cancel(edit self, ticket: Int) {
+  name = copy @state.queue.requests.get(ticket)?.name else "Ana"
+  _ = visits.change_queue(
+    edit @state,
+    @config,
+    Zone.new_utc(),
+    @now,
+    :cancel,
+    (edit queue) => queue.cancel(ticket, name),
+  )
+}
+
+pub fn World.reschedule(edit self, ticket: Int, back: Moment, has_settings: Bool = true) {
+  name = copy @state.queue.requests[ticket].name
+  _ = visits.change_queue(
+    edit @state,
+    if has_settings { @config } else { none },
+    Zone.new_utc(),
+    @now,
+    :reschedule(ticket),
+    (edit queue) => queue.reschedule(ticket, name, back),
+  )
+}
+
+pub fn World.visit_unplanned(edit self, kind: VisitKind, apply: fn(edit Queue)) {
+  visits.change_queue(edit @state, none, Zone.new_utc(), @now, kind, apply)
+}
+
+pub fn World.grant(edit self, name: Str, bytes: Size) {
+  visits.grant(edit @state, @config, Zone.new_utc(), @now, Visitor(name), bytes)
+}
+
+pub fn World.begin(edit self) -> Call? {
+  schedule.begin_call(edit @state, @config, Zone.new_utc(), @now)
+}
+
+pub fn World.begin_piece(edit self) -> Call { @begin() else panic("a piece is due") }
+
+pub fn World.answer(edit self, call: Call) {
+  took = Duration.from_ms(call.length * 1000 / call.speed)
+  @now += took
+  edition = Edition { size: @sizes[call.download], version: "v1" }
+  piece = Piece { edition, offset: call.offset, bytes: List.filled(call.length, u8(0)) }
+  now = @now
+  @state.end_call(
+    call.download,
+    call.tariff,
+    took,
+    now,
+    (edit progress) => progress.add(piece, now),
+  )
+  if call.tariff is :paid(_) { @paid.get_or_insert(call.download, 0) += call.length }
+  if call.offset + call.length == edition.size {
+    @finished[call.download] = now
+    if @delivers {
+      @state.queue.advance(call.download, (edit progress) => progress.mark_ready(now))
+    }
+  }
+}
+
+pub fn World.refuse(edit self, call: Call, takes: Duration) {
+  @now += takes
+  now = @now
+  @state.end_call(
+    call.download,
+    call.tariff,
+    takes,
+    now,
+    (edit progress) => progress.note_failure(now),
+  )
+}
+
+pub fn World.fail_call(edit self) -> Call? {
+  call = try @begin()
+  @refuse(call, 0s)
+  call
+}
+
+// The call fails, or the worker is killed. Either way it's about to try again.
+pub fn World.lose(edit self, call: Call, is_killed: Bool) {
+  if not is_killed { @refuse(call, 0s) }
+  @now += 30s
+  @state.incoming = none
+}
+
+pub fn World.serve(edit self, call: Call) {
+  fault = @faults.get(call.download) else return @answer(call)
+  if fault.times == 0 { return @answer(call) }
+  @faults[call.download].times -= 1
+  @refuse(call, fault.takes)
+}
+
+// While there's nothing to do, it skips to the next window.
+pub fn World.run_until(edit self, end: Moment) {
+  while @now < end {
+    if @begin() is some(call) {
+      @serve(call)
+    } else {
+      windows = tariffs.windows(@config, Zone.new_utc(), @now)
+      @now = min(end, (windows.first_where(window => window.start > @now) else return).start)
+    }
+  }
+}
+
+// Like `run_until`, but with the real worker's gaps. It looks for work every five seconds, and
+// takes `gap` between two calls.
+pub fn World.run_with_gaps(edit self, end: Moment, gap: Duration) {
+  while @now < end {
+    if @begin() is some(call) {
+      @serve(call)
+      @now += gap
+      continue
+    }
+
+    windows = tariffs.windows(@config, Zone.new_utc(), @now)
+    next = min(end, windows.first_where(window => window.start > @now)?.start else end)
+    @now += 5s * (next - @now).ms().ceil_div(5000)
+  }
+}
+
+pub fn World.spent(self) -> Int {
+  @state.ledger.spent(@config, time.YearMonth { year: 2027, month: 3 })
+}
+
+// All that each visitor has been charged, by their key.
+pub fn World.charges(self) -> List<(Text, Int)> {
+  @state.ledger.accounts
+    .map((key, account) => (Text(key), account.charges.values().sum(bytes => Int(bytes))))
+    .filter(charge => charge.1 > 0)
+    .sorted()
+}
+
+pub fn World.was_ready_for(self, ticket: Int) -> Bool {
+  request = @state.queue.requests[ticket]
+  @finished.get(request.download) is some(at) and at <= request.back
+}
+
+// What the list says of each ticket that's in time.
+pub fn World.in_time(self) -> Map<Int, Prediction> {
+  var listed = Map<Int, Prediction>()
+  for prediction in planner.listing(@state, @config, Zone.new_utc(), @now).predictions {
+    ready = prediction.ready_at else continue
+    for ticket, request in @state.queue.requests {
+      if request.download == prediction.download and ready <= request.back {
+        listed[ticket] = prediction
+      }
+    }
+  }
+
+  listed
+}
+
+// The tickets that the list shows as finished in time, or as expected and not LATE.
+pub fn World.listed_in_time(self) -> List<Int> {
+  (expected, over) = (@in_time(), @over_limit())
+  @state.queue.requests.keys().filter(ticket => {
+    @was_ready_for(ticket) or expected.has(ticket) and not over.has(ticket)
+  })
+}
+
+pub fn World.is_promised(self, ticket: Int) -> Bool {
+  request = @state.queue.requests.get(ticket) else return false
+  planner.listing(@state, @config, Zone.new_utc(), @now).promised
+    .any(promise => promise.download == request.download and promise.due <= request.back)
+}
+
+// What each ticket that's in time is listed to pay.
+pub fn World.payments(self) -> List<(Int, Int)> {
+  @in_time().map((ticket, prediction) => (ticket, Int(prediction.paid))).sorted()
+}
+
+pub fn World.over_limit(self) -> List<Int> {
+  planner.listing(@state, @config, Zone.new_utc(), @now).over_limit.keys()
+}
