@@ -2,7 +2,6 @@
 import random
 import time
 import ./config { Amount }
-import ./downloads { Request }
 import ./planner
 import ./progress { Edition }
 import ./room { Room }
@@ -1000,9 +999,9 @@ test "a file that fills the night keeps it from a late one, wherever the worker'
   world.now = night - 3m - 10s + 1s * each(0..5)
   world.ask(size, march(2, back), "Ana")
   world.ask(3_000_000_000, march(2, back), "Bia")
-  world.run_with_gaps(night, 20ms)
+  world.run_until(night, gap: 20ms)
   expect world.payments() == [(1, 0)] and world.paid[1] == 10_500_000
-  world.run_with_gaps(night + 4m, 20ms)
+  world.run_until(night + 4m, gap: 20ms)
   expect world.payments() == [(1, 0)] and world.state.queue.downloads[2].progress.have() == 0
 }
 
@@ -1043,8 +1042,8 @@ fn check_promises_with_gaps(seed: u32) {
       else => world.ask(world.tight_size(back, edit rng), back)
     }
 
-    world.run_with_gaps(world.now + 1s * (1 + rng.below(60)), gap)
-    world.cancel(0)  // There's no such ticket, so this only puts the list's promises on record.
+    world.run_until(world.now + 1s * (1 + rng.below(60)), gap)
+    world.record_promises()
     listed = world.in_time()
     for promise in world.state.promised {
       id = promise.download
@@ -1055,7 +1054,7 @@ fn check_promises_with_gaps(seed: u32) {
     }
   }
 
-  world.run_with_gaps(march(3, 10m), gap)
+  world.run_until(march(3, 10m), gap)
   expect promised.all(ticket => world.was_ready_for(ticket))
   expect paid_when_promised.all((id, paid) => (world.paid.get(id) else 0) == paid)
 }
@@ -1091,17 +1090,15 @@ test "what each piece wins back goes to a lag, and not to a file that pays" {
   var world = short_nights(allowance: 900_000)
   world.ask_with_size(330_000, march(2, 9h))
   world.ask_with_size(250_000, march(2, 10h))
-  world.cancel(0)  // There's no such ticket, so this only puts the list's promises on record.
+  world.record_promises()
 
   // The file that pays now books the night first, and the other has no cushion.
   world.state.promised.reverse()
   world.state.promised[1].shortfall = 3000
   world.now = march(2, 1m + 10s)
-  expect planner.make_plan(world.state, world.config, Zone.new_utc(), Outset { at: world.now }).lag
-    == 7
-  world.run_with_gaps(march(2, 5m), 1s)
-  expect planner.make_plan(world.state, world.config, Zone.new_utc(), Outset { at: world.now }).lag
-    == 0
+  expect world.plan().lag == 7
+  world.run_until(march(2, 5m), gap: 1s)
+  expect world.plan().lag == 0
 }
 
 test "size lookups wait while a promise lags, and no longer" {
@@ -1137,8 +1134,8 @@ test "one who leaves during the last piece goes on paying if it's lost" {
   if each(true, false) { world.refuse(call, 2s) } else { world.now += each(10s, 3m) }
   expect world.listed_in_time().has(2)
   end = world.now + 1m
-  world.run_with_gaps(world.now + 30s, 0s)
-  world.run_with_gaps(end, 0s)
+  world.run_until(world.now + 30s, gap: 0s)
+  world.run_until(end, gap: 0s)
   expect world.was_ready_for(2) and world.charges().map(charge => charge.0) == ["ana"]
 }
 
@@ -1203,7 +1200,7 @@ fn check_lost_piece(seed: u32) {
   undisturbed.lose(call, is_killed)
 
   // If the payer has no room to try again, it's the loss that stops the file.
-  undisturbed.cancel(0)  // There's no such ticket, so this only puts the list's promises on record.
+  undisturbed.record_promises()
   if undisturbed.state.promise_for(call.download)?.payer != payer { return }
   for ticket in promised.filter(ticket => undisturbed.is_promised(ticket)) {
     if world.state.queue.requests[ticket].download == call.download {
@@ -1238,14 +1235,14 @@ fn check_unplanned_visits(seed: u32) {
     }
   }
 
-  world.cancel(0)  // There's no such ticket, so this only puts the list's promises on record.
+  world.record_promises()
   tickets = world.state.queue.requests.keys()
   var owed = tickets.filter(ticket => world.is_promised(ticket))
   var free = world.in_time().filter((_, prediction) => prediction.paid == 0).keys()
   world.now = [march(1, 23h + 49m), march(1, 23h + 55m), march(2, 4m), march(2, 11h)][rng.below(4)]
 
   // A promise that the list has made since then isn't on record.
-  listed = planner.listing(world.state, world.config, Zone.new_utc(), world.now).promised
+  listed = world.listing().promised
   owed.retain(ticket => {
     id = world.state.queue.requests[ticket].download
     listed.any(
@@ -1257,17 +1254,14 @@ fn check_unplanned_visits(seed: u32) {
 
   for _ in 0..=rng.below(3) {
     ticket = rng.choice(world.state.queue.requests.keys()) else panic("there are several")
-    Request { name, download, .. } = copy world.state.queue.requests[ticket]
+    download = world.state.queue.requests[ticket].download
     (visitor, back, kind) = (names[rng.below(3)], march(3 + rng.below(2), 9h), rng.below(4))
     free.retain(other => world.state.queue.requests[other].download != download)
     if kind < 2 { owed.retain(other => other != ticket) }
-    file = world.state.queue.downloads[download].link
-    if kind == 0 {
-      world.reschedule(ticket, back, has_settings: false)
-    } else if kind == 1 {
-      world.visit_unplanned(:cancel, (edit queue) => { _ = queue.cancel(ticket, name) })
-    } else {
-      world.visit_unplanned(:request, (edit queue) => { _ = queue.request(visitor, file, back) })
+    match kind {
+      0 => world.reschedule(ticket, back, has_settings: false)
+      1 => world.cancel(ticket, has_settings: false)
+      else => world.join(download, back, visitor, has_settings: false)
     }
   }
 
@@ -1288,10 +1282,7 @@ test "a request with broken settings doesn't get a missed promise's place in the
   for day in [2, 3] { world.ask_with_size(180_000, march(day, 9h)) }
   expect world.begin() is none  // The worker's next turn puts the second promise on record.
   world.now = march(2, 11h)
-  world.visit_unplanned(:request, (edit queue) => {
-    _ = queue.request("Caio", link("0"), march(3, 9h))
-  })
-
+  world.join(1, march(3, 9h), "Caio", has_settings: false)
   expect world.begin() is none and world.payments() == [(2, 0), (3, 0)]
   world.now = march(3, 3m)
   expect world.listed_in_time() == [2]
@@ -1307,6 +1298,6 @@ test "a payer who missed their return and cancels with broken settings takes nob
   world.join(1, march(3, 9h), "Caio")
   world.now = march(2, 11h)
   expect world.listed_in_time() == [2]
-  world.visit_unplanned(:cancel, (edit queue) => { _ = queue.cancel(1, "Ana") })
+  world.cancel(1, has_settings: false)
   expect world.listed_in_time() == [2]
 }

@@ -4,11 +4,11 @@ import time
 import zone { Zone }
 import ../config { Amount, Config }
 import ../downloads { Queue }
-import ../forecast { Prediction }
-import ../link { Link }
-import ../planner
+import ../forecast { Forecast, Prediction }
+import ../incoming { Outset }
+import ../planner { Plan }
 import ../progress { Edition, Piece }
-import ../samples { hour, march, slow_config }
+import ../samples { hour, link, march, slow_config }
 import ../schedule { Call }
 import ../state { State, VisitKind }
 import ../tariffs
@@ -64,19 +64,21 @@ pub fn with_late_joiner() -> World {
   world
 }
 
-pub fn World.request(edit self, file: Link, back: Moment, name: Str) -> Int {
-  visits.change_queue(
-    edit @state,
-    @config,
-    Zone.new_utc(),
-    @now,
-    :request,
-    (edit queue) => queue.request(name, file, back),
-  )
+// Each visit may come while the settings are broken, so that no forecast can be made for it.
+fn World.visit<R: Owned>(
+  edit self,
+  kind: VisitKind,
+  has_settings: Bool,
+  apply: fn(edit Queue) -> R,
+) -> R {
+  config = if has_settings { @config } else { none }
+  visits.change_queue(edit @state, config, Zone.new_utc(), @now, kind, apply)
 }
 
+// Asks for a new file. The worker has yet to look up its size.
 pub fn World.ask(edit self, size: Size, back: Moment, name: Str = "Ana") {
-  ticket = @request(samples.link("{@sizes.size}"), back, name)
+  file = link("{@sizes.size}")
+  ticket = @visit(:request, has_settings: true, (edit queue) => queue.request(name, file, back))
   @sizes[ticket] = size
 }
 
@@ -91,36 +93,28 @@ pub fn World.ask_with_size(edit self, size: Size, back: Moment, name: Str = "Ana
   @learn_size(@sizes.keys().max() else panic("it was just added"))
 }
 
-pub fn World.join(edit self, id: Int, back: Moment, name: Str = "Ana") {
-  _ = @request(@state.queue.downloads[id].link, back, name)
+pub fn World.join(edit self, id: Int, back: Moment, name: Str = "Ana", has_settings: Bool = true) {
+  file = @state.queue.downloads[id].link
+  _ = @visit(:request, has_settings, (edit queue) => queue.request(name, file, back))
 }
 
-pub fn World.cancel(edit self, ticket: Int) {
+pub fn World.cancel(edit self, ticket: Int, has_settings: Bool = true) {
   name = copy @state.queue.requests.get(ticket)?.name else "Ana"
-  _ = visits.change_queue(
-    edit @state,
-    @config,
-    Zone.new_utc(),
-    @now,
-    :cancel,
-    (edit queue) => queue.cancel(ticket, name),
-  )
+  _ = @visit(:cancel, has_settings, (edit queue) => queue.cancel(ticket, name))
 }
 
 pub fn World.reschedule(edit self, ticket: Int, back: Moment, has_settings: Bool = true) {
   name = copy @state.queue.requests[ticket].name
-  _ = visits.change_queue(
-    edit @state,
-    if has_settings { @config } else { none },
-    Zone.new_utc(),
-    @now,
+  _ = @visit(
     :reschedule(ticket),
+    has_settings,
     (edit queue) => queue.reschedule(ticket, name, back),
   )
 }
 
-pub fn World.visit_unplanned(edit self, kind: VisitKind, apply: fn(edit Queue)) {
-  visits.change_queue(edit @state, none, Zone.new_utc(), @now, kind, apply)
+// Puts the list's promises on record, by a visit that changes nothing.
+pub fn World.record_promises(edit self) {
+  @visit(:cancel, has_settings: true, _ => {})
 }
 
 pub fn World.grant(edit self, name: Str, bytes: Size) {
@@ -187,33 +181,28 @@ pub fn World.serve(edit self, call: Call) {
   @refuse(call, fault.takes)
 }
 
-// While there's nothing to do, it skips to the next window.
-pub fn World.run_until(edit self, end: Moment) {
+// Plays the worker. With no `gap` it loses no time at all. With one it's like the real worker: it
+// takes that long between two calls, and looks for work every five seconds while it's idle.
+pub fn World.run_until(edit self, end: Moment, gap: Duration? = none) {
   while @now < end {
     if @begin() is some(call) {
       @serve(call)
-    } else {
-      windows = tariffs.windows(@config, Zone.new_utc(), @now)
-      @now = min(end, (windows.first_where(window => window.start > @now) else return).start)
-    }
-  }
-}
-
-// Like `run_until`, but with the real worker's gaps. It looks for work every five seconds, and
-// takes `gap` between two calls.
-pub fn World.run_with_gaps(edit self, end: Moment, gap: Duration) {
-  while @now < end {
-    if @begin() is some(call) {
-      @serve(call)
-      @now += gap
+      @now += gap else 0s
       continue
     }
 
     windows = tariffs.windows(@config, Zone.new_utc(), @now)
-    next = min(end, windows.first_where(window => window.start > @now)?.start else end)
-    @now += 5s * (next - @now).ms().ceil_div(5000)
+    idle = min(end, windows.first_where(window => window.start > @now)?.start else end) - @now
+    @now += if gap is none { idle } else { 5s * idle.ms().ceil_div(5000) }
   }
 }
+
+// The plan that the worker would make for a call now.
+pub fn World.plan(self) -> Plan {
+  planner.make_plan(@state, @config, Zone.new_utc(), Outset { at: @now })
+}
+
+pub fn World.listing(self) -> Forecast { planner.listing(@state, @config, Zone.new_utc(), @now) }
 
 pub fn World.spent(self) -> Int {
   @state.ledger.spent(@config, time.YearMonth { year: 2027, month: 3 })
@@ -235,7 +224,7 @@ pub fn World.was_ready_for(self, ticket: Int) -> Bool {
 // What the list says of each ticket that's in time.
 pub fn World.in_time(self) -> Map<Int, Prediction> {
   var listed = Map<Int, Prediction>()
-  for prediction in planner.listing(@state, @config, Zone.new_utc(), @now).predictions {
+  for prediction in @listing().predictions {
     ready = prediction.ready_at else continue
     for ticket, request in @state.queue.requests {
       if request.download == prediction.download and ready <= request.back {
@@ -257,7 +246,7 @@ pub fn World.listed_in_time(self) -> List<Int> {
 
 pub fn World.is_promised(self, ticket: Int) -> Bool {
   request = @state.queue.requests.get(ticket) else return false
-  planner.listing(@state, @config, Zone.new_utc(), @now).promised
+  @listing().promised
     .any(promise => promise.download == request.download and promise.due <= request.back)
 }
 
@@ -266,6 +255,4 @@ pub fn World.payments(self) -> List<(Int, Int)> {
   @in_time().map((ticket, prediction) => (ticket, Int(prediction.paid))).sorted()
 }
 
-pub fn World.over_limit(self) -> List<Int> {
-  planner.listing(@state, @config, Zone.new_utc(), @now).over_limit.keys()
-}
+pub fn World.over_limit(self) -> List<Int> { @listing().over_limit.keys() }
