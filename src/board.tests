@@ -1,7 +1,6 @@
 import time
-import ./config { Amount }
 import ./progress { Edition, Piece }
-import ./samples { link, march, slow_config }
+import ./samples { limit_every_file, link, march, slow_config }
 import ./visitor { Visitor }
 
 const now = march(1, 9h)
@@ -61,12 +60,8 @@ test "an over-limit joiner isn't called late if the file should be ready by thei
     (2m, "not promised, over limit"),
     (5h, "not promised, over limit"),
   )
-  config = Config {
-    ..slow_config(),
-    small_file: Amount { bytes: 0 },
-    visitor_limit: Amount { bytes: 0 },
-  }
-
+  var config = slow_config()
+  limit_every_file(edit config, 0)
   var state = State {}
   state.grant(config, time.date(now), Visitor("Ana"), 90_000)
   ask(edit state, "video.mp4", march(1, 18h), 90_000)

@@ -25,3 +25,9 @@ pub fn slow_config(allowance: Size = 1_000_000_000, overhead: Size = 0) -> Confi
     overhead: Amount { bytes: overhead },
   }
 }
+
+// Gives each visitor this limit, with no file small enough to be let off.
+pub fn limit_every_file(edit config: Config, limit: Size) {
+  config.small_file = Amount { bytes: 0 }
+  config.visitor_limit = Amount { bytes: limit }
+}

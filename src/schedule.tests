@@ -5,9 +5,11 @@ import ./config { Amount }
 import ./planner
 import ./progress { Edition }
 import ./room { Room }
-import ./samples { hour, link, march, slow_config }
+import ./samples { hour, limit_every_file, link, march, slow_config }
 import ./visitor { Visitor }
-import ./whole_days/world { Fault, World, limited, morning, short_nights, with_late_joiner }
+import ./whole_days/world {
+  Fault, World, limited, morning, short_night_config, short_nights, with_late_joiner,
+}
 
 test "an urgent file is fetched by day, and a patient one at night" {
   var world = World { config: slow_config(overhead: 10), now: march(1, 9h) }
@@ -281,12 +283,7 @@ type Wishes = List<(u8, u8)> where it.size <= 5
 
 // Each wish is a size and a deadline. No file may be later, or pay more, than was first forecast.
 fn check_first_forecast(wishes: Wishes, allowance: u8) {
-  // A night of ten minutes keeps the test quick, and makes the files compete.
-  config = Config {
-    ..slow_config(allowance: allowance * 4000),
-    free_until: time.TimeOfDay { ..hour(0), minute: 10 },
-  }
-
+  config = short_night_config(allowance * 4000)
   var world = World { config, now: march(1, 23h + 40m) }
   for (size, back) in wishes {
     world.ask(size * 2000 + 1, world.now + 10m * (Int(back) + 1))
@@ -330,11 +327,7 @@ type Events = List<Event> where it.size <= 10
 
 // Visitors come and go all evening. Once a file has been expected in time for free, it stays so.
 fn check_free_promises(events: Events, allowance: u8) {
-  config = Config {
-    ..slow_config(allowance: allowance * 4000 + 1000, overhead: 10),
-    free_until: time.TimeOfDay { ..hour(0), minute: 10 },
-  }
-
+  config = short_night_config(allowance * 4000 + 1000, overhead: 10)
   var world = World { config, now: march(1, 23h + 40m), delivers: true }
   var paid_when_promised = Map<Int, Int>()
   for event in events {
@@ -397,7 +390,7 @@ fn World.check_visit(edit self, edit rng: random.Rng) {
     march(4, 9h),
   ]
   back = returns[rng.below(returns.size)]
-  before = @in_time()
+  before = @predictions_before_return()
   tickets = @state.queue.requests.keys()
   var joined: Int? = none
   match (rng.below(5), tickets.get(rng.below(max(tickets.size, 1)))) {
@@ -410,7 +403,7 @@ fn World.check_visit(edit self, edit rng: random.Rng) {
     else => @ask_with_size(63_000 * (1 + rng.below(7)) - 1000 * rng.below(4), back)
   }
 
-  after = @in_time()
+  after = @predictions_before_return()
   for ticket, was in before {
     if not @state.queue.requests.has(ticket) { continue }
     expect after.has(ticket)
@@ -439,7 +432,7 @@ fn check_shared_files(seed: u32) {
 // The worker does as the list says. A file only pays more if that gets it to a visitor who was
 // late.
 fn World.check_worker(edit self) {
-  listed = @in_time()
+  listed = @predictions_before_return()
   @paid.clear()
   @run_until(march(4, 9h))
   for ticket, prediction in listed {
@@ -614,7 +607,7 @@ test "a film that needs two months' data waits at the reserve, and loses none of
   (first_back, first_done) = each((17h, 2), (19h, 3))
   for back in [first_back, 17h] { world.ask_with_size(3_000_000, march(2, back)) }
   expect world.payments() == [(1, 21_900_000), (2, 3_000_000)]
-  expect world.in_time()[1].ready_at is some(at) and at > march(2, 0h)
+  expect world.predictions_before_return()[1].ready_at is some(at) and at > march(2, 0h)
   world.run_until(march(1, 23h))
   expect world.finished.keys() == [first_done] and world.paid[1] == 11_000_000 - 3 * 10_000
   world.run_until(march(2, 17h))
@@ -750,8 +743,7 @@ test "a larger grant gets only the room that's left, though its ticket came firs
 
 test "only a late joiner's own, larger grant lets a free file pay for them" {
   var world = with_late_joiner()
-  world.config.small_file.bytes = 0
-  world.config.visitor_limit = Amount { bytes: 100_000 }
+  limit_every_file(edit world.config, 100_000)
   world.grant("Ana", 2)
   world.cancel(2)
   for (name, bytes) in [("Bia", 9), ("Ana", 2), ("Ana", 1)] { world.grant(name, bytes) }
@@ -762,8 +754,7 @@ test "only a late joiner's own, larger grant lets a free file pay for them" {
 
 test "a smaller grant stops the visitor's last promised file, and takes nobody's night" {
   var world = short_nights(allowance: 900_000)
-  world.config.small_file.bytes = 0
-  world.config.visitor_limit = Amount { bytes: 100_000 }
+  limit_every_file(edit world.config, 100_000)
   world.grant("Ana", 125_000)
   world.ask_with_size(250_000, march(2, 9h), "Bia")
   world.ask_with_size(100_000, march(1, 23h + 50m))
@@ -792,7 +783,7 @@ fn check_fair_shares(seed: u32, reschedules: Bool = false) {
     name = ["ana", "bia", "caio"][rng.below(3)]
     back = returns[rng.below(returns.size)]
     tickets = world.state.queue.requests.keys()
-    before = world.listed_in_time()
+    before = world.tickets_not_late()
     if rng.below(3) == 0 {
       if under_way is some(call) { world.answer(call) }
       under_way = world.begin()
@@ -811,14 +802,14 @@ fn check_fair_shares(seed: u32, reschedules: Bool = false) {
       else => world.ask_with_size(63_000 * (1 + rng.below(5)) - 1000 * rng.below(4), back, name)
     }
 
-    after = world.listed_in_time()
+    after = world.tickets_not_late()
     expect before.all(ticket => after.has(ticket) or not world.state.queue.requests.has(ticket))
     if reschedules and rng.choice(world.state.queue.requests.keys()) is some(ticket) {
       world.check_reschedule(ticket, returns[rng.below(returns.size)], rng.below(3) > 0)
     }
   }
 
-  listed = world.listed_in_time()
+  listed = world.tickets_not_late()
   if under_way is some(call) { world.answer(call) }
   world.run_until(march(2, 23h))
   for (name, bytes) in world.charges() { expect bytes <= limit + (grants.get(name) else 0) }
@@ -918,7 +909,7 @@ fn with_carried_joiner() -> World {
 test "a payer who moves away goes on paying for a joiner whose limit is taken" {
   var world = with_carried_joiner()
   world.reschedule(1, each(march(5, 9h), march(1, 9h + 1s)))
-  expect world.listed_in_time().has(3)
+  expect world.tickets_not_late().has(3)
   world.run_until(march(1, 14h))
   expect world.was_ready_for(3) and world.charges() == [("ana", 9_030_000), ("bia", 9_030_000)]
 }
@@ -970,12 +961,13 @@ test "a visitor who missed their return gets only the room that's left" {
 // Nobody else turns late, nor does one who moves later, and no other file that was free pays.
 fn World.check_reschedule(edit self, ticket: Int, back: Moment, has_settings: Bool) {
   @cancel(0)  // There's no such ticket, so this only puts the list's promises on record.
-  (before, listed, predictions) = (copy @state.queue, @listed_in_time(), @in_time())
+  (before, listed, predictions) =
+    (copy @state.queue, @tickets_not_late(), @predictions_before_return())
   moved = before.requests[ticket]
   @reschedule(ticket, back, has_settings)
   expect @state.queue.downloads == before.downloads
 
-  (still_listed, new_predictions) = (@listed_in_time(), @in_time())
+  (still_listed, new_predictions) = (@tickets_not_late(), @predictions_before_return())
   for other in listed.filter(other => other != ticket or back >= moved.back) {
     expect still_listed.has(other)
     if predictions.get(other) is some(prediction)
@@ -1009,8 +1001,9 @@ test "a file that fills the night keeps it from a late one, wherever the worker'
 fn World.tight_size(self, back: Moment, edit rng: random.Rng) -> Size {
   windows = tariffs.windows(@config, Zone.new_utc(), @now)
   estimated = capacity.estimate(@config, windows, @state.ledger, @state.room)
-  taken =
-    @in_time().values().sum(prediction => prediction.free + prediction.paid + estimated.cushion)
+  taken = @predictions_before_return()
+    .values()
+    .sum(prediction => prediction.free + prediction.paid + estimated.cushion)
   paid = [0, 20_000, estimated.paid.bytes_by(back)][rng.below(3)]
   max(estimated.free.bytes_by(back) + paid - taken - 900 * rng.below(3), 1)
 }
@@ -1044,7 +1037,7 @@ fn check_promises_with_gaps(seed: u32) {
 
     world.run_until(world.now + 1s * (1 + rng.below(60)), gap)
     world.record_promises()
-    listed = world.in_time()
+    listed = world.predictions_before_return()
     for promise in world.state.promised {
       id = promise.download
       promised.add(id)
@@ -1070,7 +1063,7 @@ test "a promise only waits for seconds that the line can make up before the retu
   world.ask_with_size(if back == 9h { 378_000 } else { 54_000 }, march(2, back))
   expect world.begin() is none  // This puts the promise on record.
   world.now = march(2, 1m) + late_by
-  expect world.listed_in_time().has(1) == is_kept
+  expect world.tickets_not_late().has(1) == is_kept
 }
 
 test "a later promise that's lost anyway doesn't keep one that can't be in time" {
@@ -1083,7 +1076,7 @@ test "a later promise that's lost anyway doesn't keep one that can't be in time"
   })
 
   world.now = march(2, 1m + 20s)
-  expect world.listed_in_time() == []
+  expect world.tickets_not_late() == []
 }
 
 test "what each piece wins back goes to a lag, and not to a file that pays" {
@@ -1132,7 +1125,7 @@ test "one who leaves during the last piece goes on paying if it's lost" {
 
   // The piece fails, or the worker is killed and starts again.
   if each(true, false) { world.refuse(call, 2s) } else { world.now += each(10s, 3m) }
-  expect world.listed_in_time().has(2)
+  expect world.tickets_not_late().has(2)
   end = world.now + 1m
   world.run_until(world.now + 30s, gap: 0s)
   world.run_until(end, gap: 0s)
@@ -1162,8 +1155,7 @@ test "one who left during a piece only pays again if it's lost and the next visi
 fn check_lost_piece(seed: u32) {
   var rng = random.new(seed)
   var world = World { config: slow_config(overhead: 10), now: march(1, 9h), delivers: true }
-  world.config.small_file.bytes = 0
-  world.config.visitor_limit = Amount { bytes: 0 }
+  limit_every_file(edit world.config, 0)
   names = ["ana", "bia", "caio", "davi"]
   for name in names {
     world.grant(name, [0, 0, 16_000, 31_000, 200_000][rng.below(5)])
@@ -1184,7 +1176,7 @@ fn check_lost_piece(seed: u32) {
   call = world.begin() else return
   payer = world.state.promise_for(call.download)?.payer
   tickets = world.state.queue.requests.keys()
-  var promised = tickets.filter(ticket => world.is_promised(ticket)), undisturbed = copy world
+  var promised = tickets.filter(ticket => world.has_room_promised(ticket)), undisturbed = copy world
   for _ in 0..=rng.below(3) {
     ticket = rng.choice(world.state.queue.requests.keys()) else panic("there are several")
     promised.retain(other => other != ticket)
@@ -1202,9 +1194,9 @@ fn check_lost_piece(seed: u32) {
   // If the payer has no room to try again, it's the loss that stops the file.
   undisturbed.record_promises()
   if undisturbed.state.promise_for(call.download)?.payer != payer { return }
-  for ticket in promised.filter(ticket => undisturbed.is_promised(ticket)) {
+  for ticket in promised.filter(ticket => undisturbed.has_room_promised(ticket)) {
     if world.state.queue.requests[ticket].download == call.download {
-      expect world.is_promised(ticket)
+      expect world.has_room_promised(ticket)
     }
   }
 }
@@ -1220,8 +1212,7 @@ test "whoever leaves or moves during a piece that's lost, its download goes on f
 fn check_unplanned_visits(seed: u32) {
   var rng = random.new(seed)
   var world = short_nights(allowance: 126_000 * rng.below(6))
-  world.config.small_file.bytes = 0
-  world.config.visitor_limit = Amount { bytes: 0 }
+  limit_every_file(edit world.config, 0)
   names = ["ana", "bia", "caio"]
   for name in names { world.grant(name, [0, 200_000, 900_000][rng.below(3)]) }
 
@@ -1237,8 +1228,9 @@ fn check_unplanned_visits(seed: u32) {
 
   world.record_promises()
   tickets = world.state.queue.requests.keys()
-  var owed = tickets.filter(ticket => world.is_promised(ticket))
-  var free = world.in_time().filter((_, prediction) => prediction.paid == 0).keys()
+  var owed = tickets.filter(ticket => world.has_room_promised(ticket))
+  var free =
+    world.predictions_before_return().filter((_, prediction) => prediction.paid == 0).keys()
   world.now = [march(1, 23h + 49m), march(1, 23h + 55m), march(2, 4m), march(2, 11h)][rng.below(4)]
 
   // A promise that the list has made since then isn't on record.
@@ -1250,7 +1242,7 @@ fn check_unplanned_visits(seed: u32) {
     )
   })
 
-  free.retain(ticket => world.in_time().get(ticket)?.paid == 0)
+  free.retain(ticket => world.predictions_before_return().get(ticket)?.paid == 0)
 
   for _ in 0..=rng.below(3) {
     ticket = rng.choice(world.state.queue.requests.keys()) else panic("there are several")
@@ -1266,8 +1258,8 @@ fn check_unplanned_visits(seed: u32) {
   }
 
   for ticket in owed {
-    expect world.is_promised(ticket)
-    if free.has(ticket) { expect world.in_time()[ticket].paid == 0 }
+    expect world.has_room_promised(ticket)
+    if free.has(ticket) { expect world.predictions_before_return()[ticket].paid == 0 }
   }
 }
 
@@ -1285,19 +1277,18 @@ test "a request with broken settings doesn't get a missed promise's place in the
   world.join(1, march(3, 9h), "Caio", has_settings: false)
   expect world.begin() is none and world.payments() == [(2, 0), (3, 0)]
   world.now = march(3, 3m)
-  expect world.listed_in_time() == [2]
+  expect world.tickets_not_late() == [2]
 }
 
 test "a payer who missed their return and cancels with broken settings takes nobody's night" {
   var world = short_nights(allowance: 900_000)
-  world.config.small_file.bytes = 0
-  world.config.visitor_limit = Amount { bytes: 0 }
+  limit_every_file(edit world.config, 0)
   world.grant("Ana", 900_000)
   world.ask_with_size(500_000, march(2, 9h), "Ana")
   world.ask_with_size(300_000, march(3, 9h), "Bia")
   world.join(1, march(3, 9h), "Caio")
   world.now = march(2, 11h)
-  expect world.listed_in_time() == [2]
+  expect world.tickets_not_late() == [2]
   world.cancel(1, has_settings: false)
-  expect world.listed_in_time() == [2]
+  expect world.tickets_not_late() == [2]
 }

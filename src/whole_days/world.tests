@@ -29,14 +29,17 @@ pub data World {
   finished: Map<Int, Moment> = Map(),
 }
 
-// A night brings in 378 kB, and the allowance renews before the second.
-pub fn short_nights(allowance: Size) -> World {
-  config = Config {
-    ..slow_config(allowance),
-    renews_on: 3,
+// A night of ten minutes keeps a test quick, and makes the files compete. It brings in 378 kB.
+pub fn short_night_config(allowance: Size, overhead: Size = 0) -> Config {
+  Config {
+    ..slow_config(allowance, overhead),
     free_until: time.TimeOfDay { ..hour(0), minute: 10 },
   }
+}
 
+// It's 23:40 before a short night, and the allowance renews before the second.
+pub fn short_nights(allowance: Size) -> World {
+  config = Config { ..short_night_config(allowance), renews_on: 3 }
   World { config, now: march(1, 23h + 40m), delivers: true }
 }
 
@@ -221,8 +224,9 @@ pub fn World.was_ready_for(self, ticket: Int) -> Bool {
   @finished.get(request.download) is some(at) and at <= request.back
 }
 
-// What the list says of each ticket that's in time.
-pub fn World.in_time(self) -> Map<Int, Prediction> {
+// The prediction for each ticket whose unfinished file should be ready by its return. This goes by
+// the time alone, so it includes a ticket that's only lucky, and has no promise.
+pub fn World.predictions_before_return(self) -> Map<Int, Prediction> {
   var listed = Map<Int, Prediction>()
   for prediction in @listing().predictions {
     ready = prediction.ready_at else continue
@@ -236,15 +240,16 @@ pub fn World.in_time(self) -> Map<Int, Prediction> {
   listed
 }
 
-// The tickets that the list shows as finished in time, or as expected and not LATE.
-pub fn World.listed_in_time(self) -> List<Int> {
-  (expected, over) = (@in_time(), @over_limit())
+// The tickets that the list shows as finished in time, or as expected with no warning.
+pub fn World.tickets_not_late(self) -> List<Int> {
+  (expected, over) = (@predictions_before_return(), @over_limit())
   @state.queue.requests.keys().filter(ticket => {
     @was_ready_for(ticket) or expected.has(ticket) and not over.has(ticket)
   })
 }
 
-pub fn World.is_promised(self, ticket: Int) -> Bool {
+// Whether the forecast has set aside the hours and the data for this ticket's return.
+pub fn World.has_room_promised(self, ticket: Int) -> Bool {
   request = @state.queue.requests.get(ticket) else return false
   @listing().promised
     .any(promise => promise.download == request.download and promise.due <= request.back)
@@ -252,7 +257,7 @@ pub fn World.is_promised(self, ticket: Int) -> Bool {
 
 // What each ticket that's in time is listed to pay.
 pub fn World.payments(self) -> List<(Int, Int)> {
-  @in_time().map((ticket, prediction) => (ticket, Int(prediction.paid))).sorted()
+  @predictions_before_return().map((ticket, prediction) => (ticket, Int(prediction.paid))).sorted()
 }
 
 pub fn World.over_limit(self) -> List<Int> { @listing().over_limit.keys() }
