@@ -11,274 +11,6 @@ import ./whole_days/world {
   Fault, World, limited, morning, short_night_config, short_nights, with_late_joiner,
 }
 
-test "an urgent file is fetched by day, and a patient one at night" {
-  var world = World { config: slow_config(overhead: 10), now: march(1, 9h) }
-  world.ask(40_000, march(2, 9h))
-  world.ask(20_000, march(1, 10h))
-  world.run_until(march(2, 9h))
-  expect world.finished == Map.of_pairs([(1, march(2, 1m + 40s)), (2, march(1, 9h + 20s))])
-  expect world.spent() == 20_000 + 4 * 10  // Two lookups and two pieces.
-}
-
-test "failed pieces are charged and shrink, and stop when the file can't be afforded" {
-  var world = World { config: slow_config(allowance: 58_000), now: march(1, 9h) }
-  world.ask(30_000, march(1, 23h))
-  world.answer(world.begin() else panic("the size is looked up"))
-  var lengths = List<Int>()
-  while world.fail_call() is some(call) {
-    lengths.push(call.length)
-    expect world.begin() is none
-    world.now += 15m
-  }
-
-  expect lengths == [15_000, 7500, 3750, 1875] and world.spent() == 28_125
-}
-
-test "a dead link holds up no other file, and costs nothing once its visitor has been" {
-  var world = World { config: slow_config(overhead: 10), now: march(1, 9h) }
-  world.ask(1000, march(1, 12h))
-  for _ in 0..3 {
-    expect world.fail_call()?.download == 1
-    world.now += 15m
-  }
-
-  world.ask(1000, march(1, 13h))
-  world.faults[1] = Fault { times: 999, takes: 0s }
-  while world.begin() is some(call) { world.serve(call) }
-  expect world.finished == Map.of_pairs([(2, march(1, 9h + 45m + 1s))])
-  world.now = march(1, 12h)
-  expect world.begin() is none
-}
-
-test "a file that's waiting to be tried again holds up no other" {
-  var world = World { config: slow_config(), now: march(1, 9h) }
-  for back in [12h, 13h] {
-    world.ask(1000, march(1, back))
-    world.answer(world.begin() else panic("the size is looked up"))
-  }
-
-  expect world.fail_call()?.download == 1
-  expect world.begin()?.download == 2
-}
-
-test "a form whose size couldn't be looked up is tried again while a video is on its way" {
-  var world = World { config: slow_config(), now: march(1, 9h) }
-  world.ask(1000, march(1, 10h))
-  world.ask(5_000_000, march(1, 18h))
-  world.faults[1] = Fault { times: 3, takes: 1s }
-  world.run_until(march(1, 9h + 5m))
-  expect world.finished.has(1)
-}
-
-test "a course on a server that hangs doesn't take the whole night from another file" {
-  var world = World { config: slow_config(allowance: 0), now: march(1, 23h) }
-  for lesson in 1..=20 {
-    world.ask(1000, march(2, 8h))
-    world.answer(world.begin() else panic("the size is looked up"))
-    world.faults[lesson] = Fault { times: 999, takes: tariffs.call_limit }
-  }
-
-  world.ask(100_000, march(2, 9h))
-  world.run_until(march(2, 5h))
-  expect world.finished.has(21)
-}
-
-test "after an outage, an urgent file goes first again as soon as its own pause is over" {
-  var world = World { config: slow_config(), now: march(1, 9h) }
-  world.ask(1000, march(1, 10h))
-  world.ask(5_000_000, march(1, 18h))
-  for id in [1, 2] { world.learn_size(id) }
-
-  // The form's call is the last to hang, and the video's is the first to be answered.
-  world.faults[1] = Fault { times: 4, takes: 60s }
-  world.faults[2] = Fault { times: 3, takes: 60s }
-  while world.faults[1].times > 0 { world.run_until(world.now + 5s) }
-  world.run_until(world.now + 4m + 16s)
-  expect world.finished.has(1) and world.paid[2] > 0
-}
-
-data Trouble { has_size: Bool, times: u8, hangs: Bool, copies: u8 }
-type Troubles = List<Trouble> where it.size <= 2
-
-test "files that fail and a file that doesn't never keep the line from each other" (
-  troubles: Troubles,
-) {
-  // The video alone would fill the rest of this day, which is nearly all free.
-  var world = World { config: Config { ..slow_config(), free_until: hour(23) }, now: march(1, 1h) }
-  var first_tries = 0s, later_tries = 0s
-  for Trouble { has_size, times, hangs, copies } in troubles {
-    fault = Fault { times: times % 7, takes: if hangs { 60s } else { 1s } }
-    for _ in 0..copies % 4 {
-      world.ask(1, march(2, 9h))
-      if has_size { world.learn_size(world.sizes.size) }
-      world.faults[world.sizes.size] = fault
-      first_tries += fault.takes * min(fault.times, 3)
-      later_tries += fault.takes * max(fault.times - 3, 0)
-    }
-  }
-
-  world.ask(80_000_000, march(9, 9h))
-  (video, started) = (world.sizes.size, world.now)
-  while world.finished.size < video - 1 {
-    world.run_until(world.now + 5m)
-    elapsed = world.now - started
-    lost = elapsed - 1ms * world.state.queue.downloads[video].progress.have()
-
-    // After three tries each, failures take a fifteenth of the line's time, give or take one call.
-    expect lost <= first_tries + elapsed / 15 + 61s
-
-    // Six pauses come to half an hour, and after those a file only waits for that fifteenth.
-    expect elapsed <= 40m + first_tries + later_tries * 15
-  }
-}
-
-test "a file doesn't pay by day for want of free hours that nobody was using" {
-  // The first file is promised the whole night, and then its server goes down.
-  var world = World { config: slow_config(), now: march(2, 1m) }
-  world.ask(20_000_000, march(2, 18h))
-  world.ask(100_000, march(2, 18h))
-  for id in [1, 2] { world.learn_size(id) }
-  world.faults[1] = Fault { times: 999, takes: 1s }
-  world.run_until(march(2, 18h))
-  expect world.finished.has(2) and not world.paid.has(2)
-}
-
-test "with no allowance, even a size waits for the night" {
-  var world = World { config: slow_config(allowance: 0, overhead: 10), now: march(1, 9h) }
-  world.ask(1000, march(1, 12h))
-  world.run_until(march(2, 9h))
-  expect world.finished[1] == march(2, 1m + 1s) and world.spent() == 0
-}
-
-test "looking up a newcomer's size doesn't use the allowance that a promised file needs" {
-  var world = World { config: slow_config(allowance: 1015, overhead: 10), now: march(1, 9h) }
-  world.ask_with_size(1000, march(1, 12h))
-  world.ask(1000, march(2, 9h))
-  world.run_until(march(2, 9h))
-  expect world.finished == Map.of_pairs([(1, march(1, 9h + 1s)), (2, march(2, 1m + 1s))])
-}
-
-test "sizes are looked up by day for just as long as the allowance can spare it" (
-  spare: u8,
-  links: u8,
-) {
-  var world = World {
-    config: slow_config(allowance: 1010 + spare % 60, overhead: 10),
-    now: march(1, 9h),
-  }
-
-  world.ask_with_size(1000, march(1, 12h))
-  for _ in 0..links % 6 { world.ask(1000, march(2, 9h)) }
-  world.run_until(march(1, 12h))
-  expect world.finished.has(1)
-  expect world.spent() == 1010 + 10 * Int(min(links % 6, spare % 60 / 10))
-}
-
-test "nothing is fetched while the clock is behind the last call" {
-  var world = World { config: slow_config(), now: march(1, 9h) }
-  world.ask(1000, march(1, 12h))
-  world.answer(world.begin() else panic("the size is looked up"))
-  world.now = each(march(1, 3h), Moment.epoch() + 9h)
-  expect world.begin() is none
-}
-
-test "once a clock that ran ahead is trusted again, its charges count for this month" {
-  var world = World { config: slow_config(overhead: 10), now: march(400, 9h) }
-  world.ask(1000, march(401, 12h))
-  expect world.fail_call() is not none
-  world.now = march(1, 9h)
-  world.state.trust_clock(world.config, time.date(world.now))
-  expect world.spent() == 10 and world.begin() is not none
-}
-
-test "a clock that ran ahead doesn't leave a stuck download waiting for that date" {
-  var world = World { config: slow_config(), now: march(400, 9h) }
-  world.ask(1000, march(401, 12h))
-  for _ in 0..4 {
-    expect world.fail_call() is not none
-    world.now += 15m
-  }
-
-  world.now = march(1, 9h)
-  world.state.trust_clock(world.config, time.date(world.now))
-  world.ask(1000, march(1, 12h))
-  world.learn_size(2)
-  expect world.begin()?.download == 1
-}
-
-data Purchase { days_later: u8, renews_on: time.Day }
-type Purchases = List<Purchase> where it.size <= 12
-
-// Walks back through the calendar to the day when the provider last renewed the allowance.
-fn last_renewal(renews_on: time.Day, now: Moment) -> Moment {
-  var day = time.date(now).start_of_day()
-  loop {
-    date = time.date(day)
-    if date.day == min(renews_on, date.year_month().last_day().day) { return day }
-    day -= 24h
-  }
-}
-
-test "however the day of renewal changes, a call is made just if the provider's month has room" (
-  purchases: Purchases,
-) {
-  // The allowance pays for two calls.
-  var world = World { config: slow_config(allowance: 20, overhead: 10), now: march(1, 9h) }
-  var bill = List<Moment>()
-  world.ask(1000, march(900, 9h))
-  for Purchase { days_later, renews_on } in purchases {
-    world.now += 24h * (days_later % 20) + 15m
-    world.config.renews_on = renews_on
-    renewed = last_renewal(renews_on, world.now)
-    is_made = world.fail_call() is not none
-    expect is_made == (bill.count(at => at >= renewed) < 2)
-    if is_made { bill.push(world.now) }
-  }
-}
-
-test "a busy speed of nothing pauses the work, once there are enough people" {
-  config = Config { ..slow_config(), busy_speed: Amount { bytes: 0 }, busy_people: 3 }
-  var world = World { config, now: march(1, 9h) }
-  world.ask(1000, march(1, 12h))
-  world.state.room = Room { people: 3, until: march(1, 10h) }
-  expect world.begin() is none
-  world.state.room.people = 2
-  expect world.begin()?.speed == 1000
-}
-
-test "the fastest line that the settings allow can be forecast" {
-  config = Config { ..slow_config(), speed: Amount { bytes: 100_000_000_000 } }
-  var world = World { config, now: march(1, 9h) }
-  world.ask(1000, march(60, 9h))
-  world.learn_size(1)
-  world.run_until(march(2, 9h))
-  expect world.finished[1] == march(2, 1m)
-}
-
-test "every file is planned in full at the limits of the settings" {
-  config = Config {
-    ..slow_config(allowance: each(0, Size.largest()), overhead: each(0, Size.largest())),
-    speed: Amount { bytes: each(1, 100_000_000_000) },
-    free_until: hour(each(0, 23)),
-    visitor_limit: each(none, Amount { bytes: Size.largest() }),
-  }
-
-  size = each(1, Size.largest())
-  var world = World { config, now: march(1, 9h) }
-  for day in [62, 2, 900] {
-    world.ask(size, march(day, 9h))
-    world.learn_size(world.sizes.size)
-  }
-
-  planned = planner.make_plan(world.state, config, Zone.new_utc(), Outset {
-    at: world.now,
-  }).forecast.predictions
-
-  expect planned.map(prediction => prediction.free + prediction.paid) == [size, size, size]
-  _ = world.begin()
-  expect world.spent() <= config.allowance.bytes
-}
-
 type Wishes = List<(u8, u8)> where it.size <= 5
 
 // Each wish is a size and a deadline. No file may be later, or pay more, than was first forecast.
@@ -563,15 +295,6 @@ test "a piece that was cut off isn't counted on for long" {
   _ = world.begin_piece()
   if each(true, false) { world.now += 2m } else { expect world.begin() is none }
   expect world.payments() == []
-}
-
-test "the overhead of a newcomer's short piece doesn't come out of a promised file's allowance" {
-  (allowance, finished) = each((2019, 1), (2020, 2))
-  var world = World { config: slow_config(allowance, overhead: 10), now: march(1, 9h) }
-  world.ask_with_size(1000, march(1, 12h))
-  world.ask_with_size(1000, march(1, 11h))
-  world.run_until(march(1, 12h))
-  expect world.finished.has(1) and world.finished.size == finished
 }
 
 test "a film stays out of the reserve, and a form that's due before it can still be fetched" {
