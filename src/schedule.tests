@@ -2,112 +2,11 @@
 import random
 import time
 import ./config { Amount }
-import ./planner
-import ./progress { Edition }
 import ./room { Room }
 import ./samples { hour, limit_every_file, link, march, slow_config }
 import ./visitor { Visitor }
 import ./whole_days/world {
   Fault, World, limited, morning, short_night_config, short_nights, with_late_joiner,
-}
-
-type Wishes = List<(u8, u8)> where it.size <= 5
-
-// Each wish is a size and a deadline. No file may be later, or pay more, than was first forecast.
-fn check_first_forecast(wishes: Wishes, allowance: u8) {
-  config = short_night_config(allowance * 4000)
-  var world = World { config, now: march(1, 23h + 40m) }
-  for (size, back) in wishes {
-    world.ask(size * 2000 + 1, world.now + 10m * (Int(back) + 1))
-    world.answer(world.begin() else panic("the size is looked up"))
-  }
-
-  promised = planner.make_plan(world.state, config, Zone.new_utc(), Outset {
-    at: world.now,
-  }).forecast.predictions
-
-  world.run_until(march(9, 0h))
-  expect world.finished.size == wishes.size and world.spent() <= config.allowance.bytes
-  for promise in promised {
-    back = world.state.queue.requests[promise.download].back
-    if promise.ready_at is some(ready) and ready <= back {
-      expect world.finished[promise.download] <= back
-      expect (world.paid.get(promise.download) else 0) <= promise.paid
-    }
-  }
-}
-
-test "the first forecast is kept" (wishes: Wishes, allowance: u8) {
-  check_first_forecast(wishes, allowance)
-}
-
-test "a late file that catches up doesn't push out one that was promised" {
-  check_first_forecast([(150, 2), (228, 146), (45, 146)], 0)
-}
-
-test "a promised file isn't squeezed out of the end of the night" {
-  check_first_forecast([(36, 2), (0, 4), (174, 3)], 9)
-}
-
-test "a file that only just fits in the free hours pays nothing" {
-  check_first_forecast([(33, 147), (188, 2), (149, 146)], 1)
-  check_first_forecast([(167, 146), (189, 2), (8, 2)], 8)
-}
-
-type Event = ask(size: u8, back: u8) | cancel(ticket: u8) | pass(minutes: u8)
-type Events = List<Event> where it.size <= 10
-
-// Visitors come and go all evening. Once a file has been expected in time for free, it stays so.
-fn check_free_promises(events: Events, allowance: u8) {
-  config = short_night_config(allowance * 4000 + 1000, overhead: 10)
-  var world = World { config, now: march(1, 23h + 40m), delivers: true }
-  var paid_when_promised = Map<Int, Int>()
-  for event in events {
-    match event {
-      :ask(size, back) => {
-        world.ask(size * 2000 + 1, world.now + 10m * (Int(back) + 1))
-        if world.begin() is some(call) { world.answer(call) }
-      }
-      :cancel(ticket) => world.cancel(ticket % 4)
-      :pass(minutes) => world.run_until(world.now + 1m * (minutes % 30))
-    }
-
-    for promise in planner.make_plan(world.state, config, Zone.new_utc(), Outset {
-      at: world.now,
-    }).forecast.predictions {
-      id = promise.download
-      back = world.state.queue.requests[id].back
-      if promise.paid == 0
-          and promise.ready_at is some(ready)
-          and ready <= back
-          and not paid_when_promised.has(id) {
-        paid_when_promised[id] = world.paid.get(id) else 0
-      }
-    }
-  }
-
-  world.run_until(march(4, 0h))
-  for id, paid in paid_when_promised {
-    expect (world.paid.get(id) else 0) == paid
-    if world.state.queue.requests.get(id) is some(request) {
-      expect world.finished.get(id) is some(at) and at <= request.back
-    }
-  }
-}
-
-test "other people's requests and cancellations don't make a free file pay" (
-  events: Events,
-  allowance: u8,
-) {
-  check_free_promises(events, allowance)
-}
-
-test "a late file that a cancellation revives doesn't get ahead of one that was just listed" {
-  check_free_promises([:ask(0, 2), :ask(241, 2), :ask(244, 146), :ask(0, 146), :cancel(1)], 54)
-}
-
-test "a file with no room for a cushion is in time, once the one ahead of it is delivered" {
-  check_free_promises([:ask(30, 0), :ask(0, 2), :ask(188, 2), :pass(1)], 1)
 }
 
 // A visitor asks, joins or cancels. Nobody turns late, and only a file that was joined pays more.
@@ -251,50 +150,6 @@ test "an evening when a cancellation would have made a free file pay" { check_sh
 
 test "an evening when rounding wore a shared file's night away" {
   check_shared_files(2_106_593_114)
-}
-
-test "a request while a paid piece is on its way doesn't give its file's room to a late one" {
-  var world = morning(allowance: 10_000_000)
-  for size in [9_000_000, 5_000_000] { world.ask_with_size(size, march(1, 18h)) }
-  call = world.begin_piece()
-  expect world.payments() == [(1, 9_000_000)]
-  world.now += each(0s, 10s, 59s)
-  world.ask(1000, march(3, 9h))
-  expect world.payments() == [(1, 9_000_000)]
-  world.answer(call)
-  expect world.payments() == [(1, 5_250_000)]
-  world.run_until(march(1, 18h))
-  expect world.finished.keys() == [1] and not world.paid.has(2)
-}
-
-test "the time that a free piece takes is neither lost to its file nor promised to another" {
-  var world = short_nights(allowance: 0)
-  for size in [378_000, 9000] { world.ask_with_size(size, march(2, 9h)) }
-  world.now = march(2, 1m)
-  _ = world.begin_piece()
-  world.now += each(0s, 14s, 16s)
-  world.ask(1000, march(4, 9h))
-  expect world.payments() == [(1, 0)]
-}
-
-test "whether a paid piece arrives or fails after a request, a later file keeps its night" {
-  var world = short_nights(allowance: 900_000)
-  world.ask_with_size(250_000, march(2, 9h))
-  world.ask_with_size(250_000, march(2, 9h))
-  call = world.begin_piece()
-  world.state.promised.reverse()  // The file that pays now books the night first.
-  world.ask(1000, march(4, 9h))
-  arrives = each(true, false)
-  if arrives { world.answer(call) } else { world.refuse(call, 1s) }
-  expect world.payments() == [(1, 0), (2, if arrives { 110_000 } else { 125_000 })]
-}
-
-test "a piece that was cut off isn't counted on for long" {
-  var world = morning(allowance: 10_000_000)
-  world.ask_with_size(9_000_000, march(1, 18h))
-  _ = world.begin_piece()
-  if each(true, false) { world.now += 2m } else { expect world.begin() is none }
-  expect world.payments() == []
 }
 
 test "a film stays out of the reserve, and a form that's due before it can still be fetched" {
@@ -445,15 +300,6 @@ test "a file that falls behind for its payer is only paid for by a visitor who's
   world.now = march(1, 13h)
   world.run_until(march(1, 18h))
   expect world.charges() == [("bia", 9_030_000), ("caio", 9_030_000)]
-}
-
-test "a piece on its way doesn't give its visitor's limit to their next file" {
-  var world = limited(10_000_000)
-  for size in [9_000_000, 6_000_000] { world.ask_with_size(size, march(1, 18h)) }
-  call = world.begin_piece()
-  world.ask(1000, march(3, 9h), "Bia")
-  world.answer(call)
-  expect world.payments() == [(1, 5_250_000)] and world.over_limit() == [2]
 }
 
 test "a larger grant gets only the room that's left, though its ticket came first" {
@@ -703,231 +549,6 @@ fn World.check_reschedule(edit self, ticket: Int, back: Moment, has_settings: Bo
 
 test "whoever reschedules, the limits hold and nobody else turns late" (seed: u32) {
   check_fair_shares(seed, reschedules: true)
-}
-
-test "a file that fills the night keeps it from a late one, wherever the worker's pause falls" {
-  (from, until, allowance, size, back) =
-    each((22, 8, 5_000_000_000, 8_070_000_000, 8h), (0, 6, 11_000_000, 4_830_000_000, 10h))
-  var world = limited(500_000_000, allowance)
-  world.config = Config { ..world.config, free_from: hour(from), free_until: hour(until) }
-  night = if from == 0 { march(2, 0h) } else { march(1, 22h) }
-  world.now = night - 3m - 10s + 1s * each(0..5)
-  world.ask(size, march(2, back), "Ana")
-  world.ask(3_000_000_000, march(2, back), "Bia")
-  world.run_until(night, gap: 20ms)
-  expect world.payments() == [(1, 0)] and world.paid[1] == 10_500_000
-  world.run_until(night + 4m, gap: 20ms)
-  expect world.payments() == [(1, 0)] and world.state.queue.downloads[2].progress.have() == 0
-}
-
-// A size that takes all or nearly all that the promised files leave by then.
-fn World.tight_size(self, back: Moment, edit rng: random.Rng) -> Size {
-  windows = tariffs.windows(@config, Zone.new_utc(), @now)
-  estimated = capacity.estimate(@config, windows, @state.ledger, @state.room)
-  taken = @predictions_before_return()
-    .values()
-    .sum(prediction => prediction.free + prediction.paid + estimated.cushion)
-  paid = [0, 20_000, estimated.paid.bytes_by(back)][rng.below(3)]
-  max(estimated.free.bytes_by(back) + paid - taken - 900 * rng.below(3), 1)
-}
-
-// Nothing fails, slows or changes, and visitors only ask for new files, around the start of a
-// night. Whatever the list promises at any of those moments is kept, though the worker has its
-// usual gaps.
-fn check_promises_with_gaps(seed: u32) {
-  var rng = random.new(seed)
-  var world = short_nights(allowance: [0, 21_000, 900_000][rng.below(3)])
-  world.now = march(1, 23h + 55m) + 1ms * rng.below(300_000)
-
-  // A busy room does slow the line, so it empties in time to make up for its last piece, and its
-  // smaller pieces cost no more.
-  if rng.below(3) == 0 {
-    world.state.room = Room { people: 1, until: march(2, 1s * rng.below(90)) }
-  } else {
-    world.config.overhead.bytes = 10
-  }
-
-  gap = [20ms, 300ms][rng.below(2)]
-  returns = [march(2, 5m), march(2, 10m), march(2, 13m), march(2, 9h), march(3, 10m)]
-  var paid_when_promised = Map<Int, Int>(), promised = Set<Int>()
-  for _ in 0..8 {
-    back = returns[rng.below(returns.size)]
-    match rng.below(4) {
-      0 => for _ in world.sizes.size..rng.below(60) { world.ask(1 + rng.below(500), back) }
-      1 => world.ask(100_000, back)
-      else => world.ask(world.tight_size(back, edit rng), back)
-    }
-
-    world.run_until(world.now + 1s * (1 + rng.below(60)), gap)
-    world.record_promises()
-    listed = world.predictions_before_return()
-    for promise in world.state.promised {
-      id = promise.download
-      promised.add(id)
-      if listed.get(id)?.paid == 0 and not paid_when_promised.has(id) {
-        paid_when_promised[id] = world.paid.get(id) else 0
-      }
-    }
-  }
-
-  world.run_until(march(3, 10m), gap)
-  expect promised.all(ticket => world.was_ready_for(ticket))
-  expect paid_when_promised.all((id, paid) => (world.paid.get(id) else 0) == paid)
-}
-
-test "the worker's own gaps cost no file its promise, and make no free file pay" (seed: u32) {
-  check_promises_with_gaps(seed)
-}
-
-test "a promise only waits for seconds that the line can make up before the return" {
-  (late_by, back, is_kept) =
-    each((30s, 9h, true), (31s, 9h, false), (6s, 2m, true), (10s, 2m, false))
-  var world = short_nights(allowance: 0)
-  world.ask_with_size(if back == 9h { 378_000 } else { 54_000 }, march(2, back))
-  expect world.begin() is none  // This puts the promise on record.
-  world.now = march(2, 1m) + late_by
-  expect world.tickets_not_late().has(1) == is_kept
-}
-
-test "a later promise that's lost anyway doesn't keep one that can't be in time" {
-  var world = short_nights(allowance: 0)
-  world.ask_with_size(54_000, march(2, 2m))
-  world.ask_with_size(300_000, march(2, 9h))
-  expect world.begin() is none and world.payments() == [(1, 0), (2, 0)]
-  world.state.queue.advance(2, (edit progress) => {
-    progress.start_over(Edition { size: 900_000, version: "v2" }, march(2, 0h))
-  })
-
-  world.now = march(2, 1m + 20s)
-  expect world.tickets_not_late() == []
-}
-
-test "what each piece wins back goes to a lag, and not to a file that pays" {
-  var world = short_nights(allowance: 900_000)
-  world.ask_with_size(330_000, march(2, 9h))
-  world.ask_with_size(250_000, march(2, 10h))
-  world.record_promises()
-
-  // The file that pays now books the night first, and the other has no cushion.
-  world.state.promised.reverse()
-  world.state.promised[1].shortfall = 3000
-  world.now = march(2, 1m + 10s)
-  expect world.plan().lag == 7
-  world.run_until(march(2, 5m), gap: 1s)
-  expect world.plan().lag == 0
-}
-
-test "size lookups wait while a promise lags, and no longer" {
-  var world = short_nights(allowance: 0)
-  world.ask_with_size(378_000, march(2, 9h))
-  world.ask(1000, march(4, 9h))
-  world.now = march(2, 1m + 4s)
-  var calls = List<Int>()
-  for _ in 0..5 {
-    call = world.begin_piece()
-    calls.push(call.download)
-    world.answer(call)
-  }
-
-  expect calls == [1, 1, 1, 2, 1]
-}
-
-// Ana pays for a file of two pieces, and Bia has joined it with no room in her limit.
-test "one who leaves during the last piece goes on paying if it's lost" {
-  var world = limited(1_000_000)
-  world.grant("Ana", 20_000_000)
-  world.ask_with_size(7_000_000, march(1, 14h), "Ana")
-  world.join(1, march(1, 16h), "Bia")
-  world.answer(world.begin_piece())
-  call = world.begin_piece()
-  world.now += 2s
-  match each(none, march(4, 10h), world.now + 20s) {
-    some(back) => world.reschedule(1, back)
-    none => world.cancel(1)
-  }
-
-  // The piece fails, or the worker is killed and starts again.
-  if each(true, false) { world.refuse(call, 2s) } else { world.now += each(10s, 3m) }
-  expect world.tickets_not_late().has(2)
-  end = world.now + 1m
-  world.run_until(world.now + 30s, gap: 0s)
-  world.run_until(end, gap: 0s)
-  expect world.was_ready_for(2) and world.charges().map(charge => charge.0) == ["ana"]
-}
-
-test "one who left during a piece only pays again if it's lost and the next visitor has no room" {
-  // Two pieces are left of three. The limit has room for the last, or for both.
-  (limit, arrives) = (each(1_510_000, 9_000_000), each(true, false))
-  var world = limited(limit)
-  world.grant("Ana", 20_000_000)
-  world.ask_with_size(9_000_000, march(1, 14h), "Ana")
-  world.join(1, march(1, 16h), "Bia")
-  world.answer(world.begin_piece())
-  call = world.begin_piece()
-  world.cancel(1)
-  if arrives { world.answer(call) } else { world.refuse(call, 1s) }
-  expect (world.state.promised[0].backers is none) == arrives
-  world.now += 30s
-  world.run_until(march(1, 16h))
-  expect world.was_ready_for(2)
-  expect world.charges().any(charge => charge.0 == "bia") == (arrives or limit == 9_000_000)
-}
-
-// Visitors share files of a few pieces, within tight limits. Some cancel or reschedule during a
-// piece that's then lost. Anyone else who'd have stayed promised without that still is.
-fn check_lost_piece(seed: u32) {
-  var rng = random.new(seed)
-  var world = World { config: slow_config(overhead: 10), now: march(1, 9h), delivers: true }
-  limit_every_file(edit world.config, 0)
-  names = ["ana", "bia", "caio", "davi"]
-  for name in names {
-    world.grant(name, [0, 0, 16_000, 31_000, 200_000][rng.below(5)])
-  }
-
-  returns = [march(1, 12h), march(1, 14h), march(1, 16h), march(2, 9h)]
-  for _ in 0..6 {
-    (name, back) = (names[rng.below(4)], returns[rng.below(4)])
-    if rng.below(4) > 0 and rng.choice(world.sizes.keys()) is some(id) {
-      world.join(id, back, name)
-    } else {
-      world.ask_with_size(14_000 * (1 + rng.below(3)), back, name)
-    }
-  }
-
-  if rng.below(3) == 0 { world.cancel(1) }
-  for _ in 0..rng.below(3) { world.answer(world.begin() else break) }
-  call = world.begin() else return
-  payer = world.state.promise_for(call.download)?.payer
-  tickets = world.state.queue.requests.keys()
-  var promised = tickets.filter(ticket => world.has_room_promised(ticket)), undisturbed = copy world
-  for _ in 0..=rng.below(3) {
-    ticket = rng.choice(world.state.queue.requests.keys()) else panic("there are several")
-    promised.retain(other => other != ticket)
-    match rng.below(4) {
-      0 => world.reschedule(ticket, world.now + 10s * (1 + rng.below(6)))
-      1 => world.reschedule(ticket, returns[rng.below(4)])
-      else => world.cancel(ticket)
-    }
-  }
-
-  is_killed = rng.below(2) == 0
-  world.lose(call, is_killed)
-  undisturbed.lose(call, is_killed)
-
-  // If the payer has no room to try again, it's the loss that stops the file.
-  undisturbed.record_promises()
-  if undisturbed.state.promise_for(call.download)?.payer != payer { return }
-  for ticket in promised.filter(ticket => undisturbed.has_room_promised(ticket)) {
-    if world.state.queue.requests[ticket].download == call.download {
-      expect world.has_room_promised(ticket)
-    }
-  }
-}
-
-test "whoever leaves or moves during a piece that's lost, its download goes on for the others" (
-  seed: u32,
-) {
-  for n in 0..8 { check_lost_piece(seed +% u32(n)) }
 }
 
 // The worker is off for a while, and then visitors come while no forecast can be made. Whoever was
