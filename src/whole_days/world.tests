@@ -261,3 +261,24 @@ pub fn World.payments(self) -> List<(Int, Int)> {
 }
 
 pub fn World.over_limit(self) -> List<Int> { @listing().over_limit.keys() }
+
+// The worker does as the list says. A file only pays more if that gets it to a visitor who was
+// late.
+pub fn World.check_worker(edit self) {
+  listed = @predictions_before_return()
+  @paid.clear()
+  @run_until(march(4, 9h))
+  for ticket, prediction in listed {
+    expect @finished.get(prediction.download) is some(at)
+      and at <= @state.queue.requests[ticket].back
+    has_caught_up = @state.queue.requests.any((other, request) => {
+      request.download == prediction.download
+        and not listed.has(other)
+        and @finished[prediction.download] <= request.back
+    })
+
+    if not has_caught_up {
+      expect (@paid.get(prediction.download) else 0) <= prediction.paid
+    }
+  }
+}
