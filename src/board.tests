@@ -1,26 +1,18 @@
 import time
-import ./progress { Edition, Piece }
-import ./samples { limit_every_file, link, march, slow_config }
+import ./samples { limit_every_file, link, march, queue_file, slow_config }
 import ./visitor { Visitor }
 
 const now = march(1, 9h)
 
-fn ask(edit state: State, file: Str, back: Moment, size: Size?, have: Size = 0) {
-  ticket = state.queue.request("Ana", link(file), back)
-  edition = Edition { size: size else return, version: "v1" }
-  piece = Piece { edition, offset: 0, bytes: List.filled(have, u8(0)) }
-  state.queue.advance(ticket, (edit progress) => progress.add(piece, now))
-}
-
 test "the list has a line for each ticket" {
   var state = State {}
-  ask(edit state, "video.mp4", march(2, 9h), 5_400_000, have: 54_000)
-  ask(edit state, "form.pdf", march(1, 10h), 90_000)
-  ask(edit state, "video.mp4", march(1, 9h + 5m), none)
-  ask(edit state, "new.pdf?key=secret", march(1, 10h), none)
-  ask(edit state, "huge.iso", march(9, 9h), 9_000_000_000)
-  ask(edit state, "done.pdf", march(1, 10h), 3, have: 3)
-  ask(edit state, "typo.pdf", march(1, 10h), none)
+  queue_file(edit state.queue, "video.mp4", 5_400_000, march(2, 9h), have: 54_000)
+  queue_file(edit state.queue, "form.pdf", 90_000, march(1, 10h))
+  _ = state.queue.request("Ana", link("video.mp4"), march(1, 9h + 5m))
+  _ = state.queue.request("Ana", link("new.pdf?key=secret"), march(1, 10h))
+  queue_file(edit state.queue, "huge.iso", 9_000_000_000, march(9, 9h))
+  queue_file(edit state.queue, "done.pdf", 3, march(1, 10h), have: 3)
+  _ = state.queue.request("Ana", link("typo.pdf"), march(1, 10h))
   state.queue.advance(4, (edit progress) => progress.note_failure(now))
   state.queue.advance(6, (edit progress) => progress.mark_ready(now))
   state.queue.advance(7, (edit progress) => progress.abandon(:missing, now))
@@ -64,7 +56,7 @@ test "an over-limit joiner isn't called late if the file should be ready by thei
   limit_every_file(edit config, 0)
   var state = State {}
   state.grant(config, time.date(now), Visitor("Ana"), 90_000)
-  ask(edit state, "video.mp4", march(1, 18h), 90_000)
+  queue_file(edit state.queue, "video.mp4", 90_000, march(1, 18h))
   _ = state.queue.request("Bia", link("video.mp4"), now + back)
   list = render(state, config, Zone.new_utc(), now)
   expect list.contains("09:02  90.0 kB paid\n2 ")

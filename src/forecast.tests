@@ -1,8 +1,7 @@
 import zone { Zone }
 import ./ledger { Ledger }
-import ./progress { Edition, Piece }
 import ./room { Room }
-import ./samples { link, march, slow_config }
+import ./samples { march, queue_file, slow_config }
 import ./tariffs
 
 const now = march(1, 9h)
@@ -14,11 +13,7 @@ fn wish(file: Str, size: Size, back: Moment) -> Wish { Wish { file, size, back }
 
 fn predicted(wishes: [Wish], allowance: Size = 1_000_000_000) -> List<Prediction> {
   var queue = Queue.new()
-  for Wish { file, size, back } in wishes {
-    ticket = queue.request("Ana", link(file), back)
-    lookup = Piece { edition: Edition { size, version: "v1" }, offset: 0, bytes: [] }
-    queue.advance(ticket, (edit progress) => progress.add(lookup, now))
-  }
+  for Wish { file, size, back } in wishes { queue_file(edit queue, file, size, back) }
 
   config = slow_config(allowance)
   windows = tariffs.windows(config, Zone.new_utc(), now)

@@ -4,8 +4,7 @@ import server/scenarios {
   CommandResult, check_all_or_nothing, check_concurrent, read_file, run_command, write_file,
 }
 import ./ledger { Purpose }
-import ./progress { Edition, Piece }
-import ./samples { march }
+import ./samples { march, queue_file }
 import ./state { State }
 import ./visitor { Visitor }
 
@@ -21,6 +20,13 @@ fn run(arguments: Str) -> CommandResult { run_command("-f tc {arguments}") }
 
 fn saved_state() -> State {
   json.try_decode<State>(read_file("tc/state.json") else "") else panic("the state was saved")
+}
+
+// Leaves a folder where Ana has asked for a file of each size, and nothing is promised yet.
+fn queue_videos(sizes: [Size], back: Moment) {
+  var state = State {}
+  for at, size in sizes { queue_file(edit state.queue, "{at}.mp4", size, back) }
+  write_file("tc/state.json", json.encode(state))
 }
 
 fn refusal(message: Str) -> CommandResult {
@@ -142,15 +148,8 @@ test "visitors can ask and cancel while the settings are broken" {
 
 test "what the list promises while the worker is stopped outlasts a later cancellation" {
   // A night brings in 19.2 MB. The first two files fill it, so the others are late.
-  var state = State {}
-  for size in [18_000_000, 1_200_000, 19_500_000, 1_200_000] {
-    id = state.queue.request("Ana", samples.link("{state.queue.requests.size}"), march(2, 9h))
-    lookup = Piece { edition: Edition { size, version: "v1" }, offset: 0, bytes: [] }
-    state.queue.advance(id, (edit progress) => progress.add(lookup, march(1, 9h)))
-  }
-
   with_folder(() => {
-    write_file("tc/state.json", json.encode(state))
+    queue_videos([18_000_000, 1_200_000, 19_500_000, 1_200_000], march(2, 9h))
     expect run("list").stdout.ends_with("LATE\n")
     for ticket in [2, 1] {
       expect run("cancel Ana {ticket}") == CommandResult {}
@@ -452,16 +451,9 @@ test "a grant ends with its billing month, wherever that's moved to" {
 }
 
 test "Ana's second film is over her limit until a grant, and her form is in time either way" {
-  var state = State {}
-  for size in [300_000_000, 300_000_000, 5_000_000] {
-    id = state.queue.request("Ana", samples.link("{state.queue.requests.size}.mp4"), march(1, 18h))
-    lookup = Piece { edition: Edition { size, version: "v1" }, offset: 0, bytes: [] }
-    state.queue.advance(id, (edit progress) => progress.add(lookup, march(1, 9h)))
-  }
-
   with_folder(() => {
     write_file("tc/settings.json", fair_plan)
-    write_file("tc/state.json", json.encode(state))
+    queue_videos([300_000_000, 300_000_000, 5_000_000], march(1, 18h))
     expect listed_data() == ["300.0 MB paid", "free hours, LATE, over limit", "5.0 MB paid"]
     expect not run("list").stdout.contains("Ana")
     expect run("grant Ana 200MB") == CommandResult {}

@@ -1,7 +1,9 @@
-// Values that several modules' tests share.
+// Values and setup that several modules' tests share.
 import time { TimeOfDay }
 import ./config { Amount, Config }
+import ./downloads { Queue }
 import ./link { Link }
+import ./progress { Edition, Piece }
 
 pub fn link(name: Str) -> Link { Link.read("https://a.br/{name}") else panic("not a link") }
 
@@ -30,4 +32,21 @@ pub fn slow_config(allowance: Size = 1_000_000_000, overhead: Size = 0) -> Confi
 pub fn limit_every_file(edit config: Config, limit: Size) {
   config.small_file = Amount { bytes: 0 }
   config.visitor_limit = Amount { bytes: limit }
+}
+
+// Leaves a download as if its size had been looked up, and `have` bytes fetched.
+pub fn learn_size(edit queue: Queue, id: Int, size: Size, have: Size = 0) {
+  piece = Piece {
+    edition: Edition { size, version: "v1" },
+    offset: 0,
+    bytes: List.filled(have, u8(0)),
+  }
+
+  queue.advance(id, (edit progress) => progress.add(piece, march(1, 9h)))
+}
+
+// Ana asks for a file of known size.
+pub fn queue_file(edit queue: Queue, file: Str, size: Size, back: Moment, have: Size = 0) {
+  ticket = queue.request("Ana", link(file), back)
+  learn_size(edit queue, queue.requests[ticket].download, size, have)
 }

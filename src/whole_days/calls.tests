@@ -1,9 +1,6 @@
 // When the worker makes a call, and how fast.
 import time
-import zone { Zone }
 import ../config { Amount, Config }
-import ../incoming { Outset }
-import ../planner
 import ../room { Room }
 import ../samples { hour, march, slow_config }
 import ./world { World }
@@ -83,9 +80,7 @@ test "every file is planned in full at the limits of the settings" {
     world.learn_size(world.sizes.size)
   }
 
-  planned = planner.make_plan(world.state, config, Zone.new_utc(), Outset {
-    at: world.now,
-  }).forecast.predictions
+  planned = world.plan().forecast.predictions
 
   expect planned.map(prediction => prediction.free + prediction.paid) == [size, size, size]
   _ = world.begin()

@@ -1,6 +1,6 @@
 // A download whose calls fail is tried again, and holds up no other.
 import ../config { Config }
-import ../samples { hour, link, march, slow_config }
+import ../samples { hour, march, slow_config }
 import ../tariffs
 import ./world { Fault, World }
 

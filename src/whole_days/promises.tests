@@ -1,7 +1,4 @@
 // A promised file is ready in time, and pays no more than was forecast.
-import zone { Zone }
-import ../incoming { Outset }
-import ../planner
 import ../samples { march }
 import ./world { World, short_night_config }
 
@@ -16,9 +13,7 @@ fn check_first_forecast(wishes: Wishes, allowance: u8) {
     world.answer(world.begin() else panic("the size is looked up"))
   }
 
-  promised = planner.make_plan(world.state, config, Zone.new_utc(), Outset {
-    at: world.now,
-  }).forecast.predictions
+  promised = world.plan().forecast.predictions
 
   world.run_until(march(9, 0h))
   expect world.finished.size == wishes.size and world.spent() <= config.allowance.bytes
@@ -66,9 +61,7 @@ fn check_free_promises(events: Events, allowance: u8) {
       :pass(minutes) => world.run_until(world.now + 1m * (minutes % 30))
     }
 
-    for promise in planner.make_plan(world.state, config, Zone.new_utc(), Outset {
-      at: world.now,
-    }).forecast.predictions {
+    for promise in world.plan().forecast.predictions {
       id = promise.download
       back = world.state.queue.requests[id].back
       if promise.paid == 0

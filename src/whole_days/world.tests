@@ -86,9 +86,7 @@ pub fn World.ask(edit self, size: Size, back: Moment, name: Str = "Ana") {
 }
 
 pub fn World.learn_size(edit self, id: Int) {
-  lookup = Piece { edition: Edition { size: @sizes[id], version: "v1" }, offset: 0, bytes: [] }
-  now = @now
-  @state.queue.advance(id, (edit progress) => progress.add(lookup, now))
+  samples.learn_size(edit @state.queue, id, @sizes[id])
 }
 
 pub fn World.ask_with_size(edit self, size: Size, back: Moment, name: Str = "Ana") {
