@@ -5,15 +5,14 @@ import server/scenarios {
 }
 import ./ledger { Purpose }
 import ./samples { march, queue_file }
+import ./settings_file { Settings, settings_path, with_broken_settings, write_settings }
 import ./state { State }
 import ./visitor { Visitor }
 
 with scenarios
 
-const plan = `{"allowance": "1MB", "speed": "1kB", "free_from": "00:00", "free_until": "06:00"}`
-
 fn with_folder(scene: fn()) {
-  scenarios.run(main, autostart: false, files: [("tc/settings.json", plan)], scene)
+  scenarios.run(main, autostart: false, files: [(settings_path, json.encode(Settings {}))], scene)
 }
 
 fn run(arguments: Str) -> CommandResult { run_command("-f tc {arguments}") }
@@ -140,9 +139,10 @@ test "a visitor can cancel only their own ticket" {
 
 test "visitors can ask and cancel while the settings are broken" {
   with_folder(() => {
-    write_file("tc/settings.json", "[")
-    expect run(ana_asks) == CommandResult { stdout: "Ticket 1\n" }
-    expect run("cancel Ana 1") == CommandResult {}
+    with_broken_settings(() => {
+      expect run(ana_asks) == CommandResult { stdout: "Ticket 1\n" }
+      expect run("cancel Ana 1") == CommandResult {}
+    })
   })
 }
 
@@ -160,8 +160,8 @@ test "what the list promises while the worker is stopped outlasts a later cancel
 
 // Leaves a folder as an older build would, with a.mp4 promised before b.mp4. Each has 3.2 GB, and
 // a night brings in 4.8 GB. A visit is a return time, and the first ticket for its file.
-fn promise_videos(allowance: Str, visits: [(Str, Int)]) {
-  write_file("tc/settings.json", plan.replace("1MB", allowance).replace("1kB", "250kB"))
+fn promise_videos(allowance: Str, visits: [(Str, Int)], visitor_limit: Text? = none) {
+  write_settings(Settings { allowance, speed: "250kB", visitor_limit })
   requests = List.filled_by(visits.size, at => {
     (back, id) = visits[at]
     """
@@ -208,10 +208,7 @@ test "canceling doesn't make someone else pay, even while the settings are broke
       ("2027-03-02T10:00", 3),
     ])
     expect listed_data() == ["3.2 GB paid", "3.2 GB paid", "free hours"]
-    settings = read_file("tc/settings.json") else panic("they were written")
-    if is_broken { write_file("tc/settings.json", "[") }
-    expect run("cancel Ana 1") == CommandResult {}
-    write_file("tc/settings.json", settings)
+    with_broken_settings(is_broken, () => { expect run("cancel Ana 1") == CommandResult {} })
     expect listed_data() == ["1.5 GB paid", "free hours"]
   })
 }
@@ -264,7 +261,7 @@ test "trusting the clock brings the bytes back to the allowance that today is bi
   // It's still February's allowance, before the day of renewal or by the local date.
   (renews_on, tz) = each((15, "UTC"), (1, "HST10"))
   with_folder(() => {
-    write_file("tc/settings.json", plan.replace("}", ", \"renews_on\": {renews_on}}"))
+    write_settings(Settings { renews_on })
     write_file(
       "tc/state.json",
       `{"last_call": "2030-01-20T00:00:00Z", "ledger": {"months": `
@@ -308,13 +305,9 @@ fn charge_all(charges: [(Int, Str, Size)], last_call: Moment? = none) {
   write_file("tc/state.json", json.encode(state))
 }
 
-fn set_also(settings: Str) {
-  write_file("tc/settings.json", plan.replace("}", ", {settings}}"))
-}
-
 test "usage has a line for each visitor, most used first, as they were first spelled that month" {
   with_folder(() => {
-    set_also(`"reserve": "300kB"`)
+    write_settings(Settings { reserve: "300kB" })
     charge_all([
       (0, "JOÃO", 9000),
       (0, "Davi", 9000),
@@ -345,7 +338,7 @@ test "a new day of renewal recounts every total, and trusting the clock brings e
     if is_clock {
       expect run("trust-clock") == CommandResult {}
     } else {
-      set_also(`"renews_on": 15`)
+      write_settings(Settings { renews_on: 15 })
     }
 
     expect run("usage").stdout == """
@@ -368,19 +361,21 @@ test "a name can't add a line to the usage, or control the attendant's terminal"
 
 test "the files that an older build promised count against their visitor's limit" {
   with_folder(() => {
-    promise_videos("10GB", [("2027-03-01T23:00", 1), ("2027-03-01T22:00", 2)])
-    settings = read_file("tc/settings.json") else panic("they were written")
-    write_file("tc/settings.json", settings.replace("}", `, "visitor_limit": "4GB"}`))
+    promise_videos("10GB", [("2027-03-01T23:00", 1), ("2027-03-01T22:00", 2)], visitor_limit: "4GB")
     expect listed_data() == ["3.2 GB paid", "free hours, LATE, over limit"]
   })
 }
 
-const fair_plan = `{"allowance": "5GB", "speed": "250kB", "free_from": "00:00", `
-  + `"free_until": "06:00", "visitor_limit": "500MB", "reserve": "300MB"}`
+const fair_settings = Settings {
+  allowance: "5GB",
+  speed: "250kB",
+  visitor_limit: "500MB",
+  reserve: "300MB",
+}
 
 test "a grant replaces the last one, and an older build's bytes are large and nobody's" {
   with_folder(() => {
-    write_file("tc/settings.json", fair_plan.replace("}", `, "small_file": "2MB"}`))
+    write_settings(Settings { ..fair_settings, small_file: "2MB" })
     write_file(
       "tc/state.json",
       `{"stet_version": 2, "ledger": {"stet_version": 2, "days": {"2027-03-01": 1200000000}}}`,
@@ -404,7 +399,7 @@ test "a grant replaces the last one, and an older build's bytes are large and no
 
 test "trusting the clock brings back a visitor's charges, but not their grant" {
   with_folder(() => {
-    write_file("tc/settings.json", fair_plan)
+    write_settings(fair_settings)
     write_file(
       "tc/state.json",
       `{"stet_version": 2, "last_call": "2099-03-02T14:00:00.000Z", "ledger": {"stet_version": 2, `
@@ -428,7 +423,7 @@ test "trusting the clock brings back a visitor's charges, but not their grant" {
 
 test "there's no grant without a limit, and a reserve may be more than the allowance" {
   with_folder(() => {
-    write_file("tc/settings.json", plan.replace(`"1MB"`, `"5GB", "reserve": "6GB"`))
+    write_settings(Settings { allowance: "5GB", reserve: "6GB" })
     expect run("grant Ana 1GB") == refusal("settings.json has no visitor_limit")
     expect run("usage").stdout
       == "Paid this month: 0 B of 5.0 GB\nLarge files: 0 B of 0 B\nSmall files and lookups: 0 B\n"
@@ -437,22 +432,22 @@ test "there's no grant without a limit, and a reserve may be more than the allow
 
 test "a grant ends with its billing month, wherever that's moved to" {
   with_folder(() => {
-    write_file("tc/settings.json", fair_plan)
+    write_settings(fair_settings)
     _ = run("grant Ana 200MB")
     scenarios.move_clock(24h * 9)
     expect run("usage").stdout.ends_with("Ana: 0 B of 700.0 MB\n")
-    write_file("tc/settings.json", fair_plan.replace("}", `, "renews_on": 5}`))
+    write_settings(Settings { ..fair_settings, renews_on: 5 })
     expect run("usage").stdout.ends_with("lookups: 0 B\n")
     _ = run("grant ANA 100MB")
     expect run("usage").stdout.ends_with("ANA: 0 B of 600.0 MB\n")
-    write_file("tc/settings.json", fair_plan)
+    write_settings(fair_settings)
     expect run("usage").stdout.ends_with("Ana: 0 B of 600.0 MB\n")
   })
 }
 
 test "Ana's second film is over her limit until a grant, and her form is in time either way" {
   with_folder(() => {
-    write_file("tc/settings.json", fair_plan)
+    write_settings(fair_settings)
     queue_videos([300_000_000, 300_000_000, 5_000_000], march(1, 18h))
     expect listed_data() == ["300.0 MB paid", "free hours, LATE, over limit", "5.0 MB paid"]
     expect not run("list").stdout.contains("Ana")
@@ -463,7 +458,7 @@ test "Ana's second film is over her limit until a grant, and her form is in time
 
 test "a grant can be given while a visitor asks" {
   with_folder(() => {
-    write_file("tc/settings.json", fair_plan)
+    write_settings(fair_settings)
     check_concurrent("-f tc grant Ana 1GB", "-f tc {ana_asks}")
   })
 }
@@ -475,20 +470,21 @@ fn moved(ticket: Int, back: Str, was: Str) -> CommandResult {
 test "a visitor can reschedule only their own ticket, even while the settings are broken" {
   is_broken = each(false, true)
   with_folder(() => {
-    if is_broken { write_file("tc/settings.json", "[") }
-    _ = run("request Ana https://example.org/lesson.mp4 --back 2099-03-02T14:00")
-    _ = run("request Bia https://example.org/lesson.mp4 --back 2099-03-04T10:00")
-    expect run("reschedule ' ANA ' 1 --back 2099-03-05T09:30")
-      == moved(1, "2099-03-05 09:30", "2099-03-02 14:00")
-    expect run("reschedule Ana 2 --back 2099-03-06T11:00") == refusal("that name has no ticket 2")
-    expect run("reschedule Ana 1 --back 2020-03-06T11:00")
-      == refusal("that time has already passed")
-    expect run("reschedule Ana 1 --back 2099-03-01T08:00")
-      == moved(1, "2099-03-01 08:00", "2099-03-05 09:30")
-    expect run("reschedule Bia 2 --back 2099-03-04T10:00")
-      == moved(2, "2099-03-04 10:00", "2099-03-04 10:00")
-    expect run("request Caio https://example.org/form.pdf --back 2099-03-02T14:00")
-      == CommandResult { stdout: "Ticket 3\n" }
+    with_broken_settings(is_broken, () => {
+      _ = run("request Ana https://example.org/lesson.mp4 --back 2099-03-02T14:00")
+      _ = run("request Bia https://example.org/lesson.mp4 --back 2099-03-04T10:00")
+      expect run("reschedule ' ANA ' 1 --back 2099-03-05T09:30")
+        == moved(1, "2099-03-05 09:30", "2099-03-02 14:00")
+      expect run("reschedule Ana 2 --back 2099-03-06T11:00") == refusal("that name has no ticket 2")
+      expect run("reschedule Ana 1 --back 2020-03-06T11:00")
+        == refusal("that time has already passed")
+      expect run("reschedule Ana 1 --back 2099-03-01T08:00")
+        == moved(1, "2099-03-01 08:00", "2099-03-05 09:30")
+      expect run("reschedule Bia 2 --back 2099-03-04T10:00")
+        == moved(2, "2099-03-04 10:00", "2099-03-04 10:00")
+      expect run("request Caio https://example.org/form.pdf --back 2099-03-02T14:00")
+        == CommandResult { stdout: "Ticket 3\n" }
+    })
   })
 }
 
@@ -548,11 +544,11 @@ test "a shared file pays for an earlier return, and stops for a later one" {
       ("2027-03-02T11:00", 1),
       ("2027-03-09T10:00", 3),
     ])
-    settings = read_file("tc/settings.json") else panic("they were written")
     for (back, listed) in [("01T18:00", "3.2 GB paid"), ("05T10:00", "free hours")] {
-      if is_broken { write_file("tc/settings.json", "[") }
-      expect run("reschedule Ana {ticket} --back 2027-03-{back}").exit_code == 0
-      write_file("tc/settings.json", settings)
+      with_broken_settings(is_broken, () => {
+        expect run("reschedule Ana {ticket} --back 2027-03-{back}").exit_code == 0
+      })
+
       expect listed_data() == [listed, listed, "free hours"]
     }
   })
@@ -640,10 +636,10 @@ test "a request for a file whose return was missed takes nobody's night, even wi
   is_broken = each(false, true)
   with_folder(() => {
     promise_videos(allowance, [("2027-03-01T08:00", 1), ("2027-03-02T10:00", 2)])
-    settings = read_file("tc/settings.json") else panic("they were written")
-    if is_broken { write_file("tc/settings.json", "[") }
-    expect run(caio_joins) == CommandResult { stdout: "Ticket 3\n" }
-    write_file("tc/settings.json", settings)
+    with_broken_settings(is_broken, () => {
+      expect run(caio_joins) == CommandResult { stdout: "Ticket 3\n" }
+    })
+
     expect listed_data()[1..] == ["free hours", joiner]
   })
 }

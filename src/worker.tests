@@ -9,6 +9,7 @@ import time
 import ./main
 import ./progress { Edition }
 import ./samples { link, march }
+import ./settings_file { Settings, settings_path, write_settings }
 import ./state { State }
 
 data Hosted { version: Text, text: Text }
@@ -46,12 +47,13 @@ fn fake_helper() -> u8 {
 
 with scenarios, Web = Servers {}
 
-// A whole piece is 150 bytes, and the free hours are 09:10 to 10:00.
-fn plan(allowance: Int = 100_000, more: Str = "") -> Text {
-  """
-    \{"allowance": "{allowance}", "speed": "10", "overhead": "5", {more}
-      "free_from": "09:10", "free_until": "10:00"}
-    """
+// A whole piece is 150 bytes.
+const usual_settings = Settings {
+  allowance: "100000",
+  speed: "10",
+  overhead: "5",
+  free_from: "09:10",
+  free_until: "10:00",
 }
 
 fn with_telecenter(allowance: Int = 100_000, zone: Str = "UTC", scene: fn()) {
@@ -59,7 +61,7 @@ fn with_telecenter(allowance: Int = 100_000, zone: Str = "UTC", scene: fn()) {
     main.main,
     autostart: false,
     settings: ["TZ={zone}"],
-    files: [("tc/settings.json", plan(allowance))],
+    files: [(settings_path, json.encode(Settings { ..usual_settings, allowance: "{allowance}" }))],
     other_programs: _ => fake_helper(),
     scene,
   )
@@ -156,7 +158,7 @@ test "a file that's joined or left pays for itself, and for no other, also after
   is_joined = each(true, false)
   with_telecenter(() => {
     // These free hours bring in 1,080 bytes, and b books 30 more than it needs.
-    write_file("tc/settings.json", plan().replace("10:00", "09:15"))
+    write_settings(Settings { ..usual_settings, free_until: "09:15" })
     for file in ["a", "b"] { Web.publish(file, "v1", contents(file, 750)) }
     first = if is_joined { "2027-03-02T09:30" } else { "2027-03-01T09:08" }
     _ = command("request Ana https://a.br/a --back {first}")
@@ -234,7 +236,7 @@ test "correcting the day of renewal doesn't bring a second allowance" {
 
     _ = start_worker()
     expect arrives("1-a", contents("a", 300))
-    write_file("tc/settings.json", plan(400, `"renews_on": 15,`))
+    write_settings(Settings { ..usual_settings, allowance: "400", renews_on: 15 })
     wait(2m)
     expect paid_bytes() == 300 + 4 * 5  // Two lookups, and the first file's two pieces.
     expect command("list").contains("this month: 80 B of 400 B")
@@ -309,7 +311,7 @@ test "lasting trouble with any one name holds up no other file, and none once it
 
 // Lets the video of the first tickets fill the disk. The ticket after those waits for a form.
 fn fill_disk(tickets: Int, free_bytes: Int = 9000) -> HostProcess {
-  write_file("tc/settings.json", plan().replace(`"10"`, `"400"`))
+  write_settings(Settings { ..usual_settings, speed: "400" })
   Web.publish("video", "v1", contents("v", 18_000))
   Web.publish("form", "v1", "form")
   for _ in 0..tickets { request("Ana", "video", "09:05") }
@@ -480,7 +482,7 @@ test "a busy speed that the operator sets is used without a restart, up to the l
     request("Ana", "a", "09:09")
     _ = start_worker()
     wait_for_calls(2)
-    write_file("tc/settings.json", plan(more: "\"busy_speed\": \"{setting}\","))
+    write_settings(Settings { ..usual_settings, busy_speed: "{setting}" })
     _ = command("room 8 --for 1m")
     wait(50s)
     expect Web.history()[2..].map(asked => (asked.speed, asked.length))
@@ -649,7 +651,7 @@ test "a second worker, or one with bad settings, doesn't start" {
     expect start_worker().wait_for_exit(1s) == 1
     first.signal(:term)
     wait(1s)
-    write_file("tc/settings.json", "[]")
+    write_file(settings_path, "[]")
     expect start_worker().wait_for_exit(1s) == 1
   })
 }
@@ -700,9 +702,12 @@ test "visitors can ask and cancel while the worker stores a piece" {
 }
 
 test "whatever fails, no visitor passes their limit and no large file uses the reserve" {
-  limits = each(`"visitor_limit": "400",`, `"reserve": "99600",`)
+  limited = each(
+    Settings { ..usual_settings, visitor_limit: "400" },
+    Settings { ..usual_settings, reserve: "99600" },
+  )
   with_telecenter(() => {
-    write_file("tc/settings.json", plan(more: `"small_file": "100", ` + limits))
+    write_settings(Settings { ..limited, small_file: "100" })
     Web.publish("a", "v1", contents("a", 300))
     request("Ana", "a", "09:07")
     worker = simulate(() => {
@@ -724,7 +729,13 @@ test "whatever fails, no visitor passes their limit and no large file uses the r
 
 test "visitors and the attendant can act at once while a piece is on its way, and it keeps its room" {
   with_telecenter(allowance: 80, () => {
-    write_file("tc/settings.json", plan(80, `"small_file": "10", "visitor_limit": "55",`))
+    write_settings(Settings {
+      ..usual_settings,
+      allowance: "80",
+      small_file: "10",
+      visitor_limit: "55",
+    })
+
     for (file, size) in [("slow", 50), ("b", 11)] { Web.publish(file, "v1", contents(file, size)) }
     request("Ana", "slow", "09:06")
     request("Bia", "b", "09:07")
@@ -806,8 +817,13 @@ test "a file that fills the night has it, though the worker is asleep as it begi
   // These free hours bring in 1,080 bytes, so one file pays for 20 and the other just fits.
   (size, offset) = (each(1100, 1080), each(0s, 2s, 4s))
   with_telecenter(() => {
-    limits = `"small_file": "100", "visitor_limit": "100",`
-    write_file("tc/settings.json", plan(more: limits).replace("10:00", "09:15"))
+    write_settings(Settings {
+      ..usual_settings,
+      free_until: "09:15",
+      small_file: "100",
+      visitor_limit: "100",
+    })
+
     Web.publish("a", "v1", contents("a", size))
     Web.publish("b", "v1", contents("b", 600))
     move_clock(7m + offset)
@@ -824,7 +840,7 @@ test "a download goes on for its joiner if the payer leaves during a last piece 
   leaves = each("cancel Ana 1", "reschedule Ana 1 --back 2027-03-04T09:05")
   is_killed = each(true, false)
   with_telecenter(() => {
-    write_file("tc/settings.json", plan(more: `"small_file": "10", "visitor_limit": "10",`))
+    write_settings(Settings { ..usual_settings, small_file: "10", visitor_limit: "10" })
     Web.publish("a", "v1", contents("a", 280))
     _ = command("grant Ana 1000")
     request("Ana", "a", "09:06")
