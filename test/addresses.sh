@@ -1,13 +1,7 @@
 #!/bin/sh
 # No address stops the built worker, whether it's asked for now or an older build queued it.
-set -eu
+. "$(dirname "$0")/common.sh"
 
-helper=$(cd "$(dirname "$0")/../demo" && pwd)/helper
-
-# In this zone it's always about noon, far from the free hours.
-export TZ="LOC$(($(date -u +%-H) - 12))" DEMO_SITE=site
-
-tc() { "$PROGRAM" -f tc "$@"; }
 letters() { head -c "$1" /dev/zero | tr '\0' a; }
 
 # queue LENGTH...: leaves a state.json with an address of each length.
@@ -29,11 +23,13 @@ queue() {
   } > tc/state.json
 }
 
-trap 'kill "${worker:-}" 2> /dev/null || true' EXIT
+# is_listed PATTERN: it's an error if the worker has stopped first.
+is_listed() {
+  if tc list | grep -q "$1"; then return; fi
+  kill -0 "$worker" || { cat log; exit 1; }
+  return 1
+}
 
-mkdir tc site
-echo '{"allowance": "1GB", "speed": "50MB", "free_from": "00:00", "free_until": "06:00"}' \
-  > tc/settings.json
 echo 'a form' > site/form.pdf
 head -c 40000000 /dev/urandom > site/lesson.mp4
 
@@ -46,23 +42,13 @@ done
 # Bia's size is looked up last, since she's back last.
 tc request Bia https://e.org/lesson.mp4 --back 2099-03-03T14:00 > ticket
 ticket=$(cut -d ' ' -f 2 ticket)
-"$PROGRAM" -f tc run --helper "$helper" 2> log &
-worker=$!
-for _ in $(seq 400); do
-  if tc list | grep -q "^$ticket .* 40.0 MB"; then break; fi
-  kill -0 $worker || { cat log; exit 1; }
-  sleep 0.1
-done
+start_worker "$helper" 2> log
+wait_for is_listed "^$ticket .* 40.0 MB"
 
-tc reschedule Bia "$ticket" --back "$(date -d '1 hour' +%FT%R)" > /dev/null
-for _ in $(seq 400); do
-  if test -e "tc/files/$ticket-lesson.mp4"; then break; fi
-  sleep 0.1
-done
-
+tc reschedule Bia "$ticket" --back "$(later '1 hour')" > /dev/null
+wait_for test -e "tc/files/$ticket-lesson.mp4"
 cmp site/lesson.mp4 "tc/files/$ticket-lesson.mp4"
-kill -KILL $worker
-wait $worker || true
+kill_worker
 test "$(tc list | grep -c '^[1-6]  *form.pdf')" = 6
 tc list | grep -q '^1  *form.pdf  *7 B'
 
