@@ -8,7 +8,7 @@ import ./forecast { Forecast, Prediction }
 import ./incoming { Incoming, Outset }
 import ./ledger { Purpose }
 import ./link { Link }
-import ./planner
+import ./planner { Plan }
 import ./state { State }
 import ./tariffs { Tariff }
 
@@ -247,18 +247,16 @@ pub fn begin_call(edit state: State, config: Config, local: Zone, now: Moment) -
 
   // By day, a download gets no more than the forecast says that it has to pay for.
   claim if result is some(call) and call.tariff is :paid(_) and call.length > 0 {
-    any prediction in planner.make_plan(old state, config, local, Outset {
-      at: now,
-    }).forecast.predictions {
+    plan = planner.make_plan(old state, config, local, Outset { at: now })
+    any prediction in plan.forecast.predictions {
       prediction.download == call.download and call.length <= prediction.paid
     }
   }
 
   // So a file that's listed for the free hours gets no paid bytes at all.
   claim if result is some(call) and call.tariff is :paid(_) {
-    every prediction in planner.make_plan(old state, config, local, Outset {
-      at: now,
-    }).forecast.predictions {
+    plan = planner.make_plan(old state, config, local, Outset { at: now })
+    every prediction in plan.forecast.predictions {
       prediction.download != call.download or call.length <= prediction.paid
     }
   }
@@ -295,7 +293,7 @@ pub fn begin_call(edit state: State, config: Config, local: Zone, now: Moment) -
   claim ledger.keeps_charges((old state).ledger, state.ledger)
 
   if state.is_clock_behind(now) { return none }
-  planner.Plan { lag, capacity, forecast: planned } =
+  Plan { lag, capacity, forecast: planned } =
     planner.make_plan(state, config, local, Outset { at: now })
   Forecast { predictions, promised, .. } = planned
   prove identical(planned, forecast.predict(state.queue, state.promised, capacity, now))

@@ -13,15 +13,15 @@ fn check_first_forecast(wishes: Wishes, allowance: u8) {
     world.answer(world.begin() else panic("the size is looked up"))
   }
 
-  promised = world.plan().forecast.predictions
+  predictions = world.plan().forecast.predictions
 
   world.run_until(march(9, 0h))
   expect world.finished.size == wishes.size and world.spent() <= config.allowance.bytes
-  for promise in promised {
-    back = world.state.queue.requests[promise.download].back
-    if promise.ready_at is some(ready) and ready <= back {
-      expect world.finished[promise.download] <= back
-      expect (world.paid.get(promise.download) else 0) <= promise.paid
+  for prediction in predictions {
+    back = world.state.queue.requests[prediction.download].back
+    if prediction.ready_at is some(ready) and ready <= back {
+      expect world.finished[prediction.download] <= back
+      expect (world.paid.get(prediction.download) else 0) <= prediction.paid
     }
   }
 }
@@ -61,11 +61,11 @@ fn check_free_promises(events: Events, allowance: u8) {
       :pass(minutes) => world.run_until(world.now + 1m * (minutes % 30))
     }
 
-    for promise in world.plan().forecast.predictions {
-      id = promise.download
+    for prediction in world.plan().forecast.predictions {
+      id = prediction.download
       back = world.state.queue.requests[id].back
-      if promise.paid == 0
-          and promise.ready_at is some(ready)
+      if prediction.paid == 0
+          and prediction.ready_at is some(ready)
           and ready <= back
           and not paid_when_promised.has(id) {
         paid_when_promised[id] = world.paid.get(id) else 0
