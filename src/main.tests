@@ -119,6 +119,18 @@ test "a state with a download that nobody asked for counts as damaged" {
   })
 }
 
+test "usage reports a charge that has lost its visitor's name as damage" {
+  with_folder(() => {
+    write_file(
+      "tc/state.json",
+      `{"stet_version": 2, "ledger": {"stet_version": 2, "days": {"2027-03-01": 3}, `
+        + `"accounts": {"": {"charges": {"2027-03-01": 3}, "spellings": {}}}}}`,
+    )
+    expect run("usage") == refusal("state.json is damaged: a visitor has no name")
+    expect run("list").exit_code == 0
+  })
+}
+
 test "two visitors can ask at once" {
   with_folder(() => check_concurrent("-f tc {ana_asks}", "-f tc {bia_asks}"))
 }

@@ -1,4 +1,5 @@
 // The attendant's report of who has used this billing month's paid data.
+import error
 import printf
 import time { YearMonth }
 import unicode
@@ -13,7 +14,10 @@ fn rows(ledger: Ledger, config: Config, month: YearMonth) -> List<Row> {
     .filter_map((_, account) => {
       used = account.used(config, month)
       if used == 0 and account.extra(config, month) == 0 { return none }
-      name = account.name_in(config, month) else panic("each charge and grant records a name")
+
+      // Each charge and grant records a name.
+      name = account.name_in(config, month)
+        else fail error.other("state.json is damaged: a visitor has no name")
       Row { name, used, limit: account.limit(config, month) }
     })
     .sorted_by(row => (-row.used, unicode.lower(row.name)))
